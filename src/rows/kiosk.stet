@@ -1,0 +1,33 @@
+// A kiosk, as it's saved. A form shows the message that follows each `where`.
+import server/store
+import /share/counties { County }
+
+pub type Name = Text
+  where not it.is_blank() and it.char_count() <= 80, "Enter a name of up to 80 characters."
+
+// This is painted on the kiosk, so it's how a tester knows that they've found the right one.
+pub type AgentNumber = Text
+  where 4 <= it.size <= 8 and it.bytes.all(byte => byte.is_digit()), "Enter 4 to 8 digits."
+
+pub type Directions = Text
+  where not it.is_blank() and it.char_count() <= 200, "Say where it is, in up to 200 characters."
+
+pub data KioskDetails {
+  name: Name,
+  agent_number: AgentNumber,
+  county: County,
+  directions: Directions,
+  owner: Name,
+}
+
+// A kiosk is only in the rotation while its owner agrees to unannounced visits.
+pub data Kiosk { details: KioskDetails, is_in_rotation: Bool }
+
+pub data KioskIndexes { agent_number: store.Index<Text> }
+
+pub KioskIndexes is store.Indexes<Text, Kiosk> {
+  // If a kiosk could be listed twice, one tester could be sent to it twice.
+  fn add_keys(edit self, _id: Text, kiosk: Kiosk) {
+    @agent_number.add_unique(kiosk.details.agent_number)
+  }
+}
