@@ -21,7 +21,6 @@
 .sign-in-again[open] { display: grid; gap: 1rem }
 .sign-in-again > .row { order: -1 }
 .sign-in-again::backdrop { background: var(--background) }
-fieldset[name=code] { display: contents }
 
 /* The frame */
 .account, .account > a { flex-wrap: nowrap; min-width: 0; color: inherit; text-decoration: none }
