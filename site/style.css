@@ -25,3 +25,10 @@
 /* The frame */
 .account, .account > a { flex-wrap: nowrap; min-width: 0; color: inherit; text-decoration: none }
 .account .wide-only { overflow: hidden; text-overflow: ellipsis; white-space: nowrap }
+
+/* Small parts */
+main { overflow-wrap: break-word }
+.pair { display: grid; grid-template-columns: 1fr 1fr; gap: 1rem }
+.two-lines { display: grid; min-width: 0 }
+.two-lines > :first-child { font-weight: 600 }
+.two-lines > small { color: var(--muted-foreground); font-weight: 400; white-space: normal }

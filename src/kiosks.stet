@@ -1,14 +1,74 @@
-// The coordinators' list of kiosks.
-import server/backend { Staff }
-import ./rows/kiosk { KioskDetails }
+// The coordinators' list of kiosks. A kiosk is never deleted, since the app has to remember who has
+// been there.
+import calls { Edit, Seen }
+import server/backend { Staff, Tx }
+import ./access
+import ./rows/kiosk { Kiosk, KioskDetails }
 import ./state { State }
 
 pub data ListedKiosk { key id: Text, details: KioskDetails, is_in_rotation: Bool }
 
-export query list(_: Staff, db: State) -> List<ListedKiosk> {
-  db.kiosks.all().to_list().map(((id, saved)) => ListedKiosk {
-    id,
-    details: saved.details,
-    is_in_rotation: saved.is_in_rotation,
-  })
+fn listed(id: Str, saved: Kiosk) -> ListedKiosk {
+  ListedKiosk { id, details: saved.details, is_in_rotation: saved.is_in_rotation }
+}
+
+export query list(staff: Staff, db: State) -> List<ListedKiosk> {
+  access.kiosks(db, staff).map(((id, saved)) => listed(id, saved))
+}
+
+export query one(staff: Staff, db: State, id: Text) -> ListedKiosk {
+  listed(id, access.kiosk_with_id(db, staff, id))
+}
+
+export mutation add(
+  _: Staff,
+  edit db: State,
+  edit tx: Tx,
+  details: KioskDetails,
+  owner_agreed: Bool,
+) -> Text {
+  if not owner_agreed {
+    fail calls.invalid(
+      "A kiosk can only be added once its owner has agreed.",
+      field: "owner_agreed",
+    )
+  }
+
+  id = tx.new_id()
+  check_number_is_free(db, id, details)
+  db.kiosks.insert(id, Kiosk { details, is_in_rotation: true })
+  id
+}
+
+export mutation update(
+  staff: Staff,
+  edit db: State,
+  id: Text,
+  change: Edit<KioskDetails>,
+) -> KioskDetails {
+  saved = access.kiosk_with_id(db, staff, id)
+  details = change.over(saved.details)
+  check_number_is_free(db, id, details)
+  db.kiosks.put(id, Kiosk { ..saved, details })
+  details
+}
+
+// For a kiosk that has shut, or whose owner no longer agrees to visits.
+export mutation take_out(staff: Staff, edit db: State, id: Text) {
+  saved = access.kiosk_with_id(db, staff, id)
+  db.kiosks.put(id, Kiosk { ..saved, is_in_rotation: false })
+}
+
+// The coordinator vouches for the owner whom they saw named, so this refuses if that has changed.
+export mutation put_back(staff: Staff, edit db: State, id: Text, seen: Seen<KioskDetails>) {
+  saved = access.kiosk_with_id(db, staff, id)
+  seen.check_unchanged(saved.details)
+  db.kiosks.put(id, Kiosk { ..saved, is_in_rotation: true })
+}
+
+fn check_number_is_free(db: State, id: Str, details: KioskDetails) {
+  (other_id, other) = db.kiosks.find(it => it.agent_number, details.agent_number) else return
+  if other_id != id {
+    fail calls.invalid("{other.details.name} already has that number.", field: "agent_number")
+  }
 }

@@ -1,12 +1,75 @@
-import test_tabs
+import test_tabs { css }
 import server/scenarios
 import ./account { signed_in }
 import ./main { play }
 import ./people { invited }
+import ./samples { add_kiosk, kiosk_named }
 
 test "a new server has no kiosks, and only a coordinator may list them" with scenarios, test_tabs {
   play(() => {
     expect signed_in("admin").open_tab("/kiosks").is_visible("There are no kiosks yet.")
     expect invited("amina").0.send(Server.kiosks.list()) fails e and e.kind is :forbidden
+  })
+}
+
+test "a kiosk needs its owner's agreement and a number of its own" with scenarios {
+  play(() => {
+    office = signed_in("admin")
+    (_, neema) = (add_kiosk(office, "Baraka"), add_kiosk(office, "Neema"))
+    expect office.send(Server.kiosks.add(kiosk_named("Pwani", 1003), false)) fails e
+      and e.message.contains("owner has agreed")
+
+    taken = "Baraka already has that number."
+    expect office.send(Server.kiosks.add(kiosk_named("Pwani", 1001), true)) fails e
+      and e.message == taken
+    renumbering = Edit.of(kiosk_named("Neema", 1002), kiosk_named("Neema", 1001))
+    expect office.send(Server.kiosks.update(neema, renumbering)) fails e and e.message == taken
+  })
+}
+
+test "a kiosk isn't put back on the word of an owner who has since sold it" with scenarios {
+  play(() => {
+    office = signed_in("admin")
+    (id, seen) = (add_kiosk(office, "Baraka"), kiosk_named("Baraka", 1001))
+    office.send(Server.kiosks.take_out(id))
+    _ = office.send(Server.kiosks.update(id, Edit.of(seen, KioskDetails {
+      ..seen,
+      owner: "Otieno",
+    })))
+
+    expect office.send(Server.kiosks.put_back(id, Seen.of(seen))) fails e
+      and e.code == "changed_elsewhere"
+  })
+}
+
+test "a coordinator adds a kiosk, edits it, takes it out and puts it back"
+    with scenarios, test_tabs {
+  play(() => {
+    tab = signed_in("admin").open_tab("/kiosks")
+    tab.click("Add kiosk")
+    tab.type("Name on the sign", "Baraka")
+    tab.type("Agent number", "12")
+    tab.type(css("dialog select"), "homa_bay")
+    tab.type("How to find it", "By the pier")
+    tab.type("Owner", "Njeri")
+    tab.click("The owner has agreed to unannounced test visits")
+    tab.click("Save")
+    expect tab.is_visible("Enter 4 to 8 digits.")
+    tab.type("Agent number", "204518")
+    tab.click("Save")
+
+    tab.click("Baraka")
+    tab.click("Edit")
+    tab.type("Owner", "Otieno")
+    tab.click("Save")
+    expect tab.texts(css("hgroup p"))
+      == ["By the pier · Homa Bay", "Agent 204518 · Owned by Otieno"]
+
+    tab.click("Take out of rotation")
+    tab.click("Stop visits")
+    expect tab.has_text(css(".alert"), "out of the rotation")
+    tab.click("Put back in rotation")
+    tab.click("Yes, they agree")
+    expect tab.is_visible("Take out of rotation")
   })
 }

@@ -1,17 +1,8 @@
 // These tests break each rule in `State.rules` on purpose. The mutations never do, so nothing else
 // would notice if a rule were weakened or removed.
-import ./rows/kiosk { KioskDetails }
+import ./samples { kiosk_named }
 
-const baraka = Kiosk {
-  details: KioskDetails {
-    name: "Baraka",
-    agent_number: "1001",
-    county: :nairobi,
-    directions: "At the stage",
-    owner: "Njeri",
-  },
-  is_in_rotation: true,
-}
+const baraka = Kiosk { details: kiosk_named("Baraka", 1001), is_in_rotation: true }
 
 // Returns the name of the rule that this edit breaks, if it's made by `user_id`. Only "wanjiru" is
 // a coordinator.

@@ -1,7 +1,9 @@
 // The coordinators' table of kiosks.
 import fields
+import icons { Icon }
 import extra/data_table { DataTable }
 import ../../src/kiosks { ListedKiosk }
+import ./kiosk_forms { NewKioskDialog }
 import ./layout { Shell }
 
 data KioskRow { id: Text, name: Text, agent_number: Text, directions: Text, county: Text }
@@ -26,8 +28,24 @@ view KiosksScreen() at "/kiosks" in Shell {
     data_table.column("county", "County", filter: true),
   ]
   live table = data_table.table(@listed.map(kiosk => KioskRow(kiosk)), row => row.id, @columns)
+  var is_adding = false
 
   <title>"Kiosks"</title>
-  <header><h1>"Kiosks"</h1></header>
-  <DataTable table={@table} label="Kiosks" empty="There are no kiosks yet."/>
+  <header>
+    <h1>"Kiosks"</h1>
+    <button class="primary" on.click={@is_adding = true}>
+      <Icon name={icons.plus}/>"Add kiosk"
+    </button>
+  </header>
+  <DataTable table={@table} label="Kiosks" empty="There are no kiosks yet.">
+    view cell(row, field) {
+      match field {
+        "name" => <div class="two-lines">
+          <a class="row-link" href="/kiosks/{row.id}">{row.name}</a><small>{row.directions}</small>
+        </div>
+        else => "{@table.cell_text(row, field)}"
+      }
+    }
+  </DataTable>
+  if @is_adding { <NewKioskDialog on.close={@is_adding = false}/> }
 }
