@@ -28,7 +28,16 @@
 
 /* Small parts */
 main { overflow-wrap: break-word }
+.typed { white-space: pre-line }
+.cards { display: grid; grid-template-columns: repeat(auto-fill, minmax(min(100%, 26rem), 1fr)); gap: 1rem }
 .pair { display: grid; grid-template-columns: 1fr 1fr; gap: 1rem }
 .two-lines { display: grid; min-width: 0 }
 .two-lines > :first-child { font-weight: 600 }
 .two-lines > small { color: var(--muted-foreground); font-weight: 400; white-space: normal }
+
+/* Errands */
+.errand { display: flex; flex-direction: column; gap: 0.75rem }
+.errand > footer { margin-top: auto }
+.errand-form { max-width: 40rem }
+.checklist-row { display: grid; grid-template-columns: 1fr auto; gap: 0.5rem; width: 100% }
+.checklist-row input { width: 100% }

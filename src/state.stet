@@ -3,6 +3,7 @@
 import server/members
 import server/saved_state
 import server/store
+import ./rows/errand { Errand }
 import ./rows/kiosk { Kiosk, KioskIndexes }
 import ./roles { Role }
 
@@ -14,6 +15,7 @@ pub type State {
   // By user id. Show these to others, and not email addresses.
   pub names: store.Table<Text, UserName> = store.Table(),
   pub kiosks: store.Table<Text, Kiosk, store.InMemory, KioskIndexes> = store.Table(),  // by id
+  pub errands: store.Table<Text, Errand> = store.Table(),                              // by id
 }
 
 pub State is store.Tables
@@ -40,7 +42,7 @@ pub State is saved_state.Stored {
   // nothing is saved. `stet prove` shows that no change can break one that has `proved require`.
   fn rules(before: State, after: State, edit tx: saved_state.Tx) {
     // A new table won't compile until it's listed here. Give it a rule, or write `name: _`.
-    State { names, kiosks } = after
+    State { names, kiosks, errands } = after
 
     only_own_name = names.all_changes(before.names, (member_id, _, _) => member_id == tx.user_id)
     tx.guard_rule(
@@ -48,9 +50,12 @@ pub State is saved_state.Stored {
       only_own_name or roles.is_coordinator(tx.role),
     )
 
-    may_edit =
-      roles.is_coordinator(tx.role) or kiosks.all_changes(before.kiosks, (_, _, _) => false)
-    kept_editors = tx.keeps_rule("only a coordinator can change a kiosk", may_edit)
+    is_setup_unchanged = kiosks.all_changes(before.kiosks, (_, _, _) => false)
+      and errands.all_changes(before.errands, (_, _, _) => false)
+    kept_editors = tx.keeps_rule(
+      "only a coordinator can change a kiosk or an errand",
+      is_setup_unchanged or roles.is_coordinator(tx.role),
+    )
     proved require kept_editors
   }
 }

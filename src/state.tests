@@ -1,6 +1,6 @@
 // These tests break each rule in `State.rules` on purpose. The mutations never do, so nothing else
 // would notice if a rule were weakened or removed.
-import ./samples { kiosk_named }
+import ./samples { kiosk_named, script_titled }
 
 const baraka = Kiosk { details: kiosk_named("Baraka", 1001), is_in_rotation: true }
 
@@ -21,8 +21,12 @@ test "only a coordinator can set someone else's name" {
   expect broken_by("brian", db => db.names.put("amina", "Amina")) is not none
 }
 
-test "only a coordinator can change a kiosk" {
+test "only a coordinator can change a kiosk or an errand" {
   paused = Kiosk { ..baraka, is_in_rotation: false }
   expect broken_by("wanjiru", db => db.kiosks.put("baraka", paused)) is none
   expect broken_by("amina", db => db.kiosks.put("baraka", paused)) is not none
+
+  deposit = Errand { script: script_titled("Deposit"), is_in_use: true }
+  expect broken_by("wanjiru", db => db.errands.put("deposit", deposit)) is none
+  expect broken_by("amina", db => db.errands.put("deposit", deposit)) is not none
 }

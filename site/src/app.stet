@@ -4,6 +4,8 @@ import calls { CallError }
 import site
 import ./layout { Doorway, Layout }
 import ./account_screen
+import ./errand_editor
+import ./errands_screen
 import ./home_screen
 import ./kiosk_screen
 import ./kiosks_screen

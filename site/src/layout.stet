@@ -33,6 +33,7 @@ pub view Shell(children: view()) in Layout {
       <nav>
         if @me.role is not :tester {
           <NavLink to="kiosks"><Icon name={icons.store}/>"Kiosks"</NavLink>
+          <NavLink to="errands"><Icon name={icons.list_checks}/>"Errands"</NavLink>
           <NavLink to="people"><Icon name={icons.users}/>"People"</NavLink>
         }
       </nav>

@@ -1,0 +1,4 @@
+// Limits that the server keeps and the page explains.
+
+// A tester has to carry the checklist in their head.
+pub const max_checklist_items = 8
