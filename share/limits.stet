@@ -2,3 +2,6 @@
 
 // A tester has to carry the checklist in their head.
 pub const max_checklist_items = 8
+
+// After this, the kiosk goes to someone else.
+pub const days_to_report = 3

@@ -3,6 +3,7 @@
 import calls { Edit, Seen }
 import server/backend { Staff, Tx }
 import ./access
+import ./ending
 import ./rows/kiosk { Kiosk, KioskDetails }
 import ./state { State }
 
@@ -54,8 +55,9 @@ export mutation update(
 }
 
 // For a kiosk that has shut, or whose owner no longer agrees to visits.
-export mutation take_out(staff: Staff, edit db: State, id: Text) {
+export mutation take_out(staff: Staff, edit db: State, edit tx: Tx, id: Text) {
   saved = access.kiosk_with_id(db, staff, id)
+  ending.call_off_at_kiosk(edit db, id, tx.now)
   db.kiosks.put(id, Kiosk { ..saved, is_in_rotation: false })
 }
 

@@ -5,7 +5,9 @@ import server/saved_state
 import server/store
 import ./rows/errand { Errand }
 import ./rows/kiosk { Kiosk, KioskIndexes }
+import ./rows/visit { Visit, VisitIndexes, VisitKey }
 import ./roles { Role }
+import ./visit_rules
 
 // A form shows the message that follows each `where`.
 pub type UserName = Text
@@ -16,6 +18,7 @@ pub type State {
   pub names: store.Table<Text, UserName> = store.Table(),
   pub kiosks: store.Table<Text, Kiosk, store.InMemory, KioskIndexes> = store.Table(),  // by id
   pub errands: store.Table<Text, Errand> = store.Table(),                              // by id
+  pub visits: store.Table<VisitKey, Visit, store.InMemory, VisitIndexes> = store.Table(),
 }
 
 pub State is store.Tables
@@ -42,7 +45,7 @@ pub State is saved_state.Stored {
   // nothing is saved. `stet prove` shows that no change can break one that has `proved require`.
   fn rules(before: State, after: State, edit tx: saved_state.Tx) {
     // A new table won't compile until it's listed here. Give it a rule, or write `name: _`.
-    State { names, kiosks, errands } = after
+    State { names, kiosks, errands, visits: _ } = after
 
     only_own_name = names.all_changes(before.names, (member_id, _, _) => member_id == tx.user_id)
     tx.guard_rule(
@@ -57,5 +60,38 @@ pub State is saved_state.Stored {
       is_setup_unchanged or roles.is_coordinator(tx.role),
     )
     proved require kept_editors
+
+    kept_once = tx.keeps_rule(
+      "no tester gets the same kiosk twice",
+      visit_rules.none_is_redone(before, after),
+    )
+    proved require kept_once
+
+    kept_asked = tx.keeps_rule(
+      "only a tester gets an assignment, by asking for it",
+      visit_rules.each_is_asked_for(before, after, tx),
+    )
+    proved require kept_asked
+  }
+
+  // These are true of all the rows, and a release tests them on the rows that it starts with.
+  fn invariants(before: State, after: State, edit checks: saved_state.Checks) {
+    kept_kiosks = checks.keeps_rule(
+      "a kiosk has only one open assignment",
+      visit_rules.one_open_per_kiosk(before, after),
+    )
+    proved require kept_kiosks
+
+    kept_testers = checks.keeps_rule(
+      "a tester has only one open assignment",
+      visit_rules.one_open_per_tester(before, after),
+    )
+    proved require kept_testers
+
+    kept_consent = checks.keeps_rule(
+      "a kiosk that's out of the rotation has no open assignment",
+      visit_rules.open_only_in_rotation(before, after),
+    )
+    proved require kept_consent
   }
 }

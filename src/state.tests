@@ -1,14 +1,35 @@
 // These tests break each rule in `State.rules` on purpose. The mutations never do, so nothing else
 // would notice if a rule were weakened or removed.
+import ./rows/visit { Status }
 import ./samples { kiosk_named, script_titled }
 
 const baraka = Kiosk { details: kiosk_named("Baraka", 1001), is_in_rotation: true }
 
+fn visit_that_is(status: Status) -> Visit {
+  Visit {
+    errand_id: "fee",
+    script: script_titled("Fee"),
+    due: Moment.epoch() + 1h,
+    status,
+    changed_at: Moment.epoch(),
+  }
+}
+
+// Amina's time at Baraka ran out, and Brian has it now. Nobody has had Neema.
+fn sample_state() -> State {
+  var db = State {}
+  db.kiosks.insert("baraka", baraka)
+  db.kiosks.insert("neema", Kiosk { ..baraka, details: kiosk_named("Neema", 1002) })
+  db.kiosks.insert("shut", Kiosk { details: kiosk_named("Shut", 1003), is_in_rotation: false })
+  db.visits.insert(("baraka", "amina"), visit_that_is(:ran_out))
+  db.visits.insert(("baraka", "brian"), visit_that_is(:open))
+  db
+}
+
 // Returns the name of the rule that this edit breaks, if it's made by `user_id`. Only "wanjiru" is
 // a coordinator.
 fn broken_by(user_id: Str, make_edit: fn(edit State)) -> Text? {
-  var before = State {}
-  before.kiosks.insert("baraka", baraka)
+  before = sample_state()
   role: Role = if user_id == "wanjiru" { :coordinator } else { :tester }
   var after = copy before, tx = saved_state.fake_tx(user_id, Moment.epoch(), role.rank())
   make_edit(edit after)
@@ -22,11 +43,45 @@ test "only a coordinator can set someone else's name" {
 }
 
 test "only a coordinator can change a kiosk or an errand" {
-  paused = Kiosk { ..baraka, is_in_rotation: false }
-  expect broken_by("wanjiru", db => db.kiosks.put("baraka", paused)) is none
-  expect broken_by("amina", db => db.kiosks.put("baraka", paused)) is not none
+  renamed = Kiosk { ..baraka, details: kiosk_named("Pwani", 1001) }
+  expect broken_by("wanjiru", db => db.kiosks.put("baraka", renamed)) is none
+  expect broken_by("amina", db => db.kiosks.put("baraka", renamed)) is not none
 
   deposit = Errand { script: script_titled("Deposit"), is_in_use: true }
   expect broken_by("wanjiru", db => db.errands.put("deposit", deposit)) is none
   expect broken_by("amina", db => db.errands.put("deposit", deposit)) is not none
+}
+
+fn broken_by_assigning(kiosk_id: Str, tester_id: Str) -> Text? {
+  broken_by(tester_id, db => db.visits.put((kiosk_id, tester_id), visit_that_is(:open)))
+}
+
+test "no tester gets the same kiosk twice" {
+  rule = "no tester gets the same kiosk twice"
+  expect broken_by_assigning("neema", "amina") is none
+  expect broken_by_assigning("baraka", "amina") == rule
+  expect broken_by("wanjiru", db => db.visits.remove(("baraka", each("amina", "brian")))) == rule
+
+  another = Visit { ..visit_that_is(:open), errand_id: "deposit" }
+  expect broken_by("brian", db => db.visits.put(("baraka", "brian"), another)) == rule
+}
+
+test "only a tester gets an assignment, by asking for it" {
+  rule = "only a tester gets an assignment, by asking for it"
+  expect broken_by_assigning("neema", "wanjiru") == rule
+  expect broken_by("brian", db => db.visits.put(("neema", "amina"), visit_that_is(:open))) == rule
+}
+
+test "a kiosk has only one open assignment, and so does a tester" {
+  expect broken_by_assigning("baraka", "chebet") == "a kiosk has only one open assignment"
+  expect broken_by_assigning("neema", "brian") == "a tester has only one open assignment"
+}
+
+test "a kiosk that's out of the rotation has no open assignment" {
+  rule = "a kiosk that's out of the rotation has no open assignment"
+  expect broken_by_assigning("shut", "amina") == rule
+  expect broken_by("wanjiru", db => db.kiosks.put("baraka", Kiosk {
+    ..baraka,
+    is_in_rotation: false,
+  })) == rule
 }

@@ -1,0 +1,50 @@
+// What the rules about visits in state.stet mean. Each compares the State before a change with the
+// one after it.
+import server/saved_state { Tx }
+import ./roles
+import ./rows/visit { Visit }
+import ./state { State }
+
+// A visit's key has its kiosk and its tester, so the only ways to get a kiosk twice are to remove
+// the first visit, reopen it or write over it. All that may happen to one is that it ends.
+pub fn none_is_redone(before: State, after: State) -> Bool {
+  after.visits.all_changes(before.visits, (_, old_visit, new_visit) => {
+    was = old_visit else return true
+    now = new_visit else return false
+    was.status is :open
+      and now.status is not :open
+      and now == Visit { ..was, status: now.status, changed_at: now.changed_at }
+  })
+}
+
+pub fn each_is_asked_for(before: State, after: State, tx: Tx) -> Bool {
+  after.visits.all_changes(before.visits, (key, old_visit, new_visit) => {
+    old_visit is not none
+      or (key.1 == tx.user_id and not roles.is_coordinator(tx.role) and is_open(new_visit))
+  })
+}
+
+pub fn one_open_per_kiosk(before: State, after: State) -> Bool {
+  after.visits.all_changes(before.visits, (key, _, new_visit) => {
+    not is_open(new_visit) or after.visits.count_by(it => it.open_at_kiosk, key.0) <= 1
+  })
+}
+
+pub fn one_open_per_tester(before: State, after: State) -> Bool {
+  after.visits.all_changes(before.visits, (key, _, new_visit) => {
+    not is_open(new_visit) or after.visits.count_by(it => it.open_for_tester, key.1) <= 1
+  })
+}
+
+// This can be broken by opening a visit, or by taking a kiosk out.
+pub fn open_only_in_rotation(before: State, after: State) -> Bool {
+  after.visits.all_changes(before.visits, (key, _, new_visit) => {
+    not is_open(new_visit) or after.kiosks.get(key.0)?.is_in_rotation == true
+  })
+    and after.kiosks.all_changes(before.kiosks, (id, old_kiosk, new_kiosk) => {
+      is_taken_out = old_kiosk?.is_in_rotation == true and new_kiosk?.is_in_rotation != true
+      not is_taken_out or after.visits.count_by(it => it.open_at_kiosk, id) == 0
+    })
+}
+
+fn is_open(row: Visit?) -> Bool { row?.status is some(:open) }
