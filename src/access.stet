@@ -1,10 +1,47 @@
 // Who may see what. Queries and mutations get their rows from these functions. One that takes a
 // `Staff` can only be reached by a coordinator or an admin.
 import calls
-import server/backend { Staff }
+import server/backend { Staff, Tx, User }
 import ./rows/errand { Errand }
 import ./rows/kiosk { Kiosk }
+import ./roles
+import ./rows/visit { Status, Visit }
 import ./state { State }
+
+// ## Testers
+
+pub fn check_is_tester(tx: Tx) {
+  if roles.is_coordinator(tx.role) {
+    fail calls.forbidden("Coordinators read the reports, so they can't take assignments.")
+  }
+}
+
+// Returns the visit with its kiosk's id.
+pub fn own_open_visit(db: State, user: User) -> (Text, Visit)? {
+  (key, saved) = try db.visits.all_with_key(it => it.open_for_tester, user.id).to_list().first()
+  (key.0, saved)
+}
+
+// Returns the caller's visit to this kiosk, if they may still report on it or hand it back.
+pub fn visit_to_finish(db: State, tx: Tx, kiosk_id: Str) -> Visit {
+  saved =
+    db.visits.get((kiosk_id, tx.user_id)) else fail calls.not_found("That isn't your assignment.")
+  if why_it_is_over(saved.status, is_late: tx.now >= saved.due) is some(reason) {
+    fail calls.invalid(reason)
+  }
+
+  saved
+}
+
+table why_it_is_over(status: Status, is_late: Bool) -> Str? {
+  :open             | false => none
+  :open or :ran_out | _     => "The time for that assignment has run out."
+  :reported         | _     => "You've already reported on that kiosk."
+  :handed_back(_)   | _     => "You've already handed that assignment back."
+  :called_off       | _     => "A coordinator has called that assignment off."
+}
+
+// ## Coordinators
 
 pub fn kiosks(db: State, _: Staff) -> List<(Text, Kiosk)> { db.kiosks.all().to_list() }
 

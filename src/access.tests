@@ -4,6 +4,8 @@ import server/two_worlds
 import ./account { signed_in }
 import ./main { play }
 import ./people { invited }
+import ./samples { add_errand, add_kiosk, assign }
+import ./assignments
 
 // This fails if a user can see or change what's another's, or use what's only for staff. It finds
 // each export by itself.
@@ -41,6 +43,11 @@ fn set_up_users(name: Str) -> Customer {
   expect signed_out.post("/_calls/sign_out", "").status() == 204
   ((clerk, _), (leaver, leaver_id)) =
     (invited("clerk-{name}", :coordinator), invited("left-{name}", :coordinator))
+  _ = add_errand(admin, "Fee")
+  for number in 1..=4 { _ = add_kiosk(admin, "Kiosk {number}") }
+  user.send(Server.assignments.hand_back(assign(user).kiosk_id, :closed))
+  _ = assign(user)
+
   Customer {
     people: [user],
     staff: [copy admin, copy clerk],  // They may see every user's data.

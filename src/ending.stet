@@ -1,6 +1,8 @@
 // The ways that an assignment ends. Each frees its kiosk and its tester.
+import server/jobs
+import server/saved_state { Tx }
 import ./rows/visit { Status, Visit, VisitKey }
-import ./state { State }
+import ./state { database, State }
 
 // Does nothing if the visit has already ended.
 pub fn end_visit(edit db: State, key: VisitKey, status: Status, now: Moment) {
@@ -12,7 +14,14 @@ pub fn end_visit(edit db: State, key: VisitKey, status: Status, now: Moment) {
 }
 
 pub fn call_off_at_kiosk(edit db: State, kiosk_id: Str, now: Moment) {
-  for key in db.visits.all_with_key(it => it.open_at_kiosk, kiosk_id).keys() {
+  while db.visits.all_with_key(it => it.open_at_kiosk, kiosk_id).keys().first() is some(key) {
     end_visit(edit db, key, :called_off, now)
   }
 }
+
+// Ends each assignment when it's due, until the server stops.
+pub fn watch_deadlines() {
+  jobs.when_due(database, db => db.visits.times(it => it.deadline), run_out)
+}
+
+fn run_out(edit db: State, edit tx: Tx, key: VisitKey) { end_visit(edit db, key, :ran_out, tx.now) }

@@ -3,6 +3,8 @@ import server/backend
 import server/http
 import ./account
 import ./account_mail
+import ./assignments
+import ./ending
 import ./errands
 import ./kiosks
 import ./people
@@ -19,11 +21,13 @@ pub fn config() -> http.Config {
 // A file's add_routes serves its queries and mutations.
 pub fn add(edit router: backend.Router) {
   account.add_routes(edit router)
+  assignments.add_routes(edit router)
   errands.add_routes(edit router)
   kiosks.add_routes(edit router)
   people.add_routes(edit router)
   reset.add_routes(edit router)
   backend.add_sign_out(edit router, database)
+  router.background(() => ending.watch_deadlines())
   router.background(() => account_mail.send_links(database))
 }
 

@@ -1,6 +1,9 @@
 // What the scenes set up.
 import server/scenarios { TestClient }
 import ../share/counties { County }
+import ./account { signed_in }
+import ./assignments { Assignment }
+import ./people { invited }
 import ./errands
 import ./kiosks
 import ./rows/errand { ChecklistItem, Script }
@@ -30,4 +33,23 @@ pub fn script_titled(title: Str, questions: [Str] = ["Right fee?", "Poster up?"]
 // Returns the errand's id.
 pub fn add_errand(office: TestClient, title: Str) -> Text {
   office.send(Server.errands.add(script_titled(title)))
+}
+
+// Returns the admin, who has added these kiosks and an errand called Fee.
+pub fn office_with(kiosk_names: [Str]) -> TestClient {
+  office = signed_in("admin")
+  _ = add_errand(office, "Fee")
+  for name in kiosk_names { _ = add_kiosk(office, name) }
+  office
+}
+
+pub fn tester(name: Str) -> TestClient { invited(name).0 }
+
+pub fn assign(visitor: TestClient) -> Assignment {
+  visitor.send(Server.assignments.request())
+  visitor.send(Server.assignments.current()) else panic("they've just been given one")
+}
+
+pub fn is_turned_away(visitor: TestClient) -> Bool {
+  visitor.send(Server.assignments.request()) fails e and e.message.starts_with("No kiosk")
 }

@@ -4,7 +4,7 @@ import server/members
 import server/saved_state
 import server/store
 import ./rows/errand { Errand }
-import ./rows/kiosk { Kiosk, KioskIndexes }
+import ./rows/kiosk { Kiosk, KioskDetails, KioskIndexes }
 import ./rows/visit { Visit, VisitIndexes, VisitKey }
 import ./roles { Role }
 import ./visit_rules
@@ -22,6 +22,11 @@ pub type State {
 }
 
 pub State is store.Tables
+
+// For the kiosk that a saved row refers to.
+pub fn State.kiosk_details(self, kiosk_id: Str) -> KioskDetails {
+  @kiosks.get(kiosk_id)?.details else panic("kiosks are never removed")
+}
 
 pub const database = saved_state.Database<State>.new()
 

@@ -30,6 +30,7 @@ pub data VisitIndexes {
   open_at_kiosk: store.Index<Text>,
   open_for_tester: store.Index<Text>,
   checked: store.Index<(Text, Moment)>,  // a kiosk's id, and when it was reported on
+  deadline: store.Due,
 }
 
 pub VisitIndexes is store.Indexes<VisitKey, Visit> {
@@ -41,6 +42,7 @@ pub VisitIndexes is store.Indexes<VisitKey, Visit> {
     if visit.status is :open {
       @open_at_kiosk.add(kiosk_id)
       @open_for_tester.add(tester_id)
+      @deadline.add(visit.due)
     }
   }
 }

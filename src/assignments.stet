@@ -1,0 +1,67 @@
+// A tester asks for an assignment, and may hand it back.
+import calls
+import server/backend { Now, Tx, User }
+import ../share/counties { County }
+import ../share/limits { days_to_report }
+import ./access
+import ./ending
+import ./rotation
+import ./rows/errand { Script }
+import ./rows/visit { Reason, Status, Visit }
+import ./state { State }
+
+// All that a tester is told about a kiosk.
+pub data Assignment {
+  key kiosk_id: Text,
+  kiosk: Text,
+  agent_number: Text,
+  county: County,
+  directions: Text,
+  script: Script,
+  due: Moment,
+}
+
+export query current(user: User, db: State) -> Assignment? {
+  (kiosk_id, saved) = try access.own_open_visit(db, user)
+  details = db.kiosk_details(kiosk_id)
+  Assignment {
+    kiosk_id,
+    kiosk: details.name,
+    agent_number: details.agent_number,
+    county: details.county,
+    directions: details.directions,
+    script: saved.script,
+    due: saved.due,
+  }
+}
+
+export mutation request(edit db: State, edit tx: Tx) {
+  access.check_is_tester(tx)
+  if db.visits.count_by(it => it.open_for_tester, tx.user_id) > 0 {
+    fail calls.invalid("You already have an assignment. Report on it or hand it back first.")
+  }
+
+  kiosk_id = rotation.next_kiosk(db, tx.user_id)
+    else fail calls.invalid("No kiosk that's new to you is free right now. Try again later.")
+  (errand_id, script) = errand_for(db, kiosk_id) else fail calls.invalid(
+    "There's no errand to run yet. Try again once a coordinator has written one."
+  )
+  due = tx.now + 24h * days_to_report
+  db.visits.insert((kiosk_id, tx.user_id), Visit {
+    errand_id,
+    script,
+    due,
+    status: :open,
+    changed_at: tx.now,
+  })
+}
+
+fn errand_for(db: State, kiosk_id: Str) -> (Text, Script)? {
+  errand_id = try rotation.next_errand(db, kiosk_id)
+  (errand_id, try db.errands.get(errand_id)?.script)
+}
+
+export mutation hand_back(edit db: State, edit tx: Tx, kiosk_id: Text, reason: Reason) {
+  _ = access.visit_to_finish(db, tx, kiosk_id)
+  ending.end_visit(edit db, (kiosk_id, tx.user_id), :handed_back(reason), tx.now)
+}

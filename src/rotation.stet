@@ -1,0 +1,69 @@
+// Which kiosk comes next, and which errand it gets.
+import ./state { State }
+
+// What decides a kiosk's place in the line. `last_checked` is the time of its latest report.
+pub data Standing { kiosk_id: Text, last_checked: Moment? }
+
+// The order as the brief gives it. A kiosk that has never been checked has waited longest.
+spec fn is_more_urgent(one: Standing, other: Standing) -> Bool {
+  match (one.last_checked, other.last_checked) {
+    (_, none) => false
+    (none, some(_)) => true
+    (some(checked), some(other_checked)) => checked < other_checked
+  }
+}
+
+// The lowest goes first.
+fn Standing.rank(self) -> (Bool, Moment) {
+  (@last_checked is not none, @last_checked else Moment.epoch())
+}
+
+pub fn last_checked(db: State, kiosk_id: Str) -> Moment? {
+  latest = db.visits.all_by(it => it.checked).under(kiosk_id).reversed().limit(1).values()
+  latest.first()?.changed_at
+}
+
+fn standing_of(db: State, kiosk_id: Str) -> Standing {
+  Standing { kiosk_id, last_checked: last_checked(db, kiosk_id) }
+}
+
+fn is_free(db: State, kiosk_id: Str) -> Bool {
+  db.kiosks.get(kiosk_id)?.is_in_rotation == true
+    and db.visits.count_by(it => it.open_at_kiosk, kiosk_id) == 0
+}
+
+// Whether this tester could be sent to this kiosk, once it's free.
+pub fn is_new_face(db: State, kiosk_id: Str, tester_id: Str) -> Bool {
+  not db.visits.has((kiosk_id, tester_id))
+}
+
+fn may_get(db: State, kiosk_id: Str, tester_id: Str) -> Bool {
+  is_free(db, kiosk_id) and is_new_face(db, kiosk_id, tester_id)
+}
+
+// In a tie, the kiosk that was added first wins.
+pub fn next_kiosk(db: State, tester_id: Str) -> Text? {
+  claim if result is some(chosen) { may_get(db, chosen, tester_id) }
+
+  // Nobody is turned away while there's a kiosk for them, and none is passed over for a less urgent
+  // one.
+  claim every id: Text {
+    if may_get(db, id, tester_id) {
+      result is some(chosen) and not is_more_urgent(standing_of(db, id), standing_of(db, chosen))
+    }
+  }
+
+  choices = db.kiosks.all().keys().filter(id => may_get(db, id, tester_id))
+  choices.min_by(id => standing_of(db, id).rank())
+}
+
+// Returns the id of the errand that this kiosk has gone longest without. A tie goes to the one that
+// has been handed out least, so that new kiosks don't all get the same.
+pub fn next_errand(db: State, kiosk_id: Str) -> Text? {
+  oldest_first = db.visits.all_by(it => it.checked).under(kiosk_id).values()
+  in_use = db.errands.all().keys().filter(id => db.errands.get(id)?.is_in_use == true)
+  in_use.min_by(id => {
+    last_run = oldest_first.find_last_where(past => past.errand_id == id) else -1
+    (last_run, db.visits.count_by(it => it.errand, id))
+  })
+}
