@@ -2,11 +2,30 @@
 // `Staff` can only be reached by a coordinator or an admin.
 import calls
 import server/backend { Staff, Tx, User }
+import server/private_rows { Private }
+import ./roles
 import ./rows/errand { Errand }
 import ./rows/kiosk { Kiosk }
-import ./roles
-import ./rows/visit { Status, Visit }
+import ./rows/report { Report }
+import ./rows/visit { Status, Visit, VisitKey }
 import ./state { State }
+
+// ## Private rows
+
+// This is how every query looks inside a private row. It returns none if the user may not.
+pub fn open<T>(user: User, stored: Private<T>) -> read T? {
+  from stored
+
+  claim (result is not none) == (stored.owner == user.id or user.role > roles.Role.tester.rank())
+
+  reader_id = if roles.is_coordinator(user.role) { stored.owner } else { user.id }
+  stored.read(private_rows.read_as(reader_id))
+}
+
+pub fn report_of(db: State, user: User, key: VisitKey) -> Report? {
+  stored = try db.reports.get(key)
+  copy try open(user, stored)
+}
 
 // ## Testers
 
@@ -14,6 +33,10 @@ pub fn check_is_tester(tx: Tx) {
   if roles.is_coordinator(tx.role) {
     fail calls.forbidden("Coordinators read the reports, so they can't take assignments.")
   }
+}
+
+pub fn own_visits(db: State, user: User) -> List<(VisitKey, Visit)> {
+  db.visits.all_with_key(it => it.tester, user.id).to_list()
 }
 
 // Returns the visit with its kiosk's id.

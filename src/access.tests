@@ -6,6 +6,7 @@ import ./main { play }
 import ./people { invited }
 import ./samples { add_errand, add_kiosk, assign }
 import ./assignments
+import ./reports
 
 // This fails if a user can see or change what's another's, or use what's only for staff. It finds
 // each export by itself.
@@ -46,6 +47,7 @@ fn set_up_users(name: Str) -> Customer {
   _ = add_errand(admin, "Fee")
   for number in 1..=4 { _ = add_kiosk(admin, "Kiosk {number}") }
   user.send(Server.assignments.hand_back(assign(user).kiosk_id, :closed))
+  user.send(Server.reports.send(assign(user).kiosk_id, [:yes, :no], "{name} saw no poster"))
   _ = assign(user)
 
   Customer {

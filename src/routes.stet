@@ -8,8 +8,10 @@ import ./ending
 import ./errands
 import ./kiosks
 import ./people
+import ./reports
 import ./reset
 import ./state { database }
+import ./visits
 
 // To keep one user from filling the server, add `calls_per_tenant` (`stet doc OVERLOAD`).
 pub fn config() -> http.Config {
@@ -25,7 +27,9 @@ pub fn add(edit router: backend.Router) {
   errands.add_routes(edit router)
   kiosks.add_routes(edit router)
   people.add_routes(edit router)
+  reports.add_routes(edit router)
   reset.add_routes(edit router)
+  visits.add_routes(edit router)
   backend.add_sign_out(edit router, database)
   router.background(() => ending.watch_deadlines())
   router.background(() => account_mail.send_links(database))

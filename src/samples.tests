@@ -3,11 +3,13 @@ import server/scenarios { TestClient }
 import ../share/counties { County }
 import ./account { signed_in }
 import ./assignments { Assignment }
-import ./people { invited }
 import ./errands
 import ./kiosks
+import ./people { invited }
+import ./reports
 import ./rows/errand { ChecklistItem, Script }
 import ./rows/kiosk { KioskDetails }
+import ./rows/report { Verdict }
 
 pub fn kiosk_named(name: Str, number: Int, county: County = :nairobi) -> KioskDetails {
   KioskDetails {
@@ -52,4 +54,11 @@ pub fn assign(visitor: TestClient) -> Assignment {
 
 pub fn is_turned_away(visitor: TestClient) -> Bool {
   visitor.send(Server.assignments.request()) fails e and e.message.starts_with("No kiosk")
+}
+
+// Has a tester ask for an assignment and report on it. Returns the kiosk's name.
+pub fn visit_next(visitor: TestClient, verdicts: [Verdict] = [:yes, :yes]) -> Text {
+  given = assign(visitor)
+  visitor.send(Server.reports.send(given.kiosk_id, verdicts, "I was told KSh 50."))
+  given.kiosk
 }

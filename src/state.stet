@@ -1,24 +1,29 @@
 // What the server saves, and the rules that it follows. Rows are held in memory, and each change is
 // synced to a log on disk before the reply is sent.
 import server/members
+import server/private_rows { Private }
 import server/saved_state
 import server/store
+import ./report_rules
+import ./roles { Role }
 import ./rows/errand { Errand }
 import ./rows/kiosk { Kiosk, KioskDetails, KioskIndexes }
+import ./rows/report { Report }
 import ./rows/visit { Visit, VisitIndexes, VisitKey }
-import ./roles { Role }
 import ./visit_rules
 
 // A form shows the message that follows each `where`.
 pub type UserName = Text
   where not it.is_blank() and it.char_count() <= 100, "Enter a name of up to 100 characters."
 
+// access.stet says who may see these rows.
 pub type State {
   // By user id. Show these to others, and not email addresses.
   pub names: store.Table<Text, UserName> = store.Table(),
   pub kiosks: store.Table<Text, Kiosk, store.InMemory, KioskIndexes> = store.Table(),  // by id
   pub errands: store.Table<Text, Errand> = store.Table(),                              // by id
   pub visits: store.Table<VisitKey, Visit, store.InMemory, VisitIndexes> = store.Table(),
+  pub reports: store.Table<VisitKey, Private<Report>> = store.Table(),  // owned by their testers
 }
 
 pub State is store.Tables
@@ -50,7 +55,7 @@ pub State is saved_state.Stored {
   // nothing is saved. `stet prove` shows that no change can break one that has `proved require`.
   fn rules(before: State, after: State, edit tx: saved_state.Tx) {
     // A new table won't compile until it's listed here. Give it a rule, or write `name: _`.
-    State { names, kiosks, errands, visits: _ } = after
+    State { names, kiosks, errands, visits: _, reports } = after
 
     only_own_name = names.all_changes(before.names, (member_id, _, _) => member_id == tx.user_id)
     tx.guard_rule(
@@ -77,6 +82,16 @@ pub State is saved_state.Stored {
       visit_rules.each_is_asked_for(before, after, tx),
     )
     proved require kept_asked
+
+    kept_fixed =
+      tx.keeps_rule("a report never changes", reports.all_old_rows(before.reports, _ => false))
+    proved require kept_fixed
+
+    kept_author = tx.keeps_rule(
+      "only the tester who holds an assignment reports on it, before its deadline",
+      report_rules.each_is_by_its_tester(before, after, tx),
+    )
+    proved require kept_author
   }
 
   // These are true of all the rows, and a release tests them on the rows that it starts with.

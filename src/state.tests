@@ -1,5 +1,6 @@
 // These tests break each rule in `State.rules` on purpose. The mutations never do, so nothing else
 // would notice if a rule were weakened or removed.
+import ./rows/report { Answer, Verdict }
 import ./rows/visit { Status }
 import ./samples { kiosk_named, script_titled }
 
@@ -29,7 +30,10 @@ fn sample_state() -> State {
 // Returns the name of the rule that this edit breaks, if it's made by `user_id`. Only "wanjiru" is
 // a coordinator.
 fn broken_by(user_id: Str, make_edit: fn(edit State)) -> Text? {
-  before = sample_state()
+  broken_from(sample_state(), user_id, make_edit)
+}
+
+fn broken_from(before: State, user_id: Str, make_edit: fn(edit State)) -> Text? {
   role: Role = if user_id == "wanjiru" { :coordinator } else { :tester }
   var after = copy before, tx = saved_state.fake_tx(user_id, Moment.epoch(), role.rank())
   make_edit(edit after)
@@ -84,4 +88,28 @@ test "a kiosk that's out of the rotation has no open assignment" {
     ..baraka,
     is_in_rotation: false,
   })) == rule
+}
+
+// Saves a report on Baraka that answers one question.
+fn force_report(edit db: State, tester_id: Str, verdict: Verdict, question: Str = "Right fee?") {
+  filled = Report { answers: [Answer { question, verdict }], note: "" }
+  db.reports.put(("baraka", tester_id), Private(tester_id, filled))
+}
+
+test "only the tester who holds an assignment reports on it, before its deadline" {
+  rule = "only the tester who holds an assignment reports on it, before its deadline"
+  expect broken_by("brian", db => force_report(edit db, "brian", :yes)) is none
+  expect broken_by("wanjiru", db => force_report(edit db, "brian", :yes)) == rule
+  expect broken_by("amina", db => force_report(edit db, "amina", :yes)) == rule
+
+  var overdue = sample_state()
+  overdue.visits.put(("baraka", "brian"), Visit { ..visit_that_is(:open), due: Moment.epoch() })
+  expect broken_from(overdue, "brian", db => force_report(edit db, "brian", :yes)) == rule
+}
+
+test "a report never changes" {
+  var reported = sample_state()
+  force_report(edit reported, "brian", :no)
+  expect broken_from(reported, "brian", db => force_report(edit db, "brian", :yes))
+    == "a report never changes"
 }
