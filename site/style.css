@@ -2,12 +2,12 @@
 
 @palette { color: #15703f; gray: warm }
 
-:root { --radius: 0.75rem }
+:root { --radius: 0.75rem; --forest: #0d3b23; --cream: #f4f1e6; --sun: #f2b84b }
 
 /* Signing in */
 .doorway { display: grid; min-height: 100dvh; grid-template-rows: auto 1fr }
-.doorway > aside { display: grid; gap: 1rem; align-content: center; padding: 2rem 1.5rem; background: #0d3b23; color: #f4f1e6 }
-.doorway > aside > svg { width: 3rem; height: 3rem; color: #f2b84b }
+.doorway > aside { display: grid; gap: 1rem; align-content: center; padding: 2rem 1.5rem; background: var(--forest); color: var(--cream) }
+.doorway > aside > svg { width: 3rem; height: 3rem; color: var(--sun) }
 .doorway > aside strong { font-size: clamp(1.75rem, 4vw, 3.25rem); line-height: 1.1; letter-spacing: -0.02em }
 .doorway > aside p { max-width: 28rem; font-size: 1.1rem; opacity: 0.85 }
 .doorway > main { display: grid; gap: 1rem; align-content: center; width: 100%; max-width: 27rem; margin-inline: auto; padding: 1.5rem }
@@ -41,3 +41,37 @@ main { overflow-wrap: break-word }
 .errand-form { max-width: 40rem }
 .checklist-row { display: grid; grid-template-columns: 1fr auto; gap: 0.5rem; width: 100% }
 .checklist-row input { width: 100% }
+
+/* A tester's assignment */
+.ticket { display: grid; gap: 0.5rem; padding: 1.5rem; border-radius: 1.25rem; background: var(--forest); color: var(--cream); overflow-wrap: anywhere }
+.ticket h1 { color: inherit }
+.ticket svg, .ticket .eyebrow { color: var(--sun) }
+.ticket dl { display: flex; flex-wrap: wrap; gap: 0.5rem 2.5rem; margin-top: 0.5rem; padding-top: 1rem; border-top: 1px dashed #fff5 }
+.ticket dt { font-size: 0.8rem; color: inherit; opacity: 0.8 }
+.ticket dd { margin: 0; font-size: 1.15rem; font-weight: 600 }
+.ticket.centered { justify-items: center; gap: 0.75rem; padding-block: 2.5rem; text-align: center }
+.ticket.centered > svg { width: 2.5rem; height: 2.5rem }
+.place { display: flex; gap: 0.5rem }
+.place svg { flex: none; margin-top: 0.2em }
+.sunny { min-height: 3rem; margin-top: 0.5rem; padding-inline: 2rem; border: 0; background: var(--sun); color: var(--forest); font-size: 1rem; font-weight: 700 }
+.eyebrow { color: var(--muted-foreground); font-size: 0.75rem; font-weight: 700; letter-spacing: 0.08em; text-transform: uppercase }
+.brief { display: grid; gap: 0.35rem; font-size: 1rem }
+
+/* Questions and answers */
+.verdict-yes { --verdict: light-dark(#15703f, #6fd49a) }
+.verdict-no { --verdict: light-dark(#b3261e, #ff9a90) }
+.verdict-unsure { --verdict: var(--muted-foreground) }
+.questionnaire { gap: 1.25rem }
+.questionnaire legend { font-size: 1rem }
+.questionnaire > button { width: 100%; min-height: 3rem; font-size: 1rem }
+.questionnaire > small { margin-top: -0.75rem; text-align: center }
+.verdicts { display: grid; grid-template-columns: 1fr 1fr 1.5fr; gap: 0.5rem; width: 100% }
+.verdicts label { display: flex; align-items: center; justify-content: center; min-height: 2.9rem; border: 1px solid var(--input); border-radius: var(--radius); background: var(--card); cursor: pointer }
+.verdicts input { --primary: var(--verdict); margin: 0; accent-color: var(--verdict) }
+.verdicts label:has(:checked) { border-color: var(--verdict); box-shadow: 0 0 0 1px var(--verdict); background: color-mix(in srgb, var(--verdict) 10%, var(--card)); color: var(--verdict); font-weight: 600 }
+.visit > header { display: flex; align-items: start; justify-content: space-between; gap: 1rem }
+.visit .badge { flex: none }
+.answers { display: grid; gap: 0.4rem; margin: 0; padding: 0 }
+.answers li { display: grid; grid-template-columns: auto 1fr auto; gap: 0.6rem; margin: 0 }
+.answers svg { margin-top: 0.2em }
+.answers :is(svg, b) { color: var(--verdict) }

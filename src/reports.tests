@@ -1,9 +1,10 @@
+import test_tabs { css }
 import server/scenarios { move_clock, wait }
+import ./errands
 import ./main { play }
 import ./samples {
   add_errand, add_kiosk, assign, is_turned_away, office_with, script_titled, tester, visit_next,
 }
-import ./errands
 import ./visits
 
 test "a kiosk that's never been checked goes first, and then the longest unchecked" with scenarios {
@@ -76,5 +77,63 @@ test "a report answers the checklist as it was handed out" with scenarios {
       Answer { question: "Right fee?", verdict: :yes },
       Answer { question: "Poster up?", verdict: :unsure },
     ]
+  })
+}
+
+// ## Through the page
+
+test "a tester gets an assignment, reports on it and reads it back" with scenarios, test_tabs {
+  play(() => {
+    (_, tab) = (office_with(["Baraka"]), tester("amina").open_tab("/"))
+    tab.click("Get an assignment")
+    expect tab.texts(css("h1")) == ["Baraka"] and tab.is_visible("At the stage · Nairobi")
+    expect tab.texts(css(".ticket dd")) == ["1001", "4 Mar, 9:00"]
+
+    tab.click("Right fee? No")
+    tab.click("Send report")
+    expect tab.count(css(".field-error")) == 1
+    tab.click("Poster up? Couldn't tell")
+    tab.click("Send report")
+    expect tab.is_visible("You answered no, so say what happened.")
+    tab.type("What happened?", "I was told KSh 50.")
+    tab.reload()
+    tab.click("Send report")
+    expect tab.is_visible("Asante! Your report is in.")
+
+    tab.click("Get an assignment")
+    expect tab.has_text(css("body"), "No kiosk that's new to you is free right now.")
+    tab.click("My visits")
+    expect tab.texts(css(".answers span")) == ["Right fee?", "Poster up?"]
+    expect tab.texts(css(".answers b")) == ["No", "Couldn't tell"]
+    expect tab.is_visible("1 of 2 failed") and tab.is_visible("I was told KSh 50.")
+  })
+}
+
+test "an assignment that's handed back is listed, but isn't counted as a report"
+    with scenarios, test_tabs {
+  play(() => {
+    (_, amina) = (office_with(["Baraka", "Neema"]), tester("amina"))
+    _ = (visit_next(amina), assign(amina))
+    tab = amina.open_tab("/")
+    tab.click("I can't do this one")
+    tab.click("They know me there")
+    tab.click("Hand it back")
+    tab.click("My visits")
+    expect tab.texts(css(".visit h3")) == ["Neema", "Baraka"]
+    expect tab.texts(css(".visit .badge")) == ["Handed back", "Nothing failed"]
+    expect tab.is_visible("They know me there") and tab.has_text(css("hgroup"), "sent 1 report.")
+  })
+}
+
+test "a report is saved once, whatever the network does" with scenarios, test_tabs {
+  play(() => {
+    (_, amina) = (office_with(["Baraka"]), tester("amina"))
+    tab = amina.open_tab("/")
+    for target in ["Get an assignment", "Right fee? Yes", "Poster up? Yes"] { tab.click(target) }
+    tab.set_network(each(:lost_request(1), :lost_reply(1), :repeat(5s)))
+    tab.click("Send report")
+    wait(45s)
+    expect tab.is_visible("Get an assignment") and not tab.has_text(css("body"), "already")
+    expect amina.send(Server.visits.mine()).map(it => it.status) == [:reported]
   })
 }

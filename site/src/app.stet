@@ -2,13 +2,15 @@
 // import that file here.
 import calls { CallError }
 import site
-import ./layout { Doorway, Layout }
 import ./account_screen
+import ./assignment_screen
 import ./errand_editor
 import ./errands_screen
 import ./home_screen
 import ./kiosk_screen
 import ./kiosks_screen
+import ./layout { Doorway, Layout }
+import ./my_visits_screen
 import ./people_screen
 import ./reset_screens
 import ./sign_in { SignInForm }

@@ -31,7 +31,10 @@ pub view Shell(children: view()) in Layout {
     <header>
       <a class="brand" href="/"><Icon name={icons.venetian_mask}/>"Unfamiliar Faces"</a>
       <nav>
-        if @me.role is not :tester {
+        if @me.role is :tester {
+          <NavLink to="assignment"><Icon name={icons.map_pin}/>"Assignment"</NavLink>
+          <NavLink to="my-visits"><Icon name={icons.footprints}/>"My visits"</NavLink>
+        } else {
           <NavLink to="kiosks"><Icon name={icons.store}/>"Kiosks"</NavLink>
           <NavLink to="errands"><Icon name={icons.list_checks}/>"Errands"</NavLink>
           <NavLink to="people"><Icon name={icons.users}/>"People"</NavLink>

@@ -1,0 +1,51 @@
+// How a visit and its report are drawn.
+import icons { Icon }
+import locale
+import ../../src/rows/report { Answer }
+import ../../src/visits { ListedVisit }
+
+pub view VisitCard(visit: ListedVisit, heading: Str) {
+  <article class="card stack visit">
+    <header>
+      <div class="two-lines">
+        <h3>{heading}</h3>
+        <small>"{visit.errand} · {locale.moment_date(visit.changed_at)}"</small>
+      </div>
+      <Outcome visit={visit}/>
+    </header>
+    if not visit.answers.is_empty() {
+      <ul class="answers">
+        for i, answer in visit.answers key i { <AnswerRow answer={answer}/> }
+      </ul>
+    }
+    if not visit.note.is_blank() { <blockquote class="typed">{visit.note}</blockquote> }
+    if visit.status is :handed_back(reason) { <blockquote>{reason.label}</blockquote> }
+  </article>
+}
+
+view AnswerRow(answer: Answer) {
+  <li class="verdict-{answer.verdict.name}">
+    match answer.verdict {
+      :yes => <Icon name={icons.check}/>
+      :no => <Icon name={icons.x}/>
+      :unsure => <Icon name={icons.minus}/>
+    }
+    <span>{answer.question}</span>
+    <b>{answer.verdict.label}</b>
+  </li>
+}
+
+pub view Outcome(visit: ListedVisit) {
+  live failed = visit.answers.count(answer => answer.verdict is :no)
+
+  match visit.status {
+    :open => <span class="badge primary">"Open"</span>
+    :reported if @failed > 0 => <span class="badge danger">
+      "{@failed} of {visit.answers.size} failed"
+    </span>
+    :reported => <span class="badge success">"Nothing failed"</span>
+    :handed_back(_) => <span class="badge">"Handed back"</span>
+    :ran_out => <span class="badge warning">"Ran out of time"</span>
+    :called_off => <span class="badge">"Called off"</span>
+  }
+}
