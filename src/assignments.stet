@@ -43,7 +43,7 @@ export mutation request(edit db: State, edit tx: Tx) {
 
   kiosk_id = rotation.next_kiosk(db, tx.user_id)
     else fail calls.invalid("No kiosk that's new to you is free right now. Try again later.")
-  (errand_id, script) = errand_for(db, kiosk_id) else fail calls.invalid(
+  (errand_id, script) = rotation.next_errand(db, kiosk_id) else fail calls.invalid(
     "There's no errand to run yet. Try again once a coordinator has written one."
   )
   due = tx.now + 24h * days_to_report
@@ -54,11 +54,6 @@ export mutation request(edit db: State, edit tx: Tx) {
     status: :open,
     changed_at: tx.now,
   })
-}
-
-fn errand_for(db: State, kiosk_id: Str) -> (Text, Script)? {
-  errand_id = try rotation.next_errand(db, kiosk_id)
-  (errand_id, try db.errands.get(errand_id)?.script)
 }
 
 export mutation hand_back(edit db: State, edit tx: Tx, kiosk_id: Text, reason: Reason) {

@@ -15,10 +15,16 @@ import server/saved_state
 import ./access
 import ./people
 import ./routes
+import ./second_tries
 import ./state { database }
 
-// Nothing else can look inside a report.
-claim never uses private_rows.read_as except [access.open]
+// Nothing else can look inside a report or a problem.
+claim never uses private_rows.read_as except [
+  access.open,
+  second_tries.weigh,
+  state.State.rules,
+  state.State.invariants,
+]
 
 fn main() {
   system.private_file_modes()  // so that this machine's other users can't read what it saves

@@ -6,6 +6,7 @@ import ./access
 import ./ending
 import ./rows/errand { Script }
 import ./rows/report { Answer, Note, Report, Verdict }
+import ./second_tries
 import ./state { State }
 
 // `verdicts` are in the checklist's order.
@@ -18,8 +19,10 @@ export mutation send(
 ) {
   assigned = access.visit_to_finish(db, tx, kiosk_id)
   filled = fill_in(assigned.script, verdicts, note)
-  db.reports.insert((kiosk_id, tx.user_id), Private(tx.user_id, filled))
-  ending.end_visit(edit db, (kiosk_id, tx.user_id), :reported, tx.now)
+  key = (kiosk_id, tx.user_id)
+  db.reports.insert(key, Private(tx.user_id, filled))
+  ending.end_visit(edit db, key, :reported, tx.now)
+  second_tries.weigh(edit db.problems, key, assigned.errand_id, filled)
 }
 
 fn fill_in(script: Script, verdicts: [Verdict], note: Note) -> Report {

@@ -1,11 +1,14 @@
 // Which kiosk comes next, and which errand it gets.
+import ./rows/errand { Script }
 import ./state { State }
 
 // What decides a kiosk's place in the line. `last_checked` is the time of its latest report.
-pub data Standing { kiosk_id: Text, last_checked: Moment? }
+pub data Standing { kiosk_id: Text, needs_second_try: Bool, last_checked: Moment? }
 
-// The order as the brief gives it. A kiosk that has never been checked has waited longest.
+// Second tries go first, and then the longest unchecked. A kiosk that has never been checked has
+// waited longest.
 spec fn is_more_urgent(one: Standing, other: Standing) -> Bool {
+  if one.needs_second_try != other.needs_second_try { return one.needs_second_try }
   match (one.last_checked, other.last_checked) {
     (_, none) => false
     (none, some(_)) => true
@@ -14,8 +17,8 @@ spec fn is_more_urgent(one: Standing, other: Standing) -> Bool {
 }
 
 // The lowest goes first.
-fn Standing.rank(self) -> (Bool, Moment) {
-  (@last_checked is not none, @last_checked else Moment.epoch())
+fn Standing.rank(self) -> (Bool, Bool, Moment) {
+  (not @needs_second_try, @last_checked is not none, @last_checked else Moment.epoch())
 }
 
 pub fn last_checked(db: State, kiosk_id: Str) -> Moment? {
@@ -24,7 +27,11 @@ pub fn last_checked(db: State, kiosk_id: Str) -> Moment? {
 }
 
 fn standing_of(db: State, kiosk_id: Str) -> Standing {
-  Standing { kiosk_id, last_checked: last_checked(db, kiosk_id) }
+  Standing {
+    kiosk_id,
+    needs_second_try: db.problems.count_by(it => it.suspected_at_kiosk, kiosk_id) > 0,
+    last_checked: last_checked(db, kiosk_id),
+  }
 }
 
 fn is_free(db: State, kiosk_id: Str) -> Bool {
@@ -57,9 +64,21 @@ pub fn next_kiosk(db: State, tester_id: Str) -> Text? {
   choices.min_by(id => standing_of(db, id).rank())
 }
 
+// Returns an errand's id, and its script. A second try repeats the failed visit word for word, even
+// if its errand has since been edited or retired.
+pub fn next_errand(db: State, kiosk_id: Str) -> (Text, Script)? {
+  if db.problems.all_with_key(it => it.suspected_at_kiosk, kiosk_id).keys().first() is some(key) {
+    failed = db.visits.get((kiosk_id, key.1)) else panic("a problem comes from a visit")
+    return (failed.errand_id, failed.script)
+  }
+
+  errand_id = try longest_unused_errand(db, kiosk_id)
+  (errand_id, try db.errands.get(errand_id)?.script)
+}
+
 // Returns the id of the errand that this kiosk has gone longest without. A tie goes to the one that
 // has been handed out least, so that new kiosks don't all get the same.
-pub fn next_errand(db: State, kiosk_id: Str) -> Text? {
+fn longest_unused_errand(db: State, kiosk_id: Str) -> Text? {
   oldest_first = db.visits.all_by(it => it.checked).under(kiosk_id).values()
   in_use = db.errands.all().keys().filter(id => db.errands.get(id)?.is_in_use == true)
   in_use.min_by(id => {

@@ -4,10 +4,12 @@ import server/members
 import server/private_rows { Private }
 import server/saved_state
 import server/store
+import ./problem_rules
 import ./report_rules
 import ./roles { Role }
 import ./rows/errand { Errand }
 import ./rows/kiosk { Kiosk, KioskDetails, KioskIndexes }
+import ./rows/problem { Problems }
 import ./rows/report { Report }
 import ./rows/visit { Visit, VisitIndexes, VisitKey }
 import ./visit_rules
@@ -24,6 +26,7 @@ pub type State {
   pub errands: store.Table<Text, Errand> = store.Table(),                              // by id
   pub visits: store.Table<VisitKey, Visit, store.InMemory, VisitIndexes> = store.Table(),
   pub reports: store.Table<VisitKey, Private<Report>> = store.Table(),  // owned by their testers
+  pub problems: Problems = store.Table(),
 }
 
 pub State is store.Tables
@@ -55,7 +58,7 @@ pub State is saved_state.Stored {
   // nothing is saved. `stet prove` shows that no change can break one that has `proved require`.
   fn rules(before: State, after: State, edit tx: saved_state.Tx) {
     // A new table won't compile until it's listed here. Give it a rule, or write `name: _`.
-    State { names, kiosks, errands, visits: _, reports } = after
+    State { names, kiosks, errands, visits: _, reports, problems: _ } = after
 
     only_own_name = names.all_changes(before.names, (member_id, _, _) => member_id == tx.user_id)
     tx.guard_rule(
@@ -92,6 +95,11 @@ pub State is saved_state.Stored {
       report_rules.each_is_by_its_tester(before, after, tx),
     )
     proved require kept_author
+
+    tx.guard_rule(
+      "no failed item is overlooked",
+      problem_rules.no_failure_is_overlooked(before, after, owner => private_rows.read_as(owner)),
+    )
   }
 
   // These are true of all the rows, and a release tests them on the rows that it starts with.
@@ -113,5 +121,11 @@ pub State is saved_state.Stored {
       visit_rules.open_only_in_rotation(before, after),
     )
     proved require kept_consent
+
+    kept_evidence = checks.keeps_rule(
+      "a problem is confirmed only when two different testers fail the same item on the same errand",
+      problem_rules.each_has_evidence(before, after, owner => private_rows.read_as(owner)),
+    )
+    proved require kept_evidence
   }
 }

@@ -1,5 +1,6 @@
 // These tests break each rule in `State.rules` on purpose. The mutations never do, so nothing else
 // would notice if a rule were weakened or removed.
+import ./rows/problem { coordinators, Problem }
 import ./rows/report { Answer, Verdict }
 import ./rows/visit { Status }
 import ./samples { kiosk_named, script_titled }
@@ -112,4 +113,42 @@ test "a report never changes" {
   force_report(edit reported, "brian", :no)
   expect broken_from(reported, "brian", db => force_report(edit db, "brian", :yes))
     == "a report never changes"
+}
+
+test "no failed item is overlooked" {
+  expect broken_by("brian", db => force_report(edit db, "brian", :no))
+    == "no failed item is overlooked"
+}
+
+// Whether the rules let Amina's doubt about Baraka's fee be confirmed in this tester's name.
+fn may_confirm(before: State, second_tester: Str) -> Bool {
+  confirmed = Problem {
+    errand_id: "fee",
+    question: "Right fee?",
+    finding: :confirmed(second_tester),
+    later_testers: [],
+  }
+
+  broken_from(
+    before,
+    second_tester,
+    db => db.problems.put(("baraka", "amina", 0), Private(coordinators, confirmed)),
+  ) is none
+}
+
+test "a problem is confirmed only when two different testers fail the same item on the same errand" {
+  var db = sample_state()
+  for tester_id in ["amina", "brian"] { force_report(edit db, tester_id, :no) }
+  expect may_confirm(db, "brian")
+  expect not may_confirm(db, "amina") and not may_confirm(db, "chebet")
+
+  witness = each("amina", "brian")
+  match each("verdict", "item", "errand") {
+    "verdict" => force_report(edit db, witness, each(:yes, :unsure))
+    "item" => force_report(edit db, witness, :no, "Poster up?")
+    else =>
+      db.visits.put(("baraka", witness), Visit { ..visit_that_is(:reported), errand_id: "deposit" })
+  }
+
+  expect not may_confirm(db, "brian")
 }
