@@ -69,9 +69,15 @@ main { overflow-wrap: break-word }
 .verdicts label { display: flex; align-items: center; justify-content: center; min-height: 2.9rem; border: 1px solid var(--input); border-radius: var(--radius); background: var(--card); cursor: pointer }
 .verdicts input { --primary: var(--verdict); margin: 0; accent-color: var(--verdict) }
 .verdicts label:has(:checked) { border-color: var(--verdict); box-shadow: 0 0 0 1px var(--verdict); background: color-mix(in srgb, var(--verdict) 10%, var(--card)); color: var(--verdict); font-weight: 600 }
-.visit > header { display: flex; align-items: start; justify-content: space-between; gap: 1rem }
-.visit .badge { flex: none }
+:is(.visit, .problem) > header { display: flex; align-items: start; justify-content: space-between; gap: 1rem }
+:is(.visit, .problem) .badge { flex: none }
 .answers { display: grid; gap: 0.4rem; margin: 0; padding: 0 }
 .answers li { display: grid; grid-template-columns: auto 1fr auto; gap: 0.6rem; margin: 0 }
 .answers svg { margin-top: 0.2em }
 .answers :is(svg, b) { color: var(--verdict) }
+
+/* Problems */
+.witnesses { display: grid; grid-template-columns: repeat(auto-fit, minmax(min(100%, 18rem), 1fr)); gap: 0.75rem; margin: 0; padding: 0 }
+.witnesses li { display: grid; gap: 0.35rem; align-content: start; margin: 0; padding: 0.75rem 1rem; border-radius: var(--radius); background: color-mix(in srgb, var(--verdict) 7%, var(--card)); overflow-wrap: anywhere }
+.witnesses svg { color: var(--verdict) }
+.witnesses .awaited { place-content: center; border: 1px dashed var(--input); color: var(--muted-foreground); text-align: center }

@@ -6,6 +6,7 @@ import server/private_rows { Private }
 import ./roles
 import ./rows/errand { Errand }
 import ./rows/kiosk { Kiosk }
+import ./rows/problem { Problem, ProblemKey, Stage }
 import ./rows/report { Report }
 import ./rows/visit { Status, Visit, VisitKey }
 import ./state { State }
@@ -76,4 +77,18 @@ pub fn errands(db: State, _: Staff) -> List<(Text, Errand)> { db.errands.all().t
 
 pub fn errand_with_id(db: State, _: Staff, id: Str) -> Errand {
   db.errands.get(id) else fail calls.not_found("There's no such errand.")
+}
+
+pub fn problem_at(db: State, staff: Staff, key: ProblemKey) -> Problem {
+  stored = db.problems.get(key) else fail calls.not_found("There's no such problem.")
+  copy (open(User.of_staff(staff), stored) else panic("a coordinator may open any row"))
+}
+
+pub fn count_problems(db: State, _: Staff, stage: Stage) -> Int {
+  db.problems.all_by(it => it.stage).under(stage.name).count()
+}
+
+// Those that reached the stage last come first.
+pub fn problem_keys(db: State, _: Staff, stage: Stage, limit: Int) -> List<ProblemKey> {
+  db.problems.all_by(it => it.stage).under(stage.name).reversed().limit(limit).keys()
 }

@@ -18,14 +18,14 @@ export mutation send(
   note: Note,
 ) {
   assigned = access.visit_to_finish(db, tx, kiosk_id)
-  filled = fill_in(assigned.script, verdicts, note)
+  filled = fill_in(assigned.script, verdicts, note, tx.now)
   key = (kiosk_id, tx.user_id)
   db.reports.insert(key, Private(tx.user_id, filled))
   ending.end_visit(edit db, key, :reported, tx.now)
   second_tries.weigh(edit db.problems, key, assigned.errand_id, filled)
 }
 
-fn fill_in(script: Script, verdicts: [Verdict], note: Note) -> Report {
+fn fill_in(script: Script, verdicts: [Verdict], note: Note, sent_at: Moment) -> Report {
   if verdicts.size != script.checklist.size { fail calls.invalid("Answer every question.") }
 
   // Such a report would send the kiosk to the back of the line with nothing checked.
@@ -42,5 +42,5 @@ fn fill_in(script: Script, verdicts: [Verdict], note: Note) -> Report {
     verdict: verdicts[i],
   })
 
-  Report { answers, note }
+  Report { answers, note, sent_at }
 }

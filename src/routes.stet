@@ -8,6 +8,7 @@ import ./ending
 import ./errands
 import ./kiosks
 import ./people
+import ./problems
 import ./reports
 import ./reset
 import ./state { database }
@@ -27,6 +28,7 @@ pub fn add(edit router: backend.Router) {
   errands.add_routes(edit router)
   kiosks.add_routes(edit router)
   people.add_routes(edit router)
+  problems.add_routes(edit router)
   reports.add_routes(edit router)
   reset.add_routes(edit router)
   visits.add_routes(edit router)

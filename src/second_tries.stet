@@ -45,6 +45,7 @@ fn answered(known: Problem, tester_id: Str, sent: Report) -> Problem {
     else => {}
   }
 
+  if next.finding != known.finding { next.changed_at = sent.sent_at }
   next
 }
 
@@ -68,6 +69,7 @@ fn raise_new_problems(
         question: answer.question,
         finding: :suspected,
         later_testers: [],
+        changed_at: sent.sent_at,
       }
 
       problems.insert((kiosk_id, tester_id, place), Private(reader.owner, raised))

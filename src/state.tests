@@ -93,7 +93,7 @@ test "a kiosk that's out of the rotation has no open assignment" {
 
 // Saves a report on Baraka that answers one question.
 fn force_report(edit db: State, tester_id: Str, verdict: Verdict, question: Str = "Right fee?") {
-  filled = Report { answers: [Answer { question, verdict }], note: "" }
+  filled = Report { answers: [Answer { question, verdict }], note: "", sent_at: Moment.epoch() }
   db.reports.put(("baraka", tester_id), Private(tester_id, filled))
 }
 
@@ -127,6 +127,7 @@ fn may_confirm(before: State, second_tester: Str) -> Bool {
     question: "Right fee?",
     finding: :confirmed(second_tester),
     later_testers: [],
+    changed_at: Moment.epoch(),
   }
 
   broken_from(

@@ -12,6 +12,7 @@ import ./kiosks_screen
 import ./layout { Doorway, Layout }
 import ./my_visits_screen
 import ./people_screen
+import ./problems_screen
 import ./reset_screens
 import ./sign_in { SignInForm }
 

@@ -11,23 +11,48 @@ pub const coordinators: Text = "coordinators"
 // What the second try found.
 pub type Finding = suspected | not_repeated(second_tester: Text) | confirmed(second_tester: Text)
 
+pub type Remedy = Text
+  where not it.is_blank() and it.char_count() <= 500, "Say what was done, in up to 500 characters."
+
+pub data Resolution { coordinator_id: Text, remedy: Remedy }
+
 pub data Problem {
   errand_id: Text,
   question: Text,
   finding: Finding,
   later_testers: List<Text>,  // who failed it after it was confirmed
+  resolution: Resolution? = none,
+  changed_at: Moment,  // when it reached its stage
+}
+
+pub table Stage | label: Str {
+  confirmed     | "Confirmed"
+  suspected     | "Awaiting second try"
+  not_repeated  | "Not repeated"
+  resolved      | "Resolved"
+}
+
+pub fn Problem.stage(self) -> Stage {
+  match @finding {
+    :suspected => :suspected
+    :not_repeated(_) => :not_repeated
+    :confirmed(_) => if @resolution is none { :confirmed } else { :resolved }
+  }
 }
 
 // While a problem is live, another failure of its item adds to it, and doesn't raise a new one.
-pub fn Problem.is_live(self) -> Bool { @finding is not :not_repeated(_) }
+pub fn Problem.is_live(self) -> Bool { @stage() is :suspected | :confirmed }
 
-pub data ProblemIndexes { suspected_at_kiosk: store.Index<Text> }
+pub data ProblemIndexes {
+  suspected_at_kiosk: store.Index<Text>,
+  stage: store.Index<(Text, Moment)>,
+}
 
 pub ProblemIndexes is store.Indexes<ProblemKey, Private<Problem>> {
   fn add_keys(edit self, key: ProblemKey, stored: Private<Problem>) {
-    if stored.read_for_index(@suspected_at_kiosk).finding is :suspected {
-      @suspected_at_kiosk.add(key.0)
-    }
+    saved = stored.read_for_index(@stage)
+    @stage.add((saved.stage().name, saved.changed_at))
+    if saved.finding is :suspected { @suspected_at_kiosk.add(key.0) }
   }
 }
 

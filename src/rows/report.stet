@@ -11,7 +11,7 @@ pub type Note = Text where it.char_count() <= 1_000, "Keep it to 1,000 character
 
 pub data Answer { question: Text, verdict: Verdict }
 
-pub data Report { answers: List<Answer>, note: Note }
+pub data Report { answers: List<Answer>, note: Note, sent_at: Moment }
 
 pub fn Report.says(self, question: Str, verdict: Verdict) -> Bool {
   @answers.has(Answer { question, verdict })

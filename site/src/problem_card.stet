@@ -1,0 +1,85 @@
+// One problem, with what each tester said of it.
+import calls
+import icons { Icon }
+import locale
+import widgets/dialog
+import widgets/toasts
+import ../../src/problems { ListedProblem, Witness }
+import ../../src/rows/problem { Stage }
+
+table tone(stage: Stage) -> Literal {
+  :confirmed    => "danger"
+  :suspected    => "warning"
+  :not_repeated => "muted"
+  :resolved     => "success"
+}
+
+pub view ProblemCard(listed: ListedProblem) {
+  <article class="card stack problem">
+    <header>
+      <div class="two-lines">
+        <h3>{listed.question}</h3>
+        <small>
+          <a href="/kiosks/{listed.reference.kiosk_id}">{listed.kiosk}</a>" · {listed.errand}"
+        </small>
+      </div>
+      <span class="badge {tone(listed.stage)}">{listed.stage.label}</span>
+    </header>
+    <ol class="witnesses">
+      for i, witness in listed.witnesses key i { <Testimony witness={witness}/> }
+      if listed.stage is :suspected {
+        <li class="awaited">"Waiting for a different tester to run the same errand."</li>
+      }
+    </ol>
+    if listed.fix is some(fix) {
+      <p class="fix typed">
+        <b>"{fix.coordinator}, {locale.moment_date(listed.changed_at)}: "</b>{fix.remedy}
+      </p>
+    }
+    if listed.stage is :confirmed { <ResolveButton listed={listed}/> }
+  </article>
+}
+
+view Testimony(witness: Witness) {
+  <li class={if witness.has_failed { "verdict-no" } else { "verdict-yes" }}>
+    <div class="row">
+      <Icon name={if witness.has_failed { icons.circle_x } else { icons.circle_check }}/>
+      <b>"{witness.tester} said {if witness.has_failed { "no" } else { "yes" }}"</b>
+      <small class="muted end">{locale.moment_date(witness.sent_at)}</small>
+    </div>
+    if not witness.note.is_blank() { <p class="typed">{witness.note}</p> }
+  </li>
+}
+
+view ResolveButton(listed: ListedProblem) {
+  live decision = calls.deciding_on(listed.reference)
+  var is_asking = false
+
+  <div>
+    <button aria-label="Resolve “{listed.question}” at {listed.kiosk}" on.click={@is_asking = true}>
+      <Icon name={icons.check}/>"Resolve"
+    </button>
+  </div>
+  if @is_asking {
+    <dialog.Dialog aria-label="Resolve this problem" on.close={@is_asking = false}>
+      <form
+        on.submit={
+          await Server.problems.resolve(@decision.seen, form)
+          toasts.show("The problem is resolved.", kind: :success)
+        }
+      >
+        <h2>"Resolve at {listed.kiosk}"</h2>
+        <p class="muted">
+          "If “{listed.question}” fails again, it takes two new testers to confirm it."
+        </p>
+        <div>
+          <label>"What was done?" <textarea name="remedy" required autofocus></textarea></label>
+        </div>
+        <footer>
+          <button type="button" on.click={@is_asking = false}>"Cancel"</button>
+          <button class="primary">"Mark as resolved"</button>
+        </footer>
+      </form>
+    </dialog.Dialog>
+  }
+}

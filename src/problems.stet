@@ -1,0 +1,118 @@
+// The problems that testers have found, for coordinators to read and resolve.
+import calls { Seen }
+import server/backend { Staff, Tx, User }
+import server/private_rows { Private }
+import ./access
+import ./account
+import ./rows/problem { coordinators, Problem, ProblemKey, Remedy, Resolution, Stage }
+import ./state { State }
+
+// What a coordinator resolves. If another tester has failed it since, they should read that first.
+pub data ProblemRef { kiosk_id: Text, first_tester: Text, place: Int, witness_count: Int }
+
+pub data Witness { tester: Text, has_failed: Bool, note: Text, sent_at: Moment }
+pub data Fix { coordinator: Text, remedy: Text }
+
+pub data ListedProblem {
+  id: Text,
+  reference: ProblemRef,
+  kiosk: Text,
+  errand: Text,
+  question: Text,
+  stage: Stage,
+  changed_at: Moment,
+  witnesses: List<Witness>,
+  fix: Fix?,
+}
+
+// `counts` has one for each Stage, in order.
+pub data ProblemPage {
+  problems: List<ListedProblem>,
+  counts: List<Int>,
+  page: Size,
+  page_count: Size,
+}
+
+const page_size = 20
+
+// A page that's past the end, as after its last problem is resolved, gives the last one.
+export query list(staff: Staff, db: State, stage: Stage, wanted_page: Int) -> ProblemPage {
+  page_count = max(1, access.count_problems(db, staff, stage).ceil_div(page_size))
+  page = wanted_page.clamp(1, page_count)
+  keys = access.problem_keys(db, staff, stage, page * page_size)
+  ProblemPage {
+    problems: keys[(page - 1) * page_size..].map(key => listed(db, staff, key)),
+    counts: Stage.all.map(it => access.count_problems(db, staff, it)),
+    page,
+    page_count,
+  }
+}
+
+export mutation resolve(
+  staff: Staff,
+  edit db: State,
+  edit tx: Tx,
+  seen: Seen<ProblemRef>,
+  remedy: Remedy,
+) {
+  key: ProblemKey = (seen.value.kiosk_id, seen.value.first_tester, seen.value.place)
+  saved = access.problem_at(db, staff, key)
+  if saved.stage() is :resolved { fail calls.invalid("That has already been resolved.") }
+  if saved.stage() is not :confirmed {
+    fail calls.invalid("Only a confirmed problem can be resolved.")
+  }
+
+  seen.check_unchanged(
+    reference_to(key, saved),
+    message: "Another tester has just failed this item. Read their report first.",
+  )
+
+  resolution = Resolution { coordinator_id: tx.user_id, remedy }
+  db.problems.put(key, Private(coordinators, Problem { ..saved, resolution, changed_at: tx.now }))
+}
+
+fn listed(db: State, staff: Staff, key: ProblemKey) -> ListedProblem {
+  (kiosk_id, first_tester, place) = key
+  saved = access.problem_at(db, staff, key)
+  ListedProblem {
+    id: "{kiosk_id}-{first_tester}-{place}",
+    reference: reference_to(key, saved),
+    kiosk: db.kiosk_details(kiosk_id).name,
+    errand: db.visits.get((kiosk_id, first_tester))?.script.title
+      else panic("a problem comes from a visit"),
+    question: saved.question,
+    stage: saved.stage(),
+    changed_at: saved.changed_at,
+    witnesses: witness_ids(key, saved).map(id => witness(db, staff, kiosk_id, id, saved.question)),
+    fix: saved.resolution.map(it => Fix {
+      coordinator: account.name_of(db, it.coordinator_id),
+      remedy: it.remedy,
+    }),
+  }
+}
+
+fn reference_to(key: ProblemKey, saved: Problem) -> ProblemRef {
+  ProblemRef {
+    kiosk_id: key.0,
+    first_tester: key.1,
+    place: key.2,
+    witness_count: witness_ids(key, saved).size,
+  }
+}
+
+fn witness_ids(key: ProblemKey, saved: Problem) -> List<Text> {
+  var ids: List<Text> = [key.1]
+  if saved.finding is :confirmed(second) | :not_repeated(second) { ids.push(second) }
+  ids + saved.later_testers
+}
+
+fn witness(db: State, staff: Staff, kiosk_id: Str, tester_id: Str, question: Str) -> Witness {
+  sent = access.report_of(db, User.of_staff(staff), (kiosk_id, tester_id))
+    else panic("a witness has reported")
+  Witness {
+    tester: account.name_of(db, tester_id),
+    has_failed: sent.says(question, :no),
+    note: sent.note,
+    sent_at: sent.sent_at,
+  }
+}
