@@ -19,6 +19,12 @@ pub fn call_off_at_kiosk(edit db: State, kiosk_id: Str, now: Moment) {
   }
 }
 
+pub fn call_off_for_tester(edit db: State, tester_id: Str, now: Moment) {
+  for key in db.visits.all_with_key(it => it.open_for_tester, tester_id).keys() {
+    end_visit(edit db, key, :called_off, now)
+  }
+}
+
 // Ends each assignment when it's due, until the server stops.
 pub fn watch_deadlines() {
   jobs.when_due(database, db => db.visits.times(it => it.deadline), run_out)

@@ -5,6 +5,7 @@ import ./main { play }
 import ./people
 import ./reset
 import ./roles { Role }
+import ./samples { assign, office_with, tester }
 
 // Returns someone whom the admin has invited, and their account's id.
 pub fn invited(name: Str, role: Role = :tester) -> (TestClient, Text) {
@@ -19,23 +20,43 @@ fn id_of(staff: TestClient, name: Str) -> Text {
   copy (everyone.first_where(it => it.email == "{name}@example.com") else panic("not listed")).id
 }
 
-test "an admin invites someone as a coordinator, demotes them, and disables them"
-    with scenarios, test_tabs {
+test "an admin invites someone, promotes them, and disables them" with scenarios, test_tabs {
   play(() => {
-    (office, since) = (signed_in("admin").open_tab("/account"), checkpoint())
-    office.click("People")
+    (office, since) = (signed_in("admin").open_tab("/people"), checkpoint())
+    office.click("Invite someone")
     office.type("Their name", "ann")
     office.type("Their email", "ann@example.com")
-    office.type("Their role", "coordinator")
     office.click("Invite")
     anonymous().send(Server.reset.set_password(mailed_code("ann", since), "a-password"))
 
     ann = signed_in("ann")
-    expect ann.send(Server.people.list()).size == 2
-    office.click("Make ann@example.com tester")
     expect ann.send(Server.people.list()) fails e and e.kind is :forbidden
-    office.click("Disable ann@example.com")
+    for target in ["Change ann@example.com", "Make coordinator", "Promote"] { office.click(target) }
+    expect ann.send(Server.people.list()).size == 2
+    for target in ["Change ann@example.com", "Disable", "Disable them"] { office.click(target) }
     expect ann.send(Server.people.list()) fails e and e.kind is :signed_out
+  })
+}
+
+test "someone who could read the reports never becomes a tester" with scenarios {
+  play(() => {
+    (office, (ann, ann_id)) = (signed_in("admin"), invited("ann", each(:coordinator, :admin)))
+    expect office.send(Server.people.set_role(ann_id, :tester)) fails e
+      and e.message.contains("can't become a tester")
+    expect office.send(Server.people.invite("ann", "ann@example.com", :tester)) fails _
+    office.send(Server.people.set_role(ann_id, :coordinator))
+    expect ann.send(Server.account.me()).role is :coordinator
+  })
+}
+
+test "disabling or promoting a tester frees their kiosk" with scenarios {
+  play(() => {
+    (office, (amina, id)) = (office_with(["Baraka"]), invited("amina"))
+    _ = assign(amina)
+    office.send(
+      each(Server.people.set_disabled(id, true), Server.people.set_role(id, :coordinator))
+    )
+    expect assign(tester("brian")).kiosk == "Baraka"
   })
 }
 

@@ -1,77 +1,76 @@
-// The staff's list of accounts. For anyone else the query is refused, and they get the error page.
+// The coordinators' table of accounts.
+import avatar { Avatar }
+import fields
+import icons { Icon }
+import extra/data_table { DataTable }
 import ../../src/account
 import ../../src/people { Person }
-import ../../src/roles { Role }
-import ./layout { Field, Shell }
+import ./layout { Shell }
+import ./people_forms { InviteDialog, PersonMenu, role_label }
+
+data PersonRow { id: Text, name: Text, email: Text, role: Text, status: Text }
+
+PersonRow is fields.Fields
+
+fn PersonRow.new(person: Person) -> PersonRow {
+  PersonRow {
+    id: person.id,
+    name: person.name,
+    email: person.email,
+    role: role_label(person.role),
+    status: if person.is_disabled {
+      "Disabled"
+    } else if person.is_invited {
+      "Invited"
+    } else {
+      "Active"
+    },
+  }
+}
 
 view PeopleScreen() at "/people" in Shell {
   live everyone = await Server.people.list()
   live me = await Server.account.me()
-  live is_admin = @me.role is :admin
+  live columns = [
+    data_table.column("name", "Name", also_shows: ["email"]),
+    data_table.column("role", "Role", filter: true),
+    data_table.column("status", "Status", filter: true),
+    data_table.actions_column("Actions"),
+  ]
+  live table = data_table.table(
+    @everyone.map(it => PersonRow(it)),
+    row => row.id,
+    @columns,
+    default_sort: "name",
+  )
+  var is_inviting = false
 
   <title>"People"</title>
-  <h1>"People"</h1>
-  <ul class="list">
-    for person in @everyone { <PersonRow person={person} is_admin={@is_admin}/> }
-  </ul>
-  <h2>"Invite someone"</h2>
-  <form
-    class="card"
-    on.submit={
-      await Server.people.invite(form)
-      form.reset()
-    }
-  >
-    <Field label="Their name" name="name" required autocomplete="off"/>
-    <Field label="Their email" name="email" type="email" required autocomplete="off"/>
-    <label>
-      "Their role"
-      <select name="role">
-        for role in Role.all.filter(it => @is_admin or it is :tester) key role {
-          <option value={role}>{role.name}</option>
+  <header>
+    <hgroup>
+      <h1>"People"</h1>
+      <p>"A tester visits each kiosk only once, so keep inviting new faces."</p>
+    </hgroup>
+    <button class="primary" on.click={@is_inviting = true}>
+      <Icon name={icons.user_plus}/>"Invite someone"
+    </button>
+  </header>
+  <DataTable table={@table} label="People">
+    view cell(row, field) {
+      match field {
+        "name" => <div class="person">
+          <Avatar name={row.name}/>
+          <div class="two-lines"><span>{row.name}</span><small>{row.email}</small></div>
+        </div>
+        "actions" => if @everyone.first_where(it => it.id == row.id) is some(person)
+            and person.may_change {
+          <PersonMenu person={person} is_admin={@me.role is :admin}/>
         }
-      </select>
-    </label>
-    if @is_admin {
-      <p class="muted">"An admin can demote or disable any other admin, including you."</p>
-    }
-    <button class="primary">"Invite"</button>
-  </form>
-}
-
-view PersonRow(person: Person, is_admin: Bool) {
-  <li tabindex="-1">
-    <div>
-      "{person.name} ({person.email})"
-      <small>
-        {person.role.name}
-        if person.is_invited { ", invited" }
-      </small>
-    </div>
-    if person.may_change {
-      for role in Role.all.filter(it => is_admin and it != person.role) key role {
-        <button
-          aria-label="Make {person.email} {role.name}"
-          on.click={await Server.people.set_role(person.id, role)}
-        >
-          "Make {role.name}"
-        </button>
-      }
-      verb = if person.is_disabled { "Enable" } else { "Disable" }
-      <button
-        aria-label="{verb} {person.email}"
-        on.click={await Server.people.set_disabled(person.id, not person.is_disabled)}
-      >
-        {verb}
-      </button>
-      if person.is_invited {
-        <button
-          aria-label="Delete {person.email}"
-          on.click={await Server.people.withdraw(person.id)}
-        >
-          "Delete"
-        </button>
+        else => "{@table.cell_text(row, field)}"
       }
     }
-  </li>
+  </DataTable>
+  if @is_inviting {
+    <InviteDialog is_admin={@me.role is :admin} on.close={@is_inviting = false}/>
+  }
 }
