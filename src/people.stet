@@ -4,10 +4,11 @@
 //
 // Nothing here sets a password or an address, since whoever can do that can sign in as anyone, and
 // read what's private to them. People choose their own passwords, by a link that's mailed to them.
-import calls
+import calls { Edit }
 import server/backend { After, Staff, Tx }
 import server/members
 import server/password_reset
+import ../share/counties { County }
 import ./account { UserName }
 import ./account_mail
 import ./ending
@@ -34,6 +35,7 @@ pub data Person {
   is_invited: Bool,
   is_disabled: Bool,
   may_change: Bool,
+  counties: List<County>,
 }
 
 export query list(staff: Staff) -> List<Person> {
@@ -42,6 +44,7 @@ export query list(staff: Staff) -> List<Person> {
     name: account.name_of(database.state(), member.id),
     email: member.name,
     role: roles.with_rank(member.role),
+    counties: database.state().tester_counties.get(member.id) else [],
     is_invited: member.invited,
     is_disabled: member.disabled,
     may_change: member.role < staff.role
@@ -72,6 +75,7 @@ Invitation is backend.Change {
 export mutation withdraw(staff: Staff, edit db: State, edit tx: Tx, id: Text) {
   members.withdraw_invitation(edit tx, id, members.as_staff(staff), database)
   db.names.remove(id)
+  db.tester_counties.remove(id)
 }
 
 export mutation set_role(staff: Staff, edit db: State, edit tx: Tx, id: Text, role: Role) {
@@ -98,4 +102,18 @@ export mutation set_disabled(
   } else {
     members.enable(edit tx, id, members.as_staff(staff), database)
   }
+}
+
+// With no counties, the tester goes anywhere.
+export mutation set_counties(
+  _: Staff,
+  edit db: State,
+  id: Text,
+  change: Edit<List<County>>,
+) -> List<County> {
+  if not db.names.has(id) { fail calls.not_found("There's no such person.") }
+  wanted = change.over(db.tester_counties.get(id) else [])
+  counties = County.all.filter(county => wanted.has(county))
+  db.tester_counties.put(id, counties)
+  counties
 }

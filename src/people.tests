@@ -5,7 +5,7 @@ import ./main { play }
 import ./people
 import ./reset
 import ./roles { Role }
-import ./samples { assign, office_with, tester }
+import ./samples { add_kiosk, assign, is_turned_away, office_with, tester, visit_next }
 
 // Returns someone whom the admin has invited, and their account's id.
 pub fn invited(name: Str, role: Role = :tester) -> (TestClient, Text) {
@@ -77,5 +77,21 @@ test "an admin can disable another, even the first, but not themselves" with sce
     ann.send(Server.people.set_disabled(id_of(ann, "admin"), true))
     expect first.send(Server.people.list()) fails e and e.kind is :signed_out
     expect ann.send(Server.people.set_disabled(ann_id, true)) fails e and e.kind is :forbidden
+  })
+}
+
+test "a tester who is limited to a county is only sent there" with scenarios, test_tabs {
+  play(() => {
+    (office, amina) = (office_with(["Baraka"]), tester("amina"))
+    _ = add_kiosk(office, "Pwani", :mombasa)
+    tab = office.open_tab("/people")
+    expect tab.is_visible("Anywhere")
+    tab.click("Change amina@example.com")
+    tab.click("Choose counties")
+    tab.type("Their counties", "momb")
+    tab.click("Mombasa")
+    tab.click("Save")
+    expect tab.is_visible("Mombasa") and not tab.is_visible("Anywhere")
+    expect visit_next(amina) == "Pwani" and is_turned_away(amina)
   })
 }

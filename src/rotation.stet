@@ -40,17 +40,23 @@ fn is_free(db: State, kiosk_id: Str) -> Bool {
 }
 
 // Whether this tester could be sent to this kiosk, once it's free.
-pub fn is_new_face(db: State, kiosk_id: Str, tester_id: Str) -> Bool {
-  not db.visits.has((kiosk_id, tester_id))
+pub fn could_visit(db: State, kiosk_id: Str, tester_id: Str) -> Bool {
+  counties = db.tester_counties.get(tester_id) else []
+  is_in_reach =
+    counties.is_empty() or (db.kiosks.get(kiosk_id) is some(it) and counties.has(it.details.county))
+  is_in_reach and not db.visits.has((kiosk_id, tester_id))
 }
 
 fn may_get(db: State, kiosk_id: Str, tester_id: Str) -> Bool {
-  is_free(db, kiosk_id) and is_new_face(db, kiosk_id, tester_id)
+  is_free(db, kiosk_id) and could_visit(db, kiosk_id, tester_id)
 }
 
 // In a tie, the kiosk that was added first wins.
 pub fn next_kiosk(db: State, tester_id: Str) -> Text? {
   claim if result is some(chosen) { may_get(db, chosen, tester_id) }
+
+  // Whatever `may_get` says, no kiosk sees a face that it has seen before.
+  claim if result is some(chosen) { db.visits.row((chosen, tester_id)) is none }
 
   // Nobody is turned away while there's a kiosk for them, and none is passed over for a less urgent
   // one.

@@ -4,6 +4,7 @@ import server/members
 import server/private_rows { Private }
 import server/saved_state
 import server/store
+import ../share/counties { County }
 import ./problem_rules
 import ./report_rules
 import ./roles { Role }
@@ -22,6 +23,8 @@ pub type UserName = Text
 pub type State {
   // By user id. Show these to others, and not email addresses.
   pub names: store.Table<Text, UserName> = store.Table(),
+  // By user id. A tester who has none goes anywhere.
+  pub tester_counties: store.Table<Text, List<County>> = store.Table(),
   pub kiosks: store.Table<Text, Kiosk, store.InMemory, KioskIndexes> = store.Table(),  // by id
   pub errands: store.Table<Text, Errand> = store.Table(),                              // by id
   pub visits: store.Table<VisitKey, Visit, store.InMemory, VisitIndexes> = store.Table(),
@@ -58,7 +61,7 @@ pub State is saved_state.Stored {
   // nothing is saved. `stet prove` shows that no change can break one that has `proved require`.
   fn rules(before: State, after: State, edit tx: saved_state.Tx) {
     // A new table won't compile until it's listed here. Give it a rule, or write `name: _`.
-    State { names, kiosks, errands, visits: _, reports, problems: _ } = after
+    State { names, tester_counties, kiosks, errands, visits: _, reports, problems: _ } = after
 
     only_own_name = names.all_changes(before.names, (member_id, _, _) => member_id == tx.user_id)
     tx.guard_rule(
@@ -68,8 +71,9 @@ pub State is saved_state.Stored {
 
     is_setup_unchanged = kiosks.all_changes(before.kiosks, (_, _, _) => false)
       and errands.all_changes(before.errands, (_, _, _) => false)
+      and tester_counties.all_changes(before.tester_counties, (_, _, _) => false)
     kept_editors = tx.keeps_rule(
-      "only a coordinator can change a kiosk or an errand",
+      "only a coordinator can change a kiosk, an errand or a tester's counties",
       is_setup_unchanged or roles.is_coordinator(tx.role),
     )
     proved require kept_editors

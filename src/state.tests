@@ -47,7 +47,10 @@ test "only a coordinator can set someone else's name" {
   expect broken_by("brian", db => db.names.put("amina", "Amina")) is not none
 }
 
-test "only a coordinator can change a kiosk or an errand" {
+test "only a coordinator can change a kiosk, an errand or a tester's counties" {
+  expect broken_by("wanjiru", db => db.tester_counties.put("amina", [:lamu])) is none
+  expect broken_by("amina", db => db.tester_counties.put("amina", [:lamu])) is not none
+
   renamed = Kiosk { ..baraka, details: kiosk_named("Pwani", 1001) }
   expect broken_by("wanjiru", db => db.kiosks.put("baraka", renamed)) is none
   expect broken_by("amina", db => db.kiosks.put("baraka", renamed)) is not none

@@ -5,6 +5,7 @@ import widgets/menus { Menu, MenuItem }
 import widgets/toasts
 import ../../src/people { Person }
 import ../../src/roles { Role }
+import ./counties_dialog { CountiesDialog }
 import ./layout { Field }
 
 pub table role_label(role: Role) -> Str {
@@ -50,6 +51,8 @@ pub view InviteDialog(is_admin: Bool, on.close) {
 }
 
 pub view PersonMenu(person: Person, is_admin: Bool) {
+  var is_choosing_counties = false
+
   action give_role(role: Role) {
     skip if running
 
@@ -76,6 +79,9 @@ pub view PersonMenu(person: Person, is_admin: Bool) {
 
   <Menu class="ghost icon" aria-label="Change {person.email}">
     view label() { <Icon name={icons.ellipsis}/> }
+    if person.role is :tester {
+      <MenuItem on.click={@is_choosing_counties = true}>"Choose counties"</MenuItem>
+    }
     for role in [Role.coordinator, :admin] if is_admin and role != person.role {
       <MenuItem on.click={give_role(role)}>"Make {role.name}"</MenuItem>
     }
@@ -88,4 +94,7 @@ pub view PersonMenu(person: Person, is_admin: Bool) {
       <MenuItem on.click={await Server.people.withdraw(person.id)}>"Withdraw invitation"</MenuItem>
     }
   </Menu>
+  if @is_choosing_counties {
+    <CountiesDialog person={person} on.close={@is_choosing_counties = false}/>
+  }
 }

@@ -8,7 +8,7 @@ import ../../src/people { Person }
 import ./layout { Shell }
 import ./people_forms { InviteDialog, PersonMenu, role_label }
 
-data PersonRow { id: Text, name: Text, email: Text, role: Text, status: Text }
+data PersonRow { id: Text, name: Text, email: Text, role: Text, status: Text, counties: Text }
 
 PersonRow is fields.Fields
 
@@ -18,6 +18,7 @@ fn PersonRow.new(person: Person) -> PersonRow {
     name: person.name,
     email: person.email,
     role: role_label(person.role),
+    counties: reach(person),
     status: if person.is_disabled {
       "Disabled"
     } else if person.is_invited {
@@ -28,6 +29,15 @@ fn PersonRow.new(person: Person) -> PersonRow {
   }
 }
 
+fn reach(person: Person) -> Text {
+  if person.role is not :tester { return "" }
+  if person.counties.is_empty() {
+    "Anywhere"
+  } else {
+    person.counties.map(it => Text(it.label)).join(", ")
+  }
+}
+
 view PeopleScreen() at "/people" in Shell {
   live everyone = await Server.people.list()
   live me = await Server.account.me()
@@ -35,6 +45,7 @@ view PeopleScreen() at "/people" in Shell {
     data_table.column("name", "Name", also_shows: ["email"]),
     data_table.column("role", "Role", filter: true),
     data_table.column("status", "Status", filter: true),
+    data_table.column("counties", "Counties", cell_class: "wrap"),
     data_table.actions_column("Actions"),
   ]
   live table = data_table.table(
