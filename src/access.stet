@@ -92,3 +92,11 @@ pub fn count_problems(db: State, _: Staff, stage: Stage) -> Int {
 pub fn problem_keys(db: State, _: Staff, stage: Stage, limit: Int) -> List<ProblemKey> {
   db.problems.all_by(it => it.stage).under(stage.name).reversed().limit(limit).keys()
 }
+
+pub fn problem_keys_at(db: State, _: Staff, kiosk_id: Str) -> List<ProblemKey> {
+  db.problems.all().under(kiosk_id).keys()
+}
+
+pub fn visits_at(db: State, _: Staff, kiosk_id: Str) -> List<(VisitKey, Visit)> {
+  db.visits.all().under(kiosk_id).to_list()
+}

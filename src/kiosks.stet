@@ -3,22 +3,21 @@
 import calls { Edit, Seen }
 import server/backend { Staff, Tx }
 import ./access
+import ./coverage { ListedKiosk }
 import ./ending
 import ./rows/kiosk { Kiosk, KioskDetails }
-import ./state { State }
+import ./state { database, State }
 
-pub data ListedKiosk { key id: Text, details: KioskDetails, is_in_rotation: Bool }
-
-fn listed(id: Str, saved: Kiosk) -> ListedKiosk {
-  ListedKiosk { id, details: saved.details, is_in_rotation: saved.is_in_rotation }
+// This and `one` read the accounts too, so they can't take `db`.
+export query list(staff: Staff) -> List<ListedKiosk> {
+  db = database.state()
+  testers = coverage.roster(db)
+  access.kiosks(db, staff).map(((id, saved)) => coverage.of_kiosk(db, staff, testers, id, saved))
 }
 
-export query list(staff: Staff, db: State) -> List<ListedKiosk> {
-  access.kiosks(db, staff).map(((id, saved)) => listed(id, saved))
-}
-
-export query one(staff: Staff, db: State, id: Text) -> ListedKiosk {
-  listed(id, access.kiosk_with_id(db, staff, id))
+export query one(staff: Staff, id: Text) -> ListedKiosk {
+  db = database.state()
+  coverage.of_kiosk(db, staff, coverage.roster(db), id, access.kiosk_with_id(db, staff, id))
 }
 
 export mutation add(

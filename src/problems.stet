@@ -48,6 +48,12 @@ export query list(staff: Staff, db: State, stage: Stage, wanted_page: Int) -> Pr
   }
 }
 
+// Those that need attention come first.
+export query at_kiosk(staff: Staff, db: State, kiosk_id: Text) -> List<ListedProblem> {
+  found = access.problem_keys_at(db, staff, kiosk_id).map(key => listed(db, staff, key))
+  found.sorted_by(it => (Int(it.stage), -it.changed_at.ms()))
+}
+
 export mutation resolve(
   staff: Staff,
   edit db: State,

@@ -1,9 +1,10 @@
 // Which kiosk comes next, and which errand it gets.
 import ./rows/errand { Script }
 import ./state { State }
+import ../share/counties
 
 // What decides a kiosk's place in the line. `last_checked` is the time of its latest report.
-pub data Standing { kiosk_id: Text, needs_second_try: Bool, last_checked: Moment? }
+data Standing { needs_second_try: Bool, last_checked: Moment? }
 
 // Second tries go first, and then the longest unchecked. A kiosk that has never been checked has
 // waited longest.
@@ -26,29 +27,32 @@ pub fn last_checked(db: State, kiosk_id: Str) -> Moment? {
   latest.first()?.changed_at
 }
 
+pub fn needs_second_try(db: State, kiosk_id: Str) -> Bool {
+  db.problems.count_by(it => it.suspected_at_kiosk, kiosk_id) > 0
+}
+
+pub fn is_assigned(db: State, kiosk_id: Str) -> Bool {
+  db.visits.count_by(it => it.open_at_kiosk, kiosk_id) > 0
+}
+
+pub fn goes_to(db: State, tester_id: Str, county: counties.County) -> Bool {
+  counties = db.tester_counties.get(tester_id) else []
+  counties.is_empty() or counties.has(county)
+}
+
 fn standing_of(db: State, kiosk_id: Str) -> Standing {
   Standing {
-    kiosk_id,
-    needs_second_try: db.problems.count_by(it => it.suspected_at_kiosk, kiosk_id) > 0,
+    needs_second_try: needs_second_try(db, kiosk_id),
     last_checked: last_checked(db, kiosk_id),
   }
 }
 
-fn is_free(db: State, kiosk_id: Str) -> Bool {
-  db.kiosks.get(kiosk_id)?.is_in_rotation == true
-    and db.visits.count_by(it => it.open_at_kiosk, kiosk_id) == 0
-}
-
-// Whether this tester could be sent to this kiosk, once it's free.
-pub fn could_visit(db: State, kiosk_id: Str, tester_id: Str) -> Bool {
-  counties = db.tester_counties.get(tester_id) else []
-  is_in_reach =
-    counties.is_empty() or (db.kiosks.get(kiosk_id) is some(it) and counties.has(it.details.county))
-  is_in_reach and not db.visits.has((kiosk_id, tester_id))
-}
-
 fn may_get(db: State, kiosk_id: Str, tester_id: Str) -> Bool {
-  is_free(db, kiosk_id) and could_visit(db, kiosk_id, tester_id)
+  db.kiosks.get(kiosk_id) is some(saved)
+    and saved.is_in_rotation
+    and goes_to(db, tester_id, saved.details.county)
+    and not is_assigned(db, kiosk_id)
+    and not db.visits.has((kiosk_id, tester_id))
 }
 
 // In a tie, the kiosk that was added first wins.

@@ -1,7 +1,9 @@
-// Visits and their reports, as people read them.
-import server/backend { User }
+// Visits and their reports, as people read them. A coordinator can also call one off.
+import calls
+import server/backend { Staff, Tx, User }
 import ./access
 import ./account
+import ./ending
 import ./rows/report { Answer }
 import ./rows/visit { Status, Visit, VisitKey }
 import ./state { State }
@@ -42,4 +44,18 @@ fn newest_first(db: State, user: User, rows: [(VisitKey, Visit)]) -> List<Listed
 
 export query mine(user: User, db: State) -> List<ListedVisit> {
   newest_first(db, user, access.own_visits(db, user))
+}
+
+export query at_kiosk(staff: Staff, db: State, kiosk_id: Text) -> List<ListedVisit> {
+  newest_first(db, User.of_staff(staff), access.visits_at(db, staff, kiosk_id))
+}
+
+// Naming the tester keeps a screen that's out of date from calling off the next one's visit.
+export mutation call_off(_: Staff, edit db: State, edit tx: Tx, kiosk_id: Text, tester_id: Text) {
+  key = (kiosk_id, tester_id)
+  if db.visits.get(key)?.status is not some(:open) {
+    fail calls.invalid("That assignment has already ended.")
+  }
+
+  ending.end_visit(edit db, key, :called_off, tx.now)
 }

@@ -3,7 +3,8 @@ import editing { Draft }
 import widgets/dialog
 import widgets/toasts
 import ../../share/counties { County }
-import ../../src/kiosks { ListedKiosk }
+import ../../src/coverage { ListedKiosk }
+import ../../src/kiosks
 import ../../src/rows/kiosk { KioskDetails }
 import ./layout { Field }
 

@@ -2,12 +2,20 @@
 import calls
 import icons { Icon }
 import widgets/dialog
-import ../../src/kiosks { ListedKiosk }
+import ../../src/coverage { ListedKiosk }
+import ../../src/kiosks
+import ../../src/problems
+import ../../src/visits
 import ./kiosk_forms { EditKioskDialog }
+import ./kiosk_parts { LastChecked }
 import ./layout { Shell }
+import ./problem_card { ProblemCard }
+import ./visit_card { CallOffButton, VisitCard }
 
 view KioskScreen(id: Text) at "/kiosks/{id}" in Shell {
   live kiosk = await Server.kiosks.one(id)
+  live found = await Server.problems.at_kiosk(id)
+  live history = await Server.visits.at_kiosk(id)
   live details = @kiosk.details
   var is_editing = false
 
@@ -23,9 +31,31 @@ view KioskScreen(id: Text) at "/kiosks/{id}" in Shell {
       <RotationButton kiosk={@kiosk}/>
     </div>
   </header>
-  if not @kiosk.is_in_rotation {
+  if @kiosk.progress is :taken_out {
     <p class="alert warning">"This kiosk is out of the rotation, so nobody is sent here."</p>
   }
+  <dl class="stats">
+    <div><dt>"Status"</dt><dd>{@kiosk.progress.label}</dd></div>
+    <div><dt>"Last checked"</dt><dd><LastChecked at={@kiosk.last_checked}/></dd></div>
+    <div><dt>"Confirmed problems"</dt><dd>"{@kiosk.confirmed_problems}"</dd></div>
+    <div><dt>"New faces left"</dt><dd>"{@kiosk.new_faces}"</dd></div>
+  </dl>
+  <div class="columns halves">
+    <section>
+      <h2>"Problems"</h2>
+      if @found.is_empty() { <p class="empty">"Nothing has failed here."</p> }
+      for listed in @found key listed.id { <ProblemCard listed={listed}/> }
+    </section>
+    <section>
+      <h2>"Visits"</h2>
+      if @history.is_empty() { <p class="empty">"Nobody has been sent here yet."</p> }
+      for visit in @history key visit.tester_id {
+        <VisitCard visit={visit} heading={visit.tester}>
+          if visit.status is :open { <div><CallOffButton visit={visit}/></div> }
+        </VisitCard>
+      }
+    </section>
+  </div>
   if @is_editing {
     <EditKioskDialog listed={@kiosk} on.close={@is_editing = false}/>
   }
@@ -53,7 +83,7 @@ view RotationButton(kiosk: ListedKiosk) {
     }
   }
 
-  if kiosk.is_in_rotation {
+  if kiosk.progress is not :taken_out {
     <button on.click={await take_out()}><Icon name={icons.pause}/>"Take out of rotation"</button>
   } else {
     <button class="primary" on.click={await put_back()}>

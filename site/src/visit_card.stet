@@ -1,10 +1,11 @@
 // How a visit and its report are drawn.
 import icons { Icon }
 import locale
+import widgets/dialog
 import ../../src/rows/report { Answer }
 import ../../src/visits { ListedVisit }
 
-pub view VisitCard(visit: ListedVisit, heading: Str) {
+pub view VisitCard(visit: ListedVisit, heading: Str, children: view()) {
   <article class="card stack visit">
     <header>
       <div class="two-lines">
@@ -20,6 +21,7 @@ pub view VisitCard(visit: ListedVisit, heading: Str) {
     }
     if not visit.note.is_blank() { <blockquote class="typed">{visit.note}</blockquote> }
     if visit.status is :handed_back(reason) { <blockquote>{reason.label}</blockquote> }
+    children()
   </article>
 }
 
@@ -48,4 +50,26 @@ pub view Outcome(visit: ListedVisit) {
     :ran_out => <span class="badge warning">"Ran out of time"</span>
     :called_off => <span class="badge">"Called off"</span>
   }
+}
+
+pub view CallOffButton(visit: ListedVisit) {
+  fn call_off() {
+    detail = "{visit.kiosk} goes to another tester, and {visit.tester} won't be given it again."
+    if await dialog.confirm(
+      "Call off this visit?",
+      detail: detail,
+      accept: "Call it off",
+      is_destructive: true,
+    ) {
+      await Server.visits.call_off(visit.kiosk_id, visit.tester_id)
+    }
+  }
+
+  <button
+    class="small"
+    aria-label="Call off the visit to {visit.kiosk}"
+    on.click={await call_off()}
+  >
+    "Call off"
+  </button>
 }
