@@ -83,3 +83,19 @@ main { overflow-wrap: break-word }
 .witnesses li { display: grid; gap: 0.35rem; align-content: start; margin: 0; padding: 0.75rem 1rem; border-radius: var(--radius); background: color-mix(in srgb, var(--verdict) 7%, var(--card)); overflow-wrap: anywhere }
 .witnesses svg { color: var(--verdict) }
 .witnesses .awaited { place-content: center; border: 1px dashed var(--input); color: var(--muted-foreground); text-align: center }
+
+/* The overview */
+.stats a { text-decoration: none }
+.stats a:not(.danger), .two-lines > a { color: inherit }
+.two-lines > a:not(:hover) { text-decoration: none }
+.band-week { --band: light-dark(#15703f, #4cbb7f) }
+.band-month { --band: light-dark(#8cc7a1, #2c6b47) }
+.band-older { --band: var(--sun) }
+.band-unchecked { --band: light-dark(#cfcac0, #5c584f) }
+.bar { display: flex; gap: 3px; height: 1.5rem; overflow: hidden; border-radius: 0.5rem }
+.bar > div { background: var(--band) }
+.legend { display: flex; flex-wrap: wrap; gap: 0.4rem 1.75rem; padding: 0; list-style: none }
+.legend li { margin: 0 }
+.legend li::before { content: ""; display: inline-block; width: 0.7rem; height: 0.7rem; margin-inline-end: 0.5rem; border-radius: 3px; background: var(--band) }
+.place-in-line { width: 1.5rem; color: var(--muted-foreground); font-size: 1.15rem; font-weight: 600; text-align: center }
+#open-visits .list { max-height: 22rem; overflow-y: auto }

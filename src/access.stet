@@ -100,3 +100,11 @@ pub fn problem_keys_at(db: State, _: Staff, kiosk_id: Str) -> List<ProblemKey> {
 pub fn visits_at(db: State, _: Staff, kiosk_id: Str) -> List<(VisitKey, Visit)> {
   db.visits.all().under(kiosk_id).to_list()
 }
+
+pub fn open_visits(db: State, _: Staff) -> List<(VisitKey, Visit)> {
+  db.visits.all_by(it => it.open_at_kiosk).to_list()
+}
+
+pub fn last_ended_visits(db: State, _: Staff, limit: Int) -> List<(VisitKey, Visit)> {
+  db.visits.all_by(it => it.ended).reversed().limit(limit).to_list()
+}

@@ -1,7 +1,7 @@
 // Which kiosk comes next, and which errand it gets.
+import ../share/counties { County }
 import ./rows/errand { Script }
 import ./state { State }
-import ../share/counties
 
 // What decides a kiosk's place in the line. `last_checked` is the time of its latest report.
 data Standing { needs_second_try: Bool, last_checked: Moment? }
@@ -35,7 +35,7 @@ pub fn is_assigned(db: State, kiosk_id: Str) -> Bool {
   db.visits.count_by(it => it.open_at_kiosk, kiosk_id) > 0
 }
 
-pub fn goes_to(db: State, tester_id: Str, county: counties.County) -> Bool {
+pub fn goes_to(db: State, tester_id: Str, county: County) -> Bool {
   counties = db.tester_counties.get(tester_id) else []
   counties.is_empty() or counties.has(county)
 }
@@ -72,6 +72,14 @@ pub fn next_kiosk(db: State, tester_id: Str) -> Text? {
 
   choices = db.kiosks.all().keys().filter(id => may_get(db, id, tester_id))
   choices.min_by(id => standing_of(db, id).rank())
+}
+
+// The free kiosks, in the order that someone who had been nowhere would get them.
+pub fn line(db: State) -> List<Text> {
+  free = db.kiosks.all()
+    .to_list()
+    .filter(((id, saved)) => saved.is_in_rotation and not is_assigned(db, id))
+  free.map(((id, _)) => (standing_of(db, id).rank(), id)).sorted().map(((_, id)) => id)
 }
 
 // Returns an errand's id, and its script. A second try repeats the failed visit word for word, even

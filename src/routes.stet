@@ -7,6 +7,7 @@ import ./assignments
 import ./ending
 import ./errands
 import ./kiosks
+import ./overview
 import ./people
 import ./problems
 import ./reports
@@ -27,6 +28,7 @@ pub fn add(edit router: backend.Router) {
   assignments.add_routes(edit router)
   errands.add_routes(edit router)
   kiosks.add_routes(edit router)
+  overview.add_routes(edit router)
   people.add_routes(edit router)
   problems.add_routes(edit router)
   reports.add_routes(edit router)

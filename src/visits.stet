@@ -50,6 +50,15 @@ export query at_kiosk(staff: Staff, db: State, kiosk_id: Text) -> List<ListedVis
   newest_first(db, User.of_staff(staff), access.visits_at(db, staff, kiosk_id))
 }
 
+// The one that's due soonest comes first.
+export query open(staff: Staff, db: State) -> List<ListedVisit> {
+  newest_first(db, User.of_staff(staff), access.open_visits(db, staff)).reversed()
+}
+
+export query latest(staff: Staff, db: State) -> List<ListedVisit> {
+  newest_first(db, User.of_staff(staff), access.last_ended_visits(db, staff, 8))
+}
+
 // Naming the tester keeps a screen that's out of date from calling off the next one's visit.
 export mutation call_off(_: Staff, edit db: State, edit tx: Tx, kiosk_id: Text, tester_id: Text) {
   key = (kiosk_id, tester_id)

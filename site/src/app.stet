@@ -11,6 +11,7 @@ import ./kiosk_screen
 import ./kiosks_screen
 import ./layout { Doorway, Layout }
 import ./my_visits_screen
+import ./overview_screen
 import ./people_screen
 import ./problems_screen
 import ./reset_screens

@@ -7,7 +7,7 @@ view HomeScreen() at "/" in Shell {
   live me = await Server.account.me()
 
   task go_on {
-    if @me.role is :tester { router.replace("/assignment") } else { router.replace("/kiosks") }
+    if @me.role is :tester { router.replace("/assignment") } else { router.replace("/overview") }
   }
 
   <title>"Unfamiliar Faces"</title>

@@ -35,6 +35,7 @@ pub view Shell(children: view()) in Layout {
           <NavLink to="assignment"><Icon name={icons.map_pin}/>"Assignment"</NavLink>
           <NavLink to="my-visits"><Icon name={icons.footprints}/>"My visits"</NavLink>
         } else {
+          <NavLink to="overview"><Icon name={icons.gauge}/>"Overview"</NavLink>
           <NavLink to="problems"><Icon name={icons.triangle_alert}/>"Problems"</NavLink>
           <NavLink to="kiosks"><Icon name={icons.store}/>"Kiosks"</NavLink>
           <NavLink to="errands"><Icon name={icons.list_checks}/>"Errands"</NavLink>

@@ -30,6 +30,7 @@ pub data VisitIndexes {
   open_at_kiosk: store.Index<Text>,
   open_for_tester: store.Index<Text>,
   checked: store.Index<(Text, Moment)>,  // a kiosk's id, and when it was reported on
+  ended: store.Index<Moment>,
   deadline: store.Due,
 }
 
@@ -43,6 +44,8 @@ pub VisitIndexes is store.Indexes<VisitKey, Visit> {
       @open_at_kiosk.add(kiosk_id)
       @open_for_tester.add(tester_id)
       @deadline.add(visit.due)
+    } else {
+      @ended.add(visit.changed_at)
     }
   }
 }
