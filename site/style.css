@@ -28,6 +28,8 @@
 
 /* Small parts */
 main { overflow-wrap: break-word }
+main.narrow { max-width: 40rem }
+dialog { text-align: start }
 .typed { white-space: pre-line }
 .cards { display: grid; grid-template-columns: repeat(auto-fill, minmax(min(100%, 26rem), 1fr)); gap: 1rem }
 .person { display: flex; align-items: center; gap: 0.75rem }
@@ -39,13 +41,14 @@ main { overflow-wrap: break-word }
 
 /* Errands */
 .errand { display: flex; flex-direction: column; gap: 0.75rem }
-.errand > footer { margin-top: auto }
+.card.errand > footer { margin-top: auto }
 .errand-form { max-width: 40rem }
 .checklist-row { display: grid; grid-template-columns: 1fr auto; gap: 0.5rem; width: 100% }
 .checklist-row input { width: 100% }
 
 /* A tester's assignment */
 .ticket { display: grid; gap: 0.5rem; padding: 1.5rem; border-radius: 1.25rem; background: var(--forest); color: var(--cream); overflow-wrap: anywhere }
+:is(.ticket, .brief, .two-lines, .errand) > * { margin: 0 }
 .ticket h1 { color: inherit }
 .ticket svg, .ticket .eyebrow { color: var(--sun) }
 .ticket dl { display: flex; flex-wrap: wrap; gap: 0.5rem 2.5rem; margin-top: 0.5rem; padding-top: 1rem; border-top: 1px dashed #fff5 }
@@ -57,21 +60,25 @@ main { overflow-wrap: break-word }
 .place svg { flex: none; margin-top: 0.2em }
 .sunny { min-height: 3rem; margin-top: 0.5rem; padding-inline: 2rem; border: 0; background: var(--sun); color: var(--forest); font-size: 1rem; font-weight: 700 }
 .eyebrow { color: var(--muted-foreground); font-size: 0.75rem; font-weight: 700; letter-spacing: 0.08em; text-transform: uppercase }
-.brief { display: grid; gap: 0.35rem; font-size: 1rem }
+.tips small { white-space: normal }
+.hand-back { width: 100% }
+.brief { display: grid; gap: 0.35rem; margin-block: 1.5rem; font-size: 1rem }
 
 /* Questions and answers */
 .verdict-yes { --verdict: light-dark(#15703f, #6fd49a) }
 .verdict-no { --verdict: light-dark(#b3261e, #ff9a90) }
 .verdict-unsure { --verdict: var(--muted-foreground) }
-.questionnaire { gap: 1.25rem }
-.questionnaire legend { font-size: 1rem }
+.questionnaire { gap: 1.25rem; max-width: none }
+.questionnaire legend { font-size: 1rem; font-weight: 600 }
 .questionnaire > button { width: 100%; min-height: 3rem; font-size: 1rem }
 .questionnaire > small { margin-top: -0.75rem; text-align: center }
 .verdicts { display: grid; grid-template-columns: 1fr 1fr 1.5fr; gap: 0.5rem; width: 100% }
 .verdicts label { display: flex; align-items: center; justify-content: center; min-height: 2.9rem; border: 1px solid var(--input); border-radius: var(--radius); background: var(--card); cursor: pointer }
-.verdicts input { --primary: var(--verdict); margin: 0; accent-color: var(--verdict) }
+.verdicts input { margin: 0 }
+.verdicts input:checked { border-color: var(--verdict); background-color: var(--verdict) }
 .verdicts label:has(:checked) { border-color: var(--verdict); box-shadow: 0 0 0 1px var(--verdict); background: color-mix(in srgb, var(--verdict) 10%, var(--card)); color: var(--verdict); font-weight: 600 }
-:is(.visit, .problem) > header { display: flex; align-items: start; justify-content: space-between; gap: 1rem }
+:is(.visit, .problem) > header { display: flex; align-items: start; flex-wrap: nowrap; justify-content: space-between; gap: 1rem; margin: 0 }
+.visit blockquote { padding-inline-start: 0.75rem; border-inline-start: 3px solid var(--border) }
 :is(.visit, .problem) .badge { flex: none }
 .answers { display: grid; gap: 0.4rem; margin: 0; padding: 0 }
 .answers li { display: grid; grid-template-columns: auto 1fr auto; gap: 0.6rem; margin: 0 }

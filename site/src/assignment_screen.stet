@@ -72,7 +72,7 @@ view OpenAssignment(assignment: Assignment) {
     <p class="typed">{assignment.script.brief}</p>
   </div>
   <ReportForm assignment={assignment}/>
-  <button class="ghost" on.click={@is_handing_back = true}>"I can't do this one"</button>
+  <button class="hand-back" on.click={@is_handing_back = true}>"I can't do this one"</button>
   if @is_handing_back {
     <HandBackDialog assignment={assignment} on.close={@is_handing_back = false}/>
   }

@@ -5,7 +5,7 @@ import ../../src/coverage { Progress }
 table tone(progress: Progress) -> Literal {
   :waiting    => "muted"
   :second_try => "warning"
-  :assigned   => "hue-2"
+  :assigned   => "primary"
   :taken_out  => "muted"
 }
 

@@ -41,7 +41,7 @@ pub view Outcome(visit: ListedVisit) {
   live failed = visit.answers.count(answer => answer.verdict is :no)
 
   match visit.status {
-    :open => <span class="badge primary">"Open"</span>
+    :open => <span class="badge hue-1">"Open"</span>
     :reported if @failed > 0 => <span class="badge danger">
       "{@failed} of {visit.answers.size} failed"
     </span>
