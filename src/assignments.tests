@@ -1,4 +1,5 @@
 import tasks
+import test_tabs
 import server/scenarios { anonymous, kill, start, wait }
 import ./account { signed_in }
 import ./main { play }
@@ -95,5 +96,20 @@ test "taking a kiosk out calls off its assignment, and nobody goes until it's ba
       Server.kiosks.put_back(id, calls.Seen.of(office.send(Server.kiosks.one(id)).details))
     )
     expect assign(brian).kiosk == "Baraka"
+  })
+}
+
+test "a tester is told why their assignment has gone" with scenarios, test_tabs {
+  play(() => {
+    (office, amina) = (office_with(["Baraka", "Neema"]), tester("amina"))
+    (id, tab) = (assign(amina).kiosk_id, amina.open_tab("/"))
+    office.send(Server.kiosks.take_out(id))
+    wait(2s)
+    expect tab.is_visible("Your visit to Baraka was called off, so please don't go.")
+
+    tab.click("Get an assignment")
+    tab.close()
+    wait(73h)
+    expect amina.open_tab("/").is_visible("Your time to visit Neema ran out, so please don't go.")
   })
 }

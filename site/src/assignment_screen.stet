@@ -6,17 +6,29 @@ import widgets/toasts
 import ../../share/limits { days_to_report }
 import ../../src/assignments { Assignment }
 import ../../src/rows/visit { Reason }
+import ../../src/visits { ListedVisit }
 import ./layout { Shell }
 import ./report_form { ReportForm }
 
 view AssignmentScreen() at "/assignment" in Shell {
   live current = await Server.assignments.current()
+  live mine = await Server.visits.mine()
 
   <title>"Your assignment"</title>
   if @current is some(assignment) {
     <OpenAssignment key={assignment.kiosk_id} assignment={assignment}/>
   } else {
+    if @mine.first() is some(last) { <WhyItEnded visit={last}/> }
     <Invitation/>
+  }
+}
+
+// A tester may be on their way to a kiosk when their assignment ends.
+view WhyItEnded(visit: ListedVisit) {
+  if visit.status is :called_off {
+    <p class="alert warning" role="status">"Your visit to {visit.kiosk} was called off, so please don't go."</p>
+  } else if visit.status is :ran_out {
+    <p class="alert warning" role="status">"Your time to visit {visit.kiosk} ran out, so please don't go."</p>
   }
 }
 
