@@ -5,3 +5,6 @@ pub const max_checklist_items = 8
 
 // After this, the kiosk goes to someone else.
 pub const days_to_report = 3
+
+// How far back an errand's failures are counted.
+pub const days_in_tally = 30

@@ -42,6 +42,7 @@ dialog { text-align: start }
 /* Errands */
 .errand { display: flex; flex-direction: column; gap: 0.75rem }
 .card.errand > footer { margin-top: auto }
+.errand .badge { flex: none }
 .errand-form { max-width: 40rem }
 .checklist-row { display: grid; grid-template-columns: 1fr auto; gap: 0.5rem; width: 100% }
 .checklist-row input { width: 100% }

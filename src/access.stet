@@ -108,3 +108,7 @@ pub fn open_visits(db: State, _: Staff) -> List<(VisitKey, Visit)> {
 pub fn last_ended_visits(db: State, _: Staff, limit: Int) -> List<(VisitKey, Visit)> {
   db.visits.all_by(it => it.ended).reversed().limit(limit).to_list()
 }
+
+pub fn visits_ended_since(db: State, _: Staff, since: Moment) -> List<(VisitKey, Visit)> {
+  db.visits.all_by(it => it.ended).from(since).to_list()
+}

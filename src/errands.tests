@@ -1,8 +1,8 @@
 import test_tabs { css }
-import server/scenarios
+import server/scenarios { day, wait }
 import ./account { signed_in }
 import ./main { play }
-import ./samples { add_errand, script_titled }
+import ./samples { add_errand, office_with, script_titled, tester, visit_next }
 
 test "a coordinator writes an errand, edits it and retires it" with scenarios, test_tabs {
   play(() => {
@@ -40,5 +40,18 @@ test "an edit from a screen that's out of date doesn't undo another" with scenar
     expect office.send(Server.errands.update(id, Edit.of(seen, script_titled("Charge")))) fails e
       and e.code == "changed_elsewhere"
     expect office.send(Server.errands.script_of(id)).title == "Tariff"
+  })
+}
+
+test "each item shows how often it has failed lately, on its own errand" with scenarios, test_tabs {
+  play(() => {
+    (_, amina) = (office_with(["A", "B", "C", "D"]), tester("amina"))
+    _ = visit_next(amina, [:no, :no])
+    wait(day * 31)
+    (office, again) = (signed_in("admin"), signed_in("amina"))
+    _ = (visit_next(again, [:no, :unsure]), visit_next(again), visit_next(again))
+    _ = add_errand(office, "Deposit")
+    expect office.open_tab("/errands").texts(css("li .badge"))
+      == ["Failed 1 of 3", "Failed 0 of 2", "No answers", "No answers"]
   })
 }

@@ -1,6 +1,7 @@
 // The coordinators' list of errands.
 import icons { Icon }
-import ../../src/errands { ListedErrand }
+import ../../share/limits { days_in_tally }
+import ../../src/errands { ListedErrand, Tally }
 import ./layout { Shell }
 
 view ErrandsScreen() at "/errands" in Shell {
@@ -10,7 +11,7 @@ view ErrandsScreen() at "/errands" in Shell {
   <header>
     <hgroup>
       <h1>"Errands"</h1>
-      <p>"Each kiosk gets the errand that it has gone longest without."</p>
+      <p>"Each kiosk gets the errand that it has gone longest without. Failures are counted over the last {days_in_tally} days."</p>
     </hgroup>
     <a class="button primary" href="/errands/new"><Icon name={icons.plus}/>"Write an errand"</a>
   </header>
@@ -33,7 +34,7 @@ view ErrandCard(errand: ListedErrand) {
     </div>
     <p class="muted typed">{errand.script.brief}</p>
     <ol class="list">
-      for item in errand.script.checklist { <li><div>{item.question}</div></li> }
+      for i, item in errand.script.checklist { <li><div>{item.question}</div><Failures tally={errand.tallies[i]}/></li> }
     </ol>
     <footer class="row">
       <a class="button small" href="/errands/{errand.id}/edit" aria-label="Edit {@title}">"Edit"</a>
@@ -46,4 +47,10 @@ view ErrandCard(errand: ListedErrand) {
       </button>
     </footer>
   </article>
+}
+
+view Failures(tally: Tally) {
+  if tally.answered == 0 { <span class="badge">"No answers"</span> } else {
+    <span class="badge" class.danger={tally.failed > 0} class.success={tally.failed == 0}>"Failed {tally.failed} of {tally.answered}"</span>
+  }
 }
