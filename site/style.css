@@ -34,6 +34,7 @@ dialog { text-align: start }
 .cards { display: grid; grid-template-columns: repeat(auto-fill, minmax(min(100%, 26rem), 1fr)); gap: 1rem }
 .person { display: flex; align-items: center; gap: 0.75rem }
 .halves { --column-width: 22rem }
+.pasted { min-height: 8rem; max-height: 40vh }
 .pair { display: grid; grid-template-columns: 1fr 1fr; gap: 1rem }
 .two-lines { display: grid; min-width: 0 }
 .two-lines > :first-child { font-weight: 600 }

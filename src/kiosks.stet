@@ -5,6 +5,7 @@ import server/backend { Staff, Tx }
 import ./access
 import ./coverage { ListedKiosk }
 import ./ending
+import ./pasted_kiosks { PastedRows }
 import ./rows/kiosk { Kiosk, KioskDetails }
 import ./state { database, State }
 
@@ -27,17 +28,35 @@ export mutation add(
   details: KioskDetails,
   owner_agreed: Bool,
 ) -> Text {
-  if not owner_agreed {
-    fail calls.invalid(
-      "A kiosk can only be added once its owner has agreed.",
-      field: "owner_agreed",
-    )
-  }
-
+  check_agreed(owner_agreed)
   id = tx.new_id()
   check_number_is_free(db, id, details)
   db.kiosks.insert(id, Kiosk { details, is_in_rotation: true })
   id
+}
+
+// Returns how many were added.
+export mutation add_many(
+  _: Staff,
+  edit db: State,
+  edit tx: Tx,
+  rows: PastedRows,
+  owner_agreed: Bool,
+) -> Int {
+  check_agreed(owner_agreed)
+  pasted = pasted_kiosks.read(rows)
+  for details in pasted {
+    if db.kiosks.find(it => it.agent_number, details.agent_number) is some((_, other)) {
+      fail calls.invalid(
+        "{details.name} has the same number as {other.details.name}, so none were added.",
+        field: "rows",
+      )
+    }
+
+    db.kiosks.insert(tx.new_id(), Kiosk { details, is_in_rotation: true })
+  }
+
+  pasted.size
 }
 
 export mutation update(
@@ -65,6 +84,15 @@ export mutation put_back(staff: Staff, edit db: State, id: Text, seen: Seen<Kios
   saved = access.kiosk_with_id(db, staff, id)
   seen.check_unchanged(saved.details)
   db.kiosks.put(id, Kiosk { ..saved, is_in_rotation: true })
+}
+
+fn check_agreed(owner_agreed: Bool) {
+  if not owner_agreed {
+    fail calls.invalid(
+      "A kiosk can only be added once its owner has agreed.",
+      field: "owner_agreed",
+    )
+  }
 }
 
 fn check_number_is_free(db: State, id: Str, details: KioskDetails) {

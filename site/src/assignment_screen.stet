@@ -26,9 +26,13 @@ view AssignmentScreen() at "/assignment" in Shell {
 // A tester may be on their way to a kiosk when their assignment ends.
 view WhyItEnded(visit: ListedVisit) {
   if visit.status is :called_off {
-    <p class="alert warning" role="status">"Your visit to {visit.kiosk} was called off, so please don't go."</p>
+    <p class="alert warning" role="status">
+      "Your visit to {visit.kiosk} was called off, so please don't go."
+    </p>
   } else if visit.status is :ran_out {
-    <p class="alert warning" role="status">"Your time to visit {visit.kiosk} ran out, so please don't go."</p>
+    <p class="alert warning" role="status">
+      "Your time to visit {visit.kiosk} ran out, so please don't go."
+    </p>
   }
 }
 

@@ -11,7 +11,9 @@ view ErrandsScreen() at "/errands" in Shell {
   <header>
     <hgroup>
       <h1>"Errands"</h1>
-      <p>"Each kiosk gets the errand that it has gone longest without. Failures are counted over the last {days_in_tally} days."</p>
+      <p>
+        "Each kiosk gets the errand that it has gone longest without. Failures are counted over the last {days_in_tally} days."
+      </p>
     </hgroup>
     <a class="button primary" href="/errands/new"><Icon name={icons.plus}/>"Write an errand"</a>
   </header>
@@ -34,7 +36,9 @@ view ErrandCard(errand: ListedErrand) {
     </div>
     <p class="muted typed">{errand.script.brief}</p>
     <ol class="list">
-      for i, item in errand.script.checklist { <li><div>{item.question}</div><Failures tally={errand.tallies[i]}/></li> }
+      for i, item in errand.script.checklist {
+        <li><div>{item.question}</div><Failures tally={errand.tallies[i]}/></li>
+      }
     </ol>
     <footer class="row">
       <a class="button small" href="/errands/{errand.id}/edit" aria-label="Edit {@title}">"Edit"</a>
@@ -50,7 +54,11 @@ view ErrandCard(errand: ListedErrand) {
 }
 
 view Failures(tally: Tally) {
-  if tally.answered == 0 { <span class="badge">"No answers"</span> } else {
-    <span class="badge" class.danger={tally.failed > 0} class.success={tally.failed == 0}>"Failed {tally.failed} of {tally.answered}"</span>
+  if tally.answered == 0 {
+    <span class="badge">"No answers"</span>
+  } else {
+    <span class="badge" class.danger={tally.failed > 0} class.success={tally.failed == 0}>
+      "Failed {tally.failed} of {tally.answered}"
+    </span>
   }
 }

@@ -1,4 +1,4 @@
-// The dialogs that add a kiosk and edit one.
+// The dialogs that add kiosks and edit one.
 import editing { Draft }
 import widgets/dialog
 import widgets/toasts
@@ -32,6 +32,45 @@ pub view NewKioskDialog(on.close) {
       <footer>
         <button type="button" on.click={on.close()}>"Cancel"</button>
         <button class="primary">"Save"</button>
+      </footer>
+    </form>
+  </dialog.Dialog>
+}
+
+pub view PasteKiosksDialog(on.close) {
+  <dialog.Dialog aria-label="Paste kiosks" on.close={on.close()}>
+    <form
+      on.submit={
+        added = await Server.kiosks.add_many(form)
+        toasts.show("Added {added.with_noun("kiosk", "kiosks")}.", kind: :success)
+        on.close()
+      }
+    >
+      <h2>"Paste kiosks from a spreadsheet"</h2>
+      <p class="muted">
+        "Copy five columns, without their headings: name, agent number, county, how to find it, and owner."
+      </p>
+      <div>
+        <label>
+          "Rows"
+          <textarea
+            class="pasted"
+            name="rows"
+            placeholder="Baraka Shop, 204518, Kisumu, By the clock tower, Otieno Ouma"
+            required
+            autofocus
+          ></textarea>
+        </label>
+      </div>
+      <div>
+        <label>
+          <input type="checkbox" name="owner_agreed" required/>
+          "Every owner has agreed to unannounced test visits"
+        </label>
+      </div>
+      <footer>
+        <button type="button" on.click={on.close()}>"Cancel"</button>
+        <button class="primary">"Add them"</button>
       </footer>
     </form>
   </dialog.Dialog>

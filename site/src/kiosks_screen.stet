@@ -4,7 +4,7 @@ import icons { Icon }
 import extra/data_table { DataTable, FilterOption }
 import ../../src/coverage { ListedKiosk, Progress }
 import ../../src/kiosks
-import ./kiosk_forms { NewKioskDialog }
+import ./kiosk_forms { NewKioskDialog, PasteKiosksDialog }
 import ./kiosk_parts { LastChecked, ProgressBadge }
 import ./layout { Shell }
 
@@ -52,13 +52,19 @@ view KiosksScreen() at "/kiosks" in Shell {
   ]
   live table = data_table.table(@listed.map(kiosk => KioskRow(kiosk)), row => row.id, @columns)
   var is_adding = false
+  var is_pasting = false
 
   <title>"Kiosks"</title>
   <header>
     <h1>"Kiosks"</h1>
-    <button class="primary" on.click={@is_adding = true}>
-      <Icon name={icons.plus}/>"Add kiosk"
-    </button>
+    <div class="row">
+      <button on.click={@is_pasting = true}>
+        <Icon name={icons.clipboard_paste}/>"Paste a list"
+      </button>
+      <button class="primary" on.click={@is_adding = true}>
+        <Icon name={icons.plus}/>"Add kiosk"
+      </button>
+    </div>
   </header>
   <DataTable table={@table} label="Kiosks" empty="There are no kiosks yet.">
     view cell(row, field) {
@@ -74,5 +80,6 @@ view KiosksScreen() at "/kiosks" in Shell {
       }
     }
   </DataTable>
+  if @is_pasting { <PasteKiosksDialog on.close={@is_pasting = false}/> }
   if @is_adding { <NewKioskDialog on.close={@is_adding = false}/> }
 }
