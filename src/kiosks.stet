@@ -46,6 +46,11 @@ export mutation add_many(
   check_agreed(owner_agreed)
   pasted = pasted_kiosks.read(rows)
   for details in pasted {
+    invariant every id: Text {
+      identical(db.kiosks.row(id), (old db).kiosks.row(id))
+        or db.kiosks.row(id)?.is_in_rotation == true
+    }
+
     if db.kiosks.find(it => it.agent_number, details.agent_number) is some((_, other)) {
       fail calls.invalid(
         "{details.name} has the same number as {other.details.name}, so none were added.",

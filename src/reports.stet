@@ -6,7 +6,7 @@ import ./access
 import ./ending
 import ./rows/errand { Script }
 import ./rows/report { Answer, Note, Report, Verdict }
-import ./second_tries
+import ./second_tries { Filing }
 import ./state { State }
 
 // `verdicts` are in the checklist's order.
@@ -22,7 +22,12 @@ export mutation send(
   key = (kiosk_id, tx.user_id)
   db.reports.insert(key, Private(tx.user_id, filled))
   ending.end_visit(edit db, key, :reported, tx.now)
-  second_tries.weigh(edit db.problems, key, assigned.errand_id, filled)
+  second_tries.weigh(edit db.problems, Filing {
+    kiosk_id,
+    tester_id: tx.user_id,
+    errand_id: assigned.errand_id,
+    sent: filled,
+  })
 }
 
 fn fill_in(script: Script, verdicts: [Verdict], note: Note, sent_at: Moment) -> Report {

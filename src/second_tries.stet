@@ -1,34 +1,32 @@
 // What a report does to its kiosk's problems.
 import server/private_rows { Private, Reader }
 import ./rows/problem { coordinators, Problem, ProblemKey, Problems }
-import ./rows/report { Answer, Report }
-import ./rows/visit { VisitKey }
+import ./rows/report { Report }
+
+// A report, with the visit that it's about.
+pub data Filing { kiosk_id: Text, tester_id: Text, errand_id: Text, sent: Report }
 
 // This runs in a tester's call, and reads what others have found. So it returns nothing, and can't
 // fail.
-pub fn weigh(edit problems: Problems, key: VisitKey, errand_id: Str, sent: Report) fails nothing {
+pub fn weigh(edit problems: Problems, filing: Filing) fails nothing {
+  claim follows_from(filing, old problems, problems, private_rows.read_as(coordinators))
+
   reader = private_rows.read_as(coordinators)
-  answer_live_problems(edit problems, reader, key, errand_id, sent)
-  raise_new_problems(edit problems, reader, key, errand_id, sent)
+  answer_live_problems(edit problems, reader, filing)
+  raise_new_problems(edit problems, reader, filing)
 }
 
-fn answer_live_problems(
-  edit problems: Problems,
-  reader: Reader,
-  key: VisitKey,
-  errand_id: Str,
-  sent: Report,
-) {
-  claim follows_from_report(old problems, problems, reader, key, errand_id, sent)
+fn answer_live_problems(edit problems: Problems, reader: Reader, filing: Filing) {
+  claim follows_from(filing, old problems, problems, reader)
 
-  (kiosk_id, tester_id) = key
-  for problem_key in problems.all().under(kiosk_id).keys() {
-    invariant follows_from_report(old problems, problems, reader, key, errand_id, sent)
+  Filing { kiosk_id, tester_id, errand_id, sent } = filing
+  for key in problems.all().under(kiosk_id).keys() {
+    invariant follows_from(filing, old problems, problems, reader)
 
-    stored = problems.get(problem_key) else continue
+    stored = problems.get(key) else continue
     known = stored.read(reader) else continue
-    if known.is_live() and known.errand_id == errand_id and problem_key.1 != tester_id {
-      problems.put(problem_key, Private(reader.owner, answered(known, tester_id, sent)))
+    if known.is_live() and known.errand_id == errand_id and key.1 != tester_id {
+      problems.put(key, Private(reader.owner, answered(known, tester_id, sent)))
     }
   }
 }
@@ -49,19 +47,13 @@ fn answered(known: Problem, tester_id: Str, sent: Report) -> Problem {
   next
 }
 
-fn raise_new_problems(
-  edit problems: Problems,
-  reader: Reader,
-  key: VisitKey,
-  errand_id: Str,
-  sent: Report,
-) {
-  claim follows_from_report(old problems, problems, reader, key, errand_id, sent)
+fn raise_new_problems(edit problems: Problems, reader: Reader, filing: Filing) {
+  claim follows_from(filing, old problems, problems, reader)
 
-  (kiosk_id, tester_id) = key
+  Filing { kiosk_id, tester_id, errand_id, sent } = filing
   live = live_questions(problems, reader, kiosk_id, errand_id)
   for place, answer in sent.answers {
-    invariant follows_from_report(old problems, problems, reader, key, errand_id, sent)
+    invariant follows_from(filing, old problems, problems, reader)
 
     if answer.verdict is :no and not live.has(answer.question) {
       raised = Problem {
@@ -86,29 +78,31 @@ fn live_questions(problems: Problems, reader: Reader, kiosk_id: Str, errand_id: 
 
 // Every problem that has been raised or confirmed since `before` is one that this report fails. The
 // proof that each problem has its evidence rests on this.
-spec fn follows_from_report(
-  before: Problems,
-  after: Problems,
-  reader: Reader,
-  key: VisitKey,
-  errand_id: Str,
-  sent: Report,
-) -> Bool {
-  every at: ProblemKey {
-    if not identical(before.row(at), after.row(at)) {
-      after.row(at) is some(stored)
-        and stored.read(reader) is some(now)
-        and at.0 == key.0
-        and now.errand_id == errand_id
-        and match before.row(at) {
-          none => at.1 == key.1 and now.finding is :suspected and sent.says(now.question, :no)
-          some(row) => row.read(reader) is some(was)
-            and was.errand_id == errand_id
-            and was.question == now.question
-            and if now.finding is :confirmed(second) and now.finding != was.finding {
-              second == key.1 and second != at.1 and sent.says(now.question, :no)
-            }
+spec fn follows_from(filing: Filing, before: Problems, after: Problems, reader: Reader) -> Bool {
+  every key: ProblemKey {
+    if not identical(before.row(key), after.row(key)) {
+      after.row(key) is some(new_row)
+        and new_row.read(reader) is some(now)
+        and key.0 == filing.kiosk_id
+        and now.errand_id == filing.errand_id
+        and match before.row(key) {
+          none => may_raise(filing, key, now)
+          some(old_row) => old_row.read(reader) is some(was) and may_edit(filing, key, was, now)
         }
     }
   }
+}
+
+spec fn may_raise(filing: Filing, key: ProblemKey, now: Problem) -> Bool {
+  key.1 == filing.tester_id
+    and now.finding is not :confirmed(_)
+    and filing.sent.says(now.question, :no)
+}
+
+spec fn may_edit(filing: Filing, key: ProblemKey, was: Problem, now: Problem) -> Bool {
+  was.errand_id == now.errand_id
+    and was.question == now.question
+    and if now.finding is :confirmed(second) and now.finding != was.finding {
+      second == filing.tester_id and second != key.1 and filing.sent.says(now.question, :no)
+    }
 }
