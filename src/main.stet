@@ -16,6 +16,7 @@ import ./access
 import ./people
 import ./routes
 import ./second_tries
+import ./secrecy  // so that it's proved
 import ./state { database }
 
 // Nothing else can look inside a report or a problem.
