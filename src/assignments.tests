@@ -2,10 +2,10 @@ import tasks
 import test_tabs
 import server/scenarios { anonymous, kill, start, wait }
 import ./account { signed_in }
-import ./main { play }
-import ./samples { add_errand, add_kiosk, assign, is_turned_away, office_with, tester }
 import ./errands
 import ./kiosks
+import ./main { play }
+import ./samples { add_errand, add_kiosk, assign, is_turned_away, office_with, tester }
 
 test "a kiosk that's handed back goes to someone else, and never to the same tester"
     with scenarios {

@@ -1,13 +1,13 @@
 import calls { Edit }
 import test_tabs { css }
 import server/scenarios { wait }
+import ./assignments
 import ./kiosks
 import ./main { play }
 import ./people { invited }
+import ./reports
 import ./samples { add_kiosk, assign, office_with, tester, visit_next }
 import ./visits
-import ./reports
-import ./assignments
 
 test "the table of kiosks says how each one stands" with scenarios, test_tabs {
   play(() => {

@@ -2,7 +2,6 @@
 import calls { Seen }
 import server/scenarios { kill, start, TestClient, wait }
 import ./assignments
-import ./kiosks
 import ./main { play }
 import ./problems
 import ./reports

@@ -1,8 +1,8 @@
 import test_tabs { css }
 import server/scenarios
 import ./account { signed_in }
-import ./main { play }
 import ./kiosks
+import ./main { play }
 
 test "rows may have tabs or commas, and a county may be spelled loosely" {
   text = each(

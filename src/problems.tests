@@ -1,8 +1,8 @@
 import test_tabs { css }
 import server/scenarios { TestClient }
+import ./errands
 import ./main { play }
 import ./samples { add_errand, office_with, script_titled, tester, visit_next }
-import ./errands
 
 fn questions_at(office: TestClient, stage: Stage) -> List<Text> {
   office.send(Server.problems.list(stage, 1)).problems.map(it => it.question)

@@ -78,6 +78,12 @@ pub State is saved_state.Stored {
     )
     proved require kept_editors
 
+    kept_listed = tx.keeps_rule(
+      "a kiosk is never deleted",
+      kiosks.all_changes(before.kiosks, (_, _, new_kiosk) => new_kiosk is not none),
+    )
+    proved require kept_listed
+
     kept_once = tx.keeps_rule(
       "no tester gets the same kiosk twice",
       visit_rules.none_is_redone(before, after),

@@ -60,6 +60,10 @@ test "only a coordinator can change a kiosk, an errand or a tester's counties" {
   expect broken_by("amina", db => db.errands.put("deposit", deposit)) is not none
 }
 
+test "a kiosk is never deleted" {
+  expect broken_by("wanjiru", db => db.kiosks.remove("neema")) == "a kiosk is never deleted"
+}
+
 fn broken_by_assigning(kiosk_id: Str, tester_id: Str) -> Text? {
   broken_by(tester_id, db => db.visits.put((kiosk_id, tester_id), visit_that_is(:open)))
 }
