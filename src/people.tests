@@ -1,4 +1,4 @@
-import test_tabs { open_tab }
+import test_tabs { css, open_tab }
 import server/scenarios { TestClient, anonymous, checkpoint }
 import ./account { mailed_code, signed_in }
 import ./main { play }
@@ -27,6 +27,7 @@ test "an admin invites someone, promotes them, and disables them" with scenarios
     office.type("Their name", "ann")
     office.type("Their email", "ann@example.com")
     office.click("Invite")
+    expect office.texts(css("td:nth-child(3)")) == ["Active", "Invited"]
     anonymous().send(Server.reset.set_password(mailed_code("ann", since), "a-password"))
 
     ann = signed_in("ann")
@@ -35,6 +36,8 @@ test "an admin invites someone, promotes them, and disables them" with scenarios
     expect ann.send(Server.people.list()).size == 2
     for target in ["Change ann@example.com", "Disable", "Disable them"] { office.click(target) }
     expect ann.send(Server.people.list()) fails e and e.kind is :signed_out
+    expect office.texts(css("td:nth-child(2)")) == ["Admin", "Coordinator"]
+    expect office.texts(css("td:nth-child(3)")) == ["Active", "Disabled"]
   })
 }
 
