@@ -11,7 +11,7 @@ pub table Reason | label: Str {
   closed         | "The kiosk was closed"
   not_found      | "I couldn't find it"
   recognised     | "They know me there"
-  impossible | "The errand couldn't be done there"
+  impossible     | "The errand couldn't be done there"
   too_far        | "I can't get there in time"
 }
 
