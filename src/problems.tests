@@ -102,3 +102,11 @@ test "a coordinator watches a problem get confirmed, and resolves it" with scena
     expect tab.texts(css(".witnesses b")) == ["amina said no", "brian said yes"]
   })
 }
+
+test "a tester who opens a coordinator's screen is told that they may not"
+    with scenarios, test_tabs {
+  play(() => {
+    tab = tester("amina").open_tab(each("/problems", "/overview", "/errands/new"))
+    expect tab.is_visible("You don't have permission to do that.") and tab.count(css("main")) == 1
+  })
+}
