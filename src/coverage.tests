@@ -58,3 +58,18 @@ test "calling off a visit tells its tester, and can't end the next one's"
     expect brian.send(Server.assignments.current()) is not none
   })
 }
+
+test "a kiosk's history gives each report its own date" with scenarios, test_tabs {
+  play(() => {
+    office = office_with(["Baraka"])
+    for name in ["amina", "brian"] {
+      _ = visit_next(tester(name), [:no, :yes])
+      wait(24h)
+    }
+
+    tab = office.open_tab("/kiosks")
+    tab.click("Baraka")
+    expect tab.texts(css(".visit header small")) == ["Fee · 2 Mar 2027", "Fee · 1 Mar 2027"]
+    expect tab.texts(css(".witnesses small")) == ["1 Mar 2027", "2 Mar 2027"]
+  })
+}

@@ -43,3 +43,11 @@ test "the overview adds up" with scenarios, test_tabs {
     expect tab.texts(css("#latest-visits a")) == ["D", "C", "B", "A", "A"]
   })
 }
+
+test "the assignment that's due soonest is listed first" with scenarios, test_tabs {
+  play(() => {
+    office = office_with(["A", "B"])
+    for name in ["amina", "brian"] { _ = assign(tester(name)) }
+    expect office.open_tab("/").texts(css("#open-visits a")) == ["A", "B"]
+  })
+}

@@ -36,6 +36,27 @@ test "a kiosk gets the errand that it has gone longest without" with scenarios {
   })
 }
 
+test "a kiosk's place in the line goes by its latest report" with scenarios {
+  play(() => {
+    (_, amina) = (office_with(["Baraka", "Neema"]), tester("amina"))
+    for _ in 0..2 { _ = visit_next(amina) }
+    expect visit_next(tester("brian")) == "Baraka"
+    expect visit_next(tester("chebet")) == "Neema"
+  })
+}
+
+test "a kiosk's errands keep taking turns" with scenarios {
+  play(() => {
+    _ = add_errand(office_with(["Baraka"]), "Deposit")
+    for i, title in ["Fee", "Deposit", "Fee", "Deposit"] {
+      visitor = tester("tester{i}")
+      given = assign(visitor)
+      expect given.script.title == title
+      visitor.send(Server.reports.send(given.kiosk_id, [:yes, :yes], ""))
+    }
+  })
+}
+
 test "a report has to be complete, and is only taken once, from its own tester" with scenarios {
   play(() => {
     (office, amina) = (office_with(["Baraka"]), tester("amina"))
