@@ -8,6 +8,7 @@ The brief leaves these open. Each says what the app does today.
 3. **Has a tester "had" a kiosk that they never reported on?** Yes. They may have shown their face, so an assignment that's handed back, called off or left to run out still counts.
 4. **May a tester in Kisumu be sent to Mombasa?** Yes, unless a coordinator limits that tester to some counties. They then get the longest-unchecked kiosk in those.
 5. **What if every tester has been to a kiosk?** It waits, with any second try, until a new tester is invited. Coordinators are told.
+6. **Do two failures count if someone passed the item in between?** No. A pass on the second try closes it as "not repeated", and a later failure starts over. So does a failure after a problem is resolved.
 
 ## Rules that always hold
 Who may do what:
@@ -28,3 +29,14 @@ Reports and problems:
 - No failed item is overlooked. It goes to a different tester on the same errand, unless it's already a confirmed problem.
 - A problem is confirmed only when two different testers fail the same checklist item on the same errand at the same kiosk.
 - Someone who has been a coordinator has seen reports, so they never become a tester.
+
+## Other rules
+- An assignment runs out after three days. It's called off if its kiosk is taken out, or its tester is disabled or promoted.
+- Only a report counts as a check. Kiosks that have never been checked go first, in the order that they were added.
+- A kiosk gets the errand that it has gone longest without. A tie goes to the errand that has been handed out least.
+- An assignment keeps the wording that it was handed out with. A second try repeats that wording even if the errand has since been edited or retired, so a tester who knew of the change could guess that it's one.
+- An item is known by its errand and its wording. Rewording it makes a new item.
+- An answer is yes, no or "couldn't tell", which neither fails an item nor clears it. A report needs at least one yes or no, and a note if it has a no.
+- A confirmed problem stays until a coordinator resolves it and says what was done. Further failures are added to it, and a pass doesn't clear it.
+- No two kiosks have the same agent number. A pasted list is added whole or not at all.
+- Kiosks and errands are taken out or retired, and never deleted.
