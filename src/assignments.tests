@@ -50,9 +50,9 @@ test "errands take turns, and a retired one isn't handed out" with scenarios {
 
 test "five testers race for three kiosks, and each kiosk goes to one of them" with scenarios {
   play(() => {
+    _ = office_with(["Baraka", "Neema", "Pwani"])
+    testers = ["amina", "brian", "chebet", "daudi", "esther"].map(name => tester(name))
     simulate(only: [], () => {
-      _ = office_with(["Baraka", "Neema", "Pwani"])
-      testers = ["amina", "brian", "chebet", "daudi", "esther"].map(name => tester(name))
       _ = tasks.map_index(testers.size, i => testers[i].post_call(Server.assignments.request()))
       given = testers.filter_map(visitor => visitor.send(Server.assignments.current()))
       expect given.map(it => it.kiosk).sorted() == ["Baraka", "Neema", "Pwani"]
