@@ -1,29 +1,44 @@
 // What the rules about problems in state.stet mean. They go by the saved reports, and share no code
 // with second_tries.stet.
 import server/private_rows { Private, Reader }
+import server/saved_state { Tx }
+import ./roles
 import ./rows/problem { coordinators, Problem, ProblemKey }
-import ./rows/report { Answer }
+import ./rows/report { Answer, Verdict }
 import ./rows/visit { VisitKey }
 import ./state { State }
 
 // Only `State.rules` and `State.invariants` may make a Reader, so they lend these the means.
 type ReadAs = fn(Str) -> Reader
 
-// Whether this visit was on the problem's errand, and its report failed the problem's item.
-fn has_failed(db: State, key: VisitKey, about: Problem, read_as: ReadAs) -> Bool {
+fn problem_in(row: Private<Problem>?, read_as: ReadAs) -> Problem? {
+  stored = try row
+  copy try stored.read(read_as(stored.owner))
+}
+
+fn is_closed(saved: Problem) -> Bool {
+  saved.finding is :not_repeated(_)
+    or (saved.finding is :confirmed(_) and saved.resolution is not none)
+}
+
+// ## Evidence
+
+// Whether this visit was on the problem's errand, and its report gave the problem's item this
+// verdict.
+fn has_said(db: State, key: VisitKey, verdict: Verdict, about: Problem, read_as: ReadAs) -> Bool {
   db.visits.get(key)?.errand_id == about.errand_id
     and db.reports.get(key) is some(stored)
     and stored.read(read_as(key.1)) is some(sent)
-    and sent.answers.has(Answer { question: about.question, verdict: :no })
+    and sent.answers.has(Answer { question: about.question, verdict })
 }
 
 // One tester has failed the problem's item, and if it's confirmed then so has another.
 fn has_evidence(db: State, key: ProblemKey, stored: Private<Problem>, read_as: ReadAs) -> Bool {
   (kiosk_id, first_tester, _) = key
   saved = stored.read(read_as(coordinators)) else return false
-  if not has_failed(db, (kiosk_id, first_tester), saved, read_as) { return false }
+  if not has_said(db, (kiosk_id, first_tester), :no, saved, read_as) { return false }
   :confirmed(second_tester) = saved.finding else return true
-  second_tester != first_tester and has_failed(db, (kiosk_id, second_tester), saved, read_as)
+  second_tester != first_tester and has_said(db, (kiosk_id, second_tester), :no, saved, read_as)
 }
 
 // A problem starts with its evidence, and no edit loses it. Other rules keep that evidence from
@@ -35,6 +50,68 @@ pub fn each_has_evidence(before: State, after: State, read_as: ReadAs) -> Bool {
       or (old_row is some(was) and not has_evidence(after, key, was, read_as))
   })
 }
+
+// An older report doesn't count, or a pass from before the failure could close a problem, and a
+// failure from before a remedy could confirm one.
+fn has_just_said(
+  before: State,
+  after: State,
+  key: VisitKey,
+  verdict: Verdict,
+  about: Problem,
+  read_as: ReadAs,
+) -> Bool {
+  not before.reports.has(key) and has_said(after, key, verdict, about, read_as)
+}
+
+// Whatever raises a problem, decides it or adds a witness to it is a report in the same change.
+pub fn each_follows_a_report(before: State, after: State, tx: Tx, read_as: ReadAs) -> Bool {
+  after.problems.all_changes(before.problems, (key, old_row, new_row) => {
+    now = problem_in(new_row, read_as) else return true
+    has_failed = has_just_said(before, after, (key.0, tx.user_id), :no, now, read_as)
+    has_passed = has_just_said(before, after, (key.0, tx.user_id), :yes, now, read_as)
+    was = problem_in(old_row, read_as)
+    earlier = was?.later_testers else []
+
+    is_fairly_raised = was is not none or (key.1 == tx.user_id and has_failed)
+    is_fairly_decided = was?.finding == now.finding or match now.finding {
+      :suspected => true
+      :confirmed(second) => second == tx.user_id and has_failed
+      :not_repeated(second) => second == tx.user_id and second != key.1 and has_passed
+    }
+
+    has_fair_witnesses =
+      now.later_testers == earlier or (has_failed and now.later_testers == earlier + [tx.user_id])
+    is_fairly_raised and is_fairly_decided and has_fair_witnesses
+  })
+}
+
+// ## Stages
+
+// A problem stays about the same item. Its finding is made once, and once it's closed it's fixed.
+pub fn each_moves_forward(before: State, after: State, read_as: ReadAs) -> Bool {
+  after.problems.all_changes(before.problems, (_, old_row, new_row) => {
+    now = problem_in(new_row, read_as) else return false
+    was = problem_in(old_row, read_as) else return true
+    not is_closed(was)
+      and now.errand_id == was.errand_id
+      and now.question == was.question
+      and (was.finding is :suspected or now.finding == was.finding)
+  })
+}
+
+pub fn only_coordinators_resolve(before: State, after: State, tx: Tx, read_as: ReadAs) -> Bool {
+  after.problems.all_changes(before.problems, (_, old_row, new_row) => {
+    resolution = problem_in(new_row, read_as)?.resolution else return true
+    was = problem_in(old_row, read_as) else return false
+    was.resolution == resolution
+      or (roles.is_coordinator(tx.role)
+        and resolution.coordinator_id == tx.user_id
+        and was.finding is :confirmed(_))
+  })
+}
+
+// ## What a report has to bring about
 
 // Each item that a new report fails is either waiting for a second try, or confirmed.
 pub fn no_failure_is_overlooked(before: State, after: State, read_as: ReadAs) -> Bool {

@@ -1,6 +1,6 @@
 // What a report does to its kiosk's problems.
 import server/private_rows { Private, Reader }
-import ./rows/problem { coordinators, Problem, ProblemKey, Problems }
+import ./rows/problem { coordinators, Finding, Problem, ProblemKey, Problems }
 import ./rows/report { Report }
 
 // A report, with the visit that it's about.
@@ -17,11 +17,20 @@ pub fn weigh(edit problems: Problems, filing: Filing) fails nothing {
 }
 
 fn answer_live_problems(edit problems: Problems, reader: Reader, filing: Filing) {
-  claim follows_from(filing, old problems, problems, reader)
+  claim every key: ProblemKey {
+    is_answered(filing, key, (old problems).row(key), problems.row(key), reader)
+  }
 
   Filing { kiosk_id, tester_id, errand_id, sent } = filing
-  for key in problems.all().under(kiosk_id).keys() {
-    invariant follows_from(filing, old problems, problems, reader)
+  keys = problems.all().under(kiosk_id).keys()
+  for done, key in keys {
+    invariant every other: ProblemKey {
+      if keys[..done].has(other) {
+        is_answered(filing, other, (old problems).row(other), problems.row(other), reader)
+      } else {
+        identical(problems.row(other), (old problems).row(other))
+      }
+    }
 
     stored = problems.get(key) else continue
     known = stored.read(reader) else continue
@@ -33,6 +42,8 @@ fn answer_live_problems(edit problems: Problems, reader: Reader, filing: Filing)
 
 // Returns a live problem as it stands after another tester's report on its errand.
 fn answered(known: Problem, tester_id: Str, sent: Report) -> Problem {
+  claim is_next_step(tester_id, sent, known, result)
+
   has_failed = sent.says(known.question, :no)
   has_passed = sent.says(known.question, :yes)
   var next = copy known
@@ -48,12 +59,12 @@ fn answered(known: Problem, tester_id: Str, sent: Report) -> Problem {
 }
 
 fn raise_new_problems(edit problems: Problems, reader: Reader, filing: Filing) {
-  claim follows_from(filing, old problems, problems, reader)
+  claim has_only_raised(filing, old problems, problems, reader)
 
   Filing { kiosk_id, tester_id, errand_id, sent } = filing
   live = live_questions(problems, reader, kiosk_id, errand_id)
   for place, answer in sent.answers {
-    invariant follows_from(filing, old problems, problems, reader)
+    invariant has_only_raised(filing, old problems, problems, reader)
 
     if answer.verdict is :no and not live.has(answer.question) {
       raised = Problem {
@@ -76,33 +87,80 @@ fn live_questions(problems: Problems, reader: Reader, kiosk_id: Str, errand_id: 
   })
 }
 
-// Every problem that has been raised or confirmed since `before` is one that this report fails. The
-// proof that each problem has its evidence rests on this.
+// ## What becomes of each row
+// The proofs of the rules about problems rest on these.
+
 spec fn follows_from(filing: Filing, before: Problems, after: Problems, reader: Reader) -> Bool {
   every key: ProblemKey {
-    if not identical(before.row(key), after.row(key)) {
-      after.row(key) is some(new_row)
-        and new_row.read(reader) is some(now)
-        and key.0 == filing.kiosk_id
-        and now.errand_id == filing.errand_id
-        and match before.row(key) {
-          none => may_raise(filing, key, now)
-          some(old_row) => old_row.read(reader) is some(was) and may_edit(filing, key, was, now)
-        }
-    }
+    is_answered(filing, key, before.row(key), after.row(key), reader)
+      or is_raised(filing, key, before.row(key), after.row(key), reader)
   }
 }
 
-spec fn may_raise(filing: Filing, key: ProblemKey, now: Problem) -> Bool {
-  key.1 == filing.tester_id
-    and now.finding is not :confirmed(_)
+spec fn has_only_raised(filing: Filing, before: Problems, after: Problems, reader: Reader) -> Bool {
+  every key: ProblemKey {
+    identical(before.row(key), after.row(key))
+      or is_raised(filing, key, before.row(key), after.row(key), reader)
+  }
+}
+
+type Row = Private<Problem>
+
+spec fn is_raised(
+  filing: Filing,
+  key: ProblemKey,
+  before: Row?,
+  after: Row?,
+  reader: Reader,
+) -> Bool {
+  before is none
+    and after is some(stored)
+    and stored.read(reader) is some(now)
+    and key.0 == filing.kiosk_id
+    and key.1 == filing.tester_id
+    and now.errand_id == filing.errand_id
+    and now.finding is :suspected
+    and now.later_testers.is_empty()
+    and now.resolution is none
     and filing.sent.says(now.question, :no)
 }
 
-spec fn may_edit(filing: Filing, key: ProblemKey, was: Problem, now: Problem) -> Bool {
-  was.errand_id == now.errand_id
-    and was.question == now.question
-    and if now.finding is :confirmed(second) and now.finding != was.finding {
-      second == filing.tester_id and second != key.1 and filing.sent.says(now.question, :no)
+spec fn is_answered(
+  filing: Filing,
+  key: ProblemKey,
+  before: Row?,
+  after: Row?,
+  reader: Reader,
+) -> Bool {
+  if before is some(old_row)
+      and old_row.read(reader) is some(was)
+      and key.0 == filing.kiosk_id
+      and key.1 != filing.tester_id
+      and was.errand_id == filing.errand_id
+      and was.is_live() {
+    after is some(new_row)
+      and new_row.read(reader) is some(now)
+      and is_next_step(filing.tester_id, filing.sent, was, now)
+  } else {
+    identical(before, after)
+  }
+}
+
+spec fn is_next_step(tester_id: Str, sent: Report, was: Problem, now: Problem) -> Bool {
+  has_failed = sent.says(was.question, :no)
+  finding: Finding = match was.finding {
+    :suspected if has_failed => :confirmed(tester_id)
+    :suspected if sent.says(was.question, :yes) => :not_repeated(tester_id)
+    else => was.finding
+  }
+
+  now.errand_id == was.errand_id
+    and now.question == was.question
+    and now.resolution == was.resolution
+    and now.finding == finding
+    and if was.finding is :confirmed(_) and has_failed {
+      now.later_testers == was.later_testers + [tester_id]
+    } else {
+      now.later_testers == was.later_testers
     }
 }

@@ -106,6 +106,29 @@ pub State is saved_state.Stored {
     )
     proved require kept_author
 
+    kept_forward = tx.keeps_rule(
+      "a problem is never deleted, and never goes back a stage",
+      problem_rules.each_moves_forward(before, after, owner => private_rows.read_as(owner)),
+    )
+    proved require kept_forward
+
+    kept_resolvers = tx.keeps_rule(
+      "only a coordinator resolves a problem, once it's confirmed",
+      problem_rules.only_coordinators_resolve(
+        before,
+        after,
+        tx,
+        owner => private_rows.read_as(owner),
+      ),
+    )
+    proved require kept_resolvers
+
+    kept_witnesses = tx.keeps_rule(
+      "only a new report on its item raises a problem, decides it or adds to it",
+      problem_rules.each_follows_a_report(before, after, tx, owner => private_rows.read_as(owner)),
+    )
+    proved require kept_witnesses
+
     tx.guard_rule(
       "no failed item is overlooked",
       problem_rules.no_failure_is_overlooked(before, after, owner => private_rows.read_as(owner)),

@@ -1,13 +1,12 @@
 // These tests break each rule in `State.rules` on purpose. The mutations never do, so nothing else
-// would notice if a rule were weakened or removed.
-import ./rows/problem { coordinators, Problem }
+// would notice if a rule were weakened or removed. Those about problems are in problem_rules.tests.
 import ./rows/report { Answer, Verdict }
 import ./rows/visit { Status }
 import ./samples { kiosk_named, script_titled }
 
 const baraka = Kiosk { details: kiosk_named("Baraka", 1001), is_in_rotation: true }
 
-fn visit_that_is(status: Status) -> Visit {
+pub fn visit_that_is(status: Status) -> Visit {
   Visit {
     errand_id: "fee",
     script: script_titled("Fee"),
@@ -18,7 +17,7 @@ fn visit_that_is(status: Status) -> Visit {
 }
 
 // Amina's time at Baraka ran out, and Brian has it now. Nobody has had Neema.
-fn sample_state() -> State {
+pub fn sample_state() -> State {
   var db = State {}
   db.kiosks.insert("baraka", baraka)
   db.kiosks.insert("neema", Kiosk { ..baraka, details: kiosk_named("Neema", 1002) })
@@ -30,11 +29,11 @@ fn sample_state() -> State {
 
 // Returns the name of the rule that this edit breaks, if it's made by `user_id`. Only "wanjiru" is
 // a coordinator.
-fn broken_by(user_id: Str, make_edit: fn(edit State)) -> Text? {
+pub fn broken_by(user_id: Str, make_edit: fn(edit State)) -> Text? {
   broken_from(sample_state(), user_id, make_edit)
 }
 
-fn broken_from(before: State, user_id: Str, make_edit: fn(edit State)) -> Text? {
+pub fn broken_from(before: State, user_id: Str, make_edit: fn(edit State)) -> Text? {
   role: Role = if user_id == "wanjiru" { :coordinator } else { :tester }
   var after = copy before, tx = saved_state.fake_tx(user_id, Moment.epoch(), role.rank())
   make_edit(edit after)
@@ -99,7 +98,12 @@ test "a kiosk that's out of the rotation has no open assignment" {
 }
 
 // Saves a report on Baraka that answers one question.
-fn force_report(edit db: State, tester_id: Str, verdict: Verdict, question: Str = "Right fee?") {
+pub fn force_report(
+  edit db: State,
+  tester_id: Str,
+  verdict: Verdict,
+  question: Str = "Right fee?",
+) {
   filled = Report { answers: [Answer { question, verdict }], note: "", sent_at: Moment.epoch() }
   db.reports.put(("baraka", tester_id), Private(tester_id, filled))
 }
@@ -120,43 +124,4 @@ test "a report never changes" {
   force_report(edit reported, "brian", :no)
   expect broken_from(reported, "brian", db => force_report(edit db, "brian", :yes))
     == "a report never changes"
-}
-
-test "no failed item is overlooked" {
-  expect broken_by("brian", db => force_report(edit db, "brian", :no))
-    == "no failed item is overlooked"
-}
-
-// Whether the rules let Amina's doubt about Baraka's fee be confirmed in this tester's name.
-fn may_confirm(before: State, second_tester: Str) -> Bool {
-  confirmed = Problem {
-    errand_id: "fee",
-    question: "Right fee?",
-    finding: :confirmed(second_tester),
-    later_testers: [],
-    changed_at: Moment.epoch(),
-  }
-
-  broken_from(
-    before,
-    second_tester,
-    db => db.problems.put(("baraka", "amina", 0), Private(coordinators, confirmed)),
-  ) is none
-}
-
-test "a problem is confirmed only when two different testers fail the same item on the same errand" {
-  var db = sample_state()
-  for tester_id in ["amina", "brian"] { force_report(edit db, tester_id, :no) }
-  expect may_confirm(db, "brian")
-  expect not may_confirm(db, "amina") and not may_confirm(db, "chebet")
-
-  witness = each("amina", "brian")
-  match each("verdict", "item", "errand") {
-    "verdict" => force_report(edit db, witness, each(:yes, :unsure))
-    "item" => force_report(edit db, witness, :no, "Poster up?")
-    else =>
-      db.visits.put(("baraka", witness), Visit { ..visit_that_is(:reported), errand_id: "deposit" })
-  }
-
-  expect not may_confirm(db, "brian")
 }

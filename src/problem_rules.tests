@@ -1,0 +1,162 @@
+// These tests break each rule about problems on purpose, and try the fair change beside it.
+import ./rows/problem { Finding, Resolution }
+import ./rows/visit { Visit }
+import ./state { broken_by, broken_from, force_report, sample_state, visit_that_is }
+
+const first_key: ProblemKey = ("baraka", "amina", 0)
+
+fn fee_problem(finding: Finding, later_testers: List<Text> = []) -> Problem {
+  Problem {
+    errand_id: "fee",
+    question: "Right fee?",
+    finding,
+    later_testers,
+    changed_at: Moment.epoch(),
+  }
+}
+
+fn resolved_by(coordinator_id: Str, finding: Finding = :confirmed("chebet")) -> Problem {
+  Problem { ..fee_problem(finding), resolution: Resolution { coordinator_id, remedy: "Retrained" } }
+}
+
+fn force_problem(edit db: State, saved: Problem, key: ProblemKey = first_key) {
+  db.problems.put(key, Private(coordinators, saved))
+}
+
+fn force_past_visit(edit db: State, tester_id: Str, verdict: Verdict) {
+  db.visits.put(("baraka", tester_id), visit_that_is(:reported))
+  force_report(edit db, tester_id, verdict)
+}
+
+// Amina raised this problem at Baraka, and Brian is there now.
+fn state_with(saved: Problem) -> State {
+  var db = sample_state()
+  force_past_visit(edit db, "amina", :no)
+  match saved.finding {
+    :suspected => {}
+    :confirmed(second) => force_past_visit(edit db, second, :no)
+    :not_repeated(second) => force_past_visit(edit db, second, :yes)
+  }
+
+  force_problem(edit db, saved)
+  db
+}
+
+// Returns the rule that's broken if Brian gives this verdict, and Amina's problem becomes `next`.
+fn broken_by_verdict(
+  before: State,
+  verdict: Verdict,
+  next: Problem,
+  question: Str = "Right fee?",
+) -> Text? {
+  broken_from(before, "brian", db => {
+    force_report(edit db, "brian", verdict, question)
+    force_problem(edit db, next)
+  })
+}
+
+// The same for a change that comes with no report.
+fn broken_by_edit(user_id: Str, was: Problem, next: Problem) -> Text? {
+  broken_from(state_with(was), user_id, db => force_problem(edit db, next))
+}
+
+test "no failed item is overlooked" {
+  expect broken_by("brian", db => force_report(edit db, "brian", :no))
+    == "no failed item is overlooked"
+}
+
+// Whether the invariant lets Amina's doubt about Baraka's fee be confirmed in this tester's name.
+// It's asked alone, as at a start, since in a change the other rules would refuse first.
+fn may_confirm(before: State, second_tester: Str) -> Bool {
+  var after = copy before
+  force_problem(edit after, fee_problem(:confirmed(second_tester)))
+  each_has_evidence(before, after, owner => private_rows.read_as(owner))
+}
+
+test "a problem is confirmed only when two different testers fail the same item on the same errand" {
+  var db = sample_state()
+  for tester_id in ["amina", "brian"] { force_report(edit db, tester_id, :no) }
+  expect may_confirm(db, "brian")
+  expect not may_confirm(db, "amina") and not may_confirm(db, "chebet")
+
+  witness = each("amina", "brian")
+  match each("verdict", "item", "errand") {
+    "verdict" => force_report(edit db, witness, each(:yes, :unsure))
+    "item" => force_report(edit db, witness, :no, "Poster up?")
+    else =>
+      db.visits.put(("baraka", witness), Visit { ..visit_that_is(:reported), errand_id: "deposit" })
+  }
+
+  expect not may_confirm(db, "brian")
+}
+
+test "a tester can't confirm their own failure" {
+  expect broken_by("brian", db => {
+    force_report(edit db, "brian", :no)
+    force_problem(edit db, fee_problem(:confirmed("brian")), ("baraka", "brian", 0))
+  })
+    == "a problem is confirmed only when two different testers fail the same item on the same errand"
+}
+
+test "a problem is never deleted, and never goes back a stage" {
+  rule = "a problem is never deleted, and never goes back a stage"
+  (suspected, confirmed) = (fee_problem(:suspected), fee_problem(:confirmed("chebet")))
+  (cleared, resolved) = (fee_problem(:not_repeated("chebet")), resolved_by("wanjiru"))
+  for was in [suspected, confirmed, cleared, resolved] {
+    expect broken_from(state_with(was), "wanjiru", db => db.problems.remove(first_key)) == rule
+    expect broken_by_edit("wanjiru", was, Problem { ..was, question: "Poster up?" }) == rule
+    expect broken_by_edit("wanjiru", was, Problem { ..was, errand_id: "deposit" }) == rule
+  }
+
+  for was in [confirmed, cleared, resolved] {
+    expect broken_by_edit("wanjiru", was, suspected) == rule
+  }
+
+  expect broken_by_edit("wanjiru", resolved, confirmed) == rule
+  expect broken_by_verdict(state_with(confirmed), :yes, fee_problem(:not_repeated("brian"))) == rule
+  expect broken_by_verdict(state_with(cleared), :no, fee_problem(:confirmed("brian"))) == rule
+}
+
+test "only a coordinator resolves a problem, once it's confirmed" {
+  rule = "only a coordinator resolves a problem, once it's confirmed"
+  confirmed = fee_problem(:confirmed("chebet"))
+  expect broken_by_edit("wanjiru", confirmed, resolved_by("wanjiru")) is none
+  expect broken_by_edit("brian", confirmed, resolved_by(each("brian", "wanjiru"))) == rule
+  expect broken_by_edit("wanjiru", confirmed, resolved_by("otieno")) == rule
+  expect broken_by_edit("wanjiru", fee_problem(:suspected), resolved_by("wanjiru", :suspected))
+    == rule
+}
+
+const needs_a_report = "only a new report on its item raises a problem, decides it or adds to it"
+
+test "a problem is closed as not repeated only by another tester's pass of its item" {
+  (before, cleared) = (state_with(fee_problem(:suspected)), fee_problem(:not_repeated("brian")))
+  expect broken_by_verdict(before, :yes, cleared) is none
+  expect broken_by_verdict(before, each(:no, :unsure), cleared) == needs_a_report
+  expect broken_by_verdict(before, :yes, cleared, "Poster up?") == needs_a_report
+  expect broken_by_verdict(before, :yes, fee_problem(:not_repeated("chebet"))) == needs_a_report
+  expect broken_by_edit(each("brian", "wanjiru"), fee_problem(:suspected), cleared)
+    == needs_a_report
+}
+
+test "an older report neither decides a problem nor raises it again" {
+  (verdict, finding) =
+    each((Verdict.yes, Finding.not_repeated("chebet")), (:no, :confirmed("chebet")))
+  var before = state_with(fee_problem(:suspected))
+  force_past_visit(edit before, "chebet", verdict)
+  expect broken_from(before, "chebet", db => force_problem(edit db, fee_problem(finding)))
+    == needs_a_report
+  expect broken_from(
+    before,
+    "amina",
+    db => force_problem(edit db, fee_problem(:suspected), ("baraka", "amina", 1)),
+  ) == needs_a_report
+}
+
+test "only a tester who has failed its item is added to a problem, and none is taken off" {
+  (confirmed, added_to) =
+    (fee_problem(:confirmed("chebet")), fee_problem(:confirmed("chebet"), ["brian"]))
+  expect broken_by_verdict(state_with(confirmed), :no, added_to) is none
+  expect broken_by_verdict(state_with(confirmed), each(:yes, :unsure), added_to) == needs_a_report
+  expect broken_by_edit("wanjiru", added_to, confirmed) == needs_a_report
+}
