@@ -6,7 +6,7 @@ import server/private_rows { Private }
 import ./roles
 import ./rows/errand { Errand }
 import ./rows/kiosk { Kiosk }
-import ./rows/problem { Problem, ProblemKey, Stage }
+import ./rows/problem { coordinators, Problem, ProblemKey, Stage }
 import ./rows/report { Report }
 import ./rows/visit { Status, Visit, VisitKey }
 import ./state { State }
@@ -81,6 +81,7 @@ pub fn errand_with_id(db: State, _: Staff, id: Str) -> Errand {
 
 pub fn problem_at(db: State, staff: Staff, key: ProblemKey) -> Problem {
   stored = db.problems.get(key) else fail calls.not_found("There's no such problem.")
+  if stored.owner != coordinators { panic("every problem belongs to the coordinators") }
   copy (open(User.of_staff(staff), stored) else panic("a coordinator may open any row"))
 }
 

@@ -13,7 +13,7 @@ type ReadAs = fn(Str) -> Reader
 
 fn problem_in(row: Private<Problem>?, read_as: ReadAs) -> Problem? {
   stored = try row
-  copy try stored.read(read_as(stored.owner))
+  copy try stored.read(read_as(coordinators))
 }
 
 fn is_closed(saved: Problem) -> Bool {
@@ -113,19 +113,71 @@ pub fn only_coordinators_resolve(before: State, after: State, tx: Tx, read_as: R
 
 // ## What a report has to bring about
 
-// Each item that a new report fails is either waiting for a second try, or confirmed.
+// A report counts toward each problem at its kiosk that isn't closed. A failure makes its tester a
+// witness of a confirmed problem, and a pass ends the wait for a second try.
+pub fn each_report_counts(before: State, after: State, read_as: ReadAs) -> Bool {
+  after.reports.all_changes(
+    before.reports,
+    (key, _, _) => report_counts(before, after, key, read_as),
+  )
+}
+
+fn report_counts(before: State, after: State, visit_key: VisitKey, read_as: ReadAs) -> Bool {
+  claim result or any key: ProblemKey {
+    key.0 == visit_key.0 and not has_counted(before, after, visit_key, key, read_as)
+  }
+
+  before.problems.all()
+    .under(visit_key.0)
+    .keys()
+    .all(key => has_counted(before, after, visit_key, key, read_as))
+}
+
+fn has_counted(
+  before: State,
+  after: State,
+  visit_key: VisitKey,
+  key: ProblemKey,
+  read_as: ReadAs,
+) -> Bool {
+  tester_id = visit_key.1
+  was = problem_in(before.problems.get(key), read_as) else return true
+  if is_closed(was) or key.1 == tester_id { return true }
+  now = problem_in(after.problems.get(key), read_as) else return false
+  if has_said(after, visit_key, :no, was, read_as) {
+    now.finding is :confirmed(second) and (second == tester_id or now.later_testers.has(tester_id))
+  } else {
+    now.finding is not :suspected or not has_said(after, visit_key, :yes, was, read_as)
+  }
+}
+
+// Whether this kiosk has a problem with the item that's waiting for a second try, or confirmed.
+fn is_known(db: State, kiosk_id: Str, errand_id: Str, question: Str, read_as: ReadAs) -> Bool {
+  claim every key: ProblemKey {
+    if key.0 == kiosk_id and is_about(db.problems.row(key), errand_id, question, read_as) { result }
+  }
+
+  db.problems.all()
+    .under(kiosk_id)
+    .keys()
+    .any(key => is_about(db.problems.get(key), errand_id, question, read_as))
+}
+
+fn is_about(row: Private<Problem>?, errand_id: Str, question: Str, read_as: ReadAs) -> Bool {
+  problem_in(row, read_as) is some(known)
+    and not is_closed(known)
+    and known.errand_id == errand_id
+    and known.question == question
+}
+
 pub fn no_failure_is_overlooked(before: State, after: State, read_as: ReadAs) -> Bool {
   after.reports.all_changes(before.reports, (key, _, new_row) => {
     stored = new_row else return true
     sent = stored.read(read_as(key.1)) else return false
-    at_kiosk = after.problems.all().under(key.0).values()
+    errand_id = after.visits.get(key)?.errand_id else return false
     sent.answers.all(
-      answer => answer.verdict is not :no or at_kiosk.any(row => {
-        row.read(read_as(coordinators)) is some(known)
-          and known.is_live()
-          and known.question == answer.question
-          and after.visits.get(key)?.errand_id == known.errand_id
-      })
+      answer => answer.verdict is not :no
+        or is_known(after, key.0, errand_id, answer.question, read_as)
     )
   })
 }

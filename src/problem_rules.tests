@@ -61,8 +61,36 @@ fn broken_by_edit(user_id: Str, was: Problem, next: Problem) -> Text? {
 }
 
 test "no failed item is overlooked" {
-  expect broken_by("brian", db => force_report(edit db, "brian", :no))
-    == "no failed item is overlooked"
+  rule = "no failed item is overlooked"
+  expect broken_by("brian", db => force_report(edit db, "brian", :no)) == rule
+  expect broken_by("brian", db => {
+    force_report(edit db, "brian", :no)
+    force_problem(edit db, fee_problem(:suspected), ("baraka", "brian", 0))
+  }) is none
+
+  // It isn't covered by a problem that's closed, or with another item, errand or kiosk.
+  suspected = fee_problem(:suspected)
+  (other, kiosk_id) = each(
+    (fee_problem(:not_repeated("chebet")), "baraka"),
+    (resolved_by("wanjiru"), "baraka"),
+    (Problem { ..suspected, question: "Poster up?" }, "baraka"),
+    (Problem { ..suspected, errand_id: "deposit" }, "baraka"),
+    (suspected, "neema"),
+  )
+  var before = sample_state()
+  force_problem(edit before, other, (kiosk_id, "amina", 0))
+  expect broken_from(before, "brian", db => force_report(edit db, "brian", :no)) == rule
+}
+
+test "a second tester's failure confirms a problem, and their pass closes it" {
+  rule = "a second tester's failure confirms a problem, and their pass closes it"
+  (suspected, confirmed) = (fee_problem(:suspected), fee_problem(:confirmed("chebet")))
+  expect broken_by_verdict(state_with(suspected), :no, fee_problem(:confirmed("brian"))) is none
+  expect broken_by_verdict(state_with(suspected), each(:no, :yes), suspected) == rule
+  expect broken_by_verdict(state_with(suspected), :unsure, suspected) is none
+
+  expect broken_by_verdict(state_with(confirmed), :no, confirmed) == rule
+  expect broken_by_verdict(state_with(confirmed), :yes, confirmed) is none
 }
 
 // Whether the invariant lets Amina's doubt about Baraka's fee be confirmed in this tester's name.

@@ -1,7 +1,7 @@
 // What a report does to its kiosk's problems.
 import server/private_rows { Private, Reader }
 import ./rows/problem { coordinators, Finding, Problem, ProblemKey, Problems }
-import ./rows/report { Report }
+import ./rows/report { Answer, Report }
 
 // A report, with the visit that it's about.
 pub data Filing { kiosk_id: Text, tester_id: Text, errand_id: Text, sent: Report }
@@ -10,6 +10,7 @@ pub data Filing { kiosk_id: Text, tester_id: Text, errand_id: Text, sent: Report
 // fail.
 pub fn weigh(edit problems: Problems, filing: Filing) fails nothing {
   claim follows_from(filing, old problems, problems, private_rows.read_as(coordinators))
+  claim covers(filing, filing.sent.answers, problems, private_rows.read_as(coordinators))
 
   reader = private_rows.read_as(coordinators)
   answer_live_problems(edit problems, reader, filing)
@@ -60,11 +61,13 @@ fn answered(known: Problem, tester_id: Str, sent: Report) -> Problem {
 
 fn raise_new_problems(edit problems: Problems, reader: Reader, filing: Filing) {
   claim has_only_raised(filing, old problems, problems, reader)
+  claim covers(filing, filing.sent.answers, problems, reader)
 
   Filing { kiosk_id, tester_id, errand_id, sent } = filing
   live = live_questions(problems, reader, kiosk_id, errand_id)
   for place, answer in sent.answers {
     invariant has_only_raised(filing, old problems, problems, reader)
+    invariant covers(filing, sent.answers[..place], problems, reader)
 
     if answer.verdict is :no and not live.has(answer.question) {
       raised = Problem {
@@ -81,6 +84,8 @@ fn raise_new_problems(edit problems: Problems, reader: Reader, filing: Filing) {
 }
 
 fn live_questions(problems: Problems, reader: Reader, kiosk_id: Str, errand_id: Str) -> List<Text> {
+  claim every question in result { has_live(problems, reader, kiosk_id, errand_id, question) }
+
   problems.all().under(kiosk_id).values().filter_map(stored => {
     known = try stored.read(reader)
     if known.is_live() and known.errand_id == errand_id { some(copy known.question) } else { none }
@@ -101,6 +106,32 @@ spec fn has_only_raised(filing: Filing, before: Problems, after: Problems, reade
   every key: ProblemKey {
     identical(before.row(key), after.row(key))
       or is_raised(filing, key, before.row(key), after.row(key), reader)
+  }
+}
+
+// Each of these answers that fails its item has a live problem.
+spec fn covers(filing: Filing, answers: [Answer], problems: Problems, reader: Reader) -> Bool {
+  every answer in answers {
+    if answer.verdict is :no {
+      has_live(problems, reader, filing.kiosk_id, filing.errand_id, answer.question)
+    }
+  }
+}
+
+spec fn has_live(
+  problems: Problems,
+  reader: Reader,
+  kiosk_id: Str,
+  errand_id: Str,
+  question: Str,
+) -> Bool {
+  any key: ProblemKey {
+    key.0 == kiosk_id
+      and problems.row(key) is some(stored)
+      and stored.read(reader) is some(known)
+      and known.is_live()
+      and known.errand_id == errand_id
+      and known.question == question
   }
 }
 

@@ -129,10 +129,17 @@ pub State is saved_state.Stored {
     )
     proved require kept_witnesses
 
-    tx.guard_rule(
+    kept_counted = tx.keeps_rule(
+      "a second tester's failure confirms a problem, and their pass closes it",
+      problem_rules.each_report_counts(before, after, owner => private_rows.read_as(owner)),
+    )
+    proved require kept_counted
+
+    kept_noticed = tx.keeps_rule(
       "no failed item is overlooked",
       problem_rules.no_failure_is_overlooked(before, after, owner => private_rows.read_as(owner)),
     )
+    proved require kept_noticed
   }
 
   // These are true of all the rows, and a release tests them on the rows that it starts with.
