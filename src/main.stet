@@ -19,7 +19,7 @@ import ./second_tries
 import ./secrecy  // so that it's proved
 import ./state { database }
 
-// Nothing else can look inside a report or a problem.
+// Only these, and the helpers that they call, can look inside a report or a problem.
 claim never uses private_rows.read_as except [
   access.open,
   second_tries.weigh,

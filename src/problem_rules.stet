@@ -1,6 +1,6 @@
 // What the rules about problems in state.stet mean. They go by the saved reports, and share no code
 // with second_tries.stet.
-import server/private_rows { Private, Reader }
+import server/private_rows { Private }
 import server/saved_state { Tx }
 import ./roles
 import ./rows/problem { coordinators, Problem, ProblemKey }
@@ -8,12 +8,9 @@ import ./rows/report { Answer, Verdict }
 import ./rows/visit { VisitKey }
 import ./state { State }
 
-// Only `State.rules` and `State.invariants` may make a Reader, so they lend these the means.
-type ReadAs = fn(Str) -> Reader
-
-fn problem_in(row: Private<Problem>?, read_as: ReadAs) -> Problem? {
+fn problem_in(row: Private<Problem>?) -> Problem? {
   stored = try row
-  copy try stored.read(read_as(coordinators))
+  copy try stored.read(private_rows.read_as(coordinators))
 }
 
 fn is_closed(saved: Problem) -> Bool {
@@ -25,29 +22,28 @@ fn is_closed(saved: Problem) -> Bool {
 
 // Whether this visit was on the problem's errand, and its report gave the problem's item this
 // verdict.
-fn has_said(db: State, key: VisitKey, verdict: Verdict, about: Problem, read_as: ReadAs) -> Bool {
+fn has_said(db: State, key: VisitKey, verdict: Verdict, about: Problem) -> Bool {
   db.visits.get(key)?.errand_id == about.errand_id
     and db.reports.get(key) is some(stored)
-    and stored.read(read_as(key.1)) is some(sent)
+    and stored.read(private_rows.read_as(key.1)) is some(sent)
     and sent.answers.has(Answer { question: about.question, verdict })
 }
 
 // One tester has failed the problem's item, and if it's confirmed then so has another.
-fn has_evidence(db: State, key: ProblemKey, stored: Private<Problem>, read_as: ReadAs) -> Bool {
+fn has_evidence(db: State, key: ProblemKey, stored: Private<Problem>) -> Bool {
   (kiosk_id, first_tester, _) = key
-  saved = stored.read(read_as(coordinators)) else return false
-  if not has_said(db, (kiosk_id, first_tester), :no, saved, read_as) { return false }
+  saved = stored.read(private_rows.read_as(coordinators)) else return false
+  if not has_said(db, (kiosk_id, first_tester), :no, saved) { return false }
   :confirmed(second_tester) = saved.finding else return true
-  second_tester != first_tester and has_said(db, (kiosk_id, second_tester), :no, saved, read_as)
+  second_tester != first_tester and has_said(db, (kiosk_id, second_tester), :no, saved)
 }
 
 // A problem starts with its evidence, and no edit loses it. Other rules keep that evidence from
 // changing. A proof starts from any rows at all, so this has to excuse one that never had any.
-pub fn each_has_evidence(before: State, after: State, read_as: ReadAs) -> Bool {
+pub fn each_has_evidence(before: State, after: State) -> Bool {
   after.problems.all_changes(before.problems, (key, old_row, new_row) => {
     stored = new_row else return true
-    has_evidence(after, key, stored, read_as)
-      or (old_row is some(was) and not has_evidence(after, key, was, read_as))
+    has_evidence(after, key, stored) or (old_row is some(was) and not has_evidence(after, key, was))
   })
 }
 
@@ -59,18 +55,17 @@ fn has_just_said(
   key: VisitKey,
   verdict: Verdict,
   about: Problem,
-  read_as: ReadAs,
 ) -> Bool {
-  not before.reports.has(key) and has_said(after, key, verdict, about, read_as)
+  not before.reports.has(key) and has_said(after, key, verdict, about)
 }
 
 // Whatever raises a problem, decides it or adds a witness to it is a report in the same change.
-pub fn each_follows_a_report(before: State, after: State, tx: Tx, read_as: ReadAs) -> Bool {
+pub fn each_follows_a_report(before: State, after: State, tx: Tx) -> Bool {
   after.problems.all_changes(before.problems, (key, old_row, new_row) => {
-    now = problem_in(new_row, read_as) else return true
-    has_failed = has_just_said(before, after, (key.0, tx.user_id), :no, now, read_as)
-    has_passed = has_just_said(before, after, (key.0, tx.user_id), :yes, now, read_as)
-    was = problem_in(old_row, read_as)
+    now = problem_in(new_row) else return true
+    has_failed = has_just_said(before, after, (key.0, tx.user_id), :no, now)
+    has_passed = has_just_said(before, after, (key.0, tx.user_id), :yes, now)
+    was = problem_in(old_row)
     earlier = was?.later_testers else []
 
     is_fairly_raised = was is not none or (key.1 == tx.user_id and has_failed)
@@ -89,10 +84,10 @@ pub fn each_follows_a_report(before: State, after: State, tx: Tx, read_as: ReadA
 // ## Stages
 
 // A problem stays about the same item. Its finding is made once, and once it's closed it's fixed.
-pub fn each_moves_forward(before: State, after: State, read_as: ReadAs) -> Bool {
+pub fn each_moves_forward(before: State, after: State) -> Bool {
   after.problems.all_changes(before.problems, (_, old_row, new_row) => {
-    now = problem_in(new_row, read_as) else return false
-    was = problem_in(old_row, read_as) else return true
+    now = problem_in(new_row) else return false
+    was = problem_in(old_row) else return true
     not is_closed(was)
       and now.errand_id == was.errand_id
       and now.question == was.question
@@ -100,10 +95,10 @@ pub fn each_moves_forward(before: State, after: State, read_as: ReadAs) -> Bool 
   })
 }
 
-pub fn only_coordinators_resolve(before: State, after: State, tx: Tx, read_as: ReadAs) -> Bool {
+pub fn only_coordinators_resolve(before: State, after: State, tx: Tx) -> Bool {
   after.problems.all_changes(before.problems, (_, old_row, new_row) => {
-    resolution = problem_in(new_row, read_as)?.resolution else return true
-    was = problem_in(old_row, read_as) else return false
+    resolution = problem_in(new_row)?.resolution else return true
+    was = problem_in(old_row) else return false
     was.resolution == resolution
       or (roles.is_coordinator(tx.role)
         and resolution.coordinator_id == tx.user_id
@@ -115,69 +110,59 @@ pub fn only_coordinators_resolve(before: State, after: State, tx: Tx, read_as: R
 
 // A report counts toward each problem at its kiosk that isn't closed. A failure makes its tester a
 // witness of a confirmed problem, and a pass ends the wait for a second try.
-pub fn each_report_counts(before: State, after: State, read_as: ReadAs) -> Bool {
-  after.reports.all_changes(
-    before.reports,
-    (key, _, _) => report_counts(before, after, key, read_as),
-  )
+pub fn each_report_counts(before: State, after: State) -> Bool {
+  after.reports.all_changes(before.reports, (key, _, _) => report_counts(before, after, key))
 }
 
-fn report_counts(before: State, after: State, visit_key: VisitKey, read_as: ReadAs) -> Bool {
+fn report_counts(before: State, after: State, visit_key: VisitKey) -> Bool {
   claim result or any key: ProblemKey {
-    key.0 == visit_key.0 and not has_counted(before, after, visit_key, key, read_as)
+    key.0 == visit_key.0 and not has_counted(before, after, visit_key, key)
   }
 
   before.problems.all()
     .under(visit_key.0)
     .keys()
-    .all(key => has_counted(before, after, visit_key, key, read_as))
+    .all(key => has_counted(before, after, visit_key, key))
 }
 
-fn has_counted(
-  before: State,
-  after: State,
-  visit_key: VisitKey,
-  key: ProblemKey,
-  read_as: ReadAs,
-) -> Bool {
+fn has_counted(before: State, after: State, visit_key: VisitKey, key: ProblemKey) -> Bool {
   tester_id = visit_key.1
-  was = problem_in(before.problems.get(key), read_as) else return true
+  was = problem_in(before.problems.get(key)) else return true
   if is_closed(was) or key.1 == tester_id { return true }
-  now = problem_in(after.problems.get(key), read_as) else return false
-  if has_said(after, visit_key, :no, was, read_as) {
+  now = problem_in(after.problems.get(key)) else return false
+  if has_said(after, visit_key, :no, was) {
     now.finding is :confirmed(second) and (second == tester_id or now.later_testers.has(tester_id))
   } else {
-    now.finding is not :suspected or not has_said(after, visit_key, :yes, was, read_as)
+    now.finding is not :suspected or not has_said(after, visit_key, :yes, was)
   }
 }
 
 // Whether this kiosk has a problem with the item that's waiting for a second try, or confirmed.
-fn is_known(db: State, kiosk_id: Str, errand_id: Str, question: Str, read_as: ReadAs) -> Bool {
+fn is_known(db: State, kiosk_id: Str, errand_id: Str, question: Str) -> Bool {
   claim every key: ProblemKey {
-    if key.0 == kiosk_id and is_about(db.problems.row(key), errand_id, question, read_as) { result }
+    if key.0 == kiosk_id and is_about(db.problems.row(key), errand_id, question) { result }
   }
 
   db.problems.all()
     .under(kiosk_id)
     .keys()
-    .any(key => is_about(db.problems.get(key), errand_id, question, read_as))
+    .any(key => is_about(db.problems.get(key), errand_id, question))
 }
 
-fn is_about(row: Private<Problem>?, errand_id: Str, question: Str, read_as: ReadAs) -> Bool {
-  problem_in(row, read_as) is some(known)
+fn is_about(row: Private<Problem>?, errand_id: Str, question: Str) -> Bool {
+  problem_in(row) is some(known)
     and not is_closed(known)
     and known.errand_id == errand_id
     and known.question == question
 }
 
-pub fn no_failure_is_overlooked(before: State, after: State, read_as: ReadAs) -> Bool {
+pub fn no_failure_is_overlooked(before: State, after: State) -> Bool {
   after.reports.all_changes(before.reports, (key, _, new_row) => {
     stored = new_row else return true
-    sent = stored.read(read_as(key.1)) else return false
+    sent = stored.read(private_rows.read_as(key.1)) else return false
     errand_id = after.visits.get(key)?.errand_id else return false
     sent.answers.all(
-      answer => answer.verdict is not :no
-        or is_known(after, key.0, errand_id, answer.question, read_as)
+      answer => answer.verdict is not :no or is_known(after, key.0, errand_id, answer.question)
     )
   })
 }

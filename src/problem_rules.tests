@@ -98,7 +98,7 @@ test "a second tester's failure confirms a problem, and their pass closes it" {
 fn may_confirm(before: State, second_tester: Str) -> Bool {
   var after = copy before
   force_problem(edit after, fee_problem(:confirmed(second_tester)))
-  each_has_evidence(before, after, owner => private_rows.read_as(owner))
+  each_has_evidence(before, after)
 }
 
 test "a problem is confirmed only when two different testers fail the same item on the same errand" {

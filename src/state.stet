@@ -39,6 +39,14 @@ pub fn State.kiosk_details(self, kiosk_id: Str) -> KioskDetails {
   @kiosks.get(kiosk_id)?.details else panic("kiosks are never removed")
 }
 
+// What a proof may take for granted of the saved rows. `invariants` proves that every change keeps
+// it true, and that a server doesn't start without it.
+pub spec fn State.is_valid(self) -> Bool {
+  every key: VisitKey { report_rules.matches_its_visit(self, key) }
+}
+
+pub proof fn new_state_is_valid() { claim State {}.is_valid() }
+
 pub const database = saved_state.Database<State>.new()
 
 // Users sign in with an email address that they've shown is theirs. Their session is in a cookie.
@@ -106,44 +114,52 @@ pub State is saved_state.Stored {
     )
     proved require kept_author
 
+    kept_questions = tx.keeps_rule(
+      "a report answers the checklist that was handed out",
+      report_rules.each_answers_its_checklist(before, after),
+    )
+    proved require kept_questions
+
     kept_forward = tx.keeps_rule(
       "a problem is never deleted, and never goes back a stage",
-      problem_rules.each_moves_forward(before, after, owner => private_rows.read_as(owner)),
+      problem_rules.each_moves_forward(before, after),
     )
     proved require kept_forward
 
     kept_resolvers = tx.keeps_rule(
       "only a coordinator resolves a problem, once it's confirmed",
-      problem_rules.only_coordinators_resolve(
-        before,
-        after,
-        tx,
-        owner => private_rows.read_as(owner),
-      ),
+      problem_rules.only_coordinators_resolve(before, after, tx),
     )
     proved require kept_resolvers
 
     kept_witnesses = tx.keeps_rule(
       "only a new report on its item raises a problem, decides it or adds to it",
-      problem_rules.each_follows_a_report(before, after, tx, owner => private_rows.read_as(owner)),
+      problem_rules.each_follows_a_report(before, after, tx),
     )
     proved require kept_witnesses
 
     kept_counted = tx.keeps_rule(
       "a second tester's failure confirms a problem, and their pass closes it",
-      problem_rules.each_report_counts(before, after, owner => private_rows.read_as(owner)),
+      problem_rules.each_report_counts(before, after),
     )
     proved require kept_counted
 
     kept_noticed = tx.keeps_rule(
       "no failed item is overlooked",
-      problem_rules.no_failure_is_overlooked(before, after, owner => private_rows.read_as(owner)),
+      problem_rules.no_failure_is_overlooked(before, after),
     )
     proved require kept_noticed
   }
 
   // These are true of all the rows, and a release tests them on the rows that it starts with.
   fn invariants(before: State, after: State, edit checks: saved_state.Checks) {
+    // This only walks the tables at a start, or while they're empty.
+    checks.guard_rule(
+      "each stored report matches its visit",
+      before.visits.size() > 0 or report_rules.all_match_their_visits(after),
+    )
+    proved require if before.is_valid() and checks.have_passed() { after.is_valid() }
+
     kept_kiosks = checks.keeps_rule(
       "a kiosk has only one open assignment",
       visit_rules.one_open_per_kiosk(before, after),
@@ -164,8 +180,14 @@ pub State is saved_state.Stored {
 
     kept_evidence = checks.keeps_rule(
       "a problem is confirmed only when two different testers fail the same item on the same errand",
-      problem_rules.each_has_evidence(before, after, owner => private_rows.read_as(owner)),
+      problem_rules.each_has_evidence(before, after),
     )
     proved require kept_evidence
+
+    kept_checks = checks.keeps_rule(
+      "only a report counts as a check, as of when it was sent",
+      report_rules.each_matches_its_visit(before, after),
+    )
+    proved require kept_checks
   }
 }

@@ -97,15 +97,31 @@ test "a kiosk that's out of the rotation has no open assignment" {
   })) == rule
 }
 
-// Saves a report on Baraka that answers one question.
+// Saves a report on Baraka that gives this verdict on one item, and couldn't tell on the other.
 pub fn force_report(
   edit db: State,
   tester_id: Str,
   verdict: Verdict,
   question: Str = "Right fee?",
 ) {
-  filled = Report { answers: [Answer { question, verdict }], note: "", sent_at: Moment.epoch() }
-  db.reports.put(("baraka", tester_id), Private(tester_id, filled))
+  answers = script_titled("Fee").checklist.map(item => Answer {
+    question: item.question,
+    verdict: if item.question == question { verdict } else { :unsure },
+  })
+
+  force_answers(edit db, tester_id, answers)
+}
+
+fn force_answers(edit db: State, tester_id: Str, answers: List<Answer>) {
+  db.reports.put(("baraka", tester_id), Private(tester_id, Report {
+    answers,
+    note: "",
+    sent_at: Moment.epoch(),
+  }))
+
+  _ = db.visits.update(("baraka", tester_id), saved => {
+    if saved.status is :open { saved.status = :reported }
+  })
 }
 
 test "only the tester who holds an assignment reports on it, before its deadline" {
@@ -124,4 +140,42 @@ test "a report never changes" {
   force_report(edit reported, "brian", :no)
   expect broken_from(reported, "brian", db => force_report(edit db, "brian", :yes))
     == "a report never changes"
+}
+
+test "a report answers the checklist that was handed out" {
+  questions: List<Text> =
+    each(["Right fee?"], ["Right fee?", "Polite?"], ["Right fee?", "Poster up?", "Polite?"])
+  answers = questions.map(question => Answer { question, verdict: :yes })
+  expect broken_by("brian", db => force_answers(edit db, "brian", answers))
+    == "a report answers the checklist that was handed out"
+}
+
+test "only a report counts as a check, as of when it was sent" {
+  rule = "only a report counts as a check, as of when it was sent"
+  reported = visit_that_is(:reported)
+  expect broken_by("brian", db => db.visits.put(("baraka", "brian"), reported)) == rule
+
+  mismatched = each(visit_that_is(:open), visit_that_is(:handed_back(:closed)), Visit {
+    ..reported,
+    changed_at: Moment.epoch() + 1s,
+  })
+
+  expect broken_by("brian", db => {
+    force_report(edit db, "brian", :yes)
+    db.visits.put(("baraka", "brian"), mismatched)
+  }) == rule
+}
+
+test "a start refuses a report with no visit, and a reported visit with no report" {
+  var stored = sample_state()
+  force_report(edit stored, "brian", :yes)
+  expect report_rules.all_match_their_visits(stored)
+
+  if each(true, false) {
+    stored.visits.remove(("baraka", "brian"))
+  } else {
+    stored.reports.remove(("baraka", "brian"))
+  }
+
+  expect not report_rules.all_match_their_visits(stored)
 }
