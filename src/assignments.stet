@@ -5,7 +5,9 @@ import ../share/counties { County }
 import ../share/limits { days_to_report }
 import ./access
 import ./ending
+import ./roles
 import ./rotation
+import ./rotation_rules
 import ./rows/errand { Script }
 import ./rows/visit { Reason, Status, Visit }
 import ./state { State }
@@ -36,6 +38,14 @@ export query current(user: User, db: State) -> Assignment? {
 }
 
 export mutation request(edit db: State, edit tx: Tx) {
+  // `State.rules` says which kiosk they get, and would be content if nobody got any.
+  claim if (old tx).role == roles.Role.tester.rank()
+      and rotation_rules.has_work_for(old db, (old tx).user_id) {
+    succeeds
+  }
+
+  claim if succeeds { rotation_rules.has_assignment(db, (old tx).user_id) }
+
   access.check_is_tester(tx)
   if db.visits.count_by(it => it.open_for_tester, tx.user_id) > 0 {
     fail calls.invalid("You already have an assignment. Report on it or hand it back first.")

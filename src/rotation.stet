@@ -1,6 +1,11 @@
 // Which kiosk comes next, and which errand it gets.
 import ../share/counties { County }
+import ./rotation_rules {
+  awaits_second_try, goes_before, has_errand_in_use, is_eligible, is_next_for, is_taken,
+  reported_at,
+}
 import ./rows/errand { Script }
+import ./rows/visit { VisitKey }
 import ./state { State }
 
 // What decides a kiosk's place in the line. `last_checked` is the time of its latest report.
@@ -23,15 +28,29 @@ fn Standing.rank(self) -> (Bool, Bool, Moment) {
 }
 
 pub fn last_checked(db: State, kiosk_id: Str) -> Moment? {
-  latest = db.visits.all_by(it => it.checked).under(kiosk_id).reversed().limit(1).values()
-  latest.first()?.changed_at
+  claim if db.is_valid() { is_latest_report(db, kiosk_id, result) }
+
+  latest = db.visits.all_by(it => it.checked).under(kiosk_id).reversed().limit(1).keys()
+  prove every key: VisitKey {
+    if key.0 == kiosk_id and db.visits.row(key) is some(saved) and saved.status is :reported {
+      latest.size > 0
+        and db.visits.row(latest[0]) is some(last)
+        and saved.changed_at <= last.changed_at
+    }
+  }
+
+  db.visits.get(try latest.first())?.changed_at
 }
 
 pub fn needs_second_try(db: State, kiosk_id: Str) -> Bool {
+  claim result == awaits_second_try(db, kiosk_id)
+
   db.problems.count_by(it => it.suspected_at_kiosk, kiosk_id) > 0
 }
 
 pub fn is_assigned(db: State, kiosk_id: Str) -> Bool {
+  claim result == is_taken(db, kiosk_id)
+
   db.visits.count_by(it => it.open_at_kiosk, kiosk_id) > 0
 }
 
@@ -41,6 +60,8 @@ pub fn goes_to(db: State, tester_id: Str, county: County) -> Bool {
 }
 
 fn standing_of(db: State, kiosk_id: Str) -> Standing {
+  claim if db.is_valid() { is_standing_of(db, kiosk_id, result) }
+
   Standing {
     needs_second_try: needs_second_try(db, kiosk_id),
     last_checked: last_checked(db, kiosk_id),
@@ -48,6 +69,8 @@ fn standing_of(db: State, kiosk_id: Str) -> Standing {
 }
 
 fn may_get(db: State, kiosk_id: Str, tester_id: Str) -> Bool {
+  claim result == is_eligible(db, kiosk_id, tester_id)
+
   db.kiosks.get(kiosk_id) is some(saved)
     and saved.is_in_rotation
     and goes_to(db, tester_id, saved.details.county)
@@ -70,8 +93,30 @@ pub fn next_kiosk(db: State, tester_id: Str) -> Text? {
     }
   }
 
+  // The same in terms of the saved rows, with ties too.
+  claim if db.is_valid() and result is some(chosen) { is_next_for(db, chosen, tester_id) }
+  claim if result is none {
+    every id: Text { not is_eligible(db, id, tester_id) }
+  }
+
   choices = db.kiosks.all().keys().filter(id => may_get(db, id, tester_id))
-  choices.min_by(id => standing_of(db, id).rank())
+  chosen = try choices.min_by(id => standing_of(db, id).rank())
+  prove every id: Text { is_eligible(db, id, tester_id) == choices.has(id) }
+  prove every id in choices {
+    not is_more_urgent(standing_of(db, id), standing_of(db, chosen))
+  }
+
+  prove every id in choices {
+    if id < chosen { is_more_urgent(standing_of(db, chosen), standing_of(db, id)) }
+  }
+
+  prove every id in choices {
+    if db.is_valid() { not goes_before(db, id, chosen) }
+  } by {
+    standings_agree(db, id, standing_of(db, id), chosen, standing_of(db, chosen))
+  }
+
+  chosen
 }
 
 // The free kiosks, in the order that someone who had been nowhere would get them.
@@ -85,6 +130,8 @@ pub fn line(db: State) -> List<Text> {
 // Returns an errand's id, and its script. A second try repeats the failed visit word for word, even
 // if its errand has since been edited or retired.
 pub fn next_errand(db: State, kiosk_id: Str) -> (Text, Script)? {
+  claim if has_errand_in_use(db) { result is not none }
+
   if db.problems.all_with_key(it => it.suspected_at_kiosk, kiosk_id).keys().first() is some(key) {
     failed = db.visits.get((kiosk_id, key.1)) else panic("a problem comes from a visit")
     return (failed.errand_id, failed.script)
@@ -103,4 +150,26 @@ fn longest_unused_errand(db: State, kiosk_id: Str) -> Text? {
     last_run = oldest_first.find_last_where(past => past.errand_id == id) else -1
     (last_run, db.visits.count_by(it => it.errand, id))
   })
+}
+
+// ## From a Standing to the saved rows
+
+spec fn is_latest_report(db: State, kiosk_id: Str, time: Moment?) -> Bool {
+  (time is none or any key: VisitKey { key.0 == kiosk_id and reported_at(db, key) == time })
+    and every key: VisitKey {
+      if key.0 == kiosk_id and reported_at(db, key) is some(sent) {
+        time is some(latest) and sent <= latest
+      }
+    }
+}
+
+spec fn is_standing_of(db: State, kiosk_id: Str, standing: Standing) -> Bool {
+  standing.needs_second_try == awaits_second_try(db, kiosk_id)
+    and is_latest_report(db, kiosk_id, standing.last_checked)
+}
+
+proof fn standings_agree(db: State, id: Str, one: Standing, other_id: Str, other: Standing) {
+  require is_standing_of(db, id, one) and is_standing_of(db, other_id, other)
+  claim goes_before(db, id, other_id)
+    == (is_more_urgent(one, other) or (not is_more_urgent(other, one) and id < other_id))
 }

@@ -8,6 +8,7 @@ import ../share/counties { County }
 import ./problem_rules
 import ./report_rules
 import ./roles { Role }
+import ./rotation_rules
 import ./rows/errand { Errand }
 import ./rows/kiosk { Kiosk, KioskDetails, KioskIndexes }
 import ./rows/problem { Problems }
@@ -103,6 +104,12 @@ pub State is saved_state.Stored {
       visit_rules.each_is_asked_for(before, after, tx),
     )
     proved require kept_asked
+
+    // A tester gets the most urgent kiosk that they may. This is only proved, since a check would
+    // have to read every report.
+    if not tx.skips_proof {
+      proved require if before.is_valid() { rotation_rules.each_is_next_in_line(before, after) }
+    }
 
     kept_fixed =
       tx.keeps_rule("a report never changes", reports.all_old_rows(before.reports, _ => false))
