@@ -5,7 +5,7 @@ import ./state { broken_by, broken_from, force_report, sample_state, visit_that_
 
 const first_key: ProblemKey = ("baraka", "amina", 0)
 
-fn fee_problem(finding: Finding, later_testers: List<Text> = []) -> Problem {
+pub fn fee_problem(finding: Finding, later_testers: List<Text> = []) -> Problem {
   Problem {
     errand_id: "fee",
     question: "Right fee?",
@@ -29,7 +29,7 @@ fn force_past_visit(edit db: State, tester_id: Str, verdict: Verdict) {
 }
 
 // Amina raised this problem at Baraka, and Brian is there now.
-fn state_with(saved: Problem) -> State {
+pub fn state_with(saved: Problem) -> State {
   var db = sample_state()
   force_past_visit(edit db, "amina", :no)
   match saved.finding {

@@ -1,10 +1,12 @@
 // Which kiosk comes next, and which errand it gets.
 import ../share/counties { County }
+import ./errand_rules
 import ./rotation_rules {
-  awaits_second_try, goes_before, has_errand_in_use, is_eligible, is_next_for, is_taken,
-  reported_at,
+  awaits_second_try, goes_before, has_errand_in_use, is_eligible, is_next_for, is_suspected,
+  is_taken, reported_at,
 }
 import ./rows/errand { Script }
+import ./rows/problem { ProblemKey }
 import ./rows/visit { VisitKey }
 import ./state { State }
 
@@ -131,8 +133,16 @@ pub fn line(db: State) -> List<Text> {
 // if its errand has since been edited or retired.
 pub fn next_errand(db: State, kiosk_id: Str) -> (Text, Script)? {
   claim if has_errand_in_use(db) { result is not none }
+  claim if result is some((errand_id, script)) {
+    errand_rules.may_hand_out(db, kiosk_id, errand_id, script)
+  }
 
-  if db.problems.all_with_key(it => it.suspected_at_kiosk, kiosk_id).keys().first() is some(key) {
+  waiting = db.problems.all_with_key(it => it.suspected_at_kiosk, kiosk_id).keys()
+  prove every key: ProblemKey {
+    waiting.has(key) == (key.0 == kiosk_id and is_suspected(db, key))
+  }
+
+  if waiting.first() is some(key) {
     failed = db.visits.get((kiosk_id, key.1)) else panic("a problem comes from a visit")
     return (failed.errand_id, failed.script)
   }

@@ -5,6 +5,7 @@ import server/private_rows { Private }
 import server/saved_state
 import server/store
 import ../share/counties { County }
+import ./errand_rules
 import ./problem_rules
 import ./report_rules
 import ./roles { Role }
@@ -110,6 +111,12 @@ pub State is saved_state.Stored {
     if not tx.skips_proof {
       proved require if before.is_valid() { rotation_rules.each_is_next_in_line(before, after) }
     }
+
+    kept_errand = tx.keeps_rule(
+      "a second try repeats the failed visit, and any other assignment has a current errand",
+      errand_rules.each_has_the_right_errand(before, after),
+    )
+    proved require kept_errand
 
     kept_fixed =
       tx.keeps_rule("a report never changes", reports.all_old_rows(before.reports, _ => false))

@@ -22,6 +22,7 @@ pub fn sample_state() -> State {
   db.kiosks.insert("baraka", baraka)
   db.kiosks.insert("neema", Kiosk { ..baraka, details: kiosk_named("Neema", 1002) })
   db.kiosks.insert("shut", Kiosk { details: kiosk_named("Shut", 1003), is_in_rotation: false })
+  db.errands.insert("fee", Errand { script: script_titled("Fee"), is_in_use: true })
   db.visits.insert(("baraka", "amina"), visit_that_is(:ran_out))
   db.visits.insert(("baraka", "brian"), visit_that_is(:open))
   db
