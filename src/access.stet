@@ -30,8 +30,10 @@ pub fn report_of(db: State, user: User, key: VisitKey) -> Report? {
 
 // ## Testers
 
+// `tx.role` is from when the request began, and they may have been promoted since.
 pub fn check_is_tester(tx: Tx) {
-  if roles.is_coordinator(tx.role) {
+  role_now = tx.members.get(tx.user_id)?.role else tx.role
+  if roles.is_coordinator(tx.role) or roles.is_coordinator(role_now) {
     fail calls.forbidden("Coordinators read the reports, so they can't take assignments.")
   }
 }

@@ -5,7 +5,7 @@ import ../share/counties { County }
 import ../share/limits { days_to_report }
 import ./access
 import ./ending
-import ./roles
+import ./role_rules
 import ./rotation
 import ./rotation_rules
 import ./rows/errand { Script }
@@ -39,7 +39,7 @@ export query current(user: User, db: State) -> Assignment? {
 
 export mutation request(edit db: State, edit tx: Tx) {
   // `State.rules` says which kiosk they get, and would be content if nobody got any.
-  claim if (old tx).role == roles.Role.tester.rank()
+  claim if role_rules.is_by_a_tester(old tx)
       and rotation_rules.has_work_for(old db, (old tx).user_id) {
     succeeds
   }

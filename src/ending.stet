@@ -15,13 +15,29 @@ pub fn end_visit(edit db: State, key: VisitKey, status: Status, now: Moment) {
 
 pub fn call_off_at_kiosk(edit db: State, kiosk_id: Str, now: Moment) {
   while db.visits.all_with_key(it => it.open_at_kiosk, kiosk_id).keys().first() is some(key) {
+    invariant has_only_called_off(old db, db, now)
+
     end_visit(edit db, key, :called_off, now)
   }
 }
 
 pub fn call_off_for_tester(edit db: State, tester_id: Str, now: Moment) {
   for key in db.visits.all_with_key(it => it.open_for_tester, tester_id).keys() {
+    invariant has_only_called_off(old db, db, now)
+
     end_visit(edit db, key, :called_off, now)
+  }
+}
+
+spec fn has_only_called_off(before: State, after: State, now: Moment) -> Bool {
+  every key: VisitKey {
+    identical(after.visits.row(key), before.visits.row(key))
+      or (before.visits.row(key) is some(was)
+        and was.status is :open
+        and identical(
+          after.visits.row(key),
+          some(Visit { ..was, status: :called_off, changed_at: now }),
+        ))
   }
 }
 

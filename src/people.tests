@@ -1,11 +1,14 @@
+import tasks
 import test_tabs { css, open_tab }
-import server/scenarios { TestClient, anonymous, checkpoint }
+import server/scenarios { TestClient, anonymous, checkpoint, wait }
 import ./account { mailed_code, signed_in }
 import ./main { play }
 import ./people
 import ./reset
 import ./roles { Role }
 import ./samples { add_kiosk, assign, is_turned_away, office_with, tester, visit_next }
+import ./assignments
+import ./visits
 
 // Returns someone whom the admin has invited, and their account's id.
 pub fn invited(name: Str, role: Role = :tester) -> (TestClient, Text) {
@@ -60,6 +63,28 @@ test "disabling or promoting a tester frees their kiosk" with scenarios {
       each(Server.people.set_disabled(id, true), Server.people.set_role(id, :coordinator))
     )
     expect assign(tester("brian")).kiosk == "Baraka"
+  })
+}
+
+test "a request that's on its way as its tester is disabled or promoted takes no kiosk"
+    with scenarios {
+  play(() => {
+    (office, (amina, id)) = (office_with(["Baraka"]), invited("amina"))
+    (change, refusal) = each(
+      (Server.people.set_disabled(id, true), 401),
+      (Server.people.set_role(id, :coordinator), 403),
+    )
+    statuses = tasks.map_index(2, i => {
+      if i == 0 {
+        return amina.with_slow_body(2s).post_call(Server.assignments.request()).status()
+      }
+
+      wait(500ms)
+      office.post_call(change).status()
+    })
+
+    expect office.send(Server.visits.open()).is_empty()
+    expect statuses == [refusal, 200]
   })
 }
 

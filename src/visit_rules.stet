@@ -1,7 +1,7 @@
 // What the rules about visits in state.stet mean. Each compares the State before a change with the
 // one after it.
 import server/saved_state { Tx }
-import ./roles
+import ./role_rules
 import ./rows/visit { Visit }
 import ./state { State }
 
@@ -20,7 +20,7 @@ pub fn none_is_redone(before: State, after: State) -> Bool {
 pub fn each_is_asked_for(before: State, after: State, tx: Tx) -> Bool {
   after.visits.all_changes(before.visits, (key, old_visit, new_visit) => {
     old_visit is not none
-      or (key.1 == tx.user_id and not roles.is_coordinator(tx.role) and is_open(new_visit))
+      or (key.1 == tx.user_id and role_rules.is_by_a_tester(tx) and is_open(new_visit))
   })
 }
 
