@@ -9,6 +9,8 @@ limits src/main.stet
   may edit ($DATA or data) including $MORE_DATA
   // So that the proofs of the rules in src/state.stet cover every change.
   nobody may use saved_state.Tx.skip_proof
+  // With these, a coordinator's account could be invited afresh, as a tester's.
+  nobody may use members.set_password, members.remove_account, members.delete_account
 
 // The sites that the page may load from or send to. It checks each address against this as it runs (stet doc NEEDS, Pages).
 limits site

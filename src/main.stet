@@ -10,6 +10,7 @@ import server/compression
 import server/config
 import server/earlier_pages
 import server/http
+import server/members
 import server/private_rows
 import server/saved_state
 import ./access
@@ -26,6 +27,9 @@ claim never uses private_rows.read_as except [
   state.State.rules,
   state.State.invariants,
 ]
+
+// So what's proved of `give_role`'s callers is true of every role that's given.
+claim never uses members.set_role except [people.give_role, members.add_admin_from_env_with]
 
 fn main() {
   system.private_file_modes()  // so that this machine's other users can't read what it saves

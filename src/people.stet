@@ -64,9 +64,13 @@ data Invitation { name: UserName, email: Text, role: Role }
 
 Invitation is backend.Change {
   fn save(self, staff: Staff, edit db: State, edit tx: Tx) {
-    if @role is not :tester { roles.check_at_least(staff.role, :admin) }
+    if @role is not :tester { roles.check_at_least(tx.role, :admin) }
     member = password_reset.invite(edit tx, @email, members.as_staff(staff), database)
-    members.set_role(edit tx, member.id, @role.rank(), members.as_staff(staff), database)
+    if tx.members.get(member.id)?.invited != true {
+      panic("an account that's in use isn't invited")
+    }
+
+    give_role(edit tx, staff, member.id, @role)
     db.names.put(member.id, @name)
   }
 }
@@ -79,13 +83,25 @@ export mutation withdraw(staff: Staff, edit db: State, edit tx: Tx, id: Text) {
 }
 
 export mutation set_role(staff: Staff, edit db: State, edit tx: Tx, id: Text, role: Role) {
-  roles.check_at_least(staff.role, :admin)
+  roles.check_at_least(tx.role, :admin)
   if role is :tester and tx.members.get(id) is some(member) and roles.is_coordinator(member.role) {
     fail calls.invalid("They could read every report, so they can't become a tester.")
   }
 
-  members.set_role(edit tx, id, role.rank(), members.as_staff(staff), database)
+  give_role(edit tx, staff, id, role)
   if role is not :tester { ending.call_off_for_tester(edit db, id, tx.now) }
+}
+
+pub fn give_role(edit tx: Tx, staff: Staff, id: Str, role: Role) {
+  // A coordinator never becomes a tester, unless they're only invited, and so have read nothing.
+  proved require if role is :tester and tx.members.get(id) is some(member) {
+    member.role <= Role.tester.rank() or member.invited
+  }
+
+  // Only an admin makes a coordinator or an admin.
+  proved require role is :tester or tx.role >= Role.admin.rank()
+
+  members.set_role(edit tx, id, role.rank(), members.as_staff(staff), database)
 }
 
 // For someone who has left. They're signed out and can't sign in, and their rows stay.

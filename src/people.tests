@@ -88,6 +88,15 @@ test "a request that's on its way as its tester is disabled or promoted takes no
   })
 }
 
+test "an invitation that gave the wrong role can be sent again, until it's accepted"
+    with scenarios {
+  play(() => {
+    signed_in("admin").send(Server.people.invite("ann", "ann@example.com", :coordinator))
+    wait(1m)
+    expect tester("ann").send(Server.account.me()).role is :tester
+  })
+}
+
 test "a coordinator can't give a role, or change their equals or an admin" with scenarios {
   play(() => {
     ((ann, _), _) = (invited("ann", :coordinator), invited("bo", :coordinator))

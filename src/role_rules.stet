@@ -1,8 +1,19 @@
-// What the rules in state.stet mean by a tester.
+// What the rules about roles in state.stet mean.
 import server/saved_state { Tx }
 import ./roles { Role }
 
 // The caller was a tester when their request began, and their saved account doesn't say otherwise.
 pub fn is_by_a_tester(tx: Tx) -> Bool {
   tx.role <= Role.tester.rank() and (tx.members.get(tx.user_id)?.role else 0) <= Role.tester.rank()
+}
+
+// A rule can't see the role that an account had, so no account that's in use may be made a tester.
+// Someone who hasn't accepted their invitation has never signed in, and has read nothing.
+pub fn only_invitees_become_testers(tx: Tx) -> Bool {
+  tx.members.new_roles()
+    .all(it => it.role > Role.tester.rank() or tx.members.get(it.id)?.invited == true)
+}
+
+pub fn only_admins_promote(tx: Tx) -> Bool {
+  tx.role >= Role.admin.rank() or tx.members.new_roles().all(it => it.role <= Role.tester.rank())
 }

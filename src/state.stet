@@ -8,6 +8,7 @@ import ../share/counties { County }
 import ./errand_rules
 import ./problem_rules
 import ./report_rules
+import ./role_rules
 import ./roles { Role }
 import ./rotation_rules
 import ./rows/errand { Errand }
@@ -74,9 +75,20 @@ pub State is saved_state.Stored {
     State { names, tester_counties, kiosks, errands, visits: _, reports, problems: _ } = after
 
     only_own_name = names.all_changes(before.names, (member_id, _, _) => member_id == tx.user_id)
-    tx.guard_rule(
+    kept_names = tx.keeps_rule(
       "only a coordinator can set someone else's name",
       only_own_name or roles.is_coordinator(tx.role),
+    )
+    proved require kept_names
+
+    // A proof here doesn't know which roles have been set, so `people.give_role` proves these.
+    tx.guard_rule(
+      "a coordinator never becomes a tester",
+      role_rules.only_invitees_become_testers(tx),
+    )
+    tx.guard_rule(
+      "only an admin makes a coordinator or an admin",
+      role_rules.only_admins_promote(tx),
     )
 
     is_setup_unchanged = kiosks.all_changes(before.kiosks, (_, _, _) => false)

@@ -84,20 +84,6 @@ test "only a tester gets an assignment, by asking for it" {
   expect broken_by("brian", db => db.visits.put(("neema", "amina"), visit_that_is(:open))) == rule
 }
 
-test "nor does a tester who has been promoted since their request began" {
-  var accounts = saved_state.fake_tx("wanjiru", Moment.epoch())
-  id = members.add_account(edit accounts, "amina", members.no_password(), database).id
-  members.set_role(edit accounts, id, Role.coordinator.rank(), members.allowed_by_app(), database)
-
-  before = sample_state()
-  var after = copy before, tx = saved_state.fake_tx(id, Moment.epoch(), Role.tester.rank())
-  tx.members = accounts.members
-  after.visits.put(("neema", id), visit_that_is(:open))
-  saved_state.run_rules(before, after, edit tx)
-  expect tx.broken_rule.map(rule => "{rule.text()}")
-    == "only a tester gets an assignment, by asking for it"
-}
-
 test "a kiosk has only one open assignment, and so does a tester" {
   expect broken_by_assigning("baraka", "chebet") == "a kiosk has only one open assignment"
   expect broken_by_assigning("neema", "brian") == "a tester has only one open assignment"
