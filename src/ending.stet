@@ -46,4 +46,9 @@ pub fn watch_deadlines() {
   jobs.when_due(database, db => db.visits.times(it => it.deadline), run_out)
 }
 
-fn run_out(edit db: State, edit tx: Tx, key: VisitKey) { end_visit(edit db, key, :ran_out, tx.now) }
+// If the clock has just been set back, this does nothing, and the row is tried again.
+fn run_out(edit db: State, edit tx: Tx, key: VisitKey) {
+  if db.visits.get(key) is some(saved) and tx.now >= saved.due {
+    end_visit(edit db, key, :ran_out, tx.now)
+  }
+}

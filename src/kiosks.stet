@@ -28,6 +28,8 @@ export mutation add(
   details: KioskDetails,
   owner_agreed: Bool,
 ) -> Text {
+  claim owner_agreed or fails
+
   check_agreed(owner_agreed)
   id = tx.new_id()
   check_number_is_free(db, id, details)
@@ -43,6 +45,8 @@ export mutation add_many(
   rows: PastedRows,
   owner_agreed: Bool,
 ) -> Int {
+  claim owner_agreed or fails
+
   check_agreed(owner_agreed)
   pasted = pasted_kiosks.read(rows)
   for details in pasted {

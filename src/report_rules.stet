@@ -2,6 +2,7 @@
 // one after it.
 import server/private_rows
 import server/saved_state { Tx }
+import ./rows/report { Verdict }
 import ./rows/visit { VisitKey }
 import ./state { State }
 
@@ -23,6 +24,12 @@ pub fn each_answers_its_checklist(before: State, after: State) -> Bool {
     checklist = after.visits.get(key)?.script.checklist else return false
     sent.answers.map(it => it.question) == checklist.map(it => Text(it.question))
   })
+}
+
+pub spec fn has_verdicts(db: State, key: VisitKey, verdicts: [Verdict]) -> Bool {
+  db.reports.row(key) is some(stored)
+    and stored.read(private_rows.read_as(key.1)) is some(sent)
+    and sent.answers.map(it => it.verdict) == verdicts
 }
 
 // The line of kiosks goes by the visits, and never opens a report. This ties the two together.

@@ -4,6 +4,7 @@ import server/backend { Tx }
 import server/private_rows { Private }
 import ./access
 import ./ending
+import ./report_rules
 import ./rows/errand { Script }
 import ./rows/report { Answer, Note, Report, Verdict }
 import ./second_tries { Filing }
@@ -31,6 +32,12 @@ export mutation send(
 }
 
 fn fill_in(script: Script, verdicts: [Verdict], note: Note, sent_at: Moment) -> Report {
+  claim if succeeds {
+    result.answers.map(it => it.verdict) == verdicts
+      and result.answers.map(it => it.question) == script.checklist.map(it => Text(it.question))
+      and result.sent_at == sent_at
+  }
+
   if verdicts.size != script.checklist.size { fail calls.invalid("Answer every question.") }
 
   // Such a report would send the kiosk to the back of the line with nothing checked.
@@ -48,4 +55,20 @@ fn fill_in(script: Script, verdicts: [Verdict], note: Note, sent_at: Moment) -> 
   })
 
   Report { answers, note, sent_at }
+}
+
+// The rules go by the saved report, so it has to have the verdicts that were sent. Nothing calls
+// this. With the claim on `send` itself, the rules' proofs would know less about its edits.
+pub fn send_saves_the_verdicts(
+  edit db: State,
+  edit tx: Tx,
+  kiosk_id: Text,
+  verdicts: List<Verdict>,
+  note: Note,
+) {
+  claim if succeeds {
+    report_rules.has_verdicts(db, (kiosk_id, (old tx).user_id), verdicts)
+  }
+
+  send(edit db, edit tx, kiosk_id, verdicts, note)
 }

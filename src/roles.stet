@@ -15,7 +15,12 @@ pub fn with_rank(rank: Int) -> Role {
   Role.all.filter(role => role.rank() <= rank).max_by(role => role.rank()) else :tester
 }
 
-pub fn is_coordinator(rank: Int) -> Bool { rank >= Role.coordinator.rank() }
+pub fn is_coordinator(rank: Int) -> Bool {
+  // The rules and the code both call this, so they'd share a mistake in it.
+  claim result == (rank > Role.tester.rank())
+
+  rank >= Role.coordinator.rank()
+}
 
 pub fn check_at_least(rank: Int, least: Role) {
   if rank < least.rank() { fail calls.forbidden("You aren't allowed to do that.") }

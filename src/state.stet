@@ -106,6 +106,12 @@ pub State is saved_state.Stored {
     )
     proved require kept_listed
 
+    kept_errands = tx.keeps_rule(
+      "an errand is never deleted",
+      errands.all_changes(before.errands, (_, _, new_errand) => new_errand is not none),
+    )
+    proved require kept_errands
+
     kept_once = tx.keeps_rule(
       "no tester gets the same kiosk twice",
       visit_rules.none_is_redone(before, after),
@@ -139,6 +145,18 @@ pub State is saved_state.Stored {
       report_rules.each_is_by_its_tester(before, after, tx),
     )
     proved require kept_author
+
+    kept_time = tx.keeps_rule(
+      "an assignment has three days before it runs out",
+      visit_rules.each_gets_three_days(before, after, tx),
+    )
+    proved require kept_time
+
+    kept_enders = tx.keeps_rule(
+      "only its tester hands an assignment back, and only a coordinator calls it off",
+      visit_rules.each_is_ended_by_the_right_person(before, after, tx),
+    )
+    proved require kept_enders
 
     kept_questions = tx.keeps_rule(
       "a report answers the checklist that was handed out",

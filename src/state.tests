@@ -10,7 +10,7 @@ pub fn visit_that_is(status: Status) -> Visit {
   Visit {
     errand_id: "fee",
     script: script_titled("Fee"),
-    due: Moment.epoch() + 1h,
+    due: Moment.epoch() + 72h,
     status,
     changed_at: Moment.epoch(),
   }
@@ -64,6 +64,10 @@ test "a kiosk is never deleted" {
   expect broken_by("wanjiru", db => db.kiosks.remove("neema")) == "a kiosk is never deleted"
 }
 
+test "an errand is never deleted" {
+  expect broken_by("wanjiru", db => db.errands.remove("fee")) == "an errand is never deleted"
+}
+
 fn broken_by_assigning(kiosk_id: Str, tester_id: Str) -> Text? {
   broken_by(tester_id, db => db.visits.put((kiosk_id, tester_id), visit_that_is(:open)))
 }
@@ -96,6 +100,31 @@ test "a kiosk that's out of the rotation has no open assignment" {
     ..baraka,
     is_in_rotation: false,
   })) == rule
+}
+
+fn end_visit(edit db: State, status: Status) {
+  _ = db.visits.update(("baraka", "brian"), saved => { saved.status = status })
+}
+
+test "an assignment has three days before it runs out" {
+  rule = "an assignment has three days before it runs out"
+  mistimed = Visit { ..visit_that_is(:open), due: Moment.epoch() + each(71h, 73h) }
+  expect broken_by("amina", db => db.visits.put(("neema", "amina"), mistimed)) == rule
+  expect broken_by("", db => end_visit(edit db, :ran_out)) == rule
+
+  var overdue = sample_state()
+  overdue.visits.put(("baraka", "brian"), Visit { ..visit_that_is(:open), due: Moment.epoch() })
+  expect broken_from(overdue, "", db => end_visit(edit db, :ran_out)) is none
+}
+
+test "only its tester hands an assignment back, and only a coordinator calls it off" {
+  rule = "only its tester hands an assignment back, and only a coordinator calls it off"
+  for (status, allowed) in [(Status.handed_back(:closed), "brian"), (:called_off, "wanjiru")] {
+    for user_id in ["amina", "brian", "wanjiru", ""] {
+      broken = broken_by(user_id, db => end_visit(edit db, status))
+      expect if user_id == allowed { broken is none } else { broken == rule }
+    }
+  }
 }
 
 // Saves a report on Baraka that gives this verdict on one item, and couldn't tell on the other.

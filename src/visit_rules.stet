@@ -2,6 +2,7 @@
 // one after it.
 import server/saved_state { Tx }
 import ./role_rules
+import ./roles
 import ./rows/visit { Visit }
 import ./state { State }
 
@@ -21,6 +22,28 @@ pub fn each_is_asked_for(before: State, after: State, tx: Tx) -> Bool {
   after.visits.all_changes(before.visits, (key, old_visit, new_visit) => {
     old_visit is not none
       or (key.1 == tx.user_id and role_rules.is_by_a_tester(tx) and is_open(new_visit))
+  })
+}
+
+pub fn each_gets_three_days(before: State, after: State, tx: Tx) -> Bool {
+  after.visits.all_changes(before.visits, (_, old_visit, new_visit) => {
+    now = new_visit else return true
+    if old_visit is none {
+      now.due == tx.now + 72h
+    } else {
+      now.status is not :ran_out or tx.now >= now.due
+    }
+  })
+}
+
+pub fn each_is_ended_by_the_right_person(before: State, after: State, tx: Tx) -> Bool {
+  after.visits.all_changes(before.visits, (key, _, new_visit) => {
+    now = new_visit else return true
+    match now.status {
+      :reported | :handed_back(_) => key.1 == tx.user_id
+      :called_off => roles.is_coordinator(tx.role)
+      :open | :ran_out => true
+    }
   })
 }
 
