@@ -1,72 +1,140 @@
 // Runs generated steps on the server and on a plain model of NOTES.md, and compares the two.
-import calls { Seen }
+import calls { Edit, Seen }
 import server/scenarios { kill, start, TestClient, wait }
+import ../share/counties { County }
+import ./account { signed_in }
 import ./assignments
+import ./errands
+import ./kiosks
 import ./main { play }
+import ./people { invited }
 import ./problems
 import ./reports
 import ./rows/problem { Stage }
 import ./rows/report { Verdict }
-import ./samples { add_errand, office_with, tester }
+import ./rows/visit { Status }
+import ./samples { add_errand, add_kiosk, script_titled }
+import ./visits
 
-type Who = amina | brian | chebet | daudi
+type Who = amina | brian | chebet | daudi | esther
+type Chore = fee | deposit
+
+table Place | county: County {
+  baraka    | :nairobi
+  neema     | :nairobi
+  pwani     | :mombasa
+}
+
+type Reach = anywhere | capital | coast
+
+table counties_in(reach: Reach) -> List<County> {
+  :anywhere => []
+  :capital  => [:nairobi]
+  :coast    => [:lamu, :mombasa]
+}
+
+// Each keeps the fee's item, so that a problem with it can outlast an edit.
+type Wording = usual | swapped | reworded | shortened
+
+table questions_in(wording: Wording) -> List<Text> {
+  :usual     => ["Right fee?", "Poster up?"]
+  :swapped   => ["Poster up?", "Right fee?"]
+  :reworded  => ["Right fee?", "Polite?"]
+  :shortened => ["Right fee?"]
+}
 
 // A tester who has no assignment asks for one first, so that few steps are wasted.
-type Step =
-  | ask(Who)
-  | report(who: Who, fee: Verdict, is_poster_up: Bool)
-  | overcharged(Who)
-  | hand_back(Who)
+type FieldStep = ask | report(fee: Verdict, is_rest_fine: Bool) | overcharged | hand_back
+
+type OfficeStep =
   | resolve_all
+  | reword(Chore, Wording)
+  | retire_or_bring_back(Chore)
+  | limit(Who, Reach)
+  | take_out_or_put_back(Place)
+  | call_off(Place)
+  | disable_and_enable(Who)
+  | wait_37_hours
   | restart
 
-type Steps = List<Step> where 10 <= it.size <= 30
+data Round { who: Who, in_the_field: FieldStep, in_the_office: OfficeStep? }
+type Rounds = List<Round> where 10 <= it.size <= 30
 
-const kiosk_names: [Str] = ["Baraka", "Neema", "Pwani"]
-const errand_titles: [Str] = ["Fee", "Deposit"]
-const questions: [Str] = ["Right fee?", "Poster up?"]
+// ## The model
 
-data Trip { who: Who, kiosk: Text, errand: Text }
-data Issue { kiosk: Text, errand: Text, question: Text, stage: Stage, witnesses: List<Text> }
+data Trip {
+  who: Who,
+  place: Place,
+  chore: Chore,
+  wording: Wording,
+  status: Status = :open,
+  hours_left: Int = 72,
+}
+
+// `trip` is the one that failed it first.
+data Issue { trip: Trip, question: Text, stage: Stage, witnesses: List<Text> }
 
 // Each list is in the order that things happened.
 data Model {
-  given: List<Trip> = [],
-  open: List<Trip> = [],
+  trips: List<Trip> = [],
   reported: List<Trip> = [],
   issues: List<Issue> = [],
+  wordings: Map<Chore, Wording> = Map(),
+  reaches: Map<Who, Reach> = Map(),
+  retired: Set<Chore> = Set(),
+  taken_out: Set<Place> = Set(),
 }
 
-fn Model.doubt_at(self, kiosk: Str) -> Issue? {
-  @issues.first_where(it => it.kiosk == kiosk and it.stage is :suspected)
+fn Model.doubt_at(self, place: Place) -> Issue? {
+  @issues.first_where(it => it.trip.place == place and it.stage is :suspected)
 }
 
-fn Model.ask(edit self, who: Who) -> Trip? {
-  if @open.first_where(it => it.who == who) is some(held) { return held }
-  free = kiosk_names.filter(
-    name => not @open.any(it => it.kiosk == name)
-      and not @given.any(it => it.kiosk == name and it.who == who)
+fn Model.held_by(self, who: Who) -> Trip? {
+  @trips.first_where(it => it.who == who and it.status is :open)
+}
+
+fn Model.next_place(self, who: Who) -> Place? {
+  reach = @reaches.get(who) else :anywhere
+  free = Place.all.filter(
+    place => not @taken_out.has(place)
+      and (reach is :anywhere or counties_in(reach).has(place.county))
+      and not @trips.any(it => it.place == place and (it.who == who or it.status is :open))
   )
-  doubted = free.filter(name => @doubt_at(name) is not none)
+  doubted = free.filter(place => @doubt_at(place) is not none)
   choices = if doubted.is_empty() { free } else { doubted }
-  kiosk = try choices.min_by(name => @reported.find_last_where(it => it.kiosk == name) else -1)
-  usual = try errand_titles.min_by(
-    title => (
-      @reported.find_last_where(it => it.kiosk == kiosk and it.errand == title) else -1,
-      @given.count(it => it.errand == title),
+  choices.min_by(place => @reported.find_last_where(it => it.place == place) else -1)
+}
+
+fn Model.next_trip(self, who: Who) -> Trip? {
+  if @held_by(who) is not none { return none }
+  place = try @next_place(who)
+  if @doubt_at(place)?.trip is some(failed) {
+    return Trip { who, place, chore: failed.chore, wording: failed.wording }
+  }
+
+  chore = try Chore.all
+    .filter(it => not @retired.has(it))
+    .min_by(
+      choice => (
+        @reported.find_last_where(it => it.place == place and it.chore == choice) else -1,
+        @trips.count(it => it.chore == choice),
+      )
     )
-  )
-  trip = Trip { who, kiosk, errand: @doubt_at(kiosk)?.errand else usual }
-  @given.push(trip)
-  @open.push(trip)
-  trip
+  Trip { who, place, chore, wording: @wordings.get(chore) else :usual }
+}
+
+fn Model.end_trips(edit self, status: Status, which: fn(Trip) -> Bool) {
+  for edit trip in @trips {
+    if trip.status is :open and which(trip) { trip.status = status }
+  }
 }
 
 fn Model.answer(edit self, trip: Trip, question: Str, verdict: Verdict) {
   if verdict is :unsure { return }
   for edit issue in @issues {
-    is_same =
-      issue.kiosk == trip.kiosk and issue.errand == trip.errand and issue.question == question
+    is_same = issue.trip.place == trip.place
+      and issue.trip.chore == trip.chore
+      and issue.question == question
     if not is_same or issue.stage is :resolved | :not_repeated { continue }
     if issue.stage is :confirmed and verdict is :yes { return }
     issue.stage = if verdict is :no { :confirmed } else { :not_repeated }
@@ -75,51 +143,111 @@ fn Model.answer(edit self, trip: Trip, question: Str, verdict: Verdict) {
   }
 
   if verdict is :no {
-    @issues.push(Issue {
-      kiosk: trip.kiosk,
-      errand: trip.errand,
-      question,
-      stage: :suspected,
-      witnesses: [trip.who.name],
-    })
+    @issues.push(Issue { trip, question, stage: :suspected, witnesses: [trip.who.name] })
   }
 }
 
-// Returns the trip that both agree on, and its kiosk's id.
-fn ask_both(edit model: Model, testers: [TestClient], who: Who) -> (Trip, Text)? {
-  _ = testers[Int(who)].post_call(Server.assignments.request())
-  (real, trip) = (testers[Int(who)].send(Server.assignments.current()), model.ask(who))
-  expect real?.kiosk == trip?.kiosk and real?.script.title == trip?.errand
-  (try trip, try real?.kiosk_id)
+// ## Taking each step in both
+
+// Each list is in the order of its type's cases.
+data Run {
+  model: Model = Model {},
+  office: TestClient,
+  testers: List<TestClient>,
+  tester_ids: List<Text>,
+  kiosk_ids: List<Text>,
+  errand_ids: List<Text>,
 }
 
-fn report_to_both(edit model: Model, testers: [TestClient], who: Who, verdicts: [Verdict]) {
-  (trip, id) = ask_both(edit model, testers, who) else return
-  testers[Int(who)].send(Server.reports.send(id, verdicts, "A note"))
-  model.open.retain(it => it != trip)
-  model.reported.push(trip)
-  for i, verdict in verdicts { model.answer(trip, questions[i], verdict) }
+fn Run.new() -> Run {
+  (office, accounts) = (signed_in("admin"), Who.all.map(who => invited(who.name)))
+  Run {
+    office,
+    testers: accounts.map(it => it.0),
+    tester_ids: accounts.map(it => it.1),
+    kiosk_ids: Place.all.map(place => add_kiosk(office, place.name, place.county)),
+    errand_ids: Chore.all.map(chore => add_errand(office, chore.name)),
+  }
 }
 
-fn take_step(edit model: Model, office: TestClient, testers: [TestClient], step: Step) {
+fn Run.take_field_step(edit self, who: Who, step: FieldStep) {
+  (visitor, next) = (@testers[Int(who)], @model.next_trip(who))
+  expect visitor.post_call(Server.assignments.request()).status()
+    == if next is none { 400 } else { 200 }
+  if next is some(given) { @model.trips.push(given) }
+
+  trip = @model.held_by(who) else return
+  expect visitor.send(Server.assignments.current())?.script
+    == script_titled(trip.chore.name, questions_in(trip.wording))
   match step {
-    :ask(who) => _ = ask_both(edit model, testers, who)
-    :report(who, fee, is_poster_up) =>
-      report_to_both(edit model, testers, who, [fee, if is_poster_up { :yes } else { :no }])
-    :overcharged(who) => report_to_both(edit model, testers, who, [:no, :yes])
-    :hand_back(who) => if ask_both(edit model, testers, who) is some((trip, id)) {
-      testers[Int(who)].send(Server.assignments.hand_back(id, :closed))
-      model.open.retain(it => it != trip)
+    :ask => {}
+    :report(fee, is_rest_fine) => @report(trip, fee, if is_rest_fine { :yes } else { :no })
+    :overcharged => @report(trip, :no, :yes)
+    :hand_back => {
+      visitor.send(Server.assignments.hand_back(@kiosk_ids[Int(trip.place)], :closed))
+      @model.end_trips(:handed_back(:closed), it => it == trip)
     }
+  }
+}
+
+fn Run.report(edit self, trip: Trip, fee: Verdict, rest: Verdict) {
+  (visitor, questions) = (@testers[Int(trip.who)], questions_in(trip.wording))
+  verdicts = questions.map(question => if question == "Right fee?" { fee } else { rest })
+  sending = Server.reports.send(@kiosk_ids[Int(trip.place)], verdicts, "A note")
+  if verdicts == [:unsure] {
+    expect visitor.send(sending) fails e and e.message.contains("hand the assignment back")
+    return
+  }
+
+  visitor.send(sending)
+  @model.end_trips(:reported, it => it == trip)
+  @model.reported.push(trip)
+  for i, verdict in verdicts { @model.answer(trip, questions[i], verdict) }
+}
+
+fn Run.take_office_step(edit self, step: OfficeStep) {
+  match step {
     :resolve_all => {
-      for listed in office.send(Server.problems.list(:confirmed, 1)).problems {
-        office.send(Server.problems.resolve(Seen.of(listed.reference), "Retrained"))
+      for listed in @office.send(Server.problems.list(:confirmed, 1)).problems {
+        @office.send(Server.problems.resolve(Seen.of(listed.reference), "Retrained"))
       }
 
-      for edit issue in model.issues {
+      for edit issue in @model.issues {
         if issue.stage is :confirmed { issue.stage = :resolved }
       }
     }
+    :reword(chore, wording) => {
+      id = @errand_ids[Int(chore)]
+      change = Edit.of(
+        @office.send(Server.errands.script_of(id)),
+        script_titled(chore.name, questions_in(wording)),
+      )
+      _ = @office.send(Server.errands.update(id, change))
+      @model.wordings[chore] = wording
+    }
+    :retire_or_bring_back(chore) => {
+      was_retired = @model.retired.swap_remove(chore)
+      @office.send(Server.errands.set_in_use(@errand_ids[Int(chore)], was_retired))
+      if not was_retired { @model.retired.add(chore) }
+    }
+    :limit(who, reach) => @limit(who, reach)
+    :take_out_or_put_back(place) => @take_out_or_put_back(place)
+    :call_off(place) => {
+      for listed in @office.send(Server.visits.open()).filter(it => it.kiosk == place.name) {
+        @office.send(Server.visits.call_off(listed.kiosk_id, listed.tester_id))
+      }
+
+      @model.end_trips(:called_off, it => it.place == place)
+    }
+    :disable_and_enable(who) => {
+      for is_disabled in [true, false] {
+        @office.send(Server.people.set_disabled(@tester_ids[Int(who)], is_disabled))
+      }
+
+      @testers[Int(who)] = signed_in(who.name)
+      @model.end_trips(:called_off, it => it.who == who)
+    }
+    :wait_37_hours => @wait_hours(37)
     :restart => {
       kill()
       start([])
@@ -127,29 +255,110 @@ fn take_step(edit model: Model, office: TestClient, testers: [TestClient], step:
   }
 }
 
-fn issues_on_server(office: TestClient) -> List<Issue> {
-  listed = Stage.all.flat_map(stage => office.send(Server.problems.list(stage, 1)).problems)
-  listed.map(it => Issue {
-    kiosk: it.kiosk,
-    errand: it.errand,
-    question: it.question,
-    stage: it.stage,
-    witnesses: it.witnesses.map(witness => witness.tester),
-  })
+fn Run.limit(edit self, who: Who, reach: Reach) {
+  everyone = @office.send(Server.people.list())
+  person = everyone.first_where(it => it.name == who.name) else panic("not listed")
+  _ = @office.send(
+    Server.people.set_counties(person.id, Edit.of(person.counties, counties_in(reach)))
+  )
+  @model.reaches[who] = reach
 }
 
-test "assignments and problems agree with a plain model" (steps: Steps) with scenarios {
-  set_time_limit(5m)
-  play(() => {
-    (office, testers) = (office_with(kiosk_names), Who.all.map(who => tester(who.name)))
-    _ = add_errand(office, "Deposit")
-    var model = Model {}
-    for step in steps {
-      take_step(edit model, office, testers, step)
-      wait(1s)
-    }
+fn Run.take_out_or_put_back(edit self, place: Place) {
+  id = @kiosk_ids[Int(place)]
+  if @model.taken_out.swap_remove(place) {
+    @office.send(Server.kiosks.put_back(id, Seen.of(@office.send(Server.kiosks.one(id)).details)))
+  } else {
+    @office.send(Server.kiosks.take_out(id))
+    @model.taken_out.add(place)
+    @model.end_trips(:called_off, it => it.place == place)
+  }
+}
 
-    found = issues_on_server(office)
-    expect found.size == model.issues.size and model.issues.all(issue => found.has(issue))
+fn Run.wait_hours(edit self, hours: Int) {
+  wait(1h * hours)
+  for edit trip in @model.trips { trip.hours_left -= hours }
+  @model.end_trips(:ran_out, it => it.hours_left <= 0)
+
+  // Otherwise a long run would outlast their sessions.
+  @office = signed_in("admin")
+  @testers = Who.all.map(who => signed_in(who.name))
+}
+
+// ## Comparing them
+
+fn Run.expect_same_visits(self) {
+  found = @kiosk_ids.flat_map(id => @office.send(Server.visits.at_kiosk(id)))
+  expect found.size == @model.trips.size
+  for trip in @model.trips {
+    listed = found.first_where(it => it.kiosk == trip.place.name and it.tester == trip.who.name)
+    expect listed?.status == trip.status and listed?.errand == trip.chore.name
+  }
+}
+
+fn Run.expect_same_problems(self) {
+  listed = Stage.all.flat_map(stage => @office.send(Server.problems.list(stage, 1)).problems)
+  found = listed.map(
+    it => describe(
+      it.kiosk,
+      it.errand,
+      it.question,
+      it.stage,
+      it.witnesses.map(witness => witness.tester),
+    )
+  )
+  expected = @model.issues.map(
+    it => describe(it.trip.place.name, it.trip.chore.name, it.question, it.stage, it.witnesses)
+  )
+  expect found.sorted() == expected.sorted()
+}
+
+fn describe(kiosk: Str, errand: Str, question: Str, stage: Stage, witnesses: [Text]) -> Text {
+  "{kiosk}, {errand}, {question} {stage.label}: {witnesses.join(", ")}"
+}
+
+// Returns the model as it ends up.
+fn compare(rounds: [Round]) -> Model {
+  var run = Run()
+  for round in rounds {
+    run.take_field_step(round.who, round.in_the_field)
+    if round.in_the_office is some(step) { run.take_office_step(step) }
+    wait(10s)
+    run.expect_same_visits()
+    run.expect_same_problems()
+  }
+
+  run.model
+}
+
+test "assignments and problems agree with a plain model" (rounds: Rounds) with scenarios {
+  set_time_limit(5m)
+  play(() => _ = compare(rounds))
+}
+
+test "a second try outlasts everything that can get in its way" with scenarios {
+  steps: [(Who, FieldStep, OfficeStep)] = [
+    (:amina, :overcharged, :reword(:fee, :swapped)),
+    (:brian, :ask, :retire_or_bring_back(:fee)),
+    (:brian, :ask, :wait_37_hours),
+    (:brian, :ask, :wait_37_hours),
+    (:chebet, :ask, each(:call_off(:baraka), :disable_and_enable(:chebet))),
+    (:daudi, :ask, :take_out_or_put_back(:baraka)),
+    (:esther, :hand_back, :limit(:esther, :coast)),
+    (:amina, :ask, :take_out_or_put_back(:baraka)),
+    (:esther, :hand_back, :restart),
+    (:esther, :ask, :limit(:esther, :capital)),
+    (:esther, :overcharged, :resolve_all),
+  ]
+
+  play(() => {
+    model = compare(steps.map(((who, in_the_field, step)) => Round {
+      who,
+      in_the_field,
+      in_the_office: step,
+    }))
+
+    [issue] = model.issues else panic("not just one")
+    expect issue.stage is :resolved and issue.witnesses == ["amina", "esther"]
   })
 }
