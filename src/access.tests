@@ -7,14 +7,17 @@ import ./assignments
 import ./kiosks
 import ./main { play }
 import ./people { id_of, invited }
+import ./problems { ProblemRef }
 import ./reports
-import ./samples { add_errand, add_kiosk, assign, kiosk_named, office_with, tester, visit_next }
+import ./rows/report { Verdict }
+import ./samples { add_errand, assign, kiosk_named, office_with, tester, visit_next }
+import ./visits
 
 // This fails if a user can see or change what's another's, or use what's only for staff. It finds
 // each export by itself.
 test "each route keeps users apart" with scenarios {
   set_time_limit(5m)
-  access_test.run(play, set_up_users, [:shared("/_calls/reset/*")])
+  access_test.run(play_with_kiosks, set_up_users, [:shared("/_calls/reset/*")])
 }
 
 // The test above lets a `:shared` route send anything. This one plays a scene twice, changing only
@@ -22,13 +25,15 @@ test "each route keeps users apart" with scenarios {
 test "only a coordinator can tell what a tester's email address is" with scenarios {
   set_time_limit(5m)
   two_worlds.run(play, worlds => {
-    (admin, (bo, _)) = (signed_in("admin"), invited("bo"))
+    (admin, (bo, bo_id)) = (office_with(["Baraka"]), invited("bo"))
     _ = worlds.secretly_either(
       owner: admin,
       outsiders: [bo, anonymous()],
       () => admin.post_call(Server.people.invite("Ann", "ann@example.com", :tester)),
       () => admin.post_call(Server.people.invite("Ann", "amy@example.com", :tester)),
     )
+
+    try_other_writes(bo, assign(bo).kiosk_id, bo_id)
   })
 }
 
@@ -38,7 +43,7 @@ test "a tester can't tell what the last one reported, before or after their own 
   set_time_limit(5m)
   has_reported = each(false, true)
   two_worlds.run(play, worlds => {
-    (_, amina, brian) = (office_with(["Baraka"]), tester("amina"), tester("brian"))
+    (_, (amina, amina_id), brian) = (office_with(["Baraka"]), invited("amina"), tester("brian"))
     id = assign(amina).kiosk_id
     _ = worlds.secretly_either(
       owner: amina,
@@ -47,18 +52,36 @@ test "a tester can't tell what the last one reported, before or after their own 
       () => amina.post_call(Server.reports.send(id, [:yes, :yes], "Friendly")),
     )
 
-    try_to_change_kiosk(brian, id)
     _ = assign(brian)
+    try_other_writes(brian, id, amina_id)
     if has_reported { brian.send(Server.reports.send(id, [:no, :yes], "Too dear")) }
   })
 }
 
-// `two_worlds` can't make up a kiosk's details, so a scene has to send these calls itself.
-fn try_to_change_kiosk(outsider: TestClient, id: Str) {
+// `two_worlds` can't make up these calls, so a scene has to send them itself, as a tester who has
+// an assignment and as a visitor.
+fn try_other_writes(outsider: TestClient, id: Str, tester_id: Str) {
   details = kiosk_named("Baraka", 1001)
-  expect outsider.post_call(Server.kiosks.add(details, true)).status() == 403
-  expect outsider.post_call(Server.kiosks.update(id, Edit.of(details, details))).status() == 403
-  expect outsider.post_call(Server.kiosks.put_back(id, Seen.of(details))).status() == 403
+  for (caller, refusal) in [(copy outsider, 403), (anonymous(), 401)] {
+    replies = [
+      caller.post_call(Server.kiosks.add(details, true)),
+      caller.post_call(Server.kiosks.add_many("Baraka,1001,Nairobi,At the stage,Njeri", true)),
+      caller.post_call(Server.kiosks.update(id, Edit.of(details, details))),
+      caller.post_call(Server.kiosks.put_back(id, Seen.of(details))),
+      caller.post_call(Server.visits.call_off(id, tester_id)),
+      caller.post_call(Server.people.invite("Ann", "ann@example.com", :tester)),
+      caller.post_call(
+        Server.problems.resolve(
+          Seen.of(ProblemRef { kiosk_id: id, first_tester: tester_id, place: 0, witness_count: 1 }),
+          "Retrained",
+        )
+      ),
+    ]
+    expect replies.all(reply => reply.status() == refusal)
+  }
+
+  expect outsider.post_call(Server.assignments.request()).status() == 400
+  expect anonymous().post_call(Server.assignments.request()).status() == 401
 }
 
 // List what a lower role may use after `except`, so that a route that's added later is refused too.
@@ -72,6 +95,23 @@ const only_for_admins = """
   /_calls/people/set_disabled /_calls/people/set_counties
   """
 
+// Both users share these, and there are enough for every assignment that they ask for.
+fn play_with_kiosks(scene: fn()) {
+  play(() => {
+    _ = office_with(["A", "B", "C", "D", "E", "F", "G", "H", "I", "J"])
+    scene()
+  })
+}
+
+// Gives this verdict on the first item, and a yes on the rest. The test may have written an errand
+// of its own, and one with a single item can't be answered with "couldn't tell".
+fn report_next(visitor: TestClient, first: Verdict, note: Str) {
+  given = assign(visitor)
+  var verdicts = List.filled(given.script.checklist.size, Verdict.yes)
+  if verdicts.size > 1 or first is not :unsure { verdicts[0] = first }
+  visitor.send(Server.reports.send(given.kiosk_id, verdicts, note))
+}
+
 // This is called for each of two users, on one server. If the test can't make an export work, it
 // prints a line to add here, and a release waits for that.
 fn set_up_users(name: Str) -> Customer {
@@ -79,16 +119,22 @@ fn set_up_users(name: Str) -> Customer {
   expect signed_out.post("/_calls/sign_out", "").status() == 204
   ((clerk, _), (leaver, leaver_id)) =
     (invited("clerk-{name}", :coordinator), invited("left-{name}", :coordinator))
-  admin.send(Server.people.invite("unsure-{name}", "unsure-{name}@example.com", :tester))
-  admin.send(Server.people.withdraw(id_of(admin, "unsure-{name}")))
   _ = add_errand(admin, "Fee")
-  for number in 1..=4 { _ = add_kiosk(admin, "Kiosk {number}") }
   user.send(Server.assignments.hand_back(assign(user).kiosk_id, :closed))
-  user.send(Server.reports.send(assign(user).kiosk_id, [:yes, :no], "{name} saw no poster"))
+  report_next(user, :no, "{name} was overcharged")
 
   // A second tester confirms that failure, so that there's a problem to resolve.
-  _ = visit_next(tester("second-{name}"), [:yes, :no])
+  report_next(tester("second-{name}"), :no, "So was I")
+  report_next(user, :yes, "{name} was told the right fee")
+  report_next(user, :unsure, "{name} didn't hear")
   _ = assign(user)
+
+  // Withdrawing and adding only work once, so they come last, once the others can try them.
+  admin.send(Server.people.invite("unsure-{name}", "unsure-{name}@example.com", :tester))
+  (unsure_id, number) =
+    (id_of(admin, "unsure-{name}"), 2000 + admin.send(Server.kiosks.list()).size)
+  admin.send(Server.people.withdraw(unsure_id))
+  _ = admin.send(Server.kiosks.add(kiosk_named("Another", number), true))
 
   Customer {
     people: [user],
