@@ -1,11 +1,12 @@
-// Proofs that a tester's screens give nothing away. Nothing calls these. Each takes what a tester
+// Proofs that a tester's calls give nothing away. Nothing calls these. Each takes what a tester
 // is shown, changes a secret, and claims that they're shown the same.
-import server/backend { User }
+import server/backend { Tx, User }
 import server/private_rows { Private }
 import ./assignments { Assignment }
+import ./reports
 import ./rows/problem { Problems }
-import ./rows/report { Report }
-import ./rows/visit { VisitKey }
+import ./rows/report { Note, Report, Verdict }
+import ./rows/visit { Reason, VisitKey }
 import ./state { State }
 import ./visits { ListedVisit }
 
@@ -37,4 +38,38 @@ pub fn hides_problems(edit db: State, user: User, take others: Problems) -> Bool
   before = shown_to(user, db)
   db.problems = others
   before is not none and before == shown_to(user, db)
+}
+
+pub type Ending = report(verdicts: List<Verdict>, note: Note) | hand_back(Reason)
+
+fn finish(take db: State, take tx: Tx, kiosk_id: Text, ending: Ending) {
+  match ending {
+    :report(verdicts, note) => reports.send(edit db, edit tx, kiosk_id, verdicts, note)
+    :hand_back(reason) => assignments.hand_back(edit db, edit tx, kiosk_id, reason)
+  }
+}
+
+// Those calls return nothing, so only a refusal could tell.
+fn refusal_of<E>(call: fn() fails E) -> E? {
+  call() catch refusal { return refusal }
+  none
+}
+
+// Neither secret changes whether a report or a hand-back is refused, or in what words.
+pub fn refusals_hide_both(
+  edit db: State,
+  tx: Tx,
+  kiosk_id: Text,
+  ending: Ending,
+  key: VisitKey,
+  other: Private<Report>,
+  take others: Problems,
+) -> ProofOnly<Bool> fails nothing {
+  claim result
+
+  before = refusal_of(() => finish(copy db, copy tx, kiosk_id, ending))
+  if key.1 != tx.user_id { db.reports.put(key, other) }
+  db.problems = others
+  after = refusal_of(() => finish(copy db, copy tx, kiosk_id, ending))
+  proof_only(identical(before, after))
 }

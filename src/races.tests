@@ -1,0 +1,72 @@
+// People who act on one kiosk at the same time.
+import calls { Seen }
+import tasks
+import server/scenarios { Call }
+import ./assignments
+import ./main { play }
+import ./people { invited }
+import ./problems
+import ./reports
+import ./samples { assign, office_with, tester, visit_next }
+import ./visits
+
+// Returns whether each was accepted. The only other fair answer is a plain refusal.
+fn race(sent: [Call]) -> List<Bool> {
+  statuses = tasks.map_index(sent.size, i => sent[i].send().status())
+  expect statuses.all(status => status is 200 | 400)
+  statuses.map(status => status == 200)
+}
+
+test "two testers race for a second try, and one of them gets it" with scenarios {
+  play(() => {
+    (office, brian, chebet) = (office_with(["Baraka"]), tester("brian"), tester("chebet"))
+    _ = visit_next(tester("amina"), [:no, :yes])
+    asking = Server.assignments.request()
+    simulate(only: [], () => {
+      accepted = race([brian.new_call(asking), chebet.new_call(asking)])
+      expect accepted[0] != accepted[1]
+      expect office.send(Server.visits.open()).map(it => it.tester)
+        == [if accepted[0] { "brian" } else { "chebet" }]
+    })
+  })
+}
+
+test "a report that races with a call-off counts in full, or not at all" with scenarios {
+  play(() => {
+    (office, (brian, brian_id)) = (office_with(["Baraka"]), invited("brian"))
+    _ = visit_next(tester("amina"), [:no, :yes])
+    id = assign(brian).kiosk_id
+    simulate(only: [], () => {
+      accepted = race([
+        brian.new_call(Server.reports.send(id, [:no, :yes], "Too dear")),
+        office.new_call(Server.visits.call_off(id, brian_id)),
+      ])
+      expect accepted[0] != accepted[1]
+      stages = office.send(Server.problems.at_kiosk(id)).map(it => it.stage)
+      expect stages == [if accepted[0] { :confirmed } else { :suspected }]
+    })
+  })
+}
+
+test "a failure that races with a remedy is never resolved unread" with scenarios {
+  play(() => {
+    (office, chebet) = (office_with(["Baraka"]), tester("chebet"))
+    for name in ["amina", "brian"] { _ = visit_next(tester(name), [:no, :yes]) }
+    id = assign(chebet).kiosk_id
+    seen = Seen.of(office.send(Server.problems.at_kiosk(id))[0].reference)
+    simulate(only: [], () => {
+      sent = [
+        chebet.new_call(Server.reports.send(id, [:no, :yes], "Too dear")),
+        office.new_call(Server.problems.resolve(seen, "Retrained")),
+      ]
+      replies = tasks.map_index(2, i => sent[i].send())
+      found = office.send(Server.problems.at_kiosk(id)).map(it => (it.stage, it.witnesses.size))
+      expect replies[0].status() == 200
+      if replies[1].status() == 200 {
+        expect found == [(:suspected, 1), (:resolved, 2)]
+      } else {
+        expect replies[1].contains("Read their report first") and found == [(:confirmed, 3)]
+      }
+    })
+  })
+}
