@@ -37,23 +37,27 @@ test "only a coordinator can tell what a tester's email address is" with scenari
   })
 }
 
-// Brian's visit is a second try in one world, and an ordinary one in the other.
+// Brian's visit is a second try in one world, and an ordinary one in the other. Chebet is sent
+// elsewhere.
 test "a tester can't tell what the last one reported, before or after their own visit"
     with scenarios {
   set_time_limit(5m)
   has_reported = each(false, true)
   two_worlds.run(play, worlds => {
-    (_, (amina, amina_id), brian) = (office_with(["Baraka"]), invited("amina"), tester("brian"))
-    id = assign(amina).kiosk_id
+    _ = office_with(["Baraka", "Neema"])
+    ((amina, amina_id), brian, chebet) = (invited("amina"), tester("brian"), tester("chebet"))
+    (id, _) = (assign(amina).kiosk_id, assign(chebet))
     _ = worlds.secretly_either(
       owner: amina,
-      outsiders: [brian, anonymous()],
+      outsiders: [brian, chebet, anonymous()],
       () => amina.post_call(Server.reports.send(id, [:no, :yes], "Overcharged")),
       () => amina.post_call(Server.reports.send(id, [:yes, :yes], "Friendly")),
     )
 
     _ = assign(brian)
     try_other_writes(brian, id, amina_id)
+    try_other_writes(chebet, id, amina_id)
+    expect chebet.post_call(Server.reports.send(id, [:no, :yes], "A guess")).status() == 404
     if has_reported { brian.send(Server.reports.send(id, [:no, :yes], "Too dear")) }
   })
 }
