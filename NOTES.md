@@ -28,6 +28,8 @@ Reports and problems:
 - Only the tester who holds an assignment reports on it, once, before its deadline. A report never changes.
 - No failed item is overlooked. It goes to a different tester on the same errand, unless it's already a confirmed problem.
 - A problem is confirmed only when two different testers fail the same checklist item on the same errand at the same kiosk.
+- A second tester's failure does confirm it, and only their pass closes it as "not repeated".
+- A problem is never deleted, and never goes back a stage.
 - Someone who has been a coordinator has seen reports, so they never become a tester.
 
 ## Other rules
@@ -38,5 +40,6 @@ Reports and problems:
 - An item is known by its errand and its wording. Rewording it makes a new item.
 - An answer is yes, no or "couldn't tell", which neither fails an item nor clears it. A report needs at least one yes or no, and a note if it has a no.
 - A confirmed problem stays until a coordinator resolves it and says what was done. Further failures are added to it, and a pass doesn't clear it.
+- Until an invitation is accepted, an admin can send it again with another role, even a tester's.
 - No two kiosks have the same agent number. A pasted list is added whole or not at all.
 - Kiosks and errands are taken out or retired, and never deleted.

@@ -8,27 +8,40 @@ Open http://127.0.0.1:8081, sign in with those, and follow the three steps on th
 
 To check a change, run `stet prove --thorough` and `stet test --thorough --scripts`. If it changes a saved type, run `stet accept` too.
 
-Start reading at src/state.stet, which has the tables and their rules. src/rotation.stet picks assignments, src/second_tries.stet weighs reports, and src/access.stet says who may see what. The screens are in site/src/.
+Start reading at src/state.stet, which has the tables and their rules, and the files src/*_rules.stet, which say what those mean. src/rotation.stet picks assignments, src/second_tries.stet weighs reports, and src/access.stet says who may see what. The screens are in site/src/.
 
 ## What's proved, and what's only tested
 Proved for every change that the server can make, and checked again as each is saved:
 - No tester gets the same kiosk twice. A tester is an account, so coordinators must give each person only one.
 - A kiosk has only one open assignment, and so does a tester. A kiosk that's out of the rotation has none.
-- A problem is confirmed only when two different testers' reports fail the same item, on the same errand at the same kiosk.
-- Only a tester gets an assignment. Only they report on it, before its deadline, and the report never changes.
-- Only a coordinator or an admin changes a kiosk, an errand or a tester's counties, and no kiosk is deleted.
+- Only a tester gets an assignment, and it can't run out before three days are up. Only they hand it back, and only a coordinator calls it off.
+- While an item at a kiosk awaits a second try, any assignment there has the errand and wording of a visit that failed such an item. Any other has an errand that's in use, as it's worded then.
+- Only an assignment's tester reports on it, before its deadline, answering the checklist that was handed out. The report never changes, and a visit counts as a check exactly when it has one.
+- No failed item is overlooked: once its report is saved, it's awaiting a second try or confirmed.
+- A problem is confirmed only when two different testers' reports fail the same item, on the same errand at the same kiosk. The second such failure does confirm it, and later ones are added to it until it's resolved.
+- A problem is closed as "not repeated" exactly when another tester passes its item while it's awaiting a second try. An older report never decides one.
+- A problem never goes back a stage. Only a coordinator resolves one, in their own name, once it's confirmed.
+- Only a coordinator changes a kiosk, an errand, a tester's counties or someone else's name. No kiosk, errand or problem is deleted.
+
+Proved for every change, with no second check:
+- The assignment that's saved is for the most urgent kiosk that its tester may get: one that's in the rotation, free, new to them and in their counties. Second tries go first, then kiosks with no report, and then the one whose latest report is oldest. A tie goes to the lowest id. That ids are in the order that kiosks were added is only tested.
 
 Proved of particular functions:
-- Of the kiosks that a tester may get, the one that's picked is the most urgent, and one is picked whenever there is one. Working out which they may get, when each was last checked and whether it needs a second try is only tested. So is saving the one that was picked.
-- What the server sends for a tester's assignment and past visits doesn't depend on another tester's report, or on any problem. That no other call gives those away is only tested.
+- A tester who has no assignment isn't refused one while there's a kiosk that they may get and an errand in use.
+- A saved report has the verdicts that were sent, in order. That a complete report is accepted is only tested.
+- A kiosk is only added or pasted with its owner's agreement ticked.
+- Changing a role never makes a tester of a coordinator who has accepted their invitation, and only an admin makes a coordinator or an admin, apart from the one that ADMIN_EMAIL adds. Both are checked again on every change. That an account in use can't be invited afresh is checked on every invitation, and not proved.
+- What the server sends for a tester's saved assignment and past visits doesn't depend on another tester's report, or on any problem. Nor does the refusal of their report or hand-back. That no other call gives those away is only tested. Which kiosk and errand they're given does depend on them, since that's how a second try works.
 
-Checked on every change, but not proved: no failed item is overlooked.
+In all of these, an admin counts as a coordinator. The proofs take Stet's store and accounts on trust, and say nothing of a call that panics, which saves nothing. They're about this build's changes, so rows that another build saved are only checked against `State.invariants`, at the start.
 
 Only tested:
-- A second try repeats the same errand, and a second failure does confirm the problem. A plain model checks these on generated steps too.
-- A coordinator never becomes a tester, and a kiosk is only added with its owner's agreement ticked.
-- The choice of errand, assignments running out, resolving, pasting kiosks, accounts, and everything on the page.
-- Races, lost replies, stale screens, crashes and restarts.
+- Which errand an ordinary visit gets, and that a failure doesn't raise a second problem beside a live one.
+- That an assignment does run out, and is called off when its tester is disabled or promoted.
+- Reading a pasted list, unique agent numbers, signing in, the coordinators' lists and figures, and everything on the page.
+- Races, lost replies, stale screens, crashes and restarts. Each race is tried in about ten orders.
+
+A plain model in src/model.tests also checks assignments and problems on generated runs. Those mix second tries with reworded and retired errands, county limits, kiosks that are taken out, call-offs, disabled testers, assignments that run out, and restarts.
 
 ## Stet's parts
 The page uses the starter's look, data_table, dialog, toasts, tabs, menus, MultiSelect, relative_time, avatar and icons. It leaves out extra/sortable, since a checklist has at most eight questions and their order decides nothing. It has no tooltips, since testers are on phones, and a kiosk's county is a plain select rather than a combobox, since there are only 47.
