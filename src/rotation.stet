@@ -47,6 +47,11 @@ pub fn last_checked(db: State, kiosk_id: Str) -> Moment? {
 pub fn needs_second_try(db: State, kiosk_id: Str) -> Bool {
   claim result == awaits_second_try(db, kiosk_id)
 
+  spec waiting = db.problems.rows_with(it => it.suspected_at_kiosk, kiosk_id)
+  prove every key: ProblemKey {
+    if waiting.has(key) { key.0 == kiosk_id and is_suspected(db, key) }
+  }
+
   db.problems.count_by(it => it.suspected_at_kiosk, kiosk_id) > 0
 }
 

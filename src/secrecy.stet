@@ -42,6 +42,7 @@ pub fn hides_problems(edit db: State, user: User, take others: Problems) -> Bool
 
 pub type Ending = report(verdicts: List<Verdict>, note: Note) | hand_back(Reason)
 
+// allow(lost-edit): each world gets a copy, and only its refusal is compared.
 fn finish(take db: State, take tx: Tx, kiosk_id: Text, ending: Ending) {
   match ending {
     :report(verdicts, note) => reports.send(edit db, edit tx, kiosk_id, verdicts, note)
