@@ -3,7 +3,8 @@ import server/scenarios
 import ./account { signed_in }
 import ./main { play }
 import ./people { invited }
-import ./samples { add_kiosk, kiosk_named }
+import ./samples { add_kiosk, assign, is_turned_away, kiosk_named, office_with, tester }
+import ./assignments
 
 test "a new server has no kiosks, and only a coordinator may list them" with scenarios, test_tabs {
   play(() => {
@@ -24,6 +25,19 @@ test "a kiosk needs its owner's agreement and a number of its own" with scenario
       and e.message == taken
     renumbering = Edit.of(kiosk_named("Neema", 1002), kiosk_named("Neema", 1001))
     expect office.send(Server.kiosks.update(neema, renumbering)) fails e and e.message == taken
+  })
+}
+
+test "nobody is sent to a kiosk that has been sold, until its new owner agrees" with scenarios {
+  play(() => {
+    (office, amina, brian) = (office_with(["Baraka"]), tester("amina"), tester("brian"))
+    (id, was) = (assign(amina).kiosk_id, kiosk_named("Baraka", 1001))
+    sold =
+      office.send(Server.kiosks.update(id, Edit.of(was, KioskDetails { ..was, owner: "Otieno" })))
+    expect amina.send(Server.assignments.current()) is none and is_turned_away(brian)
+
+    office.send(Server.kiosks.put_back(id, Seen.of(sold)))
+    expect assign(brian).kiosk == "Baraka"
   })
 }
 
