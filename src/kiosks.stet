@@ -52,7 +52,7 @@ export mutation add_many(
   for details in pasted {
     invariant every id: Text {
       identical(db.kiosks.row(id), (old db).kiosks.row(id))
-        or db.kiosks.row(id)?.is_in_rotation == true
+        or ((old db).kiosks.row(id) is none and db.kiosks.row(id)?.is_in_rotation == true)
     }
 
     if db.kiosks.find(it => it.agent_number, details.agent_number) is some((_, other)) {

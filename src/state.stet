@@ -106,6 +106,17 @@ pub State is saved_state.Stored {
     )
     proved require kept_listed
 
+    // It was the last owner who agreed to the visits.
+    kept_owners = tx.keeps_rule(
+      "a kiosk that changes owner is out of the rotation",
+      kiosks.all_changes(before.kiosks, (_, old_kiosk, new_kiosk) => {
+        was = old_kiosk else return true
+        now = new_kiosk else return true
+        now.details.owner == was.details.owner or not now.is_in_rotation
+      }),
+    )
+    proved require kept_owners
+
     kept_errands = tx.keeps_rule(
       "an errand is never deleted",
       errands.all_changes(before.errands, (_, _, new_errand) => new_errand is not none),

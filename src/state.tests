@@ -64,6 +64,17 @@ test "a kiosk is never deleted" {
   expect broken_by("wanjiru", db => db.kiosks.remove("neema")) == "a kiosk is never deleted"
 }
 
+test "a kiosk that changes owner is out of the rotation" {
+  (id, is_in_rotation) = (each("neema", "shut"), each(true, false))
+  details = KioskDetails { ..sample_state().kiosk_details(id), owner: "Otieno" }
+  broken = broken_by("wanjiru", db => db.kiosks.put(id, Kiosk { details, is_in_rotation }))
+  expect if is_in_rotation {
+    broken == "a kiosk that changes owner is out of the rotation"
+  } else {
+    broken is none
+  }
+}
+
 test "an errand is never deleted" {
   expect broken_by("wanjiru", db => db.errands.remove("fee")) == "an errand is never deleted"
 }
