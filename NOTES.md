@@ -41,5 +41,6 @@ Reports and problems:
 - An answer is yes, no or "couldn't tell", which neither fails an item nor clears it. A report needs at least one yes or no, and a note if it has a no.
 - A confirmed problem stays until a coordinator resolves it and says what was done. Further failures are added to it, and a pass doesn't clear it.
 - Until an invitation is accepted, an admin can send it again with another role, even a tester's.
+- Any change to a kiosk's owner, even to the spelling, takes it out of the rotation until a coordinator puts it back and says that they agree.
 - No two kiosks have the same agent number. A pasted list is added whole or not at all.
 - Kiosks and errands are taken out or retired, and never deleted.

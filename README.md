@@ -14,6 +14,7 @@ Start reading at src/state.stet, which has the tables and their rules, and the f
 Proved for every change that the server can make, and checked again as each is saved:
 - No tester gets the same kiosk twice. A tester is an account, so coordinators must give each person only one.
 - A kiosk has only one open assignment, and so does a tester. A kiosk that's out of the rotation has none.
+- A kiosk that changes owner is out of the rotation.
 - Only a tester gets an assignment, and it can't run out before three days are up. Only they hand it back, and only a coordinator calls it off.
 - While an item at a kiosk awaits a second try, any assignment there has the errand and wording of a visit that failed such an item. Any other has an errand that's in use, as it's worded then.
 - Only an assignment's tester reports on it, before its deadline, answering the checklist that was handed out. The report never changes, and a visit counts as a check exactly when it has one.
@@ -41,7 +42,7 @@ Only tested:
 - Reading a pasted list, unique agent numbers, signing in, the coordinators' lists and figures, and everything on the page.
 - Races, lost replies, stale screens, crashes and restarts. Each race is tried in about ten orders.
 
-A plain model in src/model.tests also checks assignments and problems on generated runs. Those mix second tries with reworded and retired errands, county limits, kiosks that are taken out, call-offs, disabled testers, assignments that run out, and restarts.
+A plain model in src/model.tests also checks assignments and problems on generated runs. Those mix second tries with reworded and retired errands, county limits, kiosks that are taken out or sold, call-offs, disabled testers, assignments that run out, and restarts.
 
 ## Stet's parts
 The page uses the starter's look, data_table, dialog, toasts, tabs, menus, MultiSelect, relative_time, avatar and icons. It leaves out extra/sortable, since a checklist has at most eight questions and their order decides nothing. It has no tooltips, since testers are on phones, and a kiosk's county is a plain select rather than a combobox, since there are only 47.

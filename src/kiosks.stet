@@ -68,24 +68,30 @@ export mutation add_many(
   pasted.size
 }
 
+// A new owner hasn't agreed to anything, so naming one takes the kiosk out until it's put back.
 export mutation update(
   staff: Staff,
   edit db: State,
+  edit tx: Tx,
   id: Text,
   change: Edit<KioskDetails>,
 ) -> KioskDetails {
   saved = access.kiosk_with_id(db, staff, id)
   details = change.over(saved.details)
   check_number_is_free(db, id, details)
-  db.kiosks.put(id, Kiosk { ..saved, details })
+  if details.owner == saved.details.owner {
+    db.kiosks.put(id, Kiosk { ..saved, details })
+  } else {
+    stop_visits(edit db, id, details, tx.now)
+  }
+
   details
 }
 
 // For a kiosk that has shut, or whose owner no longer agrees to visits.
 export mutation take_out(staff: Staff, edit db: State, edit tx: Tx, id: Text) {
   saved = access.kiosk_with_id(db, staff, id)
-  ending.call_off_at_kiosk(edit db, id, tx.now)
-  db.kiosks.put(id, Kiosk { ..saved, is_in_rotation: false })
+  stop_visits(edit db, id, saved.details, tx.now)
 }
 
 // The coordinator vouches for the owner whom they saw named, so this refuses if that has changed.
@@ -93,6 +99,11 @@ export mutation put_back(staff: Staff, edit db: State, id: Text, seen: Seen<Kios
   saved = access.kiosk_with_id(db, staff, id)
   seen.check_unchanged(saved.details)
   db.kiosks.put(id, Kiosk { ..saved, is_in_rotation: true })
+}
+
+fn stop_visits(edit db: State, id: Str, details: KioskDetails, now: Moment) {
+  ending.call_off_at_kiosk(edit db, id, now)
+  db.kiosks.put(id, Kiosk { details, is_in_rotation: false })
 }
 
 fn check_agreed(owner_agreed: Bool) {

@@ -74,10 +74,20 @@ test "a coordinator adds a kiosk, edits it, takes it out and puts it back"
 
     tab.click("Baraka")
     tab.click("Edit")
+    tab.type("How to find it", "By the jetty")
+    expect tab.count(css("dialog .alert")) == 0
+    tab.click("Save")
+    expect tab.is_visible("Take out of rotation")
+
+    tab.click("Edit")
     tab.type("Owner", "Otieno")
+    expect tab.has_text(css("dialog .alert"), "takes this kiosk out of the rotation")
     tab.click("Save")
     expect tab.texts(css("hgroup p"))
-      == ["By the pier · Homa Bay", "Agent 204518 · Owned by Otieno"]
+      == ["By the jetty · Homa Bay", "Agent 204518 · Owned by Otieno"]
+    tab.click("Put back in rotation")
+    expect tab.is_visible("Does Otieno agree to unannounced test visits?")
+    tab.click("Yes, they agree")
 
     tab.click("Take out of rotation")
     tab.click("Stop visits")

@@ -10,6 +10,7 @@ import ./main { play }
 import ./people { invited }
 import ./problems
 import ./reports
+import ./rows/kiosk { KioskDetails }
 import ./rows/problem { Stage }
 import ./rows/report { Verdict }
 import ./rows/visit { Status }
@@ -52,6 +53,7 @@ type OfficeStep =
   | retire_or_bring_back(Chore)
   | limit(Who, Reach)
   | take_out_or_put_back(Place)
+  | sell(Place)
   | call_off(Place)
   | disable_and_enable(Who)
   | wait_37_hours
@@ -232,6 +234,7 @@ fn Run.take_office_step(edit self, step: OfficeStep) {
     }
     :limit(who, reach) => @limit(who, reach)
     :take_out_or_put_back(place) => @take_out_or_put_back(place)
+    :sell(place) => @sell(place)
     :call_off(place) => {
       for listed in @office.send(Server.visits.open()).filter(it => it.kiosk == place.name) {
         @office.send(Server.visits.call_off(listed.kiosk_id, listed.tester_id))
@@ -273,6 +276,15 @@ fn Run.take_out_or_put_back(edit self, place: Place) {
     @model.taken_out.add(place)
     @model.end_trips(:called_off, it => it.place == place)
   }
+}
+
+fn Run.sell(edit self, place: Place) {
+  id = @kiosk_ids[Int(place)]
+  was = @office.send(Server.kiosks.one(id)).details
+  owner = if was.owner == "Njeri" { "Otieno" } else { "Njeri" }
+  _ = @office.send(Server.kiosks.update(id, Edit.of(was, KioskDetails { ..was, owner })))
+  @model.taken_out.add(place)
+  @model.end_trips(:called_off, it => it.place == place)
 }
 
 fn Run.wait_hours(edit self, hours: Int) {
@@ -343,7 +355,7 @@ test "a second try outlasts everything that can get in its way" with scenarios {
     (:brian, :ask, :wait_37_hours),
     (:brian, :ask, :wait_37_hours),
     (:chebet, :ask, each(:call_off(:baraka), :disable_and_enable(:chebet))),
-    (:daudi, :ask, :take_out_or_put_back(:baraka)),
+    (:daudi, :ask, each(:take_out_or_put_back(:baraka), :sell(:baraka))),
     (:esther, :hand_back, :limit(:esther, :coast)),
     (:amina, :ask, :take_out_or_put_back(:baraka)),
     (:esther, :hand_back, :restart),

@@ -78,6 +78,7 @@ pub view PasteKiosksDialog(on.close) {
 
 pub view EditKioskDialog(listed: ListedKiosk, on.close) {
   var draft = Draft.of(listed.details)
+  live has_new_owner = @draft.owner.text() != listed.details.owner
 
   <dialog.Dialog aria-label="Edit this kiosk" on.close={on.close()}>
     <form
@@ -90,6 +91,11 @@ pub view EditKioskDialog(listed: ListedKiosk, on.close) {
     >
       <h2>"Edit this kiosk"</h2>
       <KioskFields details={edit @draft}/>
+      if @has_new_owner and listed.progress is not :taken_out {
+        <p class="alert warning" role="status">
+          "Changing the owner takes this kiosk out of the rotation, and calls off any open assignment. Put it back once they've agreed to test visits."
+        </p>
+      }
       <footer>
         <button type="button" on.click={on.close()}>"Cancel"</button>
         <button class="primary">"Save"</button>
