@@ -5,7 +5,7 @@ import ./account { signed_in }
 import ./errands
 import ./kiosks
 import ./main { play }
-import ./samples { add_errand, add_kiosk, assign, is_turned_away, office_with, tester }
+import ./samples { add_errand, add_kiosk, assign, is_turned_away, office_with, tester, visit_next }
 
 test "a kiosk that's handed back goes to someone else, and never to the same tester"
     with scenarios {
@@ -45,6 +45,18 @@ test "errands take turns, and a retired one isn't handed out" with scenarios {
     titles =
       [amina, tester("brian"), tester("chebet")].map(visitor => Text(assign(visitor).script.title))
     expect titles == ["Fee", "Deposit", "Fee"]
+  })
+}
+
+test "an errand that couldn't be done at a kiosk gives way to another" with scenarios {
+  play(() => {
+    (office, amina) = (office_with(["Baraka"]), tester("amina"))
+    _ = add_errand(office, "Deposit")
+    _ = visit_next(tester("brian"))
+    given = assign(amina)
+    expect given.script.title == "Deposit"
+    amina.send(Server.assignments.hand_back(given.kiosk_id, :impossible))
+    expect assign(tester("chebet")).script.title == "Fee"
   })
 }
 
