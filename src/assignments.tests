@@ -5,6 +5,7 @@ import ./account { signed_in }
 import ./errands
 import ./kiosks
 import ./main { play }
+import ./reports
 import ./samples { add_errand, add_kiosk, assign, is_turned_away, office_with, tester, visit_next }
 
 test "a kiosk that's handed back goes to someone else, and never to the same tester"
@@ -57,6 +58,34 @@ test "an errand that couldn't be done at a kiosk gives way to another" with scen
     expect given.script.title == "Deposit"
     amina.send(Server.assignments.hand_back(given.kiosk_id, :impossible))
     expect assign(tester("chebet")).script.title == "Fee"
+  })
+}
+
+type Possible = List<Bool> where it.size <= 4 and it.has(true)
+
+// `is_possible` says which errands can be done at the kiosk.
+test "a kiosk is checked at least once in each round of the errands" (is_possible: Possible)
+    with scenarios {
+  play(() => {
+    office = signed_in("admin")
+    id = add_kiosk(office, "Baraka")
+    titles = List.filled_by(is_possible.size, i => "Errand {i}")
+    for title in titles { _ = add_errand(office, title) }
+
+    var wasted_in_a_row = 0
+    for turn in 0..3 * titles.size {
+      visitor = tester("tester{turn}")
+      given = titles.find(assign(visitor).script.title) else panic("not an errand")
+      if is_possible[given] {
+        visitor.send(Server.reports.send(id, [:yes, :yes], ""))
+        wasted_in_a_row = 0
+      } else {
+        visitor.send(Server.assignments.hand_back(id, :impossible))
+        wasted_in_a_row += 1
+      }
+
+      expect wasted_in_a_row <= is_possible.count(it => not it)
+    }
   })
 }
 

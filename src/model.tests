@@ -13,7 +13,7 @@ import ./reports
 import ./rows/kiosk { KioskDetails }
 import ./rows/problem { Stage }
 import ./rows/report { Verdict }
-import ./rows/visit { Status }
+import ./rows/visit { Reason, Status }
 import ./samples { add_errand, add_kiosk, script_titled }
 import ./visits
 
@@ -45,7 +45,7 @@ table questions_in(wording: Wording) -> List<Text> {
 }
 
 // A tester who has no assignment asks for one first, so that few steps are wasted.
-type FieldStep = ask | report(fee: Verdict, is_rest_fine: Bool) | overcharged | hand_back
+type FieldStep = ask | report(fee: Verdict, is_rest_fine: Bool) | overcharged | hand_back(Reason)
 
 type OfficeStep =
   | resolve_all
@@ -80,6 +80,7 @@ data Issue { trip: Trip, question: Text, stage: Stage, witnesses: List<Text> }
 data Model {
   trips: List<Trip> = [],
   reported: List<Trip> = [],
+  tried: List<Trip> = [],  // reported on, or found to be impossible
   issues: List<Issue> = [],
   wordings: Map<Chore, Wording> = Map(),
   reaches: Map<Who, Reach> = Map(),
@@ -118,7 +119,7 @@ fn Model.next_trip(self, who: Who) -> Trip? {
     .filter(it => not @retired.has(it))
     .min_by(
       choice => (
-        @reported.find_last_where(it => it.place == place and it.chore == choice) else -1,
+        @tried.find_last_where(it => it.place == place and it.chore == choice) else -1,
         @trips.count(it => it.chore == choice),
       )
     )
@@ -185,9 +186,10 @@ fn Run.take_field_step(edit self, who: Who, step: FieldStep) {
     :ask => {}
     :report(fee, is_rest_fine) => @report(trip, fee, if is_rest_fine { :yes } else { :no })
     :overcharged => @report(trip, :no, :yes)
-    :hand_back => {
-      visitor.send(Server.assignments.hand_back(@kiosk_ids[Int(trip.place)], :closed))
-      @model.end_trips(:handed_back(:closed), it => it == trip)
+    :hand_back(reason) => {
+      visitor.send(Server.assignments.hand_back(@kiosk_ids[Int(trip.place)], reason))
+      @model.end_trips(:handed_back(reason), it => it == trip)
+      if reason is :impossible { @model.tried.push(trip) }
     }
   }
 }
@@ -204,6 +206,7 @@ fn Run.report(edit self, trip: Trip, fee: Verdict, rest: Verdict) {
   visitor.send(sending)
   @model.end_trips(:reported, it => it == trip)
   @model.reported.push(trip)
+  @model.tried.push(trip)
   for i, verdict in verdicts { @model.answer(trip, questions[i], verdict) }
 }
 
@@ -356,9 +359,9 @@ test "a second try outlasts everything that can get in its way" with scenarios {
     (:brian, :ask, :wait_37_hours),
     (:chebet, :ask, each(:call_off(:baraka), :disable_and_enable(:chebet))),
     (:daudi, :ask, each(:take_out_or_put_back(:baraka), :sell(:baraka))),
-    (:esther, :hand_back, :limit(:esther, :coast)),
+    (:esther, :hand_back(:closed), :limit(:esther, :coast)),
     (:amina, :ask, :take_out_or_put_back(:baraka)),
-    (:esther, :hand_back, :restart),
+    (:esther, :hand_back(:closed), :restart),
     (:esther, :ask, :limit(:esther, :capital)),
     (:esther, :overcharged, :resolve_all),
   ]
