@@ -35,7 +35,7 @@ Reports and problems:
 ## Other rules
 - An assignment runs out after three days. It's called off if its kiosk is taken out, or its tester is disabled or promoted.
 - Only a report counts as a check. Kiosks that have never been checked go first, in the order that they were added.
-- A kiosk gets the errand that it has gone longest without. A tie goes to the errand that has been handed out least.
+- A kiosk gets the errand that it has gone longest without. One that's handed back because it couldn't be done there has had its turn. A tie goes to the errand that has been handed out least.
 - An assignment keeps the wording that it was handed out with. A second try repeats that wording even if the errand has since been edited or retired, so a tester who knew of the change could guess that it's one.
 - An item is known by its errand and its wording. Rewording it makes a new item.
 - An answer is yes, no or "couldn't tell", which neither fails an item nor clears it. A report needs at least one yes or no, and a note if it has a no.
