@@ -26,6 +26,12 @@ test "a mistake names its row" {
   expect read("A,1001,Lamu,Pier,Ali\n{wrong}") fails e and e.message.starts_with("Row 2: ")
 }
 
+test "two ditto marks don't run their rows together" {
+  text = "A,1001,Lamu,Pier,Ali\nB,1002,Lamu,Market,\"\nC,1003,Lamu,Stage,\"\n"
+  expect read(text.replace(",", each(",", "\t"))) fails e
+    and e.message.starts_with("Row 2: Check its quotation marks")
+}
+
 test "pasted kiosks are added all together, or not at all" with scenarios, test_tabs {
   play(() => {
     office = signed_in("admin")
