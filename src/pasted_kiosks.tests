@@ -49,3 +49,63 @@ test "pasted kiosks are added all together, or not at all" with scenarios, test_
     expect tab.is_visible("Added 2 kiosks.") and tab.texts(css("td .row-link")) == ["A", "B"]
   })
 }
+
+// ## Generated lists
+
+// What people put in a kiosk's name, directions or owner.
+table Words     | text: Str {
+  plain         | "Baraka"
+  with_comma    | "Kenol, by the stage"
+  two_lines     | "Pier\nBy the mosque"
+  nickname      | `Mama "Joy" Shop`
+  starts_quoted | `"Joy" Shop`
+  opens_quote   | `"Joy`
+  closes_quote  | `Joy"`
+  ditto         | `"`
+}
+
+data Row { name: Words, directions: Words, owner: Words }
+type Sheet = List<Row> where it.size <= 4
+type Separator = tab | comma
+
+fn kiosks_in(sheet: Sheet) -> List<KioskDetails> {
+  List.filled_by(sheet.size, i => KioskDetails {
+    name: sheet[i].name.text,
+    agent_number: "{1001 + i}",
+    county: :lamu,
+    directions: sheet[i].directions.text,
+    owner: sheet[i].owner.text,
+  })
+}
+
+// A cell is quoted if it has the separator or a line break. A program that writes a file also
+// quotes one that has a quotation mark, but one that copies cells may not.
+fn pasted(sheet: Sheet, separator: Separator, escapes_quotes: Bool) -> Text {
+  between = if separator is :tab { "\t" } else { "," }
+  lines = kiosks_in(sheet).map(kiosk => {
+    cells: List<Text> = [kiosk.name, kiosk.agent_number, "Lamu", kiosk.directions, kiosk.owner]
+    cells
+      .map(cell => {
+        is_quoted = cell.contains(between) or cell.has('\n') or (escapes_quotes and cell.has('"'))
+        if is_quoted { `"` + cell.replace(`"`, `""`) + `"` } else { copy cell }
+      })
+      .join(between)
+  })
+
+  lines.join("\n")
+}
+
+test "a list that's properly quoted is read as it was written" (
+  sheet: Sheet,
+  separator: Separator,
+) {
+  expect read(pasted(sheet, separator, escapes_quotes: true)) == kiosks_in(sheet)
+}
+
+test "any other is refused, or read with nothing lost or changed" (
+  sheet: Sheet,
+  separator: Separator,
+) {
+  found = read(pasted(sheet, separator, escapes_quotes: false)) catch _ { return }
+  expect found == kiosks_in(sheet)
+}
