@@ -43,4 +43,5 @@ Reports and problems:
 - Until an invitation is accepted, an admin can send it again with another role, even a tester's.
 - Any change to a kiosk's owner, even to the spelling, takes it out of the rotation until a coordinator puts it back and says that they agree.
 - No two kiosks have the same agent number. A pasted list is added whole or not at all.
+- A pasted cell that has a line break and four or more of the list's commas or tabs is refused, since it looks like rows that have run together.
 - Kiosks and errands are taken out or retired, and never deleted.

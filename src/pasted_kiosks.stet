@@ -11,16 +11,24 @@ pub type PastedRows = Text
 
 // Fails at the first row that's wrong, and says which that is.
 pub fn read(text: Str) -> List<KioskDetails> {
-  rows = csv.rows(text, if text.has('\t') { '\t' } else { ',' }) catch e {
-    fail mistake(e.line, "Check its quotation marks, and that it has as many columns as the rest.")
-  }
+  separator: csv.Separator = if text.has('\t') { '\t' } else { ',' }
+  rows = csv.rows(text, separator) catch e { fail mistake(e.line, check_quotes) }
 
   var found = List<KioskDetails>()
   for i, row in rows {
+    if row.any(cell => hides_a_row(cell, separator)) { fail mistake(i + 1, check_quotes) }
     if not row.all(cell => cell.is_blank()) { found.push(read_row(row, i + 1)) }
   }
 
   found
+}
+
+const check_quotes = "Check its quotation marks, and that it has as many columns as the rest."
+
+// Two stray quotation marks in one column, such as ditto marks, make one cell of all that's between
+// them. That leaves five columns, but the cell has a line break and a whole row's separators.
+fn hides_a_row(cell: Str, separator: csv.Separator) -> Bool {
+  cell.has('\n') and cell.bytes.count(byte => byte == separator) >= 4
 }
 
 fn read_row(row: [Text], number: Int) -> KioskDetails {
