@@ -20,6 +20,15 @@ test "rows may have tabs or commas, and a county may be spelled loosely" {
   ]
 }
 
+test "a cell may have quotation marks in it, or spaces around its own" {
+  name = each(`Mama "Joy" Shop`, `"Joy" Shop`)
+  text = each(
+    "{name}\t1001\tLamu\tPier, by the mosque\tAli",
+    "{name}, 1001, Lamu, \"Pier, by the mosque\", Ali",
+  )
+  expect read(text).map(it => (it.name, it.directions)) == [(name, "Pier, by the mosque")]
+}
+
 test "a mistake names its row" {
   wrong =
     each("B,12,Lamu,Pier,Ali", "B,1002,Arusha,Pier,Ali", ",1002,Lamu,Pier,Ali", "B,1002", `"B`)
