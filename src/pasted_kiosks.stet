@@ -12,7 +12,9 @@ pub type PastedRows = Text
 // Fails at the first row that's wrong, and says which that is.
 pub fn read(text: Str) -> List<KioskDetails> {
   separator: csv.Separator = if text.has('\t') { '\t' } else { ',' }
-  rows = csv.rows(text, separator) catch e { fail mistake(e.line, check_quotes) }
+  strict =
+    csv.repair(text, separator, csv.Leniency { quotes: :allow_stray, trim_around_quotes: true })
+  rows = csv.rows(strict, separator) catch e { fail mistake(e.line, check_quotes) }
 
   var found = List<KioskDetails>()
   for i, row in rows {
