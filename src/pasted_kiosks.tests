@@ -35,6 +35,13 @@ test "a mistake names its row" {
   expect read("A,1001,Lamu,Pier,Ali\n{wrong}") fails e and e.message.starts_with("Row 2: ")
 }
 
+test "a blank line counts as a row, and a line break in a cell doesn't" {
+  above =
+    each("A,1001,Lamu,Pier,Ali\n\n", "A,1001,Lamu,\"Pier\nSouth\",Ali\nB,1002,Lamu,Pier,Ali\n")
+  wrong = each("C,12,Lamu,Pier,Ali", `"C`)
+  expect read("{above}{wrong}") fails e and e.message.starts_with("Row 3: ")
+}
+
 test "two ditto marks don't run their rows together" {
   text = "A,1001,Lamu,Pier,Ali\nB,1002,Lamu,Market,\"\nC,1003,Lamu,Stage,\"\n"
   expect read(text.replace(",", each(",", "\t"))) fails e
