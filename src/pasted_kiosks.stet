@@ -14,12 +14,11 @@ pub fn read(text: Str) -> List<KioskDetails> {
   separator: csv.Separator = if text.has('\t') { '\t' } else { ',' }
   strict =
     csv.repair(text, separator, csv.Leniency { quotes: :allow_stray, trim_around_quotes: true })
-  rows = csv.rows(strict, separator) catch e { fail mistake(e.line, check_quotes) }
-
-  var found = List<KioskDetails>()
-  for i, row in rows {
-    if row.any(cell => hides_a_row(cell, separator)) { fail mistake(i + 1, check_quotes) }
-    if not row.all(cell => cell.is_blank()) { found.push(read_row(row, i + 1)) }
+  var reader = csv.reader(strict, separator), found = List<KioskDetails>()
+  while (reader.next() catch _ { fail mistake(reader.row_number, check_quotes) }) {
+    (row, number) = (reader.row, reader.row_number)
+    if row.any(cell => hides_a_row(cell, separator)) { fail mistake(number, check_quotes) }
+    if not row.all(cell => cell.is_blank()) { found.push(read_row(row, number)) }
   }
 
   found
