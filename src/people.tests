@@ -55,6 +55,15 @@ test "someone who could read the reports never becomes a tester" with scenarios 
   })
 }
 
+test "making a tester a tester changes nothing" with scenarios {
+  play(() => {
+    (office, (amina, id)) = (office_with(["Baraka"]), invited("amina"))
+    given = assign(amina)
+    expect office.post_call(Server.people.set_role(id, :tester)).status() == 200
+    expect amina.send(Server.assignments.current()) == given
+  })
+}
+
 test "disabling or promoting a tester frees their kiosk" with scenarios {
   play(() => {
     (office, (amina, id)) = (office_with(["Baraka"]), invited("amina"))
