@@ -160,7 +160,9 @@ pub fn next_errand(db: State, kiosk_id: Str) -> (Text, Script)? {
 // has been handed out least, so that new kiosks don't all get the same. One that couldn't be done
 // there has had its turn, or it would be handed to every tester who followed.
 fn longest_unused_errand(db: State, kiosk_id: Str) -> Text? {
-  oldest_first = db.visits.all().under(kiosk_id).values()
+  oldest_first = db.visits.all()
+    .under(kiosk_id)
+    .values()
     .filter(past => past.status is :reported | :handed_back(:impossible))
     .sorted_by(past => past.changed_at)
   in_use = db.errands.all().keys().filter(id => db.errands.get(id)?.is_in_use == true)
