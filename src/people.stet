@@ -93,10 +93,8 @@ export mutation set_role(staff: Staff, edit db: State, edit tx: Tx, id: Text, ro
 }
 
 pub fn give_role(edit tx: Tx, staff: Staff, id: Str, role: Role) {
-  // A coordinator never becomes a tester, unless they're only invited, and so have read nothing.
-  proved require if role is :tester and tx.members.get(id) is some(member) {
-    member.role <= Role.tester.rank() or member.invited
-  }
+  // Only someone who hasn't accepted their invitation, and so has read nothing, is made a tester.
+  proved require if role is :tester and tx.members.get(id) is some(member) { member.invited }
 
   // Only an admin makes a coordinator or an admin.
   proved require role is :tester or tx.role >= Role.admin.rank()
