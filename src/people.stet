@@ -84,7 +84,8 @@ export mutation withdraw(staff: Staff, edit db: State, edit tx: Tx, id: Text) {
 
 export mutation set_role(staff: Staff, edit db: State, edit tx: Tx, id: Text, role: Role) {
   roles.check_at_least(tx.role, :admin)
-  if role is :tester and tx.members.get(id) is some(member) and roles.is_coordinator(member.role) {
+  if role is :tester and tx.members.get(id) is some(member) {
+    if not roles.is_coordinator(member.role) { return }
     fail calls.invalid("They could read every report, so they can't become a tester.")
   }
 
