@@ -9,6 +9,12 @@ The brief leaves these open. Each says what the app does today.
 4. **May a tester in Kisumu be sent to Mombasa?** Yes, unless a coordinator limits that tester to some counties. They then get the longest-unchecked kiosk in those.
 5. **What if every tester has been to a kiosk?** It waits, with any second try, until a new tester is invited. Coordinators are told.
 6. **Do two failures count if someone passed the item in between?** No. A pass on the second try closes it as "not repeated", and a later failure starts over. So does a failure after a problem is resolved.
+7. **May a coordinator drop a second try?** No. If its errand can't be done any more, it still goes to every tester in turn, even once it's retired, and the kiosk gets no other errand. The alternative is to let a coordinator close it, which would also let them bury a failure.
+8. **Should a kiosk or a tester wait after a hand-back?** Neither does. A kiosk that's shut for a day can use up every tester who asks that day, and a tester can hand back until they've seen every kiosk or get one that they like. The alternative is a pause of a day or so.
+9. **Are 012345 and 12345 the same agent number?** No. But a spreadsheet may drop the zero, and a kiosk that's listed twice can get the same tester twice. So can one that's added again under a new number.
+10. **Who checks that two accounts aren't one person?** Whoever invites them. A coordinator who invites two more addresses of their own can confirm a problem alone. The alternative is to record an ID or phone number, or have an admin approve each tester.
+11. **Do a kiosk's problems pass to its new owner?** Yes, so one failure under each owner confirms a problem. The alternative is to close those that await a second try.
+12. **Does a small correction to a question make a new item?** Yes, even a space. Its count of failures starts again, and a kiosk can have a confirmed problem under each wording. The alternative is to ask the coordinator whether it's the same item.
 
 ## Rules that always hold
 Who may do what:
@@ -21,7 +27,7 @@ Assignments:
 - No tester gets the same kiosk twice.
 - A kiosk has only one open assignment, and so does a tester.
 - A tester gets a second try if one is waiting at a kiosk that they've never had. Otherwise they get the longest-unchecked kiosk that they've never had.
-- Nobody is sent to a kiosk whose owner hasn't agreed, or that has been taken out of the rotation.
+- Nobody is sent to a kiosk whose present owner hasn't agreed, or that has been taken out of the rotation.
 
 Reports and problems:
 - No tester sees another's report, or is told that their visit is a second try.

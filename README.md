@@ -12,14 +12,14 @@ Start reading at src/state.stet, which has the tables and their rules, and the f
 
 ## What's proved, and what's only tested
 Proved for every change that the server can make, and checked again as each is saved:
-- No tester gets the same kiosk twice. A tester is an account, so coordinators must give each person only one.
+- No tester gets the same kiosk twice. A tester is an account and a kiosk is an entry in the list, so coordinators must give each person only one account, and list each kiosk only once.
 - A kiosk has only one open assignment, and so does a tester. A kiosk that's out of the rotation has none.
 - A kiosk that changes owner is out of the rotation.
 - Only a tester gets an assignment, and it can't run out before three days are up. Only they hand it back, and only a coordinator calls it off.
 - While an item at a kiosk awaits a second try, any assignment there has the errand and wording of a visit that failed such an item. Any other has an errand that's in use, as it's worded then.
 - Only an assignment's tester reports on it, before its deadline, answering the checklist that was handed out. The report never changes, and a visit counts as a check exactly when it has one.
 - No failed item is overlooked: once its report is saved, it's awaiting a second try or confirmed.
-- A problem is confirmed only when two different testers' reports fail the same item, on the same errand at the same kiosk. The second such failure does confirm it, and later ones are added to it until it's resolved.
+- A problem is confirmed only when two different testers' reports fail the same item, on the same errand at the same kiosk. If it's awaiting a second try, another tester's failure does confirm it, and later ones are added to it until it's resolved.
 - A problem is closed as "not repeated" exactly when another tester passes its item while it's awaiting a second try. An older report never decides one.
 - A problem never goes back a stage. Only a coordinator resolves one, in their own name, once it's confirmed.
 - Only a coordinator changes a kiosk, an errand, a tester's counties or someone else's name. No kiosk, errand or problem is deleted.
@@ -30,14 +30,14 @@ Proved for every change, with no second check:
 Proved of particular functions:
 - A tester who has no assignment isn't refused one while there's a kiosk that they may get and an errand in use.
 - A saved report has the verdicts that were sent, in order. That a complete report is accepted is only tested.
-- A kiosk is only added or pasted with its owner's agreement ticked.
+- A kiosk is only added or pasted with its owner's agreement ticked. That a coordinator is asked again before putting one back is only tested.
 - Changing a role never makes a tester of a coordinator who has accepted their invitation, and only an admin makes a coordinator or an admin, apart from the one that ADMIN_EMAIL adds. Both are checked again on every change. That an account in use can't be invited afresh is checked on every invitation, and not proved.
 - What the server sends for a tester's saved assignment and past visits doesn't depend on another tester's report, or on any problem. Nor does the refusal of their report or hand-back. That no other call gives those away is only tested. Which kiosk and errand they're given does depend on them, since that's how a second try works.
 
 In all of these, an admin counts as a coordinator. The proofs take Stet's store and accounts on trust, and say nothing of a call that panics, which saves nothing. They're about this build's changes, so rows that another build saved are only checked against `State.invariants`, at the start.
 
 Only tested:
-- Which errand an ordinary visit gets, and that a failure doesn't raise a second problem beside a live one.
+- Which errand an ordinary visit gets, that one which can't be done gives way to the others, and that a failure doesn't raise a second problem beside a live one.
 - That an assignment does run out, and is called off when its tester is disabled or promoted.
 - Reading a pasted list, unique agent numbers, signing in, the coordinators' lists and figures, and everything on the page.
 - Races, lost replies, stale screens, crashes and restarts. Each race is tried in about ten orders.
