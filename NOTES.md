@@ -3,18 +3,9 @@
 ## Open questions
 The brief leaves these open. Each says what the app does today.
 
-1. **Does a second try go ahead of the longest-unchecked kiosk?** Yes. Otherwise a failure would wait a whole rotation, and the two testers would see different things.
-2. **What if the second tester fails a different item?** That item gets a second try of its own, from a third tester.
-3. **Has a tester "had" a kiosk that they never reported on?** Yes. They may have shown their face, so an assignment that's handed back, called off or left to run out still counts.
-4. **May a tester in Kisumu be sent to Mombasa?** Yes, unless a coordinator limits that tester to some counties. They then get the longest-unchecked kiosk in those.
-5. **What if every tester has been to a kiosk?** It waits, with any second try, until a new tester is invited. Coordinators are told.
-6. **Do two failures count if someone passed the item in between?** No. A pass on the second try closes it as "not repeated", and a later failure starts over. So does a failure after a problem is resolved.
 7. **May a coordinator drop a second try?** No. If its errand can't be done any more, it still goes to every tester in turn, even once it's retired, and the kiosk gets no other errand. The alternative is to let a coordinator close it, which would also let them bury a failure.
 8. **Should a kiosk or a tester wait after a hand-back?** Neither does. A kiosk that's shut for a day can use up every tester who asks that day, and a tester can hand back until they've seen every kiosk or get one that they like. The alternative is a pause of a day or so.
 9. **Are 012345 and 12345 the same agent number?** No. But a spreadsheet may drop the zero, and a kiosk that's listed twice can get the same tester twice. So can one that's added again under a new number.
-10. **Who checks that two accounts aren't one person?** Whoever invites them. A coordinator who invites two more addresses of their own can confirm a problem alone. The alternative is to record an ID or phone number, or have an admin approve each tester.
-11. **Do a kiosk's problems pass to its new owner?** Yes, so one failure under each owner confirms a problem. The alternative is to close those that await a second try.
-12. **Does a small correction to a question make a new item?** Yes, even a space. Its count of failures starts again, and a kiosk can have a confirmed problem under each wording. The alternative is to ask the coordinator whether it's the same item.
 
 ## Rules that always hold
 Who may do what:
@@ -22,9 +13,10 @@ Who may do what:
 - A **coordinator** keeps the kiosks and the errands, reads every report, calls off assignments, resolves problems, and invites testers. They never get an assignment.
 - An **admin** is a coordinator who also gives out roles.
 - Anyone else sees only the sign-in form. Nobody joins without an invitation.
+- A face is an account. Coordinators are trusted to give each person one.
 
 Assignments:
-- No tester gets the same kiosk twice.
+- No tester gets the same kiosk twice. They may have shown their face, so an assignment that's handed back, called off or left to run out still counts.
 - A kiosk has only one open assignment, and so does a tester.
 - A tester gets a second try if one is waiting at a kiosk that they've never had. Otherwise they get the longest-unchecked kiosk that they've never had.
 - Nobody is sent to a kiosk whose present owner hasn't agreed, or that has been taken out of the rotation.
@@ -40,13 +32,18 @@ Reports and problems:
 
 ## Other rules
 - An assignment runs out after three days. It's called off if its kiosk is taken out, or its tester is disabled or promoted.
+- A tester goes anywhere, unless a coordinator limits them to some counties. They then get the most urgent kiosk in those.
+- A kiosk that every tester has had waits, with any second try, until a new tester is invited. Coordinators are told.
 - Only a report counts as a check. Kiosks that have never been checked go first, in the order that they were added.
 - A kiosk gets the errand that it has gone longest without. One that's handed back because it couldn't be done there has had its turn. A tie goes to the errand that has been handed out least.
 - An assignment keeps the wording that it was handed out with. A second try repeats that wording even if the errand has since been edited or retired, so a tester who knew of the change could guess that it's one.
-- An item is known by its errand and its wording. Rewording it makes a new item.
+- An item is known by its errand and its wording. Rewording it, even by a space, makes a new item. Its count of failures starts again, and a kiosk can have a confirmed problem under each wording.
+- If the second tester fails a different item, that gets a second try of its own, from a third tester.
+- Once a problem is closed, a later failure of its item starts over. So two failures with a pass between them confirm nothing.
 - An answer is yes, no or "couldn't tell", which neither fails an item nor clears it. A report needs at least one yes or no, and a note if it has a no.
 - A confirmed problem stays until a coordinator resolves it and says what was done. Further failures are added to it, and a pass doesn't clear it.
-- Until an invitation is accepted, an admin can send it again with another role, even a tester's.
+- A kiosk's problems pass to its new owner, so one failure under each owner confirms a problem.
+- Until an invitation is accepted, an admin can send it again with another role. Even a coordinator's can be sent again as a tester's.
 - Any change to a kiosk's owner, even to the spelling, takes it out of the rotation until a coordinator puts it back and says that they agree.
 - No two kiosks have the same agent number. A pasted list is added whole or not at all.
 - A pasted cell that has a line break and four or more of the list's commas or tabs is refused, since it looks like rows that have run together.
