@@ -10,6 +10,7 @@ import ./reports
 import ./rows/errand { ChecklistItem, Script }
 import ./rows/kiosk { KioskDetails }
 import ./rows/report { Verdict }
+import ./rows/visit { Reason }
 
 pub fn kiosk_named(name: Str, number: Int, county: County = :nairobi) -> KioskDetails {
   KioskDetails {
@@ -60,5 +61,12 @@ pub fn is_turned_away(visitor: TestClient) -> Bool {
 pub fn visit_next(visitor: TestClient, verdicts: [Verdict] = [:yes, :yes]) -> Text {
   given = assign(visitor)
   visitor.send(Server.reports.send(given.kiosk_id, verdicts, "I was told KSh 50."))
+  given.kiosk
+}
+
+// The same, but they hand it back.
+pub fn hand_back_next(visitor: TestClient, reason: Reason) -> Text {
+  given = assign(visitor)
+  visitor.send(Server.assignments.hand_back(given.kiosk_id, reason))
   given.kiosk
 }

@@ -3,7 +3,9 @@ import server/scenarios
 import ./assignments
 import ./errands
 import ./main { play }
-import ./samples { add_errand, assign, office_with, script_titled, tester, visit_next }
+import ./samples {
+  add_errand, assign, hand_back_next, office_with, script_titled, tester, visit_next,
+}
 
 test "a failed errand goes to a different tester, ahead of kiosks that were never checked"
     with scenarios {
@@ -40,5 +42,33 @@ test "a second try has the same wording, though it's handed back and its errand 
     brian.send(Server.assignments.hand_back(assign(brian).kiosk_id, :too_far))
     given = assign(tester("chebet"))
     expect given.kiosk == "Baraka" and given.script == script_titled("Fee")
+  })
+}
+
+// ## Tries that settle nothing
+
+type UnsettledTry = not_done | not_sure
+
+// Has a tester try the fee, and settle nothing. Returns the kiosk's name.
+fn try_in_vain(name: Str, kind: UnsettledTry) -> Text {
+  match kind {
+    :not_done => hand_back_next(tester(name), :impossible)
+    :not_sure => visit_next(tester(name), [:unsure, :yes])
+  }
+}
+
+test "a second try gives up after two unsettled tries, of either kind" with scenarios {
+  (first, second): (UnsettledTry, UnsettledTry) =
+    (each(:not_done, :not_sure), each(:not_done, :not_sure))
+  play(() => {
+    office = office_with(["A", "B", "C"])
+    _ = visit_next(tester("amina"), [:no, :yes])
+    fee = office.send(Server.errands.list())[0].id
+    _ = add_errand(office, "Float")
+    office.send(Server.errands.set_in_use(fee, false))
+    expect try_in_vain("brian", first) == "A" and try_in_vain("chebet", second) == "A"
+
+    given = assign(tester("daudi"))
+    expect given.kiosk == "B" and given.script.title == "Float"
   })
 }
