@@ -28,7 +28,7 @@ test "a second try has the failed visit's errand and wording" {
 }
 
 test "any other assignment has an errand that's in use, as it's worded now" {
-  finding: Finding = each(:confirmed("chebet"), :not_repeated("chebet"))
+  finding: Finding = each(:confirmed("chebet"), :not_repeated("chebet"), :not_settled)
   expect broken_by_sending(finding, "fee", reworded) is none
   expect broken_by_sending(finding, "fee", script_titled("Fee")) == rule
   expect broken_by_sending(finding, each("retired", "missing"), script_titled("Old")) == rule

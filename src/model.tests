@@ -73,8 +73,18 @@ data Trip {
   hours_left: Int = 72,
 }
 
-// `trip` is the one that failed it first.
-data Issue { trip: Trip, question: Text, stage: Stage, witnesses: List<Text> }
+// `trip` is the one that failed it first. `in_vain` has the testers whose tries settled nothing.
+data Issue {
+  trip: Trip,
+  question: Text,
+  stage: Stage,
+  witnesses: List<Text>,
+  in_vain: List<Text> = [],
+}
+
+fn Issue.is_about(self, trip: Trip, question: Str) -> Bool {
+  @trip.place == trip.place and @trip.chore == trip.chore and @question == question
+}
 
 // Each list is in the order that things happened.
 data Model {
@@ -132,13 +142,21 @@ fn Model.end_trips(edit self, status: Status, which: fn(Trip) -> Bool) {
   }
 }
 
-fn Model.answer(edit self, trip: Trip, question: Str, verdict: Verdict) {
-  if verdict is :unsure { return }
+fn Model.leave_unsettled(edit self, trip: Trip, question: Str) {
   for edit issue in @issues {
-    is_same = issue.trip.place == trip.place
-      and issue.trip.chore == trip.chore
-      and issue.question == question
-    if not is_same or issue.stage is :resolved | :not_repeated { continue }
+    if not issue.is_about(trip, question) or issue.stage is not :suspected { continue }
+    issue.in_vain.push(trip.who.name)
+    if issue.in_vain.size == 2 {
+      issue.stage = :not_settled
+      issue.witnesses += issue.in_vain
+    }
+  }
+}
+
+fn Model.answer(edit self, trip: Trip, question: Str, verdict: Verdict) {
+  if verdict is :unsure { return @leave_unsettled(trip, question) }
+  for edit issue in @issues {
+    if not issue.is_about(trip, question) or issue.stage is not :suspected | :confirmed { continue }
     if issue.stage is :confirmed and verdict is :yes { return }
     issue.stage = if verdict is :no { :confirmed } else { :not_repeated }
     issue.witnesses.push(trip.who.name)
@@ -189,7 +207,10 @@ fn Run.take_field_step(edit self, who: Who, step: FieldStep) {
     :hand_back(reason) => {
       visitor.send(Server.assignments.hand_back(@kiosk_ids[Int(trip.place)], reason))
       @model.end_trips(:handed_back(reason), it => it == trip)
-      if reason is :impossible { @model.tried.push(trip) }
+      if reason is :impossible {
+        @model.tried.push(trip)
+        for question in questions_in(trip.wording) { @model.leave_unsettled(trip, question) }
+      }
     }
   }
 }

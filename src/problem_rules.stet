@@ -14,7 +14,7 @@ fn problem_in(row: Private<Problem>?) -> Problem? {
 }
 
 fn is_closed(saved: Problem) -> Bool {
-  saved.finding is :not_repeated(_)
+  saved.finding is :not_repeated(_) | :not_settled
     or (saved.finding is :confirmed(_) and saved.resolution is not none)
 }
 
@@ -59,7 +59,7 @@ fn has_just_said(
   not before.reports.has(key) and has_said(after, key, verdict, about)
 }
 
-// Whatever raises a problem, decides it or adds a witness to it is a report in the same change.
+// Whatever raises a problem, settles it or adds a witness to it is a report in the same change.
 pub fn each_follows_a_report(before: State, after: State, tx: Tx) -> Bool {
   after.problems.all_changes(before.problems, (key, old_row, new_row) => {
     now = problem_in(new_row) else return true
@@ -71,6 +71,7 @@ pub fn each_follows_a_report(before: State, after: State, tx: Tx) -> Bool {
     is_fairly_raised = was is not none or (key.1 == tx.user_id and has_failed)
     is_fairly_decided = was?.finding == now.finding or match now.finding {
       :suspected => true
+      :not_settled => true  // `each_gives_up_after_two_tries` says when.
       :confirmed(second) => second == tx.user_id and has_failed
       :not_repeated(second) => second == tx.user_id and second != key.1 and has_passed
     }
@@ -79,6 +80,65 @@ pub fn each_follows_a_report(before: State, after: State, tx: Tx) -> Bool {
       now.later_testers == earlier or (has_failed and now.later_testers == earlier + [tx.user_id])
     is_fairly_raised and is_fairly_decided and has_fair_witnesses
   })
+}
+
+// ## Tries that settle nothing
+
+// Whether this visit was a try of the problem's item, and has just ended with the tester unable to
+// tell, or to do the errand.
+fn is_unsettled_try(before: State, after: State, key: VisitKey, about: Problem) -> Bool {
+  if has_said(after, key, :no, about) or has_said(after, key, :yes, about) { return false }
+  if has_just_said(before, after, key, :unsure, about) { return true }
+  before.visits.get(key)?.status is some(:open)
+    and after.visits.get(key) is some(tried)
+    and tried.status is :handed_back(:impossible)
+    and tried.errand_id == about.errand_id
+    and tried.script.checklist.any(item => item.question == about.question)
+}
+
+// Nothing else is counted against a problem, and nothing else closes it as not settled.
+pub fn each_gives_up_after_two_tries(before: State, after: State, tx: Tx) -> Bool {
+  after.problems.all_changes(before.problems, (key, old_row, new_row) => {
+    now = problem_in(new_row) else return true
+    was = problem_in(old_row)
+      else return now.unsettled_testers.is_empty() and now.finding is not :not_settled
+    if now.unsettled_testers == was.unsettled_testers {
+      return now.finding is not :not_settled or was.finding is :not_settled
+    }
+
+    was.finding is :suspected
+      and key.1 != tx.user_id
+      and is_unsettled_try(before, after, (key.0, tx.user_id), was)
+      and now.unsettled_testers == was.unsettled_testers + [tx.user_id]
+      and (now.finding is not :not_settled or now.unsettled_testers.size >= 2)
+  })
+}
+
+// An unsettled try counts toward each problem that was waiting for it, so none uses up more than
+// two testers in that way.
+pub fn each_unsettled_try_counts(before: State, after: State) -> Bool {
+  after.visits.all_changes(before.visits, (key, _, _) => try_counts(before, after, key))
+}
+
+fn try_counts(before: State, after: State, visit_key: VisitKey) -> Bool {
+  claim result or any key: ProblemKey {
+    key.0 == visit_key.0 and not has_try_counted(before, after, visit_key, key)
+  }
+
+  before.problems.all()
+    .under(visit_key.0)
+    .keys()
+    .all(key => has_try_counted(before, after, visit_key, key))
+}
+
+fn has_try_counted(before: State, after: State, visit_key: VisitKey, key: ProblemKey) -> Bool {
+  tester_id = visit_key.1
+  was = problem_in(before.problems.get(key)) else return true
+  if was.finding is not :suspected or key.1 == tester_id { return true }
+  if not is_unsettled_try(before, after, visit_key, was) { return true }
+  now = problem_in(after.problems.get(key)) else return false
+  now.unsettled_testers == was.unsettled_testers + [tester_id]
+    and (was.unsettled_testers.is_empty() or now.finding is :not_settled)
 }
 
 // ## Stages

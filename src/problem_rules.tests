@@ -1,6 +1,7 @@
 // These tests break each rule about problems on purpose, and try the fair change beside it.
 import ./rows/problem { Finding, Resolution }
-import ./rows/visit { Visit }
+import ./rows/visit { Status, Visit }
+import ./samples { script_titled }
 import ./state { broken_by, broken_from, force_report, sample_state, visit_that_is }
 
 const first_key: ProblemKey = ("baraka", "amina", 0)
@@ -19,6 +20,12 @@ fn resolved_by(coordinator_id: Str, finding: Finding = :confirmed("chebet")) -> 
   Problem { ..fee_problem(finding), resolution: Resolution { coordinator_id, remedy: "Retrained" } }
 }
 
+fn tried_by(unsettled_testers: List<Text>, finding: Finding = :suspected) -> Problem {
+  Problem { ..fee_problem(finding), unsettled_testers }
+}
+
+fn given_up() -> Problem { tried_by(["chebet", "daudi"], :not_settled) }
+
 fn force_problem(edit db: State, saved: Problem, key: ProblemKey = first_key) {
   db.problems.put(key, Private(coordinators, saved))
 }
@@ -33,7 +40,7 @@ pub fn state_with(saved: Problem) -> State {
   var db = sample_state()
   force_past_visit(edit db, "amina", :no)
   match saved.finding {
-    :suspected => {}
+    :suspected | :not_settled => {}
     :confirmed(second) => force_past_visit(edit db, second, :no)
     :not_repeated(second) => force_past_visit(edit db, second, :yes)
   }
@@ -73,6 +80,7 @@ test "no failed item is overlooked" {
   (other, kiosk_id) = each(
     (fee_problem(:not_repeated("chebet")), "baraka"),
     (resolved_by("wanjiru"), "baraka"),
+    (given_up(), "baraka"),
     (Problem { ..suspected, question: "Poster up?" }, "baraka"),
     (Problem { ..suspected, errand_id: "deposit" }, "baraka"),
     (suspected, "neema"),
@@ -87,7 +95,7 @@ test "a second tester's failure confirms a problem, and their pass closes it" {
   (suspected, confirmed) = (fee_problem(:suspected), fee_problem(:confirmed("chebet")))
   expect broken_by_verdict(state_with(suspected), :no, fee_problem(:confirmed("brian"))) is none
   expect broken_by_verdict(state_with(suspected), each(:no, :yes), suspected) == rule
-  expect broken_by_verdict(state_with(suspected), :unsure, suspected) is none
+  expect broken_by_verdict(state_with(suspected), :unsure, tried_by(["brian"])) is none
 
   expect broken_by_verdict(state_with(confirmed), :no, confirmed) == rule
   expect broken_by_verdict(state_with(confirmed), :yes, confirmed) is none
@@ -130,13 +138,13 @@ test "a problem is never deleted, and never goes back a stage" {
   rule = "a problem is never deleted, and never goes back a stage"
   (suspected, confirmed) = (fee_problem(:suspected), fee_problem(:confirmed("chebet")))
   (cleared, resolved) = (fee_problem(:not_repeated("chebet")), resolved_by("wanjiru"))
-  for was in [suspected, confirmed, cleared, resolved] {
+  for was in [suspected, confirmed, cleared, resolved, given_up()] {
     expect broken_from(state_with(was), "wanjiru", db => db.problems.remove(first_key)) == rule
     expect broken_by_edit("wanjiru", was, Problem { ..was, question: "Poster up?" }) == rule
     expect broken_by_edit("wanjiru", was, Problem { ..was, errand_id: "deposit" }) == rule
   }
 
-  for was in [confirmed, cleared, resolved] {
+  for was in [confirmed, cleared, resolved, given_up()] {
     expect broken_by_edit("wanjiru", was, suspected) == rule
   }
 
@@ -155,7 +163,8 @@ test "only a coordinator resolves a problem, once it's confirmed" {
     == rule
 }
 
-const needs_a_report = "only a new report on its item raises a problem, decides it or adds to it"
+const needs_a_report =
+  "only a new report on its item raises a problem, settles it or adds a witness"
 
 test "a problem is closed as not repeated only by another tester's pass of its item" {
   (before, cleared) = (state_with(fee_problem(:suspected)), fee_problem(:not_repeated("brian")))
@@ -187,4 +196,63 @@ test "only a tester who has failed its item is added to a problem, and none is t
   expect broken_by_verdict(state_with(confirmed), :no, added_to) is none
   expect broken_by_verdict(state_with(confirmed), each(:yes, :unsure), added_to) == needs_a_report
   expect broken_by_edit("wanjiru", added_to, confirmed) == needs_a_report
+}
+
+// ## Tries that settle nothing
+
+const needs_two_tries = "only two unsettled tries close a problem as not settled"
+
+// Returns the rule that's broken if Brian's visit ends in this way, and Amina's problem goes from
+// `was` to `next`. If he reports, he couldn't tell.
+fn broken_by_try(was: Problem, status: Status, next: Problem) -> Text? {
+  broken_from(state_with(was), if status is :called_off { "wanjiru" } else { "brian" }, db => {
+    db.visits.put(("baraka", "brian"), visit_that_is(status))
+    if status is :reported { force_report(edit db, "brian", :unsure) }
+    force_problem(edit db, next)
+  })
+}
+
+test "each unsettled try counts, and the second closes its problem" {
+  rule = "each unsettled try counts, and the second closes its problem"
+  status: Status = each(:reported, :handed_back(:impossible))
+  (untried, tried) = (tried_by([]), tried_by(["chebet"]))
+  expect broken_by_try(untried, status, tried_by(["brian"])) is none
+  expect broken_by_try(untried, status, untried) == rule
+  expect broken_by_try(tried, status, tried_by(["chebet", "brian"], :not_settled)) is none
+  expect broken_by_try(tried, status, tried_by(["chebet", "brian"])) == rule
+}
+
+test "only two unsettled tries close a problem as not settled" {
+  (tried, closed) = (tried_by(["chebet"]), tried_by(["chebet", "brian"], :not_settled))
+  impossible = Status.handed_back(:impossible)
+  expect broken_by_try(tried_by([]), impossible, tried_by(["brian"], :not_settled))
+    == needs_two_tries
+  expect broken_by_try(tried_by([]), impossible, closed) == needs_two_tries
+  expect broken_by_edit("wanjiru", tried, tried_by(["chebet"], :not_settled)) == needs_two_tries
+  expect broken_by_edit("wanjiru", tried, tried_by([])) == needs_two_tries
+
+  other: Status = each(
+    :called_off,
+    :handed_back(:closed),
+    :handed_back(:not_found),
+    :handed_back(:recognised),
+    :handed_back(:too_far),
+  )
+  expect broken_by_try(tried, other, tried) is none
+  expect broken_by_try(tried, other, closed) == needs_two_tries
+}
+
+test "an errand that couldn't be done is no try of another errand's item, or another wording's" {
+  fee = visit_that_is(:open)
+  held = each(
+    Visit { ..fee, errand_id: "deposit" },
+    Visit { ..fee, script: script_titled("Fee", ["Polite?"]) },
+  )
+
+  var before = state_with(tried_by([]))
+  before.visits.put(("baraka", "brian"), held)
+  expect broken_from(before, "brian", db => {
+    db.visits.put(("baraka", "brian"), Visit { ..held, status: :handed_back(:impossible) })
+    force_problem(edit db, tried_by(["brian"]))
+  }) == needs_two_tries
 }

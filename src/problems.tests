@@ -88,8 +88,13 @@ test "a coordinator watches a problem get confirmed, and resolves it" with scena
 
     _ = visit_next(tester("brian"), [:no, :yes])
     scenarios.wait(3s)
-    expect tab.texts(css("[role=tab]"))
-      == ["Confirmed (1)", "Awaiting second try (0)", "Not repeated (1)", "Resolved (0)"]
+    expect tab.texts(css("[role=tab]")) == [
+      "Confirmed (1)",
+      "Awaiting second try (0)",
+      "Not settled (0)",
+      "Not repeated (1)",
+      "Resolved (0)",
+    ]
     expect tab.texts(css(".witnesses b")) == ["amina said no", "brian said no"]
     tab.click("Resolve “Right fee?” at Baraka")
     tab.type("What was done?", "Retrained the agent.")

@@ -188,7 +188,7 @@ pub State is saved_state.Stored {
     proved require kept_resolvers
 
     kept_witnesses = tx.keeps_rule(
-      "only a new report on its item raises a problem, decides it or adds to it",
+      "only a new report on its item raises a problem, settles it or adds a witness",
       problem_rules.each_follows_a_report(before, after, tx),
     )
     proved require kept_witnesses
@@ -204,6 +204,18 @@ pub State is saved_state.Stored {
       problem_rules.no_failure_is_overlooked(before, after),
     )
     proved require kept_noticed
+
+    kept_waiting = tx.keeps_rule(
+      "only two unsettled tries close a problem as not settled",
+      problem_rules.each_gives_up_after_two_tries(before, after, tx),
+    )
+    proved require kept_waiting
+
+    kept_tries = tx.keeps_rule(
+      "each unsettled try counts, and the second closes its problem",
+      problem_rules.each_unsettled_try_counts(before, after),
+    )
+    proved require kept_tries
   }
 
   // These are true of all the rows, and a release tests them on the rows that it starts with.

@@ -10,6 +10,7 @@ import ../../src/rows/problem { Stage }
 table tone(stage: Stage) -> Literal {
   :confirmed    => "danger"
   :suspected    => "warning"
+  :not_settled  => "muted"
   :not_repeated => "muted"
   :resolved     => "success"
 }

@@ -9,7 +9,11 @@ pub type ProblemKey = (Text, Text, Int)
 pub const coordinators: Text = "coordinators"
 
 // What the second try found.
-pub type Finding = suspected | not_repeated(second_tester: Text) | confirmed(second_tester: Text)
+pub type Finding =
+  | suspected
+  | not_repeated(second_tester: Text)
+  | confirmed(second_tester: Text)
+  | not_settled
 
 pub type Remedy = Text
   where not it.is_blank() and it.char_count() <= 500, "Say what was done, in up to 500 characters."
@@ -23,11 +27,14 @@ pub data Problem {
   later_testers: List<Text>,  // who failed it after it was confirmed
   resolution: Resolution? = none,
   changed_at: Moment,  // when it reached its stage
+  // On a second try, they couldn't tell, or found that the errand couldn't be done.
+  unsettled_testers: List<Text> = [],
 }
 
 pub table Stage | label: Str {
   confirmed     | "Confirmed"
   suspected     | "Awaiting second try"
+  not_settled   | "Not settled"
   not_repeated  | "Not repeated"
   resolved      | "Resolved"
 }
@@ -35,6 +42,7 @@ pub table Stage | label: Str {
 pub fn Problem.stage(self) -> Stage {
   match @finding {
     :suspected => :suspected
+    :not_settled => :not_settled
     :not_repeated(_) => :not_repeated
     :confirmed(_) => if @resolution is none { :confirmed } else { :resolved }
   }
