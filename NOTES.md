@@ -3,7 +3,6 @@
 ## Open questions
 The brief leaves these open. Each says what the app does today.
 
-7. **May a coordinator drop a second try?** No. If its errand can't be done any more, it still goes to every tester in turn, even once it's retired, and the kiosk gets no other errand. The alternative is to let a coordinator close it, which would also let them bury a failure.
 8. **Should a kiosk or a tester wait after a hand-back?** Neither does. A kiosk that's shut for a day can use up every tester who asks that day, and a tester can hand back until they've seen every kiosk or get one that they like. The alternative is a pause of a day or so.
 9. **Are 012345 and 12345 the same agent number?** No. But a spreadsheet may drop the zero, and a kiosk that's listed twice can get the same tester twice. So can one that's added again under a new number.
 
@@ -26,7 +25,7 @@ Reports and problems:
 - Only the tester who holds an assignment reports on it, once, before its deadline. A report never changes.
 - No failed item is overlooked. It goes to a different tester on the same errand, unless it's already a confirmed problem.
 - A problem is confirmed only when two different testers fail the same checklist item on the same errand at the same kiosk.
-- A second tester's failure does confirm it, and only their pass closes it as "not repeated".
+- A failure stops awaiting a second try in only three ways, and no tester is told of any. Another tester's failure confirms it, their pass closes it as "not repeated", and two unsettled tries close it as "not settled". A coordinator can't drop it.
 - A problem is never deleted, and never goes back a stage.
 - Someone who has been a coordinator has seen reports, so they never become a tester.
 
@@ -39,6 +38,8 @@ Reports and problems:
 - An assignment keeps the wording that it was handed out with. A second try repeats that wording even if the errand has since been edited or retired, so a tester who knew of the change could guess that it's one.
 - An item is known by its errand and its wording. Rewording it, even by a space, makes a new item. Its count of failures starts again, and a kiosk can have a confirmed problem under each wording.
 - If the second tester fails a different item, that gets a second try of its own, from a third tester.
+- A second try is unsettled if its tester couldn't tell on that item, or handed it back because the errand couldn't be done there. Each item counts its own. Other hand-backs, call-offs and run-outs don't count, and nor do tries that were made before the app counted them.
+- A problem that's not settled is final, and shows the failure and both tries. At any other stage, an unsettled try is only listed among the kiosk's visits.
 - Once a problem is closed, a later failure of its item starts over. So two failures with a pass between them confirm nothing.
 - An answer is yes, no or "couldn't tell", which neither fails an item nor clears it. A report needs at least one yes or no, and a note if it has a no.
 - A confirmed problem stays until a coordinator resolves it and says what was done. Further failures are added to it, and a pass doesn't clear it.

@@ -21,6 +21,7 @@ Proved for every change that the server can make, and checked again as each is s
 - No failed item is overlooked: once its report is saved, it's awaiting a second try or confirmed.
 - A problem is confirmed only when two different testers' reports fail the same item, on the same errand at the same kiosk. If it's awaiting a second try, another tester's failure does confirm it, and later ones are added to it until it's resolved.
 - A problem is closed as "not repeated" exactly when another tester passes its item while it's awaiting a second try. An older report never decides one.
+- It's closed as "not settled" exactly when it has had two unsettled tries while it's waiting: another tester couldn't tell on that item, or couldn't do an errand that had it. Nothing else ends the wait.
 - A problem never goes back a stage. Only a coordinator resolves one, in their own name, once it's confirmed.
 - Only a coordinator changes a kiosk, an errand, a tester's counties or someone else's name. No kiosk, errand or problem is deleted.
 

@@ -10,6 +10,7 @@ import ./rotation
 import ./rotation_rules
 import ./rows/errand { Script }
 import ./rows/visit { Reason, Status, Visit }
+import ./second_tries { Filing }
 import ./state { State }
 
 // All that a tester is told about a kiosk.
@@ -67,6 +68,14 @@ export mutation request(edit db: State, edit tx: Tx) {
 }
 
 export mutation hand_back(edit db: State, edit tx: Tx, kiosk_id: Text, reason: Reason) {
-  _ = access.visit_to_finish(db, tx, kiosk_id)
+  assigned = access.visit_to_finish(db, tx, kiosk_id)
   ending.end_visit(edit db, (kiosk_id, tx.user_id), :handed_back(reason), tx.now)
+  if reason is :impossible {
+    second_tries.weigh(edit db.problems, Filing {
+      kiosk_id,
+      tester_id: tx.user_id,
+      errand_id: assigned.errand_id,
+      sent: second_tries.nothing_told(assigned.script, tx.now),
+    })
+  }
 }

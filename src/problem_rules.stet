@@ -87,13 +87,15 @@ pub fn each_follows_a_report(before: State, after: State, tx: Tx) -> Bool {
 // Whether this visit was a try of the problem's item, and has just ended with the tester unable to
 // tell, or to do the errand.
 fn is_unsettled_try(before: State, after: State, key: VisitKey, about: Problem) -> Bool {
-  if has_said(after, key, :no, about) or has_said(after, key, :yes, about) { return false }
-  if has_just_said(before, after, key, :unsure, about) { return true }
-  before.visits.get(key)?.status is some(:open)
-    and after.visits.get(key) is some(tried)
-    and tried.status is :handed_back(:impossible)
-    and tried.errand_id == about.errand_id
-    and tried.script.checklist.any(item => item.question == about.question)
+  if after.visits.get(key) is some(tried) and tried.status is :handed_back(:impossible) {
+    before.visits.get(key)?.status is some(:open)
+      and tried.errand_id == about.errand_id
+      and tried.script.checklist.any(item => item.question == about.question)
+  } else {
+    has_just_said(before, after, key, :unsure, about)
+      and not has_said(after, key, :no, about)
+      and not has_said(after, key, :yes, about)
+  }
 }
 
 // Nothing else is counted against a problem, and nothing else closes it as not settled.

@@ -5,12 +5,15 @@ import server/private_rows { Private }
 import ./access
 import ./account
 import ./rows/problem { coordinators, Problem, ProblemKey, Remedy, Resolution, Stage }
+import ./rows/report { Verdict }
 import ./state { State }
 
 // What a coordinator resolves. If another tester has failed it since, they should read that first.
 pub data ProblemRef { kiosk_id: Text, first_tester: Text, place: Int, witness_count: Int }
 
-pub data Witness { tester: Text, has_failed: Bool, note: Text, sent_at: Moment }
+// `verdict` is none if they handed the errand back, because it couldn't be done there.
+pub data Witness { tester: Text, verdict: Verdict?, note: Text, sent_at: Moment }
+
 pub data Fix { coordinator: Text, remedy: Text }
 
 pub data ListedProblem {
@@ -109,16 +112,17 @@ fn reference_to(key: ProblemKey, saved: Problem) -> ProblemRef {
 fn witness_ids(key: ProblemKey, saved: Problem) -> List<Text> {
   var ids: List<Text> = [key.1]
   if saved.finding is :confirmed(second) | :not_repeated(second) { ids.push(second) }
+  if saved.finding is :not_settled { ids += saved.unsettled_testers }
   ids + saved.later_testers
 }
 
 fn witness(db: State, staff: Staff, kiosk_id: Str, tester_id: Str, question: Str) -> Witness {
-  sent = access.report_of(db, User.of_staff(staff), (kiosk_id, tester_id))
-    else panic("a witness has reported")
+  key = (kiosk_id, tester_id)
+  sent = access.report_of(db, User.of_staff(staff), key)
   Witness {
     tester: account.name_of(db, tester_id),
-    has_failed: sent.says(question, :no),
-    note: sent.note,
-    sent_at: sent.sent_at,
+    verdict: sent?.answers.first_where(it => it.question == question)?.verdict,
+    note: sent?.note else "",
+    sent_at: db.visits.get(key)?.changed_at else panic("a witness has visited"),
   }
 }

@@ -1,10 +1,20 @@
 // What a report does to its kiosk's problems.
 import server/private_rows { Private, Reader }
+import ./rows/errand { Script }
 import ./rows/problem { coordinators, Finding, Problem, ProblemKey, Problems }
 import ./rows/report { Answer, Report }
 
+// After this many, an item stops using up testers.
+const max_unsettled_tries = 2
+
 // A report, with the visit that it's about.
 pub data Filing { kiosk_id: Text, tester_id: Text, errand_id: Text, sent: Report }
+
+// An errand that couldn't be done is weighed as if its tester couldn't tell on any item.
+pub fn nothing_told(script: Script, sent_at: Moment) -> Report {
+  answers = script.checklist.map(item => Answer { question: item.question, verdict: :unsure })
+  Report { answers, note: "", sent_at }
+}
 
 // This runs in a tester's call, and reads what others have found. So it returns nothing, and can't
 // fail.
@@ -51,6 +61,10 @@ fn answered(known: Problem, tester_id: Str, sent: Report) -> Problem {
   match known.finding {
     :suspected if has_failed => next.finding = :confirmed(tester_id)
     :suspected if has_passed => next.finding = :not_repeated(tester_id)
+    :suspected if sent.says(known.question, :unsure) => {
+      next.unsettled_testers.push(tester_id)
+      if next.unsettled_testers.size >= max_unsettled_tries { next.finding = :not_settled }
+    }
     :confirmed(_) if has_failed => next.later_testers.push(tester_id)
     else => {}
   }
@@ -152,6 +166,7 @@ spec fn is_raised(
     and now.errand_id == filing.errand_id
     and now.finding is :suspected
     and now.later_testers.is_empty()
+    and now.unsettled_testers.is_empty()
     and now.resolution is none
     and filing.sent.says(now.question, :no)
 }
@@ -179,9 +194,12 @@ spec fn is_answered(
 
 spec fn is_next_step(tester_id: Str, sent: Report, was: Problem, now: Problem) -> Bool {
   has_failed = sent.says(was.question, :no)
+  has_passed = sent.says(was.question, :yes)
+  is_unsettled = sent.says(was.question, :unsure) and not has_failed and not has_passed
   finding: Finding = match was.finding {
     :suspected if has_failed => :confirmed(tester_id)
-    :suspected if sent.says(was.question, :yes) => :not_repeated(tester_id)
+    :suspected if has_passed => :not_repeated(tester_id)
+    :suspected if is_unsettled and was.unsettled_testers.size > 0 => :not_settled
     else => was.finding
   }
 
@@ -193,5 +211,10 @@ spec fn is_next_step(tester_id: Str, sent: Report, was: Problem, now: Problem) -
       now.later_testers == was.later_testers + [tester_id]
     } else {
       now.later_testers == was.later_testers
+    }
+    and if was.finding is :suspected and is_unsettled {
+      now.unsettled_testers == was.unsettled_testers + [tester_id]
+    } else {
+      now.unsettled_testers == was.unsettled_testers
     }
 }

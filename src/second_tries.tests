@@ -1,8 +1,11 @@
-import calls { Edit }
-import server/scenarios
+import calls { Edit, Seen }
+import test_tabs { css }
+import server/scenarios { kill, start, TestClient }
 import ./assignments
 import ./errands
+import ./kiosks
 import ./main { play }
+import ./problems
 import ./samples {
   add_errand, assign, hand_back_next, office_with, script_titled, tester, visit_next,
 }
@@ -57,6 +60,12 @@ fn try_in_vain(name: Str, kind: UnsettledTry) -> Text {
   }
 }
 
+// Each of the first kiosk's problems, with its stage and its witnesses.
+fn findings(office: TestClient) -> List<Text> {
+  office.send(Server.problems.at_kiosk(office.send(Server.kiosks.list())[0].id))
+    .map(it => "{it.question} {it.stage.label}: {it.witnesses.map(one => one.tester).join(", ")}")
+}
+
 test "a second try gives up after two unsettled tries, of either kind" with scenarios {
   (first, second): (UnsettledTry, UnsettledTry) =
     (each(:not_done, :not_sure), each(:not_done, :not_sure))
@@ -66,9 +75,82 @@ test "a second try gives up after two unsettled tries, of either kind" with scen
     fee = office.send(Server.errands.list())[0].id
     _ = add_errand(office, "Float")
     office.send(Server.errands.set_in_use(fee, false))
-    expect try_in_vain("brian", first) == "A" and try_in_vain("chebet", second) == "A"
+    expect try_in_vain("brian", first) == "A"
+    expect findings(office) == ["Right fee? Awaiting second try: amina"]
+    kill()
+    start([])
+    expect try_in_vain("chebet", second) == "A"
+    expect findings(office) == ["Right fee? Not settled: amina, brian, chebet"]
+
+    seen = Seen.of(office.send(Server.problems.list(:not_settled, 1)).problems[0].reference)
+    expect office.send(Server.problems.resolve(seen, "Retrained")) fails e
+      and e.message.starts_with("Only a confirmed")
 
     given = assign(tester("daudi"))
     expect given.kiosk == "B" and given.script.title == "Float"
+  })
+}
+
+test "each item counts its own tries, and other hand-backs don't count" with scenarios {
+  play(() => {
+    office = office_with(["A", "B", "C"])
+    _ = (visit_next(tester("amina"), [:no, :no]), visit_next(tester("brian"), [:unsure, :no]))
+    expect hand_back_next(tester("chebet"), :recognised) == "A"
+    confirmed = "Poster up? Confirmed: amina, brian"
+    expect findings(office) == [confirmed, "Right fee? Awaiting second try: amina"]
+
+    expect try_in_vain("daudi", :not_done) == "A"
+    expect findings(office) == [confirmed, "Right fee? Not settled: amina, brian, daudi"]
+    expect assign(tester("esther")).kiosk == "B"
+  })
+}
+
+test "an item that fails on a second try starts its own count" with scenarios {
+  play(() => {
+    office = office_with(["A", "B"])
+    _ = (visit_next(tester("amina"), [:no, :yes]), visit_next(tester("brian"), [:unsure, :no]))
+    _ = try_in_vain("chebet", :not_done)
+    expect findings(office)
+      == ["Poster up? Awaiting second try: brian", "Right fee? Not settled: amina, brian, chebet"]
+    expect try_in_vain("daudi", :not_done) == "A" and assign(tester("esther")).kiosk == "B"
+  })
+}
+
+test "a failure confirms after one unsettled try, and starts over after two" with scenarios {
+  is_settled = each(true, false)
+  play(() => {
+    office = office_with(["A"])
+    _ = (visit_next(tester("amina"), [:no, :yes]), try_in_vain("brian", :not_done))
+    if is_settled {
+      _ = visit_next(tester("chebet"), [:no, :yes])
+      expect findings(office) == ["Right fee? Confirmed: amina, chebet"]
+    } else {
+      _ = try_in_vain("chebet", :not_sure)
+      closed = office.send(Server.problems.list(:not_settled, 1)).problems
+      _ = visit_next(tester("daudi"), [:no, :yes])
+      expect findings(office)
+        == ["Right fee? Awaiting second try: daudi", "Right fee? Not settled: amina, brian, chebet"]
+      expect office.send(Server.problems.list(:not_settled, 1)).problems == closed
+    }
+  })
+}
+
+test "a coordinator sees the failure and both tries, in a tab and on the kiosk's page"
+    with scenarios, test_tabs {
+  play(() => {
+    office = office_with(["A"])
+    _ = visit_next(tester("amina"), [:no, :yes])
+    scenarios.wait(24h)
+    _ = (try_in_vain("brian", :not_done), try_in_vain("chebet", :not_sure))
+
+    tab = office.open_tab("/problems")
+    for link in ["Not settled (1)", "A"] {
+      tab.click(link)
+      expect tab.texts(css(".problem .badge")) == ["Not settled"]
+      expect tab.texts(css(".witnesses b"))
+        == ["amina said no", "brian couldn't do the errand", "chebet couldn't tell"]
+      expect tab.texts(css(".witnesses small")) == ["1 Mar 2027", "2 Mar 2027", "2 Mar 2027"]
+      expect tab.count(css(".problem button")) == 0
+    }
   })
 }

@@ -6,6 +6,7 @@ import widgets/dialog
 import widgets/toasts
 import ../../src/problems { ListedProblem, Witness }
 import ../../src/rows/problem { Stage }
+import ../../src/rows/report { Verdict }
 
 table tone(stage: Stage) -> Literal {
   :confirmed    => "danger"
@@ -41,11 +42,24 @@ pub view ProblemCard(listed: ListedProblem) {
   </article>
 }
 
+table what_they_found(verdict: Verdict?) -> Str {
+  some(:yes)    => "said yes"
+  some(:no)     => "said no"
+  some(:unsure) => "couldn't tell"
+  none          => "couldn't do the errand"
+}
+
 view Testimony(witness: Witness) {
-  <li class={if witness.has_failed { "verdict-no" } else { "verdict-yes" }}>
+  live verdict = witness.verdict else :unsure
+
+  <li class="verdict-{@verdict.name}">
     <div class="row">
-      <Icon name={if witness.has_failed { icons.circle_x } else { icons.circle_check }}/>
-      <b>"{witness.tester} said {if witness.has_failed { "no" } else { "yes" }}"</b>
+      match @verdict {
+        :yes => <Icon name={icons.circle_check}/>
+        :no => <Icon name={icons.circle_x}/>
+        :unsure => <Icon name={icons.circle_minus}/>
+      }
+      <b>"{witness.tester} {what_they_found(witness.verdict)}"</b>
       <small class="muted end">{locale.moment_date(witness.sent_at)}</small>
     </div>
     if not witness.note.is_blank() { <p class="typed">{witness.note}</p> }
