@@ -56,6 +56,7 @@ type OfficeStep =
   | sell(Place)
   | call_off(Place)
   | disable_and_enable(Who)
+  | wait_12_hours
   | wait_37_hours
   | restart
 
@@ -86,11 +87,14 @@ fn Issue.is_about(self, trip: Trip, question: Str) -> Bool {
   @trip.place == trip.place and @trip.chore == trip.chore and @question == question
 }
 
+data HandBack { trip: Trip, reason: Reason, hours_ago: Int = 0 }
+
 // Each list is in the order that things happened.
 data Model {
   trips: List<Trip> = [],
   reported: List<Trip> = [],
   tried: List<Trip> = [],  // reported on, or found to be impossible
+  hand_backs: List<HandBack> = [],
   issues: List<Issue> = [],
   wordings: Map<Chore, Wording> = Map(),
   reaches: Map<Who, Reach> = Map(),
@@ -106,10 +110,17 @@ fn Model.held_by(self, who: Who) -> Trip? {
   @trips.first_where(it => it.who == who and it.status is :open)
 }
 
+fn Model.is_resting(self, place: Place) -> Bool {
+  @hand_backs.any(
+    it => it.trip.place == place and it.reason is :closed | :not_found and it.hours_ago < 24
+  )
+}
+
 fn Model.next_place(self, who: Who) -> Place? {
   reach = @reaches.get(who) else :anywhere
   free = Place.all.filter(
     place => not @taken_out.has(place)
+      and not @is_resting(place)
       and (reach is :anywhere or counties_in(reach).has(place.county))
       and not @trips.any(it => it.place == place and (it.who == who or it.status is :open))
   )
@@ -207,6 +218,7 @@ fn Run.take_field_step(edit self, who: Who, step: FieldStep) {
     :hand_back(reason) => {
       visitor.send(Server.assignments.hand_back(@kiosk_ids[Int(trip.place)], reason))
       @model.end_trips(:handed_back(reason), it => it == trip)
+      @model.hand_backs.push(HandBack { trip, reason })
       if reason is :impossible {
         @model.tried.push(trip)
         for question in questions_in(trip.wording) { @model.leave_unsettled(trip, question) }
@@ -274,6 +286,7 @@ fn Run.take_office_step(edit self, step: OfficeStep) {
       @testers[Int(who)] = signed_in(who.name)
       @model.end_trips(:called_off, it => it.who == who)
     }
+    :wait_12_hours => @wait_hours(12)
     :wait_37_hours => @wait_hours(37)
     :restart => {
       kill()
@@ -314,6 +327,7 @@ fn Run.sell(edit self, place: Place) {
 fn Run.wait_hours(edit self, hours: Int) {
   wait(1h * hours)
   for edit trip in @model.trips { trip.hours_left -= hours }
+  for edit past in @model.hand_backs { past.hours_ago += hours }
   @model.end_trips(:ran_out, it => it.hours_left <= 0)
 
   // Otherwise a long run would outlast their sessions.

@@ -17,6 +17,7 @@ import ./rows/problem { Problems }
 import ./rows/report { Report }
 import ./rows/visit { Visit, VisitIndexes, VisitKey }
 import ./visit_rules
+import ./wait_rules
 
 // A form shows the message that follows each `where`.
 pub type UserName = Text
@@ -216,6 +217,18 @@ pub State is saved_state.Stored {
       problem_rules.each_unsettled_try_counts(before, after),
     )
     proved require kept_tries
+
+    kept_dates = tx.keeps_rule(
+      "a hand-back is saved with the time that it was made",
+      wait_rules.each_hand_back_is_dated(before, after, tx),
+    )
+    proved require kept_dates
+
+    kept_rest = tx.keeps_rule(
+      "nobody is given a resting kiosk",
+      wait_rules.no_resting_kiosk_is_given(before, after, tx),
+    )
+    proved require kept_rest
   }
 
   // These are true of all the rows, and a release tests them on the rows that it starts with.
