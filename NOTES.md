@@ -3,7 +3,7 @@
 ## Open questions
 The brief leaves these open. Each says what the app does today.
 
-8. **Should a kiosk or a tester wait after a hand-back?** Neither does. A kiosk that's shut for a day can use up every tester who asks that day, and a tester can hand back until they've seen every kiosk or get one that they like. The alternative is a pause of a day or so.
+8. **Should a tester wait after a hand-back?** No. A tester can hand back until they've seen every kiosk or get one that they like. The alternative is a pause of a day or so.
 9. **Are 012345 and 12345 the same agent number?** No. But a spreadsheet may drop the zero, and a kiosk that's listed twice can get the same tester twice. So can one that's added again under a new number.
 
 ## Rules that always hold
@@ -18,6 +18,7 @@ Assignments:
 - No tester gets the same kiosk twice. They may have shown their face, so an assignment that's handed back, called off or left to run out still counts.
 - A kiosk has only one open assignment, and so does a tester.
 - A tester gets a second try if one is waiting at a kiosk that they've never had. Otherwise they get the longest-unchecked kiosk that they've never had.
+- A kiosk that's handed back as closed or not found rests for 24 hours from then. Nobody is given it, even for a second try, and nothing ends the rest early.
 - Nobody is sent to a kiosk whose present owner hasn't agreed, or that has been taken out of the rotation.
 
 Reports and problems:

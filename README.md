@@ -15,6 +15,7 @@ Proved for every change that the server can make, and checked again as each is s
 - No tester gets the same kiosk twice. A tester is an account and a kiosk is an entry in the list, so coordinators must give each person only one account, and list each kiosk only once.
 - A kiosk has only one open assignment, and so does a tester. A kiosk that's out of the rotation has none.
 - A kiosk that changes owner is out of the rotation.
+- Nobody is given a kiosk within 24 hours of its being handed back as closed or not found.
 - Only a tester gets an assignment, and it can't run out before three days are up. Only they hand it back, and only a coordinator calls it off.
 - While an item at a kiosk awaits a second try, any assignment there has the errand and wording of a visit that failed such an item. Any other has an errand that's in use, as it's worded then.
 - Only an assignment's tester reports on it, before its deadline, answering the checklist that was handed out. The report never changes, and a visit counts as a check exactly when it has one.
@@ -26,7 +27,7 @@ Proved for every change that the server can make, and checked again as each is s
 - Only a coordinator changes a kiosk, an errand, a tester's counties or someone else's name. No kiosk, errand or problem is deleted.
 
 Proved for every change, with no second check:
-- The assignment that's saved is for the most urgent kiosk that its tester may get: one that's in the rotation, free, new to them and in their counties. Second tries go first, then kiosks with no report, and then the one whose latest report is oldest. A tie goes to the lowest id. That ids are in the order that kiosks were added is only tested.
+- The assignment that's saved is for the most urgent kiosk that its tester may get: one that's in the rotation, free, not resting, new to them and in their counties. Second tries go first, then kiosks with no report, and then the one whose latest report is oldest. A tie goes to the lowest id. That ids are in the order that kiosks were added is only tested.
 
 Proved of particular functions:
 - A tester who has no assignment isn't refused one while there's a kiosk that they may get and an errand in use.

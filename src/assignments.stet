@@ -41,7 +41,7 @@ export query current(user: User, db: State) -> Assignment? {
 export mutation request(edit db: State, edit tx: Tx) {
   // `State.rules` says which kiosk they get, and would be content if nobody got any.
   claim if role_rules.is_by_a_tester(old tx)
-      and rotation_rules.has_work_for(old db, (old tx).user_id) {
+      and rotation_rules.has_work_for(old db, (old tx).user_id, (old tx).now) {
     succeeds
   }
 
@@ -52,7 +52,7 @@ export mutation request(edit db: State, edit tx: Tx) {
     fail calls.invalid("You already have an assignment. Report on it or hand it back first.")
   }
 
-  kiosk_id = rotation.next_kiosk(db, tx.user_id)
+  kiosk_id = rotation.next_kiosk(db, tx.user_id, tx.now)
     else fail calls.invalid("No kiosk that's new to you is free right now. Try again later.")
   (errand_id, script) = rotation.next_errand(db, kiosk_id) else fail calls.invalid(
     "There's no errand to run yet. Try again once a coordinator has written one."

@@ -19,6 +19,7 @@ test "a kiosk that's handed back goes to someone else, and never to the same tes
 
     amina.send(handing_back)
     expect amina.send(handing_back) fails e and e.message.contains("already handed")
+    wait(24h)
     expect is_turned_away(amina)
     expect assign(brian).kiosk == "Baraka"
   })

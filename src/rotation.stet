@@ -9,6 +9,7 @@ import ./rows/errand { Script }
 import ./rows/problem { ProblemKey }
 import ./rows/visit { VisitKey }
 import ./state { State }
+import ./waits
 
 // What decides a kiosk's place in the line. `last_checked` is the time of its latest report.
 data Standing { needs_second_try: Bool, last_checked: Moment? }
@@ -75,19 +76,20 @@ fn standing_of(db: State, kiosk_id: Str) -> Standing {
   }
 }
 
-fn may_get(db: State, kiosk_id: Str, tester_id: Str) -> Bool {
-  claim result == is_eligible(db, kiosk_id, tester_id)
+fn may_get(db: State, kiosk_id: Str, tester_id: Str, now: Moment) -> Bool {
+  claim result == is_eligible(db, kiosk_id, tester_id, now)
 
   db.kiosks.get(kiosk_id) is some(saved)
     and saved.is_in_rotation
     and goes_to(db, tester_id, saved.details.county)
     and not is_assigned(db, kiosk_id)
     and not db.visits.has((kiosk_id, tester_id))
+    and waits.rests_until(db, kiosk_id, now) is none
 }
 
 // In a tie, the kiosk that was added first wins.
-pub fn next_kiosk(db: State, tester_id: Str) -> Text? {
-  claim if result is some(chosen) { may_get(db, chosen, tester_id) }
+pub fn next_kiosk(db: State, tester_id: Str, now: Moment) -> Text? {
+  claim if result is some(chosen) { may_get(db, chosen, tester_id, now) }
 
   // Whatever `may_get` says, no kiosk sees a face that it has seen before.
   claim if result is some(chosen) { db.visits.row((chosen, tester_id)) is none }
@@ -95,20 +97,20 @@ pub fn next_kiosk(db: State, tester_id: Str) -> Text? {
   // Nobody is turned away while there's a kiosk for them, and none is passed over for a less urgent
   // one.
   claim every id: Text {
-    if may_get(db, id, tester_id) {
+    if may_get(db, id, tester_id, now) {
       result is some(chosen) and not is_more_urgent(standing_of(db, id), standing_of(db, chosen))
     }
   }
 
   // The same in terms of the saved rows, with ties too.
-  claim if db.is_valid() and result is some(chosen) { is_next_for(db, chosen, tester_id) }
+  claim if db.is_valid() and result is some(chosen) { is_next_for(db, chosen, tester_id, now) }
   claim if result is none {
-    every id: Text { not is_eligible(db, id, tester_id) }
+    every id: Text { not is_eligible(db, id, tester_id, now) }
   }
 
-  choices = db.kiosks.all().keys().filter(id => may_get(db, id, tester_id))
+  choices = db.kiosks.all().keys().filter(id => may_get(db, id, tester_id, now))
   chosen = try choices.min_by(id => standing_of(db, id).rank())
-  prove every id: Text { is_eligible(db, id, tester_id) == choices.has(id) }
+  prove every id: Text { is_eligible(db, id, tester_id, now) == choices.has(id) }
   prove every id in choices {
     not is_more_urgent(standing_of(db, id), standing_of(db, chosen))
   }

@@ -4,6 +4,7 @@ import server/private_rows
 import ./rows/problem { ProblemKey }
 import ./rows/visit { VisitKey }
 import ./state { State }
+import ./wait_rules
 
 pub spec fn is_taken(db: State, kiosk_id: Str) -> Bool {
   any key: VisitKey {
@@ -11,10 +12,11 @@ pub spec fn is_taken(db: State, kiosk_id: Str) -> Bool {
   }
 }
 
-pub spec fn is_eligible(db: State, kiosk_id: Str, tester_id: Str) -> Bool {
+pub spec fn is_eligible(db: State, kiosk_id: Str, tester_id: Str, now: Moment) -> Bool {
   db.kiosks.row(kiosk_id) is some(saved)
     and saved.is_in_rotation
     and not is_taken(db, kiosk_id)
+    and not wait_rules.is_resting(db, kiosk_id, now)
     and db.visits.row((kiosk_id, tester_id)) is none
     and if db.tester_counties.row(tester_id) is some(counties) and counties.size > 0 {
       counties.has(saved.details.county)
@@ -54,16 +56,16 @@ pub spec fn goes_before(db: State, one: Str, other: Str) -> Bool {
   is_longer_unchecked(db, one, other) or (not is_longer_unchecked(db, other, one) and one < other)
 }
 
-pub spec fn is_next_for(db: State, kiosk_id: Str, tester_id: Str) -> Bool {
-  is_eligible(db, kiosk_id, tester_id) and every other: Text {
-    if is_eligible(db, other, tester_id) { not goes_before(db, other, kiosk_id) }
+pub spec fn is_next_for(db: State, kiosk_id: Str, tester_id: Str, now: Moment) -> Bool {
+  is_eligible(db, kiosk_id, tester_id, now) and every other: Text {
+    if is_eligible(db, other, tester_id, now) { not goes_before(db, other, kiosk_id) }
   }
 }
 
-pub spec fn each_is_next_in_line(before: State, after: State) -> Bool {
+pub spec fn each_is_next_in_line(before: State, after: State, now: Moment) -> Bool {
   every key: VisitKey {
     if before.visits.row(key) is none and after.visits.row(key) is not none {
-      is_next_for(before, key.0, key.1)
+      is_next_for(before, key.0, key.1, now)
     }
   }
 }
@@ -78,8 +80,8 @@ pub spec fn has_assignment(db: State, tester_id: Str) -> Bool {
   }
 }
 
-pub spec fn has_work_for(db: State, tester_id: Str) -> Bool {
+pub spec fn has_work_for(db: State, tester_id: Str, now: Moment) -> Bool {
   not has_assignment(db, tester_id)
     and has_errand_in_use(db)
-    and any id: Text { is_eligible(db, id, tester_id) }
+    and any id: Text { is_eligible(db, id, tester_id, now) }
 }

@@ -139,7 +139,9 @@ pub State is saved_state.Stored {
     // A tester gets the most urgent kiosk that they may. This is only proved, since a check would
     // have to read every report.
     if not tx.skips_proof {
-      proved require if before.is_valid() { rotation_rules.each_is_next_in_line(before, after) }
+      proved require if before.is_valid() {
+        rotation_rules.each_is_next_in_line(before, after, tx.now)
+      }
     }
 
     kept_errand = tx.keeps_rule(

@@ -1,5 +1,5 @@
 // What the rules in state.stet about waiting after a hand-back mean. They go by the saved visits,
-// and share no code with rotation.stet.
+// and share no code with waits.stet.
 import server/saved_state { Tx }
 import ./rows/visit { Visit, VisitKey }
 import ./state { State }

@@ -30,7 +30,8 @@ pub data VisitIndexes {
   errand: store.Index<Text>,
   open_at_kiosk: store.Index<Text>,
   open_for_tester: store.Index<Text>,
-  checked: store.Index<(Text, Moment)>,  // a kiosk's id, and when it was reported on
+  checked: store.Index<(Text, Moment)>,     // a kiosk's id, and when it was reported on
+  found_shut: store.Index<(Text, Moment)>,  // the same, for a hand-back as closed or not found
   ended: store.Index<Moment>,
   deadline: store.Due,
 }
@@ -41,6 +42,10 @@ pub VisitIndexes is store.Indexes<VisitKey, Visit> {
     @tester.add(tester_id)
     @errand.add(visit.errand_id)
     if visit.status is :reported { @checked.add((kiosk_id, visit.changed_at)) }
+    if visit.status is :handed_back(:closed | :not_found) {
+      @found_shut.add((kiosk_id, visit.changed_at))
+    }
+
     if visit.status is :open {
       @open_at_kiosk.add(kiosk_id)
       @open_for_tester.add(tester_id)
