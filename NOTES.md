@@ -34,6 +34,8 @@ Reports and problems:
 - An assignment runs out after three days. It's called off if its kiosk is taken out, or its tester is disabled or promoted.
 - A tester goes anywhere, unless a coordinator limits them to some counties. They then get the most urgent kiosk in those.
 - A kiosk that every tester has had waits, with any second try, until a new tester is invited. Coordinators are told.
+- A resting kiosk that's in the rotation shows as "Resting", even if a second try is due. It isn't in "Next in line", but coordinators are still told if it has no new face left.
+- The overview names each kiosk in the rotation that has been handed back as closed or not found twice or more since its last report, or ever if it has none.
 - Only a report counts as a check. Kiosks that have never been checked go first, in the order that they were added.
 - A kiosk gets the errand that it has gone longest without. One that's handed back because it couldn't be done there has had its turn. A tie goes to the errand that has been handed out least.
 - An assignment keeps the wording that it was handed out with. A second try repeats that wording even if the errand has since been edited or retired, so a tester who knew of the change could guess that it's one.

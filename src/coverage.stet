@@ -6,10 +6,12 @@ import ./roles
 import ./rotation
 import ./rows/kiosk { Kiosk, KioskDetails }
 import ./state { database, State }
+import ./waits
 
 pub table Progress | label: Str {
   waiting          | "In line"
   second_try       | "Second try due"
+  resting          | "Resting"
   assigned         | "Tester assigned"
   taken_out        | "Out of rotation"
 }
@@ -18,6 +20,7 @@ pub data ListedKiosk {
   key id: Text,
   details: KioskDetails,
   progress: Progress,
+  rests_until: Moment?,
   last_checked: Moment?,
   confirmed_problems: Int,
   new_faces: Int,  // how many testers could still be sent there
@@ -34,15 +37,25 @@ pub fn roster(db: State) -> Roster {
   Map.of(County.all, county => (county, Set.of(ids.filter(id => rotation.goes_to(db, id, county)))))
 }
 
-pub fn of_kiosk(db: State, staff: Staff, testers: Roster, id: Str, saved: Kiosk) -> ListedKiosk {
+pub fn of_kiosk(
+  db: State,
+  staff: Staff,
+  testers: Roster,
+  id: Str,
+  saved: Kiosk,
+  now: Moment,
+) -> ListedKiosk {
+  rests_until = waits.rests_until(db, id, now)
   ListedKiosk {
     id,
     details: saved.details,
     progress: progress_of(
       saved.is_in_rotation,
       rotation.is_assigned(db, id),
+      rests_until is not none,
       rotation.needs_second_try(db, id),
     ),
+    rests_until,
     last_checked: rotation.last_checked(db, id),
     confirmed_problems: access.problem_keys_at(db, staff, id)
       .count(key => access.problem_at(db, staff, key).stage() is :confirmed),
@@ -50,11 +63,17 @@ pub fn of_kiosk(db: State, staff: Staff, testers: Roster, id: Str, saved: Kiosk)
   }
 }
 
-table progress_of(is_in_rotation: Bool, is_assigned: Bool, needs_second_try: Bool) -> Progress {
-  false | _    | _    => :taken_out
-  _     | true | _    => :assigned
-  _     | _    | true => :second_try
-  _     | _    | _    => :waiting
+table progress_of(
+  is_in_rotation: Bool,
+  is_assigned: Bool,
+  is_resting: Bool,
+  needs_second_try: Bool,
+) -> Progress {
+  false | _    | _    | _    => :taken_out
+  _     | true | _    | _    => :assigned
+  _     | _    | true | _    => :resting
+  _     | _    | _    | true => :second_try
+  _     | _    | _    | _    => :waiting
 }
 
 fn count_new_faces(db: State, testers: Roster, kiosk_id: Str, county: County) -> Int {

@@ -1,7 +1,7 @@
 // The coordinators' list of kiosks. A kiosk is never deleted, since the app has to remember who has
 // been there.
 import calls { Edit, Seen }
-import server/backend { Staff, Tx }
+import server/backend { Now, Staff, Tx }
 import ./access
 import ./coverage { ListedKiosk }
 import ./ending
@@ -10,15 +10,16 @@ import ./rows/kiosk { Kiosk, KioskDetails }
 import ./state { database, State }
 
 // This and `one` read the accounts too, so they can't take `db`.
-export query list(staff: Staff) -> List<ListedKiosk> {
+export query list(staff: Staff, now: Now) -> List<ListedKiosk> {
   db = database.state()
   testers = coverage.roster(db)
-  access.kiosks(db, staff).map(((id, saved)) => coverage.of_kiosk(db, staff, testers, id, saved))
+  access.kiosks(db, staff)
+    .map(((id, saved)) => coverage.of_kiosk(db, staff, testers, id, saved, now))
 }
 
-export query one(staff: Staff, id: Text) -> ListedKiosk {
+export query one(staff: Staff, now: Now, id: Text) -> ListedKiosk {
   db = database.state()
-  coverage.of_kiosk(db, staff, coverage.roster(db), id, access.kiosk_with_id(db, staff, id))
+  coverage.of_kiosk(db, staff, coverage.roster(db), id, access.kiosk_with_id(db, staff, id), now)
 }
 
 export mutation add(

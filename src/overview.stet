@@ -4,6 +4,7 @@ import ./access
 import ./coverage { ListedKiosk }
 import ./rotation
 import ./state { database }
+import ./waits
 
 // How lately a kiosk has been checked.
 pub table Freshness | label: Str {
@@ -25,6 +26,7 @@ pub data Overview {
   confirmed_problems: Int,
   next_in_line: List<ListedKiosk>,
   out_of_faces: List<ListedKiosk>,  // They're in line, but there's nobody left to send.
+  often_shut: List<ListedKiosk>,    // closed or not found twice or more since their last report
   has_errands: Bool,
   has_testers: Bool,
 }
@@ -36,9 +38,12 @@ export query get(staff: Staff, now: Now) -> Overview {
   testers = coverage.roster(db)
   in_rotation = access.kiosks(db, staff).filter(((_, saved)) => saved.is_in_rotation)
   ages = in_rotation.map(((id, _)) => freshness(rotation.last_checked(db, id), now))
+  often_shut = in_rotation
+    .filter(((id, _)) => waits.times_found_shut(db, id, rotation.last_checked(db, id)) >= 2)
+    .map(((id, saved)) => coverage.of_kiosk(db, staff, testers, id, saved, now))
   line = rotation.line(db)
-    .map(id => coverage.of_kiosk(db, staff, testers, id, access.kiosk_with_id(db, staff, id)))
-  var next_in_line = line.filter(it => it.new_faces > 0)
+    .map(id => coverage.of_kiosk(db, staff, testers, id, access.kiosk_with_id(db, staff, id), now))
+  var next_in_line = line.filter(it => it.new_faces > 0 and it.progress is not :resting)
   next_in_line.truncate(line_length)
 
   Overview {
@@ -47,6 +52,7 @@ export query get(staff: Staff, now: Now) -> Overview {
     confirmed_problems: access.count_problems(db, staff, :confirmed),
     next_in_line,
     out_of_faces: line.filter(it => it.new_faces == 0),
+    often_shut,
     has_errands: access.errands(db, staff).any(((_, saved)) => saved.is_in_use),
     has_testers: testers.any((_, ids) => ids.size > 0),
   }

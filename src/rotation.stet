@@ -128,7 +128,8 @@ pub fn next_kiosk(db: State, tester_id: Str, now: Moment) -> Text? {
   chosen
 }
 
-// The free kiosks, in the order that someone who had been nowhere would get them.
+// The free kiosks, in the order that someone who had been nowhere would get them if none were
+// resting.
 pub fn line(db: State) -> List<Text> {
   free = db.kiosks.all()
     .to_list()

@@ -13,3 +13,9 @@ pub fn rests_until(db: State, kiosk_id: Str, now: Moment) -> Moment? {
   end = (try latest.first()).changed_at + rest
   if now < end { end } else { none }
 }
+
+// How often it has been handed back as closed or not found, from this time on.
+pub fn times_found_shut(db: State, kiosk_id: Str, since: Moment?) -> Int {
+  ever = db.visits.all_by(it => it.found_shut).under(kiosk_id)
+  if since is some(start) { ever.from((kiosk_id, start)).count() } else { ever.count() }
+}

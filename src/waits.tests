@@ -1,9 +1,11 @@
 import calls { Seen }
 import tasks
-import server/scenarios { checkpoint, kill, start, wait }
+import test_tabs { css }
+import server/scenarios { kill, start, TestClient, wait }
 import ./assignments
 import ./kiosks
 import ./main { play }
+import ./overview
 import ./rows/visit { Reason }
 import ./samples {
   add_errand, assign, hand_back_next, is_turned_away, office_with, tester, visit_next,
@@ -31,6 +33,8 @@ test "a rest outlasts a put-back and a restart, and holds up a second try" with 
     start([])
     wait(24h - 1m)
     expect assign(tester("chebet")).kiosk == "B"
+    expect office.send(Server.kiosks.one(shut.id)).progress is :resting
+    expect office.send(Server.overview.get()).suspected_problems == 1
 
     wait(1m)
     given = assign(tester("daudi"))
@@ -56,5 +60,63 @@ test "a tester who asks just as a kiosk is found shut doesn't get it" with scena
     simulate(only: [], () => {
       expect tasks.map_index(2, i => sent[i].send().status()) == [200, 400]
     })
+  })
+}
+
+fn owners_to_ring(office: TestClient) -> List<Text> {
+  office.send(Server.overview.get()).often_shut.map(it => Text(it.details.name))
+}
+
+test "coordinators see a kiosk rest, and are told when it's found shut twice"
+    with scenarios, test_tabs {
+  play(() => {
+    office = office_with(["A", "B", "C"])
+    wait(1h)
+    expect hand_back_next(tester("amina"), :closed) == "A"
+    tab = office.open_tab("/")
+    expect tab.texts(css("#next-in-line a")) == ["B", "C"] and not tab.is_visible("Ring the owner")
+    tab.visit("/kiosks")
+    expect tab.texts(css("td .badge")) == ["Resting", "In line", "In line"]
+    tab.click("A")
+    expect tab.texts(css(".stats dd"))[0] == "Resting"
+      and tab.has_text(css(".alert"), "resting until 2 Mar, 10:00.")
+    tab.close()
+    expect assign(tester("brian")).kiosk == "B"
+
+    kill()
+    start([])
+    wait(24h - 1m)
+    expect assign(tester("chebet")).kiosk == "C"
+    wait(1m)
+    expect office.send(Server.overview.get()).next_in_line.map(it => it.details.name) == ["A"]
+    expect hand_back_next(tester("daudi"), :not_found) == "A"
+    later = office.open_tab("/")
+    expect later.texts(css("#often-shut :is(a, small)")) == ["A", "Nairobi · Owned by Njeri"]
+    later.close()
+
+    wait(24h)
+    expect owners_to_ring(office) == ["A"]
+    expect visit_next(tester("esther")) == "A" and owners_to_ring(office).is_empty()
+  })
+}
+
+test "an owner is rung for two hand-backs since the last report, while in the rotation"
+    with scenarios {
+  play(() => {
+    office = office_with(["A"])
+    _ = hand_back_next(tester("amina"), :closed)
+    wait(24h)
+    _ = visit_next(tester("brian"))
+    _ = (hand_back_next(tester("chebet"), :too_far), hand_back_next(tester("daudi"), :closed))
+    expect owners_to_ring(office).is_empty()
+    wait(24h)
+    _ = hand_back_next(tester("esther"), :closed)
+    expect owners_to_ring(office) == ["A"]
+
+    // A rest doesn't hide that there's nobody left to send.
+    [shut] = office.send(Server.overview.get()).out_of_faces else panic("not just one")
+    office.send(Server.kiosks.take_out(shut.id))
+    expect owners_to_ring(office).is_empty()
+    expect office.send(Server.kiosks.one(shut.id)).progress is :taken_out
   })
 }

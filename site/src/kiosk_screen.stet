@@ -1,6 +1,7 @@
 // One kiosk, for coordinators.
 import calls
 import icons { Icon }
+import locale
 import widgets/dialog
 import ../../src/coverage { ListedKiosk }
 import ../../src/kiosks
@@ -33,6 +34,10 @@ view KioskScreen(id: Text) at "/kiosks/{id}" in Shell {
   </header>
   if @kiosk.progress is :taken_out {
     <p class="alert warning">"This kiosk is out of the rotation, so nobody is sent here."</p>
+  } else if @kiosk.progress is :resting and @kiosk.rests_until is some(end) {
+    <p class="alert">
+      "A tester found this kiosk closed, or couldn't find it. It's resting until {locale.date_time(end, :month_and_day)}."
+    </p>
   }
   <dl class="stats">
     <div><dt>"Status"</dt><dd>{@kiosk.progress.label}</dd></div>

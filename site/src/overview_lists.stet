@@ -1,4 +1,4 @@
-// The overview's lists of what's next, what's under way and what has just happened.
+// The overview's lists of who to ring, what's next, what's under way and what has just happened.
 import avatar { Avatar }
 import locale
 import widgets/relative_time { RelativeTime }
@@ -6,6 +6,26 @@ import ../../src/coverage { ListedKiosk }
 import ../../src/visits { ListedVisit }
 import ./kiosk_parts { LastChecked, ProgressBadge }
 import ./visit_card { CallOffButton, Outcome }
+
+pub view OftenShut(kiosks: List<ListedKiosk>) {
+  <section id="often-shut">
+    <hgroup>
+      <h2>"Ring the owner"</h2>
+      <p>"These were closed or couldn't be found twice or more, with no report since."</p>
+    </hgroup>
+    <ul class="list">
+      for kiosk in kiosks {
+        <li>
+          <div class="two-lines">
+            <a href="/kiosks/{kiosk.id}">{kiosk.details.name}</a>
+            <small>"{kiosk.details.county.label} · Owned by {kiosk.details.owner}"</small>
+          </div>
+          <ProgressBadge progress={kiosk.progress}/>
+        </li>
+      }
+    </ul>
+  </section>
+}
 
 pub view NextInLine(line: List<ListedKiosk>) {
   <section id="next-in-line">
