@@ -120,3 +120,13 @@ test "an owner is rung for two hand-backs since the last report, while in the ro
     expect office.send(Server.kiosks.one(shut.id)).progress is :taken_out
   })
 }
+
+// ## Testers
+
+test "a tester can't hand back kiosks until they get one that they like" with scenarios {
+  play(() => {
+    (_, amina) = (office_with(["A", "B", "C", "D", "E"]), tester("amina"))
+    for reason in [Reason.too_far, :recognised, :impossible] { _ = hand_back_next(amina, reason) }
+    expect amina.send(Server.assignments.request()) fails e and e.kind is :invalid
+  })
+}
