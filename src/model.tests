@@ -24,6 +24,7 @@ table Place | county: County {
   baraka    | :nairobi
   neema     | :nairobi
   pwani     | :mombasa
+  tumaini   | :kisumu
 }
 
 type Reach = anywhere | capital | coast
@@ -131,6 +132,7 @@ fn Model.next_place(self, who: Who) -> Place? {
 
 fn Model.next_trip(self, who: Who) -> Trip? {
   if @held_by(who) is not none { return none }
+  if @hand_backs.count(it => it.trip.who == who and it.hours_ago < 24) >= 3 { return none }
   place = try @next_place(who)
   if @doubt_at(place)?.trip is some(failed) {
     return Trip { who, place, chore: failed.chore, wording: failed.wording }

@@ -231,6 +231,20 @@ pub State is saved_state.Stored {
       wait_rules.no_resting_kiosk_is_given(before, after, tx),
     )
     proved require kept_rest
+
+    kept_wait = tx.keeps_rule(
+      "a tester who has made three hand-backs in 24 hours gets no assignment",
+      wait_rules.no_waiting_tester_is_given_one(before, after, tx),
+    )
+    proved require kept_wait
+
+    // So nobody makes more than three. This is only proved, since a check could refuse a hand-back,
+    // as after the clock has been set back.
+    if not tx.skips_proof {
+      proved require if wait_rules.all_keep_to_three(before, tx.now) {
+        wait_rules.all_keep_to_three(after, tx.now)
+      }
+    }
   }
 
   // These are true of all the rows, and a release tests them on the rows that it starts with.

@@ -12,6 +12,8 @@ pub fn each_hand_back_is_dated(before: State, after: State, tx: Tx) -> Bool {
   })
 }
 
+// ## Kiosks
+
 fn starts_a_rest(row: Visit?, now: Moment) -> Bool {
   row is some(past)
     and past.status is :handed_back(:closed) | :handed_back(:not_found)
@@ -32,4 +34,81 @@ fn was_just_shut(db: State, kiosk_id: Str, now: Moment) -> Bool {
   claim result == is_resting(db, kiosk_id, now)
 
   db.visits.all().under(kiosk_id).keys().any(key => starts_a_rest(db.visits.get(key), now))
+}
+
+// ## Testers
+
+fn is_recent_hand_back(row: Visit?, now: Moment) -> Bool {
+  row is some(past) and past.status is :handed_back(_) and now < past.changed_at + 24h
+}
+
+// They've made three hand-backs in the last 24 hours.
+pub spec fn must_wait(db: State, tester_id: Str, now: Moment) -> Bool {
+  any a: Text, b: Text, c: Text { are_three_recent(db, tester_id, now, a, b, c) }
+}
+
+pub spec fn are_three_recent(
+  db: State,
+  tester_id: Str,
+  now: Moment,
+  a: Str,
+  b: Str,
+  c: Str,
+) -> Bool {
+  a != b
+    and a != c
+    and b != c
+    and is_recent_hand_back(db.visits.row((a, tester_id)), now)
+    and is_recent_hand_back(db.visits.row((b, tester_id)), now)
+    and is_recent_hand_back(db.visits.row((c, tester_id)), now)
+}
+
+pub fn no_waiting_tester_is_given_one(before: State, after: State, tx: Tx) -> Bool {
+  after.visits.all_changes(before.visits, (key, old_visit, _) => {
+    old_visit is not none or not has_just_handed_back_three(before, key.1, tx.now)
+  })
+}
+
+fn has_just_handed_back_three(db: State, tester_id: Str, now: Moment) -> Bool {
+  claim result == must_wait(db, tester_id, now)
+
+  own = db.visits.all_with_key(it => it.tester, tester_id).keys()
+  recent = own.filter(key => is_recent_hand_back(db.visits.get(key), now))
+  prove every key: VisitKey {
+    recent.has(key) == (key.1 == tester_id and is_recent_hand_back(db.visits.row(key), now))
+  }
+
+  if recent.size < 3 { return false }
+  prove recent.has(recent[0]) and recent.has(recent[1]) and recent.has(recent[2])
+  prove recent[0] < recent[1] < recent[2]
+  prove are_three_recent(db, tester_id, now, recent[0].0, recent[1].0, recent[2].0)
+  true
+}
+
+// A hand-back is never refused, so an open assignment counts as one that may yet be made.
+spec fn is_or_may_be_recent(row: Visit?, now: Moment) -> Bool {
+  is_recent_hand_back(row, now) or row?.status is some(:open)
+}
+
+// Nobody has made four hand-backs in the last 24 hours, or is in a position to.
+pub spec fn all_keep_to_three(db: State, now: Moment) -> Bool {
+  not any tester_id: Text, a: Text, b: Text, c: Text, d: Text {
+    a != b
+      and a != c
+      and a != d
+      and b != c
+      and b != d
+      and c != d
+      and is_or_may_be_recent(db.visits.row((a, tester_id)), now)
+      and is_or_may_be_recent(db.visits.row((b, tester_id)), now)
+      and is_or_may_be_recent(db.visits.row((c, tester_id)), now)
+      and is_or_may_be_recent(db.visits.row((d, tester_id)), now)
+  }
+}
+
+// `State.rules` proves that no change breaks that. It's also true of a new server, and stays true
+// as time passes.
+pub proof fn keeping_to_three_lasts(db: State, now: Moment, later: Moment) {
+  claim all_keep_to_three(State {}, now)
+  claim if now <= later and all_keep_to_three(db, now) { all_keep_to_three(db, later) }
 }

@@ -31,3 +31,32 @@ test "nobody is given a resting kiosk" {
     }
   }
 }
+
+test "a tester who has made three hand-backs in 24 hours gets no assignment" {
+  var before = sample_state()
+  for kiosk_id in ["a", "b"] {
+    before.visits.insert((kiosk_id, "daudi"), handed_back(:closed, 1h))
+  }
+
+  before.visits.insert(("c", "daudi"), handed_back(:too_far, 24h))
+  before.visits.insert(("d", "daudi"), visit_that_is(each(:ran_out, :called_off)))
+  before.visits.insert(("e", "amina"), handed_back(:too_far, 1h))
+  expect broken_by_sending_daudi(before) is none
+
+  for reason in Reason.all {
+    before.visits.put(("e", "daudi"), handed_back(reason, 24h - 1ms))
+    expect broken_by_sending_daudi(before)
+      == "a tester who has made three hand-backs in 24 hours gets no assignment"
+  }
+}
+
+// An earlier build let a tester have three behind them, and an assignment too.
+test "no rule refuses a hand-back for the number before it" {
+  var before = sample_state()
+  for id in ["a", "b", "c"] {
+    before.visits.insert((id, "brian"), handed_back(:too_far, 1h))
+  }
+
+  fourth = handed_back(:too_far, 0s)
+  expect broken_from(before, "brian", db => db.visits.put(("baraka", "brian"), fourth)) is none
+}
