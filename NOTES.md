@@ -3,7 +3,6 @@
 ## Open questions
 The brief leaves these open. Each says what the app does today.
 
-8. **Should a tester wait after a hand-back?** No. A tester can hand back until they've seen every kiosk or get one that they like. The alternative is a pause of a day or so.
 9. **Are 012345 and 12345 the same agent number?** No. But a spreadsheet may drop the zero, and a kiosk that's listed twice can get the same tester twice. So can one that's added again under a new number.
 
 ## Rules that always hold
@@ -19,6 +18,7 @@ Assignments:
 - A kiosk has only one open assignment, and so does a tester.
 - A tester gets a second try if one is waiting at a kiosk that they've never had. Otherwise they get the longest-unchecked kiosk that they've never had.
 - A kiosk that's handed back as closed or not found rests for 24 hours from then. Nobody is given it, even for a second try, and nothing ends the rest early.
+- Nobody makes more than three hand-backs in 24 hours. A tester who has made three, for any reasons, gets no assignment until the oldest is 24 hours old. Handing back is never refused for this.
 - Nobody is sent to a kiosk whose present owner hasn't agreed, or that has been taken out of the rotation.
 
 Reports and problems:
@@ -36,6 +36,8 @@ Reports and problems:
 - A kiosk that every tester has had waits, with any second try, until a new tester is invited. Coordinators are told.
 - A resting kiosk that's in the rotation shows as "Resting", even if a second try is due. It isn't in "Next in line", but coordinators are still told if it has no new face left.
 - The overview names each kiosk in the rotation that has been handed back as closed or not found twice or more since its last report, or ever if it has none.
+- A tester who has to wait is shown when that ends, in place of the button, by their phone's time zone. If they ask anyway, the refusal gives it in Kenyan time. Neither shows seconds.
+- Hand-backs that were made before there were rests and waits count toward both.
 - Only a report counts as a check. Kiosks that have never been checked go first, in the order that they were added.
 - A kiosk gets the errand that it has gone longest without. One that's handed back because it couldn't be done there has had its turn. A tie goes to the errand that has been handed out least.
 - An assignment keeps the wording that it was handed out with. A second try repeats that wording even if the errand has since been edited or retired, so a tester who knew of the change could guess that it's one.

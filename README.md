@@ -16,6 +16,7 @@ Proved for every change that the server can make, and checked again as each is s
 - A kiosk has only one open assignment, and so does a tester. A kiosk that's out of the rotation has none.
 - A kiosk that changes owner is out of the rotation.
 - Nobody is given a kiosk within 24 hours of its being handed back as closed or not found.
+- No tester gets an assignment while they have three hand-backs in the last 24 hours.
 - Only a tester gets an assignment, and it can't run out before three days are up. Only they hand it back, and only a coordinator calls it off.
 - While an item at a kiosk awaits a second try, any assignment there has the errand and wording of a visit that failed such an item. Any other has an errand that's in use, as it's worded then.
 - Only an assignment's tester reports on it, before its deadline, answering the checklist that was handed out. The report never changes, and a visit counts as a check exactly when it has one.
@@ -28,13 +29,15 @@ Proved for every change that the server can make, and checked again as each is s
 
 Proved for every change, with no second check:
 - The assignment that's saved is for the most urgent kiosk that its tester may get: one that's in the rotation, free, not resting, new to them and in their counties. Second tries go first, then kiosks with no report, and then the one whose latest report is oldest. A tie goes to the lowest id. That ids are in the order that kiosks were added is only tested.
+- Nobody makes more than three hand-backs in 24 hours, so long as the server's clock isn't set back. A tester who already had three and an assignment, under an earlier build, can still hand that one back.
 
 Proved of particular functions:
-- A tester who has no assignment isn't refused one while there's a kiosk that they may get and an errand in use.
+- A tester who has no assignment, and fewer than three hand-backs in the last 24 hours, isn't refused one while there's a kiosk that they may get and an errand in use.
+- The time that's worked out for the end of a kiosk's rest, or of a tester's wait, is exactly when it ends. How it's shown is only tested.
 - A saved report has the verdicts that were sent, in order. That a complete report is accepted is only tested.
 - A kiosk is only added or pasted with its owner's agreement ticked. That a coordinator is asked again before putting one back is only tested.
 - Changing a role never makes a tester of a coordinator who has accepted their invitation, and only an admin makes a coordinator or an admin, apart from the one that ADMIN_EMAIL adds. Both are checked again on every change. That an account in use can't be invited afresh is checked on every invitation, and not proved.
-- What the server sends for a tester's saved assignment and past visits doesn't depend on another tester's report, or on any problem. Nor does the refusal of their report or hand-back. That no other call gives those away is only tested. Which kiosk and errand they're given does depend on them, since that's how a second try works.
+- What the server sends for a tester's saved assignment, wait and past visits doesn't depend on another tester's report, or on any problem. Nor does the refusal of their report or hand-back. That no other call gives those away is only tested. Which kiosk and errand they're given does depend on them, since that's how a second try works.
 
 In all of these, an admin counts as a coordinator. The proofs take Stet's store and accounts on trust, and say nothing of a call that panics, which saves nothing. They're about this build's changes, so rows that another build saved are only checked against `State.invariants`, at the start.
 

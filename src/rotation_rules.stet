@@ -82,6 +82,7 @@ pub spec fn has_assignment(db: State, tester_id: Str) -> Bool {
 
 pub spec fn has_work_for(db: State, tester_id: Str, now: Moment) -> Bool {
   not has_assignment(db, tester_id)
+    and not wait_rules.must_wait(db, tester_id, now)
     and has_errand_in_use(db)
     and any id: Text { is_eligible(db, id, tester_id, now) }
 }

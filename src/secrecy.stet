@@ -1,6 +1,6 @@
 // Proofs that a tester's calls give nothing away. Nothing calls these. Each takes what a tester
 // is shown, changes a secret, and claims that they're shown the same.
-import server/backend { Tx, User }
+import server/backend { Now, Tx, User }
 import server/private_rows { Private }
 import ./assignments { Assignment }
 import ./reports
@@ -12,32 +12,40 @@ import ./visits { ListedVisit }
 
 // These are the only queries about kiosks that a tester may call. This is none if either is
 // refused.
-fn shown_to(user: User, db: State) -> (Assignment?, List<ListedVisit>)? {
-  (assignments.current(user, db), visits.mine(user, db)) catch _ { return none }
+fn shown_to(user: User, db: State, now: Now) -> (Assignment?, Moment?, List<ListedVisit>)? {
+  (
+    assignments.current(user, db),
+    assignments.wait_ends(user, db, now),
+    visits.mine(user, db),
+  ) catch _ {
+    return none
+  }
 }
 
 // Adding or replacing someone else's report makes no difference.
 pub fn hides_other_reports(
   edit db: State,
   user: User,
+  now: Now,
   key: VisitKey,
   other: Private<Report>,
 ) -> Bool fails nothing {
   claim result
 
   if key.1 == user.id { return true }
-  before = shown_to(user, db)
+  before = shown_to(user, db, now)
   db.reports.put(key, other)
-  before is not none and before == shown_to(user, db)
+  before is not none and before == shown_to(user, db, now)
 }
 
 // Nor does replacing every problem, so nothing marks a visit as a second try.
-pub fn hides_problems(edit db: State, user: User, take others: Problems) -> Bool fails nothing {
+pub fn hides_problems(edit db: State, user: User, now: Now, take others: Problems) -> Bool
+    fails nothing {
   claim result
 
-  before = shown_to(user, db)
+  before = shown_to(user, db, now)
   db.problems = others
-  before is not none and before == shown_to(user, db)
+  before is not none and before == shown_to(user, db, now)
 }
 
 pub type Ending = report(verdicts: List<Verdict>, note: Note) | hand_back(Reason)

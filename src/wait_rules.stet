@@ -1,6 +1,7 @@
 // What the rules in state.stet about waiting after a hand-back mean. They go by the saved visits,
 // and share no code with waits.stet.
 import server/saved_state { Tx }
+import ./rotation_rules
 import ./rows/visit { Visit, VisitKey }
 import ./state { State }
 
@@ -90,19 +91,18 @@ spec fn is_or_may_be_recent(row: Visit?, now: Moment) -> Bool {
   is_recent_hand_back(row, now) or row?.status is some(:open)
 }
 
+spec fn are_four(db: State, tester_id: Str, now: Moment, a: Str, b: Str, c: Str, d: Str) -> Bool {
+  (a != b and a != c and a != d and b != c and b != d and c != d)
+    and is_or_may_be_recent(db.visits.row((a, tester_id)), now)
+    and is_or_may_be_recent(db.visits.row((b, tester_id)), now)
+    and is_or_may_be_recent(db.visits.row((c, tester_id)), now)
+    and is_or_may_be_recent(db.visits.row((d, tester_id)), now)
+}
+
 // Nobody has made four hand-backs in the last 24 hours, or is in a position to.
 pub spec fn all_keep_to_three(db: State, now: Moment) -> Bool {
-  not any tester_id: Text, a: Text, b: Text, c: Text, d: Text {
-    a != b
-      and a != c
-      and a != d
-      and b != c
-      and b != d
-      and c != d
-      and is_or_may_be_recent(db.visits.row((a, tester_id)), now)
-      and is_or_may_be_recent(db.visits.row((b, tester_id)), now)
-      and is_or_may_be_recent(db.visits.row((c, tester_id)), now)
-      and is_or_may_be_recent(db.visits.row((d, tester_id)), now)
+  every tester_id: Text, a: Text, b: Text, c: Text, d: Text {
+    not are_four(db, tester_id, now, a, b, c, d)
   }
 }
 
@@ -111,4 +111,21 @@ pub spec fn all_keep_to_three(db: State, now: Moment) -> Bool {
 pub proof fn keeping_to_three_lasts(db: State, now: Moment, later: Moment) {
   claim all_keep_to_three(State {}, now)
   claim if now <= later and all_keep_to_three(db, now) { all_keep_to_three(db, later) }
+}
+
+// If a new assignment were one of four, the other three would have made its tester wait.
+pub proof fn assigning_keeps_to_three(before: State, after: State, key: VisitKey, now: Moment) {
+  require after.visits.differs_only_at(before.visits, key)
+  require not rotation_rules.has_assignment(before, key.1) and not must_wait(before, key.1, now)
+  claim if all_keep_to_three(before, now) { all_keep_to_three(after, now) }
+
+  prove every tester_id: Text, a: Text, b: Text, c: Text, d: Text {
+    if are_four(after, tester_id, now, a, b, c, d) {
+      are_four(before, tester_id, now, a, b, c, d)
+        or are_three_recent(before, key.1, now, b, c, d)
+        or are_three_recent(before, key.1, now, a, c, d)
+        or are_three_recent(before, key.1, now, a, b, d)
+        or are_three_recent(before, key.1, now, a, b, c)
+    }
+  }
 }

@@ -127,6 +127,53 @@ test "a tester can't hand back kiosks until they get one that they like" with sc
   play(() => {
     (_, amina) = (office_with(["A", "B", "C", "D", "E"]), tester("amina"))
     for reason in [Reason.too_far, :recognised, :impossible] { _ = hand_back_next(amina, reason) }
-    expect amina.send(Server.assignments.request()) fails e and e.kind is :invalid
+    expect amina.send(Server.assignments.request()) fails e
+      and e.message
+        == "You've handed back 3 in 24 hours. Come back at 12:00 on Tuesday, Kenyan time."
+  })
+}
+
+test "a tester waits until the oldest of their three hand-backs is a day old"
+    with scenarios, test_tabs {
+  play(() => {
+    (_, amina) = (office_with(["A", "B", "C", "D", "E"]), tester("amina"))
+    for name in ["A", "B", "C"] {
+      expect amina.send(Server.assignments.wait_ends()) is none
+      expect hand_back_next(amina, :too_far) == name
+      wait(1h)
+    }
+
+    brian = tester("brian")
+    expect brian.send(Server.assignments.wait_ends()) is none and assign(brian).kiosk == "A"
+    kill()
+    start([])
+    wait(21h - 1m)
+    expect amina.send(Server.assignments.request()) fails e and e.message.contains("Come back")
+    tab = amina.open_tab("/")
+    expect tab.is_visible("Come back on 2 Mar, 9:00") and not tab.is_visible("Get an assignment")
+
+    wait(1m)
+    tab.click("Get an assignment")
+    expect tab.texts(css("h1")) == ["D"]
+    tab.click("I can't do this one")
+    tab.click("I can't get there in time")
+    tab.click("Hand it back")
+    expect tab.is_visible("Come back on 2 Mar, 10:00")
+    expect amina.send(Server.assignments.request()) fails e
+      and e.message.contains("13:00 on Tuesday")
+  })
+}
+
+test "a tester who asks just as they make their third hand-back gets nothing" with scenarios {
+  play(() => {
+    (_, amina) = (office_with(["A", "B", "C", "D"]), tester("amina"))
+    for _ in 0..2 { _ = hand_back_next(amina, :too_far) }
+    sent = [
+      amina.new_call(Server.assignments.hand_back(assign(amina).kiosk_id, :too_far)),
+      amina.new_call(Server.assignments.request()),
+    ]
+    simulate(only: [], () => {
+      expect tasks.map_index(2, i => sent[i].send().status()) == [200, 400]
+    })
   })
 }

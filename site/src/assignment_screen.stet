@@ -3,7 +3,7 @@ import icons { Icon }
 import locale
 import widgets/dialog
 import widgets/toasts
-import ../../share/limits { days_to_report }
+import ../../share/limits { days_to_report, hours_of_rest, max_hand_backs }
 import ../../src/assignments { Assignment }
 import ../../src/rows/visit { Reason }
 import ../../src/visits { ListedVisit }
@@ -13,13 +13,14 @@ import ./report_form { ReportForm }
 view AssignmentScreen() at "/assignment" in Shell {
   live current = await Server.assignments.current()
   live mine = await Server.visits.mine()
+  live wait_ends = await Server.assignments.wait_ends()
 
   <title>"Your assignment"</title>
   if @current is some(assignment) {
     <OpenAssignment key={assignment.kiosk_id} assignment={assignment}/>
   } else {
     if @mine.first() is some(last) { <WhyItEnded visit={last}/> }
-    <Invitation/>
+    if @wait_ends is some(end) { <Wait key={end} end={end}/> } else { <Invitation/> }
   }
 }
 
@@ -33,6 +34,28 @@ view WhyItEnded(visit: ListedVisit) {
     <p class="alert warning" role="status">
       "Your time to visit {visit.kiosk} ran out, so please don't go."
     </p>
+  }
+}
+
+view Wait(end: Moment) {
+  var is_over = false
+
+  // Nothing is saved when the wait ends, so the query wouldn't run again.
+  task count_down {
+    await sleep(end - Clock.now())
+    @is_over = true
+  }
+
+  if @is_over {
+    <Invitation/>
+  } else {
+    <div class="ticket centered" role="status">
+      <Icon name={icons.hourglass}/>
+      <h1>"Come back on {locale.date_time(end, :month_and_day)}"</h1>
+      <p>
+        "You've handed back {max_hand_backs} assignments in {hours_of_rest} hours, so you can't get another until then."
+      </p>
+    </div>
   }
 }
 
