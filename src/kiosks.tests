@@ -3,6 +3,7 @@ import server/scenarios
 import ./account { signed_in }
 import ./main { play }
 import ./people { invited }
+import ./rows/kiosk { AgentNumber }
 import ./samples { add_kiosk, assign, is_turned_away, kiosk_named, office_with, tester }
 import ./assignments
 
@@ -95,5 +96,20 @@ test "a coordinator adds a kiosk, edits it, takes it out and puts it back"
     tab.click("Put back in rotation")
     tab.click("Yes, they agree")
     expect tab.is_visible("Take out of rotation")
+  })
+}
+
+// ## Agent numbers
+
+fn numbered(name: Str, agent_number: AgentNumber) -> KioskDetails {
+  KioskDetails { ..kiosk_named(name, 1001), agent_number }
+}
+
+test "a kiosk isn't listed again because a spreadsheet dropped its zero" with scenarios {
+  play(() => {
+    office = signed_in("admin")
+    _ = office.send(Server.kiosks.add(numbered("Baraka", "012345"), true))
+    expect office.send(Server.kiosks.add_many("Copy,12345,Lamu,Pier,Ali", true)) fails e
+      and e.message == "Copy has the same number as Baraka, so none were added."
   })
 }
