@@ -1,5 +1,5 @@
 import test_tabs { css }
-import server/scenarios
+import server/scenarios { Reply }
 import ./account { signed_in }
 import ./main { play }
 import ./people { invited }
@@ -111,5 +111,59 @@ test "a kiosk isn't listed again because a spreadsheet dropped its zero" with sc
     _ = office.send(Server.kiosks.add(numbered("Baraka", "012345"), true))
     expect office.send(Server.kiosks.add_many("Copy,12345,Lamu,Pier,Ali", true)) fails e
       and e.message == "Copy has the same number as Baraka, so none were added."
+  })
+}
+
+// Several of these are the same number, and others only look like it.
+table Spelling    | digits: Str {
+  plain           | "12345"
+  one_zero        | "012345"
+  longest         | "00012345"
+  zero_after      | "123450"
+  zero_inside     | "102345"
+  short           | "0042"
+  short_and_zeros | "000042"
+  zeros           | "0000"
+  more_zeros      | "00000"
+}
+
+type Entry = add(Spelling) | paste(Spelling, Spelling) | renumber_first(Spelling)
+type Entries = List<Entry> where 3 <= it.size <= 8
+
+test "an entry is accepted just when it leaves every number different, and is kept as it was typed" (
+  entries: Entries,
+) with scenarios {
+  set_time_limit(2m)
+  play(() => {
+    office = signed_in("admin")
+    first_id = add_kiosk(office, "A")
+    var listed: List<Text> = ["1001"]
+    for entry in entries {
+      (reply, wanted): (Reply, List<Text>) = match entry {
+        :add(one) => (
+          office.post_call(Server.kiosks.add(numbered("A", one.digits), true)),
+          listed + [one.digits],
+        )
+        :paste(one, other) => {
+          rows = "A,{one.digits},Lamu,Pier,Ali\nA,{other.digits},Lamu,Pier,Ali"
+          (
+            office.post_call(Server.kiosks.add_many(rows, true)),
+            listed + [one.digits, other.digits],
+          )
+        }
+        :renumber_first(one) => {
+          change = Edit.of(numbered("A", listed[0]), numbered("A", one.digits))
+          (
+            office.post_call(Server.kiosks.update(first_id, change)),
+            [Text(one.digits)] + listed[1..],
+          )
+        }
+      }
+
+      all_differ = Set.of(wanted.filter_map(number => number.to_int())).size == wanted.size
+      expect reply.status() == if all_differ { 200 } else { 400 }
+      if all_differ { listed = wanted }
+      expect office.send(Server.kiosks.list()).map(it => Text(it.details.agent_number)) == listed
+    }
   })
 }

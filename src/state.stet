@@ -12,7 +12,7 @@ import ./role_rules
 import ./roles { Role }
 import ./rotation_rules
 import ./rows/errand { Errand }
-import ./rows/kiosk { Kiosk, KioskDetails, KioskIndexes }
+import ./rows/kiosk { Kiosk, KioskDetails, KioskIndexes, padded }
 import ./rows/problem { Problems }
 import ./rows/report { Report }
 import ./rows/visit { Visit, VisitIndexes, VisitKey }
@@ -106,6 +106,18 @@ pub State is saved_state.Stored {
       kiosks.all_changes(before.kiosks, (_, _, new_kiosk) => new_kiosk is not none),
     )
     proved require kept_listed
+
+    // If a kiosk could be listed twice, one tester could be sent to it twice. This isn't an
+    // invariant, since an earlier build saved pairs that differ only in their zeros.
+    kept_numbers = tx.keeps_rule(
+      "a kiosk is never given another's agent number",
+      kiosks.all_new_values(
+        before.kiosks,
+        saved => saved.details.agent_number,
+        number => kiosks.count_by(it => it.padded_number, padded(number)) <= 1,
+      ),
+    )
+    proved require kept_numbers
 
     // It was the last owner who agreed to the visits.
     kept_owners = tx.keeps_rule(

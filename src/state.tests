@@ -75,6 +75,20 @@ test "a kiosk that changes owner is out of the rotation" {
   }
 }
 
+test "a kiosk is never given another's agent number" {
+  rule = "a kiosk is never given another's agent number"
+  twin = Kiosk { ..baraka, details: KioskDetails { ..baraka.details, agent_number: "01001" } }
+  id = each("new", "neema")
+  expect broken_by("wanjiru", db => db.kiosks.put(id, twin)) == rule
+  expect broken_by("wanjiru", db => db.kiosks.put("baraka", twin)) is none
+
+  // A pair that's already saved can be changed in other ways.
+  var paired = sample_state()
+  paired.kiosks.put(id, twin)
+  taken_out = Kiosk { ..twin, is_in_rotation: false }
+  expect broken_from(paired, "wanjiru", db => db.kiosks.put(id, taken_out)) is none
+}
+
 test "an errand is never deleted" {
   expect broken_by("wanjiru", db => db.errands.remove("fee")) == "an errand is never deleted"
 }

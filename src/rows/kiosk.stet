@@ -9,6 +9,9 @@ pub type Name = Text
 pub type AgentNumber = Text
   where 4 <= it.size <= 8 and it.bytes.all(byte => byte.is_digit()), "Enter 4 to 8 digits."
 
+// Two agent numbers are the same if they differ only in leading zeros, which a spreadsheet drops.
+pub fn padded(number: AgentNumber) -> Text { number.pad_start(8, '0') }
+
 pub type Directions = Text
   where not it.is_blank() and it.char_count() <= 200, "Say where it is, in up to 200 characters."
 
@@ -23,11 +26,12 @@ pub data KioskDetails {
 // A kiosk is only in the rotation while its owner agrees to unannounced visits.
 pub data Kiosk { details: KioskDetails, is_in_rotation: Bool }
 
-pub data KioskIndexes { agent_number: store.Index<Text> }
+pub data KioskIndexes { agent_number: store.Index<Text>, padded_number: store.Index<Text> }
 
 pub KioskIndexes is store.Indexes<Text, Kiosk> {
   // If a kiosk could be listed twice, one tester could be sent to it twice.
   fn add_keys(edit self, _id: Text, kiosk: Kiosk) {
     @agent_number.add_unique(kiosk.details.agent_number)
+    @padded_number.add(padded(kiosk.details.agent_number))
   }
 }
