@@ -1,9 +1,7 @@
 # Notes
 
 ## Open questions
-The brief leaves these open. Each says what the app does today.
-
-9. **Are 012345 and 12345 the same agent number?** No. But a spreadsheet may drop the zero, and a kiosk that's listed twice can get the same tester twice. So can one that's added again under a new number.
+None.
 
 ## Rules that always hold
 Who may do what:
@@ -51,6 +49,8 @@ Reports and problems:
 - A kiosk's problems pass to its new owner, so one failure under each owner confirms a problem.
 - Until an invitation is accepted, an admin can send it again with another role. Even a coordinator's can be sent again as a tester's.
 - Any change to a kiosk's owner, even to the spelling, takes it out of the rotation until a coordinator puts it back and says that they agree.
-- No two kiosks have the same agent number. A pasted list is added whole or not at all.
+- A kiosk can't be given another's agent number, even one that's out of the rotation. Numbers that differ only in leading zeros are the same, and each is shown as it was entered.
+- A pair that was saved with the same number stays. Either can be edited, taken out or put back, but a change to its number has to make it a different one.
+- A pasted list is added whole or not at all.
 - A pasted cell that has a line break and four or more of the list's commas or tabs is refused, since it looks like rows that have run together.
 - Kiosks and errands are taken out or retired, and never deleted.

@@ -6,6 +6,8 @@ Mystery customer checks for mobile money kiosks in Kenya. Coordinators list the 
 
 Open http://127.0.0.1:8081, sign in with those, and follow the three steps on the overview. Invitations are printed in the terminal until you set up mail. It needs Node 22.15 or later. Any admin can demote or disable the others.
 
+If you used an earlier build, it may have listed one kiosk twice, under numbers such as 012345 and 12345. Both stay, and count as two kiosks, so **take one of them out of the rotation**. Searching the table of kiosks for the shorter number finds both. A tester who only had the one that you take out can still be sent to the other, so keep the one with more visits.
+
 To check a change, run `stet prove --thorough` and `stet test --thorough --scripts`. If it changes a saved type, run `stet accept` too.
 
 Start reading at src/state.stet, which has the tables and their rules, and the files src/*_rules.stet, which say what those mean. src/rotation.stet picks assignments, src/second_tries.stet weighs reports, and src/access.stet says who may see what. The screens are in site/src/.
@@ -15,6 +17,7 @@ Proved for every change that the server can make, and checked again as each is s
 - No tester gets the same kiosk twice. A tester is an account and a kiosk is an entry in the list, so coordinators must give each person only one account, and list each kiosk only once.
 - A kiosk has only one open assignment, and so does a tester. A kiosk that's out of the rotation has none.
 - A kiosk that changes owner is out of the rotation.
+- A kiosk is never given an agent number that another has. That leading zeros make no difference, and nothing else is ignored, is only tested.
 - Nobody is given a kiosk within 24 hours of its being handed back as closed or not found.
 - No tester gets an assignment while they have three hand-backs in the last 24 hours.
 - Only a tester gets an assignment, and it can't run out before three days are up. Only they hand it back, and only a coordinator calls it off.
@@ -44,7 +47,7 @@ In all of these, an admin counts as a coordinator. The proofs take Stet's store 
 Only tested:
 - Which errand an ordinary visit gets, that one which can't be done gives way to the others, and that a failure doesn't raise a second problem beside a live one.
 - That an assignment does run out, and is called off when its tester is disabled or promoted.
-- Reading a pasted list, unique agent numbers, signing in, the coordinators' lists and figures, and everything on the page.
+- Reading a pasted list, signing in, the coordinators' lists and figures, and everything on the page.
 - Races, lost replies, stale screens, crashes and restarts. Each race is tried in about ten orders.
 
 A plain model in src/model.tests also checks assignments and problems on generated runs. Those mix second tries with reworded and retired errands, county limits, kiosks that are taken out or sold, call-offs, disabled testers, assignments that run out, and restarts.

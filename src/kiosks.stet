@@ -5,8 +5,9 @@ import server/backend { Now, Staff, Tx }
 import ./access
 import ./coverage { ListedKiosk }
 import ./ending
+import ./kiosk_rules
 import ./pasted_kiosks { PastedRows }
-import ./rows/kiosk { Kiosk, KioskDetails }
+import ./rows/kiosk { AgentNumber, Kiosk, KioskDetails, padded }
 import ./state { database, State }
 
 // This and `one` read the accounts too, so they can't take `db`.
@@ -53,17 +54,21 @@ export mutation add_many(
   for details in pasted {
     invariant every id: Text {
       identical(db.kiosks.row(id), (old db).kiosks.row(id))
-        or ((old db).kiosks.row(id) is none and db.kiosks.row(id)?.is_in_rotation == true)
+        or ((old db).kiosks.row(id) is none
+          and db.kiosks.row(id) is some(added)
+          and added.is_in_rotation
+          and kiosk_rules.is_free_for(db, id, added.details.agent_number))
     }
 
-    if db.kiosks.find(it => it.agent_number, details.agent_number) is some((_, other)) {
+    new_id = tx.new_id()
+    if other_with_number(db, new_id, details.agent_number) is some(other) {
       fail calls.invalid(
-        "{details.name} has the same number as {other.details.name}, so none were added.",
+        "{details.name} has the same number as {other.name}, so none were added.",
         field: "rows",
       )
     }
 
-    db.kiosks.insert(tx.new_id(), Kiosk { details, is_in_rotation: true })
+    db.kiosks.insert(new_id, Kiosk { details, is_in_rotation: true })
   }
 
   pasted.size
@@ -79,7 +84,9 @@ export mutation update(
 ) -> KioskDetails {
   saved = access.kiosk_with_id(db, staff, id)
   details = change.over(saved.details)
-  check_number_is_free(db, id, details)
+
+  // A pair that was saved with the same number can still be edited in other ways.
+  if details.agent_number != saved.details.agent_number { check_number_is_free(db, id, details) }
   if details.owner == saved.details.owner {
     db.kiosks.put(id, Kiosk { ..saved, details })
   } else {
@@ -117,8 +124,14 @@ fn check_agreed(owner_agreed: Bool) {
 }
 
 fn check_number_is_free(db: State, id: Str, details: KioskDetails) {
-  (other_id, other) = db.kiosks.find(it => it.agent_number, details.agent_number) else return
-  if other_id != id {
-    fail calls.invalid("{other.details.name} already has that number.", field: "agent_number")
+  if other_with_number(db, id, details.agent_number) is some(other) {
+    fail calls.invalid("{other.name} already has that number.", field: "agent_number")
   }
+}
+
+fn other_with_number(db: State, id: Str, number: AgentNumber) -> KioskDetails? {
+  claim (result is none) == kiosk_rules.is_free_for(db, id, number)
+
+  holders = db.kiosks.all_with_key(it => it.padded_number, padded(number)).keys()
+  db.kiosk_details(try holders.first_where(holder => holder != id))
 }

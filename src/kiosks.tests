@@ -108,9 +108,25 @@ fn numbered(name: Str, agent_number: AgentNumber) -> KioskDetails {
 test "a kiosk isn't listed again because a spreadsheet dropped its zero" with scenarios {
   play(() => {
     office = signed_in("admin")
-    _ = office.send(Server.kiosks.add(numbered("Baraka", "012345"), true))
+    baraka = office.send(Server.kiosks.add(numbered("Baraka", "012345"), true))
     expect office.send(Server.kiosks.add_many("Copy,12345,Lamu,Pier,Ali", true)) fails e
       and e.message == "Copy has the same number as Baraka, so none were added."
+
+    taken = "Baraka already has that number."
+    expect office.send(Server.kiosks.add(numbered("Copy", "12345"), true)) fails e
+      and e.message == taken
+    renumbering = Edit.of(numbered("B", "1002"), numbered("B", "0012345"))
+    expect office.send(Server.kiosks.update(add_kiosk(office, "B"), renumbering)) fails e
+      and e.message == taken
+    expect office.send(
+      Server.kiosks.add_many("C,7001,Lamu,Pier,Ali\nD,07001,Lamu,Pier,Ali", true)
+    ) fails e and e.message == "D has the same number as C, so none were added."
+
+    _ = office.send(Server.kiosks.add(numbered("E", "123450"), true))
+    shortening = Edit.of(numbered("Baraka", "012345"), numbered("Baraka", "12345"))
+    _ = office.send(Server.kiosks.update(baraka, shortening))
+    expect office.send(Server.kiosks.list()).map(it => it.details.agent_number)
+      == ["12345", "1002", "123450"]
   })
 }
 

@@ -6,13 +6,14 @@ import server/saved_state
 import server/store
 import ../share/counties { County }
 import ./errand_rules
+import ./kiosk_rules
 import ./problem_rules
 import ./report_rules
 import ./role_rules
 import ./roles { Role }
 import ./rotation_rules
 import ./rows/errand { Errand }
-import ./rows/kiosk { Kiosk, KioskDetails, KioskIndexes, padded }
+import ./rows/kiosk { Kiosk, KioskDetails, KioskIndexes }
 import ./rows/problem { Problems }
 import ./rows/report { Report }
 import ./rows/visit { Visit, VisitIndexes, VisitKey }
@@ -107,15 +108,10 @@ pub State is saved_state.Stored {
     )
     proved require kept_listed
 
-    // If a kiosk could be listed twice, one tester could be sent to it twice. This isn't an
-    // invariant, since an earlier build saved pairs that differ only in their zeros.
+    // If a kiosk could be listed twice, one tester could be sent to it twice.
     kept_numbers = tx.keeps_rule(
       "a kiosk is never given another's agent number",
-      kiosks.all_new_values(
-        before.kiosks,
-        saved => saved.details.agent_number,
-        number => kiosks.count_by(it => it.padded_number, padded(number)) <= 1,
-      ),
+      kiosk_rules.each_new_number_is_free(before, after),
     )
     proved require kept_numbers
 

@@ -26,12 +26,11 @@ pub data KioskDetails {
 // A kiosk is only in the rotation while its owner agrees to unannounced visits.
 pub data Kiosk { details: KioskDetails, is_in_rotation: Bool }
 
-pub data KioskIndexes { agent_number: store.Index<Text>, padded_number: store.Index<Text> }
+pub data KioskIndexes { padded_number: store.Index<Text> }
 
 pub KioskIndexes is store.Indexes<Text, Kiosk> {
-  // If a kiosk could be listed twice, one tester could be sent to it twice.
+  // It can't be unique, since saved pairs have to open. `State.rules` keeps out any more.
   fn add_keys(edit self, _id: Text, kiosk: Kiosk) {
-    @agent_number.add_unique(kiosk.details.agent_number)
     @padded_number.add(padded(kiosk.details.agent_number))
   }
 }
