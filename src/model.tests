@@ -7,6 +7,7 @@ import ./assignments
 import ./errands
 import ./kiosks
 import ./main { play }
+import ./overview
 import ./people { invited }
 import ./problems
 import ./reports
@@ -101,6 +102,7 @@ data Model {
   reaches: Map<Who, Reach> = Map(),
   retired: Set<Chore> = Set(),
   taken_out: Set<Place> = Set(),
+  found_shut: List<Place> = [],  // once for each time since its last report
 }
 
 fn Model.doubt_at(self, place: Place) -> Issue? {
@@ -221,6 +223,7 @@ fn Run.take_field_step(edit self, who: Who, step: FieldStep) {
       visitor.send(Server.assignments.hand_back(@kiosk_ids[Int(trip.place)], reason))
       @model.end_trips(:handed_back(reason), it => it == trip)
       @model.hand_backs.push(HandBack { trip, reason })
+      if reason is :closed | :not_found { @model.found_shut.push(trip.place) }
       if reason is :impossible {
         @model.tried.push(trip)
         for question in questions_in(trip.wording) { @model.leave_unsettled(trip, question) }
@@ -241,6 +244,7 @@ fn Run.report(edit self, trip: Trip, fee: Verdict, rest: Verdict) {
   visitor.send(sending)
   @model.end_trips(:reported, it => it == trip)
   @model.reported.push(trip)
+  @model.found_shut.retain(place => place != trip.place)
   @model.tried.push(trip)
   for i, verdict in verdicts { @model.answer(trip, questions[i], verdict) }
 }
@@ -365,6 +369,17 @@ fn Run.expect_same_problems(self) {
   expect found.sorted() == expected.sorted()
 }
 
+fn Run.expect_same_shut_kiosks(self) {
+  in_rotation = Place.all.filter(place => not @model.taken_out.has(place))
+  resting = @office.send(Server.kiosks.list()).filter(it => it.progress is :resting)
+  expect resting.map(it => Text(it.details.name))
+    == in_rotation.filter(place => @model.is_resting(place)).map(place => Text(place.name))
+
+  often = in_rotation.filter(place => @model.found_shut.count(it => it == place) >= 2)
+  expect @office.send(Server.overview.get()).often_shut.map(it => Text(it.details.name))
+    == often.map(place => Text(place.name))
+}
+
 fn describe(kiosk: Str, errand: Str, question: Str, stage: Stage, witnesses: [Text]) -> Text {
   "{kiosk}, {errand}, {question} {stage.label}: {witnesses.join(", ")}"
 }
@@ -378,6 +393,7 @@ fn compare(rounds: [Round]) -> Model {
     wait(10s)
     run.expect_same_visits()
     run.expect_same_problems()
+    run.expect_same_shut_kiosks()
   }
 
   run.model

@@ -38,8 +38,9 @@ export query get(staff: Staff, now: Now) -> Overview {
   testers = coverage.roster(db)
   in_rotation = access.kiosks(db, staff).filter(((_, saved)) => saved.is_in_rotation)
   ages = in_rotation.map(((id, _)) => freshness(rotation.last_checked(db, id), now))
+  times_shut = waits.times_found_shut(db)
   often_shut = in_rotation
-    .filter(((id, _)) => waits.times_found_shut(db, id, rotation.last_checked(db, id)) >= 2)
+    .filter(((id, _)) => (times_shut.get(id) else 0) >= 2)
     .map(((id, saved)) => coverage.of_kiosk(db, staff, testers, id, saved, now))
   line = rotation.line(db)
     .map(id => coverage.of_kiosk(db, staff, testers, id, access.kiosk_with_id(db, staff, id), now))

@@ -1,6 +1,7 @@
 // How long a kiosk or a tester waits after a hand-back. It's worked out from the visits, which
 // never change once they've ended, so nothing can cut it short.
 import ../share/limits { hours_of_rest, max_hand_backs }
+import ./rotation
 import ./rows/visit { VisitKey }
 import ./state { State }
 import ./wait_rules
@@ -30,10 +31,18 @@ pub fn rests_until(db: State, kiosk_id: Str, now: Moment) -> Moment? {
   if now < end { end } else { none }
 }
 
-// How often it has been handed back as closed or not found, from this time on.
-pub fn times_found_shut(db: State, kiosk_id: Str, since: Moment?) -> Int {
-  ever = db.visits.all_by(it => it.found_shut).under(kiosk_id)
-  if since is some(start) { ever.from((kiosk_id, start)).count() } else { ever.count() }
+// By kiosk id, how often it has been handed back as closed or not found since its last report.
+pub fn times_found_shut(db: State) -> Map<Text, Int> {
+  var times = Map<Text, Int>()
+  for key in db.visits.all_by(it => it.found_shut).keys() {
+    if rotation.last_checked(db, key.0) is some(checked) and ended_at(db, key) < checked {
+      continue
+    }
+
+    times.get_or_insert(key.0, 0) += 1
+  }
+
+  times
 }
 
 // Returns none if the tester needn't wait for an assignment.
