@@ -35,7 +35,7 @@ Reports and problems:
 - A resting kiosk that's in the rotation shows as "Resting", even if a second try is due. It isn't in "Next in line", but coordinators are still told if it has no new face left.
 - The overview names each kiosk in the rotation that has been handed back as closed or not found twice or more since its last report, or ever if it has none.
 - A tester who has to wait is shown when that ends, in place of the button, by their phone's time zone. If they ask anyway, the refusal gives it in Kenyan time. Neither shows seconds.
-- Hand-backs that were made before there were rests and waits count toward both.
+- Hand-backs that were made before there were rests and waits count toward both, but an assignment that was already open goes ahead.
 - Only a report counts as a check. Kiosks that have never been checked go first, in the order that they were added.
 - A kiosk gets the errand that it has gone longest without. One that's handed back because it couldn't be done there has had its turn. A tie goes to the errand that has been handed out least.
 - An assignment keeps the wording that it was handed out with. A second try repeats that wording even if the errand has since been edited or retired, so a tester who knew of the change could guess that it's one.

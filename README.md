@@ -1,6 +1,6 @@
 # Unfamiliar Faces at the Kiosk
 
-Mystery customer checks for mobile money kiosks in Kenya. Coordinators list the kiosks whose owners have agreed, and write errands with short checklists. A tester asks for an assignment on their phone, gets the longest-unchecked kiosk that they've never had, and reports what happened. Whatever they fail goes to a different tester, and becomes a confirmed problem only if it fails again. NOTES.md has the rules.
+Mystery customer checks for mobile money kiosks in Kenya. Coordinators list the kiosks whose owners have agreed, and write errands with short checklists. A tester asks for an assignment on their phone, gets the longest-unchecked kiosk that they've never had, and reports what happened. Whatever they fail goes to a different tester, and becomes a confirmed problem only if it fails again. A second try gives up after two visits that settle nothing, a kiosk that's found shut rests for a day, and a tester can hand back three assignments a day. NOTES.md has the rules.
 
     ADMIN_EMAIL=you@example.com ADMIN_PASSWORD=a-long-password stet run --watch
 
@@ -10,7 +10,7 @@ If you used an earlier build, it may have listed one kiosk twice, under numbers 
 
 To check a change, run `stet prove --thorough` and `stet test --thorough --scripts`. If it changes a saved type, run `stet accept` too.
 
-Start reading at src/state.stet, which has the tables and their rules, and the files src/*_rules.stet, which say what those mean. src/rotation.stet picks assignments, src/second_tries.stet weighs reports, and src/access.stet says who may see what. The screens are in site/src/.
+Start reading at src/state.stet, which has the tables and their rules, and the files src/*_rules.stet, which say what those mean. src/rotation.stet picks assignments, src/waits.stet holds kiosks and testers back after a hand-back, src/second_tries.stet weighs reports, and src/access.stet says who may see what. The screens are in site/src/.
 
 ## What's proved, and what's only tested
 Proved for every change that the server can make, and checked again as each is saved:
@@ -26,7 +26,7 @@ Proved for every change that the server can make, and checked again as each is s
 - No failed item is overlooked: once its report is saved, it's awaiting a second try or confirmed.
 - A problem is confirmed only when two different testers' reports fail the same item, on the same errand at the same kiosk. If it's awaiting a second try, another tester's failure does confirm it, and later ones are added to it until it's resolved.
 - A problem is closed as "not repeated" exactly when another tester passes its item while it's awaiting a second try. An older report never decides one.
-- It's closed as "not settled" exactly when it has had two unsettled tries while it's waiting: another tester couldn't tell on that item, or couldn't do an errand that had it. Nothing else ends the wait.
+- It's closed as "not settled" exactly when it has had two unsettled tries while it's waiting: another tester couldn't tell on that item, or couldn't do an errand that had it. Only those tries, a failure or a pass end the wait.
 - A problem never goes back a stage. Only a coordinator resolves one, in their own name, once it's confirmed.
 - Only a coordinator changes a kiosk, an errand, a tester's counties or someone else's name. No kiosk, errand or problem is deleted.
 
@@ -47,10 +47,11 @@ In all of these, an admin counts as a coordinator. The proofs take Stet's store 
 Only tested:
 - Which errand an ordinary visit gets, that one which can't be done gives way to the others, and that a failure doesn't raise a second problem beside a live one.
 - That an assignment does run out, and is called off when its tester is disabled or promoted.
-- Reading a pasted list, signing in, the coordinators' lists and figures, and everything on the page.
+- That a hand-back is accepted, and that an earlier build's data opens.
+- Reading a pasted list, signing in, the coordinators' lists and figures, including whose owner to ring, and everything on the page.
 - Races, lost replies, stale screens, crashes and restarts. Each race is tried in about ten orders.
 
-A plain model in src/model.tests also checks assignments and problems on generated runs. Those mix second tries with reworded and retired errands, county limits, kiosks that are taken out or sold, call-offs, disabled testers, assignments that run out, and restarts.
+A plain model in src/model.tests also checks assignments and problems on generated runs. Those mix second tries with reworded and retired errands, county limits, hand-backs, rests, kiosks that are taken out or sold, call-offs, disabled testers, assignments that run out, and restarts.
 
 ## Stet's parts
 The page uses the starter's look, data_table, dialog, toasts, tabs, menus, MultiSelect, relative_time, avatar and icons. It leaves out extra/sortable, since a checklist has at most eight questions and their order decides nothing. It has no tooltips, since testers are on phones, and a kiosk's county is a plain select rather than a combobox, since there are only 47.

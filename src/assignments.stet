@@ -66,7 +66,8 @@ export mutation request(edit db: State, edit tx: Tx) {
   if waits.tester_waits_until(db, tx.user_id, tx.now) is some(end) {
     when = kenyan_time.format("%H:%M on %A", end)
     fail calls.invalid(
-      "You've handed back {max_hand_backs} in {hours_of_rest} hours. Come back at {when}, Kenyan time."
+      "You've handed back {max_hand_backs} assignments in {hours_of_rest} hours. "
+        + "Come back at {when}, Kenyan time."
     )
   }
 

@@ -48,6 +48,7 @@ pub spec fn must_wait(db: State, tester_id: Str, now: Moment) -> Bool {
   any a: Text, b: Text, c: Text { are_three_recent(db, tester_id, now, a, b, c) }
 }
 
+// `a`, `b` and `c` are kiosks' ids.
 pub spec fn are_three_recent(
   db: State,
   tester_id: Str,

@@ -64,6 +64,7 @@ pub fn tester_waits_until(db: State, tester_id: Str, now: Moment) -> Moment? {
   first = oldest_first.size - max_hand_backs
   end = ended_at(db, oldest_first[first]) + rest
 
+  // Their last three make them wait until then, and every other hand-back is older.
   spec (a, b, c) = (oldest_first[first], oldest_first[first + 1], oldest_first[first + 2])
   prove a != b and a != c and b != c
   prove oldest_first.has(a) and oldest_first.has(b) and oldest_first.has(c)

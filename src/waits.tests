@@ -129,7 +129,7 @@ test "a tester can't hand back kiosks until they get one that they like" with sc
     for reason in [Reason.too_far, :recognised, :impossible] { _ = hand_back_next(amina, reason) }
     expect amina.send(Server.assignments.request()) fails e
       and e.message
-        == "You've handed back 3 in 24 hours. Come back at 12:00 on Tuesday, Kenyan time."
+        == "You've handed back 3 assignments in 24 hours. Come back at 12:00 on Tuesday, Kenyan time."
   })
 }
 
