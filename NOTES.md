@@ -1,7 +1,7 @@
 # Notes
 
 ## Open questions
-None.
+1. **Is a failure "from before a fix" if its tester was sent before the fix, and reports after it?** The app can't tell when they were at the kiosk. For now a failure is dated by its report, since every report is to be weighed as before. So that one starts a new problem, which one more tester can confirm. It never counts for the follow-up.
 
 ## Rules that always hold
 Who may do what:
@@ -14,31 +14,37 @@ Who may do what:
 Assignments:
 - No tester gets the same kiosk twice. They may have shown their face, so an assignment that's handed back, called off or left to run out still counts.
 - A kiosk has only one open assignment, and so does a tester.
-- A tester gets a second try if one is waiting at a kiosk that they've never had. Otherwise they get the longest-unchecked kiosk that they've never had.
-- A kiosk that's handed back as closed or not found rests for 24 hours from then. Nobody is given it, even for a second try, and nothing ends the rest early.
+- A tester gets a second try if one is waiting at a kiosk that they've never had. Otherwise they get one with a follow-up due, and otherwise any other. Within each of those groups, they get the longest-unchecked kiosk that they've never had.
+- A kiosk that's handed back as closed or not found rests for 24 hours from then. Nobody is given it, even for a second try or a follow-up, and nothing ends the rest early.
 - Nobody makes more than three hand-backs in 24 hours. A tester who has made three, for any reasons, gets no assignment until the oldest is 24 hours old. Handing back is never refused for this.
 - Nobody is sent to a kiosk whose present owner hasn't agreed, or that has been taken out of the rotation.
 
 Reports and problems:
-- No tester sees another's report, or is told that their visit is a second try.
+- No tester sees another's report, or is told that their visit is a second try or a follow-up, or anything of a problem or its remedy.
 - Only the tester who holds an assignment reports on it, once, before its deadline. A report never changes.
 - No failed item is overlooked. It goes to a different tester on the same errand, unless it's already a confirmed problem.
-- A problem is confirmed only when two different testers fail the same checklist item on the same errand at the same kiosk.
+- A problem is confirmed only when two different testers fail the same checklist item on the same errand at the same kiosk. A failure that was reported before a fix never helps to confirm a new one.
 - A failure stops awaiting a second try in only three ways, and no tester is told of any. Another tester's failure confirms it, their pass closes it as "not repeated", and two unsettled tries close it as "not settled". A coordinator can't drop it.
 - A problem is never deleted, and never goes back a stage.
 - Someone who has been a coordinator has seen reports, so they never become a tester.
 
+Follow-ups:
+- Resolving a problem starts its follow-up. The coordinator allows a whole number of days from 0 to 30, and it's due that many times 24 hours later. Nobody can move or drop it.
+- A visit counts for each follow-up at its kiosk that was already due when it was handed out, if it has that errand and item. A second try counts too. One that was handed out earlier doesn't, however late it's reported.
+- A follow-up ends in only three ways, and each is final. On a visit that counts, a pass makes it "Fix held" and a failure "Failed follow-up". Two unsettled tries make it "Fix not checked".
+- Every report is also weighed for problems, whether or not it counts for a follow-up. So a failure after a fix starts a new problem, or joins a live one.
+
 ## Other rules
 - An assignment runs out after three days. It's called off if its kiosk is taken out, or its tester is disabled or promoted.
 - A tester goes anywhere, unless a coordinator limits them to some counties. They then get the most urgent kiosk in those.
-- A kiosk that every tester has had waits, with any second try, until a new tester is invited. Coordinators are told.
-- A resting kiosk that's in the rotation shows as "Resting", even if a second try is due. It isn't in "Next in line", but coordinators are still told if it has no new face left.
+- A kiosk that every tester has had waits, with any second try or follow-up, until a new tester is invited. Coordinators are told.
+- A resting kiosk that's in the rotation shows as "Resting", even if a second try or a follow-up is due. It isn't in "Next in line", but coordinators are still told if it has no new face left.
 - The overview names each kiosk in the rotation that has been handed back as closed or not found twice or more since its last report, or ever if it has none.
 - A tester who has to wait is shown when that ends, in place of the button, by their phone's time zone. If they ask anyway, the refusal gives it in Kenyan time. Neither shows seconds.
 - Hand-backs that were made before there were rests and waits count toward both, but an assignment that was already open goes ahead.
 - Only a report counts as a check. Kiosks that have never been checked go first, in the order that they were added.
 - A kiosk gets the errand that it has gone longest without. One that's handed back because it couldn't be done there has had its turn. A tie goes to the errand that has been handed out least.
-- An assignment keeps the wording that it was handed out with. A second try repeats that wording even if the errand has since been edited or retired, so a tester who knew of the change could guess that it's one.
+- An assignment keeps the wording that it was handed out with. A second try or a follow-up repeats the wording of the visit that first failed its item, even if the errand has since been edited or retired, so a tester who knew of the change could guess that it's one.
 - An item is known by its errand and its wording. Rewording it, even by a space, makes a new item. Its count of failures starts again, and a kiosk can have a confirmed problem under each wording.
 - If the second tester fails a different item, that gets a second try of its own, from a third tester.
 - A second try is unsettled if its tester couldn't tell on that item, or handed it back because the errand couldn't be done there. Each item counts its own. Other hand-backs, call-offs and run-outs don't count, and nor do tries that were made before the app counted them.
@@ -46,6 +52,12 @@ Reports and problems:
 - Once a problem is closed, a later failure of its item starts over. So two failures with a pass between them confirm nothing.
 - An answer is yes, no or "couldn't tell", which neither fails an item nor clears it. A report needs at least one yes or no, and a note if it has a no.
 - A confirmed problem stays until a coordinator resolves it and says what was done. Further failures are added to it, and a pass doesn't clear it.
+- The form for resolving has 7 days filled in. Until a follow-up is due, its kiosk keeps its ordinary place and errand. Then a kiosk that would be "In line" reads "Follow-up due". The follow-up waits while the kiosk is out of the rotation, and passes to a new owner.
+- At one kiosk, a second try's errand goes before a follow-up's. Of several follow-ups that are due, the one that fell due first is sent.
+- A follow-up's unsettled tries are the same two kinds as a second try's, counted afresh. They're shown with the problem only if they make it "Fix not checked".
+- "Awaiting follow-up" has its own tab, with the last to be resolved first. The three results are under "Resolved".
+- A problem that was resolved before there were follow-ups stays "Resolved", and gets none.
+- A confirmed problem is marked "Came back" if its item was resolved at that kiosk before, whatever became of that follow-up, and even under an earlier build. It shows the earlier remedies, oldest first, and keeps the mark once it's resolved. Until then the overview names its kiosk, even one that's out of the rotation.
 - A kiosk's problems pass to its new owner, so one failure under each owner confirms a problem.
 - Until an invitation is accepted, an admin can send it again with another role. Even a coordinator's can be sent again as a tester's.
 - Any change to a kiosk's owner, even to the spelling, takes it out of the rotation until a coordinator puts it back and says that they agree.
