@@ -13,3 +13,7 @@ pub const max_hand_backs = 3
 
 // How far back an errand's failures are counted.
 pub const days_in_tally = 30
+
+// How long a coordinator may allow for a fix, before a tester is sent to see that it held.
+pub const max_days_to_fix = 30
+pub const usual_days_to_fix = 7

@@ -78,6 +78,7 @@ fn try_other_writes(outsider: TestClient, id: Str, tester_id: Str) {
         Server.problems.resolve(
           Seen.of(ProblemRef { kiosk_id: id, first_tester: tester_id, place: 0, witness_count: 1 }),
           "Retrained",
+          7,
         )
       ),
     ]

@@ -253,11 +253,11 @@ fn Run.take_office_step(edit self, step: OfficeStep) {
   match step {
     :resolve_all => {
       for listed in @office.send(Server.problems.list(:confirmed, 1)).problems {
-        @office.send(Server.problems.resolve(Seen.of(listed.reference), "Retrained"))
+        @office.send(Server.problems.resolve(Seen.of(listed.reference), "Retrained", 30))
       }
 
       for edit issue in @model.issues {
-        if issue.stage is :confirmed { issue.stage = :resolved }
+        if issue.stage is :confirmed { issue.stage = :follow_up }
       }
     }
     :reword(chore, wording) => {
@@ -427,6 +427,6 @@ test "a second try outlasts everything that can get in its way" with scenarios {
     }))
 
     [issue] = model.issues else panic("not just one")
-    expect issue.stage is :resolved and issue.witnesses == ["amina", "esther"]
+    expect issue.stage is :follow_up and issue.witnesses == ["amina", "esther"]
   })
 }

@@ -24,6 +24,7 @@ pub data Overview {
   kiosk_counts: List<Int>,  // one for each Freshness, in order
   suspected_problems: Int,
   confirmed_problems: Int,
+  awaited_follow_ups: Int,
   next_in_line: List<ListedKiosk>,
   out_of_faces: List<ListedKiosk>,  // They're in line, but there's nobody left to send.
   often_shut: List<ListedKiosk>,    // closed or not found twice or more since their last report
@@ -51,6 +52,7 @@ export query get(staff: Staff, now: Now) -> Overview {
     kiosk_counts: Freshness.all.map(band => ages.count(age => age == band)),
     suspected_problems: access.count_problems(db, staff, :suspected),
     confirmed_problems: access.count_problems(db, staff, :confirmed),
+    awaited_follow_ups: access.count_problems(db, staff, :follow_up),
     next_in_line,
     out_of_faces: line.filter(it => it.new_faces == 0),
     often_shut,

@@ -17,7 +17,7 @@ test "a new overview says what's still to be set up" with scenarios, test_tabs {
     _ = add_errand(office, "Fee")
     tab = office.open_tab("/")
     expect tab.texts(css(".steps .done a")) == ["Write an errand with a short checklist"]
-    expect tab.texts(css(".stats dd")) == ["0", "0", "0", "0"]
+    expect tab.texts(css(".stats dd")) == ["0", "0", "0", "0", "0"]
   })
 }
 
@@ -32,7 +32,7 @@ test "the overview adds up" with scenarios, test_tabs {
     _ = assign(amina)
 
     tab = office.open_tab("/")
-    expect tab.texts(css(".stats dd")) == ["2", "3", "1", "6"]
+    expect tab.texts(css(".stats dd")) == ["2", "3", "0", "1", "6"]
     expect tab.texts(css(".legend li"))
       == ["In the last 7 days: 3", "7 to 30 days ago: 1", "Over 30 days ago: 0", "Never: 2"]
     expect tab.count(css(".bar > div")) == 3

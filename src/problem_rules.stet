@@ -8,7 +8,7 @@ import ./rows/report { Answer, Verdict }
 import ./rows/visit { VisitKey }
 import ./state { State }
 
-fn problem_in(row: Private<Problem>?) -> Problem? {
+pub fn problem_in(row: Private<Problem>?) -> Problem? {
   stored = try row
   copy try stored.read(private_rows.read_as(coordinators))
 }

@@ -1,5 +1,5 @@
 // These tests break each rule about problems on purpose, and try the fair change beside it.
-import ./rows/problem { Finding, Resolution }
+import ./rows/problem { Finding, FollowUp, Resolution }
 import ./rows/visit { Status, Visit }
 import ./samples { script_titled }
 import ./state { broken_by, broken_from, force_report, sample_state, visit_that_is }
@@ -17,7 +17,9 @@ pub fn fee_problem(finding: Finding, later_testers: List<Text> = []) -> Problem 
 }
 
 fn resolved_by(coordinator_id: Str, finding: Finding = :confirmed("chebet")) -> Problem {
-  Problem { ..fee_problem(finding), resolution: Resolution { coordinator_id, remedy: "Retrained" } }
+  follow_up = FollowUp { resolved_at: Moment.epoch(), due: Moment.epoch() }
+  resolution = Resolution { coordinator_id, remedy: "Retrained", follow_up }
+  Problem { ..fee_problem(finding), resolution }
 }
 
 fn tried_by(unsettled_testers: List<Text>, finding: Finding = :suspected) -> Problem {
@@ -63,7 +65,7 @@ fn broken_by_verdict(
 }
 
 // The same for a change that comes with no report.
-fn broken_by_edit(user_id: Str, was: Problem, next: Problem) -> Text? {
+pub fn broken_by_edit(user_id: Str, was: Problem, next: Problem) -> Text? {
   broken_from(state_with(was), user_id, db => force_problem(edit db, next))
 }
 

@@ -4,7 +4,9 @@ import server/backend { Staff, Tx, User }
 import server/private_rows { Private }
 import ./access
 import ./account
-import ./rows/problem { coordinators, Problem, ProblemKey, Remedy, Resolution, Stage }
+import ./rows/problem {
+  coordinators, DaysToFix, FollowUp, Problem, ProblemKey, Remedy, Resolution, Stage,
+}
 import ./rows/report { Verdict }
 import ./state { State }
 
@@ -14,7 +16,9 @@ pub data ProblemRef { kiosk_id: Text, first_tester: Text, place: Int, witness_co
 // `verdict` is none if they handed the errand back, because it couldn't be done there.
 pub data Witness { tester: Text, verdict: Verdict?, note: Text, sent_at: Moment }
 
-pub data Fix { coordinator: Text, remedy: Text }
+pub data ListedFollowUp { due: Moment }
+
+pub data Fix { coordinator: Text, remedy: Text, resolved_at: Moment, follow_up: ListedFollowUp? }
 
 pub data ListedProblem {
   id: Text,
@@ -63,10 +67,11 @@ export mutation resolve(
   edit tx: Tx,
   seen: Seen<ProblemRef>,
   remedy: Remedy,
+  days: DaysToFix,
 ) {
   key: ProblemKey = (seen.value.kiosk_id, seen.value.first_tester, seen.value.place)
   saved = access.problem_at(db, staff, key)
-  if saved.stage() is :resolved { fail calls.invalid("That has already been resolved.") }
+  if saved.resolution is not none { fail calls.invalid("That has already been resolved.") }
   if saved.stage() is not :confirmed {
     fail calls.invalid("Only a confirmed problem can be resolved.")
   }
@@ -76,7 +81,8 @@ export mutation resolve(
     message: "Another tester has just failed this item. Read their report first.",
   )
 
-  resolution = Resolution { coordinator_id: tx.user_id, remedy }
+  follow_up = FollowUp { resolved_at: tx.now, due: tx.now + 24h * days }
+  resolution = Resolution { coordinator_id: tx.user_id, remedy, follow_up }
   db.problems.put(key, Private(coordinators, Problem { ..saved, resolution, changed_at: tx.now }))
 }
 
@@ -96,6 +102,8 @@ fn listed(db: State, staff: Staff, key: ProblemKey) -> ListedProblem {
     fix: saved.resolution.map(it => Fix {
       coordinator: account.name_of(db, it.coordinator_id),
       remedy: it.remedy,
+      resolved_at: it.follow_up?.resolved_at else saved.changed_at,
+      follow_up: it.follow_up.map(planned => ListedFollowUp { due: planned.due }),
     }),
   }
 }

@@ -10,7 +10,7 @@ fn questions_at(office: TestClient, stage: Stage) -> List<Text> {
 
 fn resolving_newest(office: TestClient, stage: Stage) -> calls.ExportCall<()> {
   newest = office.send(Server.problems.list(stage, 1)).problems[0].reference
-  Server.problems.resolve(Seen.of(newest), "Retrained the agent.")
+  Server.problems.resolve(Seen.of(newest), "Retrained the agent.", 7)
 }
 
 test "two failures confirm nothing if they're of different items, or at different kiosks"
@@ -91,6 +91,7 @@ test "a coordinator watches a problem get confirmed, and resolves it" with scena
     expect tab.texts(css("[role=tab]")) == [
       "Confirmed (1)",
       "Awaiting second try (0)",
+      "Awaiting follow-up (0)",
       "Not settled (0)",
       "Not repeated (1)",
       "Resolved (0)",
@@ -100,11 +101,44 @@ test "a coordinator watches a problem get confirmed, and resolves it" with scena
     tab.type("What was done?", "Retrained the agent.")
     tab.click("Mark as resolved")
 
-    tab.click("Resolved (1)")
+    tab.click("Awaiting follow-up (1)")
     expect tab.texts(css(".fix")) == ["Admin, 1 Mar 2027: Retrained the agent."]
+    expect tab.texts(css(".follow-up li")) == ["Follow-up due 8 Mar, 9:00"]
     tab.click("Not repeated (1)")
     expect tab.texts(css(".problem h3")) == ["Poster up?"]
     expect tab.texts(css(".witnesses b")) == ["amina said no", "brian said yes"]
+  })
+}
+
+test "the days for a fix are a whole number from 0 to 30" with scenarios, test_tabs {
+  play(() => {
+    office = office_with(["A"])
+    for name in ["amina", "brian"] { _ = visit_next(tester(name), [:no, :yes]) }
+    sending = office.new_call(resolving_newest(office, :confirmed))
+    with_days = sending.body.replace(`"days":7`, "DAYS")
+    for days in [`"days":-1`, `"days":31`, `"days":1.5`, `"days":null`, `"days":""`] {
+      expect office.post(sending.path, with_days.replace("DAYS", days)).status() == 400
+    }
+
+    expect office.post(sending.path, with_days.replace(",DAYS", "")).status() == 400
+
+    tab = office.open_tab("/problems")
+    tab.click("Resolve “Right fee?” at A")
+    expect tab.value("Days allowed for the fix") == "7"
+    tab.type("What was done?", "Retrained")
+    for days in ["-1", "31", "1.5", ""] {
+      tab.type("Days allowed for the fix", days)
+      tab.click("Mark as resolved")
+      expect questions_at(office, :confirmed) == ["Right fee?"]
+    }
+
+    tab.type("Days allowed for the fix", "30")
+    tab.click("Mark as resolved")
+    tab.click("Overview")
+    expect tab.texts(css(".stats dd")) == ["0", "0", "1", "0", "1"]
+    tab.click(css(".stats a[href*=follow_up]"))
+    expect tab.texts(css(".problem .badge")) == ["Awaiting follow-up"]
+    expect tab.texts(css(".follow-up li")) == ["Follow-up due 31 Mar, 9:00"]
   })
 }
 

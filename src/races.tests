@@ -57,13 +57,13 @@ test "a failure that races with a remedy is never resolved unread" with scenario
     simulate(only: [], () => {
       sent = [
         chebet.new_call(Server.reports.send(id, [:no, :yes], "Too dear")),
-        office.new_call(Server.problems.resolve(seen, "Retrained")),
+        office.new_call(Server.problems.resolve(seen, "Retrained", 7)),
       ]
       replies = tasks.map_index(2, i => sent[i].send())
       found = office.send(Server.problems.at_kiosk(id)).map(it => (it.stage, it.witnesses.size))
       expect replies[0].status() == 200
       if replies[1].status() == 200 {
-        expect found == [(:suspected, 1), (:resolved, 2)]
+        expect found == [(:suspected, 1), (:follow_up, 2)]
       } else {
         expect replies[1].contains("Read their report first") and found == [(:confirmed, 3)]
       }

@@ -83,7 +83,7 @@ test "a second try gives up after two unsettled tries, of either kind" with scen
     expect findings(office) == ["Right fee? Not settled: amina, brian, chebet"]
 
     seen = Seen.of(office.send(Server.problems.list(:not_settled, 1)).problems[0].reference)
-    expect office.send(Server.problems.resolve(seen, "Retrained")) fails e
+    expect office.send(Server.problems.resolve(seen, "Retrained", 7)) fails e
       and e.message.starts_with("Only a confirmed")
 
     given = assign(tester("daudi"))

@@ -6,6 +6,7 @@ import server/saved_state
 import server/store
 import ../share/counties { County }
 import ./errand_rules
+import ./follow_up_rules
 import ./kiosk_rules
 import ./problem_rules
 import ./report_rules
@@ -227,6 +228,12 @@ pub State is saved_state.Stored {
       problem_rules.each_unsettled_try_counts(before, after),
     )
     proved require kept_tries
+
+    kept_followed = tx.keeps_rule(
+      "resolving a problem starts a follow-up, which is due within 30 days",
+      follow_up_rules.each_fix_gets_one(before, after, tx),
+    )
+    proved require kept_followed
 
     kept_dates = tx.keeps_rule(
       "a hand-back is saved with the time that it was made",

@@ -15,7 +15,7 @@ details() { printf '{"name":"%s","agent_number":"%s","county":"lamu","directions
 update() { call kiosks/update "{\"id\":\"$1\",\"change\":{\"was\":$2,\"now\":$3}}"; }
 
 call account/sign_in '{"email":"admin@example.com","password":"a-long-password"}' >/dev/null
-expect "$(call problems/list '{"stage":"suspected","wanted_page":1}')" '"counts":[0,1,0,0,0]'
+expect "$(call problems/list '{"stage":"suspected","wanted_page":1}')" '"counts":[0,1,0,0,0,0]'
 
 # Each of the pair can be edited and taken out, but can't be given the other's number.
 try_kiosk() {

@@ -33,6 +33,10 @@ view OverviewScreen() at "/overview" in Shell {
       <dt>"Awaiting second try"</dt>
       <dd><a href="/problems?stage=suspected">"{@figures.suspected_problems}"</a></dd>
     </div>
+    <div>
+      <dt>"Awaiting follow-up"</dt>
+      <dd><a href="/problems?stage=follow_up">"{@figures.awaited_follow_ups}"</a></dd>
+    </div>
     <div><dt>"Open assignments"</dt><dd>"{@open.size}"</dd></div>
     <div>
       <dt>"Kiosks in rotation"</dt><dd><a href="/kiosks">{@kiosk_count.with_commas()}</a></dd>

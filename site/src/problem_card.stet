@@ -4,13 +4,15 @@ import icons { Icon }
 import locale
 import widgets/dialog
 import widgets/toasts
-import ../../src/problems { ListedProblem, Witness }
+import ../../share/limits { max_days_to_fix, usual_days_to_fix }
+import ../../src/problems { ListedFollowUp, ListedProblem, Witness }
 import ../../src/rows/problem { Stage }
 import ../../src/rows/report { Verdict }
 
 table tone(stage: Stage) -> Literal {
   :confirmed    => "danger"
   :suspected    => "warning"
+  :follow_up    => "primary"
   :not_settled  => "muted"
   :not_repeated => "muted"
   :resolved     => "success"
@@ -35,11 +37,18 @@ pub view ProblemCard(listed: ListedProblem) {
     </ol>
     if listed.fix is some(fix) {
       <p class="fix typed">
-        <b>"{fix.coordinator}, {locale.moment_date(listed.changed_at)}: "</b>{fix.remedy}
+        <b>"{fix.coordinator}, {locale.moment_date(fix.resolved_at)}: "</b>{fix.remedy}
       </p>
+      if fix.follow_up is some(follow_up) { <FollowUpVisits follow_up={follow_up}/> }
     }
     if listed.stage is :confirmed { <ResolveButton listed={listed}/> }
   </article>
+}
+
+view FollowUpVisits(follow_up: ListedFollowUp) {
+  <ol class="witnesses follow-up" aria-label="Follow-up">
+    <li class="awaited">"Follow-up due {locale.date_time(follow_up.due, :month_and_day)}"</li>
+  </ol>
 }
 
 table what_they_found(verdict: Verdict?) -> Str {
@@ -80,7 +89,7 @@ view ResolveButton(listed: ListedProblem) {
       <form
         on.submit={
           await Server.problems.resolve(@decision.seen, form)
-          toasts.show("The problem is resolved.", kind: :success)
+          toasts.show("The fix is saved, and awaits its follow-up.", kind: :success)
         }
       >
         <h2>"Resolve at {listed.kiosk}"</h2>
@@ -89,6 +98,15 @@ view ResolveButton(listed: ListedProblem) {
         </p>
         <div>
           <label>"What was done?" <textarea name="remedy" required autofocus></textarea></label>
+        </div>
+        <div>
+          <label>
+            "Days allowed for the fix"
+            <input name="days" inputmode="numeric" value="{usual_days_to_fix}" required/>
+          </label>
+          <small class="muted">
+            "From 0 to {max_days_to_fix}. Then a new tester is sent to see that it held. You can't change this later."
+          </small>
         </div>
         <footer>
           <button type="button" on.click={@is_asking = false}>"Cancel"</button>

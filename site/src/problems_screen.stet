@@ -9,9 +9,10 @@ import ./problem_card { ProblemCard }
 table when_empty(stage: Stage) -> Str {
   :confirmed    => "No confirmed problem is waiting for you."
   :suspected    => "Nothing is waiting for a second try."
+  :follow_up    => "No fix is waiting for a follow-up."
   :not_settled  => "If two second tries can't tell, or can't be done, the failure is listed here."
   :not_repeated => "If a second tester passes what the first one failed, it's listed here."
-  :resolved     => "No problem has been resolved yet."
+  :resolved     => "Once a fix has been followed up, it's listed here."
 }
 
 view ProblemsScreen(edit stage: Stage = :confirmed, edit page: Int = 1) at "/problems" in Shell {

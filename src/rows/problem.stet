@@ -1,6 +1,7 @@
 // A checklist item that has failed at a kiosk, as it's saved.
 import server/private_rows { Private }
 import server/store
+import /share/limits { max_days_to_fix }
 
 // The kiosk's id, the id of the tester who failed it first, and its place in their checklist.
 pub type ProblemKey = (Text, Text, Int)
@@ -18,7 +19,16 @@ pub type Finding =
 pub type Remedy = Text
   where not it.is_blank() and it.char_count() <= 500, "Say what was done, in up to 500 characters."
 
-pub data Resolution { coordinator_id: Text, remedy: Remedy }
+pub type DaysToFix = Int where 0 <= it <= max_days_to_fix, "Enter a whole number from 0 to 30."
+
+// A new face's visit, to see that a fix held.
+pub data FollowUp { resolved_at: Moment, due: Moment }
+
+pub data Resolution {
+  coordinator_id: Text,
+  remedy: Remedy,
+  follow_up: FollowUp? = none,  // none if it was resolved before there were follow-ups
+}
 
 pub data Problem {
   errand_id: Text,
@@ -34,6 +44,7 @@ pub data Problem {
 pub table Stage | label: Str {
   confirmed     | "Confirmed"
   suspected     | "Awaiting second try"
+  follow_up     | "Awaiting follow-up"
   not_settled   | "Not settled"
   not_repeated  | "Not repeated"
   resolved      | "Resolved"
@@ -44,9 +55,12 @@ pub fn Problem.stage(self) -> Stage {
     :suspected => :suspected
     :not_settled => :not_settled
     :not_repeated(_) => :not_repeated
-    :confirmed(_) => if @resolution is none { :confirmed } else { :resolved }
+    :confirmed(_) if @resolution is none => :confirmed
+    :confirmed(_) => if @follow_up() is none { :resolved } else { :follow_up }
   }
 }
+
+pub fn Problem.follow_up(self) -> FollowUp? { @resolution?.follow_up }
 
 // While a problem is live, another failure of its item adds to it, and doesn't raise a new one.
 pub fn Problem.is_live(self) -> Bool { @stage() is :suspected | :confirmed }
