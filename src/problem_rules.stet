@@ -49,7 +49,7 @@ pub fn each_has_evidence(before: State, after: State) -> Bool {
 
 // An older report doesn't count, or a pass from before the failure could close a problem, and a
 // failure from before a remedy could confirm one.
-fn has_just_said(
+pub fn has_just_said(
   before: State,
   after: State,
   key: VisitKey,
@@ -86,7 +86,7 @@ pub fn each_follows_a_report(before: State, after: State, tx: Tx) -> Bool {
 
 // Whether this visit was a try of the problem's item, and has just ended with the tester unable to
 // tell, or to do the errand.
-fn is_unsettled_try(before: State, after: State, key: VisitKey, about: Problem) -> Bool {
+pub fn is_unsettled_try(before: State, after: State, key: VisitKey, about: Problem) -> Bool {
   if after.visits.get(key) is some(tried) and tried.status is :handed_back(:impossible) {
     before.visits.get(key)?.status is some(:open)
       and tried.errand_id == about.errand_id
@@ -145,23 +145,37 @@ fn has_try_counted(before: State, after: State, visit_key: VisitKey, key: Proble
 
 // ## Stages
 
-// A problem stays about the same item. Its finding is made once, and once it's closed it's fixed.
+// A problem stays about the same item. Its finding is made once, and once it's closed all that can
+// happen is that its follow-up goes ahead.
 pub fn each_moves_forward(before: State, after: State) -> Bool {
   after.problems.all_changes(before.problems, (_, old_row, new_row) => {
     now = problem_in(new_row) else return false
     was = problem_in(old_row) else return true
-    not is_closed(was)
-      and now.errand_id == was.errand_id
+    if is_closed(was) { return is_only_followed_up(was, now) }
+    now.errand_id == was.errand_id
       and now.question == was.question
       and (was.finding is :suspected or now.finding == was.finding)
   })
 }
 
+// follow_up_rules.stet says what may become of the follow-up itself.
+fn is_only_followed_up(was: Problem, now: Problem) -> Bool {
+  was.stage() is :follow_up
+    and now == Problem { ..was, resolution: now.resolution, changed_at: now.changed_at }
+    and has_same_remedy(was, now)
+}
+
+fn has_same_remedy(was: Problem, now: Problem) -> Bool {
+  now.resolution?.coordinator_id == was.resolution?.coordinator_id
+    and now.resolution?.remedy == was.resolution?.remedy
+}
+
 pub fn only_coordinators_resolve(before: State, after: State, tx: Tx) -> Bool {
   after.problems.all_changes(before.problems, (_, old_row, new_row) => {
-    resolution = problem_in(new_row)?.resolution else return true
+    now = problem_in(new_row) else return true
+    resolution = now.resolution else return true
     was = problem_in(old_row) else return false
-    was.resolution == resolution
+    has_same_remedy(was, now)
       or (roles.is_coordinator(tx.role)
         and resolution.coordinator_id == tx.user_id
         and was.finding is :confirmed(_))

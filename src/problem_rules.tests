@@ -17,7 +17,7 @@ pub fn fee_problem(finding: Finding, later_testers: List<Text> = []) -> Problem 
 }
 
 fn resolved_by(coordinator_id: Str, finding: Finding = :confirmed("chebet")) -> Problem {
-  follow_up = FollowUp { resolved_at: Moment.epoch(), due: Moment.epoch() }
+  follow_up = FollowUp { resolved_at: Moment.epoch(), due: Moment.epoch(), already_sent: ["brian"] }
   resolution = Resolution { coordinator_id, remedy: "Retrained", follow_up }
   Problem { ..fee_problem(finding), resolution }
 }
@@ -28,7 +28,7 @@ fn tried_by(unsettled_testers: List<Text>, finding: Finding = :suspected) -> Pro
 
 fn given_up() -> Problem { tried_by(["chebet", "daudi"], :not_settled) }
 
-fn force_problem(edit db: State, saved: Problem, key: ProblemKey = first_key) {
+pub fn force_problem(edit db: State, saved: Problem, key: ProblemKey = first_key) {
   db.problems.put(key, Private(coordinators, saved))
 }
 

@@ -5,7 +5,7 @@ import server/private_rows { Private }
 import ./access
 import ./account
 import ./rows/problem {
-  coordinators, DaysToFix, FollowUp, Problem, ProblemKey, Remedy, Resolution, Stage,
+  coordinators, DaysToFix, FollowUp, Outcome, Problem, ProblemKey, Remedy, Resolution, Stage,
 }
 import ./rows/report { Verdict }
 import ./state { State }
@@ -16,7 +16,8 @@ pub data ProblemRef { kiosk_id: Text, first_tester: Text, place: Int, witness_co
 // `verdict` is none if they handed the errand back, because it couldn't be done there.
 pub data Witness { tester: Text, verdict: Verdict?, note: Text, sent_at: Moment }
 
-pub data ListedFollowUp { due: Moment }
+// `witnesses` gave the answer or made the tries that decided it.
+pub data ListedFollowUp { due: Moment, outcome: Outcome, witnesses: List<Witness> }
 
 pub data Fix { coordinator: Text, remedy: Text, resolved_at: Moment, follow_up: ListedFollowUp? }
 
@@ -81,7 +82,8 @@ export mutation resolve(
     message: "Another tester has just failed this item. Read their report first.",
   )
 
-  follow_up = FollowUp { resolved_at: tx.now, due: tx.now + 24h * days }
+  already_sent = db.visits.all_with_key(it => it.open_at_kiosk, key.0).keys().map(open => open.1)
+  follow_up = FollowUp { resolved_at: tx.now, due: tx.now + 24h * days, already_sent }
   resolution = Resolution { coordinator_id: tx.user_id, remedy, follow_up }
   db.problems.put(key, Private(coordinators, Problem { ..saved, resolution, changed_at: tx.now }))
 }
@@ -103,7 +105,11 @@ fn listed(db: State, staff: Staff, key: ProblemKey) -> ListedProblem {
       coordinator: account.name_of(db, it.coordinator_id),
       remedy: it.remedy,
       resolved_at: it.follow_up?.resolved_at else saved.changed_at,
-      follow_up: it.follow_up.map(planned => ListedFollowUp { due: planned.due }),
+      follow_up: it.follow_up.map(planned => ListedFollowUp {
+        due: planned.due,
+        outcome: planned.outcome,
+        witnesses: deciders(planned).map(id => witness(db, staff, kiosk_id, id, saved.question)),
+      }),
     }),
   }
 }
@@ -122,6 +128,14 @@ fn witness_ids(key: ProblemKey, saved: Problem) -> List<Text> {
   if saved.finding is :confirmed(second) | :not_repeated(second) { ids.push(second) }
   if saved.finding is :not_settled { ids += saved.unsettled_testers }
   ids + saved.later_testers
+}
+
+fn deciders(follow_up: FollowUp) -> List<Text> {
+  match follow_up.outcome {
+    :awaited => []
+    :held | :failed => [follow_up.tried_by.last() else panic("someone answered")]
+    :not_checked => follow_up.tried_by
+  }
 }
 
 fn witness(db: State, staff: Staff, kiosk_id: Str, tester_id: Str, question: Str) -> Witness {

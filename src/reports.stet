@@ -27,6 +27,7 @@ export mutation send(
     kiosk_id,
     tester_id: tx.user_id,
     errand_id: assigned.errand_id,
+    handed_out_at: assigned.changed_at,
     sent: filled,
   })
 }

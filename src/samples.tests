@@ -1,4 +1,5 @@
 // What the scenes set up.
+import calls { Seen }
 import server/scenarios { TestClient }
 import ../share/counties { County }
 import ./account { signed_in }
@@ -6,6 +7,7 @@ import ./assignments { Assignment }
 import ./errands
 import ./kiosks
 import ./people { invited }
+import ./problems
 import ./reports
 import ./rows/errand { ChecklistItem, Script }
 import ./rows/kiosk { KioskDetails }
@@ -69,4 +71,21 @@ pub fn hand_back_next(visitor: TestClient, reason: Reason) -> Text {
   given = assign(visitor)
   visitor.send(Server.assignments.hand_back(given.kiosk_id, reason))
   given.kiosk
+}
+
+// Like `office_with`, and T1 and T2 have each failed the fee at the first kiosk.
+pub fn overcharged_at_first_of(kiosk_names: [Str]) -> TestClient {
+  office = office_with(kiosk_names)
+  for name in ["t1", "t2"] {
+    expect visit_next(tester(name), [:no, :yes]) == kiosk_names[0]
+  }
+
+  office
+}
+
+// Resolves the confirmed problem that has this question.
+pub fn resolve(office: TestClient, question: Str, days: Int, remedy: Str = "Retrained") {
+  confirmed = office.send(Server.problems.list(:confirmed, 1)).problems
+  listed = confirmed.first_where(it => it.question == question) else panic("it isn't confirmed")
+  office.send(Server.problems.resolve(Seen.of(listed.reference), remedy, days))
 }

@@ -1,14 +1,21 @@
 // What a report does to its kiosk's problems.
 import server/private_rows { Private, Reader }
+import ./follow_ups
 import ./rows/errand { Script }
 import ./rows/problem { coordinators, Finding, Problem, ProblemKey, Problems }
 import ./rows/report { Answer, Report }
 
 // After this many, an item stops using up testers.
-const max_unsettled_tries = 2
+pub const max_unsettled_tries = 2
 
 // A report, with the visit that it's about.
-pub data Filing { kiosk_id: Text, tester_id: Text, errand_id: Text, sent: Report }
+pub data Filing {
+  kiosk_id: Text,
+  tester_id: Text,
+  errand_id: Text,
+  handed_out_at: Moment,
+  sent: Report,
+}
 
 // An errand that couldn't be done is weighed as if its tester couldn't tell on any item.
 pub fn nothing_told(script: Script, sent_at: Moment) -> Report {
@@ -23,16 +30,16 @@ pub fn weigh(edit problems: Problems, filing: Filing) fails nothing {
   claim covers(filing, filing.sent.answers, problems, private_rows.read_as(coordinators))
 
   reader = private_rows.read_as(coordinators)
-  answer_live_problems(edit problems, reader, filing)
+  answer_known_problems(edit problems, reader, filing)
   raise_new_problems(edit problems, reader, filing)
 }
 
-fn answer_live_problems(edit problems: Problems, reader: Reader, filing: Filing) {
+fn answer_known_problems(edit problems: Problems, reader: Reader, filing: Filing) {
   claim every key: ProblemKey {
     is_answered(filing, key, (old problems).row(key), problems.row(key), reader)
   }
 
-  Filing { kiosk_id, tester_id, errand_id, sent } = filing
+  Filing { kiosk_id, tester_id, errand_id, sent, .. } = filing
   keys = problems.all().under(kiosk_id).keys()
   for done, key in keys {
     invariant every other: ProblemKey {
@@ -47,6 +54,8 @@ fn answer_live_problems(edit problems: Problems, reader: Reader, filing: Filing)
     known = stored.read(reader) else continue
     if known.is_live() and known.errand_id == errand_id and key.1 != tester_id {
       problems.put(key, Private(reader.owner, answered(known, tester_id, sent)))
+    } else if known.stage() is :follow_up and follow_ups.counts_for(filing, known) {
+      problems.put(key, Private(reader.owner, follow_ups.followed_up(known, tester_id, sent)))
     }
   }
 }
@@ -77,7 +86,7 @@ fn raise_new_problems(edit problems: Problems, reader: Reader, filing: Filing) {
   claim has_only_raised(filing, old problems, problems, reader)
   claim covers(filing, filing.sent.answers, problems, reader)
 
-  Filing { kiosk_id, tester_id, errand_id, sent } = filing
+  Filing { kiosk_id, tester_id, errand_id, sent, .. } = filing
   live = live_questions(problems, reader, kiosk_id, errand_id)
   for place, answer in sent.answers {
     invariant has_only_raised(filing, old problems, problems, reader)
@@ -187,6 +196,14 @@ spec fn is_answered(
     after is some(new_row)
       and new_row.read(reader) is some(now)
       and is_next_step(filing.tester_id, filing.sent, was, now)
+  } else if before is some(old_row)
+      and old_row.read(reader) is some(was)
+      and key.0 == filing.kiosk_id
+      and was.stage() is :follow_up
+      and follow_ups.counts_for(filing, was) {
+    after is some(new_row)
+      and new_row.read(reader) is some(now)
+      and follow_ups.is_next_step(filing.tester_id, filing.sent, was, now)
   } else {
     identical(before, after)
   }

@@ -235,6 +235,36 @@ pub State is saved_state.Stored {
     )
     proved require kept_followed
 
+    kept_due = tx.keeps_rule(
+      "nobody moves or drops a follow-up",
+      follow_up_rules.none_is_moved(before, after),
+    )
+    proved require kept_due
+
+    kept_sent_at = tx.keeps_rule(
+      "an assignment is saved with the time that it was handed out",
+      follow_up_rules.each_assignment_is_dated(before, after, tx),
+    )
+    proved require kept_sent_at
+
+    kept_held = tx.keeps_rule(
+      "a fix is marked as held only by a pass, from a tester sent once its follow-up was due",
+      follow_up_rules.none_is_held_without_a_pass(before, after, tx),
+    )
+    proved require kept_held
+
+    kept_deciders = tx.keeps_rule(
+      "only a pass, a failure or two unsettled tries end a follow-up, on visits that count",
+      follow_up_rules.only_visits_that_count_decide(before, after, tx),
+    )
+    proved require kept_deciders
+
+    kept_follow_ups = tx.keeps_rule(
+      "a visit counts for each follow-up that was due when it was handed out",
+      follow_up_rules.each_visit_counts(before, after),
+    )
+    proved require kept_follow_ups
+
     kept_dates = tx.keeps_rule(
       "a hand-back is saved with the time that it was made",
       wait_rules.each_hand_back_is_dated(before, after, tx),

@@ -6,7 +6,7 @@ import widgets/dialog
 import widgets/toasts
 import ../../share/limits { max_days_to_fix, usual_days_to_fix }
 import ../../src/problems { ListedFollowUp, ListedProblem, Witness }
-import ../../src/rows/problem { Stage }
+import ../../src/rows/problem { Outcome, Stage }
 import ../../src/rows/report { Verdict }
 
 table tone(stage: Stage) -> Literal {
@@ -18,6 +18,13 @@ table tone(stage: Stage) -> Literal {
   :resolved     => "success"
 }
 
+table outcome_tone(outcome: Outcome) -> Literal {
+  :awaited     => "primary"
+  :held        => "success"
+  :failed      => "danger"
+  :not_checked => "muted"
+}
+
 pub view ProblemCard(listed: ListedProblem) {
   <article class="card stack problem">
     <header>
@@ -27,7 +34,11 @@ pub view ProblemCard(listed: ListedProblem) {
           <a href="/kiosks/{listed.reference.kiosk_id}">{listed.kiosk}</a>" · {listed.errand}"
         </small>
       </div>
-      <span class="badge {tone(listed.stage)}">{listed.stage.label}</span>
+      if listed.fix?.follow_up?.outcome is some(outcome) {
+        <span class="badge {outcome_tone(outcome)}">{outcome.label}</span>
+      } else {
+        <span class="badge {tone(listed.stage)}">{listed.stage.label}</span>
+      }
     </header>
     <ol class="witnesses">
       for i, witness in listed.witnesses key i { <Testimony witness={witness}/> }
@@ -47,7 +58,10 @@ pub view ProblemCard(listed: ListedProblem) {
 
 view FollowUpVisits(follow_up: ListedFollowUp) {
   <ol class="witnesses follow-up" aria-label="Follow-up">
-    <li class="awaited">"Follow-up due {locale.date_time(follow_up.due, :month_and_day)}"</li>
+    for i, witness in follow_up.witnesses key i { <Testimony witness={witness}/> }
+    if follow_up.outcome is :awaited {
+      <li class="awaited">"Follow-up due {locale.date_time(follow_up.due, :month_and_day)}"</li>
+    }
   </ol>
 }
 

@@ -21,8 +21,24 @@ pub type Remedy = Text
 
 pub type DaysToFix = Int where 0 <= it <= max_days_to_fix, "Enter a whole number from 0 to 30."
 
+pub table Outcome | label: Str {
+  awaited         | "Awaiting follow-up"
+  held            | "Fix held"
+  failed          | "Failed follow-up"
+  not_checked     | "Fix not checked"
+}
+
 // A new face's visit, to see that a fix held.
-pub data FollowUp { resolved_at: Moment, due: Moment }
+pub data FollowUp {
+  resolved_at: Moment,
+  due: Moment,
+  // Whoever had the kiosk when it was resolved. The times alone can't show that they were sent too
+  // early, since two changes may have the same time, and the clock may be set back.
+  already_sent: List<Text>,
+  // The testers whose visits have counted, in order. Only the last can have passed or failed it.
+  tried_by: List<Text> = [],
+  outcome: Outcome = :awaited,
+}
 
 pub data Resolution {
   coordinator_id: Text,
@@ -56,11 +72,14 @@ pub fn Problem.stage(self) -> Stage {
     :not_settled => :not_settled
     :not_repeated(_) => :not_repeated
     :confirmed(_) if @resolution is none => :confirmed
-    :confirmed(_) => if @follow_up() is none { :resolved } else { :follow_up }
+    :confirmed(_) => if @awaited_follow_up() is none { :resolved } else { :follow_up }
   }
 }
 
-pub fn Problem.follow_up(self) -> FollowUp? { @resolution?.follow_up }
+pub fn Problem.awaited_follow_up(self) -> FollowUp? {
+  planned = try @resolution?.follow_up
+  if planned.outcome is :awaited { planned } else { none }
+}
 
 // While a problem is live, another failure of its item adds to it, and doesn't raise a new one.
 pub fn Problem.is_live(self) -> Bool { @stage() is :suspected | :confirmed }

@@ -1,0 +1,56 @@
+// What a visit does to the follow-ups at its kiosk.
+import ./rows/problem { FollowUp, Problem, Resolution }
+import ./rows/report { Report }
+import ./second_tries { Filing, max_unsettled_tries }
+
+// Whether a visit to the problem's kiosk had its item, and was handed out once the follow-up was
+// due.
+pub fn counts_for(filing: Filing, known: Problem) -> Bool {
+  known.awaited_follow_up() is some(planned)
+    and planned.due <= filing.handed_out_at
+    and not planned.already_sent.has(filing.tester_id)
+    and known.errand_id == filing.errand_id
+    and filing.sent.answers.any(answer => answer.question == known.question)
+}
+
+// Returns a problem as it stands after a visit that counts for its follow-up.
+pub fn followed_up(known: Problem, tester_id: Str, sent: Report) -> Problem {
+  claim is_next_step(tester_id, sent, known, result)
+
+  resolution = known.resolution else panic("only a fix is followed up")
+  var follow_up = resolution.follow_up else panic("the visit counts for one")
+  follow_up.tried_by.push(tester_id)
+  if sent.says(known.question, :no) {
+    follow_up.outcome = :failed
+  } else if sent.says(known.question, :yes) {
+    follow_up.outcome = :held
+  } else if follow_up.tried_by.size >= max_unsettled_tries {
+    follow_up.outcome = :not_checked
+  }
+
+  changed_at = if follow_up.outcome is :awaited { known.changed_at } else { sent.sent_at }
+  Problem { ..known, resolution: Resolution { ..resolution, follow_up }, changed_at }
+}
+
+// The proofs of the rules about follow-ups rest on this.
+pub spec fn is_next_step(tester_id: Str, sent: Report, was: Problem, now: Problem) -> Bool {
+  was.resolution is some(fix)
+    and fix.follow_up is some(planned)
+    and now.resolution?.follow_up is some(next)
+    and identical(now, Problem {
+      ..was,
+      resolution: Resolution { ..fix, follow_up: next },
+      changed_at: now.changed_at,
+    })
+    and identical(next, FollowUp { ..planned, tried_by: next.tried_by, outcome: next.outcome })
+    and next.tried_by == planned.tried_by + [tester_id]
+    and if sent.says(was.question, :no) {
+      next.outcome is :failed
+    } else if sent.says(was.question, :yes) {
+      next.outcome is :held
+    } else if planned.tried_by.is_empty() {
+      next.outcome == planned.outcome
+    } else {
+      next.outcome is :not_checked
+    }
+}
