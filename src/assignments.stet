@@ -73,7 +73,7 @@ export mutation request(edit db: State, edit tx: Tx) {
 
   kiosk_id = rotation.next_kiosk(db, tx.user_id, tx.now)
     else fail calls.invalid("No kiosk that's new to you is free right now. Try again later.")
-  (errand_id, script) = rotation.next_errand(db, kiosk_id) else fail calls.invalid(
+  (errand_id, script) = rotation.next_errand(db, kiosk_id, tx.now) else fail calls.invalid(
     "There's no errand to run yet. Try again once a coordinator has written one."
   )
   due = tx.now + 24h * days_to_report

@@ -3,7 +3,7 @@ import server/backend { Staff }
 import ../share/counties { County }
 import ./access
 import ./roles
-import ./rotation
+import ./rotation { Need }
 import ./rows/kiosk { Kiosk, KioskDetails }
 import ./state { database, State }
 import ./waits
@@ -11,6 +11,7 @@ import ./waits
 pub table Progress | label: Str {
   waiting          | "In line"
   second_try       | "Second try due"
+  follow_up        | "Follow-up due"
   resting          | "Resting"
   assigned         | "Tester assigned"
   taken_out        | "Out of rotation"
@@ -53,7 +54,7 @@ pub fn of_kiosk(
       saved.is_in_rotation,
       rotation.is_assigned(db, id),
       rests_until is not none,
-      rotation.needs_second_try(db, id),
+      rotation.need_of(db, id, now),
     ),
     rests_until,
     last_checked: rotation.last_checked(db, id),
@@ -67,13 +68,14 @@ table progress_of(
   is_in_rotation: Bool,
   is_assigned: Bool,
   is_resting: Bool,
-  needs_second_try: Bool,
+  need: Need,
 ) -> Progress {
-  false | _    | _    | _    => :taken_out
-  _     | true | _    | _    => :assigned
-  _     | _    | true | _    => :resting
-  _     | _    | _    | true => :second_try
-  _     | _    | _    | _    => :waiting
+  false | _    | _    | _           => :taken_out
+  _     | true | _    | _           => :assigned
+  _     | _    | true | _           => :resting
+  _     | _    | _    | :second_try => :second_try
+  _     | _    | _    | :follow_up  => :follow_up
+  _     | _    | _    | :ordinary   => :waiting
 }
 
 fn count_new_faces(db: State, testers: Roster, kiosk_id: Str, county: County) -> Int {

@@ -10,11 +10,11 @@ const today = Moment.epoch()
 
 const confirmed = fee_problem(:confirmed("chebet"))
 
-fn fixed(follow_up: FollowUp?, remedy: Str = "Retrained") -> Problem {
+pub fn fixed(follow_up: FollowUp?, remedy: Str = "Retrained") -> Problem {
   Problem { ..confirmed, resolution: Resolution { coordinator_id: "wanjiru", remedy, follow_up } }
 }
 
-fn due_in(time: Duration, already_sent: List<Text> = ["brian"]) -> FollowUp {
+pub fn due_in(time: Duration, already_sent: List<Text> = ["brian"]) -> FollowUp {
   FollowUp { resolved_at: today, due: today + time, already_sent }
 }
 

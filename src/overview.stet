@@ -43,7 +43,7 @@ export query get(staff: Staff, now: Now) -> Overview {
   often_shut = in_rotation
     .filter(((id, _)) => (times_shut.get(id) else 0) >= 2)
     .map(((id, saved)) => coverage.of_kiosk(db, staff, testers, id, saved, now))
-  line = rotation.line(db)
+  line = rotation.line(db, now)
     .map(id => coverage.of_kiosk(db, staff, testers, id, access.kiosk_with_id(db, staff, id), now))
   var next_in_line = line.filter(it => it.new_faces > 0 and it.progress is not :resting)
   next_in_line.truncate(line_length)

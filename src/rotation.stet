@@ -2,8 +2,8 @@
 import ../share/counties { County }
 import ./errand_rules
 import ./rotation_rules {
-  awaits_second_try, goes_before, has_errand_in_use, is_eligible, is_next_for, is_suspected,
-  is_taken, reported_at,
+  awaits_second_try, goes_before, has_errand_in_use, has_follow_up_due, is_due, is_eligible,
+  is_next_for, is_suspected, is_taken, reported_at,
 }
 import ./rows/errand { Script }
 import ./rows/problem { ProblemKey }
@@ -11,13 +11,16 @@ import ./rows/visit { VisitKey }
 import ./state { State }
 import ./waits
 
-// What decides a kiosk's place in the line. `last_checked` is the time of its latest report.
-data Standing { needs_second_try: Bool, last_checked: Moment? }
+// The groups in the line, from its front.
+pub type Need = second_try | follow_up | ordinary
 
-// Second tries go first, and then the longest unchecked. A kiosk that has never been checked has
-// waited longest.
+// What decides a kiosk's place in the line. `last_checked` is the time of its latest report.
+data Standing { need: Need, last_checked: Moment? }
+
+// In each group, the longest unchecked goes first. A kiosk that has never been checked has waited
+// longest.
 spec fn is_more_urgent(one: Standing, other: Standing) -> Bool {
-  if one.needs_second_try != other.needs_second_try { return one.needs_second_try }
+  if one.need != other.need { return one.need is :second_try or other.need is :ordinary }
   match (one.last_checked, other.last_checked) {
     (_, none) => false
     (none, some(_)) => true
@@ -26,8 +29,8 @@ spec fn is_more_urgent(one: Standing, other: Standing) -> Bool {
 }
 
 // The lowest goes first.
-fn Standing.rank(self) -> (Bool, Bool, Moment) {
-  (not @needs_second_try, @last_checked is not none, @last_checked else Moment.epoch())
+fn Standing.rank(self) -> (Int, Bool, Moment) {
+  (Int(@need), @last_checked is not none, @last_checked else Moment.epoch())
 }
 
 pub fn last_checked(db: State, kiosk_id: Str) -> Moment? {
@@ -45,7 +48,7 @@ pub fn last_checked(db: State, kiosk_id: Str) -> Moment? {
   db.visits.get(try latest.first())?.changed_at
 }
 
-pub fn needs_second_try(db: State, kiosk_id: Str) -> Bool {
+fn needs_second_try(db: State, kiosk_id: Str) -> Bool {
   claim result == awaits_second_try(db, kiosk_id)
 
   spec waiting = db.problems.rows_with(it => it.suspected_at_kiosk, kiosk_id)
@@ -54,6 +57,22 @@ pub fn needs_second_try(db: State, kiosk_id: Str) -> Bool {
   }
 
   db.problems.count_by(it => it.suspected_at_kiosk, kiosk_id) > 0
+}
+
+// The problems at this kiosk whose follow-ups are due, in the order that they fell due.
+fn due_follow_ups(db: State, kiosk_id: Str, now: Moment) -> List<ProblemKey> {
+  claim every key: ProblemKey {
+    result.has(key) == (key.0 == kiosk_id and is_due(db, key, now))
+  }
+
+  db.problems.all_by(it => it.follow_up_due).under(kiosk_id).through((kiosk_id, now)).keys()
+}
+
+pub fn need_of(db: State, kiosk_id: Str, now: Moment) -> Need {
+  claim is_need_of(db, kiosk_id, now, result)
+
+  if needs_second_try(db, kiosk_id) { return :second_try }
+  if due_follow_ups(db, kiosk_id, now).is_empty() { :ordinary } else { :follow_up }
 }
 
 pub fn is_assigned(db: State, kiosk_id: Str) -> Bool {
@@ -67,13 +86,10 @@ pub fn goes_to(db: State, tester_id: Str, county: County) -> Bool {
   counties.is_empty() or counties.has(county)
 }
 
-fn standing_of(db: State, kiosk_id: Str) -> Standing {
-  claim if db.is_valid() { is_standing_of(db, kiosk_id, result) }
+fn standing_of(db: State, kiosk_id: Str, now: Moment) -> Standing {
+  claim if db.is_valid() { is_standing_of(db, kiosk_id, now, result) }
 
-  Standing {
-    needs_second_try: needs_second_try(db, kiosk_id),
-    last_checked: last_checked(db, kiosk_id),
-  }
+  Standing { need: need_of(db, kiosk_id, now), last_checked: last_checked(db, kiosk_id) }
 }
 
 fn may_get(db: State, kiosk_id: Str, tester_id: Str, now: Moment) -> Bool {
@@ -98,7 +114,8 @@ pub fn next_kiosk(db: State, tester_id: Str, now: Moment) -> Text? {
   // one.
   claim every id: Text {
     if may_get(db, id, tester_id, now) {
-      result is some(chosen) and not is_more_urgent(standing_of(db, id), standing_of(db, chosen))
+      result is some(chosen)
+        and not is_more_urgent(standing_of(db, id, now), standing_of(db, chosen, now))
     }
   }
 
@@ -109,20 +126,22 @@ pub fn next_kiosk(db: State, tester_id: Str, now: Moment) -> Text? {
   }
 
   choices = db.kiosks.all().keys().filter(id => may_get(db, id, tester_id, now))
-  chosen = try choices.min_by(id => standing_of(db, id).rank())
+  chosen = try choices.min_by(id => standing_of(db, id, now).rank())
   prove every id: Text { is_eligible(db, id, tester_id, now) == choices.has(id) }
   prove every id in choices {
-    not is_more_urgent(standing_of(db, id), standing_of(db, chosen))
+    not is_more_urgent(standing_of(db, id, now), standing_of(db, chosen, now))
   }
 
   prove every id in choices {
-    if id < chosen { is_more_urgent(standing_of(db, chosen), standing_of(db, id)) }
+    if id < chosen {
+      is_more_urgent(standing_of(db, chosen, now), standing_of(db, id, now))
+    }
   }
 
   prove every id in choices {
-    if db.is_valid() { not goes_before(db, id, chosen) }
+    if db.is_valid() { not goes_before(db, id, chosen, now) }
   } by {
-    standings_agree(db, id, standing_of(db, id), chosen, standing_of(db, chosen))
+    standings_agree(db, id, standing_of(db, id, now), chosen, standing_of(db, chosen, now), now)
   }
 
   chosen
@@ -130,19 +149,19 @@ pub fn next_kiosk(db: State, tester_id: Str, now: Moment) -> Text? {
 
 // The free kiosks, in the order that someone who had been nowhere would get them if none were
 // resting.
-pub fn line(db: State) -> List<Text> {
+pub fn line(db: State, now: Moment) -> List<Text> {
   free = db.kiosks.all()
     .to_list()
     .filter(((id, saved)) => saved.is_in_rotation and not is_assigned(db, id))
-  free.map(((id, _)) => (standing_of(db, id).rank(), id)).sorted().map(((_, id)) => id)
+  free.map(((id, _)) => (standing_of(db, id, now).rank(), id)).sorted().map(((_, id)) => id)
 }
 
-// Returns an errand's id, and its script. A second try repeats the failed visit word for word, even
-// if its errand has since been edited or retired.
-pub fn next_errand(db: State, kiosk_id: Str) -> (Text, Script)? {
+// Returns an errand's id, and its script. A second try or a follow-up repeats the failed visit word
+// for word, even if its errand has since been edited or retired.
+pub fn next_errand(db: State, kiosk_id: Str, now: Moment) -> (Text, Script)? {
   claim if has_errand_in_use(db) { result is not none }
   claim if result is some((errand_id, script)) {
-    errand_rules.may_hand_out(db, kiosk_id, errand_id, script)
+    errand_rules.may_hand_out(db, kiosk_id, errand_id, script, now)
   }
 
   waiting = db.problems.all_with_key(it => it.suspected_at_kiosk, kiosk_id).keys()
@@ -150,7 +169,8 @@ pub fn next_errand(db: State, kiosk_id: Str) -> (Text, Script)? {
     waiting.has(key) == (key.0 == kiosk_id and is_suspected(db, key))
   }
 
-  if waiting.first() is some(key) {
+  to_repeat = waiting + due_follow_ups(db, kiosk_id, now)
+  if to_repeat.first() is some(key) {
     failed = db.visits.get((kiosk_id, key.1)) else panic("a problem comes from a visit")
     return (failed.errand_id, failed.script)
   }
@@ -186,13 +206,25 @@ spec fn is_latest_report(db: State, kiosk_id: Str, time: Moment?) -> Bool {
     }
 }
 
-spec fn is_standing_of(db: State, kiosk_id: Str, standing: Standing) -> Bool {
-  standing.needs_second_try == awaits_second_try(db, kiosk_id)
+spec fn is_need_of(db: State, kiosk_id: Str, now: Moment, need: Need) -> Bool {
+  if awaits_second_try(db, kiosk_id) { return need is :second_try }
+  if has_follow_up_due(db, kiosk_id, now) { need is :follow_up } else { need is :ordinary }
+}
+
+spec fn is_standing_of(db: State, kiosk_id: Str, now: Moment, standing: Standing) -> Bool {
+  is_need_of(db, kiosk_id, now, standing.need)
     and is_latest_report(db, kiosk_id, standing.last_checked)
 }
 
-proof fn standings_agree(db: State, id: Str, one: Standing, other_id: Str, other: Standing) {
-  require is_standing_of(db, id, one) and is_standing_of(db, other_id, other)
-  claim goes_before(db, id, other_id)
+proof fn standings_agree(
+  db: State,
+  id: Str,
+  one: Standing,
+  other_id: Str,
+  other: Standing,
+  now: Moment,
+) {
+  require is_standing_of(db, id, now, one) and is_standing_of(db, other_id, now, other)
+  claim goes_before(db, id, other_id, now)
     == (is_more_urgent(one, other) or (not is_more_urgent(other, one) and id < other_id))
 }

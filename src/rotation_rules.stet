@@ -32,6 +32,17 @@ pub spec fn awaits_second_try(db: State, kiosk_id: Str) -> Bool {
   any key: ProblemKey { key.0 == kiosk_id and is_suspected(db, key) }
 }
 
+pub spec fn is_due(db: State, key: ProblemKey, now: Moment) -> Bool {
+  db.problems.row(key) is some(stored)
+    and stored.read(private_rows.read_as(stored.owner))?.resolution?.follow_up is some(planned)
+    and planned.outcome is :awaited
+    and planned.due <= now
+}
+
+pub spec fn has_follow_up_due(db: State, kiosk_id: Str, now: Moment) -> Bool {
+  any key: ProblemKey { key.0 == kiosk_id and is_due(db, key, now) }
+}
+
 pub spec fn reported_at(db: State, key: VisitKey) -> Moment? {
   stored = try db.reports.row(key)
   stored.read(private_rows.read_as(key.1))?.sent_at
@@ -46,11 +57,16 @@ pub spec fn is_longer_unchecked(db: State, one: Str, other: Str) -> Bool {
   }
 }
 
-// Second tries go first, and then the longest unchecked. A tie goes to the lower id, which is the
-// kiosk that was added first.
-pub spec fn goes_before(db: State, one: Str, other: Str) -> Bool {
+// Second tries go first, then follow-ups that are due, and then the rest. In each group it's the
+// longest unchecked. A tie goes to the lower id, which is the kiosk that was added first.
+pub spec fn goes_before(db: State, one: Str, other: Str, now: Moment) -> Bool {
   if awaits_second_try(db, one) != awaits_second_try(db, other) {
     return awaits_second_try(db, one)
+  }
+
+  if not awaits_second_try(db, one)
+      and has_follow_up_due(db, one, now) != has_follow_up_due(db, other, now) {
+    return has_follow_up_due(db, one, now)
   }
 
   is_longer_unchecked(db, one, other) or (not is_longer_unchecked(db, other, one) and one < other)
@@ -58,7 +74,7 @@ pub spec fn goes_before(db: State, one: Str, other: Str) -> Bool {
 
 pub spec fn is_next_for(db: State, kiosk_id: Str, tester_id: Str, now: Moment) -> Bool {
   is_eligible(db, kiosk_id, tester_id, now) and every other: Text {
-    if is_eligible(db, other, tester_id, now) { not goes_before(db, other, kiosk_id) }
+    if is_eligible(db, other, tester_id, now) { not goes_before(db, other, kiosk_id, now) }
   }
 }
 

@@ -154,8 +154,8 @@ pub State is saved_state.Stored {
     }
 
     kept_errand = tx.keeps_rule(
-      "a second try repeats the failed visit, and any other assignment has a current errand",
-      errand_rules.each_has_the_right_errand(before, after),
+      "a second try or a follow-up repeats the failed visit, and any other has a current errand",
+      errand_rules.each_has_the_right_errand(before, after, tx),
     )
     proved require kept_errand
 

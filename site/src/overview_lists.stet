@@ -41,7 +41,9 @@ pub view NextInLine(line: List<ListedKiosk>) {
               "{kiosk.details.county.label} · Last checked: "<LastChecked at={kiosk.last_checked}/>
             </small>
           </div>
-          if kiosk.progress is :second_try { <ProgressBadge progress={kiosk.progress}/> }
+          if kiosk.progress is :second_try | :follow_up {
+            <ProgressBadge progress={kiosk.progress}/>
+          }
         </li>
       }
     </ol>

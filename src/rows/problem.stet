@@ -87,6 +87,7 @@ pub fn Problem.is_live(self) -> Bool { @stage() is :suspected | :confirmed }
 pub data ProblemIndexes {
   suspected_at_kiosk: store.Index<Text>,
   stage: store.Index<(Text, Moment)>,
+  follow_up_due: store.Index<(Text, Moment)>,  // a kiosk's id, and when one that's awaited is due
 }
 
 pub ProblemIndexes is store.Indexes<ProblemKey, Private<Problem>> {
@@ -94,6 +95,7 @@ pub ProblemIndexes is store.Indexes<ProblemKey, Private<Problem>> {
     saved = stored.read_for_index(@stage)
     @stage.add((saved.stage().name, saved.changed_at))
     if saved.finding is :suspected { @suspected_at_kiosk.add(key.0) }
+    if saved.awaited_follow_up() is some(planned) { @follow_up_due.add((key.0, planned.due)) }
   }
 }
 
