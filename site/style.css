@@ -92,6 +92,8 @@ dialog { text-align: start }
 .witnesses li { display: grid; gap: 0.35rem; align-content: start; margin: 0; padding: 0.75rem 1rem; border-radius: var(--radius); background: color-mix(in srgb, var(--verdict) 7%, var(--card)); overflow-wrap: anywhere }
 .witnesses svg { color: var(--verdict) }
 .witnesses .awaited { place-content: center; border: 1px dashed var(--input); color: var(--muted-foreground); text-align: center }
+.came-back { display: grid; gap: 0.5rem; overflow-wrap: anywhere }
+.came-back > * { margin: 0 }
 
 /* The overview */
 .stats a { text-decoration: none }
@@ -107,4 +109,4 @@ dialog { text-align: start }
 .legend li { margin: 0 }
 .legend li::before { content: ""; display: inline-block; width: 0.7rem; height: 0.7rem; margin-inline-end: 0.5rem; border-radius: 3px; background: var(--band) }
 .place-in-line { width: 1.5rem; color: var(--muted-foreground); font-size: 1.15rem; font-weight: 600; text-align: center }
-:is(#open-visits, #often-shut) .list { max-height: 22rem; overflow-y: auto }
+:is(#open-visits, #often-shut, #came-back) .list { max-height: 22rem; overflow-y: auto }

@@ -28,13 +28,13 @@ fn describe(listed: ListedProblem) -> Text {
 }
 
 // Each of the first kiosk's problems, with its witnesses, its label and who decided its follow-up.
-fn findings(office: TestClient) -> List<Text> {
+pub fn findings(office: TestClient) -> List<Text> {
   first = office.send(Server.kiosks.list())[0].id
   office.send(Server.problems.at_kiosk(first)).map(it => describe(it))
 }
 
 // T1 and T2 fail the fee at the first kiosk, and a coordinator resolves that as "Retrained".
-fn usual_start(kiosk_names: [Str], days: Int) -> TestClient {
+pub fn usual_start(kiosk_names: [Str], days: Int) -> TestClient {
   office = overcharged_at_first_of(kiosk_names)
   resolve(office, "Right fee?", days)
   office

@@ -1,6 +1,7 @@
 // The figures on the coordinators' first screen.
 import server/backend { Now, Staff }
 import ./access
+import ./came_back
 import ./coverage { ListedKiosk }
 import ./rotation
 import ./state { database }
@@ -19,7 +20,7 @@ fn freshness(last_checked: Moment?, now: Moment) -> Freshness {
   if now - checked <= 24h * 7 { :week } else if now - checked <= 24h * 30 { :month } else { :older }
 }
 
-// Only kiosks that are in the rotation are counted or listed, but problems are counted everywhere.
+// Only kiosks that are in the rotation are counted or listed, but problems count everywhere.
 pub data Overview {
   kiosk_counts: List<Int>,  // one for each Freshness, in order
   suspected_problems: Int,
@@ -28,6 +29,7 @@ pub data Overview {
   next_in_line: List<ListedKiosk>,
   out_of_faces: List<ListedKiosk>,  // They're in line, but there's nobody left to send.
   often_shut: List<ListedKiosk>,    // closed or not found twice or more since their last report
+  came_back: List<ListedKiosk>,     // A problem has come back there, and isn't resolved yet.
   has_errands: Bool,
   has_testers: Bool,
 }
@@ -56,6 +58,9 @@ export query get(staff: Staff, now: Now) -> Overview {
     next_in_line,
     out_of_faces: line.filter(it => it.new_faces == 0),
     often_shut,
+    came_back: came_back.kiosk_ids(db, staff).map(
+      id => coverage.of_kiosk(db, staff, testers, id, access.kiosk_with_id(db, staff, id), now)
+    ),
     has_errands: access.errands(db, staff).any(((_, saved)) => saved.is_in_use),
     has_testers: testers.any((_, ids) => ids.size > 0),
   }

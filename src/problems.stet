@@ -4,6 +4,7 @@ import server/backend { Staff, Tx, User }
 import server/private_rows { Private }
 import ./access
 import ./account
+import ./came_back
 import ./rows/problem {
   coordinators, DaysToFix, FollowUp, Outcome, Problem, ProblemKey, Remedy, Resolution, Stage,
 }
@@ -21,6 +22,9 @@ pub data ListedFollowUp { due: Moment, outcome: Outcome, witnesses: List<Witness
 
 pub data Fix { coordinator: Text, remedy: Text, resolved_at: Moment, follow_up: ListedFollowUp? }
 
+// `outcome` is none if it had no follow-up.
+pub data EarlierFix { remedy: Text, resolved_at: Moment, outcome: Outcome? }
+
 pub data ListedProblem {
   id: Text,
   reference: ProblemRef,
@@ -31,6 +35,7 @@ pub data ListedProblem {
   changed_at: Moment,
   witnesses: List<Witness>,
   fix: Fix?,
+  earlier_fixes: List<EarlierFix>,  // If there are any, it came back.
 }
 
 // `counts` has one for each Stage, in order.
@@ -49,7 +54,9 @@ export query list(staff: Staff, db: State, stage: Stage, wanted_page: Int) -> Pr
   page = wanted_page.clamp(1, page_count)
   keys = access.problem_keys(db, staff, stage, page * page_size)
   ProblemPage {
-    problems: keys[(page - 1) * page_size..].map(key => listed(db, staff, key)),
+    problems: keys[(page - 1) * page_size..].map(
+      key => listed(db, staff, key, came_back.fixed_at(db, staff, key.0))
+    ),
     counts: Stage.all.map(it => access.count_problems(db, staff, it)),
     page,
     page_count,
@@ -58,7 +65,8 @@ export query list(staff: Staff, db: State, stage: Stage, wanted_page: Int) -> Pr
 
 // Those that need attention come first.
 export query at_kiosk(staff: Staff, db: State, kiosk_id: Text) -> List<ListedProblem> {
-  found = access.problem_keys_at(db, staff, kiosk_id).map(key => listed(db, staff, key))
+  fixed = came_back.fixed_at(db, staff, kiosk_id)
+  found = access.problem_keys_at(db, staff, kiosk_id).map(key => listed(db, staff, key, fixed))
   found.sorted_by(it => (Int(it.stage), -it.changed_at.ms()))
 }
 
@@ -88,7 +96,8 @@ export mutation resolve(
   db.problems.put(key, Private(coordinators, Problem { ..saved, resolution, changed_at: tx.now }))
 }
 
-fn listed(db: State, staff: Staff, key: ProblemKey) -> ListedProblem {
+// `fixed` has the problems that have been resolved at its kiosk.
+fn listed(db: State, staff: Staff, key: ProblemKey, fixed: [Problem]) -> ListedProblem {
   (kiosk_id, first_tester, place) = key
   saved = access.problem_at(db, staff, key)
   ListedProblem {
@@ -104,13 +113,23 @@ fn listed(db: State, staff: Staff, key: ProblemKey) -> ListedProblem {
     fix: saved.resolution.map(it => Fix {
       coordinator: account.name_of(db, it.coordinator_id),
       remedy: it.remedy,
-      resolved_at: it.follow_up?.resolved_at else saved.changed_at,
+      resolved_at: saved.resolved_at(),
       follow_up: it.follow_up.map(planned => ListedFollowUp {
         due: planned.due,
         outcome: planned.outcome,
         witnesses: deciders(planned).map(id => witness(db, staff, kiosk_id, id, saved.question)),
       }),
     }),
+    earlier_fixes: came_back.repeated_by(saved, fixed).map(earlier => earlier_fix(earlier)),
+  }
+}
+
+fn earlier_fix(saved: Problem) -> EarlierFix {
+  resolution = saved.resolution else panic("it was fixed")
+  EarlierFix {
+    remedy: resolution.remedy,
+    resolved_at: saved.resolved_at(),
+    outcome: resolution.follow_up?.outcome,
   }
 }
 

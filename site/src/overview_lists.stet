@@ -1,4 +1,5 @@
-// The overview's lists of who to ring, what's next, what's under way and what has just happened.
+// The overview's lists of what came back, who to ring, what's next, what's under way and what has
+// just happened.
 import avatar { Avatar }
 import locale
 import widgets/relative_time { RelativeTime }
@@ -7,24 +8,38 @@ import ../../src/visits { ListedVisit }
 import ./kiosk_parts { LastChecked, ProgressBadge }
 import ./visit_card { CallOffButton, Outcome }
 
+pub view CameBack(kiosks: List<ListedKiosk>) {
+  <section id="came-back">
+    <hgroup>
+      <h2>"Came back"</h2>
+      <p>"A problem that was resolved at each of these has been confirmed again."</p>
+    </hgroup>
+    <KiosksAndOwners kiosks={kiosks}/>
+  </section>
+}
+
 pub view OftenShut(kiosks: List<ListedKiosk>) {
   <section id="often-shut">
     <hgroup>
       <h2>"Ring the owner"</h2>
       <p>"These were closed or couldn't be found twice or more, with no report since."</p>
     </hgroup>
-    <ul class="list">
-      for kiosk in kiosks {
-        <li>
-          <div class="two-lines">
-            <a href="/kiosks/{kiosk.id}">{kiosk.details.name}</a>
-            <small>"{kiosk.details.county.label} · Owned by {kiosk.details.owner}"</small>
-          </div>
-          <ProgressBadge progress={kiosk.progress}/>
-        </li>
-      }
-    </ul>
+    <KiosksAndOwners kiosks={kiosks}/>
   </section>
+}
+
+view KiosksAndOwners(kiosks: List<ListedKiosk>) {
+  <ul class="list">
+    for kiosk in kiosks {
+      <li>
+        <div class="two-lines">
+          <a href="/kiosks/{kiosk.id}">{kiosk.details.name}</a>
+          <small>"{kiosk.details.county.label} · Owned by {kiosk.details.owner}"</small>
+        </div>
+        <ProgressBadge progress={kiosk.progress}/>
+      </li>
+    }
+  </ul>
 }
 
 pub view NextInLine(line: List<ListedKiosk>) {

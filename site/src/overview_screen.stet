@@ -4,7 +4,7 @@ import ../../src/coverage { ListedKiosk }
 import ../../src/overview { Freshness, Overview }
 import ../../src/visits
 import ./layout { Shell }
-import ./overview_lists { LatestVisits, NextInLine, OftenShut, OpenVisits }
+import ./overview_lists { CameBack, LatestVisits, NextInLine, OftenShut, OpenVisits }
 
 view OverviewScreen() at "/overview" in Shell {
   live figures = await Server.overview.get()
@@ -42,6 +42,7 @@ view OverviewScreen() at "/overview" in Shell {
       <dt>"Kiosks in rotation"</dt><dd><a href="/kiosks">{@kiosk_count.with_commas()}</a></dd>
     </div>
   </dl>
+  if not @figures.came_back.is_empty() { <CameBack kiosks={@figures.came_back}/> }
   if not @figures.often_shut.is_empty() { <OftenShut kiosks={@figures.often_shut}/> }
   if @kiosk_count > 0 { <FreshnessBar counts={@figures.kiosk_counts}/> }
   <div class="columns halves">

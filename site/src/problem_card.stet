@@ -5,7 +5,7 @@ import locale
 import widgets/dialog
 import widgets/toasts
 import ../../share/limits { max_days_to_fix, usual_days_to_fix }
-import ../../src/problems { ListedFollowUp, ListedProblem, Witness }
+import ../../src/problems { EarlierFix, ListedFollowUp, ListedProblem, Witness }
 import ../../src/rows/problem { Outcome, Stage }
 import ../../src/rows/report { Verdict }
 
@@ -40,6 +40,7 @@ pub view ProblemCard(listed: ListedProblem) {
         <span class="badge {tone(listed.stage)}">{listed.stage.label}</span>
       }
     </header>
+    <EarlierFixes fixes={listed.earlier_fixes}/>
     <ol class="witnesses">
       for i, witness in listed.witnesses key i { <Testimony witness={witness}/> }
       if listed.stage is :suspected {
@@ -54,6 +55,26 @@ pub view ProblemCard(listed: ListedProblem) {
     }
     if listed.stage is :confirmed { <ResolveButton listed={listed}/> }
   </article>
+}
+
+// Draws nothing unless the problem came back.
+view EarlierFixes(fixes: List<EarlierFix>) {
+  if not fixes.is_empty() {
+    <div class="came-back">
+      <p class="row"><span class="badge danger">"Came back"</span>"Already tried here:"</p>
+      <ul>
+        for i, fix in fixes key i {
+          <li>
+            <span class="typed">{fix.remedy}</span>
+            <small class="muted">
+              " · {locale.moment_date(fix.resolved_at)}"
+              if fix.outcome is some(outcome) { " · {outcome.label}" }
+            </small>
+          </li>
+        }
+      </ul>
+    </div>
+  }
 }
 
 view FollowUpVisits(follow_up: ListedFollowUp) {
@@ -110,6 +131,7 @@ view ResolveButton(listed: ListedProblem) {
         <p class="muted">
           "If “{listed.question}” fails again, it takes two new testers to confirm it."
         </p>
+        <EarlierFixes fixes={listed.earlier_fixes}/>
         <div>
           <label>"What was done?" <textarea name="remedy" required autofocus></textarea></label>
         </div>

@@ -76,6 +76,13 @@ pub fn Problem.stage(self) -> Stage {
   }
 }
 
+// A problem that was resolved with no follow-up hasn't changed since.
+pub fn Problem.resolved_at(self) -> Moment {
+  require @resolution is not none
+
+  @resolution?.follow_up?.resolved_at else @changed_at
+}
+
 pub fn Problem.awaited_follow_up(self) -> FollowUp? {
   planned = try @resolution?.follow_up
   if planned.outcome is :awaited { planned } else { none }
