@@ -88,6 +88,12 @@ dialog { text-align: start }
 .answers :is(svg, b) { color: var(--verdict) }
 
 /* Problems */
+.stages { flex-wrap: wrap; row-gap: 0.25rem }
+@media (max-width: 40rem) {
+  .stages { display: grid; grid-template-columns: 1fr 1fr; gap: 0.5rem; border: 0; box-shadow: none }
+  .stages > [role=tab] { justify-content: center; min-height: 2.75rem; margin: 0; padding: 0.25rem 0.5rem; border: 1px solid var(--input); border-radius: var(--radius); box-shadow: none; white-space: normal }
+  .stages > [aria-selected=true] { border-color: var(--primary); background: var(--primary); color: var(--primary-foreground) }
+}
 .witnesses { display: grid; grid-template-columns: repeat(auto-fit, minmax(min(100%, 18rem), 1fr)); gap: 0.75rem; margin: 0; padding: 0 }
 .witnesses li { display: grid; gap: 0.35rem; align-content: start; margin: 0; padding: 0.75rem 1rem; border-radius: var(--radius); background: color-mix(in srgb, var(--verdict) 7%, var(--card)); overflow-wrap: anywhere }
 .witnesses svg { color: var(--verdict) }

@@ -142,6 +142,18 @@ test "the days for a fix are a whole number from 0 to 30" with scenarios, test_t
   })
 }
 
+test "every tab is in view, however narrow the screen" with scenarios, test_tabs {
+  play(() => {
+    tab = office_with([]).open_tab("/problems")
+    for width in [320, 390, 700, 900] {
+      tab.resize(width, 700)
+      boxes = tab.bounding_boxes(css("[role=tab]"))
+      expect boxes.size == 6 and not tab.overflows_horizontally(css("[role=tablist]"))
+      expect boxes.all(box => box.x >= 0.0 and box.x + box.width <= F64(width))
+    }
+  })
+}
+
 test "a tester who opens a coordinator's screen is told that they may not"
     with scenarios, test_tabs {
   play(() => {

@@ -27,6 +27,7 @@ view ProblemsScreen(edit stage: Stage = :confirmed, edit page: Int = 1) at "/pro
   </header>
   <tabs.Tabs
     id="stages"
+    class="stages"
     aria-label="Stages"
     items={Stage.all}
     selected={@stage}
