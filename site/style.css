@@ -99,7 +99,7 @@ dialog { text-align: start }
 .witnesses svg { color: var(--verdict) }
 .witnesses .awaited { place-content: center; border: 1px dashed var(--input); color: var(--muted-foreground); text-align: center }
 .came-back { display: grid; gap: 0.5rem; overflow-wrap: anywhere }
-.came-back > * { margin: 0 }
+.came-back > *, .problem > :is(p, .follow-up) { margin: 0 }
 
 /* The overview */
 .stats a { text-decoration: none }

@@ -5,7 +5,7 @@ import ../../src/coverage { Progress }
 table tone(progress: Progress) -> Literal {
   :waiting    => "muted"
   :second_try => "warning"
-  :follow_up  => "hue-2"
+  :follow_up  => "hue-1"
   :resting    => "hue-4"
   :assigned   => "primary"
   :taken_out  => "muted"

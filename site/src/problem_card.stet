@@ -12,14 +12,14 @@ import ../../src/rows/report { Verdict }
 table tone(stage: Stage) -> Literal {
   :confirmed    => "danger"
   :suspected    => "warning"
-  :follow_up    => "primary"
+  :follow_up    => "hue-1"
   :not_settled  => "muted"
   :not_repeated => "muted"
   :resolved     => "success"
 }
 
 table outcome_tone(outcome: Outcome) -> Literal {
-  :awaited     => "primary"
+  :awaited     => "hue-1"
   :held        => "success"
   :failed      => "danger"
   :not_checked => "muted"
@@ -78,7 +78,8 @@ view EarlierFixes(fixes: List<EarlierFix>) {
 }
 
 view FollowUpVisits(follow_up: ListedFollowUp) {
-  <ol class="witnesses follow-up" aria-label="Follow-up">
+  if follow_up.outcome is not :awaited { <p class="eyebrow">"On the follow-up"</p> }
+  <ol class="witnesses follow-up">
     for i, witness in follow_up.witnesses key i { <Testimony witness={witness}/> }
     if follow_up.outcome is :awaited {
       <li class="awaited">"Follow-up due {locale.date_time(follow_up.due, :month_and_day)}"</li>
