@@ -9,7 +9,7 @@ import ./kiosks
 import ./main { play }
 import ./overview
 import ./people { invited }
-import ./problems
+import ./problems { ListedProblem }
 import ./reports
 import ./rows/kiosk { KioskDetails }
 import ./rows/problem { Stage }
@@ -49,8 +49,11 @@ table questions_in(wording: Wording) -> List<Text> {
 // A tester who has no assignment asks for one first, so that few steps are wasted.
 type FieldStep = ask | report(fee: Verdict, is_rest_fine: Bool) | overcharged | hand_back(Reason)
 
+// A run seldom lasts longer than this.
+type Days = Int where 0 <= it <= 2
+
 type OfficeStep =
-  | resolve_all
+  | resolve_all(Days)
   | reword(Chore, Wording)
   | retire_or_bring_back(Chore)
   | limit(Who, Reach)
@@ -74,6 +77,15 @@ data Trip {
   wording: Wording,
   status: Status = :open,
   hours_left: Int = 72,
+  fixes_due: List<Int> = [],  // the numbers of those that were due there when it was handed out
+}
+
+// Fixes are numbered in the order that they were made.
+data Fix {
+  number: Int,
+  hours_left: Int,
+  label: Text = "Awaiting follow-up",
+  deciders: List<Text> = [],
 }
 
 // `trip` is the one that failed it first. `in_vain` has the testers whose tries settled nothing.
@@ -83,6 +95,8 @@ data Issue {
   stage: Stage,
   witnesses: List<Text>,
   in_vain: List<Text> = [],
+  fix: Fix? = none,
+  already_tried: List<Int> = [],  // the numbers of its item's fixes, when it was confirmed
 }
 
 fn Issue.is_about(self, trip: Trip, question: Str) -> Bool {
@@ -109,6 +123,15 @@ fn Model.doubt_at(self, place: Place) -> Issue? {
   @issues.first_where(it => it.trip.place == place and it.stage is :suspected)
 }
 
+// The one that fell due first comes first.
+fn Model.follow_ups_due_at(self, place: Place) -> List<(Fix, Trip)> {
+  @issues
+    .filter(it => it.trip.place == place and it.stage is :follow_up)
+    .filter_map(it => some((try it.fix, it.trip)))
+    .filter(((fix, _)) => fix.hours_left <= 0)
+    .sorted_by(((fix, _)) => (fix.hours_left, fix.number))
+}
+
 fn Model.held_by(self, who: Who) -> Trip? {
   @trips.first_where(it => it.who == who and it.status is :open)
 }
@@ -128,7 +151,8 @@ fn Model.next_place(self, who: Who) -> Place? {
       and not @trips.any(it => it.place == place and (it.who == who or it.status is :open))
   )
   doubted = free.filter(place => @doubt_at(place) is not none)
-  choices = if doubted.is_empty() { free } else { doubted }
+  due = free.filter(place => not @follow_ups_due_at(place).is_empty())
+  choices = if not doubted.is_empty() { doubted } else if not due.is_empty() { due } else { free }
   choices.min_by(place => @reported.find_last_where(it => it.place == place) else -1)
 }
 
@@ -136,8 +160,14 @@ fn Model.next_trip(self, who: Who) -> Trip? {
   if @held_by(who) is not none { return none }
   if @hand_backs.count(it => it.trip.who == who and it.hours_ago < 24) >= 3 { return none }
   place = try @next_place(who)
+  due = @follow_ups_due_at(place)
+  fixes_due = due.map(((fix, _)) => fix.number)
   if @doubt_at(place)?.trip is some(failed) {
-    return Trip { who, place, chore: failed.chore, wording: failed.wording }
+    return Trip { who, place, chore: failed.chore, wording: failed.wording, fixes_due }
+  }
+
+  if due.first() is some((_, failed)) {
+    return Trip { who, place, chore: failed.chore, wording: failed.wording, fixes_due }
   }
 
   chore = try Chore.all
@@ -168,12 +198,33 @@ fn Model.leave_unsettled(edit self, trip: Trip, question: Str) {
   }
 }
 
+fn Model.follow_up(edit self, trip: Trip, question: Str, verdict: Verdict) {
+  for edit issue in @issues {
+    if not issue.is_about(trip, question) or issue.stage is not :follow_up { continue }
+    if edit issue.fix is some(fix) and trip.fixes_due.has(fix.number) {
+      if verdict is :unsure {
+        issue.in_vain.push(trip.who.name)
+        if issue.in_vain.size < 2 { continue }
+        (fix.label, fix.deciders) = ("Fix not checked", issue.in_vain)
+      } else {
+        fix.label = if verdict is :yes { "Fix held" } else { "Failed follow-up" }
+        fix.deciders = [trip.who.name]
+      }
+
+      issue.stage = :resolved
+    }
+  }
+}
+
 fn Model.answer(edit self, trip: Trip, question: Str, verdict: Verdict) {
+  @follow_up(trip, question, verdict)
   if verdict is :unsure { return @leave_unsettled(trip, question) }
+  fixes = @issues.filter(it => it.is_about(trip, question)).filter_map(it => it.fix?.number)
   for edit issue in @issues {
     if not issue.is_about(trip, question) or issue.stage is not :suspected | :confirmed { continue }
     if issue.stage is :confirmed and verdict is :yes { return }
     issue.stage = if verdict is :no { :confirmed } else { :not_repeated }
+    if verdict is :no { issue.already_tried = fixes }
     issue.witnesses.push(trip.who.name)
     return
   }
@@ -226,7 +277,7 @@ fn Run.take_field_step(edit self, who: Who, step: FieldStep) {
       if reason is :closed | :not_found { @model.found_shut.push(trip.place) }
       if reason is :impossible {
         @model.tried.push(trip)
-        for question in questions_in(trip.wording) { @model.leave_unsettled(trip, question) }
+        for question in questions_in(trip.wording) { @model.answer(trip, question, :unsure) }
       }
     }
   }
@@ -251,15 +302,7 @@ fn Run.report(edit self, trip: Trip, fee: Verdict, rest: Verdict) {
 
 fn Run.take_office_step(edit self, step: OfficeStep) {
   match step {
-    :resolve_all => {
-      for listed in @office.send(Server.problems.list(:confirmed, 1)).problems {
-        @office.send(Server.problems.resolve(Seen.of(listed.reference), "Retrained", 30))
-      }
-
-      for edit issue in @model.issues {
-        if issue.stage is :confirmed { issue.stage = :follow_up }
-      }
-    }
+    :resolve_all(days) => @resolve_all(days)
     :reword(chore, wording) => {
       id = @errand_ids[Int(chore)]
       change = Edit.of(
@@ -301,6 +344,23 @@ fn Run.take_office_step(edit self, step: OfficeStep) {
   }
 }
 
+// Each remedy is its fix's number.
+fn Run.resolve_all(edit self, days: Days) {
+  var number = @model.issues.count(it => it.fix is not none)
+  confirmed = @office.send(Server.problems.list(:confirmed, 1)).problems
+  for edit issue in @model.issues {
+    if issue.stage is not :confirmed { continue }
+    listed = confirmed.first_where(it => describe_listed(it) == describe_issue(issue))
+      else panic("it isn't listed")
+    @office.send(Server.problems.resolve(Seen.of(listed.reference), "{number}", days))
+    issue.stage = :follow_up
+    issue.fix = Fix { number, hours_left: 24 * days }
+    issue.in_vain = []
+    number += 1
+    wait(1s)
+  }
+}
+
 fn Run.limit(edit self, who: Who, reach: Reach) {
   everyone = @office.send(Server.people.list())
   person = everyone.first_where(it => it.name == who.name) else panic("not listed")
@@ -333,6 +393,10 @@ fn Run.sell(edit self, place: Place) {
 fn Run.wait_hours(edit self, hours: Int) {
   wait(1h * hours)
   for edit trip in @model.trips { trip.hours_left -= hours }
+  for edit issue in @model.issues {
+    if edit issue.fix is some(fix) { fix.hours_left -= hours }
+  }
+
   for edit past in @model.hand_backs { past.hours_ago += hours }
   @model.end_trips(:ran_out, it => it.hours_left <= 0)
 
@@ -354,19 +418,12 @@ fn Run.expect_same_visits(self) {
 
 fn Run.expect_same_problems(self) {
   listed = Stage.all.flat_map(stage => @office.send(Server.problems.list(stage, 1)).problems)
-  found = listed.map(
-    it => describe(
-      it.kiosk,
-      it.errand,
-      it.question,
-      it.stage,
-      it.witnesses.map(witness => witness.tester),
-    )
-  )
-  expected = @model.issues.map(
-    it => describe(it.trip.place.name, it.trip.chore.name, it.question, it.stage, it.witnesses)
-  )
-  expect found.sorted() == expected.sorted()
+  expect listed.map(it => describe_listed(it)).sorted()
+    == @model.issues.map(it => describe_issue(it)).sorted()
+
+  back = @model.issues.filter(it => it.stage is :confirmed and not it.already_tried.is_empty())
+  expect @office.send(Server.overview.get()).came_back.map(it => Text(it.details.name)).sorted()
+    == Place.all.filter(place => back.any(it => it.trip.place == place)).map(it => Text(it.name))
 }
 
 fn Run.expect_same_shut_kiosks(self) {
@@ -380,8 +437,25 @@ fn Run.expect_same_shut_kiosks(self) {
     == often.map(place => Text(place.name))
 }
 
-fn describe(kiosk: Str, errand: Str, question: Str, stage: Stage, witnesses: [Text]) -> Text {
-  "{kiosk}, {errand}, {question} {stage.label}: {witnesses.join(", ")}"
+fn describe_listed(listed: ListedProblem) -> List<Text> {
+  follow_up = listed.fix?.follow_up
+  [
+    "{listed.kiosk}, {listed.errand}, {listed.question} {listed.stage.label}",
+    listed.witnesses.map(it => it.tester).join(", "),
+    follow_up?.outcome.label else "",
+    follow_up?.witnesses.map(it => it.tester).join(", ") else "",
+    listed.earlier_fixes.map(it => it.remedy).join(", "),
+  ]
+}
+
+fn describe_issue(issue: Issue) -> List<Text> {
+  [
+    "{issue.trip.place.name}, {issue.trip.chore.name}, {issue.question} {issue.stage.label}",
+    issue.witnesses.join(", "),
+    issue.fix?.label else "",
+    issue.fix?.deciders.join(", ") else "",
+    issue.already_tried.map(number => "{number}").join(", "),
+  ]
 }
 
 // Returns the model as it ends up.
@@ -404,6 +478,18 @@ test "assignments and problems agree with a plain model" (rounds: Rounds) with s
   play(() => _ = compare(rounds))
 }
 
+// Few generated runs get as far as a fix while there are new faces left, so these start with one.
+test "follow-ups agree with the model" (days: Days, rounds: Rounds) with scenarios {
+  set_time_limit(5m)
+  failing_both: FieldStep = :report(:no, false)
+  opening: List<Round> = [
+    Round { who: :amina, in_the_field: failing_both, in_the_office: none },
+    Round { who: :brian, in_the_field: failing_both, in_the_office: :resolve_all(days) },
+  ]
+
+  play(() => _ = compare(opening + rounds))
+}
+
 test "a second try outlasts everything that can get in its way" with scenarios {
   steps: [(Who, FieldStep, OfficeStep)] = [
     (:amina, :overcharged, :reword(:fee, :swapped)),
@@ -416,7 +502,7 @@ test "a second try outlasts everything that can get in its way" with scenarios {
     (:amina, :ask, :take_out_or_put_back(:baraka)),
     (:esther, :hand_back(:closed), :restart),
     (:esther, :ask, :limit(:esther, :capital)),
-    (:esther, :overcharged, :resolve_all),
+    (:esther, :overcharged, :resolve_all(0)),
   ]
 
   play(() => {
