@@ -490,6 +490,10 @@ test "follow-ups agree with the model" (days: Days, rounds: Rounds) with scenari
   play(() => _ = compare(opening + rounds))
 }
 
+fn rounds_of(steps: [(Who, FieldStep, OfficeStep)]) -> List<Round> {
+  steps.map(((who, in_the_field, step)) => Round { who, in_the_field, in_the_office: step })
+}
+
 test "a second try outlasts everything that can get in its way" with scenarios {
   steps: [(Who, FieldStep, OfficeStep)] = [
     (:amina, :overcharged, :reword(:fee, :swapped)),
@@ -506,13 +510,31 @@ test "a second try outlasts everything that can get in its way" with scenarios {
   ]
 
   play(() => {
-    model = compare(steps.map(((who, in_the_field, step)) => Round {
-      who,
-      in_the_field,
-      in_the_office: step,
-    }))
-
+    model = compare(rounds_of(steps))
     [issue] = model.issues else panic("not just one")
     expect issue.stage is :follow_up and issue.witnesses == ["amina", "esther"]
+  })
+}
+
+// Chebet is sent before the follow-up is due, and finishes after it.
+test "an early visit leaves a follow-up for the next testers, whatever it finds" with scenarios {
+  (early, next): (FieldStep, FieldStep) = (
+    each(:report(:yes, true), :overcharged, :hand_back(:impossible)),
+    each(:report(:yes, true), :overcharged, :report(:unsure, true)),
+  )
+  steps: [(Who, FieldStep, OfficeStep)] = [
+    (:amina, :overcharged, :take_out_or_put_back(:neema)),
+    (:brian, :overcharged, :resolve_all(1)),
+    (:amina, :ask, :limit(:chebet, :capital)),
+    (:amina, :ask, :retire_or_bring_back(:deposit)),
+    (:chebet, :ask, :wait_37_hours),
+    (:chebet, early, :reword(:fee, :swapped)),
+    (:daudi, next, :resolve_all(0)),
+    (:esther, next, :restart),
+  ]
+
+  play(() => {
+    model = compare(rounds_of(steps))
+    expect model.issues[0].stage is :resolved and model.issues[0].fix?.deciders.first() == "daudi"
   })
 }
