@@ -10,7 +10,9 @@ import ./people { id_of, invited }
 import ./problems { ProblemRef }
 import ./reports
 import ./rows/report { Verdict }
-import ./samples { add_errand, assign, kiosk_named, office_with, tester, visit_next }
+import ./samples {
+  add_errand, assign, kiosk_named, office_with, overcharged_at_first_of, tester, visit_next,
+}
 import ./visits
 
 // This fails if a user can see or change what's another's, or use what's only for staff. It finds
@@ -59,6 +61,31 @@ test "a tester can't tell what the last one reported, before or after their own 
     try_other_writes(chebet, id, amina_id)
     expect chebet.post_call(Server.reports.send(id, [:no, :yes], "A guess")).status() == 404
     if has_reported { brian.send(Server.reports.send(id, [:no, :yes], "Too dear")) }
+  })
+}
+
+// Chebet's visit is a follow-up in one world, and an ordinary one in the other. T1 raised the
+// problem.
+test "a tester can't tell that their visit is a follow-up, or what the remedy was" with scenarios {
+  set_time_limit(5m)
+  has_reported = each(false, true)
+  two_worlds.run(play, worlds => {
+    (office, (chebet, chebet_id)) = (overcharged_at_first_of(["Baraka"]), invited("chebet"))
+    t1 = signed_in("t1")
+    seen = Seen.of(office.send(Server.problems.list(:confirmed, 1)).problems[0].reference)
+    _ = worlds.secretly_either(
+      owner: office,
+      outsiders: [chebet, t1, anonymous()],
+      () => office.post_call(Server.problems.resolve(seen, "Retrained", 0)),
+      () => office.post_call(Server.problems.resolve(seen, "Warned", 30)),
+    )
+
+    id = assign(chebet).kiosk_id
+    try_other_writes(chebet, id, chebet_id)
+    try_other_writes(t1, id, chebet_id)
+    if has_reported {
+      chebet.send(Server.reports.send(id, [:no, :yes], "Too dear"))
+    }
   })
 }
 

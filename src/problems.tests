@@ -139,6 +139,9 @@ test "the days for a fix are a whole number from 0 to 30" with scenarios, test_t
     tab.click(css(".stats a[href*=follow_up]"))
     expect tab.texts(css(".problem .badge")) == ["Awaiting follow-up"]
     expect tab.texts(css(".follow-up li")) == ["Follow-up due 31 Mar, 9:00"]
+
+    // With fair days, the same request gets as far as the problem.
+    expect office.post(sending.path, sending.body).contains("already been resolved")
   })
 }
 

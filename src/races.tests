@@ -7,7 +7,7 @@ import ./main { play }
 import ./people { invited }
 import ./problems
 import ./reports
-import ./samples { assign, office_with, tester, visit_next }
+import ./samples { add_errand, assign, office_with, overcharged_at_first_of, tester, visit_next }
 import ./visits
 
 // Returns whether each was accepted. The only other fair answer is a plain refusal.
@@ -67,6 +67,44 @@ test "a failure that races with a remedy is never resolved unread" with scenario
       } else {
         expect replies[1].contains("Read their report first") and found == [(:confirmed, 3)]
       }
+    })
+  })
+}
+
+// If the fix comes first she gets Fee, as its follow-up, and otherwise she gets Float.
+test "a tester who asks just as a problem is resolved follows it up, or leaves it for the next"
+    with scenarios {
+  play(() => {
+    (office, chebet) = (overcharged_at_first_of(["Baraka"]), tester("chebet"))
+    _ = add_errand(office, "Float")
+    reference = office.send(Server.problems.list(:confirmed, 1)).problems[0].reference
+    simulate(only: [], () => {
+      expect race([
+        chebet.new_call(Server.assignments.request()),
+        office.new_call(Server.problems.resolve(Seen.of(reference), "Retrained", 0)),
+      ]) == [true, true]
+
+      is_follow_up = chebet.send(Server.assignments.current())?.script.title == "Fee"
+      chebet.send(Server.reports.send(reference.kiosk_id, [:yes, :yes], ""))
+      fix = office.send(Server.problems.at_kiosk(reference.kiosk_id))[0].fix
+      expect fix?.follow_up?.outcome == some(if is_follow_up { :held } else { :awaited })
+    })
+  })
+}
+
+test "two coordinators race to resolve a problem, and only one sets its follow-up" with scenarios {
+  play(() => {
+    (office, (clerk, _)) = (overcharged_at_first_of(["Baraka"]), invited("clerk", :coordinator))
+    seen = Seen.of(office.send(Server.problems.list(:confirmed, 1)).problems[0].reference)
+    simulate(only: [], () => {
+      accepted = race([
+        office.new_call(Server.problems.resolve(seen, "Retrained", 0)),
+        clerk.new_call(Server.problems.resolve(seen, "Warned", 30)),
+      ])
+      expect accepted[0] != accepted[1]
+      fix = office.send(Server.problems.list(:follow_up, 1)).problems[0].fix else panic("no fix")
+      (remedy, days) = if accepted[0] { ("Retrained", 0) } else { ("Warned", 30) }
+      expect fix.remedy == remedy and fix.follow_up?.due == fix.resolved_at + 24h * days
     })
   })
 }

@@ -38,7 +38,8 @@ pub fn hides_other_reports(
   before is not none and before == shown_to(user, db, now)
 }
 
-// Nor does replacing every problem, so nothing marks a visit as a second try.
+// Nor does replacing every problem, with its remedy and its follow-up. So nothing marks a visit as
+// a second try or a follow-up.
 pub fn hides_problems(edit db: State, user: User, now: Now, take others: Problems) -> Bool
     fails nothing {
   claim result
