@@ -242,3 +242,30 @@ pub fn no_failure_is_overlooked(before: State, after: State) -> Bool {
     )
   })
 }
+
+// ## Starting afresh after a fix
+
+// If an item could have two live problems, the one that wasn't resolved would carry a failure from
+// before the fix. As it is, the next is raised and confirmed by reports that come after it.
+pub fn none_is_raised_beside_another(before: State, after: State) -> Bool {
+  after.problems.all_changes(before.problems, (key, old_row, new_row) => {
+    raised = problem_in(new_row) else return true
+    old_row is not none or is_only_one(after, key, raised)
+  })
+}
+
+fn is_only_one(db: State, key: ProblemKey, raised: Problem) -> Bool {
+  claim result or any other: ProblemKey {
+    other.0 == key.0
+      and other != key
+      and is_about(db.problems.row(other), raised.errand_id, raised.question)
+  }
+
+  db.problems.all()
+    .under(key.0)
+    .keys()
+    .all(
+      other => other == key
+        or not is_about(db.problems.get(other), raised.errand_id, raised.question)
+    )
+}

@@ -200,6 +200,28 @@ test "only a tester who has failed its item is added to a problem, and none is t
   expect broken_by_edit("wanjiru", added_to, confirmed) == needs_a_report
 }
 
+test "an item has one live problem at a kiosk, so no failure outlasts its fix" {
+  rule = "an item has one live problem at a kiosk, so no failure outlasts its fix"
+  (suspected, confirmed) = (fee_problem(:suspected), fee_problem(:confirmed("chebet")))
+  expect broken_from(state_with(confirmed), "brian", db => {
+    force_report(edit db, "brian", :no)
+    force_problem(edit db, fee_problem(:confirmed("chebet"), ["brian"]))
+    force_problem(edit db, suspected, ("baraka", "brian", 0))
+  }) == rule
+
+  expect broken_by("brian", db => {
+    force_report(edit db, "brian", :no)
+    for place in 0..2 {
+      force_problem(edit db, suspected, ("baraka", "brian", place))
+    }
+  }) == rule
+
+  expect broken_from(state_with(resolved_by("wanjiru")), "brian", db => {
+    force_report(edit db, "brian", :no)
+    force_problem(edit db, suspected, ("baraka", "brian", 0))
+  }) is none
+}
+
 // ## Tries that settle nothing
 
 const needs_two_tries = "only two unsettled tries close a problem as not settled"

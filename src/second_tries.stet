@@ -28,6 +28,7 @@ pub fn nothing_told(script: Script, sent_at: Moment) -> Report {
 pub fn weigh(edit problems: Problems, filing: Filing) fails nothing {
   claim follows_from(filing, old problems, problems, private_rows.read_as(coordinators))
   claim covers(filing, filing.sent.answers, problems, private_rows.read_as(coordinators))
+  claim has_no_new_twins(old problems, problems, private_rows.read_as(coordinators))
 
   reader = private_rows.read_as(coordinators)
   answer_known_problems(edit problems, reader, filing)
@@ -85,12 +86,16 @@ fn answered(known: Problem, tester_id: Str, sent: Report) -> Problem {
 fn raise_new_problems(edit problems: Problems, reader: Reader, filing: Filing) {
   claim has_only_raised(filing, old problems, problems, reader)
   claim covers(filing, filing.sent.answers, problems, reader)
+  claim has_no_new_twins(old problems, problems, reader)
 
   Filing { kiosk_id, tester_id, errand_id, sent, .. } = filing
-  live = live_questions(problems, reader, kiosk_id, errand_id)
+  var live = live_questions(problems, reader, kiosk_id, errand_id)
   for place, answer in sent.answers {
     invariant has_only_raised(filing, old problems, problems, reader)
     invariant covers(filing, sent.answers[..place], problems, reader)
+    invariant has_no_new_twins(old problems, problems, reader)
+    invariant every question in live { has_live(problems, reader, kiosk_id, errand_id, question) }
+    invariant lists_all_live(live, problems, reader, kiosk_id, errand_id)
 
     if answer.verdict is :no and not live.has(answer.question) {
       raised = Problem {
@@ -102,12 +107,14 @@ fn raise_new_problems(edit problems: Problems, reader: Reader, filing: Filing) {
       }
 
       problems.insert((kiosk_id, tester_id, place), Private(reader.owner, raised))
+      live.push(answer.question)
     }
   }
 }
 
 fn live_questions(problems: Problems, reader: Reader, kiosk_id: Str, errand_id: Str) -> List<Text> {
   claim every question in result { has_live(problems, reader, kiosk_id, errand_id, question) }
+  claim lists_all_live(result, problems, reader, kiosk_id, errand_id)
 
   problems.all().under(kiosk_id).values().filter_map(stored => {
     known = try stored.read(reader)
@@ -155,6 +162,40 @@ spec fn has_live(
       and known.is_live()
       and known.errand_id == errand_id
       and known.question == question
+  }
+}
+
+spec fn lists_all_live(
+  questions: [Text],
+  problems: Problems,
+  reader: Reader,
+  kiosk_id: Str,
+  errand_id: Str,
+) -> Bool {
+  every key: ProblemKey {
+    if key.0 == kiosk_id
+        and problems.row(key) is some(stored)
+        and stored.read(reader) is some(known)
+        and known.is_live()
+        and known.errand_id == errand_id {
+      questions.has(known.question)
+    }
+  }
+}
+
+// No new problem has the item of another that's live at its kiosk.
+spec fn has_no_new_twins(before: Problems, after: Problems, reader: Reader) -> Bool {
+  every key: ProblemKey, other: ProblemKey {
+    if before.row(key) is none
+        and other != key
+        and other.0 == key.0
+        and after.row(key) is some(new_row)
+        and new_row.read(reader) is some(raised)
+        and after.row(other) is some(stored)
+        and stored.read(reader) is some(known)
+        and known.is_live() {
+      known.errand_id != raised.errand_id or known.question != raised.question
+    }
   }
 }
 

@@ -229,6 +229,12 @@ pub State is saved_state.Stored {
     )
     proved require kept_tries
 
+    kept_single = tx.keeps_rule(
+      "an item has one live problem at a kiosk, so no failure outlasts its fix",
+      problem_rules.none_is_raised_beside_another(before, after),
+    )
+    proved require kept_single
+
     kept_followed = tx.keeps_rule(
       "resolving a problem starts a follow-up, which is due within 30 days",
       follow_up_rules.each_fix_gets_one(before, after, tx),
