@@ -71,6 +71,8 @@ fn due_follow_ups(db: State, kiosk_id: Str, now: Moment) -> List<ProblemKey> {
 pub fn need_of(db: State, kiosk_id: Str, now: Moment) -> Need {
   claim is_need_of(db, kiosk_id, now, result)
 
+  // This is asked of every kiosk, and one count is enough for most.
+  if db.problems.count_by(it => it.waiting_at_kiosk, kiosk_id) == 0 { return :ordinary }
   if needs_second_try(db, kiosk_id) { return :second_try }
   if due_follow_ups(db, kiosk_id, now).is_empty() { :ordinary } else { :follow_up }
 }
