@@ -57,6 +57,9 @@ export mutation request(edit db: State, edit tx: Tx) {
   }
 
   claim if succeeds { rotation_rules.has_assignment(db, (old tx).user_id) }
+  claim if wait_rules.all_keep_to_three(old db, (old tx).now) {
+    wait_rules.all_keep_to_three(db, (old tx).now)
+  }
 
   access.check_is_tester(tx)
   if db.visits.count_by(it => it.open_for_tester, tx.user_id) > 0 {

@@ -1,7 +1,7 @@
 // What the rule about an assignment's errand in state.stet means. It shares no code with
 // rotation.stet.
 import server/saved_state { Tx }
-import ./rotation_rules { awaits_second_try, has_follow_up_due, is_due, is_suspected }
+import ./rotation_rules { awaits_second_try, has_follow_up_due, is_due, is_due_by, is_suspected }
 import ./rows/errand { Errand, Script }
 import ./rows/problem { ProblemKey }
 import ./rows/visit { Visit }
@@ -70,5 +70,5 @@ fn due_at(db: State, kiosk_id: Str, now: Moment) -> List<ProblemKey> {
     result.has(key) == (key.0 == kiosk_id and is_due(db, key, now))
   }
 
-  db.problems.all_by(it => it.follow_up_due).under(kiosk_id).through((kiosk_id, now)).keys()
+  db.problems.all().under(kiosk_id).keys().filter(key => is_due_by(db.problems.get(key), now))
 }

@@ -25,6 +25,10 @@ fn testers_at(db: State, kiosk_id: Str) -> List<Text> {
   db.visits.all_with_key(it => it.open_at_kiosk, kiosk_id).keys().map(key => key.1)
 }
 
+pub spec fn is_due_at(db: State, key: ProblemKey, time: Moment) -> Bool {
+  problem_in(db.problems.row(key))?.resolution?.follow_up?.due == time
+}
+
 pub fn none_is_moved(before: State, after: State) -> Bool {
   after.problems.all_changes(before.problems, (_, old_row, new_row) => {
     resolution = problem_in(old_row)?.resolution else return true
@@ -96,7 +100,7 @@ fn visit_counts(before: State, after: State, visit_key: VisitKey) -> Bool {
     .all(key => has_counted(before, after, visit_key, key))
 }
 
-fn has_counted(before: State, after: State, visit_key: VisitKey, key: ProblemKey) -> Bool {
+pub fn has_counted(before: State, after: State, visit_key: VisitKey, key: ProblemKey) -> Bool {
   was = problem_in(before.problems.get(key)) else return true
   if was.stage() is not :follow_up { return true }
   outcome = outcome_of(before, after, visit_key, was) else return true

@@ -1,7 +1,15 @@
-// What a visit does to the follow-ups at its kiosk.
-import ./rows/problem { FollowUp, Problem, Resolution }
+// When a follow-up is due, and what a visit does to it.
+import server/private_rows
+import ./rows/problem { FollowUp, Problem, ProblemKey, Problems, Resolution }
 import ./rows/report { Report }
 import ./second_tries { Filing, max_unsettled_tries }
+
+// Returns none unless the problem awaits its follow-up. This runs in a tester's call, to choose
+// their assignment, so it gives out nothing else.
+pub fn due_time(problems: Problems, key: ProblemKey) -> Moment? {
+  stored = try problems.get(key)
+  stored.read(private_rows.read_as(stored.owner))?.awaited_follow_up()?.due
+}
 
 // Whether a visit to the problem's kiosk had its item, and was handed out once the follow-up was
 // due.
@@ -34,7 +42,10 @@ pub fn followed_up(known: Problem, tester_id: Str, sent: Report) -> Problem {
 
 // The proofs of the rules about follow-ups rest on this.
 pub spec fn is_next_step(tester_id: Str, sent: Report, was: Problem, now: Problem) -> Bool {
-  was.resolution is some(fix)
+  now.errand_id == was.errand_id
+    and now.question == was.question
+    and now.finding == was.finding
+    and was.resolution is some(fix)
     and fix.follow_up is some(planned)
     and now.resolution?.follow_up is some(next)
     and identical(now, Problem {

@@ -14,6 +14,7 @@ import server/members
 import server/private_rows
 import server/saved_state
 import ./access
+import ./follow_ups
 import ./people
 import ./routes
 import ./second_tries
@@ -23,6 +24,7 @@ import ./state { database }
 // Only these, and the helpers that they call, can look inside a report or a problem.
 claim never uses private_rows.read_as except [
   access.open,
+  follow_ups.due_time,
   second_tries.weigh,
   state.State.rules,
   state.State.invariants,

@@ -30,7 +30,7 @@ fn has_said(db: State, key: VisitKey, verdict: Verdict, about: Problem) -> Bool 
 }
 
 // One tester has failed the problem's item, and if it's confirmed then so has another.
-fn has_evidence(db: State, key: ProblemKey, stored: Private<Problem>) -> Bool {
+pub fn has_evidence(db: State, key: ProblemKey, stored: Private<Problem>) -> Bool {
   (kiosk_id, first_tester, _) = key
   saved = stored.read(private_rows.read_as(coordinators)) else return false
   if not has_said(db, (kiosk_id, first_tester), :no, saved) { return false }

@@ -5,6 +5,7 @@ import server/private_rows { Private }
 import ./access
 import ./account
 import ./came_back
+import ./follow_up_rules
 import ./rows/problem {
   coordinators, DaysToFix, FollowUp, Outcome, Problem, ProblemKey, Remedy, Resolution, Stage,
 }
@@ -94,6 +95,24 @@ export mutation resolve(
   follow_up = FollowUp { resolved_at: tx.now, due: tx.now + 24h * days, already_sent }
   resolution = Resolution { coordinator_id: tx.user_id, remedy, follow_up }
   db.problems.put(key, Private(coordinators, Problem { ..saved, resolution, changed_at: tx.now }))
+}
+
+// The rules only say that a follow-up is due within 30 days. Nothing calls this. With the claim on
+// `resolve` itself, the rules' proofs would know less about its edits.
+pub fn resolve_saves_the_days(
+  staff: Staff,
+  edit db: State,
+  edit tx: Tx,
+  seen: Seen<ProblemRef>,
+  remedy: Remedy,
+  days: DaysToFix,
+) {
+  spec key = (seen.value.kiosk_id, seen.value.first_tester, seen.value.place)
+  claim if succeeds {
+    follow_up_rules.is_due_at(db, key, (old tx).now + 24h * days)
+  }
+
+  resolve(staff, edit db, edit tx, seen, remedy, days)
 }
 
 // `fixed` has the problems that have been resolved at its kiosk.

@@ -4,8 +4,11 @@ import server/backend { Tx }
 import server/private_rows { Private }
 import ./access
 import ./ending
+import ./follow_up_rules
+import ./problem_rules { has_evidence }
 import ./report_rules
 import ./rows/errand { Script }
+import ./rows/problem { ProblemKey }
 import ./rows/report { Answer, Note, Report, Verdict }
 import ./second_tries { Filing }
 import ./state { State }
@@ -30,6 +33,26 @@ export mutation send(
     handed_out_at: assigned.changed_at,
     sent: filled,
   })
+
+  // A new problem has its evidence, and an older one keeps it.
+  prove every at: ProblemKey {
+    if (old db).problems.row(at) is none and db.problems.row(at) is some(raised) {
+      has_evidence(db, at, raised)
+    }
+  }
+
+  prove every at: ProblemKey {
+    if (old db).problems.row(at) is some(was) and db.problems.row(at) is some(now) {
+      has_evidence(db, at, now) or not has_evidence(db, at, was)
+    }
+  }
+
+  prove problem_rules.each_has_evidence(old db, db)
+
+  // This visit counts for each follow-up that it should.
+  prove every at: ProblemKey {
+    if at.0 == key.0 { follow_up_rules.has_counted(old db, db, key, at) }
+  }
 }
 
 fn fill_in(script: Script, verdicts: [Verdict], note: Note, sent_at: Moment) -> Report {

@@ -1,6 +1,7 @@
 // Which kiosk comes next, and which errand it gets.
 import ../share/counties { County }
 import ./errand_rules
+import ./follow_ups
 import ./rotation_rules {
   awaits_second_try, goes_before, has_errand_in_use, has_follow_up_due, is_due, is_eligible,
   is_next_for, is_suspected, is_taken, reported_at,
@@ -65,7 +66,14 @@ fn due_follow_ups(db: State, kiosk_id: Str, now: Moment) -> List<ProblemKey> {
     result.has(key) == (key.0 == kiosk_id and is_due(db, key, now))
   }
 
-  db.problems.all_by(it => it.follow_up_due).under(kiosk_id).through((kiosk_id, now)).keys()
+  waiting = db.problems.all_with_key(it => it.waiting_at_kiosk, kiosk_id).keys()
+  prove every key: ProblemKey {
+    if key.0 == kiosk_id and is_due(db, key, now) { waiting.has(key) }
+  }
+
+  due = waiting.filter(key => follow_ups.due_time(db.problems, key) is some(time) and time <= now)
+  prove every key: ProblemKey { due.has(key) == (key.0 == kiosk_id and is_due(db, key, now)) }
+  due.sorted_by(key => follow_ups.due_time(db.problems, key) else panic("it's due"))
 }
 
 pub fn need_of(db: State, kiosk_id: Str, now: Moment) -> Need {

@@ -1,7 +1,7 @@
 // Which kiosk a tester should get, in terms of the saved rows. This uses no index, and shares no
 // code with rotation.stet.
-import server/private_rows
-import ./rows/problem { ProblemKey }
+import server/private_rows { Private }
+import ./rows/problem { Problem, ProblemKey }
 import ./rows/visit { VisitKey }
 import ./state { State }
 import ./wait_rules
@@ -33,7 +33,11 @@ pub spec fn awaits_second_try(db: State, kiosk_id: Str) -> Bool {
 }
 
 pub spec fn is_due(db: State, key: ProblemKey, now: Moment) -> Bool {
-  db.problems.row(key) is some(stored)
+  is_due_by(db.problems.row(key), now)
+}
+
+pub fn is_due_by(row: Private<Problem>?, now: Moment) -> Bool {
+  row is some(stored)
     and stored.read(private_rows.read_as(stored.owner))?.resolution?.follow_up is some(planned)
     and planned.outcome is :awaited
     and planned.due <= now
