@@ -1,6 +1,6 @@
 # Unfamiliar Faces at the Kiosk
 
-Mystery customer checks for mobile money kiosks in Kenya. Coordinators list the kiosks whose owners have agreed, and write errands with short checklists. A tester asks for an assignment on their phone, gets the longest-unchecked kiosk that they've never had, and reports what happened. Whatever they fail goes to a different tester, and becomes a confirmed problem only if it fails again. A second try gives up after two visits that settle nothing, a kiosk that's found shut rests for a day, and a tester can hand back three assignments a day. NOTES.md has the rules.
+Mystery customer checks for mobile money kiosks in Kenya. Coordinators list the kiosks whose owners have agreed, and write errands with short checklists. A tester asks for an assignment on their phone, gets the longest-unchecked kiosk that they've never had, and reports what happened. Whatever they fail goes to a different tester, and becomes a confirmed problem only if it fails again. Once a coordinator has resolved it, and the days that they allowed for the fix are up, a new face repeats the errand to see that the fix held. A second try or a follow-up gives up after two visits that settle nothing, a kiosk that's found shut rests for a day, and a tester can hand back three assignments a day. NOTES.md has the rules.
 
     ADMIN_EMAIL=you@example.com ADMIN_PASSWORD=a-long-password stet run --watch
 
@@ -8,9 +8,11 @@ Open http://127.0.0.1:8081, sign in with those, and follow the three steps on th
 
 If you used an earlier build, it may have listed one kiosk twice, under numbers such as 012345 and 12345. Both stay, and count as two kiosks, so **take one of them out of the rotation**. Searching the table of kiosks for the shorter number finds both. A tester who only had the one that you take out can still be sent to the other, so keep the one with more visits.
 
+Problems that an earlier build resolved stay resolved, and get no follow-up. **Take a backup before you upgrade,** since that build can't open the data once this one has resolved a problem.
+
 To check a change, run `stet prove --thorough` and `stet test --thorough --scripts`. If it changes a saved type, run `stet accept` too.
 
-Start reading at src/state.stet, which has the tables and their rules, and the files src/*_rules.stet, which say what those mean. src/rotation.stet picks assignments, src/waits.stet holds kiosks and testers back after a hand-back, src/second_tries.stet weighs reports, and src/access.stet says who may see what. The screens are in site/src/.
+Start reading at src/state.stet, which has the tables and their rules, and the files src/*_rules.stet, which say what those mean. src/rotation.stet picks assignments, src/waits.stet holds kiosks and testers back after a hand-back, src/second_tries.stet weighs reports, src/follow_ups.stet decides whether a fix held, and src/access.stet says who may see what. The screens are in site/src/.
 
 ## What's proved, and what's only tested
 Proved for every change that the server can make, and checked again as each is saved:
@@ -21,37 +23,44 @@ Proved for every change that the server can make, and checked again as each is s
 - Nobody is given a kiosk within 24 hours of its being handed back as closed or not found.
 - No tester gets an assignment while they have three hand-backs in the last 24 hours.
 - Only a tester gets an assignment, and it can't run out before three days are up. Only they hand it back, and only a coordinator calls it off.
-- While an item at a kiosk awaits a second try, any assignment there has the errand and wording of a visit that failed such an item. Any other has an errand that's in use, as it's worded then.
+- While an item at a kiosk awaits a second try, any assignment there has the errand and wording of a visit that failed such an item. Otherwise, while a follow-up is due there, it has those of the visit that first failed an item whose follow-up is due. Any other has an errand that's in use, as it's worded then.
 - Only an assignment's tester reports on it, before its deadline, answering the checklist that was handed out. The report never changes, and a visit counts as a check exactly when it has one.
 - No failed item is overlooked: once its report is saved, it's awaiting a second try or confirmed.
 - A problem is confirmed only when two different testers' reports fail the same item, on the same errand at the same kiosk. If it's awaiting a second try, another tester's failure does confirm it, and later ones are added to it until it's resolved.
 - A problem is closed as "not repeated" exactly when another tester passes its item while it's awaiting a second try. An older report never decides one.
 - It's closed as "not settled" exactly when it has had two unsettled tries while it's waiting: another tester couldn't tell on that item, or couldn't do an errand that had it. Only those tries, a failure or a pass end the wait.
 - A problem never goes back a stage. Only a coordinator resolves one, in their own name, once it's confirmed.
+- A failure raises no problem while its item has another at that kiosk that's awaiting a second try or confirmed. So after a fix, it takes two testers' new reports to confirm that item again. A failure is dated by its report, and not by when its tester was sent.
+- Resolving a problem starts a follow-up that's due within 30 days. Nobody moves or drops it, or changes the remedy.
+- A fix is marked as held only by a pass of its item, from a tester who was given the kiosk after the fix and once its follow-up was due.
+- Every visit that was handed out in that way, with that errand and item, counts for the follow-up, and no other does. A pass makes it "Fix held", a failure "Failed follow-up", and two unsettled tries "Fix not checked". Nothing else ends it, and the result never changes.
 - Only a coordinator changes a kiosk, an errand, a tester's counties or someone else's name. No kiosk, errand or problem is deleted.
 
 Proved for every change, with no second check:
-- The assignment that's saved is for the most urgent kiosk that its tester may get: one that's in the rotation, free, not resting, new to them and in their counties. Second tries go first, then kiosks with no report, and then the one whose latest report is oldest. A tie goes to the lowest id. That ids are in the order that kiosks were added is only tested.
+- The assignment that's saved is for the most urgent kiosk that its tester may get: one that's in the rotation, free, not resting, new to them and in their counties. Second tries go first, then kiosks with a follow-up due, and then the rest. In each group, kiosks with no report go first, and then the one whose latest report is oldest. A tie goes to the lowest id. That ids are in the order that kiosks were added is only tested.
 - Nobody makes more than three hand-backs in 24 hours, so long as the server's clock isn't set back. A tester who already had three and an assignment, under an earlier build, can still hand that one back.
 
 Proved of particular functions:
 - A tester who has no assignment, and fewer than three hand-backs in the last 24 hours, isn't refused one while there's a kiosk that they may get and an errand in use.
 - The time that's worked out for the end of a kiosk's rest, or of a tester's wait, is exactly when it ends. How it's shown is only tested.
+- A follow-up is due exactly 24 hours after the fix for each day that the coordinator allowed. That any other number of days than 0 to 30 is refused, and that a fair request is accepted, are only tested.
 - A saved report has the verdicts that were sent, in order. That a complete report is accepted is only tested.
 - A kiosk is only added or pasted with its owner's agreement ticked. That a coordinator is asked again before putting one back is only tested.
 - Changing a role never makes a tester of a coordinator who has accepted their invitation, and only an admin makes a coordinator or an admin, apart from the one that ADMIN_EMAIL adds. Both are checked again on every change. That an account in use can't be invited afresh is checked on every invitation, and not proved.
-- What the server sends for a tester's saved assignment, wait and past visits doesn't depend on another tester's report, or on any problem. Nor does the refusal of their report or hand-back. That no other call gives those away is only tested. Which kiosk and errand they're given does depend on them, since that's how a second try works.
+- What the server sends for a tester's saved assignment, wait and past visits doesn't depend on another tester's report, or on any problem, remedy or follow-up. Nor does the refusal of their report or hand-back. That no other call gives those away is only tested. Which kiosk and errand they're given does depend on them, since that's how second tries and follow-ups work. So a tester who knows that an errand has been edited or retired could guess from its old wording.
 
 In all of these, an admin counts as a coordinator. The proofs take Stet's store and accounts on trust, and say nothing of a call that panics, which saves nothing. They're about this build's changes, so rows that another build saved are only checked against `State.invariants`, at the start.
 
 Only tested:
-- Which errand an ordinary visit gets, that one which can't be done gives way to the others, and that a failure doesn't raise a second problem beside a live one.
+- Which errand an ordinary visit gets, and that one which can't be done gives way to the others.
+- That of several follow-ups that are due at a kiosk, the one that fell due first is sent.
+- "Came back", and the earlier remedies that are shown with it.
 - That an assignment does run out, and is called off when its tester is disabled or promoted.
 - That a hand-back is accepted, and that an earlier build's data opens.
 - Reading a pasted list, signing in, the coordinators' lists and figures, including whose owner to ring, and everything on the page.
 - Races, lost replies, stale screens, crashes and restarts. Each race is tried in about ten orders.
 
-A plain model in src/model.tests also checks assignments and problems on generated runs. Those mix second tries with reworded and retired errands, county limits, hand-backs, rests, kiosks that are taken out or sold, call-offs, disabled testers, assignments that run out, and restarts.
+A plain model in src/model.tests also checks assignments and problems on generated runs. Those mix second tries and follow-ups with reworded and retired errands, county limits, hand-backs, rests, kiosks that are taken out or sold, call-offs, disabled testers, assignments that run out, and restarts.
 
 ## Stet's parts
 The page uses the starter's look, data_table, dialog, toasts, tabs, menus, MultiSelect, relative_time, avatar and icons. It leaves out extra/sortable, since a checklist has at most eight questions and their order decides nothing. It has no tooltips, since testers are on phones, and a kiosk's county is a plain select rather than a combobox, since there are only 47.
