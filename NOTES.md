@@ -1,41 +1,49 @@
 # Notes
 
 ## Open questions
-1. **Is a failure "from before a fix" if its tester was sent before the fix, and reports after it?** The app can't tell when they were at the kiosk. For now a failure is dated by its report, since every report is to be weighed as before. So that one starts a new problem, which one more tester can confirm. It never counts for the follow-up.
+1. **Should an assignment that ran out get its extra day even if its kiosk or its tester has moved on?** The ticket says that it carries on, but that could break the rules below, such as one open assignment for each kiosk. For now those rules win, and the coordinator is told what's in the way. This may be common, since a kiosk that runs out keeps its place in the line, and often goes to the next tester who asks.
 
 ## Rules that always hold
 Who may do what:
 - A **tester** asks for an assignment, and reports on it or hands it back. They see their own assignments and reports, and nothing else.
-- A **coordinator** keeps the kiosks and the errands, reads every report, calls off assignments, resolves problems, and invites testers. They never get an assignment.
+- A **coordinator** keeps the kiosks and the errands, reads every report, calls off assignments or gives them an extra day, resolves problems, and invites testers. They never get an assignment.
 - An **admin** is a coordinator who also gives out roles.
 - Anyone else sees only the sign-in form. Nobody joins without an invitation.
 - A face is an account. Coordinators are trusted to give each person one.
 
 Assignments:
-- No tester gets the same kiosk twice. They may have shown their face, so an assignment that's handed back, called off or left to run out still counts.
+- No tester gets the same kiosk twice. They may have shown their face, so an assignment that's handed back, called off or left to run out still counts. One that's given an extra day is the same assignment.
 - A kiosk has only one open assignment, and so does a tester.
 - A tester gets a second try if one is waiting at a kiosk that they've never had. Otherwise they get one with a follow-up due, and otherwise any other. Within each of those groups, they get the longest-unchecked kiosk that they've never had.
 - A kiosk that's handed back as closed or not found rests for 24 hours from then. Nobody is given it, even for a second try or a follow-up, and nothing ends the rest early.
 - Nobody makes more than three hand-backs in 24 hours. A tester who has made three, for any reasons, gets no assignment until the oldest is 24 hours old. Handing back is never refused for this.
 - Nobody is sent to a kiosk whose present owner hasn't agreed, or that has been taken out of the rotation.
 
+The extra day:
+- Only a coordinator gives one, and no assignment gets more than one. It moves the deadline to exactly 24 hours after the original, whenever it's given.
+- It's for an assignment that's open, or whose deadline passed less than 24 hours ago. It's never for one that was reported on, handed back or called off.
+- No report is accepted once 96 hours have passed since its assignment was handed out, or 72 without the extra day.
+- One that ran out doesn't carry on while its kiosk has another open assignment, is resting or is out of the rotation. Nor does it while its tester has another, has to wait after three hand-backs, is disabled or has been promoted.
+
 Reports and problems:
 - No tester sees another's report, or is told that their visit is a second try or a follow-up, or anything of a problem or its remedy.
 - Only the tester who holds an assignment reports on it, once, before its deadline. A report never changes.
 - No failed item is overlooked. It goes to a different tester on the same errand, unless it's already a confirmed problem.
-- A problem is confirmed only when two different testers fail the same checklist item on the same errand at the same kiosk. A failure that was reported before a fix never helps to confirm a new one.
+- A problem is confirmed only when two different testers fail the same checklist item on the same errand at the same kiosk. A failure that was reported before a fix never helps to confirm a new one. A failure is dated by its report, even if its tester was sent before the fix, or reports in the extra day.
 - A failure stops awaiting a second try in only three ways, and no tester is told of any. Another tester's failure confirms it, their pass closes it as "not repeated", and two unsettled tries close it as "not settled". A coordinator can't drop it.
 - A problem is never deleted, and never goes back a stage.
 - Someone who has been a coordinator has seen reports, so they never become a tester.
 
 Follow-ups:
 - Resolving a problem starts its follow-up. The coordinator allows a whole number of days from 0 to 30, and it's due that many times 24 hours later. Nobody can move or drop it.
-- A visit counts for each follow-up at its kiosk that was already due when it was handed out, if it has that errand and item. A second try counts too. One that was handed out earlier doesn't, however late it's reported.
+- A visit counts for each follow-up at its kiosk that was already due when it was handed out, if it has that errand and item. A second try counts too. One that was handed out earlier doesn't, however late it's reported, and even if its extra day is given once the follow-up is due.
 - A follow-up ends in only three ways, and each is final. On a visit that counts, a pass makes it "Fix held" and a failure "Failed follow-up". Two unsettled tries make it "Fix not checked".
 - Every report is also weighed for problems, whether or not it counts for a follow-up. So a failure after a fix starts a new problem, or joins a live one.
 
 ## Other rules
-- An assignment runs out after three days. It's called off if its kiosk is taken out, or its tester is disabled or promoted.
+- An assignment runs out after three days, or four with the extra day. It's called off if its kiosk is taken out, or its tester is disabled or promoted.
+- One that ran out can carry on once whatever was in its way has gone, as when the other assignment has ended or the kiosk has been put back. It keeps its errand even if a second try or a follow-up is now waiting there, and a change to its tester's counties doesn't stop it.
+- "Give one more day" asks for no confirmation. It's offered until the day has been given or would be over, even if something is in the way, so that pressing it says what. "Given an extra day" is only on the kiosk's page.
 - A tester goes anywhere, unless a coordinator limits them to some counties. They then get the most urgent kiosk in those.
 - A kiosk that every tester has had waits, with any second try or follow-up, until a new tester is invited. Coordinators are told.
 - A resting kiosk that's in the rotation shows as "Resting", even if a second try or a follow-up is due. It isn't in "Next in line", but coordinators are still told if it has no new face left.
