@@ -4,6 +4,7 @@ import server/scenarios { anonymous, TestClient }
 import server/two_worlds
 import ./account { signed_in }
 import ./assignments
+import ./extra_days
 import ./kiosks
 import ./main { play }
 import ./people { id_of, invited }
@@ -100,6 +101,7 @@ fn try_other_writes(outsider: TestClient, id: Str, tester_id: Str) {
       caller.post_call(Server.kiosks.update(id, Edit.of(details, details))),
       caller.post_call(Server.kiosks.put_back(id, Seen.of(details))),
       caller.post_call(Server.visits.call_off(id, tester_id)),
+      caller.post_call(Server.extra_days.give(id, tester_id)),
       caller.post_call(Server.people.invite("Ann", "ann@example.com", :tester)),
       caller.post_call(
         Server.problems.resolve(

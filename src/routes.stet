@@ -6,6 +6,7 @@ import ./account_mail
 import ./assignments
 import ./ending
 import ./errands
+import ./extra_days
 import ./kiosks
 import ./overview
 import ./people
@@ -27,6 +28,7 @@ pub fn add(edit router: backend.Router) {
   account.add_routes(edit router)
   assignments.add_routes(edit router)
   errands.add_routes(edit router)
+  extra_days.add_routes(edit router)
   kiosks.add_routes(edit router)
   overview.add_routes(edit router)
   people.add_routes(edit router)

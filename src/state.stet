@@ -6,6 +6,7 @@ import server/saved_state
 import server/store
 import ../share/counties { County }
 import ./errand_rules
+import ./extra_day_rules
 import ./follow_up_rules
 import ./kiosk_rules
 import ./problem_rules
@@ -132,6 +133,18 @@ pub State is saved_state.Stored {
       errands.all_changes(before.errands, (_, _, new_errand) => new_errand is not none),
     )
     proved require kept_errands
+
+    kept_givers = tx.keeps_rule(
+      "only a coordinator gives an extra day, and no assignment gets more than one",
+      extra_day_rules.each_is_given_once_by_a_coordinator(before, after, tx),
+    )
+    proved require kept_givers
+
+    kept_day = tx.keeps_rule(
+      "an extra day is the 24 hours after the deadline, and is given before they're over",
+      extra_day_rules.each_is_the_day_after_the_deadline(before, after, tx),
+    )
+    proved require kept_day
 
     kept_once = tx.keeps_rule(
       "no tester gets the same kiosk twice",

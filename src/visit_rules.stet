@@ -7,15 +7,27 @@ import ./rows/visit { Visit }
 import ./state { State }
 
 // A visit's key has its kiosk and its tester, so the only ways to get a kiosk twice are to remove
-// the first visit, reopen it or write over it. All that may happen to one is that it ends.
+// the first visit, reopen it or write over it. All that may happen to one is that it ends,
+// or carries on for an extra day.
 pub fn none_is_redone(before: State, after: State) -> Bool {
   after.visits.all_changes(before.visits, (_, old_visit, new_visit) => {
     was = old_visit else return true
     now = new_visit else return false
-    was.status is :open
-      and now.status is not :open
-      and now == Visit { ..was, status: now.status, changed_at: now.changed_at }
+    has_ended(was, now) or has_carried_on(was, now)
   })
+}
+
+fn has_ended(was: Visit, now: Visit) -> Bool {
+  was.status is :open
+    and now.status is not :open
+    and now == Visit { ..was, status: now.status, changed_at: now.changed_at }
+}
+
+// extra_day_rules.stet says who may do this, and what becomes of the deadline.
+fn has_carried_on(was: Visit, now: Visit) -> Bool {
+  was.status is :open
+    and not was.has_extra_day
+    and now == Visit { ..was, due: now.due, has_extra_day: true }
 }
 
 pub fn each_is_asked_for(before: State, after: State, tx: Tx) -> Bool {

@@ -17,6 +17,7 @@ pub data ListedVisit {
   status: Status,
   changed_at: Moment,
   due: Moment,
+  has_extra_day: Bool,
   answers: List<Answer>,  // empty unless it was reported on
   note: Text,
 }
@@ -33,6 +34,7 @@ fn listed(db: State, user: User, key: VisitKey, saved: Visit) -> ListedVisit {
     status: saved.status,
     changed_at: saved.changed_at,
     due: saved.due,
+    has_extra_day: saved.has_extra_day,
     answers: sent?.answers else [],
     note: sent?.note else "",
   }
@@ -52,7 +54,10 @@ export query at_kiosk(staff: Staff, db: State, kiosk_id: Text) -> List<ListedVis
 
 // The one that's due soonest comes first.
 export query open(staff: Staff, db: State) -> List<ListedVisit> {
-  newest_first(db, User.of_staff(staff), access.open_visits(db, staff)).reversed()
+  user = User.of_staff(staff)
+  access.open_visits(db, staff)
+    .map(((key, saved)) => listed(db, user, key, saved))
+    .sorted_by(it => it.due)
 }
 
 export query latest(staff: Staff, db: State) -> List<ListedVisit> {

@@ -22,8 +22,11 @@ pub data Visit {
   script: Script,  // as it was when it was handed out
   due: Moment,
   status: Status,
-  changed_at: Moment,  // when it got that status
+  changed_at: Moment,           // when it got that status
+  has_extra_day: Bool = false,  // If so, `due` includes it.
 }
+
+pub const extra_day = 24h
 
 pub data VisitIndexes {
   tester: store.Index<Text>,

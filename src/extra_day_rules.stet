@@ -1,0 +1,22 @@
+// What the rules about the extra day in state.stet mean. They share no code with extra_days.stet.
+import server/saved_state { Tx }
+import ./roles
+import ./state { State }
+
+// The mark goes on once and stays on, and a deadline only moves as it does.
+pub fn each_is_given_once_by_a_coordinator(before: State, after: State, tx: Tx) -> Bool {
+  after.visits.all_changes(before.visits, (_, old_visit, new_visit) => {
+    now = new_visit else return true
+    was = old_visit else return not now.has_extra_day
+    (now.has_extra_day == was.has_extra_day and now.due == was.due)
+      or (roles.is_coordinator(tx.role) and not was.has_extra_day and now.has_extra_day)
+  })
+}
+
+pub fn each_is_the_day_after_the_deadline(before: State, after: State, tx: Tx) -> Bool {
+  after.visits.all_changes(before.visits, (_, old_visit, new_visit) => {
+    was = old_visit else return true
+    now = new_visit else return true
+    now.has_extra_day == was.has_extra_day or (now.due == was.due + 24h and tx.now < now.due)
+  })
+}

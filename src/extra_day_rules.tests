@@ -1,0 +1,50 @@
+// These tests break each rule about the extra day on purpose, and try the fair change beside it.
+import ./rows/visit { Visit }
+import ./state { broken_by, broken_from, sample_state, visit_that_is }
+
+// Every change here is made at this time.
+const today = Moment.epoch()
+
+const held = visit_that_is(:open)
+
+fn with_the_day(was: Visit) -> Visit {
+  Visit { ..was, status: :open, due: was.due + 24h, has_extra_day: true }
+}
+
+// Returns the rule that's broken if Brian's visit to Baraka goes from `was` to `next`.
+fn broken_by_changing(was: Visit, next: Visit, user_id: Str = "wanjiru") -> Text? {
+  var before = sample_state()
+  before.visits.put(("baraka", "brian"), was)
+  broken_from(before, user_id, db => db.visits.put(("baraka", "brian"), next))
+}
+
+test "only a coordinator gives an extra day, and no assignment gets more than one" {
+  rule = "only a coordinator gives an extra day, and no assignment gets more than one"
+  given = with_the_day(held)
+  expect broken_by_changing(held, given) is none
+  expect broken_by_changing(held, given, each("brian", "amina", "")) == rule
+  expect broken_by_changing(given, with_the_day(given)) == rule
+  expect broken_by_changing(given, Visit { ..given, has_extra_day: false }) == rule
+  expect broken_by_changing(held, Visit { ..given, has_extra_day: false }) == rule
+
+  marked = Visit { ..held, has_extra_day: true }
+  expect broken_by("amina", db => db.visits.put(("neema", "amina"), marked)) == rule
+}
+
+test "an extra day is the 24 hours after the deadline, and is given before they're over" {
+  rule = "an extra day is the 24 hours after the deadline, and is given before they're over"
+  mistimed = Visit { ..with_the_day(held), due: held.due + each(0h, 24h - 1ms, 24h + 1ms) }
+  expect broken_by_changing(held, mistimed) == rule
+
+  (late, too_late) = (Visit { ..held, due: today - 24h + 1ms }, Visit { ..held, due: today - 24h })
+  expect broken_by_changing(late, with_the_day(late)) is none
+  expect broken_by_changing(too_late, with_the_day(too_late)) == rule
+}
+
+test "an extra day doesn't change the errand, or undo a report, a hand-back or a call-off" {
+  rule = "no tester gets the same kiosk twice"
+  expect broken_by_changing(held, Visit { ..with_the_day(held), errand_id: "deposit" }) == rule
+
+  ended = visit_that_is(each(:reported, :handed_back(:too_far), :called_off))
+  expect broken_by_changing(ended, with_the_day(ended)) == rule
+}
