@@ -100,7 +100,7 @@ export mutation hand_back(edit db: State, edit tx: Tx, kiosk_id: Text, reason: R
       kiosk_id,
       tester_id: tx.user_id,
       errand_id: assigned.errand_id,
-      handed_out_at: assigned.changed_at,
+      handed_out_at: assigned.handed_out_at(),
       sent: second_tries.nothing_told(assigned.script, tx.now),
     })
   }

@@ -20,3 +20,13 @@ pub fn each_is_the_day_after_the_deadline(before: State, after: State, tx: Tx) -
     now.has_extra_day == was.has_extra_day or (now.due == was.due + 24h and tx.now < now.due)
   })
 }
+
+// ## What must never happen
+
+// This goes by when the assignment was handed out, which another rule keeps from changing.
+pub fn no_report_is_overdue(before: State, after: State, tx: Tx) -> Bool {
+  after.reports.all_changes(before.reports, (key, _, _) => {
+    assigned = before.visits.get(key) else return false
+    tx.now < assigned.handed_out_at() + if assigned.has_extra_day { 96h } else { 72h }
+  })
+}

@@ -1,6 +1,6 @@
 // These tests break each rule about the extra day on purpose, and try the fair change beside it.
 import ./rows/visit { Visit }
-import ./state { broken_by, broken_from, sample_state, visit_that_is }
+import ./state { broken_by, broken_from, force_report, sample_state, visit_that_is }
 
 // Every change here is made at this time.
 const today = Moment.epoch()
@@ -47,4 +47,17 @@ test "an extra day doesn't change the errand, or undo a report, a hand-back or a
 
   ended = visit_that_is(each(:reported, :handed_back(:too_far), :called_off))
   expect broken_by_changing(ended, with_the_day(ended)) == rule
+}
+
+// The rule about the deadline would refuse these first, so this asks the one rule itself.
+test "no report is accepted 96 hours after its assignment was handed out, or 72 with no extra day" {
+  (assigned, limit) = each((held, 72h), (with_the_day(held), 96h))
+  expect assigned.handed_out_at() == today
+
+  var before = sample_state()
+  before.visits.put(("baraka", "brian"), assigned)
+  var after = copy before
+  force_report(edit after, "brian", :yes)
+  expect no_report_is_overdue(before, after, saved_state.fake_tx("brian", today + limit - 1ms))
+  expect not no_report_is_overdue(before, after, saved_state.fake_tx("brian", today + limit))
 }

@@ -43,10 +43,12 @@ pub fn none_is_moved(before: State, after: State) -> Bool {
 
 // ## What decides it
 
-// Whether a visit counts goes by this time, which another rule keeps until the visit ends.
+// Whether a visit counts goes by this time, and so does the limit on its report.
 pub fn each_assignment_is_dated(before: State, after: State, tx: Tx) -> Bool {
   after.visits.all_changes(before.visits, (_, old_visit, new_visit) => {
-    old_visit is not none or new_visit?.changed_at == tx.now
+    now = new_visit else return true
+    was = old_visit else return now.changed_at == tx.now and now.handed_out_at() == tx.now
+    now.handed_out_at() == was.handed_out_at()
   })
 }
 
@@ -54,7 +56,7 @@ pub fn each_assignment_is_dated(before: State, after: State, tx: Tx) -> Bool {
 fn was_sent_when_due(db: State, key: VisitKey, planned: FollowUp) -> Bool {
   db.visits.get(key) is some(given)
     and given.status is :open
-    and given.changed_at >= planned.due
+    and given.handed_out_at() >= planned.due
     and not planned.already_sent.has(key.1)
 }
 

@@ -30,7 +30,7 @@ export mutation send(
     kiosk_id,
     tester_id: tx.user_id,
     errand_id: assigned.errand_id,
-    handed_out_at: assigned.changed_at,
+    handed_out_at: assigned.handed_out_at(),
     sent: filled,
   })
 

@@ -182,6 +182,12 @@ pub State is saved_state.Stored {
     )
     proved require kept_author
 
+    kept_limit = tx.keeps_rule(
+      "no report is accepted 96 hours after its assignment was handed out, or 72 with no extra day",
+      extra_day_rules.no_report_is_overdue(before, after, tx),
+    )
+    proved require kept_limit
+
     kept_time = tx.keeps_rule(
       "an assignment has three days before it runs out",
       visit_rules.each_gets_three_days(before, after, tx),

@@ -1,5 +1,6 @@
 // An assignment and what became of it, as it's saved.
 import server/store
+import /share/limits { days_to_report }
 import ./errand { Script }
 
 // A kiosk's id and then a tester's. A table has one row for each key, so there's nowhere to save a
@@ -27,6 +28,11 @@ pub data Visit {
 }
 
 pub const extra_day = 24h
+
+// `changed_at` can't tell this, once a visit has run out and carried on.
+pub fn Visit.handed_out_at(self) -> Moment {
+  @due - (24h * days_to_report + if @has_extra_day { extra_day } else { 0h })
+}
 
 pub data VisitIndexes {
   tester: store.Index<Text>,
