@@ -1,6 +1,6 @@
 // What the rules about the extra day in state.stet mean. They share no code with extra_days.stet.
 import server/saved_state { Tx }
-import ./roles
+import ./roles { Role }
 import ./state { State }
 
 // The mark goes on once and stays on, and a deadline only moves as it does.
@@ -22,6 +22,20 @@ pub fn each_is_the_day_after_the_deadline(before: State, after: State, tx: Tx) -
 }
 
 // ## What must never happen
+
+// An open assignment is called off when its tester is disabled or promoted, but one that had run
+// out wasn't. Someone who has been promoted has read the kiosk's reports.
+pub fn only_a_tester_carries_on(before: State, after: State, tx: Tx) -> Bool {
+  after.visits.all_changes(before.visits, (key, old_visit, new_visit) => {
+    if old_visit?.status is not some(:ran_out) or new_visit?.status is not some(:open) {
+      return true
+    }
+
+    tx.members.get(key.1) is some(member)
+      and member.role <= Role.tester.rank()
+      and not member.disabled
+  })
+}
 
 // This goes by when the assignment was handed out, which another rule keeps from changing.
 pub fn no_report_is_overdue(before: State, after: State, tx: Tx) -> Bool {

@@ -1,6 +1,8 @@
 // These tests break each rule about the extra day on purpose, and try the fair change beside it.
+import server/members
+import ./rows/kiosk { Kiosk }
 import ./rows/visit { Visit }
-import ./state { broken_by, broken_from, force_report, sample_state, visit_that_is }
+import ./state { broken_by, broken_from, database, force_report, sample_state, visit_that_is }
 
 // Every change here is made at this time.
 const today = Moment.epoch()
@@ -60,4 +62,61 @@ test "no report is accepted 96 hours after its assignment was handed out, or 72 
   force_report(edit after, "brian", :yes)
   expect no_report_is_overdue(before, after, saved_state.fake_tx("brian", today + limit - 1ms))
   expect not no_report_is_overdue(before, after, saved_state.fake_tx("brian", today + limit))
+}
+
+// ## After running out
+
+const ran_out = visit_that_is(:ran_out)
+
+type Account = active | disabled | promoted
+
+// Returns the rule that's broken if a visit to Neema that ran out carries on. `meanwhile` is given
+// the id of its tester.
+fn broken_by_carrying_on(meanwhile: fn(edit State, Str), account: Account = :active) -> Text? {
+  var admin = saved_state.fake_tx("admin", today, Role.admin.rank())
+  id = members.add_account(edit admin, "daudi", members.no_password(), database).id
+  match account {
+    :active => {}
+    :disabled => members.disable(edit admin, id, members.allowed_by_app(), database)
+    :promoted =>
+      members.set_role(edit admin, id, Role.coordinator.rank(), members.allowed_by_app(), database)
+  }
+
+  var before = sample_state()
+  before.visits.put(("neema", id), ran_out)
+  meanwhile(edit before, id)
+  var after = copy before
+  after.visits.put(("neema", id), with_the_day(ran_out))
+  saved_state.run_rules(before, after, edit admin)
+  admin.broken_rule.map(rule => "{rule.text()}")
+}
+
+test "an assignment that ran out never carries on for someone who is disabled or promoted" {
+  expect broken_by_carrying_on((_, _) => {}) is none
+  expect broken_by_carrying_on((_, _) => {}, each(:disabled, :promoted))
+    == "an assignment that ran out never carries on for someone who is disabled or promoted"
+}
+
+test "one that carries on keeps the rules about its kiosk" {
+  expect broken_by_carrying_on((db, _) => db.visits.put(("neema", "amina"), held))
+    == "a kiosk has only one open assignment"
+
+  shut = visit_that_is(:handed_back(:closed))
+  expect broken_by_carrying_on((db, _) => db.visits.put(("neema", "amina"), shut))
+    == "nobody is given a resting kiosk"
+
+  taken_out = Kiosk { details: sample_state().kiosk_details("neema"), is_in_rotation: false }
+  expect broken_by_carrying_on((db, _) => db.kiosks.put("neema", taken_out))
+    == "a kiosk that's out of the rotation has no open assignment"
+}
+
+test "one that carries on keeps the rules about its tester" {
+  expect broken_by_carrying_on((db, id) => db.visits.put(("pwani", id), held))
+    == "a tester has only one open assignment"
+
+  expect broken_by_carrying_on((db, id) => {
+    for kiosk_id in ["a", "b", "c"] {
+      db.visits.put((kiosk_id, id), visit_that_is(:handed_back(:too_far)))
+    }
+  }) == "a tester who has made three hand-backs in 24 hours gets no assignment"
 }

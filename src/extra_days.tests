@@ -1,29 +1,46 @@
+import calls { Edit, Seen }
 import server/scenarios { kill, start, TestClient, wait }
 import ./assignments
+import ./errands
 import ./extra_days
+import ./follow_ups { findings, usual_start }
 import ./kiosks
 import ./main { play }
 import ./people { invited }
 import ./reports
-import ./samples { assign, office_with, tester }
+import ./samples {
+  add_errand, add_kiosk, assign, hand_back_next, office_with, overcharged_at_first_of, resolve,
+  script_titled, tester, visit_next,
+}
 import ./visits { ListedVisit }
 
-// How each scene starts. There are kiosks A and B, and T1 has been given A.
-pub data Scene { office: TestClient, t1: TestClient, t1_id: Text, kiosk_id: Text, due: Moment }
-
-pub fn Scene.new() -> Scene {
-  (office, (t1, t1_id)) = (office_with(["A", "B"]), invited("t1"))
-  given = assign(t1)
-  Scene { office, t1, t1_id, kiosk_id: given.kiosk_id, due: given.due }
+// A tester who has been given an assignment, and its first deadline.
+pub data Scene {
+  office: TestClient,
+  visitor: TestClient,
+  visitor_id: Text,
+  kiosk_id: Text,
+  due: Moment,
 }
 
-pub fn Scene.give_the_day(self) { @office.send(Server.extra_days.give(@kiosk_id, @t1_id)) }
+// There are kiosks A and B, and T1 has been given A.
+pub fn Scene.new() -> Scene { scene_at(office_with(["A", "B"]), "t1") }
+
+fn scene_at(office: TestClient, tester_name: Str) -> Scene {
+  (visitor, visitor_id) = invited(tester_name)
+  given = assign(visitor)
+  Scene { office, visitor, visitor_id, kiosk_id: given.kiosk_id, due: given.due }
+}
+
+pub fn Scene.give_the_day(self) { @office.send(Server.extra_days.give(@kiosk_id, @visitor_id)) }
 
 fn Scene.visits(self) -> List<ListedVisit> { @office.send(Server.visits.at_kiosk(@kiosk_id)) }
 
-fn Scene.report(self) { @t1.send(Server.reports.send(@kiosk_id, [:yes, :yes], "")) }
+fn Scene.report(self) {
+  @visitor.send(Server.reports.send(@kiosk_id, [:yes, :yes], ""))
+}
 
-fn Scene.report_by(self) -> Moment? { @t1.send(Server.assignments.current())?.due }
+fn Scene.report_by(self) -> Moment? { @visitor.send(Server.assignments.current())?.due }
 
 // Asks for the day, which has to be refused and change nothing. Returns why.
 fn Scene.refusal(self) -> Text {
@@ -82,7 +99,7 @@ test "a tester can't give themselves the day, and nobody can once they've finish
   ending: Status = each(:reported, :handed_back(:too_far), :called_off)
   play(() => {
     scene = Scene()
-    expect scene.t1.send(Server.extra_days.give(scene.kiosk_id, scene.t1_id)) fails e
+    expect scene.visitor.send(Server.extra_days.give(scene.kiosk_id, scene.visitor_id)) fails e
       and e.kind is :forbidden
     expect scene.office.send(Server.extra_days.give(scene.kiosk_id, "nobody")) fails e
       and e.kind is :not_found
@@ -100,8 +117,8 @@ test "a tester can't give themselves the day, and nobody can once they've finish
 pub fn Scene.end_as(self, ending: Status) {
   match ending {
     :reported => @report()
-    :handed_back(reason) => @t1.send(Server.assignments.hand_back(@kiosk_id, reason))
-    :called_off => @office.send(Server.visits.call_off(@kiosk_id, @t1_id))
+    :handed_back(reason) => @visitor.send(Server.assignments.hand_back(@kiosk_id, reason))
+    :called_off => @office.send(Server.visits.call_off(@kiosk_id, @visitor_id))
     :ran_out => wait(96h + 2s)
     :open => {}
   }
@@ -121,5 +138,176 @@ test "the new deadline orders those that are out, and a rest counts from the han
     scene.end_as(:handed_back(:closed))
     end = scene.office.send(Server.kiosks.one(scene.kiosk_id)).rests_until else panic("no rest")
     expect scene.due + 26h <= end < scene.due + 26h + 1m
+  })
+}
+
+// ## After it has run out
+
+// It's 15:00 on Thursday, five hours after the deadline.
+fn run_out() -> Scene {
+  scene = Scene()
+  wait(77h)
+  expect scene.visits().map(it => it.status) == [:ran_out]
+  scene
+}
+
+test "one that ran out carries on as the same visit, with its old wording" with scenarios {
+  play(() => {
+    scene = run_out()
+    (office, fee) = (scene.office, scene.office.send(Server.errands.list())[0].id)
+    reworded = script_titled("Fee", ["Correct fee?", "Poster up?"])
+    _ = office.send(Server.errands.update(fee, Edit.of(script_titled("Fee"), reworded)))
+    scene.give_the_day()
+
+    given = scene.visitor.send(Server.assignments.current()) else panic("it didn't carry on")
+    expect given.kiosk == "A"
+      and given.script == script_titled("Fee")
+      and given.due == scene.due + 24h
+    expect office.send(Server.kiosks.one(scene.kiosk_id)).progress is :assigned
+    expect out_now(office) == ["A"] and office.send(Server.visits.latest()).is_empty()
+
+    scene.visitor.send(Server.reports.send(scene.kiosk_id, [:no, :yes], "Too dear"))
+    expect findings(office) == ["Right fee? t1: Awaiting second try"]
+    expect scene.visits().map(it => (it.tester, it.status, it.note))
+      == [("t1", :reported, "Too dear")]
+  })
+}
+
+test "one that carries on can end in any of the usual ways, and keeps its mark" with scenarios {
+  ending: Status = each(:reported, :handed_back(:too_far), :called_off, :ran_out)
+  play(() => {
+    scene = run_out()
+    scene.give_the_day()
+    scene.end_as(ending)
+    expect scene.visits().map(it => (it.status, it.has_extra_day)) == [(ending, true)]
+  })
+}
+
+test "the day can be given in its own last minute, and then lasts a minute" with scenarios {
+  play(() => {
+    scene = Scene()
+    wait(96h - 1m)
+    scene.give_the_day()
+    expect scene.report_by() == scene.due + 24h
+    wait(1m + 2s)
+    expect scene.visits().map(it => it.status) == [:ran_out]
+  })
+}
+
+test "it's too late 24 hours after the deadline, even if the server was down then" with scenarios {
+  was_down = each(false, true)
+  play(() => {
+    scene = Scene()
+    if was_down { kill() }
+    wait(96h)
+    if was_down {
+      start([])
+      wait(2s)
+    }
+
+    expect scene.refusal() == "It's too late, since that assignment ran out a day or more ago."
+  })
+}
+
+fn Scene.is_held_up_by(self, reason: Str) -> Bool {
+  @refusal() == "That assignment can't carry on, since {reason}."
+}
+
+test "it can't carry on while another tester has its kiosk, or it has another" with scenarios {
+  play(() => {
+    (scene, t2) = (run_out(), tester("t2"))
+    expect assign(t2).kiosk == "A" and scene.is_held_up_by("A has gone to another tester")
+    t2.send(Server.reports.send(scene.kiosk_id, [:no, :yes], "Too dear"))
+
+    other = assign(scene.visitor).kiosk_id
+    expect scene.is_held_up_by("t1 has another assignment")
+    scene.visitor.send(Server.reports.send(other, [:yes, :yes], ""))
+
+    // Its report is weighed like any other, though its tester was sent first.
+    scene.give_the_day()
+    scene.visitor.send(Server.reports.send(scene.kiosk_id, [:no, :yes], "Too dear"))
+    expect findings(scene.office) == ["Right fee? t2 t1: Confirmed"]
+  })
+}
+
+test "it can't carry on while its kiosk is out of the rotation, or resting" with scenarios {
+  play(() => {
+    scene = run_out()
+    (office, id) = (scene.office, scene.kiosk_id)
+    office.send(Server.kiosks.take_out(id))
+    expect scene.is_held_up_by("A is out of the rotation")
+
+    office.send(Server.kiosks.put_back(id, Seen.of(office.send(Server.kiosks.one(id)).details)))
+    expect hand_back_next(tester("t2"), each(:closed, :not_found)) == "A"
+    expect scene.is_held_up_by(
+      "A is resting after another tester found it closed, or couldn't find it"
+    )
+  })
+}
+
+test "it can't carry on for a tester who has to wait, is disabled or has been promoted"
+    with scenarios {
+  play(() => {
+    scene = run_out()
+    for name in ["C", "D"] { _ = add_kiosk(scene.office, name) }
+    for _ in 0..3 { _ = hand_back_next(scene.visitor, :too_far) }
+    expect scene.is_held_up_by("t1 has handed back 3 assignments in 24 hours")
+
+    scene.office.send(Server.people.set_disabled(scene.visitor_id, true))
+    expect scene.is_held_up_by("t1's account is disabled")
+    scene.office.send(Server.people.set_disabled(scene.visitor_id, false))
+    scene.office.send(Server.people.set_role(scene.visitor_id, :coordinator))
+    expect scene.is_held_up_by("t1 is no longer a tester")
+  })
+}
+
+test "a second try that was raised meanwhile waits for the next tester" with scenarios {
+  play(() => {
+    scene = run_out()
+    _ = add_errand(scene.office, "Float")
+    expect visit_next(tester("t2"), [:no, :yes]) == "A"
+    scene.give_the_day()
+    scene.report()
+    expect findings(scene.office) == ["Right fee? t2: Awaiting second try"]
+    next = assign(tester("t3"))
+    expect next.kiosk == "A" and next.script.title == "Float"
+  })
+}
+
+// ## Follow-ups
+
+const awaited = "Right fee? t1 t2: Awaiting follow-up"
+
+// It's handed out a minute before the follow-up is due, or just as it is.
+test "a visit counts for a follow-up by when it was handed out, and not by its extra day"
+    with scenarios {
+  (is_early, given_after) = (each(true, false), each(1h, 77h))
+  ending: Status = each(:reported, :handed_back(:impossible))
+  play(() => {
+    office = usual_start(["A"], 1)
+    wait(if is_early { 24h - 1m } else { 24h })
+    scene = scene_at(office, "t3")
+    wait(given_after)
+    scene.give_the_day()
+    scene.end_as(ending)
+    if ending is :reported {
+      expect findings(office) == [if is_early { awaited } else { "Right fee? t1 t2: Fix held t3" }]
+    } else {
+      _ = hand_back_next(tester("t4"), :impossible)
+      expect findings(office)
+        == [if is_early { awaited } else { "Right fee? t1 t2: Fix not checked t3 t4" }]
+    }
+  })
+}
+
+test "a failure in the extra day starts a new problem, if the fix came while it had run out"
+    with scenarios {
+  play(() => {
+    scene = scene_at(overcharged_at_first_of(["A"]), "t3")
+    wait(73h)
+    resolve(scene.office, "Right fee?", 0)
+    scene.give_the_day()
+    scene.visitor.send(Server.reports.send(scene.kiosk_id, [:no, :yes], "Too dear"))
+    expect findings(scene.office) == ["Right fee? t3: Awaiting second try", awaited]
   })
 }

@@ -158,6 +158,12 @@ pub State is saved_state.Stored {
     )
     proved require kept_asked
 
+    kept_holders = tx.keeps_rule(
+      "an assignment that ran out never carries on for someone who is disabled or promoted",
+      extra_day_rules.only_a_tester_carries_on(before, after, tx),
+    )
+    proved require kept_holders
+
     // A tester gets the most urgent kiosk that they may. This is only proved, since a check would
     // have to read every report.
     if not tx.skips_proof {

@@ -25,9 +25,20 @@ fn has_ended(was: Visit, now: Visit) -> Bool {
 
 // extra_day_rules.stet says who may do this, and what becomes of the deadline.
 fn has_carried_on(was: Visit, now: Visit) -> Bool {
-  was.status is :open
+  was.status is :open | :ran_out
     and not was.has_extra_day
-    and now == Visit { ..was, due: now.due, has_extra_day: true }
+    and now == Visit {
+      ..was,
+      status: :open,
+      changed_at: now.changed_at,
+      due: now.due,
+      has_extra_day: true,
+    }
+}
+
+// Whether a visit has just been handed out, or has carried on after running out.
+pub fn is_started(old_visit: Visit?, new_visit: Visit?) -> Bool {
+  old_visit is none or (is_open(new_visit) and not is_open(old_visit))
 }
 
 pub fn each_is_asked_for(before: State, after: State, tx: Tx) -> Bool {

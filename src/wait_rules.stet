@@ -4,6 +4,7 @@ import server/saved_state { Tx }
 import ./rotation_rules
 import ./rows/visit { Visit, VisitKey }
 import ./state { State }
+import ./visit_rules { is_started }
 
 // The waits are counted from this time. Another rule keeps it from changing afterwards.
 pub fn each_hand_back_is_dated(before: State, after: State, tx: Tx) -> Bool {
@@ -26,8 +27,8 @@ pub spec fn is_resting(db: State, kiosk_id: Str, now: Moment) -> Bool {
 }
 
 pub fn no_resting_kiosk_is_given(before: State, after: State, tx: Tx) -> Bool {
-  after.visits.all_changes(before.visits, (key, old_visit, _) => {
-    old_visit is not none or not was_just_shut(before, key.0, tx.now)
+  after.visits.all_changes(before.visits, (key, old_visit, new_visit) => {
+    not is_started(old_visit, new_visit) or not was_just_shut(before, key.0, tx.now)
   })
 }
 
@@ -66,8 +67,8 @@ pub spec fn are_three_recent(
 }
 
 pub fn no_waiting_tester_is_given_one(before: State, after: State, tx: Tx) -> Bool {
-  after.visits.all_changes(before.visits, (key, old_visit, _) => {
-    old_visit is not none or not has_just_handed_back_three(before, key.1, tx.now)
+  after.visits.all_changes(before.visits, (key, old_visit, new_visit) => {
+    not is_started(old_visit, new_visit) or not has_just_handed_back_three(before, key.1, tx.now)
   })
 }
 
