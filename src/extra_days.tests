@@ -1,5 +1,5 @@
 import calls { Edit, Seen }
-import server/scenarios { kill, start, TestClient, wait }
+import server/scenarios { kill, move_clock, start, TestClient, wait }
 import ./assignments
 import ./errands
 import ./extra_days
@@ -309,5 +309,19 @@ test "a failure in the extra day starts a new problem, if the fix came while it 
     scene.give_the_day()
     scene.visitor.send(Server.reports.send(scene.kiosk_id, [:no, :yes], "Too dear"))
     expect findings(scene.office) == ["Right fee? t3: Awaiting second try", awaited]
+  })
+}
+
+test "a visit that ran out before a fix never counts for it, even if the clock is set back"
+    with scenarios {
+  play(() => {
+    scene = scene_at(overcharged_at_first_of(["A"]), "t3")
+    wait(73h)
+    move_clock(-74h)
+    resolve(scene.office, "Right fee?", 0)
+    move_clock(74h)
+    scene.give_the_day()
+    scene.report()
+    expect findings(scene.office) == [awaited]
   })
 }

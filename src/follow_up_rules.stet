@@ -21,8 +21,13 @@ pub fn each_fix_gets_one(before: State, after: State, tx: Tx) -> Bool {
   })
 }
 
+// Those who have been sent there, and may yet report.
 fn testers_at(db: State, kiosk_id: Str) -> List<Text> {
-  db.visits.all_with_key(it => it.open_at_kiosk, kiosk_id).keys().map(key => key.1)
+  db.visits.all()
+    .under(kiosk_id)
+    .keys()
+    .filter(key => db.visits.get(key)?.status is some(:open | :ran_out))
+    .map(key => key.1)
 }
 
 pub spec fn is_due_at(db: State, key: ProblemKey, time: Moment) -> Bool {

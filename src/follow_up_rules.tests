@@ -37,6 +37,13 @@ test "resolving a problem starts a follow-up, which is due within 30 days" {
     FollowUp { ..due_in(0h), outcome: :not_checked },
   )
   expect broken_by_edit("wanjiru", confirmed, fixed(unfair)) == rule
+
+  // Daudi's time there ran out, and he may yet be given an extra day.
+  var before = state_with(confirmed)
+  before.visits.put(("baraka", "daudi"), visit_that_is(:ran_out))
+  (without_him, with_him) = (fixed(due_in(0h)), fixed(due_in(0h, already_sent: ["brian", "daudi"])))
+  expect broken_from(before, "wanjiru", db => force_problem(edit db, without_him)) == rule
+  expect broken_from(before, "wanjiru", db => force_problem(edit db, with_him)) is none
 }
 
 test "nobody moves or drops a follow-up" {

@@ -91,7 +91,11 @@ export mutation resolve(
     message: "Another tester has just failed this item. Read their report first.",
   )
 
-  already_sent = db.visits.all_with_key(it => it.open_at_kiosk, key.0).keys().map(open => open.1)
+  already_sent = db.visits.all()
+    .under(key.0)
+    .keys()
+    .filter(sent => db.visits.get(sent)?.status is some(:open | :ran_out))
+    .map(sent => sent.1)
   follow_up = FollowUp { resolved_at: tx.now, due: tx.now + 24h * days, already_sent }
   resolution = Resolution { coordinator_id: tx.user_id, remedy, follow_up }
   db.problems.put(key, Private(coordinators, Problem { ..saved, resolution, changed_at: tx.now }))

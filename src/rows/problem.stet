@@ -32,8 +32,9 @@ pub table Outcome | label: Str {
 pub data FollowUp {
   resolved_at: Moment,
   due: Moment,
-  // Whoever had the kiosk when it was resolved. The times alone can't show that they were sent too
-  // early, since two changes may have the same time, and the clock may be set back.
+  // Whoever had the kiosk when it was resolved, or had run out there and so might carry on. The
+  // times alone can't show that they were sent too early, since two changes may have the same time,
+  // and the clock may be set back.
   already_sent: List<Text>,
   // The testers whose visits have counted, in order. Only the last can have passed or failed it.
   tried_by: List<Text> = [],
