@@ -116,3 +116,4 @@ dialog { text-align: start }
 .legend li::before { content: ""; display: inline-block; width: 0.7rem; height: 0.7rem; margin-inline-end: 0.5rem; border-radius: 3px; background: var(--band) }
 .place-in-line { width: 1.5rem; color: var(--muted-foreground); font-size: 1.15rem; font-weight: 600; text-align: center }
 :is(#open-visits, #often-shut, #came-back) .list { max-height: 22rem; overflow-y: auto }
+#open-visits li > .row { justify-content: end }

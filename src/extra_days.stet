@@ -23,7 +23,7 @@ export mutation give(_: Staff, edit db: State, edit tx: Tx, kiosk_id: Text, test
 }
 
 // This goes by the deadline, since a server that was down marks a visit as run out late.
-fn why_not(saved: Visit, now: Moment) -> Str? {
+pub fn why_not(saved: Visit, now: Moment) -> Str? {
   refusal(saved.status, saved.has_extra_day, is_too_late: now >= saved.due + extra_day)
 }
 

@@ -1,5 +1,6 @@
 import calls { Edit, Seen }
-import server/scenarios { kill, move_clock, start, TestClient, wait }
+import test_tabs { css }
+import server/scenarios { becomes_true, kill, move_clock, start, TestClient, wait }
 import ./assignments
 import ./errands
 import ./extra_days
@@ -323,5 +324,121 @@ test "a visit that ran out before a fix never counts for it, even if the clock i
     scene.give_the_day()
     scene.report()
     expect findings(scene.office) == [awaited]
+  })
+}
+
+// ## The screens
+
+const button = "Give one more day to t1 at A"
+
+test "a coordinator gives the day from the overview, and the tester sees the new time"
+    with scenarios, test_tabs {
+  play(() => {
+    scene = Scene()
+    wait(1h)
+    _ = assign(tester("t2"))
+    (desk, phone) = (scene.office.open_tab("/"), scene.visitor.open_tab("/"))
+    expect desk.texts(css("#open-visits small"))
+      == ["t1 · Due 4 Mar, 9:00", "t2 · Due 4 Mar, 10:00"]
+    expect phone.texts(css(".ticket dd")) == ["1001", "4 Mar, 9:00"]
+      and not phone.is_visible(button)
+
+    desk.click(button)
+    wait(2s)
+    expect desk.is_visible("t1 has one more day.")
+    expect desk.texts(css("#open-visits small"))
+      == ["t2 · Due 4 Mar, 10:00", "t1 · Due 5 Mar, 9:00"]
+    expect desk.texts(css("#open-visits button")) == ["Give one more day", "Call off", "Call off"]
+    expect phone.texts(css(".ticket dd")) == ["1001", "5 Mar, 9:00"]
+  })
+}
+
+test "the kiosk's page lets one that ran out carry on, and marks it however it ends"
+    with scenarios, test_tabs {
+  (ending, outcome): (Status, Text) = each(
+    (:reported, "Nothing failed"),
+    (:handed_back(:too_far), "Handed back"),
+    (:called_off, "Called off"),
+    (:ran_out, "Ran out of time"),
+  )
+  play(() => {
+    (scene, warning) = (run_out(), "Your time to visit A ran out, so please don't go.")
+    (desk, phone) = (scene.office.open_tab("/kiosks/{scene.kiosk_id}"), scene.visitor.open_tab("/"))
+    expect phone.is_visible(warning) and desk.texts(css(".visit .badge")) == ["Ran out of time"]
+    expect desk.texts(css(".visit button")) == ["Give one more day"]
+
+    desk.click(button)
+    wait(2s)
+    expect not phone.is_visible(warning)
+      and phone.texts(css(".ticket dd")) == ["1001", "5 Mar, 9:00"]
+    expect desk.is_visible("Tester assigned") and desk.texts(css(".visit button")) == ["Call off"]
+    expect desk.texts(css(".visit .badge")) == ["Open", "Given an extra day"]
+    for tab in [desk, phone] { tab.close() }
+
+    scene.end_as(ending)
+    later = scene.office.open_tab("/kiosks/{scene.kiosk_id}")
+    expect later.texts(css(".visit .badge")) == [outcome, "Given an extra day"]
+    expect later.count(css(".visit button")) == 0
+  })
+}
+
+test "the button goes once the day would be over" with scenarios, test_tabs {
+  play(() => {
+    scene = Scene()
+    steps: [(Duration, List<Text>)] = [
+      (0s, ["Give one more day", "Call off"]),
+      (96h - 1m, ["Give one more day"]),
+      (1m, []),
+    ]
+    for (time, buttons) in steps {
+      wait(time)
+      desk = scene.office.open_tab("/kiosks/{scene.kiosk_id}")
+      expect desk.texts(css(".visit button")) == buttons
+      desk.close()
+    }
+  })
+}
+
+test "a coordinator whose screen is out of date is told why" with scenarios, test_tabs {
+  (ending, reason): (Status, Text) = each(
+    (:reported, "That assignment has already been reported on."),
+    (:handed_back(:too_far), "That assignment has been handed back."),
+    (:called_off, "That assignment has been called off."),
+  )
+  is_on_overview = each(true, false)
+  play(() => {
+    scene = Scene()
+    desk = scene.office.open_tab(if is_on_overview { "/" } else { "/kiosks/{scene.kiosk_id}" })
+    desk.set_network(:offline)
+    scene.end_as(ending)
+    before = scene.visits()
+    desk.click(button)
+    desk.set_network(:ok)
+    expect becomes_true(30s, () => desk.is_visible(reason))
+    wait(5s)
+    expect desk.is_visible(reason) and not desk.is_visible(button) and scene.visits() == before
+  })
+}
+
+test "a coordinator is told what's in the way of one that ran out" with scenarios, test_tabs {
+  play(() => {
+    scene = run_out()
+    _ = assign(tester("t2"))
+    desk = scene.office.open_tab("/kiosks/{scene.kiosk_id}")
+    desk.click(button)
+    expect desk.is_visible("That assignment can't carry on, since A has gone to another tester.")
+    expect desk.texts(css(".visit .badge")) == ["Open", "Ran out of time"]
+  })
+}
+
+test "a press whose reply is lost gives one day, and isn't refused as a second"
+    with scenarios, test_tabs {
+  play(() => {
+    scene = Scene()
+    desk = scene.office.open_tab("/")
+    desk.set_network(:lost_reply(1))
+    desk.click(button)
+    expect becomes_true(30s, () => desk.is_visible("t1 has one more day."))
+    expect scene.report_by() == scene.due + 24h
   })
 }

@@ -16,7 +16,7 @@ fn shown_to(user: User, db: State, now: Now) -> (Assignment?, Moment?, List<List
   (
     assignments.current(user, db),
     assignments.wait_ends(user, db, now),
-    visits.mine(user, db),
+    visits.mine(user, db, now),
   ) catch _ {
     return none
   }

@@ -11,7 +11,7 @@ import ./kiosk_forms { EditKioskDialog }
 import ./kiosk_parts { LastChecked }
 import ./layout { Shell }
 import ./problem_card { ProblemCard }
-import ./visit_card { CallOffButton, VisitCard }
+import ./visit_card { VisitButtons, VisitCard }
 
 view KioskScreen(id: Text) at "/kiosks/{id}" in Shell {
   live kiosk = await Server.kiosks.one(id)
@@ -56,7 +56,10 @@ view KioskScreen(id: Text) at "/kiosks/{id}" in Shell {
       if @history.is_empty() { <p class="empty">"Nobody has been sent here yet."</p> }
       for visit in @history key visit.tester_id {
         <VisitCard visit={visit} heading={visit.tester}>
-          if visit.status is :open { <div><CallOffButton visit={visit}/></div> }
+          if visit.has_extra_day {
+            <div><span class="badge hue-3">"Given an extra day"</span></div>
+          }
+          <VisitButtons visit={visit}/>
         </VisitCard>
       }
     </section>

@@ -6,7 +6,7 @@ import widgets/relative_time { RelativeTime }
 import ../../src/coverage { ListedKiosk }
 import ../../src/visits { ListedVisit }
 import ./kiosk_parts { LastChecked, ProgressBadge }
-import ./visit_card { CallOffButton, Outcome }
+import ./visit_card { Outcome, VisitButtons }
 
 pub view CameBack(kiosks: List<ListedKiosk>) {
   <section id="came-back">
@@ -77,7 +77,7 @@ pub view OpenVisits(open: List<ListedVisit>) {
             <a href="/kiosks/{visit.kiosk_id}">{visit.kiosk}</a>
             <small>"{visit.tester} · Due {locale.date_time(visit.due, :month_and_day)}"</small>
           </div>
-          <CallOffButton visit={visit}/>
+          <VisitButtons visit={visit}/>
         </li>
       }
     </ul>

@@ -2,6 +2,8 @@
 import icons { Icon }
 import locale
 import widgets/dialog
+import widgets/toasts
+import ../../src/extra_days
 import ../../src/rows/report { Answer }
 import ../../src/visits { ListedVisit }
 
@@ -52,7 +54,30 @@ pub view Outcome(visit: ListedVisit) {
   }
 }
 
-pub view CallOffButton(visit: ListedVisit) {
+// What a coordinator can do about a visit.
+pub view VisitButtons(visit: ListedVisit) {
+  if visit.is_extra_day_offered or visit.status is :open {
+    <div class="row">
+      if visit.is_extra_day_offered { <ExtraDayButton visit={visit}/> }
+      if visit.status is :open { <CallOffButton visit={visit}/> }
+    </div>
+  }
+}
+
+view ExtraDayButton(visit: ListedVisit) {
+  <button
+    class="small"
+    aria-label="Give one more day to {visit.tester} at {visit.kiosk}"
+    on.click={
+      await Server.extra_days.give(visit.kiosk_id, visit.tester_id)
+      toasts.show("{visit.tester} has one more day.", kind: :success)
+    }
+  >
+    "Give one more day"
+  </button>
+}
+
+view CallOffButton(visit: ListedVisit) {
   fn call_off() {
     detail = "{visit.kiosk} goes to another tester, and {visit.tester} won't be given it again."
     if await dialog.confirm(
