@@ -5,6 +5,7 @@ import ../share/counties { County }
 import ./account { signed_in }
 import ./assignments
 import ./errands
+import ./extra_days
 import ./kiosks
 import ./main { play }
 import ./overview
@@ -60,6 +61,7 @@ type OfficeStep =
   | take_out_or_put_back(Place)
   | sell(Place)
   | call_off(Place)
+  | give_extra_days(Who)
   | disable_and_enable(Who)
   | wait_12_hours
   | wait_37_hours
@@ -77,6 +79,7 @@ data Trip {
   wording: Wording,
   status: Status = :open,
   hours_left: Int = 72,
+  has_extra_day: Bool = false,
   fixes_due: List<Int> = [],  // the numbers of those that were due there when it was handed out
 }
 
@@ -156,9 +159,12 @@ fn Model.next_place(self, who: Who) -> Place? {
   choices.min_by(place => @reported.find_last_where(it => it.place == place) else -1)
 }
 
+fn Model.is_free(self, who: Who) -> Bool {
+  @held_by(who) is none and @hand_backs.count(it => it.trip.who == who and it.hours_ago < 24) < 3
+}
+
 fn Model.next_trip(self, who: Who) -> Trip? {
-  if @held_by(who) is not none { return none }
-  if @hand_backs.count(it => it.trip.who == who and it.hours_ago < 24) >= 3 { return none }
+  if not @is_free(who) { return none }
   place = try @next_place(who)
   due = @follow_ups_due_at(place)
   fixes_due = due.map(((fix, _)) => fix.number)
@@ -179,6 +185,17 @@ fn Model.next_trip(self, who: Who) -> Trip? {
       )
     )
   Trip { who, place, chore, wording: @wordings.get(chore) else :usual }
+}
+
+fn Model.may_get_extra_day(self, trip: Trip) -> Bool {
+  if trip.has_extra_day { return false }
+  trip.status is :open
+    or (trip.status is :ran_out
+      and trip.hours_left > -24
+      and @is_free(trip.who)
+      and not @taken_out.has(trip.place)
+      and not @is_resting(trip.place)
+      and not @trips.any(it => it.place == trip.place and it.status is :open))
 }
 
 fn Model.end_trips(edit self, status: Status, which: fn(Trip) -> Bool) {
@@ -327,6 +344,7 @@ fn Run.take_office_step(edit self, step: OfficeStep) {
 
       @model.end_trips(:called_off, it => it.place == place)
     }
+    :give_extra_days(who) => @give_extra_days(who)
     :disable_and_enable(who) => {
       for is_disabled in [true, false] {
         @office.send(Server.people.set_disabled(@tester_ids[Int(who)], is_disabled))
@@ -358,6 +376,25 @@ fn Run.resolve_all(edit self, days: Days) {
     issue.in_vain = []
     number += 1
     wait(1s)
+  }
+}
+
+// Tries it on every visit that they've had.
+fn Run.give_extra_days(edit self, who: Who) {
+  for i in 0..@model.trips.size {
+    trip = @model.trips[i]
+    if trip.who != who { continue }
+    is_allowed = @model.may_get_extra_day(trip)
+    giving = Server.extra_days.give(@kiosk_ids[Int(trip.place)], @tester_ids[Int(who)])
+    expect @office.post_call(giving).status() == if is_allowed { 200 } else { 400 }
+    if is_allowed {
+      @model.trips[i] = Trip {
+        ..trip,
+        status: :open,
+        hours_left: trip.hours_left + 24,
+        has_extra_day: true,
+      }
+    }
   }
 }
 
@@ -413,7 +450,15 @@ fn Run.expect_same_visits(self) {
   for trip in @model.trips {
     listed = found.first_where(it => it.kiosk == trip.place.name and it.tester == trip.who.name)
     expect listed?.status == trip.status and listed?.errand == trip.chore.name
+    expect listed?.has_extra_day == trip.has_extra_day
   }
+
+  hours_left = @office.send(Server.visits.open()).map(listed => {
+    @model.trips.first_where(it => it.place.name == listed.kiosk and it.status is :open)?.hours_left
+      else panic("it isn't open")
+  })
+
+  expect hours_left == hours_left.sorted()
 }
 
 fn Run.expect_same_problems(self) {
@@ -488,6 +533,28 @@ test "follow-ups agree with the model" (days: Days, rounds: Rounds) with scenari
   ]
 
   play(() => _ = compare(opening + rounds))
+}
+
+// Nor do many try the extra day on an assignment that has just run out. Here a few things happen
+// to three of those first.
+type FewRounds = List<Round> where it.size <= 5
+
+test "extra days agree with the model" (meanwhile: FewRounds, afterwards: FewRounds)
+    with scenarios {
+  set_time_limit(5m)
+  opening = rounds_of([
+    (:amina, :ask, :reword(:fee, :swapped)),
+    (:brian, :ask, :restart),
+    (:chebet, :ask, :wait_37_hours),
+    (:chebet, :ask, :wait_37_hours),
+  ])
+  giving = rounds_of([
+    (:esther, :overcharged, :give_extra_days(:amina)),
+    (:amina, :overcharged, :give_extra_days(:brian)),
+    (:brian, :ask, :give_extra_days(:chebet)),
+  ])
+
+  play(() => _ = compare(opening + meanwhile + giving + afterwards))
 }
 
 fn rounds_of(steps: [(Who, FieldStep, OfficeStep)]) -> List<Round> {

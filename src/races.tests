@@ -1,8 +1,9 @@
 // People who act on one kiosk at the same time.
 import calls { Seen }
 import tasks
-import server/scenarios { Call }
+import server/scenarios { Call, wait }
 import ./assignments
+import ./extra_days { Scene }
 import ./main { play }
 import ./people { invited }
 import ./problems
@@ -105,6 +106,67 @@ test "two coordinators race to resolve a problem, and only one sets its follow-u
       fix = office.send(Server.problems.list(:follow_up, 1)).problems[0].fix else panic("no fix")
       (remedy, days) = if accepted[0] { ("Retrained", 0) } else { ("Warned", 30) }
       expect fix.remedy == remedy and fix.follow_up?.due == fix.resolved_at + 24h * days
+    })
+  })
+}
+
+test "two coordinators race to give an extra day, and only one is given" with scenarios {
+  play(() => {
+    (scene, (clerk, _)) = (Scene(), invited("clerk", :coordinator))
+    wait(each(1h, 73h))
+    giving = Server.extra_days.give(scene.kiosk_id, scene.visitor_id)
+    simulate(only: [], () => {
+      accepted = race([scene.office.new_call(giving), clerk.new_call(giving)])
+      expect accepted[0] != accepted[1]
+      expect scene.visitor.send(Server.assignments.current())?.due == scene.due + 24h
+    })
+  })
+}
+
+test "a kiosk that ran out goes back to its tester or on to the next, and never to both"
+    with scenarios {
+  play(() => {
+    (scene, t2) = (Scene(), tester("t2"))
+    wait(73h)
+    simulate(only: [], () => {
+      accepted = race([
+        scene.office.new_call(Server.extra_days.give(scene.kiosk_id, scene.visitor_id)),
+        t2.new_call(Server.assignments.request()),
+      ])
+      out = scene.office.send(Server.visits.open()).map(it => "{it.tester} {it.kiosk}")
+      expect out.join(", ") == if accepted[0] { "t1 A, t2 B" } else { "t2 A" }
+    })
+  })
+}
+
+test "a tester who asks just as they're given an extra day has one assignment" with scenarios {
+  play(() => {
+    scene = Scene()
+    wait(73h)
+    simulate(only: [], () => {
+      accepted = race([
+        scene.office.new_call(Server.extra_days.give(scene.kiosk_id, scene.visitor_id)),
+        scene.visitor.new_call(Server.assignments.request()),
+      ])
+      expect accepted[0] != accepted[1]
+      expect scene.office.send(Server.visits.open()).map(it => it.kiosk)
+        == [if accepted[0] { "A" } else { "B" }]
+    })
+  })
+}
+
+test "a tester who is promoted just as they're given an extra day has no assignment"
+    with scenarios {
+  play(() => {
+    scene = Scene()
+    wait(73h)
+    simulate(only: [], () => {
+      accepted = race([
+        scene.office.new_call(Server.extra_days.give(scene.kiosk_id, scene.visitor_id)),
+        scene.office.new_call(Server.people.set_role(scene.visitor_id, :coordinator)),
+      ])
+      expect scene.office.send(Server.visits.at_kiosk(scene.kiosk_id)).map(it => it.status)
+        == [if accepted[0] { :called_off } else { :ran_out }]
     })
   })
 }
