@@ -2,8 +2,12 @@
 import server/scenarios
 import ./account { signed_in }  // so that stet eval has it
 
-// Starts the server and runs a scene. Put any settings that the server needs here, as in "LIMIT=5".
-pub fn play(scene: fn()) {
+// Starts the server and runs a scene.
+pub fn play(scene: fn()) { play_from([], scene) }
+
+// If the disk has any files, the scene starts the server itself. Put any settings that the server
+// needs here, as in "LIMIT=5".
+pub fn play_from(files: [(Str, [u8])], scene: fn()) {
   settings: [Str] = [
     "ADMIN_EMAIL=admin@example.com",
     "ADMIN_PASSWORD=a-password",
@@ -12,5 +16,5 @@ pub fn play(scene: fn()) {
     "SITE_URL=https://app.example",
   ]
 
-  scenarios.run(main, settings: settings, scene)
+  scenarios.run(main, autostart: files.is_empty(), settings: settings, files: files, scene)
 }

@@ -1,0 +1,2 @@
+
+2240969229 10276 15 2 6653
