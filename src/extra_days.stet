@@ -3,13 +3,22 @@ import calls
 import server/backend { Staff, Tx }
 import ../share/limits { hours_of_rest, max_hand_backs }
 import ./account
+import ./extra_day_rules
 import ./roles
 import ./rotation
 import ./rows/visit { extra_day, Status, Visit }
 import ./state { State }
+import ./wait_rules
 import ./waits
 
 export mutation give(_: Staff, edit db: State, edit tx: Tx, kiosk_id: Text, tester_id: Text) {
+  // The rules would be content if nobody were given the day.
+  claim succeeds == extra_day_rules.may_be_given(old db, old tx, (kiosk_id, tester_id))
+  claim if succeeds { db.visits.row((kiosk_id, tester_id))?.has_extra_day == true }
+  claim if wait_rules.all_keep_to_three(old db, (old tx).now) {
+    wait_rules.all_keep_to_three(db, (old tx).now)
+  }
+
   key = (kiosk_id, tester_id)
   var saved = db.visits.get(key) else fail calls.not_found("There's no such assignment.")
   if why_not(saved, tx.now) is some(reason) { fail calls.invalid(reason) }
@@ -19,7 +28,14 @@ export mutation give(_: Staff, edit db: State, edit tx: Tx, kiosk_id: Text, test
     saved = Visit { ..saved, status: :open, changed_at: tx.now }
   }
 
-  db.visits.put(key, Visit { ..saved, due: saved.due + extra_day, has_extra_day: true })
+  due = saved.due + extra_day
+  if due - saved.due != extra_day {
+    panic("no deadline is in the last day that a Moment can hold")
+  }
+
+  db.visits.put(key, Visit { ..saved, due, has_extra_day: true })
+
+  proof wait_rules.carrying_on_keeps_to_three(old db, db, key, tx.now)
 }
 
 // This goes by the deadline, since a server that was down marks a visit as run out late.
@@ -48,6 +64,8 @@ fn check_kiosk_is_free(db: State, kiosk_id: Str, now: Moment) {
 }
 
 fn check_tester_is_free(db: State, tx: Tx, tester_id: Str) {
+  claim succeeds == extra_day_rules.may_take_one_up(db, tx, tester_id)
+
   name = account.name_of(db, tester_id)
   member = tx.members.get(tester_id) else panic("an account that's been used is never removed")
   if roles.is_coordinator(member.role) { refuse("{name} is no longer a tester") }

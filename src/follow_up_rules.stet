@@ -15,19 +15,23 @@ pub fn each_fix_gets_one(before: State, after: State, tx: Tx) -> Bool {
     started = resolution.follow_up else return false
     started.resolved_at == tx.now
       and tx.now <= started.due <= tx.now + 24h * 30
-      and started.already_sent == testers_at(before, key.0)
+      and are_already_sent(before, key.0, started.already_sent)
       and started.tried_by.is_empty()
       and started.outcome is :awaited
   })
 }
 
-// Those who have been sent there, and may yet report.
-fn testers_at(db: State, kiosk_id: Str) -> List<Text> {
-  db.visits.all()
-    .under(kiosk_id)
-    .keys()
-    .filter(key => db.visits.get(key)?.status is some(:open | :ran_out))
-    .map(key => key.1)
+// Whether these are the testers who have been sent to the kiosk, and may yet report.
+fn are_already_sent(db: State, kiosk_id: Str, tester_ids: [Text]) -> Bool {
+  tester_ids.all(id => may_yet_report(db, (kiosk_id, id)))
+    and db.visits.all()
+      .under(kiosk_id)
+      .keys()
+      .all(key => tester_ids.has(key.1) or not may_yet_report(db, key))
+}
+
+pub fn may_yet_report(db: State, key: VisitKey) -> Bool {
+  db.visits.get(key)?.status is some(:open | :ran_out)
 }
 
 pub spec fn is_due_at(db: State, key: ProblemKey, time: Moment) -> Bool {

@@ -91,14 +91,25 @@ export mutation resolve(
     message: "Another tester has just failed this item. Read their report first.",
   )
 
-  already_sent = db.visits.all()
-    .under(key.0)
-    .keys()
-    .filter(sent => db.visits.get(sent)?.status is some(:open | :ran_out))
-    .map(sent => sent.1)
+  already_sent = yet_to_report(db, key.0)
   follow_up = FollowUp { resolved_at: tx.now, due: tx.now + 24h * days, already_sent }
   resolution = Resolution { coordinator_id: tx.user_id, remedy, follow_up }
   db.problems.put(key, Private(coordinators, Problem { ..saved, resolution, changed_at: tx.now }))
+}
+
+// The testers who have the kiosk, or whose time there ran out and may be given an extra day.
+fn yet_to_report(db: State, kiosk_id: Str) -> List<Text> {
+  claim every id: Text {
+    result.has(id) == follow_up_rules.may_yet_report(db, (kiosk_id, id))
+  }
+
+  sent = db.visits.all().under(kiosk_id).keys()
+  unfinished = sent.filter(key => db.visits.get(key)?.status is some(:open | :ran_out))
+  prove every id: Text {
+    unfinished.has((kiosk_id, id)) == follow_up_rules.may_yet_report(db, (kiosk_id, id))
+  }
+
+  unfinished.map(key => key.1)
 }
 
 // The rules only say that a follow-up is due within 30 days. Nothing calls this. With the claim on

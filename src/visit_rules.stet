@@ -38,7 +38,7 @@ fn has_carried_on(was: Visit, now: Visit) -> Bool {
 
 // Whether a visit has just been handed out, or has carried on after running out.
 pub fn is_started(old_visit: Visit?, new_visit: Visit?) -> Bool {
-  old_visit is none or (is_open(new_visit) and not is_open(old_visit))
+  old_visit is none or is_opened(old_visit, new_visit)
 }
 
 pub fn each_is_asked_for(before: State, after: State, tx: Tx) -> Bool {
@@ -71,26 +71,32 @@ pub fn each_is_ended_by_the_right_person(before: State, after: State, tx: Tx) ->
 }
 
 pub fn one_open_per_kiosk(before: State, after: State) -> Bool {
-  after.visits.all_changes(before.visits, (key, _, new_visit) => {
-    not is_open(new_visit) or after.visits.count_by(it => it.open_at_kiosk, key.0) <= 1
+  after.visits.all_changes(before.visits, (key, old_visit, new_visit) => {
+    not is_opened(old_visit, new_visit) or after.visits.count_by(it => it.open_at_kiosk, key.0) <= 1
   })
 }
 
 pub fn one_open_per_tester(before: State, after: State) -> Bool {
-  after.visits.all_changes(before.visits, (key, _, new_visit) => {
-    not is_open(new_visit) or after.visits.count_by(it => it.open_for_tester, key.1) <= 1
+  after.visits.all_changes(before.visits, (key, old_visit, new_visit) => {
+    not is_opened(old_visit, new_visit)
+      or after.visits.count_by(it => it.open_for_tester, key.1) <= 1
   })
 }
 
 // This can be broken by opening a visit, or by taking a kiosk out.
 pub fn open_only_in_rotation(before: State, after: State) -> Bool {
-  after.visits.all_changes(before.visits, (key, _, new_visit) => {
-    not is_open(new_visit) or after.kiosks.get(key.0)?.is_in_rotation == true
+  after.visits.all_changes(before.visits, (key, old_visit, new_visit) => {
+    not is_opened(old_visit, new_visit) or after.kiosks.get(key.0)?.is_in_rotation == true
   })
     and after.kiosks.all_changes(before.kiosks, (id, old_kiosk, new_kiosk) => {
       is_taken_out = old_kiosk?.is_in_rotation == true and new_kiosk?.is_in_rotation != true
       not is_taken_out or after.visits.count_by(it => it.open_at_kiosk, id) == 0
     })
+}
+
+// A visit that stays open can't break a rule that it kept before. At a start, every row is new.
+fn is_opened(old_visit: Visit?, new_visit: Visit?) -> Bool {
+  is_open(new_visit) and not is_open(old_visit)
 }
 
 fn is_open(row: Visit?) -> Bool { row?.status is some(:open) }

@@ -131,3 +131,21 @@ pub proof fn assigning_keeps_to_three(before: State, after: State, key: VisitKey
     }
   }
 }
+
+// An assignment that was open already counted, and one that had run out is like a new one.
+pub proof fn carrying_on_keeps_to_three(before: State, after: State, key: VisitKey, now: Moment) {
+  require after.visits.differs_only_at(before.visits, key)
+  require before.visits.row(key)?.status is some(:open)
+    or (not rotation_rules.has_assignment(before, key.1) and not must_wait(before, key.1, now))
+  claim if all_keep_to_three(before, now) { all_keep_to_three(after, now) }
+
+  if before.visits.row(key)?.status is some(:open) {
+    prove every tester_id: Text, a: Text, b: Text, c: Text, d: Text {
+      if are_four(after, tester_id, now, a, b, c, d) {
+        are_four(before, tester_id, now, a, b, c, d)
+      }
+    }
+  } else {
+    assigning_keeps_to_three(before, after, key, now)
+  }
+}
