@@ -1,6 +1,6 @@
 # Unfamiliar Faces at the Kiosk
 
-Mystery customer checks for mobile money kiosks in Kenya. Coordinators list the kiosks whose owners have agreed, and write errands with short checklists. A tester asks for an assignment on their phone, gets the longest-unchecked kiosk that they've never had, and reports what happened. Whatever they fail goes to a different tester, and becomes a confirmed problem only if it fails again. Once a coordinator has resolved it, and the days that they allowed for the fix are up, a new face repeats the errand to see that the fix held. A second try or a follow-up gives up after two visits that settle nothing, a kiosk that's found shut rests for a day, and a tester can hand back three assignments a day. NOTES.md has the rules.
+Mystery customer checks for mobile money kiosks in Kenya. Coordinators list the kiosks whose owners have agreed, and write errands with short checklists. A tester asks for an assignment on their phone, gets the longest-unchecked kiosk that they've never had, and reports what happened. Whatever they fail goes to a different tester, and becomes a confirmed problem only if it fails again. Once a coordinator has resolved it, and the days that they allowed for the fix are up, a new face repeats the errand to see that the fix held. A second try or a follow-up gives up after two visits that settle nothing, a kiosk that's found shut rests for a day, and a tester can hand back three assignments a day. A coordinator can give an assignment one more day, even just after it has run out. NOTES.md has the rules.
 
     ADMIN_EMAIL=you@example.com ADMIN_PASSWORD=a-long-password stet run --watch
 
@@ -8,22 +8,25 @@ Open http://127.0.0.1:8081, sign in with those, and follow the three steps on th
 
 If you used an earlier build, it may have listed one kiosk twice, under numbers such as 012345 and 12345. Both stay, and count as two kiosks, so **take one of them out of the rotation**. Searching the table of kiosks for the shorter number finds both. A tester who only had the one that you take out can still be sent to the other, so keep the one with more visits.
 
-Problems that an earlier build resolved stay resolved, and get no follow-up. **Take a backup before you upgrade,** since that build can't open the data once this one has resolved a problem.
+Problems that an earlier build resolved stay resolved, and get no follow-up. Its assignments keep their deadlines, and can be given the extra day. **Take a backup before you upgrade,** since an earlier build may refuse the data once this one has saved a visit or resolved a problem.
 
 To check a change, run `stet prove --thorough` and `stet test --thorough --scripts`. If it changes a saved type, run `stet accept` too.
 
-Start reading at src/state.stet, which has the tables and their rules, and the files src/*_rules.stet, which say what those mean. src/rotation.stet picks assignments, src/waits.stet holds kiosks and testers back after a hand-back, src/second_tries.stet weighs reports, src/follow_ups.stet decides whether a fix held, and src/access.stet says who may see what. The screens are in site/src/.
+Start reading at src/state.stet, which has the tables and their rules, and the files src/*_rules.stet, which say what those mean. src/rotation.stet picks assignments, src/waits.stet holds kiosks and testers back after a hand-back, src/extra_days.stet gives one more day, src/second_tries.stet weighs reports, src/follow_ups.stet decides whether a fix held, and src/access.stet says who may see what. The screens are in site/src/.
 
 ## What's proved, and what's only tested
 Proved for every change that the server can make, and checked again as each is saved:
-- No tester gets the same kiosk twice. A tester is an account and a kiosk is an entry in the list, so coordinators must give each person only one account, and list each kiosk only once.
+- No tester gets the same kiosk twice. An assignment that carries on for its extra day is the same one, with the same errand and wording. A tester is an account and a kiosk is an entry in the list, so coordinators must give each person only one account, and list each kiosk only once.
 - A kiosk has only one open assignment, and so does a tester. A kiosk that's out of the rotation has none.
 - A kiosk that changes owner is out of the rotation.
 - A kiosk is never given an agent number that another has. That leading zeros make no difference, and nothing else is ignored, is only tested.
 - Nobody is given a kiosk within 24 hours of its being handed back as closed or not found.
 - No tester gets an assignment while they have three hand-backs in the last 24 hours.
-- Only a tester gets an assignment, and it can't run out before three days are up. Only they hand it back, and only a coordinator calls it off.
-- While an item at a kiosk awaits a second try, any assignment there has the errand and wording of a visit that failed such an item. Otherwise, while a follow-up is due there, it has those of the visit that first failed an item whose follow-up is due. Any other has an errand that's in use, as it's worded then.
+- Only a tester gets an assignment, and it can't run out before three days are up, or four with the extra day. Only they hand it back, and only a coordinator calls it off.
+- Only a coordinator gives an extra day, and no assignment gets more than one. It moves the deadline by exactly 24 hours, and nothing else moves it. It's only given before those hours are over, and never after a report, a hand-back or a call-off.
+- No report is accepted once 96 hours have passed since its assignment was handed out, or 72 without the extra day.
+- An assignment that ran out never carries on for someone who is disabled or has been promoted. The rules above about open assignments, rests and hand-backs hold for it too.
+- While an item at a kiosk awaits a second try, any assignment that's handed out there has the errand and wording of a visit that failed such an item. Otherwise, while a follow-up is due there, it has those of the visit that first failed an item whose follow-up is due. Any other has an errand that's in use, as it's worded then. One that carries on after running out keeps its own.
 - Only an assignment's tester reports on it, before its deadline, answering the checklist that was handed out. The report never changes, and a visit counts as a check exactly when it has one.
 - No failed item is overlooked: once its report is saved, it's awaiting a second try or confirmed.
 - A problem is confirmed only when two different testers' reports fail the same item, on the same errand at the same kiosk. If it's awaiting a second try, another tester's failure does confirm it, and later ones are added to it until it's resolved.
@@ -37,11 +40,12 @@ Proved for every change that the server can make, and checked again as each is s
 - Only a coordinator changes a kiosk, an errand, a tester's counties or someone else's name. No kiosk, errand or problem is deleted.
 
 Proved for every change, with no second check:
-- The assignment that's saved is for the most urgent kiosk that its tester may get: one that's in the rotation, free, not resting, new to them and in their counties. Second tries go first, then kiosks with a follow-up due, and then the rest. In each group, kiosks with no report go first, and then the one whose latest report is oldest. A tie goes to the lowest id. That ids are in the order that kiosks were added is only tested.
+- A new assignment is for the most urgent kiosk that its tester may get: one that's in the rotation, free, not resting, new to them and in their counties. Second tries go first, then kiosks with a follow-up due, and then the rest. In each group, kiosks with no report go first, and then the one whose latest report is oldest. A tie goes to the lowest id. That ids are in the order that kiosks were added is only tested.
 - Nobody makes more than three hand-backs in 24 hours, so long as the server's clock isn't set back. A tester who already had three and an assignment, under an earlier build, can still hand that one back.
 
 Proved of particular functions:
 - A tester who has no assignment, and fewer than three hand-backs in the last 24 hours, isn't refused one while there's a kiosk that they may get and an errand in use.
+- An assignment is given its extra day exactly when it hasn't had it, the day isn't over, and it's either open or has run out with nothing in its way. NOTES.md lists what can be. That a refusal gives the right reason is only tested.
 - The time that's worked out for the end of a kiosk's rest, or of a tester's wait, is exactly when it ends. How it's shown is only tested.
 - A follow-up is due exactly 24 hours after the fix for each day that the coordinator allowed. That any other number of days than 0 to 30 is refused, and that a fair request is accepted, are only tested.
 - A saved report has the verdicts that were sent, in order. That a complete report is accepted is only tested.
@@ -60,7 +64,7 @@ Only tested:
 - Reading a pasted list, signing in, the coordinators' lists and figures, including whose owner to ring, and everything on the page.
 - Races, lost replies, stale screens, crashes and restarts. Each race is tried in about ten orders.
 
-A plain model in src/model.tests also checks assignments and problems on generated runs. Those mix second tries and follow-ups with reworded and retired errands, county limits, hand-backs, rests, kiosks that are taken out or sold, call-offs, disabled testers, assignments that run out, and restarts.
+A plain model in src/model.tests also checks assignments and problems on generated runs. Those mix second tries and follow-ups with reworded and retired errands, county limits, hand-backs, rests, kiosks that are taken out or sold, call-offs, extra days, disabled testers, assignments that run out, and restarts.
 
 ## Stet's parts
 The page uses the starter's look, data_table, dialog, toasts, tabs, menus, MultiSelect, relative_time, avatar and icons. It leaves out extra/sortable, since a checklist has at most eight questions and their order decides nothing. It has no tooltips, since testers are on phones, and a kiosk's county is a plain select rather than a combobox, since there are only 47.
