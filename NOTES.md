@@ -61,7 +61,7 @@ Follow-ups:
 - An answer is yes, no or "couldn't tell", which neither fails an item nor clears it. A report needs at least one yes or no, and a note if it has a no.
 - A confirmed problem stays until a coordinator resolves it and says what was done. Further failures are added to it, and a pass doesn't clear it.
 - The form for resolving has 7 days filled in. Until a follow-up is due, its kiosk keeps its ordinary place and errand. Then a kiosk that would be "In line" reads "Follow-up due". The follow-up waits while the kiosk is out of the rotation, and passes to a new owner.
-- At one kiosk, a second try's errand goes before a follow-up's. Of several follow-ups that are due, the one that fell due first is sent.
+- At one kiosk, a second try's errand goes before a follow-up's. Of several second tries, the one whose failure was reported first is sent. Of several follow-ups that are due, the one that fell due first is sent.
 - A follow-up's unsettled tries are the same two kinds as a second try's, counted afresh. They're shown with the problem only if they make it "Fix not checked".
 - "Awaiting follow-up" has its own tab, with the last to be resolved first. The three results are under "Resolved".
 - A problem that was resolved before there were follow-ups stays "Resolved", and gets none.

@@ -57,12 +57,12 @@ In all of these, an admin counts as a coordinator. The proofs take Stet's store 
 
 Only tested:
 - Which errand an ordinary visit gets, and that one which can't be done gives way to the others.
-- That of several follow-ups that are due at a kiosk, the one that fell due first is sent.
+- That of several second tries at a kiosk, the oldest failure's is sent, and of several follow-ups, the one that fell due first.
 - "Came back", and the earlier remedies that are shown with it.
 - That an assignment does run out, and is called off when its tester is disabled or promoted.
 - That a hand-back is accepted, and that an earlier build's data opens.
 - Reading a pasted list, signing in, the coordinators' lists and figures, including whose owner to ring, and everything on the page.
-- Races, lost replies, stale screens, crashes and restarts. Each race is tried in about ten orders.
+- Races, lost replies, stale screens, crashes and restarts. Each race is tried in only a few orders, and about ten at most.
 
 A plain model in src/model.tests also checks assignments and problems on generated runs. Those mix second tries and follow-ups with reworded and retired errands, county limits, hand-backs, rests, kiosks that are taken out or sold, call-offs, extra days, disabled testers, assignments that run out, and restarts.
 

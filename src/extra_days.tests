@@ -275,6 +275,21 @@ test "a second try that was raised meanwhile waits for the next tester" with sce
   })
 }
 
+// T1's account is the older, and their failure the newer.
+test "if second tries then wait on two errands, the older failure's goes first" with scenarios {
+  play(() => {
+    scene = run_out()
+    _ = add_errand(scene.office, "Float")
+    expect visit_next(tester("t2"), [:no, :yes]) == "A"
+    scene.give_the_day()
+    scene.visitor.send(Server.reports.send(scene.kiosk_id, [:no, :yes], "Too dear"))
+    for name in ["t3", "t4"] { expect visit_next(tester(name), [:no, :yes]) == "A" }
+    expect scene.visits().reversed().map(it => "{it.tester} {it.errand}").join(", ")
+      == "t2 Float, t1 Fee, t3 Float, t4 Fee"
+    expect findings(scene.office) == ["Right fee? t1 t4: Confirmed", "Right fee? t2 t3: Confirmed"]
+  })
+}
+
 // ## Follow-ups
 
 const awaited = "Right fee? t1 t2: Awaiting follow-up"

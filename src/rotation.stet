@@ -8,7 +8,7 @@ import ./rotation_rules {
 }
 import ./rows/errand { Script }
 import ./rows/problem { ProblemKey }
-import ./rows/visit { VisitKey }
+import ./rows/visit { Visit, VisitKey }
 import ./state { State }
 import ./waits
 
@@ -179,14 +179,20 @@ pub fn next_errand(db: State, kiosk_id: Str, now: Moment) -> (Text, Script)? {
     waiting.has(key) == (key.0 == kiosk_id and is_suspected(db, key))
   }
 
-  to_repeat = waiting + due_follow_ups(db, kiosk_id, now)
+  // They can be on different errands, if an assignment carried on after the kiosk's next report.
+  oldest_first = waiting.sorted_by(key => failed_visit(db, key).changed_at)
+  to_repeat = oldest_first + due_follow_ups(db, kiosk_id, now)
   if to_repeat.first() is some(key) {
-    failed = db.visits.get((kiosk_id, key.1)) else panic("a problem comes from a visit")
+    failed = failed_visit(db, key)
     return (failed.errand_id, failed.script)
   }
 
   errand_id = try longest_unused_errand(db, kiosk_id)
   (errand_id, try db.errands.get(errand_id)?.script)
+}
+
+fn failed_visit(db: State, key: ProblemKey) -> Visit {
+  db.visits.get((key.0, key.1)) else panic("a problem comes from a visit")
 }
 
 // Returns the id of the errand that this kiosk has gone longest without. A tie goes to the one that
