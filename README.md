@@ -15,47 +15,70 @@ To check a change, run `stet prove --thorough` and `stet test --thorough --scrip
 Start reading at src/state.stet, which has the tables and their rules, and the files src/*_rules.stet, which say what those mean. src/rotation.stet picks assignments, src/waits.stet holds kiosks and testers back after a hand-back, src/extra_days.stet gives one more day, src/second_tries.stet weighs reports, src/follow_ups.stet decides whether a fix held, and src/access.stet says who may see what. The screens are in site/src/.
 
 ## What's proved, and what's only tested
-Proved for every change that the server can make, and checked again as each is saved:
-- No tester gets the same kiosk twice. An assignment that carries on for its extra day is the same one, with the same errand and wording. A tester is an account and a kiosk is an entry in the list, so coordinators must give each person only one account, and list each kiosk only once.
-- A kiosk has only one open assignment, and so does a tester. A kiosk that's out of the rotation has none.
-- A kiosk that changes owner is out of the rotation.
-- A kiosk is never given an agent number that another has. That leading zeros make no difference, and nothing else is ignored, is only tested.
-- Nobody is given a kiosk within 24 hours of its being handed back as closed or not found.
-- No tester gets an assignment while they have three hand-backs in the last 24 hours.
-- Only a tester gets an assignment, and it can't run out before three days are up, or four with the extra day. Only they hand it back, and only a coordinator calls it off.
-- Only a coordinator gives an extra day, and no assignment gets more than one. It moves the deadline by exactly 24 hours, and nothing else moves it. It's only given before those hours are over, and never after a report, a hand-back or a call-off.
-- No report is accepted once 96 hours have passed since its assignment was handed out, or 72 without the extra day.
-- An assignment that ran out never carries on for someone who is disabled or has been promoted. The rules above about open assignments, rests and hand-backs hold for it too.
-- While an item at a kiosk awaits a second try, any assignment that's handed out there has the errand and wording of a visit that failed such an item. Otherwise, while a follow-up is due there, it has those of the visit that first failed an item whose follow-up is due. Any other has an errand that's in use, as it's worded then. One that carries on after running out keeps its own.
-- Only an assignment's tester reports on it, before its deadline, answering the checklist that was handed out. The report never changes, and a visit counts as a check exactly when it has one.
-- No failed item is overlooked: once its report is saved, it's awaiting a second try or confirmed.
-- A problem is confirmed only when two different testers' reports fail the same item, on the same errand at the same kiosk. If it's awaiting a second try, another tester's failure does confirm it, and later ones are added to it until it's resolved.
-- A problem is closed as "not repeated" exactly when another tester passes its item while it's awaiting a second try. An older report never decides one.
-- It's closed as "not settled" exactly when it has had two unsettled tries while it's waiting: another tester couldn't tell on that item, or couldn't do an errand that had it. Only those tries, a failure or a pass end the wait.
-- A problem never goes back a stage. Only a coordinator resolves one, in their own name, once it's confirmed.
-- A failure raises no problem while its item has another at that kiosk that's awaiting a second try or confirmed. So after a fix, it takes two testers' new reports to confirm that item again. A failure is dated by its report, and not by when its tester was sent.
-- Resolving a problem starts a follow-up that's due within 30 days. Nobody moves or drops it, or changes the remedy.
-- A fix is marked as held only by a pass of its item, from a tester who was given the kiosk after the fix and once its follow-up was due.
-- Every visit that was handed out in that way, with that errand and item, counts for the follow-up, and no other does. A pass makes it "Fix held", a failure "Failed follow-up", and two unsettled tries "Fix not checked". Nothing else ends it, and the result never changes.
-- Only a coordinator changes a kiosk, an errand, a tester's counties or someone else's name. No kiosk, errand or problem is deleted.
+These limits apply to all that's proved:
+- **A tester is an account, and a kiosk is an entry in the list.** So coordinators must give each person only one account, and list each kiosk only once. An admin counts as a coordinator.
+- **An item is one question on one errand, in its exact wording.** Rewording it, even by a space, makes a new item with no history.
+- **The app knows when a report was sent, and not when the visit was made.** A late report, as in an extra day, can describe a visit from before another tester's failure, or from before a fix. It still confirms or closes a problem like any other. Only follow-ups go by when the assignment was handed out.
+- **Times are by the server's clock.** Setting it back gives an assignment longer.
+- **The proofs are about the changes that this build saves.** Data from another build is only checked at the start, against the few rules in `State.invariants`. They take Stet's store and accounts on trust, and don't rule out a call that panics, which saves nothing.
 
-Proved for every change, with no second check:
-- A new assignment is for the most urgent kiosk that its tester may get: one that's in the rotation, free, not resting, new to them and in their counties. Second tries go first, then kiosks with a follow-up due, and then the rest. In each group, kiosks with no report go first, and then the one whose latest report is oldest. A tie goes to the lowest id. That ids are in the order that kiosks were added is only tested.
+### Proved for every change, and checked again as each is saved
+Kiosks and errands:
+- Only a coordinator changes a kiosk, an errand, a tester's counties or someone else's name. No kiosk, errand or problem is deleted.
+- Changing a kiosk's owner takes it out of the rotation.
+- A kiosk is never given an agent number that another has. Which numbers count as the same, such as 012345 and 12345, is only tested.
+
+Assignments:
+- No tester gets the same kiosk twice.
+- A kiosk has only one open assignment, and so does a tester. A kiosk that's out of the rotation has none.
+- Only a tester gets an assignment, and only they hand it back. Only a coordinator calls it off.
+- An assignment can't run out before three days are up, or four with the extra day.
+- A kiosk that's handed back as closed or not found rests for 24 hours, and nobody is given it.
+- No tester gets an assignment while they have three hand-backs in the last 24 hours.
+- While an item at a kiosk awaits a second try, a new assignment there repeats a visit that failed such an item, word for word. Otherwise, if a follow-up is due there, it repeats the visit that first failed that item. Any other gets an errand that's in use, as it's worded then.
+
+The extra day:
+- Only a coordinator gives one, and no assignment gets more than one.
+- It moves the deadline by exactly 24 hours, and nothing else moves it.
+- It's never given once those hours are over, or after a report, a hand-back or a call-off.
+- An assignment that ran out and is given the day carries on as the same one, with the same errand and wording. The rules above about open assignments, rests and hand-backs hold for it too. It never carries on for someone who is disabled or has been promoted.
+
+Reports:
+- Only an assignment's tester reports on it, before its deadline, answering the checklist that was handed out.
+- No report is accepted once 96 hours have passed since its assignment was handed out, or 72 without the extra day.
+- A report never changes, and a visit counts as a check exactly when it has one.
+
+Problems:
+- No failed item is overlooked. Once its report is saved, it's awaiting a second try or confirmed.
+- A problem is confirmed only when two different testers fail the same item at the same kiosk.
+- Exactly three things end the wait for a second try. Another tester's failure confirms the problem, their pass closes it as "not repeated", and two unsettled tries close it as "not settled". A try is unsettled if its tester couldn't tell on that item, or couldn't do the errand.
+- Only reports that are sent during that wait count. Their testers needn't have been sent as a second try, so a pass in an extra day can close a problem without anyone going back.
+- Further failures are added to a confirmed problem until it's resolved. After that, it takes new reports from two testers to confirm the item again. Both testers may have been sent before the fix.
+- A problem never goes back a stage. Only a coordinator resolves one, in their own name, once it's confirmed.
+
+Follow-ups:
+- Resolving a problem starts a follow-up that's due within 30 days. Nobody moves or drops it, or changes the remedy.
+- A visit counts for a follow-up exactly when it has that item at that kiosk, and was handed out after the fix, once the follow-up was due.
+- Only visits that count can end a follow-up. A pass makes it "Fix held", a failure "Failed follow-up", and two unsettled tries "Fix not checked". The result never changes.
+
+### Proved for every change, with no second check
+- A new assignment is for the most urgent kiosk that its tester may get: one that's in the rotation, free, not resting, new to them and in their counties. Second tries go first, then kiosks with a follow-up due, and then the rest. In each group, kiosks with no report go first, and then the one whose latest report is oldest. A tie goes to the lowest id. That this is the kiosk that was added first is only tested.
 - Nobody makes more than three hand-backs in 24 hours, so long as the server's clock isn't set back. A tester who already had three and an assignment, under an earlier build, can still hand that one back.
 
-Proved of particular functions:
-- A tester who has no assignment, and fewer than three hand-backs in the last 24 hours, isn't refused one while there's a kiosk that they may get and an errand in use.
-- An assignment is given its extra day exactly when it hasn't had it, the day isn't over, and it's either open or has run out with nothing in its way. NOTES.md lists what can be. That a refusal gives the right reason is only tested.
-- The time that's worked out for the end of a kiosk's rest, or of a tester's wait, is exactly when it ends. How it's shown is only tested.
-- A follow-up is due exactly 24 hours after the fix for each day that the coordinator allowed. That any other number of days than 0 to 30 is refused, and that a fair request is accepted, are only tested.
-- A saved report has the verdicts that were sent, in order. That a complete report is accepted is only tested.
+### Proved of particular calls
+- A tester who asks for an assignment gets one if there's a kiosk that they may get and an errand in use. That's unless they already have one, or have made three hand-backs in the last 24 hours.
+- A coordinator can give the extra day exactly when the assignment hasn't had it, that day isn't over, and the assignment is open or has run out with nothing in its way. NOTES.md lists what can be in the way. That a refusal gives the right reason is only tested.
+- The server works out exactly when a kiosk's rest, or a tester's wait, ends. How that's shown is only tested.
+- A follow-up is due exactly 24 hours after the fix for each day that the coordinator allowed. That 0 to 30 days are accepted, and nothing else, is only tested.
+- A saved report has the answers that were sent, in order. That its note is kept, and that a complete report is accepted, are only tested.
 - A kiosk is only added or pasted with its owner's agreement ticked. That a coordinator is asked again before putting one back is only tested.
-- Changing a role never makes a tester of a coordinator who has accepted their invitation, and only an admin makes a coordinator or an admin, apart from the one that ADMIN_EMAIL adds. Both are checked again on every change. That an account in use can't be invited afresh is checked on every invitation, and not proved.
-- What the server sends for a tester's saved assignment, wait and past visits doesn't depend on another tester's report, or on any problem, remedy or follow-up. Nor does the refusal of their report or hand-back. That no other call gives those away is only tested. Which kiosk and errand they're given does depend on them, since that's how second tries and follow-ups work. So a tester who knows that an errand has been edited or retired could guess from its old wording.
+- A coordinator who has accepted their invitation is never changed into a tester. Only an admin makes a coordinator or an admin, apart from the one that ADMIN_EMAIL adds. Both are checked again on every change. That an account in use can't be invited afresh is checked on every invitation, and not proved.
+- A tester learns nothing of what others reported, or of any problem, remedy or follow-up, by reading their assignment, their wait or their past visits. Nor do they from the refusal of a report or a hand-back. This has three gaps:
+  - That no other call gives those away is only tested.
+  - It isn't proved that they learn nothing of who else was sent to a kiosk, or when.
+  - Which kiosk and errand they're given does depend on those secrets, since that's how second tries and follow-ups work. A tester who knows that an errand has been edited or retired could guess from its old wording.
 
-In all of these, an admin counts as a coordinator. The proofs take Stet's store and accounts on trust, and say nothing of a call that panics, which saves nothing. They're about this build's changes, so rows that another build saved are only checked against `State.invariants`, at the start.
-
-Only tested:
+### Only tested
 - Which errand an ordinary visit gets, and that one which can't be done gives way to the others.
 - That of several second tries at a kiosk, the oldest failure's is sent, and of several follow-ups, the one that fell due first.
 - "Came back", and the earlier remedies that are shown with it.
