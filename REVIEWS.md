@@ -21,3 +21,32 @@ Each was seen, and the worst is first. T1 gets kiosk A on Monday and runs out on
 7. **Is it all right that old wording can give away a second try?** T1 fails Fee at A, and Fee is retired. T2 is then given Fee at A while T1 gets Float, so testers who compare can tell that A failed. README.md and NOTES.md both say so.
 
 These gaps are as README.md and NOTES.md describe them, and the owner has already settled them. One person with two accounts can confirm a problem. So can one failure under each of two owners. A kiosk that an earlier build listed twice gets the same tester twice.
+
+## 2027-01-08, at e7243d0
+This looked where the review above didn't. **It found one small bug,** and six more things for the owner to decide. The seven above are still open.
+
+### The bug
+**Editing pasted directions that have two lines runs the lines together.**
+- **Input.** Paste a spreadsheet row whose directions are one cell of two lines, `Stall 4` and `2nd floor`. It's accepted, and the kiosk's page reads "Stall 4 2nd floor". Press Edit, type `, by the lift` at the end of "How to find it", and save.
+- **Right answer.** "Stall 4 2nd floor, by the lift", since the coordinator only added words.
+- **What it did.** It saved "Stall 42nd floor, by the lift", and gave the tester those directions. The box already has the lines run together when it opens, with no warning, and so does an owner's name of two lines. A field that isn't touched is kept as it was. Seen in Chromium.
+
+### What was tried
+- **Mail,** through a relay that refused, deferred or hung on some addresses, with a kill while mail was waiting. Good addresses weren't held up, and the waiting mail arrived. Odd addresses, and links that were used, replaced or withdrawn. Accepting an invitation as it's withdrawn or sent again, and two admins demoting each other at once.
+- **An upgrade.** Six random runs of 1,600 steps began on the first finished build, 6d6468c, and went on under this one. Each kiosk handed out, each repeated errand and each problem's last stage agreed with a separate model. The old build then refused the new data, and left it unharmed.
+- **The disk.** A full or failing one followed by a power cut, a deadline that passes while it's full, data behind a link, and missing data with DATA_THERE.
+- **Chromium.** A shared phone with Back after signing out, a session that ends over a filled-in report, and one kiosk's answers reaching the next one's form. Two coordinators editing one checklist, HTML in names and notes, odd addresses, sorting and searching, and requests from another site. At 6 KB/s the report form shows about ten seconds before it takes taps, but nothing wrong is saved.
+- **Size.** With 1,000 testers, 3,000 kiosks and 14,000 reports, each of the coordinators' five main screens opens in about half a second.
+- **Not tried:** `stet deploy docker` and out/backup, which this copy of Stet can't make.
+
+### For the owner to decide
+Each was seen, and the worst is first.
+
+1. **Should a question that's out of date keep being asked?** Fee asks "Was the fee KSh 28?" and "Was the poster up?". The poster is confirmed missing at A, and resolved. The tariff becomes KSh 29, and the coordinator rewords the question. The follow-up and then a second try both ask about KSh 28, so an honest agent gets a confirmed problem. Resolving that starts another follow-up about KSh 28, and two testers later A is under "Came back". This went round four times and used eight faces, and retiring the errand didn't stop it. Each step follows NOTES.md, but a coordinator can't clear the problem without starting another round.
+2. **Should disabling someone end the invitations that they sent?** An admin invites their own second address as an admin, and is then disabled. The link still works, and makes them an admin again. The invitation can be withdrawn on People, but nothing says who sent it.
+3. **Should a county that's typed but not picked be saved?** In "Choose counties", type Mombasa in full and press Save. The dialog closes with no message and no county saved, so the tester still goes anywhere.
+4. **Should "Resolve" stay open when the list moves?** With 20 confirmed problems, open "Resolve" on the oldest and type the remedy. A tester confirms a 21st, which pushes that one to page 2. The dialog vanishes, and the remedy is only quoted in a notice.
+5. **Should a coordinator hear that an invitation couldn't be sent?** If the relay refuses the address, inviting still succeeds, and the person is listed as "Invited" like any other.
+6. **Should what was saved under a wrong clock be put right?** The server's clock is ten days ahead for two minutes. The open assignment runs out for good. A kiosk that's handed back as closed meanwhile rests for eleven days, and one that's reported on was last checked in the future. README.md only warns of a clock that's set back.
+
+At 150,000 kiosks, with testers in a county that has a quarter of them, the overview's data is 28 MB before compression, though it names only a few kiosks. If 99 testers then ask at once, the last waits 24 seconds. Both were tried on the same machine as the server.
