@@ -1,20 +1,17 @@
-// The server starts on data that a build from before the extra day saved. It has kiosks A and B and
-// the errand Fee, and T1 has just been given A. This isn't a script in test/, since by the real
-// clock that assignment is long over.
+// The server starts on data that earlier builds saved. These aren't scripts in test/, since by the
+// real clock their assignments and invitations are long over.
 import time
 import server/scenarios { anonymous, checkpoint, move_clock, start, TestClient, wait }
 import ./account { mailed_code, signed_in }
 import ./assignments
 import ./extra_days
+import ./follow_ups { findings }
 import ./main { play_from }
 import ./reports
 import ./reset
+import ./rewording { asked_now, new_face_reports }
 import ./rows/visit { Status }
 import ./visits
-
-const state_0: [u8] = embed "../test/data/before_extra_days/state.0"
-const state_1: [u8] = embed "../test/data/before_extra_days/state.1"
-const state_end: [u8] = embed "../test/data/before_extra_days/state.end"
 
 // A scene can't check a password that a real server hashed.
 fn signed_in_afresh(name: Str) -> TestClient {
@@ -23,6 +20,13 @@ fn signed_in_afresh(name: Str) -> TestClient {
   anonymous().send(Server.reset.set_password(mailed_code(name, since), "a-password"))
   signed_in(name)
 }
+
+// ## From before the extra day
+// There are kiosks A and B and the errand Fee, and T1 has just been given A.
+
+const state_0: [u8] = embed "../test/data/before_extra_days/state.0"
+const state_1: [u8] = embed "../test/data/before_extra_days/state.1"
+const state_end: [u8] = embed "../test/data/before_extra_days/state.end"
 
 test "an assignment that an earlier build saved keeps its deadline, and can be given the day"
     with scenarios {
@@ -50,5 +54,37 @@ test "an assignment that an earlier build saved keeps its deadline, and can be g
     expect office.send(Server.visits.at_kiosk(saved.kiosk_id))
         .map(it => (it.status, it.has_extra_day))
       == [(:reported, true)]
+  })
+}
+
+// ## From before invitations had senders
+// - A's directions and owner were pasted on two lines. A follow-up of its poster is due, and the
+//   tariff has changed since.
+// - An hour ago, T3's time ran out at B and T4's at C. T1 then failed the fee at B, and T2 at C. T3
+//   was given the day and couldn't tell, and both kiosks were taken out.
+// - Y is an admin, and has invited P.
+
+const before_senders_0: [u8] = embed "../test/data/before_senders/state.0"
+const before_senders_1: [u8] = embed "../test/data/before_senders/state.1"
+const before_senders_end: [u8] = embed "../test/data/before_senders/state.end"
+
+// The scene is given the admin.
+fn play_from_before_senders(scene: fn(TestClient)) {
+  files: [(Str, [u8])] = [
+    ("data/state.0", before_senders_0),
+    ("data/state.1", before_senders_1),
+    ("data/state.end", before_senders_end),
+  ]
+  play_from(files, () => {
+    move_clock(74h)
+    start([])
+    scene(signed_in("admin"))
+  })
+}
+
+test "a follow-up that an earlier build saved asks about the new tariff" with scenarios {
+  play_from_before_senders(office => {
+    expect new_face_reports("t5", [:yes, :yes]) == asked_now
+    expect findings(office) == ["Was the poster up? t1 t2: Fix held t5"]
   })
 }

@@ -1,0 +1,97 @@
+// What second tries and follow-ups ask, once their errand has been edited or retired.
+import calls { Edit }
+import server/scenarios { TestClient }
+import ./account { signed_in }
+import ./errands
+import ./follow_ups { findings }
+import ./kiosks
+import ./main { play }
+import ./problems
+import ./reports
+import ./rows/report { Verdict }
+import ./samples { add_errand, add_kiosk, assign, resolve, script_titled, tester }
+
+const old_fee = "Was the fee KSh 28?"
+const new_fee = "Was the fee KSh 29?"
+const poster = "Was the poster up?"
+
+const asked_before = "A: {old_fee} {poster}"
+pub const asked_now = "A: {new_fee} {poster}"
+
+// Returns the admin, who has added kiosks A and B, and the id of the one errand.
+fn set_up() -> (TestClient, Text) {
+  office = signed_in("admin")
+  for name in ["A", "B"] { _ = add_kiosk(office, name) }
+  (office, office.send(Server.errands.add(script_titled("Fee", [old_fee, poster]))))
+}
+
+fn reword(office: TestClient, errand_id: Str, questions: [Str]) {
+  change =
+    Edit.of(office.send(Server.errands.script_of(errand_id)), script_titled("Fee", questions))
+  _ = office.send(Server.errands.update(errand_id, change))
+}
+
+// Has a new tester report on their first assignment. Returns its kiosk, and what they were asked.
+pub fn new_face_reports(name: Str, verdicts: [Verdict]) -> Text {
+  visitor = tester(name)
+  given = assign(visitor)
+  visitor.send(Server.reports.send(given.kiosk_id, verdicts, "A note"))
+  "{given.kiosk}: {given.script.checklist.map(it => Text(it.question)).join(" ")}"
+}
+
+test "a second try and a follow-up of the poster ask about the new tariff" with scenarios {
+  play(() => {
+    (office, fee) = set_up()
+    expect new_face_reports("t1", [:yes, :no]) == asked_before
+    reword(office, fee, [new_fee, poster])
+    expect new_face_reports("t2", [:yes, :no]) == asked_now
+    expect findings(office) == ["{poster} t1 t2: Confirmed"]
+
+    resolve(office, poster, 0)
+    expect new_face_reports("t3", [:yes, :yes]) == asked_now
+    expect findings(office) == ["{poster} t1 t2: Fix held t3"]
+    expect assign(tester("t4")).kiosk == "B"
+  })
+}
+
+test "a follow-up of the old tariff goes out twice with the new one, and ends as not checked"
+    with scenarios {
+  verdict: Verdict = each(:yes, :no)
+  play(() => {
+    (office, fee) = set_up()
+    for name in ["t1", "t2"] { _ = new_face_reports(name, [:no, :yes]) }
+    resolve(office, old_fee, 0)
+    reword(office, fee, [new_fee, poster])
+    expect new_face_reports("t3", [verdict, :yes]) == asked_now
+    expect findings(office).last() == "{old_fee} t1 t2: Awaiting follow-up"
+
+    expect new_face_reports("t4", [verdict, :yes]) == asked_now
+    raised: List<Text> = if verdict is :no { ["{new_fee} t3 t4: Confirmed"] } else { [] }
+    expect findings(office) == raised + ["{old_fee} t1 t2: Fix not checked t3 t4"]
+    expect assign(tester("t5")).kiosk == "B"
+  })
+}
+
+test "a second try of the old tariff keeps its wording, and its follow-up waits for a retired errand"
+    with scenarios {
+  play(() => {
+    (office, fee) = set_up()
+    _ = new_face_reports("t1", [:no, :yes])
+    reword(office, fee, [new_fee, poster])
+    expect new_face_reports("t2", [:no, :yes]) == asked_before
+    expect findings(office) == ["{old_fee} t1 t2: Confirmed"]
+
+    _ = add_errand(office, "Float")
+    office.send(Server.errands.set_in_use(fee, false))
+    resolve(office, old_fee, 0)
+    expect office.send(Server.problems.list(:follow_up, 1)).problems.size == 1
+    expect office.send(Server.kiosks.list())[0].progress.label == "In line"
+    ordinary = assign(tester("t3"))
+    expect ordinary.kiosk == "B" and ordinary.script.title == "Float"
+
+    office.send(Server.errands.set_in_use(fee, true))
+    expect office.send(Server.kiosks.list())[0].progress.label == "Follow-up due"
+    given = assign(tester("t4"))
+    expect given.kiosk == "A" and given.script == script_titled("Fee", [new_fee, poster])
+  })
+}
