@@ -1,10 +1,10 @@
 // What the rule about an assignment's errand in state.stet means. It shares no code with
 // rotation.stet.
 import server/saved_state { Tx }
+import ./problem_rules { problem_in }
 import ./rotation_rules { awaits_second_try, has_follow_up_due, is_due, is_due_by, is_suspected }
 import ./rows/errand { Errand, Script }
 import ./rows/problem { ProblemKey }
-import ./rows/visit { Visit }
 import ./state { State }
 
 // While a kiosk has an item that awaits a second try, nothing else is handed out there. After
@@ -18,23 +18,36 @@ pub spec fn may_hand_out(
 ) -> Bool {
   if awaits_second_try(db, kiosk_id) {
     any key: ProblemKey {
-      key.0 == kiosk_id
-        and is_suspected(db, key)
-        and repeats(db.visits.row((key.0, key.1)), errand_id, script)
+      key.0 == kiosk_id and is_suspected(db, key) and is_second_try(db, key, errand_id, script)
     }
   } else if has_follow_up_due(db, kiosk_id, now) {
-    any key: ProblemKey {
-      key.0 == kiosk_id
-        and is_due(db, key, now)
-        and repeats(db.visits.row((key.0, key.1)), errand_id, script)
+    is_current(db.errands.row(errand_id), script) and any key: ProblemKey {
+      key.0 == kiosk_id and is_due(db, key, now) and is_on_errand(db, key, errand_id)
     }
   } else {
     is_current(db.errands.row(errand_id), script)
   }
 }
 
-fn repeats(row: Visit?, errand_id: Str, script: Script) -> Bool {
-  row is some(failed) and failed.errand_id == errand_id and failed.script == script
+fn is_second_try(db: State, key: ProblemKey, errand_id: Str, script: Script) -> Bool {
+  is_on_errand(db, key, errand_id)
+    and if is_still_asked(db, key, errand_id) {
+      is_current(db.errands.get(errand_id), script)
+    } else {
+      db.visits.get((key.0, key.1))?.script == script
+    }
+}
+
+fn is_on_errand(db: State, key: ProblemKey, errand_id: Str) -> Bool {
+  db.visits.get((key.0, key.1))?.errand_id == errand_id
+}
+
+// Whether the errand is in use, and has the problem's question in the same words.
+fn is_still_asked(db: State, key: ProblemKey, errand_id: Str) -> Bool {
+  db.errands.get(errand_id) is some(saved)
+    and saved.is_in_use
+    and problem_in(db.problems.get(key)) is some(doubt)
+    and saved.script.checklist.any(item => item.question == doubt.question)
 }
 
 fn is_current(row: Errand?, script: Script) -> Bool {
@@ -52,9 +65,13 @@ fn is_right_errand(db: State, kiosk_id: Str, errand_id: Str, script: Script, now
   claim result == may_hand_out(db, kiosk_id, errand_id, script, now)
 
   suspected = suspected_at(db, kiosk_id)
-  waiting = if suspected.is_empty() { due_at(db, kiosk_id, now) } else { suspected }
-  if waiting.is_empty() { return is_current(db.errands.get(errand_id), script) }
-  waiting.any(key => repeats(db.visits.get((key.0, key.1)), errand_id, script))
+  if not suspected.is_empty() {
+    return suspected.any(key => is_second_try(db, key, errand_id, script))
+  }
+
+  due = due_at(db, kiosk_id, now)
+  is_current(db.errands.get(errand_id), script)
+    and (due.is_empty() or due.any(key => is_on_errand(db, key, errand_id)))
 }
 
 fn suspected_at(db: State, kiosk_id: Str) -> List<ProblemKey> {
@@ -70,5 +87,32 @@ fn due_at(db: State, kiosk_id: Str, now: Moment) -> List<ProblemKey> {
     result.has(key) == (key.0 == kiosk_id and is_due(db, key, now))
   }
 
-  db.problems.all().under(kiosk_id).keys().filter(key => is_due_by(db.problems.get(key), now))
+  db.problems.all()
+    .under(kiosk_id)
+    .keys()
+    .filter(
+      key => is_due_by(db.problems.get(key), now)
+        and db.visits.get((key.0, key.1)) is some(failed)
+        and db.errands.get(failed.errand_id)?.is_in_use == true
+    )
+}
+
+// ## What must never happen
+
+// An agent is only held to a retired errand or old wording while a failure there couldn't be tried
+// again in any other way.
+pub proof fn old_wording_is_a_last_resort(
+  db: State,
+  kiosk_id: Str,
+  errand_id: Str,
+  script: Script,
+  now: Moment,
+) {
+  require may_hand_out(db, kiosk_id, errand_id, script, now)
+  claim is_current(db.errands.row(errand_id), script) or any key: ProblemKey {
+    key.0 == kiosk_id
+      and is_suspected(db, key)
+      and is_on_errand(db, key, errand_id)
+      and not is_still_asked(db, key, errand_id)
+  }
 }

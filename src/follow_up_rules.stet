@@ -75,8 +75,22 @@ fn outcome_of(before: State, after: State, key: VisitKey, about: Problem) -> Out
   if planned.outcome is not :awaited or not was_sent_when_due(before, key, planned) { return none }
   if has_just_said(before, after, key, :no, about) { return :failed }
   if has_just_said(before, after, key, :yes, about) { return :held }
-  if not is_unsettled_try(before, after, key, about) { return none }
+  if not is_unsettled_try(before, after, key, about)
+      and not was_not_asked(before, after, key, about) {
+    return none
+  }
+
   if planned.tried_by.is_empty() { :awaited } else { :not_checked }
+}
+
+// Whether this visit was on the problem's errand but lacked its question, and has just ended with a
+// report, or with the tester unable to do the errand.
+fn was_not_asked(before: State, after: State, key: VisitKey, about: Problem) -> Bool {
+  before.visits.get(key)?.status is some(:open)
+    and after.visits.get(key) is some(ended)
+    and ended.status is :reported | :handed_back(:impossible)
+    and ended.errand_id == about.errand_id
+    and not ended.script.checklist.any(item => item.question == about.question)
 }
 
 // Whether the follow-up has gone from `was` to `now` by this tester's visit, with this outcome.

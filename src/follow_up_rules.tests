@@ -127,3 +127,23 @@ test "a visit counts for each follow-up that was due when it was handed out" {
   expect broken_by_hand_back(due, :handed_back(:impossible), due) == rule
   expect broken_by_hand_back(due, :handed_back(:too_far), due) is none
 }
+
+// Returns the rule that's broken if Brian's visit ends in this way, and the follow-up of a question
+// that he wasn't asked goes from `due` to `next`.
+fn broken_without_asking(status: Status, next: FollowUp) -> Text? {
+  question = "Polite?"
+  broken_from(state_with(Problem { ..fixed(due), question }), "brian", db => {
+    db.visits.put(("baraka", "brian"), visit_that_is(status))
+    if status is :reported { force_report(edit db, "brian", :yes) }
+    force_problem(edit db, Problem { ..fixed(next), question })
+  })
+}
+
+test "a visit on its errand that lacks its question is an unsettled try of a follow-up" {
+  status: Status = each(:reported, :handed_back(:impossible))
+  expect broken_without_asking(status, due.tried("brian", :awaited)) is none
+  expect broken_without_asking(status, due)
+    == "a visit counts for each follow-up that was due when it was handed out"
+  expect broken_without_asking(:handed_back(:closed), due.tried("brian", :awaited))
+    == "only a pass, a failure or two unsettled tries end a follow-up, on visits that count"
+}

@@ -122,8 +122,19 @@ data Model {
   found_shut: List<Place> = [],  // once for each time since its last report
 }
 
+fn Model.wording_of(self, chore: Chore) -> Wording { @wordings.get(chore) else :usual }
+
 fn Model.doubt_at(self, place: Place) -> Issue? {
   @issues.first_where(it => it.trip.place == place and it.stage is :suspected)
+}
+
+// The old wording stays only if a failure on that trip would otherwise be dropped.
+fn Model.wording_to_try_again(self, failed: Trip) -> Wording {
+  latest = @wording_of(failed.chore)
+  has_lost_one = @issues.any(
+    it => it.trip == failed and it.stage is :suspected and not questions_in(latest).has(it.question)
+  )
+  if has_lost_one or @retired.has(failed.chore) { failed.wording } else { latest }
 }
 
 // The one that fell due first comes first.
@@ -133,6 +144,13 @@ fn Model.follow_ups_due_at(self, place: Place) -> List<(Fix, Trip)> {
     .filter_map(it => some((try it.fix, it.trip)))
     .filter(((fix, _)) => fix.hours_left <= 0)
     .sorted_by(((fix, _)) => (fix.hours_left, fix.number))
+}
+
+// A follow-up waits while its errand is retired.
+fn Model.chore_to_follow_up(self, place: Place) -> Chore? {
+  @follow_ups_due_at(place)
+    .map(((_, failed)) => failed.chore)
+    .first_where(it => not @retired.has(it))
 }
 
 fn Model.held_by(self, who: Who) -> Trip? {
@@ -154,7 +172,7 @@ fn Model.next_place(self, who: Who) -> Place? {
       and not @trips.any(it => it.place == place and (it.who == who or it.status is :open))
   )
   doubted = free.filter(place => @doubt_at(place) is not none)
-  due = free.filter(place => not @follow_ups_due_at(place).is_empty())
+  due = free.filter(place => @chore_to_follow_up(place) is not none)
   choices = if not doubted.is_empty() { doubted } else if not due.is_empty() { due } else { free }
   choices.min_by(place => @reported.find_last_where(it => it.place == place) else -1)
 }
@@ -166,14 +184,14 @@ fn Model.is_free(self, who: Who) -> Bool {
 fn Model.next_trip(self, who: Who) -> Trip? {
   if not @is_free(who) { return none }
   place = try @next_place(who)
-  due = @follow_ups_due_at(place)
-  fixes_due = due.map(((fix, _)) => fix.number)
+  fixes_due = @follow_ups_due_at(place).map(((fix, _)) => fix.number)
   if @doubt_at(place)?.trip is some(failed) {
-    return Trip { who, place, chore: failed.chore, wording: failed.wording, fixes_due }
+    wording = @wording_to_try_again(failed)
+    return Trip { who, place, chore: failed.chore, wording, fixes_due }
   }
 
-  if due.first() is some((_, failed)) {
-    return Trip { who, place, chore: failed.chore, wording: failed.wording, fixes_due }
+  if @chore_to_follow_up(place) is some(chore) {
+    return Trip { who, place, chore, wording: @wording_of(chore), fixes_due }
   }
 
   chore = try Chore.all
@@ -184,7 +202,7 @@ fn Model.next_trip(self, who: Who) -> Trip? {
         @trips.count(it => it.chore == choice),
       )
     )
-  Trip { who, place, chore, wording: @wordings.get(chore) else :usual }
+  Trip { who, place, chore, wording: @wording_of(chore) }
 }
 
 fn Model.may_get_extra_day(self, trip: Trip) -> Bool {
@@ -230,6 +248,13 @@ fn Model.follow_up(edit self, trip: Trip, question: Str, verdict: Verdict) {
 
       issue.stage = :resolved
     }
+  }
+}
+
+// A question that a trip lacks settles nothing for its follow-up.
+fn Model.follow_up_unasked(edit self, trip: Trip) {
+  for question in Set.of(Wording.all.flat_map(it => questions_in(it))) {
+    if not questions_in(trip.wording).has(question) { @follow_up(trip, question, :unsure) }
   }
 }
 
@@ -294,6 +319,7 @@ fn Run.take_field_step(edit self, who: Who, step: FieldStep) {
       if reason is :closed | :not_found { @model.found_shut.push(trip.place) }
       if reason is :impossible {
         @model.tried.push(trip)
+        @model.follow_up_unasked(trip)
         for question in questions_in(trip.wording) { @model.answer(trip, question, :unsure) }
       }
     }
@@ -314,6 +340,7 @@ fn Run.report(edit self, trip: Trip, fee: Verdict, rest: Verdict) {
   @model.reported.push(trip)
   @model.found_shut.retain(place => place != trip.place)
   @model.tried.push(trip)
+  @model.follow_up_unasked(trip)
   for i, verdict in verdicts { @model.answer(trip, questions[i], verdict) }
 }
 
@@ -533,6 +560,28 @@ test "follow-ups agree with the model" (days: Days, rounds: Rounds) with scenari
   ]
 
   play(() => _ = compare(opening + rounds))
+}
+
+// Here the errand is edited or retired while both of its items wait for one or the other.
+test "second tries and follow-ups of a changed errand agree with the model" (
+  wording: Wording,
+  is_retired: Bool,
+  is_fixed: Bool,
+  afterwards: FewRounds,
+) with scenarios {
+  set_time_limit(5m)
+  failing_both: FieldStep = :report(:no, false)
+  var opening = rounds_of([(:amina, failing_both, :reword(:fee, :swapped))])
+  if is_fixed {
+    opening += rounds_of([(:brian, failing_both, :resolve_all(0))])
+  }
+
+  opening += rounds_of([(:amina, :ask, :reword(:fee, wording))])
+  if is_retired {
+    opening += rounds_of([(:amina, :ask, :retire_or_bring_back(:fee))])
+  }
+
+  play(() => _ = compare(opening + afterwards))
 }
 
 // Nor do many try the extra day on an assignment that has just run out. Here a few things happen

@@ -32,8 +32,11 @@ pub spec fn awaits_second_try(db: State, kiosk_id: Str) -> Bool {
   any key: ProblemKey { key.0 == kiosk_id and is_suspected(db, key) }
 }
 
+// A follow-up waits while its errand is retired.
 pub spec fn is_due(db: State, key: ProblemKey, now: Moment) -> Bool {
   is_due_by(db.problems.row(key), now)
+    and db.visits.row((key.0, key.1)) is some(failed)
+    and db.errands.row(failed.errand_id)?.is_in_use == true
 }
 
 pub fn is_due_by(row: Private<Problem>?, now: Moment) -> Bool {

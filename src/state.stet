@@ -173,7 +173,7 @@ pub State is saved_state.Stored {
     }
 
     kept_errand = tx.keeps_rule(
-      "a second try or a follow-up repeats the failed visit, and any other has a current errand",
+      "an assignment has the errand that's needed, as it's worded now unless that would drop a failure",
       errand_rules.each_has_the_right_errand(before, after, tx),
     )
     proved require kept_errand
