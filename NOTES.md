@@ -1,7 +1,7 @@
 # Notes
 
 ## Open questions
-1. **Should an assignment that ran out get its extra day even if its kiosk or its tester has moved on?** The ticket says that it carries on, but that could break the rules below, such as one open assignment for each kiosk. For now those rules win, and the coordinator is told what's in the way. This may be common, since a kiosk that runs out keeps its place in the line, and often goes to the next tester who asks.
+None.
 
 ## Rules that always hold
 Who may do what:
@@ -14,6 +14,7 @@ Who may do what:
 Assignments:
 - No tester gets the same kiosk twice. They may have shown their face, so an assignment that's handed back, called off or left to run out still counts. One that's given an extra day is the same assignment.
 - A kiosk has only one open assignment, and so does a tester.
+- No new assignment has a retired errand or old wording, apart from a second try whose own question has been reworded or removed, or whose errand is retired. That has all the wording of the visit that failed, so that no failure is dropped.
 - A tester gets a second try if one is waiting at a kiosk that they've never had. Otherwise they get one with a follow-up due, and otherwise any other. Within each of those groups, they get the longest-unchecked kiosk that they've never had.
 - A kiosk that's handed back as closed or not found rests for 24 hours from then. Nobody is given it, even for a second try or a follow-up, and nothing ends the rest early.
 - Nobody makes more than three hand-backs in 24 hours. A tester who has made three, for any reasons, gets no assignment until the oldest is 24 hours old. Handing back is never refused for this.
@@ -23,7 +24,7 @@ The extra day:
 - Only a coordinator gives one, and no assignment gets more than one. It moves the deadline to exactly 24 hours after the original, whenever it's given.
 - It's for an assignment that's open, or whose deadline passed less than 24 hours ago. It's never for one that was reported on, handed back or called off.
 - No report is accepted once 96 hours have passed since its assignment was handed out, or 72 without the extra day.
-- One that ran out doesn't carry on while its kiosk has another open assignment, is resting or is out of the rotation. Nor does it while its tester has another, has to wait after three hand-backs, is disabled or has been promoted.
+- One that ran out doesn't carry on while its kiosk has another open assignment, is resting or is out of the rotation. Nor does it while its tester has another, has to wait after three hand-backs, is disabled or has been promoted. The day is then refused, with the reason.
 
 Reports and problems:
 - No tester sees another's report, or is told that their visit is a second try or a follow-up, or anything of a problem or its remedy.
@@ -35,8 +36,8 @@ Reports and problems:
 - Someone who has been a coordinator has seen reports, so they never become a tester.
 
 Follow-ups:
-- Resolving a problem starts its follow-up. The coordinator allows a whole number of days from 0 to 30, and it's due that many times 24 hours later. Nobody can move or drop it.
-- A visit counts for each follow-up at its kiosk that was already due when it was handed out, if it has that errand and item. A second try counts too. One that was handed out earlier doesn't, however late it's reported, and even if its extra day is given once the follow-up is due.
+- Resolving a problem starts its follow-up. The coordinator allows a whole number of days from 0 to 30, and it's due that many times 24 hours later. Nobody can move or drop it. While its errand is retired it waits, and its kiosk keeps its ordinary place.
+- A visit counts for each follow-up at its kiosk that was already due when it was handed out, if it has that errand. A second try counts too, even on a retired errand. One that was handed out earlier doesn't, however late it's reported, and even if its extra day is given once the follow-up is due.
 - A follow-up ends in only three ways, and each is final. On a visit that counts, a pass makes it "Fix held" and a failure "Failed follow-up". Two unsettled tries make it "Fix not checked".
 - Every report is also weighed for problems, whether or not it counts for a follow-up. So a failure after a fix starts a new problem, or joins a live one.
 
@@ -52,7 +53,7 @@ Follow-ups:
 - Hand-backs that were made before there were rests and waits count toward both, but an assignment that was already open goes ahead.
 - Only a report counts as a check. Kiosks that have never been checked go first, in the order that they were added.
 - A kiosk gets the errand that it has gone longest without. One that's handed back because it couldn't be done there has had its turn. A tie goes to the errand that has been handed out least.
-- An assignment keeps the wording that it was handed out with. A second try or a follow-up repeats the wording of the visit that first failed its item, even if the errand has since been edited or retired, so a tester who knew of the change could guess that it's one.
+- An assignment keeps the wording that it was handed out with.
 - An item is known by its errand and its wording. Rewording it, even by a space, makes a new item. Its count of failures starts again, and a kiosk can have a confirmed problem under each wording.
 - If the second tester fails a different item, that gets a second try of its own, from a third tester.
 - A second try is unsettled if its tester couldn't tell on that item, or handed it back because the errand couldn't be done there. Each item counts its own. Other hand-backs, call-offs and run-outs don't count, and nor do tries that were made before the app counted them.
@@ -61,8 +62,8 @@ Follow-ups:
 - An answer is yes, no or "couldn't tell", which neither fails an item nor clears it. A report needs at least one yes or no, and a note if it has a no.
 - A confirmed problem stays until a coordinator resolves it and says what was done. Further failures are added to it, and a pass doesn't clear it.
 - The form for resolving has 7 days filled in. Until a follow-up is due, its kiosk keeps its ordinary place and errand. Then a kiosk that would be "In line" reads "Follow-up due". The follow-up waits while the kiosk is out of the rotation, and passes to a new owner.
-- At one kiosk, a second try's errand goes before a follow-up's. Of several second tries, the one whose failure was reported first is sent. Of several follow-ups that are due, the one that fell due first is sent.
-- A follow-up's unsettled tries are the same two kinds as a second try's, counted afresh. They're shown with the problem only if they make it "Fix not checked".
+- At one kiosk, a second try's errand goes before a follow-up's. Of several second tries, the one whose failure was reported first is sent, with the old wording if any of that report's failures needs it. Of several follow-ups that are due, the one that fell due first is sent.
+- A follow-up goes out even if its question has been reworded or removed. Its unsettled tries are the same two kinds as a second try's, counted afresh, and also a report that lacks its question, whose tester is shown as not asked. A hand-back because the errand couldn't be done counts whether or not it had the question. They're shown with the problem only if they make it "Fix not checked".
 - "Awaiting follow-up" has its own tab, with the last to be resolved first. The three results are under "Resolved".
 - A problem that was resolved before there were follow-ups stays "Resolved", and gets none.
 - A confirmed problem is marked "Came back" if its item was resolved at that kiosk before, whatever became of that follow-up, and even under an earlier build. It shows the earlier remedies, oldest first, and keeps the mark once it's resolved. Until then the overview names its kiosk, even one that's out of the rotation.

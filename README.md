@@ -2,6 +2,8 @@
 
 Mystery customer checks for mobile money kiosks in Kenya. Coordinators list the kiosks whose owners have agreed, and write errands with short checklists. A tester asks for an assignment on their phone, gets the longest-unchecked kiosk that they've never had, and reports what happened. Whatever they fail goes to a different tester, and becomes a confirmed problem only if it fails again. Once a coordinator has resolved it, and the days that they allowed for the fix are up, a new face repeats the errand to see that the fix held. A second try or a follow-up gives up after two visits that settle nothing, a kiosk that's found shut rests for a day, and a tester can hand back three assignments a day. A coordinator can give an assignment one more day, even just after it has run out. NOTES.md has the rules.
 
+Second tries and follow-ups get their errand as it's worded when they're handed out, and a follow-up waits while its errand is retired. **There's one limit.** A second try whose own question was reworded or removed, or whose errand is retired, keeps all the old wording, so that no failure is dropped. Its tester can therefore be asked about an old tariff, and an honest agent can fail that, so read a problem's question before you act on it.
+
     ADMIN_EMAIL=you@example.com ADMIN_PASSWORD=a-long-password stet run --watch
 
 Open http://127.0.0.1:8081, sign in with those, and follow the three steps on the overview. Invitations are printed in the terminal until you set up mail. It needs Node 22.15 or later. Any admin can demote or disable the others.
@@ -35,7 +37,8 @@ Assignments:
 - An assignment can't run out before three days are up, or four with the extra day.
 - A kiosk that's handed back as closed or not found rests for 24 hours, and nobody is given it.
 - No tester gets an assignment while they have three hand-backs in the last 24 hours.
-- While an item at a kiosk awaits a second try, a new assignment there repeats a visit that failed such an item, word for word. Otherwise, if a follow-up is due there, it repeats the visit that first failed that item. Any other gets an errand that's in use, as it's worded then.
+- While an item at a kiosk awaits a second try, a new assignment there has such an item's errand. Otherwise, if a follow-up is due there on an errand that's in use, it has such an errand.
+- A new assignment's errand is in use, and is as it's worded then. The one exception is a second try whose question is no longer on its errand, or whose errand is retired. That repeats the failed visit word for word.
 
 The extra day:
 - Only a coordinator gives one, and no assignment gets more than one.
@@ -58,11 +61,11 @@ Problems:
 
 Follow-ups:
 - Resolving a problem starts a follow-up that's due within 30 days. Nobody moves or drops it, or changes the remedy.
-- A visit counts for a follow-up exactly when it has that item at that kiosk, and was handed out after the fix, once the follow-up was due.
-- Only visits that count can end a follow-up. A pass makes it "Fix held", a failure "Failed follow-up", and two unsettled tries "Fix not checked". The result never changes.
+- A visit counts for a follow-up exactly when it has that errand at that kiosk, and was handed out after the fix, once the follow-up was due.
+- Only visits that count can end a follow-up. A pass makes it "Fix held", a failure "Failed follow-up", and two unsettled tries "Fix not checked". A report that lacks its question is an unsettled try too. The result never changes.
 
 ### Proved for every change, with no second check
-- A new assignment is for the most urgent kiosk that its tester may get: one that's in the rotation, free, not resting, new to them and in their counties. Second tries go first, then kiosks with a follow-up due, and then the rest. In each group, kiosks with no report go first, and then the one whose latest report is oldest. A tie goes to the lowest id. That this is the kiosk that was added first is only tested.
+- A new assignment is for the most urgent kiosk that its tester may get: one that's in the rotation, free, not resting, new to them and in their counties. Second tries go first, then kiosks with a follow-up due on an errand that's in use, and then the rest. In each group, kiosks with no report go first, and then the one whose latest report is oldest. A tie goes to the lowest id. That this is the kiosk that was added first is only tested.
 - Nobody makes more than three hand-backs in 24 hours, so long as the server's clock isn't set back. A tester who already had three and an assignment, under an earlier build, can still hand that one back.
 
 ### Proved of particular calls
@@ -76,7 +79,7 @@ Follow-ups:
 - A tester learns nothing of what others reported, or of any problem, remedy or follow-up, by reading their assignment, their wait or their past visits. Nor do they from the refusal of a report or a hand-back. This has three gaps:
   - That no other call gives those away is only tested.
   - It isn't proved that they learn nothing of who else was sent to a kiosk, or when.
-  - Which kiosk and errand they're given does depend on those secrets, since that's how second tries and follow-ups work. A tester who knows that an errand has been edited or retired could guess from its old wording.
+  - Which kiosk and errand they're given does depend on those secrets, since that's how second tries and follow-ups work. A tester who knows that an errand has been edited or retired could guess from a second try's old wording.
 
 ### Only tested
 - Which errand an ordinary visit gets, and that one which can't be done gives way to the others.

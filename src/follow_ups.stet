@@ -11,14 +11,13 @@ pub fn due_time(problems: Problems, key: ProblemKey) -> Moment? {
   stored.read(private_rows.read_as(stored.owner))?.awaited_follow_up()?.due
 }
 
-// Whether a visit to the problem's kiosk had its item, and was handed out once the follow-up was
-// due.
+// Whether a visit to the problem's kiosk was on its errand, and was handed out once the follow-up
+// was due. If it lacked the question, it's an unsettled try.
 pub fn counts_for(filing: Filing, known: Problem) -> Bool {
   known.awaited_follow_up() is some(planned)
     and planned.due <= filing.handed_out_at
     and not planned.already_sent.has(filing.tester_id)
     and known.errand_id == filing.errand_id
-    and filing.sent.answers.any(answer => answer.question == known.question)
 }
 
 // Returns a problem as it stands after a visit that counts for its follow-up.

@@ -50,7 +50,7 @@ fn next_in_line(office: TestClient) -> List<Text> {
 
 // ## The line and the errand
 
-test "once it's due, a new face repeats the failed visit, whatever has become of its errand"
+test "once it's due, a new face repeats the failed errand, as it's worded then"
     with scenarios, test_tabs {
   play(() => {
     var office = usual_start(["A", "B", "C", "D"], 7)
@@ -58,10 +58,9 @@ test "once it's due, a new face repeats the failed visit, whatever has become of
     expect figures.confirmed_problems == 0 and figures.awaited_follow_ups == 1
 
     fee = office.send(Server.errands.list())[0].id
-    reworded = script_titled("Fee", ["Correct fee?", "Poster up?"])
+    reworded = script_titled("Fee", ["Right fee?", "Polite?"])
     _ = office.send(Server.errands.update(fee, Edit.of(script_titled("Fee"), reworded)))
     _ = add_errand(office, "Float")
-    office.send(Server.errands.set_in_use(fee, false))
     kill()
     start([])
 
@@ -81,7 +80,7 @@ test "once it's due, a new face repeats the failed visit, whatever has become of
     expect assign(signed_in("t1")).kiosk == "C"
     t4 = tester("t4")
     given = assign(t4)
-    expect given.kiosk == "A" and given.script == script_titled("Fee")
+    expect given.kiosk == "A" and given.script == reworded
     t4.send(Server.reports.send(given.kiosk_id, [:yes, :yes], ""))
     expect findings(office) == ["Right fee? t1 t2: Fix held t4"]
     expect assign(tester("t5")).kiosk == "D"
@@ -251,7 +250,7 @@ test "one visit decides each follow-up that's due, and a result is final" with s
   })
 }
 
-test "a second try that lacks the item doesn't count for its follow-up" with scenarios {
+test "a second try that lacks the item is an unsettled try of its follow-up too" with scenarios {
   play(() => {
     office = usual_start(["A"], 1)
     reworded = Edit.of(script_titled("Fee"), script_titled("Fee", ["Correct fee?"]))
@@ -259,7 +258,8 @@ test "a second try that lacks the item doesn't count for its follow-up" with sce
     _ = visit_next(tester("t3"), [:no])
     wait(24h)
     for name in ["t4", "t5"] { _ = hand_back_next(tester(name), :impossible) }
-    expect findings(office) == [awaited, "Correct fee? t3 t4 t5: Not settled"]
+    expect findings(office)
+      == ["Correct fee? t3 t4 t5: Not settled", "Right fee? t1 t2: Fix not checked t4 t5"]
   })
 }
 

@@ -25,6 +25,7 @@ import ./state { database }
 claim never uses private_rows.read_as except [
   access.open,
   follow_ups.due_time,
+  second_tries.is_on_checklist,
   second_tries.weigh,
   state.State.rules,
   state.State.invariants,

@@ -15,8 +15,15 @@ import ./state { State }
 // What a coordinator resolves. If another tester has failed it since, they should read that first.
 pub data ProblemRef { kiosk_id: Text, first_tester: Text, place: Int, witness_count: Int }
 
-// `verdict` is none if they handed the errand back, because it couldn't be done there.
-pub data Witness { tester: Text, verdict: Verdict?, note: Text, sent_at: Moment }
+// `verdict` is none if their report lacked the question, or if they handed the errand back because
+// it couldn't be done there.
+pub data Witness {
+  tester: Text,
+  has_reported: Bool,
+  verdict: Verdict?,
+  note: Text,
+  sent_at: Moment,
+}
 
 // `witnesses` gave the answer or made the tries that decided it.
 pub data ListedFollowUp { due: Moment, outcome: Outcome, witnesses: List<Witness> }
@@ -196,6 +203,7 @@ fn witness(db: State, staff: Staff, kiosk_id: Str, tester_id: Str, question: Str
   sent = access.report_of(db, User.of_staff(staff), key)
   Witness {
     tester: account.name_of(db, tester_id),
+    has_reported: sent is not none,
     verdict: sent?.answers.first_where(it => it.question == question)?.verdict,
     note: sent?.note else "",
     sent_at: db.visits.get(key)?.changed_at else panic("a witness has visited"),

@@ -1,5 +1,6 @@
 // What second tries and follow-ups ask, once their errand has been edited or retired.
 import calls { Edit }
+import test_tabs { css }
 import server/scenarios { TestClient }
 import ./account { signed_in }
 import ./errands
@@ -9,7 +10,8 @@ import ./main { play }
 import ./problems
 import ./reports
 import ./rows/report { Verdict }
-import ./samples { add_errand, add_kiosk, assign, resolve, script_titled, tester }
+import ./samples { add_errand, add_kiosk, assign, hand_back_next, resolve, script_titled, tester }
+import ./assignments
 
 const old_fee = "Was the fee KSh 28?"
 const new_fee = "Was the fee KSh 29?"
@@ -93,5 +95,50 @@ test "a second try of the old tariff keeps its wording, and its follow-up waits 
     expect office.send(Server.kiosks.list())[0].progress.label == "Follow-up due"
     given = assign(tester("t4"))
     expect given.kiosk == "A" and given.script == script_titled("Fee", [new_fee, poster])
+  })
+}
+
+test "one visit tries both of a report's failures again, whichever question was reworded"
+    with scenarios {
+  questions: List<Text> = each([new_fee, poster], [old_fee, "Was the new poster up?"])
+  play(() => {
+    (office, fee) = set_up()
+    _ = new_face_reports("t1", [:no, :no])
+    reword(office, fee, questions)
+    expect new_face_reports("t2", [:yes, :yes]) == asked_before
+    expect assign(tester("t3")).kiosk == "B"
+  })
+}
+
+test "a follow-up that waits for its errand leaves the kiosk to other errands" with scenarios {
+  play(() => {
+    (office, fee) = set_up()
+    for name in ["t1", "t2"] { _ = new_face_reports(name, [:no, :yes]) }
+    resolve(office, old_fee, 0)
+    office.send(Server.errands.set_in_use(fee, false))
+    expect tester("t3").send(Server.assignments.request()) fails e
+      and e.message.starts_with("There's no errand")
+
+    _ = add_errand(office, "Float")
+    visited = ["t4", "t5", "t6", "t7"].map(name => new_face_reports(name, [:yes, :yes]))
+    expect visited == ["B", "A", "B", "A"].map(kiosk => "{kiosk}: Right fee? Poster up?")
+    expect findings(office) == ["{old_fee} t1 t2: Awaiting follow-up"]
+  })
+}
+
+test "a coordinator sees that a follow-up's tester wasn't asked its question"
+    with scenarios, test_tabs {
+  play(() => {
+    (office, fee) = set_up()
+    for name in ["t1", "t2"] { _ = new_face_reports(name, [:no, :yes]) }
+    resolve(office, old_fee, 0)
+    reword(office, fee, [poster])
+    _ = (new_face_reports("t3", [:yes]), hand_back_next(tester("t4"), :impossible))
+
+    tab = office.open_tab("/problems")
+    tab.click("Resolved (1)")
+    expect tab.texts(css(".problem > header .badge")) == ["Fix not checked"]
+    expect tab.texts(css(".follow-up b"))
+      == ["t3 wasn't asked this question", "t4 couldn't do the errand"]
   })
 }

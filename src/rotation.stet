@@ -9,6 +9,7 @@ import ./rotation_rules {
 import ./rows/errand { Script }
 import ./rows/problem { ProblemKey }
 import ./rows/visit { Visit, VisitKey }
+import ./second_tries
 import ./state { State }
 import ./waits
 
@@ -60,7 +61,7 @@ fn needs_second_try(db: State, kiosk_id: Str) -> Bool {
   db.problems.count_by(it => it.suspected_at_kiosk, kiosk_id) > 0
 }
 
-// The problems at this kiosk whose follow-ups are due, in the order that they fell due.
+// The problems at this kiosk whose follow-ups are due, in the order that they fell due. One whose errand is retired waits.
 fn due_follow_ups(db: State, kiosk_id: Str, now: Moment) -> List<ProblemKey> {
   claim every key: ProblemKey {
     result.has(key) == (key.0 == kiosk_id and is_due(db, key, now))
@@ -71,7 +72,7 @@ fn due_follow_ups(db: State, kiosk_id: Str, now: Moment) -> List<ProblemKey> {
     if key.0 == kiosk_id and is_due(db, key, now) { waiting.has(key) }
   }
 
-  due = waiting.filter(key => follow_ups.due_time(db.problems, key) is some(time) and time <= now)
+  due = waiting.filter(key => follow_ups.due_time(db.problems, key) is some(time) and time <= now and errand_in_use(db, key) is not none)
   prove every key: ProblemKey { due.has(key) == (key.0 == kiosk_id and is_due(db, key, now)) }
   due.sorted_by(key => follow_ups.due_time(db.problems, key) else panic("it's due"))
 }
@@ -166,8 +167,8 @@ pub fn line(db: State, now: Moment) -> List<Text> {
   free.map(((id, _)) => (standing_of(db, id, now).rank(), id)).sorted().map(((_, id)) => id)
 }
 
-// Returns an errand's id, and its script. A second try or a follow-up repeats the failed visit word
-// for word, even if its errand has since been edited or retired.
+// Returns an errand's id, and its script as it's worded now. A second try whose question is no
+// longer asked gets the failed visit's wording instead, or that failure would be dropped.
 pub fn next_errand(db: State, kiosk_id: Str, now: Moment) -> (Text, Script)? {
   claim if has_errand_in_use(db) { result is not none }
   claim if result is some((errand_id, script)) {
@@ -179,16 +180,31 @@ pub fn next_errand(db: State, kiosk_id: Str, now: Moment) -> (Text, Script)? {
     waiting.has(key) == (key.0 == kiosk_id and is_suspected(db, key))
   }
 
-  // They can be on different errands, if an assignment carried on after the kiosk's next report.
-  oldest_first = waiting.sorted_by(key => failed_visit(db, key).changed_at)
-  to_repeat = oldest_first + due_follow_ups(db, kiosk_id, now)
-  if to_repeat.first() is some(key) {
+  // They can be on different errands, if an assignment carried on after the kiosk's next report. Of
+  // one report's failures, any that needs the old wording goes first, since that tries them all.
+  oldest = waiting.min_by(key => (failed_visit(db, key).changed_at, is_still_asked(db, key)))
+  if oldest is some(key) and not is_still_asked(db, key) {
     failed = failed_visit(db, key)
     return (failed.errand_id, failed.script)
   }
 
-  errand_id = try longest_unused_errand(db, kiosk_id)
+  errand_id = if (oldest else due_follow_ups(db, kiosk_id, now).first()) is some(key) {
+    failed_visit(db, key).errand_id
+  } else {
+    try longest_unused_errand(db, kiosk_id)
+  }
+
   (errand_id, try db.errands.get(errand_id)?.script)
+}
+
+fn is_still_asked(db: State, key: ProblemKey) -> Bool {
+  errand_in_use(db, key) is some(script) and second_tries.is_on_checklist(db.problems, key, script)
+}
+
+// The problem's errand as it's worded now, or none if that's retired.
+fn errand_in_use(db: State, key: ProblemKey) -> Script? {
+  saved = try db.errands.get(failed_visit(db, key).errand_id)
+  if saved.is_in_use { saved.script } else { none }
 }
 
 fn failed_visit(db: State, key: ProblemKey) -> Visit {

@@ -23,6 +23,14 @@ pub fn nothing_told(script: Script, sent_at: Moment) -> Report {
   Report { answers, note: "", sent_at }
 }
 
+// Whether the script has the problem's question. This runs in a tester's call, to choose their
+// assignment, so it gives out nothing else.
+pub fn is_on_checklist(problems: Problems, key: ProblemKey, script: Script) -> Bool {
+  problems.get(key) is some(stored)
+    and stored.read(private_rows.read_as(coordinators)) is some(known)
+    and script.checklist.any(item => item.question == known.question)
+}
+
 // This runs in a tester's call, and reads what others have found. So it returns nothing, and can't
 // fail.
 pub fn weigh(edit problems: Problems, filing: Filing) fails nothing {

@@ -37,7 +37,7 @@ view EditErrandScreen(id: Text) at "/errands/{id}/edit" in Shell {
   <hgroup>
     <h1>"Edit an errand"</h1>
     <p>
-      "Open assignments and second tries keep the old wording, so that two testers are always asked the same thing."
+      "Open assignments keep the old wording. So does the second try of a question that you reword or remove, so that its failure isn't dropped."
     </p>
   </hgroup>
   <form

@@ -87,11 +87,12 @@ view FollowUpVisits(follow_up: ListedFollowUp) {
   </ol>
 }
 
-table what_they_found(verdict: Verdict?) -> Str {
-  some(:yes)    => "said yes"
-  some(:no)     => "said no"
-  some(:unsure) => "couldn't tell"
-  none          => "couldn't do the errand"
+table what_they_found(verdict: Verdict?, has_reported: Bool) -> Str {
+  some(:yes)    | _ => "said yes"
+  some(:no)     | _ => "said no"
+  some(:unsure) | _ => "couldn't tell"
+  none          | true => "wasn't asked this question"
+  none          | false => "couldn't do the errand"
 }
 
 view Testimony(witness: Witness) {
@@ -104,7 +105,7 @@ view Testimony(witness: Witness) {
         :no => <Icon name={icons.circle_x}/>
         :unsure => <Icon name={icons.circle_minus}/>
       }
-      <b>"{witness.tester} {what_they_found(witness.verdict)}"</b>
+      <b>"{witness.tester} {what_they_found(witness.verdict, witness.has_reported)}"</b>
       <small class="muted end">{locale.moment_date(witness.sent_at)}</small>
     </div>
     if not witness.note.is_blank() { <p class="typed">{witness.note}</p> }
