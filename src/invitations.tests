@@ -62,3 +62,102 @@ test "a disabled admin doesn't get back in by inviting their own second address"
     expect not link_works(code) and everyone(x) == "Admin y"
   })
 }
+
+// ## Generated runs
+
+// Both begin as admins.
+type Sender = y | z
+type Guest = p | q | r
+type StaffRole = coordinator | admin
+
+fn StaffRole.role(self) -> Role {
+  if self is :admin { :admin } else { :coordinator }
+}
+
+// A third admin takes each step, apart from a `send` and an `accept`.
+type Step =
+  | send(Sender, Guest, Role)
+  | accept(Guest)
+  | promote(Guest, StaffRole)
+  | withdraw(Guest)
+  | set_role(Sender, StaffRole)
+  | disable_and_enable(Sender)
+
+type Steps = List<Step> where 5 <= it.size <= 15
+
+data Pending { sender: Sender, role: Role }
+
+// `pending` has the invitations that should work, and `codes` the latest that each guest was sent.
+data Run {
+  office: TestClient,
+  demoted: Set<Sender> = Set(),
+  pending: Map<Guest, Pending> = Map(),
+  joined: Set<Guest> = Set(),
+  codes: Map<Guest, Text> = Map(),
+}
+
+fn Run.may_send(self, sender: Sender, role: Role) -> Bool {
+  role is :tester or not @demoted.has(sender)
+}
+
+fn Run.take_step(edit self, step: Step) {
+  match step {
+    :send(sender, guest, role) => {
+      earlier_role = @pending.get(guest)?.role else :tester
+      if @joined.has(guest) or not @may_send(sender, role) or not @may_send(sender, earlier_role) {
+        sending = Server.people.invite(guest.name, "{guest.name}@example.com", role)
+        expect signed_in(sender.name).send(sending) fails _
+        return
+      }
+
+      @codes[guest] = invite(signed_in(sender.name), guest.name, role)
+      @pending[guest] = Pending { sender, role }
+    }
+    :accept(guest) => {
+      code = @codes.swap_remove(guest) else return
+      expect link_works(code) == @pending.has(guest)
+      if @pending.swap_remove(guest) is not none { @joined.add(guest) }
+    }
+    :promote(guest, to) => if edit @pending.get(guest) is some(sent) {
+      _ = @office.send(Server.people.set_role(id_of(@office, guest.name), to.role()))
+      sent.role = to.role()
+    }
+    :withdraw(guest) => if @pending.swap_remove(guest) is not none {
+      @office.send(Server.people.withdraw(id_of(@office, guest.name)))
+    }
+    :set_role(sender, to) => {
+      _ = @office.send(Server.people.set_role(id_of(@office, sender.name), to.role()))
+      if to is :admin {
+        _ = @demoted.swap_remove(sender)
+      } else if not @demoted.has(sender) {
+        @demoted.add(sender)
+        @pending.retain((_, sent) => sent.sender != sender or sent.role is :tester)
+      }
+    }
+    :disable_and_enable(sender) => {
+      for is_disabled in [true, false] {
+        _ = @office.send(Server.people.set_disabled(id_of(@office, sender.name), is_disabled))
+      }
+
+      @pending.retain((_, sent) => sent.sender != sender)
+    }
+  }
+}
+
+test "an invitation works just until its last sender is disabled, or loses the right to send it" (
+  roles: (Role, Role),
+  steps: Steps,
+) with scenarios {
+  set_time_limit(3m)
+  opening: List<Step> = [:send(:y, :p, roles.0), :send(:z, :q, roles.1)]
+  play(() => {
+    for sender in Sender.all { _ = invited(sender.name, :admin) }
+    var run = Run { office: signed_in("admin") }
+    for step in opening + steps + Guest.all.map(guest => Step.accept(guest)) {
+      run.take_step(step)
+      listed = run.office.send(Server.people.list()).filter(it => it.is_invited)
+      expect listed.map(it => it.name).sorted()
+        == run.pending.keys().map(it => Text(it.name)).sorted()
+    }
+  })
+}
