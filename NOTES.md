@@ -9,6 +9,7 @@ Who may do what:
 - A **coordinator** keeps the kiosks and the errands, reads every report, calls off assignments or gives them an extra day, resolves problems, and invites testers. They never get an assignment.
 - An **admin** is a coordinator who also gives out roles.
 - Anyone else sees only the sign-in form. Nobody joins without an invitation.
+- No invitation is accepted after its last sender is disabled, or loses the right to send it. Disabling someone withdraws every unaccepted invitation that they were the last to send, and demoting them withdraws those that they could no longer send. One that an earlier build sent has no known sender, and stays.
 - A face is an account. Coordinators are trusted to give each person one.
 
 Assignments:
@@ -69,6 +70,8 @@ Follow-ups:
 - A confirmed problem is marked "Came back" if its item was resolved at that kiosk before, whatever became of that follow-up, and even under an earlier build. It shows the earlier remedies, oldest first, and keeps the mark once it's resolved. Until then the overview names its kiosk, even one that's out of the rotation.
 - A kiosk's problems pass to its new owner, so one failure under each owner confirms a problem.
 - Until an invitation is accepted, an admin can send it again with another role. Even a coordinator's can be sent again as a tester's.
+- Whoever disables or demotes someone is told how many invitations went, if any did. Enabling or promoting them brings none back.
+- Promoting an invitee doesn't change who sent their invitation. If its sender is then demoted, it goes by the new role.
 - Any change to a kiosk's owner, even to the spelling, takes it out of the rotation until a coordinator puts it back and says that they agree.
 - A kiosk can't be given another's agent number, even one that's out of the rotation. Numbers that differ only in leading zeros are the same, and each is shown as it was entered.
 - A pair that was saved with the same number stays. Either can be edited, taken out or put back, but a change to its number has to make it a different one.

@@ -6,9 +6,11 @@ Second tries and follow-ups get their errand as it's worded when they're handed 
 
     ADMIN_EMAIL=you@example.com ADMIN_PASSWORD=a-long-password stet run --watch
 
-Open http://127.0.0.1:8081, sign in with those, and follow the three steps on the overview. Invitations are printed in the terminal until you set up mail. It needs Node 22.15 or later. Any admin can demote or disable the others.
+Open http://127.0.0.1:8081, sign in with those, and follow the three steps on the overview. Invitations are printed in the terminal until you set up mail. It needs Node 22.15 or later. Any admin can demote or disable the others, which withdraws the unaccepted invitations that they could no longer send.
 
 If you used an earlier build, it may have listed one kiosk twice, under numbers such as 012345 and 12345. Both stay, and count as two kiosks, so **take one of them out of the rotation**. Searching the table of kiosks for the shorter number finds both. A tester who only had the one that you take out can still be sent to the other, so keep the one with more visits.
+
+**Invitations that an earlier build sent stay,** even if their sender is disabled or demoted, since it didn't record who that was. Look through those marked "Invited" on People, and withdraw any that you don't trust. One that's sent again gets a sender.
 
 Problems that an earlier build resolved stay resolved, and get no follow-up. Its assignments keep their deadlines, and can be given the extra day. **Take a backup before you upgrade,** since an earlier build may refuse the data once this one has saved a visit or resolved a problem.
 
@@ -82,6 +84,7 @@ Follow-ups:
   - Which kiosk and errand they're given does depend on those secrets, since that's how second tries and follow-ups work. A tester who knows that an errand has been edited or retired could guess from a second try's old wording.
 
 ### Only tested
+- That disabling or demoting someone withdraws their invitations, and how many it says went. That none outlasts its sender's right to send it is also checked whenever a coordinator changes anything.
 - Which errand an ordinary visit gets, and that one which can't be done gives way to the others.
 - That of several second tries at a kiosk, the oldest failure's is sent, and of several follow-ups, the one that fell due first.
 - "Came back", and the earlier remedies that are shown with it.

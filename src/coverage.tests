@@ -21,7 +21,7 @@ test "the table of kiosks says how each one stands" with scenarios, test_tabs {
 
     // Of these three, only Chebet counts as a new face, and only in Mombasa.
     _ = office.send(Server.people.set_counties(invited("chebet").1, Edit.of([], [:mombasa])))
-    office.send(Server.people.set_disabled(invited("daudi").1, true))
+    _ = office.send(Server.people.set_disabled(invited("daudi").1, true))
     office.send(Server.people.invite("esther", "esther@example.com", :tester))
 
     tab = office.open_tab("/kiosks")

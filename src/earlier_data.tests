@@ -6,7 +6,9 @@ import ./account { mailed_code, signed_in }
 import ./assignments
 import ./extra_days
 import ./follow_ups { findings }
+import ./invitations { link_works }
 import ./main { play_from }
+import ./people { id_of }
 import ./reports
 import ./reset
 import ./rewording { asked_now, new_face_reports }
@@ -86,5 +88,14 @@ test "a follow-up that an earlier build saved asks about the new tariff" with sc
   play_from_before_senders(office => {
     expect new_face_reports("t5", [:yes, :yes]) == asked_now
     expect findings(office) == ["Was the poster up? t1 t2: Fix held t5"]
+  })
+}
+
+test "an invitation that an earlier build saved stays, even if its sender is disabled"
+    with scenarios {
+  play_from_before_senders(office => {
+    expect office.send(Server.people.set_disabled(id_of(office, "y"), true)) == 0
+    expect link_works("eaeae4bd289a46cf1558a25f6235692n")
+    expect signed_in("p").send(Server.account.me()).role is :tester
   })
 }

@@ -254,10 +254,10 @@ test "it can't carry on for a tester who has to wait, is disabled or has been pr
     for _ in 0..3 { _ = hand_back_next(scene.visitor, :too_far) }
     expect scene.is_held_up_by("t1 has handed back 3 assignments in 24 hours")
 
-    scene.office.send(Server.people.set_disabled(scene.visitor_id, true))
+    _ = scene.office.send(Server.people.set_disabled(scene.visitor_id, true))
     expect scene.is_held_up_by("t1's account is disabled")
-    scene.office.send(Server.people.set_disabled(scene.visitor_id, false))
-    scene.office.send(Server.people.set_role(scene.visitor_id, :coordinator))
+    _ = scene.office.send(Server.people.set_disabled(scene.visitor_id, false))
+    _ = scene.office.send(Server.people.set_role(scene.visitor_id, :coordinator))
     expect scene.is_held_up_by("t1 is no longer a tester")
   })
 }

@@ -1,6 +1,7 @@
 // What becomes of someone's invitations when they're disabled or demoted.
+import tasks
 import test_tabs { css }
-import server/scenarios { anonymous, checkpoint, TestClient }
+import server/scenarios { anonymous, checkpoint, kill, start, TestClient, wait }
 import ./account { mailed_code, signed_in }
 import ./main { play }
 import ./people { id_of, invited }
@@ -42,7 +43,7 @@ test "demoting an admin withdraws the invitations that they couldn't send, and d
     expect tab.is_visible("1 invitation that y sent was withdrawn.")
     expect tab.texts(css(".person .two-lines span")) == ["Admin", "q", "r", "s", "y"]
 
-    scenarios.wait(1m)
+    wait(1m)
     expect not tab.has_text(css("body"), "withdrawn")
     for target in ["Change y@example.com", "Disable", "Disable them"] { tab.click(target) }
     expect tab.is_visible("1 invitation that y sent was withdrawn.")
@@ -58,8 +59,58 @@ test "a disabled admin doesn't get back in by inviting their own second address"
   play(() => {
     (x, (y, y_id)) = (signed_in("admin"), invited("y", :admin))
     code = invite(y, "y2", :admin)
-    expect x.post_call(Server.people.set_disabled(y_id, true)).status() == 200
+    kill()
+    start([])
+    expect x.send(Server.people.set_disabled(y_id, true)) == 1
     expect not link_works(code) and everyone(x) == "Admin y"
+  })
+}
+
+test "an invitee who is disabled goes too, so enabling them later doesn't let them in"
+    with scenarios, test_tabs {
+  play(() => {
+    (x, (y, _)) = (signed_in("admin"), invited("y", :coordinator))
+    for name in ["p", "q"] { _ = invite(y, name, :tester) }
+    expect y.send(Server.people.set_disabled(id_of(y, "p"), true)) == 0
+
+    tab = x.open_tab("/people")
+    for target in ["Change y@example.com", "Disable", "Disable them"] { tab.click(target) }
+    expect tab.is_visible("2 invitations that y sent were withdrawn.") and everyone(x) == "Admin y"
+  })
+}
+
+test "an invitation that's sent just as its sender is disabled or demoted doesn't last"
+    with scenarios {
+  play(() => {
+    (x, (y, y_id)) = (signed_in("admin"), invited("y", :admin))
+    sent = [
+      y.new_call(Server.people.invite("p", "p@example.com", :admin)),
+      x.new_call(
+        each(Server.people.set_disabled(y_id, true), Server.people.set_role(y_id, :coordinator))
+      ),
+    ]
+    simulate(only: [], () => {
+      replies = tasks.map_index(2, i => sent[i].send())
+      expect replies[0].status() is 200 | 401 | 403 and replies[1].status() == 200
+      expect replies[1].body == (if replies[0].status() == 200 { "1" } else { "0" })
+      expect everyone(x) == "Admin y"
+    })
+  })
+}
+
+test "an invitation that's accepted just as its sender is disabled is accepted first, or not at all"
+    with scenarios {
+  play(() => {
+    (x, (y, y_id)) = (signed_in("admin"), invited("y", :admin))
+    sent = [
+      anonymous().new_call(Server.reset.set_password(invite(y, "p", :admin), "a-password")),
+      x.new_call(Server.people.set_disabled(y_id, true)),
+    ]
+    simulate(only: [], () => {
+      replies = tasks.map_index(2, i => sent[i].send())
+      outcome = (replies[0].status(), copy replies[1].body, everyone(x))
+      expect outcome is (200, "0", "Admin p y") | (400, "1", "Admin y")
+    })
   })
 }
 
@@ -101,6 +152,7 @@ fn Run.may_send(self, sender: Sender, role: Role) -> Bool {
 }
 
 fn Run.take_step(edit self, step: Step) {
+  pending_before = @pending.size
   match step {
     :send(sender, guest, role) => {
       earlier_role = @pending.get(guest)?.role else :tester
@@ -126,20 +178,22 @@ fn Run.take_step(edit self, step: Step) {
       @office.send(Server.people.withdraw(id_of(@office, guest.name)))
     }
     :set_role(sender, to) => {
-      _ = @office.send(Server.people.set_role(id_of(@office, sender.name), to.role()))
+      count = @office.send(Server.people.set_role(id_of(@office, sender.name), to.role()))
       if to is :admin {
         _ = @demoted.swap_remove(sender)
       } else if not @demoted.has(sender) {
         @demoted.add(sender)
         @pending.retain((_, sent) => sent.sender != sender or sent.role is :tester)
       }
+
+      expect count == pending_before - @pending.size
     }
     :disable_and_enable(sender) => {
-      for is_disabled in [true, false] {
-        _ = @office.send(Server.people.set_disabled(id_of(@office, sender.name), is_disabled))
-      }
-
+      id = id_of(@office, sender.name)
+      counts =
+        [true, false].map(is_disabled => @office.send(Server.people.set_disabled(id, is_disabled)))
       @pending.retain((_, sent) => sent.sender != sender)
+      expect counts == [pending_before - @pending.size, 0]
     }
   }
 }

@@ -374,7 +374,7 @@ fn Run.take_office_step(edit self, step: OfficeStep) {
     :give_extra_days(who) => @give_extra_days(who)
     :disable_and_enable(who) => {
       for is_disabled in [true, false] {
-        @office.send(Server.people.set_disabled(@tester_ids[Int(who)], is_disabled))
+        _ = @office.send(Server.people.set_disabled(@tester_ids[Int(who)], is_disabled))
       }
 
       @testers[Int(who)] = signed_in(who.name)

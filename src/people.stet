@@ -13,6 +13,7 @@ import ./account { UserName }
 import ./account_mail
 import ./ending
 import ./roles { Role }
+import ./rows/invitation { Sending }
 import ./state { database, State }
 
 // If the role went to whoever joined first, a stranger could take over a new server. If no admin
@@ -72,6 +73,7 @@ Invitation is backend.Change {
 
     give_role(edit tx, staff, member.id, @role)
     db.names.put(member.id, @name)
+    db.invitations.put(member.id, Sending { sender_id: tx.user_id, role: @role })
   }
 }
 
@@ -80,17 +82,33 @@ export mutation withdraw(staff: Staff, edit db: State, edit tx: Tx, id: Text) {
   members.withdraw_invitation(edit tx, id, members.as_staff(staff), database)
   db.names.remove(id)
   db.tester_counties.remove(id)
+  db.invitations.remove(id)
 }
 
-export mutation set_role(staff: Staff, edit db: State, edit tx: Tx, id: Text, role: Role) {
+// The ids of those who have yet to accept an invitation that this person was the last to send.
+fn invitees_of(db: State, sender_id: Str) -> List<Text> {
+  db.invitations.all().keys().filter(id => db.invitations.get(id)?.sender_id == sender_id)
+}
+
+// Returns how many invitations were withdrawn, because a demoted admin could no longer send them.
+export mutation set_role(staff: Staff, edit db: State, edit tx: Tx, id: Text, role: Role) -> Int {
   roles.check_at_least(tx.role, :admin)
   if role is :tester and tx.members.get(id) is some(member) {
-    if not roles.is_coordinator(member.role) { return }
+    if not roles.is_coordinator(member.role) { return 0 }
     fail calls.invalid("They could read every report, so they can't become a tester.")
   }
 
+  is_demotion = tx.members.get(id) is some(was) and role.rank() < was.role
   give_role(edit tx, staff, id, role)
   if role is not :tester { ending.call_off_for_tester(edit db, id, tx.now) }
+  if not is_demotion { return 0 }
+
+  // This goes by the role that accepting would give, in case they've been promoted since.
+  invitees = invitees_of(db, id).filter(
+    invitee => tx.members.get(invitee) is some(member) and roles.is_coordinator(member.role)
+  )
+  for invitee in invitees { withdraw(staff, edit db, edit tx, invitee) }
+  invitees.size
 }
 
 pub fn give_role(edit tx: Tx, staff: Staff, id: Str, role: Role) {
@@ -103,20 +121,25 @@ pub fn give_role(edit tx: Tx, staff: Staff, id: Str, role: Role) {
   members.set_role(edit tx, id, role.rank(), members.as_staff(staff), database)
 }
 
-// For someone who has left. They're signed out and can't sign in, and their rows stay.
+// For someone who has left. They're signed out and can't sign in, and their rows stay. Returns how
+// many of their invitations were withdrawn.
 export mutation set_disabled(
   staff: Staff,
   edit db: State,
   edit tx: Tx,
   id: Text,
   is_disabled: Bool,
-) {
-  if is_disabled {
-    members.disable(edit tx, id, members.as_staff(staff), database)
-    ending.call_off_for_tester(edit db, id, tx.now)
-  } else {
+) -> Int {
+  if not is_disabled {
     members.enable(edit tx, id, members.as_staff(staff), database)
+    return 0
   }
+
+  members.disable(edit tx, id, members.as_staff(staff), database)
+  ending.call_off_for_tester(edit db, id, tx.now)
+  invitees = invitees_of(db, id)
+  for invitee in invitees { withdraw(staff, edit db, edit tx, invitee) }
+  invitees.size
 }
 
 // With no counties, the tester goes anywhere.

@@ -50,7 +50,7 @@ test "someone who could read the reports never becomes a tester" with scenarios 
     expect office.send(Server.people.set_role(ann_id, :tester)) fails e
       and e.message.contains("can't become a tester")
     expect office.send(Server.people.invite("ann", "ann@example.com", :tester)) fails _
-    office.send(Server.people.set_role(ann_id, :coordinator))
+    _ = office.send(Server.people.set_role(ann_id, :coordinator))
     expect ann.send(Server.account.me()).role is :coordinator
   })
 }
@@ -68,7 +68,7 @@ test "disabling or promoting a tester frees their kiosk" with scenarios {
   play(() => {
     (office, (amina, id)) = (office_with(["Baraka"]), invited("amina"))
     _ = assign(amina)
-    office.send(
+    _ = office.send(
       each(Server.people.set_disabled(id, true), Server.people.set_role(id, :coordinator))
     )
     expect assign(tester("brian")).kiosk == "Baraka"
@@ -120,7 +120,7 @@ test "a coordinator can't give a role, or change their equals or an admin" with 
 test "an admin can disable another, even the first, but not themselves" with scenarios {
   play(() => {
     ((ann, ann_id), first) = (invited("ann", :admin), signed_in("admin"))
-    ann.send(Server.people.set_disabled(id_of(ann, "admin"), true))
+    _ = ann.send(Server.people.set_disabled(id_of(ann, "admin"), true))
     expect first.send(Server.people.list()) fails e and e.kind is :signed_out
     expect ann.send(Server.people.set_disabled(ann_id, true)) fails e and e.kind is :forbidden
   })

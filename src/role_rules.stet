@@ -1,6 +1,7 @@
 // What the rules about roles in state.stet mean.
 import server/saved_state { Tx }
 import ./roles { Role }
+import ./state { State }
 
 // The caller was a tester when their request began, and their saved account doesn't say otherwise.
 pub fn is_by_a_tester(tx: Tx) -> Bool {
@@ -16,4 +17,25 @@ pub fn only_invitees_become_testers(tx: Tx) -> Bool {
 
 pub fn only_admins_promote(tx: Tx) -> Bool {
   tx.role >= Role.admin.rank() or tx.members.new_roles().all(it => it.role <= Role.tester.rank())
+}
+
+pub fn each_invitation_has_its_sender(before: State, after: State, tx: Tx) -> Bool {
+  after.invitations.all_changes(before.invitations, (id, _, new_row) => {
+    if new_row is some(sent) {
+      sent.sender_id == tx.user_id
+    } else {
+      tx.members.get(id)?.invited != true
+    }
+  })
+}
+
+// A rule can't see who has just been disabled, so this reads every invitation that's waiting. A
+// tester's change is let off, since it can't disable or demote anyone.
+pub fn each_sender_has_the_right(db: State, tx: Tx) -> Bool {
+  tx.role <= Role.tester.rank() or db.invitations.all().values().all(sent => {
+    needed: Role = if sent.role is :tester { :coordinator } else { :admin }
+    tx.members.get(sent.sender_id) is some(sender)
+      and not sender.disabled
+      and sender.role >= needed.rank()
+  })
 }

@@ -2,6 +2,7 @@
 import system { Disk, FakeDisk, Fs }
 import unix { FileControl, FileInfo }
 import server/members
+import ./rows/invitation { Sending }
 import ./state { database, State }
 
 with Fs, Disk, FileInfo, FileControl = FakeDisk.new()
@@ -50,4 +51,43 @@ test "only an admin makes a coordinator or an admin" {
   expect broken_by_giving(:admin, role, has_accepted: true) is none
   expect broken_by_giving(each(:coordinator, :tester), role, has_accepted: each(true, false))
     == "only an admin makes a coordinator or an admin"
+}
+
+// Returns the rule that's broken if an admin leaves the sender of a saved invitation in this state.
+fn broken_by_leaving(sender: Role, is_disabled: Bool, sent: Role) -> Text? {
+  var db = State {}, tx = saved_state.fake_tx("wanjiru", Moment.epoch(), Role.admin.rank())
+  sender_id = members.add_account(edit tx, "otieno", members.no_password(), database).id
+  set_role(edit tx, sender_id, sender)
+  if is_disabled {
+    members.disable(edit tx, sender_id, members.allowed_by_app(), database)
+  }
+
+  db.invitations.put("amina", Sending { sender_id, role: sent })
+  saved_state.run_rules(db, db, edit tx)
+  tx.broken_rule.map(rule => "{rule.text()}")
+}
+
+test "an invitation never outlasts its sender's right to send it" {
+  rule = "an invitation never outlasts its sender's right to send it"
+  sent: Role = each(:tester, :coordinator, :admin)
+  expect broken_by_leaving(:admin, false, sent) is none
+  expect broken_by_leaving(:admin, true, sent) == rule
+  expect broken_by_leaving(:coordinator, false, sent)
+    == if sent is :tester { none } else { some(rule) }
+}
+
+test "an invitation is saved with its sender, and keeps one until it's accepted or withdrawn" {
+  var before = State {}, tx = saved_state.fake_tx("wanjiru", Moment.epoch(), Role.admin.rank())
+  id = members.add_account(edit tx, "amina", members.no_password(), database).id
+  before.invitations.put(id, Sending { sender_id: "wanjiru", role: :tester })
+  var after = copy before
+  if each(true, false) {
+    after.invitations.remove(id)
+  } else {
+    after.invitations.put(id, Sending { sender_id: "otieno", role: :tester })
+  }
+
+  saved_state.run_rules(before, after, edit tx)
+  expect tx.broken_rule.map(rule => "{rule.text()}")
+    == "an invitation is saved with its sender, and keeps one until it's accepted or withdrawn"
 }

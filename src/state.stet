@@ -15,6 +15,7 @@ import ./role_rules
 import ./roles { Role }
 import ./rotation_rules
 import ./rows/errand { Errand }
+import ./rows/invitation { Sending }
 import ./rows/kiosk { Kiosk, KioskDetails, KioskIndexes }
 import ./rows/problem { Problems }
 import ./rows/report { Report }
@@ -37,6 +38,8 @@ pub type State {
   pub visits: store.Table<VisitKey, Visit, store.InMemory, VisitIndexes> = store.Table(),
   pub reports: store.Table<VisitKey, Private<Report>> = store.Table(),  // owned by their testers
   pub problems: Problems = store.Table(),
+  // By the invitee's user id. One that an earlier build sent has no row.
+  pub invitations: store.Table<Text, Sending> = store.Table(),
 }
 
 pub State is store.Tables
@@ -76,7 +79,7 @@ pub State is saved_state.Stored {
   // nothing is saved. `stet prove` shows that no change can break one that has `proved require`.
   fn rules(before: State, after: State, edit tx: saved_state.Tx) {
     // A new table won't compile until it's listed here. Give it a rule, or write `name: _`.
-    State { names, tester_counties, kiosks, errands, visits: _, reports, problems: _ } = after
+    State { names, tester_counties, kiosks, errands, visits: _, reports, problems: _, invitations: _ } = after
 
     only_own_name = names.all_changes(before.names, (member_id, _, _) => member_id == tx.user_id)
     kept_names = tx.keeps_rule(
@@ -93,6 +96,16 @@ pub State is saved_state.Stored {
     tx.guard_rule(
       "only an admin makes a coordinator or an admin",
       role_rules.only_admins_promote(tx),
+    )
+
+    // Nor does it know who has been disabled, so these are only checked.
+    tx.guard_rule(
+      "an invitation is saved with its sender, and keeps one until it's accepted or withdrawn",
+      role_rules.each_invitation_has_its_sender(before, after, tx),
+    )
+    tx.guard_rule(
+      "an invitation never outlasts its sender's right to send it",
+      role_rules.each_sender_has_the_right(after, tx),
     )
 
     is_setup_unchanged = kiosks.all_changes(before.kiosks, (_, _, _) => false)

@@ -50,6 +50,12 @@ pub view InviteDialog(is_admin: Bool, on.close) {
   </dialog.Dialog>
 }
 
+fn tell_of_withdrawn(sender: Str, count: Int) {
+  if count == 0 { return }
+  verb = if count == 1 { "was" } else { "were" }
+  toasts.show("{count.with_noun("invitation", "invitations")} that {sender} sent {verb} withdrawn.")
+}
+
 pub view PersonMenu(person: Person, is_admin: Bool) {
   var is_choosing_counties = false
 
@@ -59,21 +65,25 @@ pub view PersonMenu(person: Person, is_admin: Bool) {
     detail = "They'll be able to read every report, so they can never be a tester again."
     if person.role is not :tester
         or await dialog.confirm("Promote {person.name}?", detail: detail, accept: "Promote") {
-      await Server.people.set_role(person.id, role)
+      tell_of_withdrawn(person.name, await Server.people.set_role(person.id, role))
     }
   }
 
   action disable() {
     skip if running
 
-    detail = "They're signed out, and any assignment that they have is called off."
+    detail = if person.role is :tester {
+      "They're signed out, and any assignment that they have is called off."
+    } else {
+      "They're signed out, and their unaccepted invitations are withdrawn."
+    }
     if await dialog.confirm(
       "Disable {person.name}?",
       detail: detail,
       accept: "Disable them",
       is_destructive: true,
     ) {
-      await Server.people.set_disabled(person.id, true)
+      tell_of_withdrawn(person.name, await Server.people.set_disabled(person.id, true))
     }
   }
 
@@ -86,7 +96,7 @@ pub view PersonMenu(person: Person, is_admin: Bool) {
       <MenuItem on.click={give_role(role)}>"Make {role.name}"</MenuItem>
     }
     if person.is_disabled {
-      <MenuItem on.click={await Server.people.set_disabled(person.id, false)}>"Enable"</MenuItem>
+      <MenuItem on.click={_ = await Server.people.set_disabled(person.id, false)}>"Enable"</MenuItem>
     } else {
       <MenuItem on.click={disable()}>"Disable"</MenuItem>
     }
