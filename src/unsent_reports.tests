@@ -1,6 +1,6 @@
 // What a tester has filled in, and hasn't managed to send.
 import test_tabs { BrowserTab, css }
-import server/scenarios { wait }
+import server/scenarios { becomes_true, wait }
 import ./account { sign_in_by_form }
 import ./extra_days { Scene }
 import ./main { play }
@@ -50,7 +50,24 @@ fn notes_at(scene: Scene) -> List<Text> {
     .map(it => it.note)
 }
 
-type Interruption = nothing | reload | close
+type Interruption = nothing | reload | close | other_screen | other_account | other_kiosk
+
+fn change_account(phone: BrowserTab, name: Str) {
+  phone.click("Sign out")
+  sign_in_by_form(phone, name, "a-password")
+}
+
+// If there's another assignment to be had, its form has to be empty. It's filled in and handed
+// back.
+fn try_another_form(phone: BrowserTab) {
+  phone.click("Get an assignment")
+  if phone.has_text(css("body"), "No kiosk that's new to you") { return }
+  expect entries_on(phone) == Entries {} and not phone.screen().contains(note)
+  fill_in(phone, Entries { fee: :unsure, poster: :no, note: "Another visit" })
+  for target in ["I can't do this one", "They know me there", "Hand it back"] {
+    phone.click(target)
+  }
+}
 
 fn interrupted(scene: Scene, phone: BrowserTab, interruption: Interruption) -> BrowserTab {
   match interruption {
@@ -60,6 +77,13 @@ fn interrupted(scene: Scene, phone: BrowserTab, interruption: Interruption) -> B
       phone.close()
       return scene.visitor.open_tab("/", browser: "phone")
     }
+    :other_screen => for link in ["My visits", "Assignment"] { phone.click(link) }
+    :other_account => {
+      change_account(phone, "t2")
+      try_another_form(phone)
+      change_account(phone, "t1")
+    }
+    :other_kiosk => try_another_form(phone)
   }
 
   phone
@@ -88,16 +112,44 @@ test "they never show for another kiosk or account" with scenarios, test_tabs {
   play(() => {
     (scene, _) = (Scene(), tester("t2"))
     phone = miss_the_deadline(scene)
-    if is_t2 {
-      phone.click("Sign out")
-      sign_in_by_form(phone, "t2", "a-password")
-    }
-
+    if is_t2 { change_account(phone, "t2") }
     phone.click("Get an assignment")
     for _ in 0..2 {
       expect phone.texts(css("h1")) == [if is_t2 { "A" } else { "B" }]
       expect entries_on(phone) == Entries {} and not phone.screen().contains(note)
       phone.reload()
     }
+  })
+}
+
+type Interruptions = List<Interruption> where it.size <= 3
+
+test "whatever was filled in comes back, whatever happens on the phone meanwhile" (
+  fee: Verdict?,
+  poster: Verdict?,
+  has_note: Bool,
+  has_pressed_send: Bool,
+  meanwhile: Interruptions,
+  is_reloaded_after: Bool,
+) with scenarios, test_tabs {
+  set_time_limit(5m)
+  entries = Entries { fee, poster, note: if has_note { note } else { "" } }
+  play(() => {
+    (scene, _) = (Scene(), tester("t2"))
+    wait(72h - 1m)
+    var phone = scene.visitor.open_tab("/", browser: "phone")
+    phone.set_network(:offline, optional: true)
+    fill_in(phone, entries)
+    if has_pressed_send { phone.click("Send report") }
+    wait(2m)
+    phone.set_network(:ok)
+    expect becomes_true(2m, () => phone.is_visible(ran_out))
+
+    for interruption in meanwhile { phone = interrupted(scene, phone, interruption) }
+    scene.give_the_day()
+    wait(1m)
+    if is_reloaded_after { phone.reload() }
+    expect entries_on(phone) == entries and notes_at(scene).is_empty()
+    expect not phone.screen().contains("Another visit")
   })
 }
