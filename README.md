@@ -96,7 +96,7 @@ Follow-ups:
 A plain model in src/model.tests also checks assignments and problems on generated runs. Those mix second tries and follow-ups with reworded and retired errands, county limits, hand-backs, rests, kiosks that are taken out or sold, call-offs, extra days, disabled testers, assignments that run out, and restarts.
 
 ## Stet's parts
-The page uses the starter's look, data_table, dialog, toasts, tabs, menus, MultiSelect, relative_time, avatar and icons. It leaves out extra/sortable, since a checklist has at most eight questions and their order decides nothing. It has no tooltips, since testers are on phones, and a kiosk's county is a plain select rather than a combobox, since there are only 47.
+The page uses the starter's look, drafts, data_table, dialog, toasts, tabs, menus, MultiSelect, relative_time, avatar and icons. The list of unsaved drafts is hidden, since it would show one kiosk's answers beside another's form. A report that's never sent stays in the phone's storage for up to six months. The page leaves out extra/sortable, since a checklist has at most eight questions and their order decides nothing. It has no tooltips, since testers are on phones, and a kiosk's county is a plain select rather than a combobox, since there are only 47.
 
 ## Putting it online
 Stet's pages are experimental, and `stet doc KNOWN.pages` lists their known bugs.

@@ -1,4 +1,5 @@
 // A tester's assignment, or the button that gets them one.
+import drafts
 import icons { Icon }
 import locale
 import widgets/dialog
@@ -16,6 +17,10 @@ view AssignmentScreen() at "/assignment" in Shell {
   live wait_ends = await Server.assignments.wait_ends()
 
   <title>"Your assignment"</title>
+
+  // Without this list, a notice would quote a report whose form has gone. Neither may show, since
+  // it would still be there with the next kiosk's form.
+  <div hidden><drafts.UnsavedDrafts/></div>
   if @current is some(assignment) {
     <OpenAssignment key={assignment.kiosk_id} assignment={assignment}/>
   } else {

@@ -1,15 +1,31 @@
 // The questionnaire that a tester fills in after a visit.
+import drafts
+import editing { Draft }
 import widgets/toasts
 import ../../src/assignments { Assignment }
 import ../../src/reports
-import ../../src/rows/report { Verdict }
+import ../../src/rows/report { Note, Verdict }
 
+data Entries { verdicts: List<Verdict>, note: Note }
+
+// What's filled in stays on the phone, for this account and kiosk, since an assignment that runs
+// out may carry on for an extra day.
 pub view ReportForm(assignment: Assignment) {
+  var draft = Draft<Entries>.blank().preset((edit new) => {
+    for _ in assignment.script.checklist { _ = new.verdicts.add() }
+  })
+
+  fn send(entries: Entries) {
+    await Server.reports.send(assignment.kiosk_id, entries.verdicts, entries.note)
+  }
+
   <form
     class="questionnaire"
+    edits={edit @draft}
     key={assignment.kiosk_id}
     on.submit={
-      await Server.reports.send(assignment.kiosk_id, form)
+      await send(form)
+      form.reset()
       toasts.show("Asante! Your report is in.", kind: :success)
     }
   >
@@ -23,6 +39,7 @@ pub view ReportForm(assignment: Assignment) {
                 type="radio"
                 name="verdicts[{i}]"
                 value={verdict.name}
+                checked={edit @draft.verdicts[i]}
                 aria-label="{item.question} {verdict.label}"
                 required
               />
@@ -36,11 +53,12 @@ pub view ReportForm(assignment: Assignment) {
       <label>
         "What happened?"
         <textarea
-          name="note"
+          value={edit @draft.note}
           placeholder="What you asked, and what you were told. Leave out PINs and ID numbers."
         ></textarea>
       </label>
     </div>
+    <drafts.Autosave name="report {assignment.kiosk_id}"/>
     <button class="primary">"Send report"</button>
     <small class="muted">"A report can't be changed once it's sent."</small>
   </form>
