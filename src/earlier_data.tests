@@ -1,5 +1,6 @@
 // The server starts on data that earlier builds saved. These aren't scripts in test/, since by the
 // real clock their assignments and invitations are long over.
+import calls { Seen }
 import time
 import server/scenarios { anonymous, checkpoint, move_clock, start, TestClient, wait }
 import ./account { mailed_code, signed_in }
@@ -7,12 +8,15 @@ import ./assignments
 import ./extra_days
 import ./follow_ups { findings }
 import ./invitations { link_works }
+import ./kiosks
 import ./main { play_from }
 import ./people { id_of }
+import ./problems
 import ./reports
 import ./reset
 import ./rewording { asked_now, new_face_reports }
 import ./rows/visit { Status }
+import ./samples { hand_back_next, tester, visit_next }
 import ./visits
 
 // A scene can't check a password that a real server hashed.
@@ -97,5 +101,37 @@ test "an invitation that an earlier build saved stays, even if its sender is dis
     expect office.send(Server.people.set_disabled(id_of(office, "y"), true)) == 0
     expect link_works("eaeae4bd289a46cf1558a25f6235692n")
     expect signed_in("p").send(Server.account.me()).role is :tester
+  })
+}
+
+// Returns the kiosk's id.
+fn put_back(office: TestClient, name: Str) -> Text {
+  listed = office.send(Server.kiosks.list()).first_where(it => it.details.name == name)
+    else panic("not listed")
+  office.send(Server.kiosks.put_back(listed.id, Seen.of(listed.details)))
+  listed.id
+}
+
+fn problems_at(office: TestClient, kiosk_id: Str) -> List<Text> {
+  office.send(Server.problems.at_kiosk(kiosk_id))
+    .map(it => "{it.stage.label}: {it.witnesses.map(one => one.tester).join(" ")}")
+}
+
+test "a failure that an earlier build saved isn't closed by a visit from before it" with scenarios {
+  play_from_before_senders(office => {
+    c = put_back(office, "C")
+    office.send(Server.extra_days.give(c, id_of(office, "t4")))
+    signed_in("t4").send(Server.reports.send(c, [:yes, :yes], ""))
+    expect problems_at(office, c) == ["Awaiting second try: t2"]
+    expect visit_next(tester("t5")) == "C" and problems_at(office, c) == ["Not repeated: t2 t5"]
+  })
+}
+
+test "nor does such a visit count if that build took it for an unsettled try" with scenarios {
+  play_from_before_senders(office => {
+    b = put_back(office, "B")
+    for (name, left) in [("t5", "Awaiting second try: t1"), ("t6", "Not settled: t1 t5 t6")] {
+      expect hand_back_next(tester(name), :impossible) == "B" and problems_at(office, b) == [left]
+    }
   })
 }

@@ -290,6 +290,78 @@ test "if second tries then wait on two errands, the older failure's goes first" 
   })
 }
 
+// ## A visit from before a failure
+
+const doubted = "Right fee? t2: Awaiting second try"
+
+// T1 runs out at A, T2 fails the fee there, and T1 is given the day.
+fn overtaken() -> Scene {
+  scene = run_out()
+  expect visit_next(tester("t2"), [:no, :yes]) == "A"
+  scene.give_the_day()
+  scene
+}
+
+test "its pass doesn't close that failure, and the next tester goes back" with scenarios {
+  play(() => {
+    scene = overtaken()
+    scene.report()
+    expect findings(scene.office) == [doubted] and visit_next(tester("t3")) == "A"
+    expect findings(scene.office) == ["Right fee? t2 t3: Not repeated"]
+  })
+}
+
+test "nor is it an unsettled try, so it still takes two more" with scenarios {
+  has_reported = each(true, false)
+  play(() => {
+    scene = overtaken()
+    if has_reported {
+      scene.visitor.send(Server.reports.send(scene.kiosk_id, [:unsure, :yes], ""))
+    } else {
+      scene.end_as(:handed_back(:impossible))
+    }
+
+    expect hand_back_next(tester("t3"), :impossible) == "A" and findings(scene.office) == [doubted]
+    expect visit_next(tester("t4"), [:unsure, :yes]) == "A"
+    expect findings(scene.office) == ["Right fee? t2 t3 t4: Not settled"]
+  })
+}
+
+test "its failure still confirms the problem" with scenarios {
+  play(() => {
+    scene = overtaken()
+    scene.visitor.send(Server.reports.send(scene.kiosk_id, [:no, :yes], "Too dear"))
+    expect findings(scene.office) == ["Right fee? t2 t1: Confirmed"]
+  })
+}
+
+test "a second try is known by what came first, even if the clock is set back" with scenarios {
+  play(() => {
+    (scene, t2, t3) = (run_out(), tester("t2"), tester("t3"))
+    move_clock(-78h)
+    expect visit_next(t2, [:no, :yes]) == "A"
+    move_clock(78h)
+    scene.give_the_day()
+    scene.report()
+    expect findings(scene.office) == [doubted]
+
+    move_clock(-79h)
+    expect visit_next(t3) == "A" and findings(scene.office) == ["Right fee? t2 t3: Not repeated"]
+  })
+}
+
+test "a second try that's given the day is still a second try" with scenarios {
+  play(() => {
+    office = office_with(["A"])
+    _ = visit_next(tester("t1"), [:no, :yes])
+    scene = scene_at(office, "t2")
+    wait(77h)
+    scene.give_the_day()
+    scene.report()
+    expect findings(office) == ["Right fee? t1 t2: Not repeated"]
+  })
+}
+
 // ## Follow-ups
 
 const awaited = "Right fee? t1 t2: Awaiting follow-up"
