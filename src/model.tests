@@ -97,6 +97,7 @@ data Issue {
   question: Text,
   stage: Stage,
   witnesses: List<Text>,
+  sent_earlier: List<Who>,  // all who had been given its kiosk when it first failed
   in_vain: List<Text> = [],
   fix: Fix? = none,
   already_tried: List<Int> = [],  // the numbers of its item's fixes, when it was confirmed
@@ -225,6 +226,7 @@ fn Model.end_trips(edit self, status: Status, which: fn(Trip) -> Bool) {
 fn Model.leave_unsettled(edit self, trip: Trip, question: Str) {
   for edit issue in @issues {
     if not issue.is_about(trip, question) or issue.stage is not :suspected { continue }
+    if issue.sent_earlier.has(trip.who) { continue }
     issue.in_vain.push(trip.who.name)
     if issue.in_vain.size == 2 {
       issue.stage = :not_settled
@@ -264,7 +266,10 @@ fn Model.answer(edit self, trip: Trip, question: Str, verdict: Verdict) {
   fixes = @issues.filter(it => it.is_about(trip, question)).filter_map(it => it.fix?.number)
   for edit issue in @issues {
     if not issue.is_about(trip, question) or issue.stage is not :suspected | :confirmed { continue }
-    if issue.stage is :confirmed and verdict is :yes { return }
+    if verdict is :yes and (issue.stage is :confirmed or issue.sent_earlier.has(trip.who)) {
+      return
+    }
+
     issue.stage = if verdict is :no { :confirmed } else { :not_repeated }
     if verdict is :no { issue.already_tried = fixes }
     issue.witnesses.push(trip.who.name)
@@ -272,7 +277,14 @@ fn Model.answer(edit self, trip: Trip, question: Str, verdict: Verdict) {
   }
 
   if verdict is :no {
-    @issues.push(Issue { trip, question, stage: :suspected, witnesses: [trip.who.name] })
+    sent_earlier = @trips.filter(it => it.place == trip.place).map(it => it.who)
+    @issues.push(Issue {
+      trip,
+      question,
+      stage: :suspected,
+      witnesses: [trip.who.name],
+      sent_earlier,
+    })
   }
 }
 
@@ -604,6 +616,30 @@ test "extra days agree with the model" (meanwhile: FewRounds, afterwards: FewRou
   ])
 
   play(() => _ = compare(opening + meanwhile + giving + afterwards))
+}
+
+// Amina runs out, Brian fails both items there, and Chebet may try them before Amina carries on.
+test "a visit that carries on after a failure agrees with the model" (
+  between: FieldStep?,
+  late: FieldStep,
+  next: FieldStep,
+  afterwards: FewRounds,
+) with scenarios {
+  set_time_limit(5m)
+  var opening = rounds_of([
+    (:amina, :ask, :retire_or_bring_back(:deposit)),
+    (:amina, :ask, :wait_37_hours),
+    (:amina, :ask, :wait_37_hours),
+    (:brian, :report(:no, false), :limit(:chebet, :capital)),
+  ])
+  if between is some(step) { opening += rounds_of([(:chebet, step, :restart)]) }
+  opening += rounds_of([
+    (:brian, :ask, :give_extra_days(:amina)),
+    (:amina, late, :limit(:daudi, :capital)),
+    (:daudi, next, :restart),
+  ])
+
+  play(() => _ = compare(opening + afterwards))
 }
 
 fn rounds_of(steps: [(Who, FieldStep, OfficeStep)]) -> List<Round> {
