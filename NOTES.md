@@ -33,6 +33,7 @@ Reports and problems:
 - No failed item is overlooked. It goes to a different tester on the same errand, unless it's already a confirmed problem.
 - A problem is confirmed only when two different testers fail the same checklist item on the same errand at the same kiosk. A failure that was reported before a fix never helps to confirm a new one. A failure is dated by its report, even if its tester was sent before the fix, or reports in the extra day.
 - A failure stops awaiting a second try in only three ways, and no tester is told of any. Another tester's failure confirms it, their pass closes it as "not repeated", and two unsettled tries close it as "not settled". A coordinator can't drop it.
+- Only a visit that was handed out after a failure was reported helps to close it as "not repeated" or "not settled". One from before, as in an extra day, is no second try of it, though failing the item still confirms it.
 - A problem is never deleted, and never goes back a stage.
 - Someone who has been a coordinator has seen reports, so they never become a tester.
 
@@ -58,7 +59,7 @@ Follow-ups:
 - An assignment keeps the wording that it was handed out with.
 - An item is known by its errand and its wording. Rewording it, even by a space, makes a new item. Its count of failures starts again, and a kiosk can have a confirmed problem under each wording.
 - If the second tester fails a different item, that gets a second try of its own, from a third tester.
-- A second try is unsettled if its tester couldn't tell on that item, or handed it back because the errand couldn't be done there. Each item counts its own. Other hand-backs, call-offs and run-outs don't count, and nor do tries that were made before the app counted them.
+- A second try is unsettled if its tester couldn't tell on that item, or handed it back because the errand couldn't be done there. Each item counts its own. Other hand-backs, call-offs and run-outs don't count, and nor do tries that were made before the app counted them. If an earlier build counted a visit from before the failure, that no longer counts, unless the problem is already closed.
 - A problem that's not settled is final, and shows the failure and both tries. At any other stage, an unsettled try is only listed among the kiosk's visits.
 - Once a problem is closed, a later failure of its item starts over. So two failures with a pass between them confirm nothing.
 - An answer is yes, no or "couldn't tell", which neither fails an item nor clears it. A report needs at least one yes or no, and a note if it has a no.

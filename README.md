@@ -22,7 +22,7 @@ Start reading at src/state.stet, which has the tables and their rules, and the f
 These limits apply to all that's proved:
 - **A tester is an account, and a kiosk is an entry in the list.** So coordinators must give each person only one account, and list each kiosk only once. An admin counts as a coordinator.
 - **An item is one question on one errand, in its exact wording.** Rewording it, even by a space, makes a new item with no history.
-- **The app knows when a report was sent, and not when the visit was made.** A late report, as in an extra day, can describe a visit from before another tester's failure, or from before a fix. It still confirms or closes a problem like any other. Only follow-ups go by when the assignment was handed out.
+- **The app knows when a report was sent, and not when the visit was made.** A late report, as in an extra day, can describe a visit from before another tester's failure, or from before a fix. Its failure still raises or confirms a problem like any other. Closing a problem, and deciding a follow-up, go by when the assignment was handed out.
 - **Times are by the server's clock.** Setting it back gives an assignment longer.
 - **The proofs are about the changes that this build saves.** Data from another build is only checked at the start, against the few rules in `State.invariants`. They take Stet's store and accounts on trust, and don't rule out a call that panics, which saves nothing.
 
@@ -57,7 +57,7 @@ Problems:
 - No failed item is overlooked. Once its report is saved, it's awaiting a second try or confirmed.
 - A problem is confirmed only when two different testers fail the same item at the same kiosk.
 - Exactly three things end the wait for a second try. Another tester's failure confirms the problem, their pass closes it as "not repeated", and two unsettled tries close it as "not settled". A try is unsettled if its tester couldn't tell on that item, or couldn't do the errand.
-- Only reports that are sent during that wait count. Their testers needn't have been sent as a second try, so a pass in an extra day can close a problem without anyone going back.
+- Only reports that are sent during that wait count. Only a visit that was handed out after the failure was reported helps to close it as "not repeated" or "not settled". For a failure that an earlier build saved, which came first goes by the clock.
 - Further failures are added to a confirmed problem until it's resolved. After that, it takes new reports from two testers to confirm the item again. Both testers may have been sent before the fix.
 - A problem never goes back a stage. Only a coordinator resolves one, in their own name, once it's confirmed.
 

@@ -96,11 +96,13 @@ export mutation hand_back(edit db: State, edit tx: Tx, kiosk_id: Text, reason: R
   assigned = access.visit_to_finish(db, tx, kiosk_id)
   ending.end_visit(edit db, (kiosk_id, tx.user_id), :handed_back(reason), tx.now)
   if reason is :impossible {
-    second_tries.weigh(edit db.problems, Filing {
+    already_sent = ending.yet_to_report(db, kiosk_id)
+    second_tries.weigh(edit db.problems, db.visits, Filing {
       kiosk_id,
       tester_id: tx.user_id,
       errand_id: assigned.errand_id,
       handed_out_at: assigned.handed_out_at(),
+      already_sent,
       sent: second_tries.nothing_told(assigned.script, tx.now),
     })
   }

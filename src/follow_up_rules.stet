@@ -22,7 +22,7 @@ pub fn each_fix_gets_one(before: State, after: State, tx: Tx) -> Bool {
 }
 
 // Whether these are the testers who have been sent to the kiosk, and may yet report.
-fn are_already_sent(db: State, kiosk_id: Str, tester_ids: [Text]) -> Bool {
+pub fn are_already_sent(db: State, kiosk_id: Str, tester_ids: [Text]) -> Bool {
   tester_ids.all(id => may_yet_report(db, (kiosk_id, id)))
     and db.visits.all()
       .under(kiosk_id)

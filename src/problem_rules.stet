@@ -2,6 +2,7 @@
 // with second_tries.stet.
 import server/private_rows { Private }
 import server/saved_state { Tx }
+import ./follow_up_rules { are_already_sent }
 import ./roles
 import ./rows/problem { coordinators, Problem, ProblemKey }
 import ./rows/report { Answer, Verdict }
@@ -82,6 +83,47 @@ pub fn each_follows_a_report(before: State, after: State, tx: Tx) -> Bool {
   })
 }
 
+// ## Which visits are second tries
+
+// Whether this visit was handed out after the problem's first failure was reported. If an earlier
+// build raised it, only the times can say.
+fn was_sent_after(db: State, key: VisitKey, about: Problem) -> Bool {
+  match about.already_sent {
+    some(tester_ids) => not tester_ids.has(key.1)
+    none => db.visits.get(key) is some(given) and given.handed_out_at() >= about.changed_at
+  }
+}
+
+fn has_had_a_try(db: State, kiosk_id: Str, about: Problem) -> Bool {
+  about.unsettled_testers.any(id => was_sent_after(db, (kiosk_id, id), about))
+}
+
+pub fn each_knows_who_came_first(before: State, after: State) -> Bool {
+  after.problems.all_changes(before.problems, (key, old_row, new_row) => {
+    now = problem_in(new_row) else return true
+    was = problem_in(old_row)
+      else return now.already_sent is some(ids) and are_already_sent(after, key.0, ids)
+    now.already_sent == was.already_sent
+      and (now.finding is not :suspected or now.changed_at == was.changed_at)
+  })
+}
+
+// Whatever else is true of it, no failure is closed with nobody going back.
+pub fn only_later_visits_close(before: State, after: State, tx: Tx) -> Bool {
+  after.problems.all_changes(before.problems, (key, old_row, new_row) => {
+    was = problem_in(old_row) else return true
+    now = problem_in(new_row) else return true
+    if was.finding is not :suspected { return true }
+    has_gone_back = was_sent_after(after, (key.0, tx.user_id), was)
+    match now.finding {
+      :confirmed(_) => true
+      :suspected => has_gone_back or now.unsettled_testers == was.unsettled_testers
+      :not_repeated(_) => has_gone_back
+      :not_settled => has_gone_back and has_had_a_try(after, key.0, was)
+    }
+  })
+}
+
 // ## Tries that settle nothing
 
 // Whether this visit was a try of the problem's item, and has just ended with the tester unable to
@@ -138,9 +180,10 @@ fn has_try_counted(before: State, after: State, visit_key: VisitKey, key: Proble
   was = problem_in(before.problems.get(key)) else return true
   if was.finding is not :suspected or key.1 == tester_id { return true }
   if not is_unsettled_try(before, after, visit_key, was) { return true }
+  if not was_sent_after(after, visit_key, was) { return true }
   now = problem_in(after.problems.get(key)) else return false
   now.unsettled_testers == was.unsettled_testers + [tester_id]
-    and (was.unsettled_testers.is_empty() or now.finding is :not_settled)
+    and (not has_had_a_try(after, key.0, was) or now.finding is :not_settled)
 }
 
 // ## Stages
@@ -185,7 +228,7 @@ pub fn only_coordinators_resolve(before: State, after: State, tx: Tx) -> Bool {
 // ## What a report has to bring about
 
 // A report counts toward each problem at its kiosk that isn't closed. A failure makes its tester a
-// witness of a confirmed problem, and a pass ends the wait for a second try.
+// witness of a confirmed problem, and a pass on a second try ends the wait for one.
 pub fn each_report_counts(before: State, after: State) -> Bool {
   after.reports.all_changes(before.reports, (key, _, _) => report_counts(before, after, key))
 }
@@ -209,7 +252,9 @@ fn has_counted(before: State, after: State, visit_key: VisitKey, key: ProblemKey
   if has_said(after, visit_key, :no, was) {
     now.finding is :confirmed(second) and (second == tester_id or now.later_testers.has(tester_id))
   } else {
-    now.finding is not :suspected or not has_said(after, visit_key, :yes, was)
+    now.finding is not :suspected
+      or not has_said(after, visit_key, :yes, was)
+      or not was_sent_after(after, visit_key, was)
   }
 }
 

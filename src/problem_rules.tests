@@ -13,7 +13,13 @@ pub fn fee_problem(finding: Finding, later_testers: List<Text> = []) -> Problem 
     finding,
     later_testers,
     changed_at: Moment.epoch(),
+    already_sent: some([]),
   }
+}
+
+// As Brian would raise it in the sample state, where Amina's time ran out.
+fn first_failure() -> Problem {
+  Problem { ..fee_problem(:suspected), already_sent: ["amina"] }
 }
 
 fn resolved_by(coordinator_id: Str, finding: Finding = :confirmed("chebet")) -> Problem {
@@ -74,7 +80,7 @@ test "no failed item is overlooked" {
   expect broken_by("brian", db => force_report(edit db, "brian", :no)) == rule
   expect broken_by("brian", db => {
     force_report(edit db, "brian", :no)
-    force_problem(edit db, fee_problem(:suspected), ("baraka", "brian", 0))
+    force_problem(edit db, first_failure(), ("baraka", "brian", 0))
   }) is none
 
   // It isn't covered by a problem that's closed, or with another item, errand or kiosk.
@@ -131,7 +137,11 @@ test "a problem is confirmed only when two different testers fail the same item 
 test "a tester can't confirm their own failure" {
   expect broken_by("brian", db => {
     force_report(edit db, "brian", :no)
-    force_problem(edit db, fee_problem(:confirmed("brian")), ("baraka", "brian", 0))
+    force_problem(
+      edit db,
+      Problem { ..first_failure(), finding: :confirmed("brian") },
+      ("baraka", "brian", 0),
+    )
   })
     == "a problem is confirmed only when two different testers fail the same item on the same errand"
 }
@@ -185,11 +195,9 @@ test "an older report neither decides a problem nor raises it again" {
   force_past_visit(edit before, "chebet", verdict)
   expect broken_from(before, "chebet", db => force_problem(edit db, fee_problem(finding)))
     == needs_a_report
-  expect broken_from(
-    before,
-    "amina",
-    db => force_problem(edit db, fee_problem(:suspected), ("baraka", "amina", 1)),
-  ) == needs_a_report
+  again = Problem { ..fee_problem(:suspected), already_sent: ["brian"] }
+  expect broken_from(before, "amina", db => force_problem(edit db, again, ("baraka", "amina", 1)))
+    == needs_a_report
 }
 
 test "only a tester who has failed its item is added to a problem, and none is taken off" {
@@ -212,7 +220,7 @@ test "an item has one live problem at a kiosk, so no failure outlasts its fix" {
   expect broken_by("brian", db => {
     force_report(edit db, "brian", :no)
     for place in 0..2 {
-      force_problem(edit db, suspected, ("baraka", "brian", place))
+      force_problem(edit db, first_failure(), ("baraka", "brian", place))
     }
   }) == rule
 
@@ -279,4 +287,45 @@ test "an errand that couldn't be done is no try of another errand's item, or ano
     db.visits.put(("baraka", "brian"), Visit { ..held, status: :handed_back(:impossible) })
     force_problem(edit db, tried_by(["brian"]))
   }) == needs_two_tries
+}
+
+// ## Which visits are second tries
+
+test "a failure is saved with those who had already been sent, and that never changes" {
+  rule = "a failure is saved with those who had already been sent, and that never changes"
+  already_sent: List<Text>? = each(none, some([]), ["amina", "chebet"])
+  expect broken_by("brian", db => {
+    force_report(edit db, "brian", :no)
+    force_problem(edit db, Problem { ..first_failure(), already_sent }, ("baraka", "brian", 0))
+  }) == rule
+
+  was = first_failure()
+  expect broken_by_edit("wanjiru", was, Problem { ..was, already_sent }) == rule
+  expect broken_by_edit("wanjiru", was, Problem { ..was, changed_at: was.changed_at - 1h }) == rule
+}
+
+test "only a visit that was handed out after a failure helps to close it" {
+  rule = "only a visit that was handed out after a failure helps to close it"
+  impossible = Status.handed_back(:impossible)
+
+  // Brian came first, by the list or, for an earlier build's problem, by the times.
+  was = each(
+    Problem { ..tried_by([]), already_sent: ["brian"] },
+    Problem { ..tried_by([]), already_sent: none, changed_at: Moment.epoch() + 1ms },
+  )
+  expect broken_by_verdict(state_with(was), each(:yes, :unsure), was) is none
+  expect broken_by_verdict(state_with(was), :no, Problem { ..was, finding: :confirmed("brian") })
+    is none
+  expect broken_by_verdict(state_with(was), :yes, Problem {
+    ..was,
+    finding: :not_repeated("brian"),
+  }) == rule
+
+  expect broken_by_try(was, impossible, Problem { ..was, unsettled_testers: ["brian"] }) == rule
+
+  // Here it was Chebet who came first.
+  tried = Problem { ..tried_by(["chebet"]), already_sent: ["chebet"] }
+  tried_again = Problem { ..tried, unsettled_testers: ["chebet", "brian"] }
+  expect broken_by_try(tried, impossible, tried_again) is none
+  expect broken_by_try(tried, impossible, Problem { ..tried_again, finding: :not_settled }) == rule
 }

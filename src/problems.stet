@@ -5,11 +5,13 @@ import server/private_rows { Private }
 import ./access
 import ./account
 import ./came_back
+import ./ending
 import ./follow_up_rules
 import ./rows/problem {
   coordinators, DaysToFix, FollowUp, Outcome, Problem, ProblemKey, Remedy, Resolution, Stage,
 }
 import ./rows/report { Verdict }
+import ./second_tries
 import ./state { State }
 
 // What a coordinator resolves. If another tester has failed it since, they should read that first.
@@ -98,25 +100,10 @@ export mutation resolve(
     message: "Another tester has just failed this item. Read their report first.",
   )
 
-  already_sent = yet_to_report(db, key.0)
+  already_sent = ending.yet_to_report(db, key.0)
   follow_up = FollowUp { resolved_at: tx.now, due: tx.now + 24h * days, already_sent }
   resolution = Resolution { coordinator_id: tx.user_id, remedy, follow_up }
   db.problems.put(key, Private(coordinators, Problem { ..saved, resolution, changed_at: tx.now }))
-}
-
-// The testers who have the kiosk, or whose time there ran out and may be given an extra day.
-fn yet_to_report(db: State, kiosk_id: Str) -> List<Text> {
-  claim every id: Text {
-    result.has(id) == follow_up_rules.may_yet_report(db, (kiosk_id, id))
-  }
-
-  sent = db.visits.all().under(kiosk_id).keys()
-  unfinished = sent.filter(key => db.visits.get(key)?.status is some(:open | :ran_out))
-  prove every id: Text {
-    unfinished.has((kiosk_id, id)) == follow_up_rules.may_yet_report(db, (kiosk_id, id))
-  }
-
-  unfinished.map(key => key.1)
 }
 
 // The rules only say that a follow-up is due within 30 days. Nothing calls this. With the claim on
@@ -186,7 +173,10 @@ fn reference_to(key: ProblemKey, saved: Problem) -> ProblemRef {
 fn witness_ids(key: ProblemKey, saved: Problem) -> List<Text> {
   var ids: List<Text> = [key.1]
   if saved.finding is :confirmed(second) | :not_repeated(second) { ids.push(second) }
-  if saved.finding is :not_settled { ids += saved.unsettled_testers }
+
+  // An earlier build may have listed a visit from before the failure, ahead of the two tries.
+  tries = saved.unsettled_testers
+  if saved.finding is :not_settled { ids += tries[tries.size - second_tries.max_unsettled_tries..] }
   ids + saved.later_testers
 }
 

@@ -26,11 +26,13 @@ export mutation send(
   key = (kiosk_id, tx.user_id)
   db.reports.insert(key, Private(tx.user_id, filled))
   ending.end_visit(edit db, key, :reported, tx.now)
-  second_tries.weigh(edit db.problems, Filing {
+  already_sent = ending.yet_to_report(db, kiosk_id)
+  second_tries.weigh(edit db.problems, db.visits, Filing {
     kiosk_id,
     tester_id: tx.user_id,
     errand_id: assigned.errand_id,
     handed_out_at: assigned.handed_out_at(),
+    already_sent,
     sent: filled,
   })
 

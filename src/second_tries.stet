@@ -4,6 +4,7 @@ import ./follow_ups
 import ./rows/errand { Script }
 import ./rows/problem { coordinators, Finding, Problem, ProblemKey, Problems }
 import ./rows/report { Answer, Report }
+import ./rows/visit { VisitKey, Visits }
 
 // After this many, an item stops using up testers.
 pub const max_unsettled_tries = 2
@@ -14,6 +15,7 @@ pub data Filing {
   tester_id: Text,
   errand_id: Text,
   handed_out_at: Moment,
+  already_sent: List<Text>,  // the others who had been given the kiosk, and may yet report
   sent: Report,
 }
 
@@ -33,19 +35,19 @@ pub fn is_on_checklist(problems: Problems, key: ProblemKey, script: Script) -> B
 
 // This runs in a tester's call, and reads what others have found. So it returns nothing, and can't
 // fail.
-pub fn weigh(edit problems: Problems, filing: Filing) fails nothing {
-  claim follows_from(filing, old problems, problems, private_rows.read_as(coordinators))
+pub fn weigh(edit problems: Problems, visits: Visits, filing: Filing) fails nothing {
+  claim follows_from(visits, filing, old problems, problems, private_rows.read_as(coordinators))
   claim covers(filing, filing.sent.answers, problems, private_rows.read_as(coordinators))
   claim has_no_new_twins(old problems, problems, private_rows.read_as(coordinators))
 
   reader = private_rows.read_as(coordinators)
-  answer_known_problems(edit problems, reader, filing)
+  answer_known_problems(edit problems, visits, reader, filing)
   raise_new_problems(edit problems, reader, filing)
 }
 
-fn answer_known_problems(edit problems: Problems, reader: Reader, filing: Filing) {
+fn answer_known_problems(edit problems: Problems, visits: Visits, reader: Reader, filing: Filing) {
   claim every key: ProblemKey {
-    is_answered(filing, key, (old problems).row(key), problems.row(key), reader)
+    is_answered(visits, filing, key, (old problems).row(key), problems.row(key), reader)
   }
 
   Filing { kiosk_id, tester_id, errand_id, sent, .. } = filing
@@ -53,7 +55,7 @@ fn answer_known_problems(edit problems: Problems, reader: Reader, filing: Filing
   for done, key in keys {
     invariant every other: ProblemKey {
       if keys[..done].has(other) {
-        is_answered(filing, other, (old problems).row(other), problems.row(other), reader)
+        is_answered(visits, filing, other, (old problems).row(other), problems.row(other), reader)
       } else {
         identical(problems.row(other), (old problems).row(other))
       }
@@ -62,7 +64,7 @@ fn answer_known_problems(edit problems: Problems, reader: Reader, filing: Filing
     stored = problems.get(key) else continue
     known = stored.read(reader) else continue
     if known.is_live() and known.errand_id == errand_id and key.1 != tester_id {
-      problems.put(key, Private(reader.owner, answered(known, tester_id, sent)))
+      problems.put(key, Private(reader.owner, answered(known, visits, filing)))
     } else if known.stage() is :follow_up and follow_ups.counts_for(filing, known) {
       problems.put(key, Private(reader.owner, follow_ups.followed_up(known, tester_id, sent)))
     }
@@ -70,18 +72,23 @@ fn answer_known_problems(edit problems: Problems, reader: Reader, filing: Filing
 }
 
 // Returns a live problem as it stands after another tester's report on its errand.
-fn answered(known: Problem, tester_id: Str, sent: Report) -> Problem {
-  claim is_next_step(tester_id, sent, known, result)
+fn answered(known: Problem, visits: Visits, filing: Filing) -> Problem {
+  claim is_next_step(visits, filing, known, result)
 
+  Filing { kiosk_id, tester_id, sent, .. } = filing
   has_failed = sent.says(known.question, :no)
   has_passed = sent.says(known.question, :yes)
   var next = copy known
   match known.finding {
     :suspected if has_failed => next.finding = :confirmed(tester_id)
+    :suspected if not is_second_try(visits, (kiosk_id, tester_id), known) => {}
     :suspected if has_passed => next.finding = :not_repeated(tester_id)
     :suspected if sent.says(known.question, :unsure) => {
       next.unsettled_testers.push(tester_id)
-      if next.unsettled_testers.size >= max_unsettled_tries { next.finding = :not_settled }
+
+      // An earlier build may have listed a visit from before the failure.
+      tries = next.unsettled_testers.count(id => is_second_try(visits, (kiosk_id, id), known))
+      if tries >= max_unsettled_tries { next.finding = :not_settled }
     }
     :confirmed(_) if has_failed => next.later_testers.push(tester_id)
     else => {}
@@ -89,6 +96,12 @@ fn answered(known: Problem, tester_id: Str, sent: Report) -> Problem {
 
   if next.finding != known.finding { next.changed_at = sent.sent_at }
   next
+}
+
+// Whether this visit was handed out after the failure that awaits a second try was reported.
+fn is_second_try(visits: Visits, key: VisitKey, known: Problem) -> Bool {
+  if known.already_sent is some(earlier) { return not earlier.has(key.1) }
+  visits.get(key) is some(given) and known.changed_at <= given.handed_out_at()
 }
 
 fn raise_new_problems(edit problems: Problems, reader: Reader, filing: Filing) {
@@ -112,6 +125,7 @@ fn raise_new_problems(edit problems: Problems, reader: Reader, filing: Filing) {
         finding: :suspected,
         later_testers: [],
         changed_at: sent.sent_at,
+        already_sent: filing.already_sent,
       }
 
       problems.insert((kiosk_id, tester_id, place), Private(reader.owner, raised))
@@ -133,9 +147,9 @@ fn live_questions(problems: Problems, reader: Reader, kiosk_id: Str, errand_id: 
 // ## What becomes of each row
 // The proofs of the rules about problems rest on these.
 
-spec fn follows_from(filing: Filing, before: Problems, after: Problems, reader: Reader) -> Bool {
+spec fn follows_from(visits: Visits, filing: Filing, before: Problems, after: Problems, reader: Reader) -> Bool {
   every key: ProblemKey {
-    is_answered(filing, key, before.row(key), after.row(key), reader)
+    is_answered(visits, filing, key, before.row(key), after.row(key), reader)
       or is_raised(filing, key, before.row(key), after.row(key), reader)
   }
 }
@@ -226,10 +240,12 @@ spec fn is_raised(
     and now.later_testers.is_empty()
     and now.unsettled_testers.is_empty()
     and now.resolution is none
+    and now.already_sent == filing.already_sent
     and filing.sent.says(now.question, :no)
 }
 
 spec fn is_answered(
+  visits: Visits,
   filing: Filing,
   key: ProblemKey,
   before: Row?,
@@ -244,7 +260,7 @@ spec fn is_answered(
       and was.is_live() {
     after is some(new_row)
       and new_row.read(reader) is some(now)
-      and is_next_step(filing.tester_id, filing.sent, was, now)
+      and is_next_step(visits, filing, was, now)
   } else if before is some(old_row)
       and old_row.read(reader) is some(was)
       and key.0 == filing.kiosk_id
@@ -258,20 +274,25 @@ spec fn is_answered(
   }
 }
 
-spec fn is_next_step(tester_id: Str, sent: Report, was: Problem, now: Problem) -> Bool {
+spec fn is_next_step(visits: Visits, filing: Filing, was: Problem, now: Problem) -> Bool {
+  Filing { kiosk_id, tester_id, sent, .. } = filing
+  is_try = is_second_try(visits, (kiosk_id, tester_id), was)
   has_failed = sent.says(was.question, :no)
-  has_passed = sent.says(was.question, :yes)
-  is_unsettled = sent.says(was.question, :unsure) and not has_failed and not has_passed
+  has_passed = is_try and sent.says(was.question, :yes)
+  is_unsettled = is_try and sent.says(was.question, :unsure) and not has_failed and not has_passed
+  was_tried = was.unsettled_testers.any(id => is_second_try(visits, (kiosk_id, id), was))
   finding: Finding = match was.finding {
     :suspected if has_failed => :confirmed(tester_id)
     :suspected if has_passed => :not_repeated(tester_id)
-    :suspected if is_unsettled and was.unsettled_testers.size > 0 => :not_settled
+    :suspected if is_unsettled and was_tried => :not_settled
     else => was.finding
   }
 
   now.errand_id == was.errand_id
     and now.question == was.question
     and now.resolution == was.resolution
+    and now.already_sent == was.already_sent
+    and (now.finding != was.finding or now.changed_at == was.changed_at)
     and now.finding == finding
     and if was.finding is :confirmed(_) and has_failed {
       now.later_testers == was.later_testers + [tester_id]

@@ -19,7 +19,7 @@ import ./rows/invitation { Sending }
 import ./rows/kiosk { Kiosk, KioskDetails, KioskIndexes }
 import ./rows/problem { Problems }
 import ./rows/report { Report }
-import ./rows/visit { Visit, VisitIndexes, VisitKey }
+import ./rows/visit { Visit, VisitKey, Visits }
 import ./visit_rules
 import ./wait_rules
 
@@ -35,7 +35,7 @@ pub type State {
   pub tester_counties: store.Table<Text, List<County>> = store.Table(),
   pub kiosks: store.Table<Text, Kiosk, store.InMemory, KioskIndexes> = store.Table(),  // by id
   pub errands: store.Table<Text, Errand> = store.Table(),                              // by id
-  pub visits: store.Table<VisitKey, Visit, store.InMemory, VisitIndexes> = store.Table(),
+  pub visits: Visits = store.Table(),
   pub reports: store.Table<VisitKey, Private<Report>> = store.Table(),  // owned by their testers
   pub problems: Problems = store.Table(),
   // By the invitee's user id. One that an earlier build sent has no row.
@@ -79,7 +79,16 @@ pub State is saved_state.Stored {
   // nothing is saved. `stet prove` shows that no change can break one that has `proved require`.
   fn rules(before: State, after: State, edit tx: saved_state.Tx) {
     // A new table won't compile until it's listed here. Give it a rule, or write `name: _`.
-    State { names, tester_counties, kiosks, errands, visits: _, reports, problems: _, invitations: _ } = after
+    State {
+      names,
+      tester_counties,
+      kiosks,
+      errands,
+      visits: _,
+      reports,
+      problems: _,
+      invitations: _,
+    } = after
 
     only_own_name = names.all_changes(before.names, (member_id, _, _) => member_id == tx.user_id)
     kept_names = tx.keeps_rule(
@@ -237,6 +246,12 @@ pub State is saved_state.Stored {
     )
     proved require kept_resolvers
 
+    kept_order = tx.keeps_rule(
+      "a failure is saved with those who had already been sent, and that never changes",
+      problem_rules.each_knows_who_came_first(before, after),
+    )
+    proved require kept_order
+
     kept_witnesses = tx.keeps_rule(
       "only a new report on its item raises a problem, settles it or adds a witness",
       problem_rules.each_follows_a_report(before, after, tx),
@@ -266,6 +281,12 @@ pub State is saved_state.Stored {
       problem_rules.each_unsettled_try_counts(before, after),
     )
     proved require kept_tries
+
+    kept_second_tries = tx.keeps_rule(
+      "only a visit that was handed out after a failure helps to close it",
+      problem_rules.only_later_visits_close(before, after, tx),
+    )
+    proved require kept_second_tries
 
     kept_single = tx.keeps_rule(
       "an item has one live problem at a kiosk, so no failure outlasts its fix",

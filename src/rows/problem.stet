@@ -56,6 +56,9 @@ pub data Problem {
   changed_at: Moment,  // when it reached its stage
   // On a second try, they couldn't tell, or found that the errand couldn't be done.
   unsettled_testers: List<Text> = [],
+  // Whoever had run out at the kiosk when it first failed, and so might carry on. As for a
+  // follow-up, the times alone can't show who came first. It's none if an earlier build raised it.
+  already_sent: List<Text>? = none,
 }
 
 pub table Stage | label: Str {

@@ -64,3 +64,5 @@ pub VisitIndexes is store.Indexes<VisitKey, Visit> {
     }
   }
 }
+
+pub type Visits = store.Table<VisitKey, Visit, store.InMemory, VisitIndexes>
