@@ -1,6 +1,7 @@
 // The server starts on data that earlier builds saved. These aren't scripts in test/, since by the
 // real clock their assignments and invitations are long over.
 import calls { Seen }
+import test_tabs
 import time
 import server/scenarios { anonymous, checkpoint, move_clock, start, TestClient, wait }
 import ./account { mailed_code, signed_in }
@@ -8,7 +9,7 @@ import ./assignments
 import ./extra_days
 import ./follow_ups { findings }
 import ./invitations { link_works }
-import ./kiosks
+import ./kiosks { expect_two_lines_to_edit_as_one }
 import ./main { play_from }
 import ./people { id_of }
 import ./problems
@@ -93,6 +94,10 @@ test "a follow-up that an earlier build saved asks about the new tariff" with sc
     expect new_face_reports("t5", [:yes, :yes]) == asked_now
     expect findings(office) == ["Was the poster up? t1 t2: Fix held t5"]
   })
+}
+
+test "a kiosk that an earlier build saved on two lines edits as one" with scenarios, test_tabs {
+  play_from_before_senders(office => expect_two_lines_to_edit_as_one(office))
 }
 
 test "an invitation that an earlier build saved stays, even if its sender is disabled"
