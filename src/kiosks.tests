@@ -117,12 +117,60 @@ pub fn expect_two_lines_to_edit_as_one(office: TestClient) {
   expect phone.is_visible("Stall 4 2nd floor, by the lift · Nairobi")
 }
 
-test "a pasted line break reads as a space, and editing it is no change of owner" with scenarios, test_tabs {
+test "a pasted line break reads as a space, and editing it is no change of owner"
+    with scenarios, test_tabs {
   play(() => {
     office = office_with([])
     row = "A\t1001\tNairobi\t\"Stall 4\n2nd floor\"\t\"Njeri\nKamau\""
     expect office.send(Server.kiosks.add_many(row, true)) == 1
     expect_two_lines_to_edit_as_one(office)
+  })
+}
+
+table Gap    | text: Str {
+  space      | " "
+  line_feed  | "\n"
+  windows    | "\r\n"
+  old_mac    | "\r"
+  blank_line | "\n\n"
+  spaced     | " \n  "
+}
+
+type WayIn = paste | add | edit_one
+
+test "however a kiosk is entered, each line break in it is saved as one space" (
+  gaps: (Gap, Gap, Gap),
+  way_in: WayIn,
+) with scenarios {
+  wanted = KioskDetails {
+    ..kiosk_named("Baraka Shop", 1001),
+    directions: "Stall 4 2nd floor",
+    owner: "Njeri Kamau",
+  }
+
+  entered = KioskDetails {
+    ..wanted,
+    name: "Baraka{gaps.0.text}Shop",
+    directions: "Stall 4{gaps.1.text}2nd{gaps.2.text}floor",
+    owner: "Njeri{gaps.2.text}Kamau",
+  }
+
+  play(() => {
+    office = signed_in("admin")
+    match way_in {
+      :paste => {
+        row = "\"{entered.name}\",1001,Nairobi,\"{entered.directions}\",\"{entered.owner}\""
+        _ = office.send(Server.kiosks.add_many(row, true))
+      }
+      :add => _ = office.send(Server.kiosks.add(entered, true))
+      :edit_one => {
+        id = office.send(Server.kiosks.add(wanted, true))
+        _ = office.send(Server.kiosks.update(id, Edit.of(wanted, entered)))
+      }
+    }
+
+    expect office.send(Server.kiosks.list()).map(it => (it.details, it.progress))
+      == [(wanted, :waiting)]
   })
 }
 
