@@ -12,7 +12,7 @@ If you used an earlier build, it may have listed one kiosk twice, under numbers 
 
 **Invitations that an earlier build sent stay,** even if their sender is disabled or demoted, since it didn't record who that was. Look through those marked "Invited" on People, and withdraw any that you don't trust. One that's sent again gets a sender.
 
-Problems that an earlier build resolved stay resolved, and get no follow-up. Its assignments keep their deadlines, and can be given the extra day. **Take a backup before you upgrade,** since an earlier build may refuse the data once this one has saved a visit or resolved a problem.
+Problems that an earlier build resolved stay resolved, and get no follow-up. Its assignments keep their deadlines, and can be given the extra day. **Take a backup before you upgrade,** since an earlier build can't go back to the data once this one has started on it.
 
 To check a change, run `stet prove --thorough` and `stet test --thorough --scripts`. If it changes a saved type, run `stet accept` too.
 
@@ -90,6 +90,7 @@ Follow-ups:
 - "Came back", and the earlier remedies that are shown with it.
 - That an assignment does run out, and is called off when its tester is disabled or promoted.
 - That a hand-back is accepted, and that an earlier build's data opens.
+- That a line break in a kiosk's details becomes one space. That none is saved is also checked on every change.
 - Reading a pasted list, signing in, the coordinators' lists and figures, including whose owner to ring, and everything on the page.
 - Races, lost replies, stale screens, crashes and restarts. Each race is tried in only a few orders, and about ten at most.
 

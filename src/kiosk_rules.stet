@@ -1,4 +1,4 @@
-// What the rule about agent numbers in state.stet means.
+// What the rules about kiosks in state.stet mean.
 import ./rows/kiosk { AgentNumber, padded }
 import ./state { State }
 
@@ -24,4 +24,12 @@ fn is_only_holder(db: State, id: Str, number: AgentNumber) -> Bool {
   claim result == is_free_for(db, id, number)
 
   db.kiosks.all_with_key(it => it.padded_number, padded(number)).keys().all(holder => holder == id)
+}
+
+pub fn none_has_a_line_break(before: State, after: State) -> Bool {
+  after.kiosks.all_changes(before.kiosks, (_, _, new_kiosk) => {
+    details = new_kiosk?.details else return true
+    texts: [Str] = [details.name, details.directions, details.owner]
+    not texts.any(text => text.has('\n') or text.has('\r'))
+  })
 }

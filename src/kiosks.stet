@@ -35,7 +35,7 @@ export mutation add(
   check_agreed(owner_agreed)
   id = tx.new_id()
   check_number_is_free(db, id, details)
-  db.kiosks.insert(id, Kiosk { details, is_in_rotation: true })
+  db.kiosks.insert(id, Kiosk { details: details.on_one_line(), is_in_rotation: true })
   id
 }
 
@@ -50,7 +50,7 @@ export mutation add_many(
   claim owner_agreed or fails
 
   check_agreed(owner_agreed)
-  pasted = pasted_kiosks.read(rows)
+  pasted = pasted_kiosks.read(rows).map(details => details.on_one_line())
   for details in pasted {
     invariant every id: Text {
       identical(db.kiosks.row(id), (old db).kiosks.row(id))
@@ -83,7 +83,7 @@ export mutation update(
   change: Edit<KioskDetails>,
 ) -> KioskDetails {
   saved = access.kiosk_with_id(db, staff, id)
-  details = change.over(saved.details)
+  details = change.over(saved.details).on_one_line()
 
   // A pair that was saved with the same number can still be edited in other ways.
   if details.agent_number != saved.details.agent_number { check_number_is_free(db, id, details) }

@@ -3,7 +3,7 @@ import server/scenarios { Reply, TestClient }
 import ./account { signed_in }
 import ./main { play }
 import ./people { invited }
-import ./rows/kiosk { AgentNumber }
+import ./rows/kiosk { AgentNumber, Directions, Name }
 import ./samples { add_kiosk, assign, is_turned_away, kiosk_named, office_with, tester }
 import ./assignments
 
@@ -172,6 +172,13 @@ test "however a kiosk is entered, each line break in it is saved as one space" (
     expect office.send(Server.kiosks.list()).map(it => (it.details, it.progress))
       == [(wanted, :waiting)]
   })
+}
+
+test "any details that could have been saved go on one line" (lines: List<Name>, gap: Gap) {
+  directions = Directions.of(lines.join(gap.text)) else return
+  joined = KioskDetails { ..kiosk_named("A", 1001), directions }.on_one_line().directions
+  expect not joined.has('\n') and not joined.has('\r')
+  expect joined.bytes.words().list() == directions.bytes.words().list()
 }
 
 // ## Agent numbers

@@ -366,6 +366,11 @@ pub State is saved_state.Stored {
     )
     proved require if before.is_valid() and checks.have_passed() { after.is_valid() }
 
+    checks.guard_rule(
+      "a kiosk's details have no line break",
+      kiosk_rules.none_has_a_line_break(before, after),
+    )
+
     kept_kiosks = checks.keeps_rule(
       "a kiosk has only one open assignment",
       visit_rules.one_open_per_kiosk(before, after),

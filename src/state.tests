@@ -89,6 +89,17 @@ test "a kiosk is never given another's agent number" {
   expect broken_from(paired, "wanjiru", db => db.kiosks.put(id, taken_out)) is none
 }
 
+test "a kiosk's details have no line break" {
+  details = each(
+    KioskDetails { ..baraka.details, name: "Baraka\nShop" },
+    KioskDetails { ..baraka.details, directions: "Stall 4\r2nd floor" },
+    KioskDetails { ..baraka.details, owner: "Njeri\nKamau" },
+  )
+  added = Kiosk { ..baraka, details: KioskDetails { ..details, agent_number: "1004" } }
+  expect broken_by("wanjiru", db => db.kiosks.put("new", added))
+    == "a kiosk's details have no line break"
+}
+
 test "an errand is never deleted" {
   expect broken_by("wanjiru", db => db.errands.remove("fee")) == "an errand is never deleted"
 }

@@ -23,8 +23,36 @@ pub data KioskDetails {
   owner: Name,
 }
 
+// A spreadsheet's cell may have several lines, which a form's field would run together.
+pub fn KioskDetails.on_one_line(self) -> KioskDetails {
+  // Joining lines makes no text longer or blank, so no `else` is taken. They aren't panics, since an
+  // upgrade calls this, and `State.invariants` would refuse the row.
+  KioskDetails {
+    ..self,
+    name: Name.of(one_line(@name)) else @name,
+    directions: Directions.of(one_line(@directions)) else @directions,
+    owner: Name.of(one_line(@owner)) else @owner,
+  }
+}
+
+fn one_line(text: Str) -> Text {
+  if not text.has('\n') and not text.has('\r') { return text }
+  text.replace("\r", "\n").lines().map(line => line.trim()).filter(line => not line.is_empty()).join(" ")
+}
+
 // A kiosk is only in the rotation while its owner agrees to unannounced visits.
 pub data Kiosk { details: KioskDetails, is_in_rotation: Bool }
+
+pub Kiosk is store.Row {
+  version = 2
+  fn upgrade(take old: KioskV1) -> Kiosk {
+    Kiosk { details: old.details.on_one_line(), is_in_rotation: old.is_in_rotation }
+  }
+}
+
+// As earlier builds saved it, with any line breaks that were pasted.
+data KioskV1 { details: KioskDetails, is_in_rotation: Bool }
+pub KioskV1 is store.Row
 
 pub data KioskIndexes { padded_number: store.Index<Text> }
 
