@@ -20,6 +20,15 @@ test "rows may have tabs or commas, and a county may be spelled loosely" {
   ]
 }
 
+fn county_in(cell: Str) -> County { read("A,1001,{cell},Pier,Ali")[0].county }
+
+test "Nairobi City is Nairobi, and a county's name may end in County" {
+  expect ["Nairobi City", "nairobi city county", "Kisumu County"].map(cell => county_in(cell))
+    == [:nairobi, :nairobi, :kisumu]
+  expect county_in(each("County", "City", "City County", "Kisumu City", "County Kisumu")) fails e
+    and e.message == "Row 1: That isn't one of Kenya's counties."
+}
+
 test "a cell may have quotation marks in it, or spaces around its own" {
   name = each(`Mama "Joy" Shop`, `"Joy" Shop`)
   text = each(
