@@ -29,6 +29,23 @@ test "Nairobi City is Nairobi, and a county's name may end in County" {
     and e.message == "Row 1: That isn't one of Kenya's counties."
 }
 
+// As the First Schedule of Kenya's constitution has them, wherever that isn't the app's label.
+table official_name(county: County) -> Str? {
+  :nairobi         => "Nairobi City"
+  :elgeyo_marakwet => "Elgeyo/Marakwet"
+  :taita_taveta    => "Taita/Taveta"
+  else             => none
+}
+
+test "every county is read by its label or its official name, with or without County" {
+  (is_official, ending) = (each(false, true), each("", " County"))
+  for county in County.all {
+    name =
+      (if is_official { official_name(county) else county.label } else { county.label }) + ending
+    expect county_in(name) == county and county_in(name.upper_ascii()) == county
+  }
+}
+
 test "a cell may have quotation marks in it, or spaces around its own" {
   name = each(`Mama "Joy" Shop`, `"Joy" Shop`)
   text = each(
