@@ -78,6 +78,7 @@ Follow-ups:
 - A kiosk can't be given another's agent number, even one that's out of the rotation. Numbers that differ only in leading zeros are the same, and each is shown as it was entered.
 - A pair that was saved with the same number stays. Either can be edited, taken out or put back, but a change to its number has to make it a different one.
 - A line break in a kiosk's name, directions or owner becomes one space, along with any spaces or blank lines around it. That goes for kiosks that an earlier build saved too, and is no change of owner.
+- A pasted county is known by its letters alone. Its name may be followed by "County", and Nairobi may be "Nairobi City".
 - A pasted list is added whole or not at all.
 - A pasted cell that has a line break and four or more of the list's commas or tabs is refused, since it looks like rows that have run together.
 - Kiosks and errands are taken out or retired, and never deleted.

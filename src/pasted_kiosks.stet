@@ -49,7 +49,9 @@ fn read_row(row: [Text], number: Int) -> KioskDetails {
 
 // People write Murang'a and Taita-Taveta in several ways, so only the letters count.
 fn county_called(name: Str) -> County? {
-  wanted = letters(name)
+  written = letters(name)
+  wanted = written.strip_suffix("county") else written
+  if wanted == letters("Nairobi City") { return :nairobi }  // That's its official name.
   County.all.first_where(county => letters(county.label) == wanted)
 }
 
