@@ -29,7 +29,10 @@ fn is_only_holder(db: State, id: Str, number: AgentNumber) -> Bool {
 pub fn none_has_a_line_break(before: State, after: State) -> Bool {
   after.kiosks.all_changes(before.kiosks, (_, _, new_kiosk) => {
     details = new_kiosk?.details else return true
-    texts: [Str] = [details.name, details.directions, details.owner]
-    not texts.any(text => text.has('\n') or text.has('\r'))
+    not (has_line_break(details.name)
+      or has_line_break(details.directions)
+      or has_line_break(details.owner))
   })
 }
+
+fn has_line_break(text: Str) -> Bool { text.has('\n') or text.has('\r') }

@@ -176,7 +176,10 @@ fn witness_ids(key: ProblemKey, saved: Problem) -> List<Text> {
 
   // An earlier build may have listed a visit from before the failure, ahead of the two tries.
   tries = saved.unsettled_testers
-  if saved.finding is :not_settled { ids += tries[tries.size - second_tries.max_unsettled_tries..] }
+  if saved.finding is :not_settled {
+    ids += tries[tries.size - second_tries.max_unsettled_tries..]
+  }
+
   ids + saved.later_testers
 }
 

@@ -61,7 +61,8 @@ fn needs_second_try(db: State, kiosk_id: Str) -> Bool {
   db.problems.count_by(it => it.suspected_at_kiosk, kiosk_id) > 0
 }
 
-// The problems at this kiosk whose follow-ups are due, in the order that they fell due. One whose errand is retired waits.
+// The problems at this kiosk whose follow-ups are due, in the order that they fell due. One whose
+// errand is retired waits.
 fn due_follow_ups(db: State, kiosk_id: Str, now: Moment) -> List<ProblemKey> {
   claim every key: ProblemKey {
     result.has(key) == (key.0 == kiosk_id and is_due(db, key, now))
@@ -72,7 +73,11 @@ fn due_follow_ups(db: State, kiosk_id: Str, now: Moment) -> List<ProblemKey> {
     if key.0 == kiosk_id and is_due(db, key, now) { waiting.has(key) }
   }
 
-  due = waiting.filter(key => follow_ups.due_time(db.problems, key) is some(time) and time <= now and errand_in_use(db, key) is not none)
+  due = waiting.filter(
+    key => follow_ups.due_time(db.problems, key) is some(time)
+      and time <= now
+      and errand_in_use(db, key) is not none
+  )
   prove every key: ProblemKey { due.has(key) == (key.0 == kiosk_id and is_due(db, key, now)) }
   due.sorted_by(key => follow_ups.due_time(db.problems, key) else panic("it's due"))
 }

@@ -147,7 +147,13 @@ fn live_questions(problems: Problems, reader: Reader, kiosk_id: Str, errand_id: 
 // ## What becomes of each row
 // The proofs of the rules about problems rest on these.
 
-spec fn follows_from(visits: Visits, filing: Filing, before: Problems, after: Problems, reader: Reader) -> Bool {
+spec fn follows_from(
+  visits: Visits,
+  filing: Filing,
+  before: Problems,
+  after: Problems,
+  reader: Reader,
+) -> Bool {
   every key: ProblemKey {
     is_answered(visits, filing, key, before.row(key), after.row(key), reader)
       or is_raised(filing, key, before.row(key), after.row(key), reader)

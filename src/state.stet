@@ -360,16 +360,14 @@ pub State is saved_state.Stored {
   // These are true of all the rows, and a release tests them on the rows that it starts with.
   fn invariants(before: State, after: State, edit checks: saved_state.Checks) {
     // This only walks the tables at a start, or while they're empty.
-    checks.guard_rule(
-      "each stored report matches its visit",
-      before.visits.size() > 0 or report_rules.all_match_their_visits(after),
-    )
-    proved require if before.is_valid() and checks.have_passed() { after.is_valid() }
+    if before.visits.size() == 0 {
+      checks.guard_rule(
+        "each stored report matches its visit",
+        report_rules.all_match_their_visits(after),
+      )
+    }
 
-    checks.guard_rule(
-      "a kiosk's details have no line break",
-      kiosk_rules.none_has_a_line_break(before, after),
-    )
+    proved require if before.is_valid() and checks.have_passed() { after.is_valid() }
 
     kept_kiosks = checks.keeps_rule(
       "a kiosk has only one open assignment",
@@ -400,5 +398,10 @@ pub State is saved_state.Stored {
       report_rules.each_matches_its_visit(before, after),
     )
     proved require kept_checks
+
+    checks.guard_rule(
+      "a kiosk's details have no line break",
+      kiosk_rules.none_has_a_line_break(before, after),
+    )
   }
 }

@@ -77,6 +77,7 @@ pub view PersonMenu(person: Person, is_admin: Bool) {
     } else {
       "They're signed out, and their unaccepted invitations are withdrawn."
     }
+
     if await dialog.confirm(
       "Disable {person.name}?",
       detail: detail,
@@ -96,7 +97,9 @@ pub view PersonMenu(person: Person, is_admin: Bool) {
       <MenuItem on.click={give_role(role)}>"Make {role.name}"</MenuItem>
     }
     if person.is_disabled {
-      <MenuItem on.click={_ = await Server.people.set_disabled(person.id, false)}>"Enable"</MenuItem>
+      <MenuItem on.click={_ = await Server.people.set_disabled(person.id, false)}>
+        "Enable"
+      </MenuItem>
     } else {
       <MenuItem on.click={disable()}>"Disable"</MenuItem>
     }

@@ -88,10 +88,10 @@ view FollowUpVisits(follow_up: ListedFollowUp) {
 }
 
 table what_they_found(verdict: Verdict?, has_reported: Bool) -> Str {
-  some(:yes)    | _ => "said yes"
-  some(:no)     | _ => "said no"
-  some(:unsure) | _ => "couldn't tell"
-  none          | true => "wasn't asked this question"
+  some(:yes)    | _     => "said yes"
+  some(:no)     | _     => "said no"
+  some(:unsure) | _     => "couldn't tell"
+  none          | true  => "wasn't asked this question"
   none          | false => "couldn't do the errand"
 }
 

@@ -25,8 +25,8 @@ pub data KioskDetails {
 
 // A spreadsheet's cell may have several lines, which a form's field would run together.
 pub fn KioskDetails.on_one_line(self) -> KioskDetails {
-  // Joining lines makes no text longer or blank, so no `else` is taken. They aren't panics, since an
-  // upgrade calls this, and `State.invariants` would refuse the row.
+  // Joining lines makes no text longer or blank, so no `else` is taken. They aren't panics, since
+  // an upgrade calls this, and `State.invariants` would refuse the row.
   KioskDetails {
     ..self,
     name: Name.of(one_line(@name)) else @name,
@@ -37,7 +37,11 @@ pub fn KioskDetails.on_one_line(self) -> KioskDetails {
 
 fn one_line(text: Str) -> Text {
   if not text.has('\n') and not text.has('\r') { return text }
-  text.replace("\r", "\n").lines().map(line => line.trim()).filter(line => not line.is_empty()).join(" ")
+  text.replace("\r", "\n")
+    .lines()
+    .map(line => line.trim())
+    .filter(line => not line.is_empty())
+    .join(" ")
 }
 
 // A kiosk is only in the rotation while its owner agrees to unannounced visits.
