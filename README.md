@@ -12,7 +12,7 @@ If you used an earlier build, it may have listed one kiosk twice, under numbers 
 
 **Invitations that an earlier build sent stay,** even if their sender is disabled or demoted, since it didn't record who that was. Look through those marked "Invited" on People, and withdraw any that you don't trust. One that's sent again gets a sender.
 
-Problems that an earlier build resolved stay resolved, and get no follow-up. Its assignments keep their deadlines, and can be given the extra day. **Take a backup before you upgrade,** since an earlier build can't go back to the data once this one has started on it.
+Problems that an earlier build resolved stay resolved, and get no follow-up. Its assignments keep their deadlines, and can be given the extra day. **Take a backup before you upgrade,** since this build converts the saved kiosks, and an earlier one then refuses the data.
 
 To check a change, run `stet prove --thorough` and `stet test --thorough --scripts`. If it changes a saved type, run `stet accept` too.
 
@@ -86,9 +86,10 @@ Follow-ups:
 ### Only tested
 - That disabling or demoting someone withdraws their invitations, and how many it says went. That none outlasts its sender's right to send it is also checked whenever a coordinator changes anything.
 - Which errand an ordinary visit gets, and that one which can't be done gives way to the others.
-- That of several second tries at a kiosk, the oldest failure's is sent, and of several follow-ups, the one that fell due first.
+- That of several second tries at a kiosk, the oldest failure's is sent, with the old wording if any of that report's failures needs it, and of several follow-ups, the one that fell due first.
 - "Came back", and the earlier remedies that are shown with it.
 - That an assignment does run out, and is called off when its tester is disabled or promoted.
+- That a filled-in report comes back with its assignment, and shows nowhere else.
 - That a hand-back is accepted, and that an earlier build's data opens.
 - That a line break in a kiosk's details becomes one space. That none is saved is also checked on every change.
 - Reading a pasted list, signing in, the coordinators' lists and figures, including whose owner to ring, and everything on the page.
