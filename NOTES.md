@@ -46,7 +46,7 @@ Follow-ups:
 ## Other rules
 - An assignment runs out after three days, or four with the extra day. It's called off if its kiosk is taken out, or its tester is disabled or promoted.
 - One that ran out can carry on once whatever was in its way has gone, as when the other assignment has ended or the kiosk has been put back. It keeps its errand even if a second try or a follow-up is now waiting there, and a change to its tester's counties doesn't stop it.
-- What a tester has filled in stays on that phone until they send it, through a run-out, a reload or a sign-out. It only shows on that account's form for that kiosk, as when the assignment carries on, and is only sent when they press "Send report".
+- What a tester has filled in stays on that phone through a run-out, a reload or a sign-out, until they send it, press "Discard" or leave it unopened for six months. It only shows on that account's form for that kiosk, as when the assignment carries on, and is only sent when they press "Send report".
 - "Give one more day" asks for no confirmation. It's offered until the day has been given or would be over, even if something is in the way, so that pressing it says what. "Given an extra day" is only on the kiosk's page.
 - A tester goes anywhere, unless a coordinator limits them to some counties. They then get the most urgent kiosk in those.
 - A kiosk that every tester has had waits, with any second try or follow-up, until a new tester is invited. Coordinators are told.
