@@ -1,12 +1,15 @@
 // What becomes of someone's invitations when they're disabled or demoted.
+import calls { Edit }
 import tasks
 import test_tabs { css }
 import server/scenarios { anonymous, checkpoint, kill, start, TestClient, wait }
 import ./account { mailed_code, signed_in }
+import ../share/counties { County }
 import ./main { play }
 import ./people { id_of, invited }
 import ./reset
 import ./roles { Role }
+import ./samples { assign, office_with }
 
 // Returns the code in their link.
 fn invite(sender: TestClient, name: Str, role: Role) -> Text {
@@ -76,6 +79,27 @@ test "an invitee who is disabled goes too, so enabling them later doesn't let th
     tab = x.open_tab("/people")
     for target in ["Change y@example.com", "Disable", "Disable them"] { tab.click(target) }
     expect tab.is_visible("2 invitations that y sent were withdrawn.") and everyone(x) == "Admin y"
+  })
+}
+
+fn counties_of(office: TestClient, name: Str) -> List<County>? {
+  office.send(Server.people.list()).first_where(it => it.name == name)?.counties
+}
+
+test "an invitee's counties outlast their sender's change of role, and go with the invitation"
+    with scenarios {
+  play(() => {
+    (office, (y, y_id)) = (office_with(["A", "B"]), invited("y", :coordinator))
+    _ = invite(y, "p", :tester)
+    _ = office.send(Server.people.set_counties(id_of(office, "p"), Edit.of([], [:mombasa])))
+    for role in [Role.admin, :coordinator] {
+      expect office.send(Server.people.set_role(y_id, role)) == 0
+    }
+
+    expect counties_of(office, "p") == some([:mombasa])
+    expect office.send(Server.people.set_disabled(y_id, true)) == 1
+    expect link_works(invite(office, "p", :tester))
+    expect counties_of(office, "p") == some([]) and assign(signed_in("p")).kiosk == "A"
   })
 }
 

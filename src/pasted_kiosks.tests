@@ -3,6 +3,7 @@ import server/scenarios
 import ./account { signed_in }
 import ./kiosks
 import ./main { play }
+import ./samples { office_with }
 
 test "rows may have tabs or commas, and a county may be spelled loosely" {
   text = each(
@@ -89,6 +90,16 @@ test "pasted kiosks are added all together, or not at all" with scenarios, test_
     tab.type("Rows", "A,1001,Lamu,Pier,Ali\nB,1002,Meru,Market,Kendi")
     tab.click("Add them")
     expect tab.is_visible("Added 2 kiosks.") and tab.texts(css("td .row-link")) == ["A", "B"]
+  })
+}
+
+test "a row of headings is refused like any other wrong row" with scenarios {
+  play(() => {
+    office = office_with(["A", "B"])
+    rows = "Name,Agent number,County,Directions,Owner\nC,1003,Kisumu County,Pier,Ali"
+    expect office.send(Server.kiosks.add_many(rows, true)) fails e
+      and e.message == "Row 1: An agent number has 4 to 8 digits."
+    expect office.send(Server.kiosks.list()).size == 2
   })
 }
 

@@ -3,15 +3,20 @@ import calls { Edit }
 import test_tabs { css }
 import server/scenarios { TestClient }
 import ./account { signed_in }
+import ./assignments
 import ./errands
-import ./follow_ups { findings }
+import ./follow_ups { findings, usual_start }
 import ./kiosks
 import ./main { play }
 import ./problems
 import ./reports
+import ./rows/errand { Script }
 import ./rows/report { Verdict }
-import ./samples { add_errand, add_kiosk, assign, hand_back_next, resolve, script_titled, tester }
-import ./assignments
+import ./samples {
+  add_errand, add_kiosk, assign, hand_back_next, office_with, resolve, script_titled, tester,
+  visit_next,
+}
+import ./visits
 
 const old_fee = "Was the fee KSh 28?"
 const new_fee = "Was the fee KSh 29?"
@@ -140,5 +145,73 @@ test "a coordinator sees that a follow-up's tester wasn't asked its question"
     expect tab.texts(css(".problem > header .badge")) == ["Fix not checked"]
     expect tab.texts(css(".follow-up b"))
       == ["t3 wasn't asked this question", "t4 couldn't do the errand"]
+  })
+}
+
+test "a second try has its errand's new title and brief, and its problem keeps the old title"
+    with scenarios {
+  play(() => {
+    (office, t2) = (office_with(["A", "B"]), tester("t2"))
+    expect visit_next(tester("t1"), [:no, :yes]) == "A"
+    fee = office.send(Server.errands.list())[0].id
+    tariff = Script { ..script_titled("Tariff"), brief: "Ask about KSh 500." }
+    _ = office.send(Server.errands.update(fee, Edit.of(script_titled("Fee"), tariff)))
+
+    given = assign(t2)
+    expect given.kiosk == "A" and given.script == tariff
+    t2.send(Server.reports.send(given.kiosk_id, [:no, :yes], "Too dear"))
+    expect findings(office) == ["Right fee? t1 t2: Confirmed"]
+    expect office.send(Server.problems.list(:confirmed, 1)).problems.map(it => it.errand) == ["Fee"]
+    visited = office.send(Server.visits.at_kiosk(given.kiosk_id))
+    expect visited.map(it => "{it.tester} {it.errand}").sorted() == ["t1 Fee", "t2 Tariff"]
+  })
+}
+
+test "a follow-up whose question is reworded and changed back can still hold" with scenarios {
+  play(() => {
+    office = usual_start(["A", "B"], 0)
+    fee = office.send(Server.errands.list())[0].id
+    reword(office, fee, ["Correct fee?", "Poster up?"])
+    expect visit_next(tester("t3")) == "A"
+    expect findings(office) == ["Right fee? t1 t2: Awaiting follow-up"]
+
+    reword(office, fee, ["Right fee?", "Poster up?"])
+    expect visit_next(tester("t4")) == "A"
+    expect findings(office) == ["Right fee? t1 t2: Fix held t4"]
+    expect assign(tester("t5")).kiosk == "B"
+  })
+}
+
+test "a follow-up that's already out keeps its question, and counts though its errand is retired"
+    with scenarios {
+  play(() => {
+    (office, t3) = (usual_start(["A", "B"], 0), tester("t3"))
+    (given, fee) = (assign(t3), office.send(Server.errands.list())[0].id)
+    reword(office, fee, ["Correct fee?", "Poster up?"])
+    office.send(Server.errands.set_in_use(fee, false))
+    expect given.kiosk == "A"
+    expect t3.send(Server.assignments.current())?.script == script_titled("Fee")
+
+    t3.send(Server.reports.send(given.kiosk_id, [:yes, :yes], ""))
+    expect findings(office) == ["Right fee? t1 t2: Fix held t3"]
+  })
+}
+
+test "a second try on a retired errand counts for a follow-up that's due there" with scenarios {
+  play(() => {
+    (office, t3) = (office_with(["A", "B"]), tester("t3"))
+    _ = (visit_next(tester("t1"), [:no, :yes]), visit_next(tester("t2"), [:no, :no]))
+    resolve(office, "Right fee?", 0)
+    fee = office.send(Server.errands.list())[0].id
+    _ = add_errand(office, "Float")
+    office.send(Server.errands.set_in_use(fee, false))
+    expect office.send(Server.kiosks.list())[0].progress.label == "Second try due"
+
+    given = assign(t3)
+    expect given.kiosk == "A" and given.script.title == "Fee"
+    t3.send(Server.reports.send(given.kiosk_id, [:yes, :yes], ""))
+    expect findings(office) == ["Poster up? t2 t3: Not repeated", "Right fee? t1 t2: Fix held t3"]
+    next = assign(tester("t4"))
+    expect next.kiosk == "B" and next.script.title == "Float"
   })
 }

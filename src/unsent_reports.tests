@@ -122,6 +122,25 @@ test "they never show for another kiosk or account" with scenarios, test_tabs {
   })
 }
 
+test "Discard empties the form for good, and none of it is sent" with scenarios, test_tabs {
+  play(() => {
+    (scene, begun) = (Scene(), Entries { fee: :no, note })
+    phone = scene.visitor.open_tab("/", browser: "phone")
+    fill_in(phone, begun)
+    phone.reload()
+    expect entries_on(phone) == begun
+
+    phone.click("Discard")
+    expect entries_on(phone) == Entries {}
+    phone.reload()
+    expect entries_on(phone) == Entries {} and not phone.is_visible("Discard")
+
+    fill_in(phone, Entries { fee: :yes, poster: :yes })
+    phone.click("Send report")
+    expect notes_at(scene) == [""]
+  })
+}
+
 type Interruptions = List<Interruption> where it.size <= 3
 
 test "whatever was filled in comes back, whatever happens on the phone meanwhile" (
