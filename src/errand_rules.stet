@@ -1,11 +1,16 @@
-// What the rule about an assignment's errand in state.stet means. It shares no code with
-// rotation.stet.
+// What the rules about errands in state.stet mean. They share no code with rotation.stet.
 import server/saved_state { Tx }
 import ./problem_rules { problem_in }
 import ./rotation_rules { awaits_second_try, has_follow_up_due, is_due, is_due_by, is_suspected }
 import ./rows/errand { Errand, Script }
 import ./rows/problem { ProblemKey }
 import ./state { State }
+
+pub fn none_is_deleted(before: State, after: State) -> Bool {
+  after.errands.all_changes(before.errands, (_, _, new_errand) => new_errand is not none)
+}
+
+// ## An assignment's errand
 
 // While a kiosk has an item that awaits a second try, nothing else is handed out there. After
 // those, the same goes for a follow-up that's due.

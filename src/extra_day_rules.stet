@@ -59,11 +59,3 @@ pub fn only_a_tester_carries_on(before: State, after: State, tx: Tx) -> Bool {
     not has_carried_on or is_active_tester(tx, key.1)
   })
 }
-
-// This goes by when the assignment was handed out, which another rule keeps from changing.
-pub fn no_report_is_overdue(before: State, after: State, tx: Tx) -> Bool {
-  after.reports.all_changes(before.reports, (key, _, _) => {
-    assigned = before.visits.get(key) else return false
-    tx.now < assigned.handed_out_at() + if assigned.has_extra_day { 96h } else { 72h }
-  })
-}

@@ -51,28 +51,19 @@ test "an extra day doesn't change the errand, or undo a report, a hand-back or a
   expect broken_by_changing(ended, with_the_day(ended)) == rule
 }
 
-// The rule about the deadline would refuse these first, so this asks the one rule itself.
-test "no report is accepted 96 hours after its assignment was handed out, or 72 with no extra day" {
-  (assigned, limit) = each((held, 72h), (with_the_day(held), 96h))
-  expect assigned.handed_out_at() == today
-
-  var before = sample_state()
-  before.visits.put(("baraka", "brian"), assigned)
-  var after = copy before
-  force_report(edit after, "brian", :yes)
-  expect no_report_is_overdue(before, after, saved_state.fake_tx("brian", today + limit - 1ms))
-  expect not no_report_is_overdue(before, after, saved_state.fake_tx("brian", today + limit))
-}
-
 // ## After running out
 
 const ran_out = visit_that_is(:ran_out)
 
 type Account = active | disabled | promoted
 
-// Returns the rule that's broken if a visit to Neema that ran out carries on. `meanwhile` is given
-// the id of its tester.
-fn broken_by_carrying_on(meanwhile: fn(edit State, Str), account: Account = :active) -> Text? {
+// Returns the rule that's broken if a visit to Neema that ran out carries on as `next`. `meanwhile`
+// is given the id of its tester.
+fn broken_by_carrying_on(
+  meanwhile: fn(edit State, Str),
+  account: Account = :active,
+  next: Visit = with_the_day(ran_out),
+) -> Text? {
   var admin = saved_state.fake_tx("admin", today, Role.admin.rank())
   id = members.add_account(edit admin, "daudi", members.no_password(), database).id
   match account {
@@ -86,7 +77,7 @@ fn broken_by_carrying_on(meanwhile: fn(edit State, Str), account: Account = :act
   before.visits.put(("neema", id), ran_out)
   meanwhile(edit before, id)
   var after = copy before
-  after.visits.put(("neema", id), with_the_day(ran_out))
+  after.visits.put(("neema", id), next)
   saved_state.run_rules(before, after, edit admin)
   admin.broken_rule.map(rule => "{rule.text()}")
 }
@@ -95,6 +86,10 @@ test "an assignment that ran out never carries on for someone who is disabled or
   expect broken_by_carrying_on((_, _) => {}) is none
   expect broken_by_carrying_on((_, _) => {}, each(:disabled, :promoted))
     == "an assignment that ran out never carries on for someone who is disabled or promoted"
+}
+
+test "one that ran out isn't reopened without its extra day" {
+  expect broken_by_carrying_on((_, _) => {}, next: held) == "no tester gets the same kiosk twice"
 }
 
 test "one that carries on keeps the rules about its kiosk" {

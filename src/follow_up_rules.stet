@@ -52,15 +52,6 @@ pub fn none_is_moved(before: State, after: State) -> Bool {
 
 // ## What decides it
 
-// Whether a visit counts goes by this time, and so does the limit on its report.
-pub fn each_assignment_is_dated(before: State, after: State, tx: Tx) -> Bool {
-  after.visits.all_changes(before.visits, (_, old_visit, new_visit) => {
-    now = new_visit else return true
-    was = old_visit else return now.changed_at == tx.now and now.handed_out_at() == tx.now
-    now.handed_out_at() == was.handed_out_at()
-  })
-}
-
 // Whether this visit is open, and was handed out once the follow-up had begun and fallen due.
 fn was_sent_when_due(db: State, key: VisitKey, planned: FollowUp) -> Bool {
   db.visits.get(key) is some(given)

@@ -62,12 +62,6 @@ test "a remedy and a follow-up's result are final, and an earlier build's fix ge
   expect broken_by_verdict(decided, :yes, decided.tried("brian", :held)) == rule
 }
 
-test "an assignment is saved with the time that it was handed out" {
-  postdated = Visit { ..visit_that_is(:open), changed_at: today + 1ms }
-  expect broken_by("amina", db => db.visits.put(("neema", "amina"), postdated))
-    == "an assignment is saved with the time that it was handed out"
-}
-
 // Returns the rule that's broken if Brian gives this verdict, and the follow-up goes from `was` to
 // `next`. His failure also raises a new problem.
 fn broken_by_verdict(

@@ -2,6 +2,18 @@
 import ./rows/kiosk { AgentNumber, padded }
 import ./state { State }
 
+pub fn none_is_deleted(before: State, after: State) -> Bool {
+  after.kiosks.all_changes(before.kiosks, (_, _, new_kiosk) => new_kiosk is not none)
+}
+
+pub fn each_new_owner_takes_it_out(before: State, after: State) -> Bool {
+  after.kiosks.all_changes(before.kiosks, (_, old_kiosk, new_kiosk) => {
+    was = old_kiosk else return true
+    now = new_kiosk else return true
+    now.details.owner == was.details.owner or not now.is_in_rotation
+  })
+}
+
 // No kiosk but this one has the number.
 pub spec fn is_free_for(db: State, id: Str, number: AgentNumber) -> Bool {
   every other: Text {

@@ -6,6 +6,10 @@ import ./rows/report { Verdict }
 import ./rows/visit { VisitKey }
 import ./state { State }
 
+pub fn none_is_changed(before: State, after: State) -> Bool {
+  after.reports.all_old_rows(before.reports, _ => false)
+}
+
 pub fn each_is_by_its_tester(before: State, after: State, tx: Tx) -> Bool {
   after.reports.all_changes(before.reports, (key, _, new_report) => {
     key.1 == tx.user_id
@@ -13,6 +17,14 @@ pub fn each_is_by_its_tester(before: State, after: State, tx: Tx) -> Bool {
       and before.visits.get(key) is some(assigned)
       and assigned.status is :open
       and tx.now < assigned.due
+  })
+}
+
+// This goes by when the assignment was handed out, which another rule keeps from changing.
+pub fn none_is_overdue(before: State, after: State, tx: Tx) -> Bool {
+  after.reports.all_changes(before.reports, (key, _, _) => {
+    assigned = before.visits.get(key) else return false
+    tx.now < assigned.handed_out_at() + if assigned.has_extra_day { 96h } else { 72h }
   })
 }
 

@@ -8,6 +8,18 @@ pub fn is_by_a_tester(tx: Tx) -> Bool {
   tx.role <= Role.tester.rank() and (tx.members.get(tx.user_id)?.role else 0) <= Role.tester.rank()
 }
 
+pub fn only_coordinators_name_others(before: State, after: State, tx: Tx) -> Bool {
+  only_own_name = after.names.all_changes(before.names, (id, _, _) => id == tx.user_id)
+  only_own_name or roles.is_coordinator(tx.role)
+}
+
+pub fn only_coordinators_change_the_setup(before: State, after: State, tx: Tx) -> Bool {
+  is_unchanged = after.kiosks.all_changes(before.kiosks, (_, _, _) => false)
+    and after.errands.all_changes(before.errands, (_, _, _) => false)
+    and after.tester_counties.all_changes(before.tester_counties, (_, _, _) => false)
+  is_unchanged or roles.is_coordinator(tx.role)
+}
+
 // A rule can't see the role that an account had, so no account that's in use may be made a tester.
 // Someone who hasn't accepted their invitation has never signed in, and has read nothing.
 pub fn only_invitees_become_testers(tx: Tx) -> Bool {

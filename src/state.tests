@@ -111,7 +111,13 @@ fn broken_by_assigning(kiosk_id: Str, tester_id: Str) -> Text? {
 test "no tester gets the same kiosk twice" {
   rule = "no tester gets the same kiosk twice"
   expect broken_by_assigning("neema", "amina") is none
-  expect broken_by_assigning("baraka", "amina") == rule
+
+  // extra_day_rules.tests tries this on a visit that ran out.
+  var before = sample_state()
+  before.visits.put(("neema", "amina"), visit_that_is(each(:called_off, :handed_back(:too_far))))
+  reopened = visit_that_is(:open)
+  expect broken_from(before, "amina", db => db.visits.put(("neema", "amina"), reopened)) == rule
+
   expect broken_by("wanjiru", db => db.visits.remove(("baraka", each("amina", "brian")))) == rule
 
   another = Visit { ..visit_that_is(:open), errand_id: "deposit" }
@@ -151,6 +157,12 @@ test "an assignment has three days before it runs out" {
   var overdue = sample_state()
   overdue.visits.put(("baraka", "brian"), Visit { ..visit_that_is(:open), due: Moment.epoch() })
   expect broken_from(overdue, "", db => end_visit(edit db, :ran_out)) is none
+}
+
+test "an assignment is saved with the time that it was handed out" {
+  postdated = Visit { ..visit_that_is(:open), changed_at: Moment.epoch() + 1ms }
+  expect broken_by("amina", db => db.visits.put(("neema", "amina"), postdated))
+    == "an assignment is saved with the time that it was handed out"
 }
 
 test "only its tester hands an assignment back, and only a coordinator calls it off" {
@@ -199,6 +211,29 @@ test "only the tester who holds an assignment reports on it, before its deadline
   var overdue = sample_state()
   overdue.visits.put(("baraka", "brian"), Visit { ..visit_that_is(:open), due: Moment.epoch() })
   expect broken_from(overdue, "brian", db => force_report(edit db, "brian", :yes)) == rule
+}
+
+// The rule about the deadline would refuse these first, so this asks the one rule itself.
+test "no report is accepted 96 hours after its assignment was handed out, or 72 with no extra day" {
+  (today, held) = (Moment.epoch(), visit_that_is(:open))
+  with_the_day = Visit { ..held, due: held.due + 24h, has_extra_day: true }
+  (assigned, limit) = each((held, 72h), (with_the_day, 96h))
+  expect assigned.handed_out_at() == today
+
+  var before = sample_state()
+  before.visits.put(("baraka", "brian"), assigned)
+  var after = copy before
+  force_report(edit after, "brian", :yes)
+  expect report_rules.none_is_overdue(
+    before,
+    after,
+    saved_state.fake_tx("brian", today + limit - 1ms),
+  )
+  expect not report_rules.none_is_overdue(
+    before,
+    after,
+    saved_state.fake_tx("brian", today + limit),
+  )
 }
 
 test "a report never changes" {

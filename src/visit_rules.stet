@@ -59,6 +59,15 @@ pub fn each_gets_three_days(before: State, after: State, tx: Tx) -> Bool {
   })
 }
 
+// Whether a visit counts for a follow-up goes by this time, and so does the limit on its report.
+pub fn each_is_dated(before: State, after: State, tx: Tx) -> Bool {
+  after.visits.all_changes(before.visits, (_, old_visit, new_visit) => {
+    now = new_visit else return true
+    was = old_visit else return now.changed_at == tx.now and now.handed_out_at() == tx.now
+    now.handed_out_at() == was.handed_out_at()
+  })
+}
+
 pub fn each_is_ended_by_the_right_person(before: State, after: State, tx: Tx) -> Bool {
   after.visits.all_changes(before.visits, (key, _, new_visit) => {
     now = new_visit else return true
