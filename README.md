@@ -16,7 +16,7 @@ Problems that an earlier build resolved stay resolved, and get no follow-up. Its
 
 To check a change, run `stet prove --thorough` and `stet test --thorough --scripts`. If it changes a saved type, run `stet accept` too.
 
-Start reading at src/state.stet, which has the tables and their rules, and the files src/*_rules.stet, which say what those mean. src/rotation.stet picks assignments, src/waits.stet holds kiosks and testers back after a hand-back, src/extra_days.stet gives one more day, src/second_tries.stet weighs reports, src/follow_ups.stet decides whether a fix held, and src/access.stet says who may see what. The screens are in site/src/.
+Start reading at src/state.stet, which has the tables and their rules, and the files src/*_rules.stet, which say what those mean. src/rotation.stet picks assignments, src/waits.stet holds kiosks and testers back after a hand-back, src/extra_days.stet gives one more day, src/weighing.stet weighs reports, src/follow_ups.stet decides whether a fix held, and src/access.stet says who may see what. The screens are in site/src/.
 
 ## What's proved, and what's only tested
 These limits apply to all that's proved:

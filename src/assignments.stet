@@ -6,15 +6,16 @@ import ../share/counties { County }
 import ../share/limits { days_to_report, hours_of_rest, max_hand_backs }
 import ./access
 import ./ending
+import ./filing { Filing }
 import ./role_rules
 import ./rotation
 import ./rotation_rules
 import ./rows/errand { Script }
 import ./rows/visit { Reason, Status, Visit }
-import ./second_tries { Filing }
 import ./state { State }
 import ./wait_rules
 import ./waits
+import ./weighing
 
 // All that a tester is told about a kiosk.
 pub data Assignment {
@@ -94,16 +95,10 @@ export mutation request(edit db: State, edit tx: Tx) {
 
 export mutation hand_back(edit db: State, edit tx: Tx, kiosk_id: Text, reason: Reason) {
   assigned = access.visit_to_finish(db, tx, kiosk_id)
-  ending.end_visit(edit db, (kiosk_id, tx.user_id), :handed_back(reason), tx.now)
+  key = (kiosk_id, tx.user_id)
+  ending.end_visit(edit db, key, :handed_back(reason), tx.now)
   if reason is :impossible {
-    already_sent = ending.yet_to_report(db, kiosk_id)
-    second_tries.weigh(edit db.problems, db.visits, Filing {
-      kiosk_id,
-      tester_id: tx.user_id,
-      errand_id: assigned.errand_id,
-      handed_out_at: assigned.handed_out_at(),
-      already_sent,
-      sent: second_tries.nothing_told(assigned.script, tx.now),
-    })
+    filed = Filing.of_impossible_errand(db, key, assigned, tx.now)
+    weighing.weigh(edit db.problems, db.visits, filed)
   }
 }

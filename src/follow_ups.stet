@@ -1,8 +1,9 @@
 // When a follow-up is due, and what a visit does to it.
 import server/private_rows
-import ./rows/problem { FollowUp, Problem, ProblemKey, Problems, Resolution }
+import ./filing { Filing }
+import ./rows/problem { FollowUp, max_unsettled_tries, Problem, ProblemKey, Problems, Resolution }
 import ./rows/report { Report }
-import ./second_tries { Filing, max_unsettled_tries }
+import ./rows/visit { Visits }
 
 // Returns none unless the problem awaits its follow-up. This runs in a tester's call, to choose
 // their assignment, so it gives out nothing else.
@@ -13,11 +14,12 @@ pub fn due_time(problems: Problems, key: ProblemKey) -> Moment? {
 
 // Whether a visit to the problem's kiosk was on its errand, and was handed out once the follow-up
 // was due. If it lacked the question, it's an unsettled try.
-pub fn counts_for(filing: Filing, known: Problem) -> Bool {
+pub fn counts_for(visits: Visits, filing: Filing, known: Problem) -> Bool {
   known.awaited_follow_up() is some(planned)
-    and planned.due <= filing.handed_out_at
-    and not planned.already_sent.has(filing.tester_id)
     and known.errand_id == filing.errand_id
+    and not planned.already_sent.has(filing.tester_id)
+    and visits.get((filing.kiosk_id, filing.tester_id)) is some(given)
+    and planned.due <= given.handed_out_at()
 }
 
 // Returns a problem as it stands after a visit that counts for its follow-up.

@@ -16,17 +16,18 @@ import server/saved_state
 import ./access
 import ./follow_ups
 import ./people
+import ./rotation
 import ./routes
-import ./second_tries
 import ./secrecy  // so that it's proved
 import ./state { database }
+import ./weighing
 
 // Only these, and the helpers that they call, can look inside a report or a problem.
 claim never uses private_rows.read_as except [
   access.open,
   follow_ups.due_time,
-  second_tries.is_on_checklist,
-  second_tries.weigh,
+  rotation.is_on_checklist,
+  weighing.weigh,
   state.State.rules,
   state.State.invariants,
 ]

@@ -1,5 +1,5 @@
 // What the rules about problems in state.stet mean. They go by the saved reports, and share no code
-// with second_tries.stet.
+// with weighing.stet or second_tries.stet.
 import server/private_rows { Private }
 import server/saved_state { Tx }
 import ./follow_up_rules { are_already_sent }

@@ -96,7 +96,7 @@ export mutation resolve(
   }
 
   seen.check_unchanged(
-    reference_to(key, saved),
+    reference_to(db, key, saved),
     message: "Another tester has just failed this item. Read their report first.",
   )
 
@@ -130,14 +130,15 @@ fn listed(db: State, staff: Staff, key: ProblemKey, fixed: [Problem]) -> ListedP
   saved = access.problem_at(db, staff, key)
   ListedProblem {
     id: "{kiosk_id}-{first_tester}-{place}",
-    reference: reference_to(key, saved),
+    reference: reference_to(db, key, saved),
     kiosk: db.kiosk_details(kiosk_id).name,
     errand: db.visits.get((kiosk_id, first_tester))?.script.title
       else panic("a problem comes from a visit"),
     question: saved.question,
     stage: saved.stage(),
     changed_at: saved.changed_at,
-    witnesses: witness_ids(key, saved).map(id => witness(db, staff, kiosk_id, id, saved.question)),
+    witnesses: witness_ids(db, key, saved)
+      .map(id => witness(db, staff, kiosk_id, id, saved.question)),
     fix: saved.resolution.map(it => Fix {
       coordinator: account.name_of(db, it.coordinator_id),
       remedy: it.remedy,
@@ -161,25 +162,19 @@ fn earlier_fix(saved: Problem) -> EarlierFix {
   }
 }
 
-fn reference_to(key: ProblemKey, saved: Problem) -> ProblemRef {
+fn reference_to(db: State, key: ProblemKey, saved: Problem) -> ProblemRef {
   ProblemRef {
     kiosk_id: key.0,
     first_tester: key.1,
     place: key.2,
-    witness_count: witness_ids(key, saved).size,
+    witness_count: witness_ids(db, key, saved).size,
   }
 }
 
-fn witness_ids(key: ProblemKey, saved: Problem) -> List<Text> {
+fn witness_ids(db: State, key: ProblemKey, saved: Problem) -> List<Text> {
   var ids: List<Text> = [key.1]
   if saved.finding is :confirmed(second) | :not_repeated(second) { ids.push(second) }
-
-  // An earlier build may have listed a visit from before the failure, ahead of the two tries.
-  tries = saved.unsettled_testers
-  if saved.finding is :not_settled {
-    ids += tries[tries.size - second_tries.max_unsettled_tries..]
-  }
-
+  if saved.finding is :not_settled { ids += second_tries.unsettled_tries(db.visits, key.0, saved) }
   ids + saved.later_testers
 }
 

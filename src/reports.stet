@@ -4,14 +4,15 @@ import server/backend { Tx }
 import server/private_rows { Private }
 import ./access
 import ./ending
+import ./filing { Filing }
 import ./follow_up_rules
 import ./problem_rules { has_evidence }
 import ./report_rules
 import ./rows/errand { Script }
 import ./rows/problem { ProblemKey }
 import ./rows/report { Answer, Note, Report, Verdict }
-import ./second_tries { Filing }
 import ./state { State }
+import ./weighing
 
 // `verdicts` are in the checklist's order.
 export mutation send(
@@ -26,15 +27,8 @@ export mutation send(
   key = (kiosk_id, tx.user_id)
   db.reports.insert(key, Private(tx.user_id, filled))
   ending.end_visit(edit db, key, :reported, tx.now)
-  already_sent = ending.yet_to_report(db, kiosk_id)
-  second_tries.weigh(edit db.problems, db.visits, Filing {
-    kiosk_id,
-    tester_id: tx.user_id,
-    errand_id: assigned.errand_id,
-    handed_out_at: assigned.handed_out_at(),
-    already_sent,
-    sent: filled,
-  })
+  filed = Filing.of_report(db, key, assigned, filled)
+  weighing.weigh(edit db.problems, db.visits, filed)
 
   // A new problem has its evidence, and an older one keeps it.
   prove every at: ProblemKey {

@@ -1,4 +1,5 @@
 // Which kiosk comes next, and which errand it gets.
+import server/private_rows
 import ../share/counties { County }
 import ./errand_rules
 import ./follow_ups
@@ -7,9 +8,8 @@ import ./rotation_rules {
   is_next_for, is_suspected, is_taken, reported_at,
 }
 import ./rows/errand { Script }
-import ./rows/problem { ProblemKey }
+import ./rows/problem { coordinators, ProblemKey, Problems }
 import ./rows/visit { Visit, VisitKey }
-import ./second_tries
 import ./state { State }
 import ./waits
 
@@ -203,7 +203,15 @@ pub fn next_errand(db: State, kiosk_id: Str, now: Moment) -> (Text, Script)? {
 }
 
 fn is_still_asked(db: State, key: ProblemKey) -> Bool {
-  errand_in_use(db, key) is some(script) and second_tries.is_on_checklist(db.problems, key, script)
+  errand_in_use(db, key) is some(script) and is_on_checklist(db.problems, key, script)
+}
+
+// Whether the script has the problem's question. This runs in a tester's call, to choose their
+// assignment, so it gives out nothing else.
+pub fn is_on_checklist(problems: Problems, key: ProblemKey, script: Script) -> Bool {
+  problems.get(key) is some(stored)
+    and stored.read(private_rows.read_as(coordinators)) is some(known)
+    and script.checklist.any(item => item.question == known.question)
 }
 
 // The problem's errand as it's worded now, or none if that's retired.

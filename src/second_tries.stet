@@ -1,78 +1,10 @@
-// What a report does to its kiosk's problems.
-import server/private_rows { Private, Reader }
-import ./follow_ups
-import ./rows/errand { Script }
-import ./rows/problem { coordinators, Finding, Problem, ProblemKey, Problems }
-import ./rows/report { Answer, Report }
+// What another tester's visit does to a problem that awaits a second try, or has been confirmed.
+import ./filing { Filing }
+import ./rows/problem { Finding, max_unsettled_tries, Problem }
 import ./rows/visit { VisitKey, Visits }
 
-// After this many, an item stops using up testers.
-pub const max_unsettled_tries = 2
-
-// A report, with the visit that it's about.
-pub data Filing {
-  kiosk_id: Text,
-  tester_id: Text,
-  errand_id: Text,
-  handed_out_at: Moment,
-  already_sent: List<Text>,  // the others who had been given the kiosk, and may yet report
-  sent: Report,
-}
-
-// An errand that couldn't be done is weighed as if its tester couldn't tell on any item.
-pub fn nothing_told(script: Script, sent_at: Moment) -> Report {
-  answers = script.checklist.map(item => Answer { question: item.question, verdict: :unsure })
-  Report { answers, note: "", sent_at }
-}
-
-// Whether the script has the problem's question. This runs in a tester's call, to choose their
-// assignment, so it gives out nothing else.
-pub fn is_on_checklist(problems: Problems, key: ProblemKey, script: Script) -> Bool {
-  problems.get(key) is some(stored)
-    and stored.read(private_rows.read_as(coordinators)) is some(known)
-    and script.checklist.any(item => item.question == known.question)
-}
-
-// This runs in a tester's call, and reads what others have found. So it returns nothing, and can't
-// fail.
-pub fn weigh(edit problems: Problems, visits: Visits, filing: Filing) fails nothing {
-  claim follows_from(visits, filing, old problems, problems, private_rows.read_as(coordinators))
-  claim covers(filing, filing.sent.answers, problems, private_rows.read_as(coordinators))
-  claim has_no_new_twins(old problems, problems, private_rows.read_as(coordinators))
-
-  reader = private_rows.read_as(coordinators)
-  answer_known_problems(edit problems, visits, reader, filing)
-  raise_new_problems(edit problems, reader, filing)
-}
-
-fn answer_known_problems(edit problems: Problems, visits: Visits, reader: Reader, filing: Filing) {
-  claim every key: ProblemKey {
-    is_answered(visits, filing, key, (old problems).row(key), problems.row(key), reader)
-  }
-
-  Filing { kiosk_id, tester_id, errand_id, sent, .. } = filing
-  keys = problems.all().under(kiosk_id).keys()
-  for done, key in keys {
-    invariant every other: ProblemKey {
-      if keys[..done].has(other) {
-        is_answered(visits, filing, other, (old problems).row(other), problems.row(other), reader)
-      } else {
-        identical(problems.row(other), (old problems).row(other))
-      }
-    }
-
-    stored = problems.get(key) else continue
-    known = stored.read(reader) else continue
-    if known.is_live() and known.errand_id == errand_id and key.1 != tester_id {
-      problems.put(key, Private(reader.owner, answered(known, visits, filing)))
-    } else if known.stage() is :follow_up and follow_ups.counts_for(filing, known) {
-      problems.put(key, Private(reader.owner, follow_ups.followed_up(known, tester_id, sent)))
-    }
-  }
-}
-
 // Returns a live problem as it stands after another tester's report on its errand.
-fn answered(known: Problem, visits: Visits, filing: Filing) -> Problem {
+pub fn answered(visits: Visits, filing: Filing, known: Problem) -> Problem {
   claim is_next_step(visits, filing, known, result)
 
   Filing { kiosk_id, tester_id, sent, .. } = filing
@@ -85,10 +17,9 @@ fn answered(known: Problem, visits: Visits, filing: Filing) -> Problem {
     :suspected if has_passed => next.finding = :not_repeated(tester_id)
     :suspected if sent.says(known.question, :unsure) => {
       next.unsettled_testers.push(tester_id)
-
-      // An earlier build may have listed a visit from before the failure.
-      tries = next.unsettled_testers.count(id => is_second_try(visits, (kiosk_id, id), known))
-      if tries >= max_unsettled_tries { next.finding = :not_settled }
+      if unsettled_tries(visits, kiosk_id, next).size >= max_unsettled_tries {
+        next.finding = :not_settled
+      }
     }
     :confirmed(_) if has_failed => next.later_testers.push(tester_id)
     else => {}
@@ -98,189 +29,26 @@ fn answered(known: Problem, visits: Visits, filing: Filing) -> Problem {
   next
 }
 
+// The testers whose unsettled tries count toward a problem that awaits a second try, or that they
+// left not settled. Its list may begin with a visit from before the failure, which an earlier build
+// took for a try.
+pub fn unsettled_tries(visits: Visits, kiosk_id: Str, known: Problem) -> List<Text> {
+  require known.finding is :suspected | :not_settled
+
+  // Whichever build closed it, the last two did.
+  listed = known.unsettled_testers
+  if known.finding is :not_settled { return listed[listed.size - max_unsettled_tries..] }
+  listed.filter(id => is_second_try(visits, (kiosk_id, id), known))
+}
+
 // Whether this visit was handed out after the failure that awaits a second try was reported.
 fn is_second_try(visits: Visits, key: VisitKey, known: Problem) -> Bool {
   if known.already_sent is some(earlier) { return not earlier.has(key.1) }
   visits.get(key) is some(given) and known.changed_at <= given.handed_out_at()
 }
 
-fn raise_new_problems(edit problems: Problems, reader: Reader, filing: Filing) {
-  claim has_only_raised(filing, old problems, problems, reader)
-  claim covers(filing, filing.sent.answers, problems, reader)
-  claim has_no_new_twins(old problems, problems, reader)
-
-  Filing { kiosk_id, tester_id, errand_id, sent, .. } = filing
-  var live = live_questions(problems, reader, kiosk_id, errand_id)
-  for place, answer in sent.answers {
-    invariant has_only_raised(filing, old problems, problems, reader)
-    invariant covers(filing, sent.answers[..place], problems, reader)
-    invariant has_no_new_twins(old problems, problems, reader)
-    invariant every question in live { has_live(problems, reader, kiosk_id, errand_id, question) }
-    invariant lists_all_live(live, problems, reader, kiosk_id, errand_id)
-
-    if answer.verdict is :no and not live.has(answer.question) {
-      raised = Problem {
-        errand_id,
-        question: answer.question,
-        finding: :suspected,
-        later_testers: [],
-        changed_at: sent.sent_at,
-        already_sent: filing.already_sent,
-      }
-
-      problems.insert((kiosk_id, tester_id, place), Private(reader.owner, raised))
-      live.push(answer.question)
-    }
-  }
-}
-
-fn live_questions(problems: Problems, reader: Reader, kiosk_id: Str, errand_id: Str) -> List<Text> {
-  claim every question in result { has_live(problems, reader, kiosk_id, errand_id, question) }
-  claim lists_all_live(result, problems, reader, kiosk_id, errand_id)
-
-  problems.all().under(kiosk_id).values().filter_map(stored => {
-    known = try stored.read(reader)
-    if known.is_live() and known.errand_id == errand_id { some(copy known.question) } else { none }
-  })
-}
-
-// ## What becomes of each row
-// The proofs of the rules about problems rest on these.
-
-spec fn follows_from(
-  visits: Visits,
-  filing: Filing,
-  before: Problems,
-  after: Problems,
-  reader: Reader,
-) -> Bool {
-  every key: ProblemKey {
-    is_answered(visits, filing, key, before.row(key), after.row(key), reader)
-      or is_raised(filing, key, before.row(key), after.row(key), reader)
-  }
-}
-
-spec fn has_only_raised(filing: Filing, before: Problems, after: Problems, reader: Reader) -> Bool {
-  every key: ProblemKey {
-    identical(before.row(key), after.row(key))
-      or is_raised(filing, key, before.row(key), after.row(key), reader)
-  }
-}
-
-// Each of these answers that fails its item has a live problem.
-spec fn covers(filing: Filing, answers: [Answer], problems: Problems, reader: Reader) -> Bool {
-  every answer in answers {
-    if answer.verdict is :no {
-      has_live(problems, reader, filing.kiosk_id, filing.errand_id, answer.question)
-    }
-  }
-}
-
-spec fn has_live(
-  problems: Problems,
-  reader: Reader,
-  kiosk_id: Str,
-  errand_id: Str,
-  question: Str,
-) -> Bool {
-  any key: ProblemKey {
-    key.0 == kiosk_id
-      and problems.row(key) is some(stored)
-      and stored.read(reader) is some(known)
-      and known.is_live()
-      and known.errand_id == errand_id
-      and known.question == question
-  }
-}
-
-spec fn lists_all_live(
-  questions: [Text],
-  problems: Problems,
-  reader: Reader,
-  kiosk_id: Str,
-  errand_id: Str,
-) -> Bool {
-  every key: ProblemKey {
-    if key.0 == kiosk_id
-        and problems.row(key) is some(stored)
-        and stored.read(reader) is some(known)
-        and known.is_live()
-        and known.errand_id == errand_id {
-      questions.has(known.question)
-    }
-  }
-}
-
-// No new problem has the item of another that's live at its kiosk.
-spec fn has_no_new_twins(before: Problems, after: Problems, reader: Reader) -> Bool {
-  every key: ProblemKey, other: ProblemKey {
-    if before.row(key) is none
-        and other != key
-        and other.0 == key.0
-        and after.row(key) is some(new_row)
-        and new_row.read(reader) is some(raised)
-        and after.row(other) is some(stored)
-        and stored.read(reader) is some(known)
-        and known.is_live() {
-      known.errand_id != raised.errand_id or known.question != raised.question
-    }
-  }
-}
-
-type Row = Private<Problem>
-
-spec fn is_raised(
-  filing: Filing,
-  key: ProblemKey,
-  before: Row?,
-  after: Row?,
-  reader: Reader,
-) -> Bool {
-  before is none
-    and after is some(stored)
-    and stored.read(reader) is some(now)
-    and key.0 == filing.kiosk_id
-    and key.1 == filing.tester_id
-    and now.errand_id == filing.errand_id
-    and now.finding is :suspected
-    and now.later_testers.is_empty()
-    and now.unsettled_testers.is_empty()
-    and now.resolution is none
-    and now.already_sent == filing.already_sent
-    and filing.sent.says(now.question, :no)
-}
-
-spec fn is_answered(
-  visits: Visits,
-  filing: Filing,
-  key: ProblemKey,
-  before: Row?,
-  after: Row?,
-  reader: Reader,
-) -> Bool {
-  if before is some(old_row)
-      and old_row.read(reader) is some(was)
-      and key.0 == filing.kiosk_id
-      and key.1 != filing.tester_id
-      and was.errand_id == filing.errand_id
-      and was.is_live() {
-    after is some(new_row)
-      and new_row.read(reader) is some(now)
-      and is_next_step(visits, filing, was, now)
-  } else if before is some(old_row)
-      and old_row.read(reader) is some(was)
-      and key.0 == filing.kiosk_id
-      and was.stage() is :follow_up
-      and follow_ups.counts_for(filing, was) {
-    after is some(new_row)
-      and new_row.read(reader) is some(now)
-      and follow_ups.is_next_step(filing.tester_id, filing.sent, was, now)
-  } else {
-    identical(before, after)
-  }
-}
-
-spec fn is_next_step(visits: Visits, filing: Filing, was: Problem, now: Problem) -> Bool {
+// The proofs of the rules about second tries rest on this.
+pub spec fn is_next_step(visits: Visits, filing: Filing, was: Problem, now: Problem) -> Bool {
   Filing { kiosk_id, tester_id, sent, .. } = filing
   is_try = is_second_try(visits, (kiosk_id, tester_id), was)
   has_failed = sent.says(was.question, :no)

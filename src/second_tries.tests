@@ -5,10 +5,13 @@ import ./assignments
 import ./errands
 import ./kiosks
 import ./main { play }
+import ./problem_rules { fee_problem }
 import ./problems
+import ./rows/visit { Visit }
 import ./samples {
   add_errand, assign, hand_back_next, office_with, script_titled, tester, visit_next,
 }
+import ./state { sample_state, visit_that_is }
 
 test "a failed errand goes to a different tester, ahead of kiosks that were never checked"
     with scenarios {
@@ -133,6 +136,20 @@ test "a failure confirms after one unsettled try, and starts over after two" wit
       expect office.send(Server.problems.list(:not_settled, 1)).problems == closed
     }
   })
+}
+
+// An earlier build took Amina's visit for a try, though she was sent before the failure.
+test "a visit from before the failure only counts as a try if it has already closed the problem" {
+  (finding, listed, counted): (Finding, List<Text>, List<Text>) = each(
+    (:suspected, ["amina"], []),
+    (:suspected, ["amina", "brian"], ["brian"]),
+    (:not_settled, ["amina", "brian", "chebet"], ["brian", "chebet"]),
+    (:not_settled, ["amina", "brian"], ["amina", "brian"]),
+  )
+  var db = sample_state()
+  db.visits.put(("baraka", "amina"), Visit { ..visit_that_is(:reported), due: Moment.epoch() })
+  known = Problem { ..fee_problem(finding), unsettled_testers: listed, already_sent: none }
+  expect unsettled_tries(db.visits, "baraka", known) == counted
 }
 
 test "a coordinator sees the failure and both tries, in a tab and on the kiosk's page"

@@ -9,6 +9,9 @@ pub type ProblemKey = (Text, Text, Int)
 // The owner of every problem's row. No account has this id.
 pub const coordinators: Text = "coordinators"
 
+// After this many, a second try or a follow-up stops using up testers.
+pub const max_unsettled_tries = 2
+
 // What the second try found.
 pub type Finding =
   | suspected
