@@ -42,21 +42,6 @@ spec fn has_only_called_off(before: State, after: State, now: Moment) -> Bool {
   }
 }
 
-// The testers who have the kiosk, or whose time there ran out and may be given an extra day.
-pub fn yet_to_report(db: State, kiosk_id: Str) -> List<Text> {
-  claim every id: Text {
-    result.has(id) == follow_up_rules.may_yet_report(db, (kiosk_id, id))
-  }
-
-  sent = db.visits.all().under(kiosk_id).keys()
-  unfinished = sent.filter(key => db.visits.get(key)?.status is some(:open | :ran_out))
-  prove every id: Text {
-    unfinished.has((kiosk_id, id)) == follow_up_rules.may_yet_report(db, (kiosk_id, id))
-  }
-
-  unfinished.map(key => key.1)
-}
-
 // Ends each assignment when it's due, until the server stops.
 pub fn watch_deadlines() {
   jobs.when_due(database, db => db.visits.times(it => it.deadline), run_out)

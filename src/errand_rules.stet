@@ -1,7 +1,9 @@
 // What the rules about errands in state.stet mean. They share no code with rotation.stet.
 import server/saved_state { Tx }
 import ./problem_rules { problem_in }
-import ./rotation_rules { awaits_second_try, has_follow_up_due, is_due, is_due_by, is_suspected }
+import ./rotation_rules {
+  awaits_second_try, has_follow_up_due, is_due_and_in_use, has_fallen_due, is_suspected,
+}
 import ./rows/errand { Errand, Script }
 import ./rows/problem { ProblemKey }
 import ./state { State }
@@ -23,18 +25,25 @@ pub spec fn may_hand_out(
 ) -> Bool {
   if awaits_second_try(db, kiosk_id) {
     any key: ProblemKey {
-      key.0 == kiosk_id and is_suspected(db, key) and is_second_try(db, key, errand_id, script)
+      key.0 == kiosk_id
+        and is_suspected(db, key)
+        and has_errand_and_wording_to_retry(db, key, errand_id, script)
     }
   } else if has_follow_up_due(db, kiosk_id, now) {
     is_current(db.errands.row(errand_id), script) and any key: ProblemKey {
-      key.0 == kiosk_id and is_due(db, key, now) and is_on_errand(db, key, errand_id)
+      key.0 == kiosk_id and is_due_and_in_use(db, key, now) and is_on_errand(db, key, errand_id)
     }
   } else {
     is_current(db.errands.row(errand_id), script)
   }
 }
 
-fn is_second_try(db: State, key: ProblemKey, errand_id: Str, script: Script) -> Bool {
+fn has_errand_and_wording_to_retry(
+  db: State,
+  key: ProblemKey,
+  errand_id: Str,
+  script: Script,
+) -> Bool {
   is_on_errand(db, key, errand_id)
     and if is_still_asked(db, key, errand_id) {
       is_current(db.errands.get(errand_id), script)
@@ -71,7 +80,7 @@ fn is_right_errand(db: State, kiosk_id: Str, errand_id: Str, script: Script, now
 
   suspected = suspected_at(db, kiosk_id)
   if not suspected.is_empty() {
-    return suspected.any(key => is_second_try(db, key, errand_id, script))
+    return suspected.any(key => has_errand_and_wording_to_retry(db, key, errand_id, script))
   }
 
   due = due_at(db, kiosk_id, now)
@@ -89,14 +98,14 @@ fn suspected_at(db: State, kiosk_id: Str) -> List<ProblemKey> {
 
 fn due_at(db: State, kiosk_id: Str, now: Moment) -> List<ProblemKey> {
   claim every key: ProblemKey {
-    result.has(key) == (key.0 == kiosk_id and is_due(db, key, now))
+    result.has(key) == (key.0 == kiosk_id and is_due_and_in_use(db, key, now))
   }
 
   db.problems.all()
     .under(kiosk_id)
     .keys()
     .filter(
-      key => is_due_by(db.problems.get(key), now)
+      key => has_fallen_due(db.problems.get(key), now)
         and db.visits.get((key.0, key.1)) is some(failed)
         and db.errands.get(failed.errand_id)?.is_in_use == true
     )

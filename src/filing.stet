@@ -3,6 +3,7 @@ import ./ending
 import ./rows/report { Answer, Report }
 import ./rows/visit { Visit, VisitKey }
 import ./state { State }
+import ./unfinished_visits
 
 // A report, with the visit that it's about.
 pub data Filing {
@@ -16,7 +17,7 @@ pub data Filing {
 // The visit has to have ended, or its own tester would be among those who may yet report.
 pub fn Filing.of_report(db: State, key: VisitKey, assigned: Visit, sent: Report) -> Filing {
   (kiosk_id, tester_id) = key
-  already_sent = ending.yet_to_report(db, kiosk_id)
+  already_sent = unfinished_visits.yet_to_report(db, kiosk_id)
   Filing { kiosk_id, tester_id, errand_id: assigned.errand_id, already_sent, sent }
 }
 

@@ -13,6 +13,7 @@ import ./rows/problem {
 import ./rows/report { Verdict }
 import ./second_tries
 import ./state { State }
+import ./unfinished_visits
 
 // What a coordinator resolves. If another tester has failed it since, they should read that first.
 pub data ProblemRef { kiosk_id: Text, first_tester: Text, place: Int, witness_count: Int }
@@ -100,7 +101,7 @@ export mutation resolve(
     message: "Another tester has just failed this item. Read their report first.",
   )
 
-  already_sent = ending.yet_to_report(db, key.0)
+  already_sent = unfinished_visits.yet_to_report(db, key.0)
   follow_up = FollowUp { resolved_at: tx.now, due: tx.now + 24h * days, already_sent }
   resolution = Resolution { coordinator_id: tx.user_id, remedy, follow_up }
   db.problems.put(key, Private(coordinators, Problem { ..saved, resolution, changed_at: tx.now }))

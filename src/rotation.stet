@@ -4,8 +4,8 @@ import ../share/counties { County }
 import ./errand_rules
 import ./follow_ups
 import ./rotation_rules {
-  awaits_second_try, goes_before, has_errand_in_use, has_follow_up_due, is_due, is_eligible,
-  is_next_for, is_suspected, is_taken, reported_at,
+  awaits_second_try, goes_before, has_errand_in_use, has_follow_up_due, is_due_and_in_use,
+  is_eligible, is_next_for, is_suspected, is_taken, reported_at,
 }
 import ./rows/errand { Script }
 import ./rows/problem { coordinators, ProblemKey, Problems }
@@ -65,12 +65,12 @@ fn needs_second_try(db: State, kiosk_id: Str) -> Bool {
 // errand is retired waits.
 fn due_follow_ups(db: State, kiosk_id: Str, now: Moment) -> List<ProblemKey> {
   claim every key: ProblemKey {
-    result.has(key) == (key.0 == kiosk_id and is_due(db, key, now))
+    result.has(key) == (key.0 == kiosk_id and is_due_and_in_use(db, key, now))
   }
 
   waiting = db.problems.all_with_key(it => it.waiting_at_kiosk, kiosk_id).keys()
   prove every key: ProblemKey {
-    if key.0 == kiosk_id and is_due(db, key, now) { waiting.has(key) }
+    if key.0 == kiosk_id and is_due_and_in_use(db, key, now) { waiting.has(key) }
   }
 
   due = waiting.filter(
@@ -78,7 +78,10 @@ fn due_follow_ups(db: State, kiosk_id: Str, now: Moment) -> List<ProblemKey> {
       and time <= now
       and errand_in_use(db, key) is not none
   )
-  prove every key: ProblemKey { due.has(key) == (key.0 == kiosk_id and is_due(db, key, now)) }
+  prove every key: ProblemKey {
+    due.has(key) == (key.0 == kiosk_id and is_due_and_in_use(db, key, now))
+  }
+
   due.sorted_by(key => follow_ups.due_time(db.problems, key) else panic("it's due"))
 }
 

@@ -33,21 +33,22 @@ pub spec fn awaits_second_try(db: State, kiosk_id: Str) -> Bool {
 }
 
 // A follow-up waits while its errand is retired.
-pub spec fn is_due(db: State, key: ProblemKey, now: Moment) -> Bool {
-  is_due_by(db.problems.row(key), now)
+pub spec fn is_due_and_in_use(db: State, key: ProblemKey, now: Moment) -> Bool {
+  has_fallen_due(db.problems.row(key), now)
     and db.visits.row((key.0, key.1)) is some(failed)
     and db.errands.row(failed.errand_id)?.is_in_use == true
 }
 
-pub fn is_due_by(row: Private<Problem>?, now: Moment) -> Bool {
+pub fn has_fallen_due(row: Private<Problem>?, now: Moment) -> Bool {
   row is some(stored)
     and stored.read(private_rows.read_as(stored.owner))?.resolution?.follow_up is some(planned)
     and planned.outcome is :awaited
     and planned.due <= now
 }
 
+// Coordinators see this as "Follow-up due", which leaves out one whose errand is retired.
 pub spec fn has_follow_up_due(db: State, kiosk_id: Str, now: Moment) -> Bool {
-  any key: ProblemKey { key.0 == kiosk_id and is_due(db, key, now) }
+  any key: ProblemKey { key.0 == kiosk_id and is_due_and_in_use(db, key, now) }
 }
 
 pub spec fn reported_at(db: State, key: VisitKey) -> Moment? {

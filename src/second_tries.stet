@@ -13,7 +13,7 @@ pub fn answered(visits: Visits, filing: Filing, known: Problem) -> Problem {
   var next = copy known
   match known.finding {
     :suspected if has_failed => next.finding = :confirmed(tester_id)
-    :suspected if not is_second_try(visits, (kiosk_id, tester_id), known) => {}
+    :suspected if not was_handed_out_after_failure(visits, (kiosk_id, tester_id), known) => {}
     :suspected if has_passed => next.finding = :not_repeated(tester_id)
     :suspected if sent.says(known.question, :unsure) => {
       next.unsettled_testers.push(tester_id)
@@ -38,11 +38,11 @@ pub fn unsettled_tries(visits: Visits, kiosk_id: Str, known: Problem) -> List<Te
   // Whichever build closed it, the last two did.
   listed = known.unsettled_testers
   if known.finding is :not_settled { return listed[listed.size - max_unsettled_tries..] }
-  listed.filter(id => is_second_try(visits, (kiosk_id, id), known))
+  listed.filter(id => was_handed_out_after_failure(visits, (kiosk_id, id), known))
 }
 
-// Whether this visit was handed out after the failure that awaits a second try was reported.
-fn is_second_try(visits: Visits, key: VisitKey, known: Problem) -> Bool {
+// A failure is dated by its report. If an earlier build saved it, only the times can say.
+fn was_handed_out_after_failure(visits: Visits, key: VisitKey, known: Problem) -> Bool {
   if known.already_sent is some(earlier) { return not earlier.has(key.1) }
   visits.get(key) is some(given) and known.changed_at <= given.handed_out_at()
 }
@@ -50,11 +50,12 @@ fn is_second_try(visits: Visits, key: VisitKey, known: Problem) -> Bool {
 // The proofs of the rules about second tries rest on this.
 pub spec fn is_next_step(visits: Visits, filing: Filing, was: Problem, now: Problem) -> Bool {
   Filing { kiosk_id, tester_id, sent, .. } = filing
-  is_try = is_second_try(visits, (kiosk_id, tester_id), was)
+  is_try = was_handed_out_after_failure(visits, (kiosk_id, tester_id), was)
   has_failed = sent.says(was.question, :no)
   has_passed = is_try and sent.says(was.question, :yes)
   is_unsettled = is_try and sent.says(was.question, :unsure) and not has_failed and not has_passed
-  was_tried = was.unsettled_testers.any(id => is_second_try(visits, (kiosk_id, id), was))
+  was_tried =
+    was.unsettled_testers.any(id => was_handed_out_after_failure(visits, (kiosk_id, id), was))
   finding: Finding = match was.finding {
     :suspected if has_failed => :confirmed(tester_id)
     :suspected if has_passed => :not_repeated(tester_id)

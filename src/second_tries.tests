@@ -33,7 +33,7 @@ test "a third tester is sent if the second couldn't tell, or failed another item
   })
 }
 
-test "a second try has the same wording, though it's handed back and its errand is changed"
+test "a second try whose question is gone and errand retired keeps the old wording after a hand-back"
     with scenarios {
   play(() => {
     (office, brian) = (office_with(["Baraka", "Neema"]), tester("brian"))

@@ -1,5 +1,7 @@
-// These tests break each rule in `State.rules` on purpose. The mutations never do, so nothing else
-// would notice if a rule were weakened or removed. Those about problems are in problem_rules.tests.
+// These tests break the rules about assignments, reports, kiosks and names on purpose. The
+// mutations never do, so nothing else would notice if one were weakened or removed. The
+// files *_rules.tests do the same for the extra day, waits, an assignment's errand, problems,
+// follow-ups and roles.
 import ./rows/report { Answer, Verdict }
 import ./rows/visit { Status }
 import ./samples { kiosk_named, script_titled }

@@ -18,14 +18,15 @@ view AssignmentScreen() at "/assignment" in Shell {
 
   <title>"Your assignment"</title>
 
-  // Without this list, a notice would quote a report whose form has gone. Neither may show, since
-  // it would still be there with the next kiosk's form.
+  // When an assignment runs out, its unsent report is left with no form. Stet shows such a draft in
+  // this list, or in a notice if there's no list. Either would put one kiosk's answers beside the
+  // next kiosk's form. So the list is drawn, which keeps the notice away, and then hidden.
   <div hidden><drafts.UnsavedDrafts/></div>
   if @current is some(assignment) {
     <OpenAssignment key={assignment.kiosk_id} assignment={assignment}/>
   } else {
     if @mine.first() is some(last) { <WhyItEnded visit={last}/> }
-    if @wait_ends is some(end) { <Wait key={end} end={end}/> } else { <Invitation/> }
+    if @wait_ends is some(end) { <Wait key={end} end={end}/> } else { <GetAnAssignment/> }
   }
 }
 
@@ -52,7 +53,7 @@ view Wait(end: Moment) {
   }
 
   if @is_over {
-    <Invitation/>
+    <GetAnAssignment/>
   } else {
     <div class="ticket centered" role="status">
       <Icon name={icons.hourglass}/>
@@ -64,7 +65,7 @@ view Wait(end: Moment) {
   }
 }
 
-view Invitation() {
+view GetAnAssignment() {
   <div class="ticket centered">
     <Icon name={icons.footprints}/>
     <h1>"Ready for an errand?"</h1>
