@@ -78,10 +78,13 @@ pub State is saved_state.Stored {
   // This runs after every change, whichever mutation, job or sign-up made it. If a rule is broken,
   // nothing is saved. `stet prove` shows that no change can break one that has `proved require`.
   //
-  // The rules are in sections by subject, and the files *_rules.stet say what each means. The
-  // sections can't be functions, since a `proved require` is only proved of each change if it's
-  // written here. Keep their order too. Only the first rule that a change breaks is named, and the
-  // tests go by that name, so the extra day and reports come before broader rules that overlap.
+  // The rules are in sections by subject, and the files *_rules.stet say what each means.
+  // - The sections can't be functions, since a `proved require` is only proved of each change if
+  //   it's written here.
+  // - The proofs about `reports.send` depend on their order. Three weren't found with people and
+  //   kiosks last, and hand-backs ahead of problems.
+  // - Only the first rule that a change breaks is named, and the tests go by that name. So the
+  //   extra day comes before assignments, and reports before hand-backs, whose rules overlap them.
   fn rules(before: State, after: State, edit tx: saved_state.Tx) {
     // A new table won't compile until it's listed here, as a reminder to give it rules.
     State {
@@ -94,6 +97,65 @@ pub State is saved_state.Stored {
       problems: _,
       invitations: _,
     } = after
+
+    // ## People and invitations
+
+    only_coordinators_name_others = tx.keeps_rule(
+      "only a coordinator can set someone else's name",
+      role_rules.only_coordinators_name_others(before, after, tx),
+    )
+    proved require only_coordinators_name_others
+
+    // A proof here doesn't know which roles have been set, so `people.give_role` proves these.
+    tx.guard_rule(
+      "a coordinator never becomes a tester",
+      role_rules.only_invitees_become_testers(tx),
+    )
+    tx.guard_rule(
+      "only an admin makes a coordinator or an admin",
+      role_rules.only_admins_promote(tx),
+    )
+
+    // Nor does it know who has been disabled, so these are only checked.
+    tx.guard_rule(
+      "an invitation is saved with its sender, and keeps one until it's accepted or withdrawn",
+      role_rules.each_invitation_has_its_sender(before, after, tx),
+    )
+    tx.guard_rule(
+      "an invitation never outlasts its sender's right to send it",
+      role_rules.each_sender_has_the_right(after, tx),
+    )
+
+    // ## Kiosks and errands
+    // `invariants` adds that a kiosk's details have no line break.
+
+    only_coordinators_edit = tx.keeps_rule(
+      "only a coordinator can change a kiosk, an errand or a tester's counties",
+      role_rules.only_coordinators_change_the_setup(before, after, tx),
+    )
+    proved require only_coordinators_edit
+
+    kiosks_never_deleted =
+      tx.keeps_rule("a kiosk is never deleted", kiosk_rules.none_is_deleted(before, after))
+    proved require kiosks_never_deleted
+
+    // If a kiosk could be listed twice, one tester could be sent to it twice.
+    agent_numbers_differ = tx.keeps_rule(
+      "a kiosk is never given another's agent number",
+      kiosk_rules.each_new_number_is_free(before, after),
+    )
+    proved require agent_numbers_differ
+
+    // It was the last owner who agreed to the visits.
+    new_owner_takes_it_out = tx.keeps_rule(
+      "a kiosk that changes owner is out of the rotation",
+      kiosk_rules.each_new_owner_takes_it_out(before, after),
+    )
+    proved require new_owner_takes_it_out
+
+    errands_never_deleted =
+      tx.keeps_rule("an errand is never deleted", errand_rules.none_is_deleted(before, after))
+    proved require errands_never_deleted
 
     // ## The extra day
 
@@ -181,40 +243,6 @@ pub State is saved_state.Stored {
       report_rules.each_answers_its_checklist(before, after),
     )
     proved require answers_its_checklist
-
-    // ## Hand-backs, call-offs and waits
-
-    right_person_ends_it = tx.keeps_rule(
-      "only its tester hands an assignment back, and only a coordinator calls it off",
-      visit_rules.each_is_ended_by_the_right_person(before, after, tx),
-    )
-    proved require right_person_ends_it
-
-    hand_back_is_dated = tx.keeps_rule(
-      "a hand-back is saved with the time that it was made",
-      wait_rules.each_hand_back_is_dated(before, after, tx),
-    )
-    proved require hand_back_is_dated
-
-    shut_kiosks_rest = tx.keeps_rule(
-      "nobody is given a resting kiosk",
-      wait_rules.no_resting_kiosk_is_given(before, after, tx),
-    )
-    proved require shut_kiosks_rest
-
-    testers_wait_after_three = tx.keeps_rule(
-      "a tester who has made three hand-backs in 24 hours gets no assignment",
-      wait_rules.no_waiting_tester_is_given_one(before, after, tx),
-    )
-    proved require testers_wait_after_three
-
-    // So nobody makes more than three. This is only proved, since a check could refuse a hand-back,
-    // as after the clock has been set back.
-    if not tx.skips_proof {
-      proved require if wait_rules.all_keep_to_three(before, tx.now) {
-        wait_rules.all_keep_to_three(after, tx.now)
-      }
-    }
 
     // ## Problems and second tries
     // `invariants` adds that it takes two different testers to confirm a problem.
@@ -311,64 +339,39 @@ pub State is saved_state.Stored {
     )
     proved require each_due_visit_counts
 
-    // ## Kiosks and errands
-    // `invariants` adds that a kiosk's details have no line break.
+    // ## Hand-backs, call-offs and waits
 
-    only_coordinators_edit = tx.keeps_rule(
-      "only a coordinator can change a kiosk, an errand or a tester's counties",
-      role_rules.only_coordinators_change_the_setup(before, after, tx),
+    right_person_ends_it = tx.keeps_rule(
+      "only its tester hands an assignment back, and only a coordinator calls it off",
+      visit_rules.each_is_ended_by_the_right_person(before, after, tx),
     )
-    proved require only_coordinators_edit
+    proved require right_person_ends_it
 
-    kiosks_never_deleted =
-      tx.keeps_rule("a kiosk is never deleted", kiosk_rules.none_is_deleted(before, after))
-    proved require kiosks_never_deleted
-
-    // If a kiosk could be listed twice, one tester could be sent to it twice.
-    agent_numbers_differ = tx.keeps_rule(
-      "a kiosk is never given another's agent number",
-      kiosk_rules.each_new_number_is_free(before, after),
+    hand_back_is_dated = tx.keeps_rule(
+      "a hand-back is saved with the time that it was made",
+      wait_rules.each_hand_back_is_dated(before, after, tx),
     )
-    proved require agent_numbers_differ
+    proved require hand_back_is_dated
 
-    // It was the last owner who agreed to the visits.
-    new_owner_takes_it_out = tx.keeps_rule(
-      "a kiosk that changes owner is out of the rotation",
-      kiosk_rules.each_new_owner_takes_it_out(before, after),
+    shut_kiosks_rest = tx.keeps_rule(
+      "nobody is given a resting kiosk",
+      wait_rules.no_resting_kiosk_is_given(before, after, tx),
     )
-    proved require new_owner_takes_it_out
+    proved require shut_kiosks_rest
 
-    errands_never_deleted =
-      tx.keeps_rule("an errand is never deleted", errand_rules.none_is_deleted(before, after))
-    proved require errands_never_deleted
+    testers_wait_after_three = tx.keeps_rule(
+      "a tester who has made three hand-backs in 24 hours gets no assignment",
+      wait_rules.no_waiting_tester_is_given_one(before, after, tx),
+    )
+    proved require testers_wait_after_three
 
-    // ## People and invitations
-
-    only_coordinators_name_others = tx.keeps_rule(
-      "only a coordinator can set someone else's name",
-      role_rules.only_coordinators_name_others(before, after, tx),
-    )
-    proved require only_coordinators_name_others
-
-    // A proof here doesn't know which roles have been set, so `people.give_role` proves these.
-    tx.guard_rule(
-      "a coordinator never becomes a tester",
-      role_rules.only_invitees_become_testers(tx),
-    )
-    tx.guard_rule(
-      "only an admin makes a coordinator or an admin",
-      role_rules.only_admins_promote(tx),
-    )
-
-    // Nor does it know who has been disabled, so these are only checked.
-    tx.guard_rule(
-      "an invitation is saved with its sender, and keeps one until it's accepted or withdrawn",
-      role_rules.each_invitation_has_its_sender(before, after, tx),
-    )
-    tx.guard_rule(
-      "an invitation never outlasts its sender's right to send it",
-      role_rules.each_sender_has_the_right(after, tx),
-    )
+    // So nobody makes more than three. This is only proved, since a check could refuse a hand-back,
+    // as after the clock has been set back.
+    if not tx.skips_proof {
+      proved require if wait_rules.all_keep_to_three(before, tx.now) {
+        wait_rules.all_keep_to_three(after, tx.now)
+      }
+    }
   }
 
   // These are true of all the rows, and a release tests them on the rows that it starts with.
