@@ -1,11 +1,12 @@
 import test_tabs { css }
 import server/scenarios { TestClient, wait }
-import ./follow_ups { findings, usual_start }
 import ./kiosks
 import ./main { play }
 import ./overview
 import ./problems
-import ./samples { add_errand, assign, overcharged_at_first_of, resolve, tester, visit_next }
+import ./samples {
+  add_errand, assign, findings, overcharged_at_first_of, resolve, tester, usual_start, visit_next,
+}
 
 // For each of the first kiosk's problems, the remedies that are shown as already tried.
 fn already_tried(office: TestClient) -> List<Text> {

@@ -7,17 +7,16 @@ import server/scenarios { anonymous, checkpoint, move_clock, start, TestClient, 
 import ./account { mailed_code, signed_in }
 import ./assignments
 import ./extra_days
-import ./follow_ups { findings }
-import ./invitations { link_works }
-import ./kiosks { expect_two_lines_to_edit_as_one }
+import ./kiosks
 import ./main { play_from }
 import ./people { id_of }
-import ./problems
 import ./reports
 import ./reset
-import ./rewording { asked_now, new_face_reports }
 import ./rows/visit { Status }
-import ./samples { hand_back_next, tester, visit_next }
+import ./samples {
+  expect_two_lines_to_edit_as_one, findings, findings_at, hand_back_next, link_works,
+  new_face_reports, tester, visit_next,
+}
 import ./visits
 
 // A scene can't check a password that a real server hashed.
@@ -91,7 +90,7 @@ fn play_from_before_senders(scene: fn(TestClient)) {
 
 test "a follow-up that an earlier build saved asks about the new tariff" with scenarios {
   play_from_before_senders(office => {
-    expect new_face_reports("t5", [:yes, :yes]) == asked_now
+    expect new_face_reports("t5", [:yes, :yes]) == "A: Was the fee KSh 29? Was the poster up?"
     expect findings(office) == ["Was the poster up? t1 t2: Fix held t5"]
   })
 }
@@ -109,6 +108,8 @@ test "an invitation that an earlier build saved stays, even if its sender is dis
   })
 }
 
+const old_fee = "Was the fee KSh 28?"
+
 // Returns the kiosk's id.
 fn put_back(office: TestClient, name: Str) -> Text {
   listed = office.send(Server.kiosks.list()).first_where(it => it.details.name == name)
@@ -117,26 +118,25 @@ fn put_back(office: TestClient, name: Str) -> Text {
   listed.id
 }
 
-fn problems_at(office: TestClient, kiosk_id: Str) -> List<Text> {
-  office.send(Server.problems.at_kiosk(kiosk_id))
-    .map(it => "{it.stage.label}: {it.witnesses.map(one => one.tester).join(" ")}")
-}
-
 test "a failure that an earlier build saved isn't closed by a visit from before it" with scenarios {
   play_from_before_senders(office => {
     c = put_back(office, "C")
     office.send(Server.extra_days.give(c, id_of(office, "t4")))
     signed_in("t4").send(Server.reports.send(c, [:yes, :yes], ""))
-    expect problems_at(office, c) == ["Awaiting second try: t2"]
-    expect visit_next(tester("t5")) == "C" and problems_at(office, c) == ["Not repeated: t2 t5"]
+    expect findings_at(office, c) == ["{old_fee} t2: Awaiting second try"]
+    expect visit_next(tester("t5")) == "C"
+      and findings_at(office, c) == ["{old_fee} t2 t5: Not repeated"]
   })
 }
 
 test "nor does such a visit count if that build took it for an unsettled try" with scenarios {
   play_from_before_senders(office => {
     b = put_back(office, "B")
-    for (name, left) in [("t5", "Awaiting second try: t1"), ("t6", "Not settled: t1 t5 t6")] {
-      expect hand_back_next(tester(name), :impossible) == "B" and problems_at(office, b) == [left]
+    for (name, left) in [
+      ("t5", "{old_fee} t1: Awaiting second try"),
+      ("t6", "{old_fee} t1 t5 t6: Not settled"),
+    ] {
+      expect hand_back_next(tester(name), :impossible) == "B" and findings_at(office, b) == [left]
     }
   })
 }

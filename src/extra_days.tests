@@ -2,44 +2,19 @@ import calls { Edit, Seen }
 import test_tabs { css }
 import server/scenarios { becomes_true, kill, move_clock, start, TestClient, wait }
 import ./assignments
-import ./errands
 import ./extra_days
-import ./follow_ups { findings, usual_start }
 import ./kiosks
 import ./main { play }
 import ./people { invited }
 import ./reports
 import ./samples {
-  add_errand, add_kiosk, assign, hand_back_next, office_with, overcharged_at_first_of, resolve,
-  script_titled, tester, visit_next,
+  add_errand, add_kiosk, assign, fee_id, findings, hand_back_next, office_with,
+  overcharged_at_first_of, resolve, reword, Scene, scene_at, script_titled, tester, usual_start,
+  visit_next,
 }
 import ./visits { ListedVisit }
 
-// A tester who has been given an assignment, and its first deadline.
-pub data Scene {
-  office: TestClient,
-  visitor: TestClient,
-  visitor_id: Text,
-  kiosk_id: Text,
-  due: Moment,
-}
-
-// There are kiosks A and B, and T1 has been given A.
-pub fn Scene.new() -> Scene { scene_at(office_with(["A", "B"]), "t1") }
-
-fn scene_at(office: TestClient, tester_name: Str) -> Scene {
-  (visitor, visitor_id) = invited(tester_name)
-  given = assign(visitor)
-  Scene { office, visitor, visitor_id, kiosk_id: given.kiosk_id, due: given.due }
-}
-
-pub fn Scene.give_the_day(self) { @office.send(Server.extra_days.give(@kiosk_id, @visitor_id)) }
-
 fn Scene.visits(self) -> List<ListedVisit> { @office.send(Server.visits.at_kiosk(@kiosk_id)) }
-
-fn Scene.report(self) {
-  @visitor.send(Server.reports.send(@kiosk_id, [:yes, :yes], ""))
-}
 
 fn Scene.report_by(self) -> Moment? { @visitor.send(Server.assignments.current())?.due }
 
@@ -115,16 +90,6 @@ test "a tester can't give themselves the day, and nobody can once they've finish
   })
 }
 
-pub fn Scene.end_as(self, ending: Status) {
-  match ending {
-    :reported => @report()
-    :handed_back(reason) => @visitor.send(Server.assignments.hand_back(@kiosk_id, reason))
-    :called_off => @office.send(Server.visits.call_off(@kiosk_id, @visitor_id))
-    :ran_out => wait(96h + 2s)
-    :open => {}
-  }
-}
-
 test "the new deadline orders those that are out, and a rest counts from the hand-back"
     with scenarios {
   play(() => {
@@ -155,9 +120,8 @@ fn run_out() -> Scene {
 test "one that ran out carries on as the same visit, with its old wording" with scenarios {
   play(() => {
     scene = run_out()
-    (office, fee) = (scene.office, scene.office.send(Server.errands.list())[0].id)
-    reworded = script_titled("Fee", ["Correct fee?", "Poster up?"])
-    _ = office.send(Server.errands.update(fee, Edit.of(script_titled("Fee"), reworded)))
+    office = scene.office
+    reword(office, fee_id(office), ["Correct fee?", "Poster up?"])
     scene.give_the_day()
 
     given = scene.visitor.send(Server.assignments.current()) else panic("it didn't carry on")

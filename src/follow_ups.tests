@@ -10,35 +10,14 @@ import ./kiosks
 import ./main { play }
 import ./overview
 import ./people { invited }
-import ./problems { ListedProblem, Witness }
+import ./problems
 import ./reports
 import ./rows/report { Verdict }
 import ./samples {
-  add_errand, assign, hand_back_next, office_with, overcharged_at_first_of, resolve, script_titled,
-  tester, visit_next,
+  add_errand, assign, fee_id, finding_in, findings, hand_back_next, office_with,
+  overcharged_at_first_of, resolve, reword, script_titled, tester, usual_start, visit_next,
 }
 import ./visits
-
-fn names(witnesses: [Witness]) -> Text { witnesses.map(it => it.tester).join(" ") }
-
-fn describe(listed: ListedProblem) -> Text {
-  found = "{listed.question} {names(listed.witnesses)}"
-  follow_up = listed.fix?.follow_up else return "{found}: {listed.stage.label}"
-  "{found}: {follow_up.outcome.label} {names(follow_up.witnesses)}".trim()
-}
-
-// Each of the first kiosk's problems, with its witnesses, its label and who decided its follow-up.
-pub fn findings(office: TestClient) -> List<Text> {
-  first = office.send(Server.kiosks.list())[0].id
-  office.send(Server.problems.at_kiosk(first)).map(it => describe(it))
-}
-
-// T1 and T2 fail the fee at the first kiosk, and a coordinator resolves that as "Retrained".
-pub fn usual_start(kiosk_names: [Str], days: Int) -> TestClient {
-  office = overcharged_at_first_of(kiosk_names)
-  resolve(office, "Right fee?", days)
-  office
-}
 
 const awaited = "Right fee? t1 t2: Awaiting follow-up"
 
@@ -57,9 +36,7 @@ test "once it's due, a new face repeats the failed errand, as it's worded then"
     figures = office.send(Server.overview.get())
     expect figures.confirmed_problems == 0 and figures.awaited_follow_ups == 1
 
-    fee = office.send(Server.errands.list())[0].id
-    reworded = script_titled("Fee", ["Right fee?", "Polite?"])
-    _ = office.send(Server.errands.update(fee, Edit.of(script_titled("Fee"), reworded)))
+    reword(office, fee_id(office), ["Right fee?", "Polite?"])
     _ = add_errand(office, "Float")
     kill()
     start([])
@@ -80,7 +57,7 @@ test "once it's due, a new face repeats the failed errand, as it's worded then"
     expect assign(signed_in("t1")).kiosk == "C"
     t4 = tester("t4")
     given = assign(t4)
-    expect given.kiosk == "A" and given.script == reworded
+    expect given.kiosk == "A" and given.script == script_titled("Fee", ["Right fee?", "Polite?"])
     t4.send(Server.reports.send(given.kiosk_id, [:yes, :yes], ""))
     expect findings(office) == ["Right fee? t1 t2: Fix held t4"]
     expect assign(tester("t5")).kiosk == "D"
@@ -242,7 +219,7 @@ test "one visit decides each follow-up that's due, and a result is final" with s
     for question in ["Right fee?", "Poster up?"] { resolve(office, question, 0) }
     _ = visit_next(tester("t3"), [:yes, :no])
     decided = office.send(Server.problems.list(:resolved, 1)).problems
-    expect decided.map(it => describe(it)).sorted()
+    expect decided.map(it => finding_in(it)).sorted()
       == ["Poster up? t1 t2: Failed follow-up t3", "Right fee? t1 t2: Fix held t3"]
 
     _ = visit_next(tester("t4"), [:no, :yes])
@@ -253,8 +230,7 @@ test "one visit decides each follow-up that's due, and a result is final" with s
 test "a second try that lacks the item is an unsettled try of its follow-up too" with scenarios {
   play(() => {
     office = usual_start(["A"], 1)
-    reworded = Edit.of(script_titled("Fee"), script_titled("Fee", ["Correct fee?"]))
-    _ = office.send(Server.errands.update(office.send(Server.errands.list())[0].id, reworded))
+    reword(office, fee_id(office), ["Correct fee?"])
     _ = visit_next(tester("t3"), [:no])
     wait(24h)
     for name in ["t4", "t5"] { _ = hand_back_next(tester(name), :impossible) }

@@ -9,22 +9,13 @@ import ./main { play }
 import ./people { id_of, invited }
 import ./reset
 import ./roles { Role }
-import ./samples { assign, office_with }
+import ./samples { assign, link_works, office_with }
 
 // Returns the code in their link.
 fn invite(sender: TestClient, name: Str, role: Role) -> Text {
   since = checkpoint()
   sender.send(Server.people.invite(name, "{name}@example.com", role))
   mailed_code(name, since)
-}
-
-pub fn link_works(code: Str) -> Bool {
-  anonymous().send(Server.reset.set_password(code, "a-password")) catch e {
-    expect e.code == "bad-link"
-    return false
-  }
-
-  true
 }
 
 fn everyone(office: TestClient) -> Text {

@@ -4,7 +4,10 @@ import ./account { signed_in }
 import ./main { play }
 import ./people { invited }
 import ./rows/kiosk { AgentNumber, Directions, Name }
-import ./samples { add_kiosk, assign, is_turned_away, kiosk_named, office_with, tester }
+import ./samples {
+  add_kiosk, assign, expect_two_lines_to_edit_as_one, is_turned_away, kiosk_named, office_with,
+  tester,
+}
 import ./assignments
 
 test "a new server has no kiosks, and only a coordinator may list them" with scenarios, test_tabs {
@@ -100,22 +103,6 @@ test "a coordinator adds a kiosk, edits it, takes it out and puts it back"
 }
 
 // ## Line breaks
-
-// The first kiosk's directions and owner were pasted on two lines each, and it's the next in line.
-pub fn expect_two_lines_to_edit_as_one(office: TestClient) {
-  tab = office.open_tab("/kiosks/{office.send(Server.kiosks.list())[0].id}")
-  tab.click("Edit")
-  expect tab.value("How to find it") == "Stall 4 2nd floor" and tab.value("Owner") == "Njeri Kamau"
-  tab.type("How to find it", "{tab.value("How to find it")}, by the lift")
-  tab.type("Owner", tab.value("Owner"))
-  expect tab.count(css("dialog .alert")) == 0
-  tab.click("Save")
-  expect tab.is_visible("Take out of rotation") and tab.count(css("dialog")) == 0
-
-  phone = tester("amina").open_tab("/")
-  phone.click("Get an assignment")
-  expect phone.is_visible("Stall 4 2nd floor, by the lift · Nairobi")
-}
 
 test "a pasted line break reads as a space, and editing it is no change of owner"
     with scenarios, test_tabs {

@@ -16,7 +16,7 @@ import ./rows/kiosk { KioskDetails }
 import ./rows/problem { Stage }
 import ./rows/report { Verdict }
 import ./rows/visit { Reason, Status }
-import ./samples { add_errand, add_kiosk, script_titled }
+import ./samples { add_errand, add_kiosk, reword, script_titled }
 import ./visits
 
 type Who = amina | brian | chebet | daudi | esther
@@ -360,12 +360,7 @@ fn Run.take_office_step(edit self, step: OfficeStep) {
   match step {
     :resolve_all(days) => @resolve_all(days)
     :reword(chore, wording) => {
-      id = @errand_ids[Int(chore)]
-      change = Edit.of(
-        @office.send(Server.errands.script_of(id)),
-        script_titled(chore.name, questions_in(wording)),
-      )
-      _ = @office.send(Server.errands.update(id, change))
+      reword(@office, @errand_ids[Int(chore)], questions_in(wording))
       @model.wordings[chore] = wording
     }
     :retire_or_bring_back(chore) => {

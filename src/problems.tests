@@ -1,8 +1,7 @@
 import test_tabs { css }
 import server/scenarios { TestClient }
-import ./errands
 import ./main { play }
-import ./samples { add_errand, office_with, script_titled, tester, visit_next }
+import ./samples { add_errand, fee_id, office_with, reword, script_titled, tester, visit_next }
 
 fn questions_at(office: TestClient, stage: Stage) -> List<Text> {
   office.send(Server.problems.list(stage, 1)).problems.map(it => it.question)
@@ -65,9 +64,7 @@ test "only a confirmed problem is resolved, once, by someone who has seen all of
 test "each problem is on just one page" with scenarios {
   play(() => {
     (office, amina) = (office_with(["Baraka", "Neema", "Pwani"]), tester("amina"))
-    longer =
-      calls.Edit.of(script_titled("Fee"), script_titled("Fee", ["a", "b", "c", "d", "e", "f", "g"]))
-    _ = office.send(Server.errands.update(office.send(Server.errands.list())[0].id, longer))
+    reword(office, fee_id(office), ["a", "b", "c", "d", "e", "f", "g"])
     for _ in 0..3 { _ = visit_next(amina, [:no; 7]) }
     (first, last) = (
       office.send(Server.problems.list(:suspected, -1)),

@@ -3,12 +3,14 @@ import calls { Seen }
 import tasks
 import server/scenarios { Call, wait }
 import ./assignments
-import ./extra_days { Scene }
+import ./extra_days
 import ./main { play }
 import ./people { invited }
 import ./problems
 import ./reports
-import ./samples { add_errand, assign, office_with, overcharged_at_first_of, tester, visit_next }
+import ./samples {
+  add_errand, assign, office_with, overcharged_at_first_of, Scene, tester, visit_next,
+}
 import ./visits
 
 // Returns whether each was accepted. The only other fair answer is a plain refusal.

@@ -1,9 +1,9 @@
 import test_tabs { css }
 import server/scenarios { move_clock, wait }
-import ./errands
 import ./main { play }
 import ./samples {
-  add_errand, add_kiosk, assign, is_turned_away, office_with, script_titled, tester, visit_next,
+  add_errand, add_kiosk, assign, fee_id, is_turned_away, office_with, reword, script_titled, tester,
+  visit_next,
 }
 import ./visits
 
@@ -91,8 +91,7 @@ test "a report answers the checklist as it was handed out" with scenarios {
   play(() => {
     (office, amina) = (office_with(["Baraka"]), tester("amina"))
     id = assign(amina).kiosk_id
-    rewording = calls.Edit.of(script_titled("Fee"), script_titled("Fee", ["Polite?"]))
-    _ = office.send(Server.errands.update(office.send(Server.errands.list())[0].id, rewording))
+    reword(office, fee_id(office), ["Polite?"])
     amina.send(Server.reports.send(id, [:yes, :unsure], ""))
     expect amina.send(Server.visits.mine())[0].answers == [
       Answer { question: "Right fee?", verdict: :yes },

@@ -5,7 +5,6 @@ import server/scenarios { TestClient }
 import ./account { signed_in }
 import ./assignments
 import ./errands
-import ./follow_ups { findings, usual_start }
 import ./kiosks
 import ./main { play }
 import ./problems
@@ -13,8 +12,8 @@ import ./reports
 import ./rows/errand { Script }
 import ./rows/report { Verdict }
 import ./samples {
-  add_errand, add_kiosk, assign, hand_back_next, office_with, resolve, script_titled, tester,
-  visit_next,
+  add_errand, add_kiosk, assign, fee_id, findings, hand_back_next, new_face_reports, office_with,
+  resolve, reword, script_titled, tester, usual_start, visit_next,
 }
 import ./visits
 
@@ -23,27 +22,13 @@ const new_fee = "Was the fee KSh 29?"
 const poster = "Was the poster up?"
 
 const asked_before = "A: {old_fee} {poster}"
-pub const asked_now = "A: {new_fee} {poster}"
+const asked_now = "A: {new_fee} {poster}"
 
 // Returns the admin, who has added kiosks A and B, and the id of the one errand.
 fn set_up() -> (TestClient, Text) {
   office = signed_in("admin")
   for name in ["A", "B"] { _ = add_kiosk(office, name) }
   (office, office.send(Server.errands.add(script_titled("Fee", [old_fee, poster]))))
-}
-
-fn reword(office: TestClient, errand_id: Str, questions: [Str]) {
-  change =
-    Edit.of(office.send(Server.errands.script_of(errand_id)), script_titled("Fee", questions))
-  _ = office.send(Server.errands.update(errand_id, change))
-}
-
-// Has a new tester report on their first assignment. Returns its kiosk, and what they were asked.
-pub fn new_face_reports(name: Str, verdicts: [Verdict]) -> Text {
-  visitor = tester(name)
-  given = assign(visitor)
-  visitor.send(Server.reports.send(given.kiosk_id, verdicts, "A note"))
-  "{given.kiosk}: {given.script.checklist.map(it => Text(it.question)).join(" ")}"
 }
 
 test "a second try and a follow-up of the poster ask about the new tariff" with scenarios {
@@ -153,7 +138,7 @@ test "a second try has its errand's new title and brief, and its problem keeps t
   play(() => {
     (office, t2) = (office_with(["A", "B"]), tester("t2"))
     expect visit_next(tester("t1"), [:no, :yes]) == "A"
-    fee = office.send(Server.errands.list())[0].id
+    fee = fee_id(office)
     tariff = Script { ..script_titled("Tariff"), brief: "Ask about KSh 500." }
     _ = office.send(Server.errands.update(fee, Edit.of(script_titled("Fee"), tariff)))
 
@@ -170,7 +155,7 @@ test "a second try has its errand's new title and brief, and its problem keeps t
 test "a follow-up whose question is reworded and changed back can still hold" with scenarios {
   play(() => {
     office = usual_start(["A", "B"], 0)
-    fee = office.send(Server.errands.list())[0].id
+    fee = fee_id(office)
     reword(office, fee, ["Correct fee?", "Poster up?"])
     expect visit_next(tester("t3")) == "A"
     expect findings(office) == ["Right fee? t1 t2: Awaiting follow-up"]
@@ -186,7 +171,7 @@ test "a follow-up that's already out keeps its question, and counts though its e
     with scenarios {
   play(() => {
     (office, t3) = (usual_start(["A", "B"], 0), tester("t3"))
-    (given, fee) = (assign(t3), office.send(Server.errands.list())[0].id)
+    (given, fee) = (assign(t3), fee_id(office))
     reword(office, fee, ["Correct fee?", "Poster up?"])
     office.send(Server.errands.set_in_use(fee, false))
     expect given.kiosk == "A"
@@ -202,7 +187,7 @@ test "a second try on a retired errand counts for a follow-up that's due there" 
     (office, t3) = (office_with(["A", "B"]), tester("t3"))
     _ = (visit_next(tester("t1"), [:no, :yes]), visit_next(tester("t2"), [:no, :no]))
     resolve(office, "Right fee?", 0)
-    fee = office.send(Server.errands.list())[0].id
+    fee = fee_id(office)
     _ = add_errand(office, "Float")
     office.send(Server.errands.set_in_use(fee, false))
     expect office.send(Server.kiosks.list())[0].progress.label == "Second try due"

@@ -3,13 +3,13 @@ import test_tabs { css }
 import server/scenarios { kill, start, TestClient }
 import ./assignments
 import ./errands
-import ./kiosks
 import ./main { play }
 import ./problem_rules { fee_problem }
 import ./problems
 import ./rows/visit { Visit }
 import ./samples {
-  add_errand, assign, hand_back_next, office_with, script_titled, tester, visit_next,
+  add_errand, assign, fee_id, findings, hand_back_next, office_with, reword, script_titled, tester,
+  visit_next,
 }
 import ./state { sample_state, visit_that_is }
 
@@ -38,10 +38,8 @@ test "a second try whose question is gone and errand retired keeps the old wordi
   play(() => {
     (office, brian) = (office_with(["Baraka", "Neema"]), tester("brian"))
     _ = visit_next(tester("amina"), [:no, :yes])
-    fee = office.send(Server.errands.list())[0].id
-    _ = office.send(
-      Server.errands.update(fee, Edit.of(script_titled("Fee"), script_titled("Fee", ["Polite?"])))
-    )
+    fee = fee_id(office)
+    reword(office, fee, ["Polite?"])
     office.send(Server.errands.set_in_use(fee, false))
     _ = add_errand(office, "Deposit")
 
@@ -63,27 +61,21 @@ fn try_in_vain(name: Str, kind: UnsettledTry) -> Text {
   }
 }
 
-// Each of the first kiosk's problems, with its stage and its witnesses.
-fn findings(office: TestClient) -> List<Text> {
-  office.send(Server.problems.at_kiosk(office.send(Server.kiosks.list())[0].id))
-    .map(it => "{it.question} {it.stage.label}: {it.witnesses.map(one => one.tester).join(", ")}")
-}
-
 test "a second try gives up after two unsettled tries, of either kind" with scenarios {
   (first, second): (UnsettledTry, UnsettledTry) =
     (each(:not_done, :not_sure), each(:not_done, :not_sure))
   play(() => {
     office = office_with(["A", "B", "C"])
     _ = visit_next(tester("amina"), [:no, :yes])
-    fee = office.send(Server.errands.list())[0].id
+    fee = fee_id(office)
     _ = add_errand(office, "Float")
     office.send(Server.errands.set_in_use(fee, false))
     expect try_in_vain("brian", first) == "A"
-    expect findings(office) == ["Right fee? Awaiting second try: amina"]
+    expect findings(office) == ["Right fee? amina: Awaiting second try"]
     kill()
     start([])
     expect try_in_vain("chebet", second) == "A"
-    expect findings(office) == ["Right fee? Not settled: amina, brian, chebet"]
+    expect findings(office) == ["Right fee? amina brian chebet: Not settled"]
 
     seen = Seen.of(office.send(Server.problems.list(:not_settled, 1)).problems[0].reference)
     expect office.send(Server.problems.resolve(seen, "Retrained", 7)) fails e
@@ -99,11 +91,11 @@ test "each item counts its own tries, and other hand-backs don't count" with sce
     office = office_with(["A", "B", "C"])
     _ = (visit_next(tester("amina"), [:no, :no]), visit_next(tester("brian"), [:unsure, :no]))
     expect hand_back_next(tester("chebet"), :recognised) == "A"
-    confirmed = "Poster up? Confirmed: amina, brian"
-    expect findings(office) == [confirmed, "Right fee? Awaiting second try: amina"]
+    confirmed = "Poster up? amina brian: Confirmed"
+    expect findings(office) == [confirmed, "Right fee? amina: Awaiting second try"]
 
     expect try_in_vain("daudi", :not_done) == "A"
-    expect findings(office) == [confirmed, "Right fee? Not settled: amina, brian, daudi"]
+    expect findings(office) == [confirmed, "Right fee? amina brian daudi: Not settled"]
     expect assign(tester("esther")).kiosk == "B"
   })
 }
@@ -114,7 +106,7 @@ test "an item that fails on a second try starts its own count" with scenarios {
     _ = (visit_next(tester("amina"), [:no, :yes]), visit_next(tester("brian"), [:unsure, :no]))
     _ = try_in_vain("chebet", :not_done)
     expect findings(office)
-      == ["Poster up? Awaiting second try: brian", "Right fee? Not settled: amina, brian, chebet"]
+      == ["Poster up? brian: Awaiting second try", "Right fee? amina brian chebet: Not settled"]
     expect try_in_vain("daudi", :not_done) == "A" and assign(tester("esther")).kiosk == "B"
   })
 }
@@ -126,13 +118,13 @@ test "a failure confirms after one unsettled try, and starts over after two" wit
     _ = (visit_next(tester("amina"), [:no, :yes]), try_in_vain("brian", :not_done))
     if is_settled {
       _ = visit_next(tester("chebet"), [:no, :yes])
-      expect findings(office) == ["Right fee? Confirmed: amina, chebet"]
+      expect findings(office) == ["Right fee? amina chebet: Confirmed"]
     } else {
       _ = try_in_vain("chebet", :not_sure)
       closed = office.send(Server.problems.list(:not_settled, 1)).problems
       _ = visit_next(tester("daudi"), [:no, :yes])
       expect findings(office)
-        == ["Right fee? Awaiting second try: daudi", "Right fee? Not settled: amina, brian, chebet"]
+        == ["Right fee? daudi: Awaiting second try", "Right fee? amina brian chebet: Not settled"]
       expect office.send(Server.problems.list(:not_settled, 1)).problems == closed
     }
   })

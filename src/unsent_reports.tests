@@ -2,10 +2,9 @@
 import test_tabs { BrowserTab, css }
 import server/scenarios { becomes_true, wait }
 import ./account { sign_in_by_form }
-import ./extra_days { Scene }
 import ./main { play }
 import ./rows/report { Verdict }
-import ./samples { tester }
+import ./samples { Scene, tester }
 import ./visits
 
 const note = "I was told KSh 50."
