@@ -1,10 +1,8 @@
-import ./follow_up_rules { due_in, fixed }
-import ./problem_rules { fee_problem, state_with }
 import ./rows/errand { Errand }
 import ./rows/problem { FollowUp, Problem }
 import ./rows/visit { Visit }
+import ./rule_samples { broken_from, due_in, fee_problem, fixed, state_with, visit_that_is }
 import ./samples { script_titled }
-import ./state { broken_from, visit_that_is }
 
 const rule =
   "an assignment has the errand that's needed, as it's worded now unless that would drop a failure"

@@ -2,7 +2,8 @@
 import server/members
 import ./rows/kiosk { Kiosk }
 import ./rows/visit { Visit }
-import ./state { broken_by, broken_from, database, force_report, sample_state, visit_that_is }
+import ./rule_samples { broken_by, broken_from, sample_state, visit_that_is }
+import ./state { database }
 
 // Every change here is made at this time.
 const today = Moment.epoch()

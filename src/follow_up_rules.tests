@@ -1,22 +1,16 @@
 // These tests break each rule about follow-ups on purpose, and try the fair change beside it.
-import ./problem_rules { broken_by_edit, fee_problem, force_problem, state_with }
 import ./rows/problem { Resolution }
 import ./rows/report { Verdict }
 import ./rows/visit { Status, Visit }
-import ./state { broken_by, broken_from, force_report, visit_that_is }
+import ./rule_samples {
+  broken_by_edit, broken_from, due_in, fee_problem, fixed, force_problem, force_report, state_with,
+  visit_that_is,
+}
 
 // Every change here is made at this time, which is also when Brian was given Baraka.
 const today = Moment.epoch()
 
 const confirmed = fee_problem(:confirmed("chebet"))
-
-pub fn fixed(follow_up: FollowUp?, remedy: Str = "Retrained") -> Problem {
-  Problem { ..confirmed, resolution: Resolution { coordinator_id: "wanjiru", remedy, follow_up } }
-}
-
-pub fn due_in(time: Duration, already_sent: List<Text> = ["brian"]) -> FollowUp {
-  FollowUp { resolved_at: today, due: today + time, already_sent }
-}
 
 const due = due_in(0h, already_sent: [])
 

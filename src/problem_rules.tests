@@ -1,21 +1,11 @@
 // These tests break each rule about problems on purpose, and try the fair change beside it.
 import ./rows/problem { Finding, FollowUp, Resolution }
 import ./rows/visit { Status, Visit }
-import ./samples { script_titled }
-import ./state { broken_by, broken_from, force_report, sample_state, visit_that_is }
-
-const first_key: ProblemKey = ("baraka", "amina", 0)
-
-pub fn fee_problem(finding: Finding, later_testers: List<Text> = []) -> Problem {
-  Problem {
-    errand_id: "fee",
-    question: "Right fee?",
-    finding,
-    later_testers,
-    changed_at: Moment.epoch(),
-    already_sent: some([]),
-  }
+import ./rule_samples {
+  broken_by, broken_by_edit, broken_from, fee_problem, first_key, force_past_visit, force_problem,
+  force_report, sample_state, state_with, visit_that_is,
 }
+import ./samples { script_titled }
 
 // As Brian would raise it in the sample state, where Amina's time ran out.
 fn first_failure() -> Problem {
@@ -34,29 +24,6 @@ fn tried_by(unsettled_testers: List<Text>, finding: Finding = :suspected) -> Pro
 
 fn given_up() -> Problem { tried_by(["chebet", "daudi"], :not_settled) }
 
-pub fn force_problem(edit db: State, saved: Problem, key: ProblemKey = first_key) {
-  db.problems.put(key, Private(coordinators, saved))
-}
-
-fn force_past_visit(edit db: State, tester_id: Str, verdict: Verdict) {
-  db.visits.put(("baraka", tester_id), visit_that_is(:reported))
-  force_report(edit db, tester_id, verdict)
-}
-
-// Amina raised this problem at Baraka, and Brian is there now.
-pub fn state_with(saved: Problem) -> State {
-  var db = sample_state()
-  force_past_visit(edit db, "amina", :no)
-  match saved.finding {
-    :suspected | :not_settled => {}
-    :confirmed(second) => force_past_visit(edit db, second, :no)
-    :not_repeated(second) => force_past_visit(edit db, second, :yes)
-  }
-
-  force_problem(edit db, saved)
-  db
-}
-
 // Returns the rule that's broken if Brian gives this verdict, and Amina's problem becomes `next`.
 fn broken_by_verdict(
   before: State,
@@ -68,11 +35,6 @@ fn broken_by_verdict(
     force_report(edit db, "brian", verdict, question)
     force_problem(edit db, next)
   })
-}
-
-// The same for a change that comes with no report.
-pub fn broken_by_edit(user_id: Str, was: Problem, next: Problem) -> Text? {
-  broken_from(state_with(was), user_id, db => force_problem(edit db, next))
 }
 
 test "no failed item is overlooked" {

@@ -4,14 +4,13 @@ import server/scenarios { kill, start, TestClient }
 import ./assignments
 import ./errands
 import ./main { play }
-import ./problem_rules { fee_problem }
 import ./problems
 import ./rows/visit { Visit }
+import ./rule_samples { fee_problem, sample_state, visit_that_is }
 import ./samples {
   add_errand, assign, fee_id, findings, hand_back_next, office_with, reword, script_titled, tester,
   visit_next,
 }
-import ./state { sample_state, visit_that_is }
 
 test "a failed errand goes to a different tester, ahead of kiosks that were never checked"
     with scenarios {

@@ -4,45 +4,10 @@
 // follow-ups and roles.
 import ./rows/report { Answer, Verdict }
 import ./rows/visit { Status }
+import ./rule_samples {
+  baraka, broken_by, broken_from, force_answers, force_report, sample_state, visit_that_is,
+}
 import ./samples { kiosk_named, script_titled }
-
-const baraka = Kiosk { details: kiosk_named("Baraka", 1001), is_in_rotation: true }
-
-pub fn visit_that_is(status: Status) -> Visit {
-  Visit {
-    errand_id: "fee",
-    script: script_titled("Fee"),
-    due: Moment.epoch() + 72h,
-    status,
-    changed_at: Moment.epoch(),
-  }
-}
-
-// Amina's time at Baraka ran out, and Brian has it now. Nobody has had Neema.
-pub fn sample_state() -> State {
-  var db = State {}
-  db.kiosks.insert("baraka", baraka)
-  db.kiosks.insert("neema", Kiosk { ..baraka, details: kiosk_named("Neema", 1002) })
-  db.kiosks.insert("shut", Kiosk { details: kiosk_named("Shut", 1003), is_in_rotation: false })
-  db.errands.insert("fee", Errand { script: script_titled("Fee"), is_in_use: true })
-  db.visits.insert(("baraka", "amina"), visit_that_is(:ran_out))
-  db.visits.insert(("baraka", "brian"), visit_that_is(:open))
-  db
-}
-
-// Returns the name of the rule that this edit breaks, if it's made by `user_id`. Only "wanjiru" is
-// a coordinator.
-pub fn broken_by(user_id: Str, make_edit: fn(edit State)) -> Text? {
-  broken_from(sample_state(), user_id, make_edit)
-}
-
-pub fn broken_from(before: State, user_id: Str, make_edit: fn(edit State)) -> Text? {
-  role: Role = if user_id == "wanjiru" { :coordinator } else { :tester }
-  var after = copy before, tx = saved_state.fake_tx(user_id, Moment.epoch(), role.rank())
-  make_edit(edit after)
-  saved_state.run_rules(before, after, edit tx)
-  tx.broken_rule.map(rule => "{rule.text()}")
-}
 
 test "only a coordinator can set someone else's name" {
   expect broken_by(each("amina", "wanjiru"), db => db.names.put("amina", "Amina")) is none
@@ -175,33 +140,6 @@ test "only its tester hands an assignment back, and only a coordinator calls it 
       expect if user_id == allowed { broken is none } else { broken == rule }
     }
   }
-}
-
-// Saves a report on Baraka that gives this verdict on one item, and couldn't tell on the other.
-pub fn force_report(
-  edit db: State,
-  tester_id: Str,
-  verdict: Verdict,
-  question: Str = "Right fee?",
-) {
-  answers = script_titled("Fee").checklist.map(item => Answer {
-    question: item.question,
-    verdict: if item.question == question { verdict } else { :unsure },
-  })
-
-  force_answers(edit db, tester_id, answers)
-}
-
-fn force_answers(edit db: State, tester_id: Str, answers: List<Answer>) {
-  db.reports.put(("baraka", tester_id), Private(tester_id, Report {
-    answers,
-    note: "",
-    sent_at: Moment.epoch(),
-  }))
-
-  _ = db.visits.update(("baraka", tester_id), saved => {
-    if saved.status is :open { saved.status = :reported }
-  })
 }
 
 test "only the tester who holds an assignment reports on it, before its deadline" {

@@ -1,6 +1,6 @@
 // These tests break each rule about waiting on purpose, and try the fair change beside it.
 import ./rows/visit { Reason }
-import ./state { broken_by, broken_from, sample_state, visit_that_is }
+import ./rule_samples { broken_by, broken_from, sample_state, visit_that_is }
 
 fn handed_back(reason: Reason, ago: Duration) -> Visit {
   Visit { ..visit_that_is(:handed_back(reason)), changed_at: Moment.epoch() - ago }
