@@ -1,5 +1,6 @@
-// The server starts on data that earlier builds saved. These aren't scripts in test/, since by the
-// real clock their assignments and invitations are long over.
+// The server starts on data that earlier builds saved. Each folder of test/data has one build's.
+// The two that are used here need a scene's clock, since by the real one their assignments and
+// invitations are long over. The scripts test/data_before_*.sh give the others to the built server.
 import calls { Seen }
 import test_tabs
 import time
@@ -19,6 +20,16 @@ import ./samples {
 }
 import ./visits
 
+// Starts the server on a folder of test/data, with its clock at `now`.
+fn play_saved(saved: [(Str, [u8])], now: Moment, scene: fn()) {
+  paths = saved.map(((name, _)) => "data/{name}")
+  play_from(List.filled_by(saved.size, i => (paths[i][..], saved[i].1)), () => {
+    move_clock(now - Clock.now())
+    start([])
+    scene()
+  })
+}
+
 // A scene can't check a password that a real server hashed.
 fn signed_in_afresh(name: Str) -> TestClient {
   since = checkpoint()
@@ -30,22 +41,13 @@ fn signed_in_afresh(name: Str) -> TestClient {
 // ## From before the extra day
 // There are kiosks A and B and the errand Fee, and T1 has just been given A.
 
-const state_0: [u8] = embed "../test/data/before_extra_days/state.0"
-const state_1: [u8] = embed "../test/data/before_extra_days/state.1"
-const state_end: [u8] = embed "../test/data/before_extra_days/state.end"
+const before_extra_days = embed "../test/data/before_extra_days/"
 
 test "an assignment that an earlier build saved keeps its deadline, and can be given the day"
     with scenarios {
   (since_saved, status): (Duration, Status) = each((1h, :open), (77h, :ran_out))
   due = time.parse("2027-01-11T16:29:13.040Z") else panic("not a time")
-  files: [(Str, [u8])] = [
-    ("data/state.0", state_0),
-    ("data/state.1", state_1),
-    ("data/state.end", state_end),
-  ]
-  play_from(files, () => {
-    move_clock(due - 72h + since_saved - Clock.now())
-    start([])
+  play_saved(before_extra_days, due - 72h + since_saved, () => {
     wait(2s)
     (office, t1) = (signed_in_afresh("admin"), signed_in_afresh("t1"))
     [saved] = t1.send(Server.visits.mine()) else panic("not just one")
@@ -66,26 +68,16 @@ test "an assignment that an earlier build saved keeps its deadline, and can be g
 // ## From before invitations had senders
 // - A's directions and owner were pasted on two lines. A follow-up of its poster is due, and the
 //   tariff has changed since.
-// - An hour ago, T3's time ran out at B and T4's at C. T1 then failed the fee at B, and T2 at C. T3
-//   was given the day and couldn't tell, and both kiosks were taken out.
+// - An hour before the scene, T3's time ran out at B and T4's at C. T1 then failed the fee at B,
+//   and T2 at C. T3 was given the day and couldn't tell, and both kiosks were taken out.
 // - Y is an admin, and has invited P.
 
-const before_senders_0: [u8] = embed "../test/data/before_senders/state.0"
-const before_senders_1: [u8] = embed "../test/data/before_senders/state.1"
-const before_senders_end: [u8] = embed "../test/data/before_senders/state.end"
+const before_senders = embed "../test/data/before_senders/"
 
 // The scene is given the admin.
 fn play_from_before_senders(scene: fn(TestClient)) {
-  files: [(Str, [u8])] = [
-    ("data/state.0", before_senders_0),
-    ("data/state.1", before_senders_1),
-    ("data/state.end", before_senders_end),
-  ]
-  play_from(files, () => {
-    move_clock(74h)
-    start([])
-    scene(signed_in("admin"))
-  })
+  now = time.parse("2027-03-04T11:00:00Z") else panic("not a time")
+  play_saved(before_senders, now, () => scene(signed_in("admin")))
 }
 
 test "a follow-up that an earlier build saved asks about the new tariff" with scenarios {

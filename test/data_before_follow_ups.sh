@@ -2,15 +2,10 @@
 # Starts the built server on data that was saved before there were follow-ups. At A, the only kiosk,
 # T1 and T2 failed the fee, and that was resolved as "Retrained". T3 and T4 haven't been there.
 set -eu
-tar xzf "$(dirname "$0")/data/before_follow_ups.tar.gz"
-timeout 60 "$PROGRAM" 2>server.log &
-server=$!
-trap 'kill $server; wait $server || true' EXIT
-curl -fs --retry 20 --retry-connrefused --retry-delay 1 -o /dev/null "$URL/healthz"
+. "$(dirname "$0")/helpers.sh"
+use_saved_data before_follow_ups
+start_server
 
-call() { curl -fsS -b "$1.jar" -c "$1.jar" -H "origin: $URL" -H 'content-type: application/json' -d "$3" "$URL/_calls/$2"; }
-expect() { case $1 in *"$2"*) ;; *) echo "expected $2 in $1" >&2; exit 1 ;; esac; }
-sign_in() { call "$1" account/sign_in "{\"email\":\"$1@example.com\",\"password\":\"a-long-password\"}" >/dev/null; }
 problems() { call admin problems/list "{\"stage\":\"$1\",\"wanted_page\":1}"; }
 
 sign_in admin

@@ -1,0 +1,2 @@
+
+1208699898 16573 34 2 6431

@@ -1,0 +1,2 @@
+
+3394457076 12896 23 2 6334
