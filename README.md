@@ -95,7 +95,7 @@ Follow-ups:
 - Reading a pasted list, signing in, the coordinators' lists and figures, including whose owner to ring, and everything on the page.
 - Races, lost replies, stale screens, crashes and restarts. Each race is tried in only a few orders, and about ten at most.
 
-A plain model in src/model.tests also checks assignments and problems on generated runs. Those mix second tries and follow-ups with reworded and retired errands, county limits, hand-backs, rests, kiosks that are taken out or sold, call-offs, extra days, disabled testers, assignments that run out, and restarts.
+A plain model in src/plain_model.tests also checks assignments and problems on generated runs. Those mix second tries and follow-ups with reworded and retired errands, county limits, hand-backs, rests, kiosks that are taken out or sold, call-offs, extra days, disabled testers, assignments that run out, and restarts.
 
 ## Stet's parts
 The page uses the starter's look, drafts, data_table, dialog, toasts, tabs, menus, MultiSelect, relative_time, avatar and icons. The list of unsaved drafts is hidden, since it would show one kiosk's answers beside another's form. A report that's never sent stays in the phone's storage for up to six months. The page leaves out extra/sortable, since a checklist has at most eight questions and their order decides nothing. It has no tooltips, since testers are on phones, and a kiosk's county is a plain select rather than a combobox, since there are only 47.
