@@ -113,7 +113,7 @@ Stet's prover shows that a rule holds for every input, while a test only tries s
 
 ### Only tested
 Tests cover each of these, and no proof does:
-- Disabling or demoting someone withdraws the invitations that they could no longer send, and says how many went. That none outlasts its sender's right to send it is also checked whenever a coordinator changes anything.
+- Disabling or demoting someone withdraws the invitations that they could no longer send, and counts them rightly. That none outlasts its sender's right to send it is also checked whenever a coordinator changes anything.
 - An ordinary visit gets the errand that its kiosk has gone longest without, and one that can't be done there gives way to the others.
 - Of several second tries at a kiosk, the oldest failure's is sent, with the old wording if any of that report's failures needs it. Of several follow-ups, the one that fell due first is sent.
 - A problem that's confirmed again after a fix is marked "Came back", and shows the earlier remedies.
